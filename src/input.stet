@@ -1,0 +1,108 @@
+// Reads the planner's CSV. Every number's range is checked here.
+import csv
+import unicode
+import ./shop { Hours, Machine, Operation, Part, Shop }
+
+pub data Mistake { line: Int, message: Text }
+
+data RoutingRow { part: Text, quantity: u32, operation: Int, machine: Text, hours: Hours }
+
+RoutingRow is csv.Csv
+
+// What the rows so far say. Each Map's key is a name's `unicode.name_key`.
+type Draft { machines: Map<Text, DraftMachine> = Map(), parts: Map<Text, DraftPart> = Map() }
+type DraftMachine { machine: Machine, arrival: Size, load: Hours = 0 }
+type DraftPart { name: Text, quantity: u32, steps: List<DraftStep> = [] }
+
+// Until the machines are sorted, an operation names its machine by `arrival`.
+type DraftStep { operation: Operation, line: Int }
+
+// Reads a row for each operation. The machines and the parts come out sorted by name, so that the
+// order of the rows can't change the plan.
+pub fn read_routings(text: Str, capacity: Hours) -> Shop {
+  var draft = Draft {}
+  each_row<RoutingRow>(text, (row, line) => draft.add_operation(row, line, capacity))
+  if draft.parts.is_empty() { fail Mistake { line: 1, message: "there are no operations" } }
+  draft.into_shop()
+}
+
+fn each_row<T: csv.Csv + Owned>(text: Str, handle: fn(T, Int) fails Mistake) {
+  // A spreadsheet separates cells with semicolons where the comma is the decimal mark.
+  separator = csv.guess_separator(text)
+  decimal_mark: csv.DecimalMark = if separator == ';' { :comma } else { :point }
+  options = csv.RecordOptions { trim_cells: true, decimal_mark }
+
+  var reader = csv.named_reader(text, separator)
+  reader.rename_columns(name => name.trim().lower_ascii())
+  while reader.next() { handle(reader.decode<T>(options), reader.line) }
+}
+
+fn key_of(name: Str, kind: Str, line: Int) -> Text {
+  key = unicode.name_key(name)
+  if key.is_empty() { fail Mistake { line, message: "the {kind} has no name" } }
+  for letter in name.chars {
+    if letter < ' ' or letter.is_unsafe_to_print() {
+      fail Mistake { line, message: "the {kind}'s name has a control character" }
+    }
+  }
+
+  key
+}
+
+fn Draft.add_operation(edit self, row: RoutingRow, line: Int, capacity: Hours) {
+  part_key = key_of(row.part, "part", line)
+  machine_key = key_of(row.machine, "machine", line)
+  if row.hours < 0 { fail Mistake { line, message: "the hours are negative" } }
+
+  arrival = @machines.size
+  edit used = @machines.get_or_insert_by(machine_key, () => {
+    DraftMachine { machine: Machine { name: row.machine, capacity }, arrival }
+  })
+
+  // Since a machine's total fits, so does any share of it that's added up later.
+  load = row.hours.mul_div(row.quantity, 1, :down) else fail too_many_hours(row.machine, line)
+  used.load = used.load.checked_add(load) else fail too_many_hours(row.machine, line)
+
+  edit part = @parts.get_or_insert_by(part_key, () => {
+    DraftPart { name: row.part, quantity: row.quantity }
+  })
+
+  if part.quantity != row.quantity {
+    fail Mistake { line, message: "{row.part} has the quantity {part.quantity} on an earlier line" }
+  }
+
+  operation = Operation { number: row.operation, machine: used.arrival, load }
+  part.steps.push(DraftStep { operation, line })
+}
+
+fn too_many_hours(machine: Str, line: Int) -> Mistake {
+  Mistake { line, message: "{machine} has over 9 billion hours of work a year" }
+}
+
+fn Draft.into_shop(take self) -> Shop {
+  machines = in_key_order(@machines)
+  var positions: List<Size> = List.filled(machines.size, 0)
+  for position, drafted in machines { positions[drafted.arrival] = position }
+
+  Shop {
+    machines: machines.map(drafted => drafted.machine),
+    parts: in_key_order(@parts).map(part => part.finished(positions)),
+  }
+}
+
+fn in_key_order<T: Copy + Owned>(named: Map<Text, T>) -> List<T> {
+  named.keys().sorted().map(key => named.get(key) else panic("the key came from this map"))
+}
+
+fn DraftPart.finished(self, positions: [Size]) -> Part {
+  var routing = List<Operation>()
+  for step in @steps.sorted_by(step => step.operation.number) {
+    if routing.last() is some(previous) and previous.number == step.operation.number {
+      fail Mistake { line: step.line, message: "{@name} has operation {previous.number} twice" }
+    }
+
+    routing.push(Operation { ..step.operation, machine: positions[step.operation.machine] })
+  }
+
+  Part { name: @name, quantity: @quantity, routing }
+}

@@ -1,0 +1,56 @@
+const header = "part,quantity,operation,machine,hours\n"
+
+fn parse(rows: Str) -> Shop { read_routings("{header}{rows}", 2000) }
+
+fn complaint(rows: Str) -> Text {
+  _ = parse(rows) catch Mistake(mistake) { return "{mistake.line}: {mistake.message}" }
+  "accepted"
+}
+
+test "operations go by their numbers, and names match in any case" {
+  found = parse("Rib,10,100,Saw,0.5\nPin,3,5,mill,2\nrib,10,20,MILL,1.25\n")
+  expect found.machines.map(machine => machine.name) == ["mill", "Saw"]
+  expect found.parts.map(part => (part.name, part.quantity)) == [("Pin", 3), ("Rib", 10)]
+  expect found.parts[1].routing == [
+    Operation { number: 20, machine: 0, load: 12.5 },
+    Operation { number: 100, machine: 1, load: 5 },
+  ]
+  expect found.loads() == [18.5, 5]
+}
+
+test "the order of the rows makes no difference" {
+  expect parse("b,1,1,y,1\na,2,2,x,1\na,2,1,y,3") == parse("a,2,2,x,1\na,2,1,y,3\nb,1,1,y,1")
+}
+
+test "a spreadsheet's export is read" {
+  text = "\u{feff}Machine;Note; Part ;Hours;Operation;Quantity\r\nSaw;rough; Rib ;0,5;10;4\r\n"
+  expect read_routings(text, 2000) == parse("Rib,4,10,Saw,0.5")
+}
+
+test complaint {
+  ""                                       => "1: there are no operations"
+  "a,0,1,x,0"                              => "accepted"
+  "a,4294967295,1,x,0.083333333"           => "accepted"
+  " ,1,1,x,1"                              => "2: the part has no name"
+  "a,1,1,,1"                               => "2: the machine has no name"
+  "a,1,1,\"x\ny\",1"                       => "2: the machine's name has a control character"
+  "a\u{202e},1,1,x,1"                      => "2: the part's name has a control character"
+  "a,1,1,x,-0.1"                           => "2: the hours are negative"
+  "a,1,1,x,1\na,2,2,x,1"                   => "3: a has the quantity 1 on an earlier line"
+  "a,1,1,x,1\na,1,2,x,1\na,1,1,y,1"        => "4: a has operation 1 twice"
+  "a,4294967295,1,x,3"                     => "2: x has over 9 billion hours of work a year"
+  "a,4294967295,1,x,2\nb,4294967295,1,x,2" => "3: x has over 9 billion hours of work a year"
+}
+
+test "a quantity has to be a whole number that fits" {
+  quantity = each("-1", "4294967296", "1.5", "", "many")
+  expect parse("a,{quantity},1,x,1") fails csv.RecordError { line: 2, .. }
+}
+
+test "damaged input is read or refused, and never panics" (position: u16, new_byte: u8?) {
+  var bytes = concat([header, "\"Rib, left\",10,20,Saw,0.5\nPin,3,5,Mill,2\nPin,3,6,Saw,1\n"])
+  at = Int(position) % bytes.size
+  if new_byte is some(byte) { bytes[at] = byte } else { bytes.truncate(at) }
+  found = read_routings(bytes.utf8_lossy(), 2000) catch _ { return }
+  expect found.loads().all(load => load >= 0)
+}

@@ -1,0 +1,26 @@
+// The workshop as the planner describes it. Other modules refer to a machine or a part by its
+// position in the shop's list.
+
+// Spreadsheets export nine places, as in 0.083333333 for five minutes.
+pub type Hours = Decimal(9)
+
+// `capacity` is the hours that the machine can work in a year.
+pub data Machine { name: Text, capacity: Hours }
+
+// `load` is the hours that this operation takes for a whole year's quantity.
+pub data Operation { number: Int, machine: Size, load: Hours }
+
+// `quantity` is in pieces a year. It fills one lane of a vector when parts are compared.
+pub data Part { name: Text, quantity: u32, routing: List<Operation> } where routing.size > 0
+
+pub data Shop { machines: List<Machine>, parts: List<Part> }
+
+// The hours of work that each machine has in a year.
+pub fn Shop.loads(self) -> List<Hours> {
+  var loads = List.filled(@machines.size, Hours.units(0))
+  for part in @parts {
+    for operation in part.routing { loads[operation.machine] += operation.load }
+  }
+
+  loads
+}
