@@ -1,0 +1,82 @@
+// Which cell each machine and each part is in.
+import ./shop { Part }
+
+// How many machines a cell may have.
+pub data Limits { least: Size, most: Size } where 1 <= least <= most
+
+pub fn Limits.fewest_cells(self, machine_count: Size) -> Size { machine_count.ceil_div(@most) }
+
+// Whether this many machines can be divided into cells.
+pub fn Limits.can_hold(self, machine_count: Size) -> Bool {
+  // The limits are refused only if no number of cells would do.
+  claim every cells: Size {
+    if cells * @least <= machine_count <= cells * @most { result }
+  }
+
+  claim if result {
+    @fewest_cells(machine_count) * @least <= machine_count <= @fewest_cells(machine_count) * @most
+  }
+
+  @fewest_cells(machine_count) <= machine_count / @least
+}
+
+// `cell_of` has one entry for each machine, so no machine can be in two cells.
+pub type Layout {
+  pub readonly cell_of: List<Size>,
+  pub readonly cell_count: Size,
+  pub readonly limits: Limits,
+}
+  claim every cell in @cell_of { cell < @cell_count }
+  claim every cell in 0..@cell_count {
+    @limits.least <= @cell_of.count(other => other == cell) <= @limits.most
+  }
+
+// The only way to make a Layout. It's none if a cell's size is outside the limits.
+pub fn Layout.checked(take cell_of: List<Size>, limits: Limits) -> Layout? {
+  claim if result is some(layout) { layout.cell_of == old cell_of and layout.limits == limits }
+
+  cell_count = if cell_of.max() is some(last) { last + 1 } else { 0 }
+  for cell in 0..cell_count {
+    if not limits.least <= cell_of.count(other => other == cell) <= limits.most { return none }
+  }
+
+  Layout { cell_of, cell_count, limits }
+}
+
+pub fn Layout.machines_in(self, cell: Size) -> List<Size> {
+  var machines = List<Size>()
+  for machine, its_cell in @cell_of {
+    if its_cell == cell { machines.push(machine) }
+  }
+
+  machines
+}
+
+fn Layout.operations_in(self, cell: Size, part: Part) -> Size {
+  part.routing.count(operation => @cell_of[operation.machine] == cell)
+}
+
+// A part belongs to the cell that does most of its operations, or the first such cell it reaches.
+pub fn Layout.home_of(self, part: Part) -> Size {
+  require every operation in part.routing { operation.machine < @cell_of.size }
+  claim result < @cell_count
+  claim every operation in part.routing {
+    @operations_in(@cell_of[operation.machine], part) <= @operations_in(result, part)
+  }
+
+  var home = @cell_of[part.routing[0].machine]
+  var most = @operations_in(home, part)
+  for at, operation in part.routing {
+    invariant most == @operations_in(home, part)
+    invariant every earlier in part.routing[..at] {
+      @operations_in(@cell_of[earlier.machine], part) <= most
+    }
+
+    cell = @cell_of[operation.machine]
+    if cell == home { continue }
+    done_there = @operations_in(cell, part)
+    if done_there > most { (home, most) = (cell, done_there) }
+  }
+
+  home
+}

@@ -1,0 +1,22 @@
+import ./samples { layout_of, part_through }
+
+const two_or_three = Limits { least: 2, most: 3 }
+
+test "a layout has to meet its limits" {
+  expect Layout.checked([1, 0, 1, 0, 1], two_or_three)?.machines_in(1) == [0, 2, 4]
+  expect Layout.checked([0, 0, 1], two_or_three) is none
+  expect Layout.checked([0, 0, 0, 0], two_or_three) is none
+  expect Layout.checked([0, 0, 2, 2], two_or_three) is none
+}
+
+test "cells of four or five can't hold every number of machines" {
+  count = each(1..20)
+  expect Limits { least: 4, most: 5 }.can_hold(count) == not [1, 2, 3, 6, 7, 11].has(count)
+}
+
+test "a part's home does most of its work, and a tie goes to where it starts" {
+  cells = layout_of([0, 0, 1, 1], 2)
+  expect cells.home_of(part_through(1, [0, 2, 3])) == 1
+  expect cells.home_of(part_through(1, [2, 0, 1, 3])) == 1
+  expect cells.home_of(part_through(1, [0, 2, 3, 1])) == 0
+}

@@ -1,0 +1,41 @@
+// Shops and layouts that the tests share.
+import random
+import ./layout { Layout, Limits }
+import ./shop { Hours, Machine, Operation, Part, Shop }
+
+pub fn hours(count: Int) -> Hours { Hours.units(count * 1_000_000_000) }
+
+// A part that takes an hour a piece on each of these machines.
+pub fn part_through(quantity: u32, machines: [Size]) -> Part {
+  routing = List.filled_by(machines.size, step => {
+    Operation { number: 10 * (step + 1), machine: machines[step], load: hours(quantity) }
+  })
+
+  Part { name: "P", quantity, routing }
+}
+
+pub fn shop_of(machine_count: Size, capacity: Int, parts: [Part]) -> Shop {
+  Shop {
+    machines: List.filled_by(machine_count, i => Machine {
+      name: "M{i}",
+      capacity: hours(capacity),
+    }),
+    parts: List.filled_by(parts.size, i => Part { ..parts[i], name: "P{i}" }),
+  }
+}
+
+// Routings may repeat a machine, quantities may be zero, and a machine may be idle.
+pub fn random_shop(seed: Int, machine_count: Size, part_count: Size, max_quantity: u32) -> Shop {
+  var rng = random.new(seed)
+  parts = List.filled_by(part_count, _ => {
+    machines = List.filled_by(1 + rng.below(6), _ => Size(rng.below(machine_count)))
+    quantity = u32(rng.below(Int(max_quantity) + 1))
+    Part { ..part_through(quantity % 100, machines), quantity }
+  })
+
+  shop_of(machine_count, rng.below(40), parts)
+}
+
+pub fn layout_of(cell_of: [Size], most: Size) -> Layout {
+  Layout.checked(cell_of, Limits { least: 1, most }) else panic("the test's cells fit its limits")
+}
