@@ -13,6 +13,14 @@ pub data Operation { number: Int, machine: Size, load: Hours }
 // `quantity` is in pieces a year. It fills one lane of a vector when parts are compared.
 pub data Part { name: Text, quantity: u32, routing: List<Operation> } where routing.size > 0
 
+// The machines that a part visits, each once and in the shop's order.
+pub fn Part.machines(self) -> List<Size> {
+  var machines = @routing.map(operation => operation.machine)
+  machines.sort()
+  machines.dedup()
+  machines
+}
+
 pub data Shop { machines: List<Machine>, parts: List<Part> }
 
 // The hours of work that each machine has in a year.
