@@ -1,9 +1,6 @@
 // Turns the comparisons into a first draft of the cells.
-import ./layout { Limits }
+import ./layout { Group, Limits }
 import ./shop { Shop }
-
-// The machines of one cell.
-pub type Group = List<Size>
 
 pub fn lone_machines(machine_count: Size) -> List<Group> {
   List.filled_by(machine_count, machine => [machine])
@@ -24,20 +21,14 @@ pub fn family_groups(workshop: Shop, supports: [Int], limits: Limits) -> List<Gr
   groups + lone_machines(is_free.size).filter(group => is_free[group[0]])
 }
 
-// Grows the groups into cells that meet the limits, and returns each machine's cell.
-pub fn draft_cells(take groups: List<Group>, likeness: [List<F64>], limits: Limits) -> List<Size> {
+// Grows the groups into cells that meet the limits.
+pub fn draft_cells(take groups: List<Group>, likeness: [List<F64>], limits: Limits) -> List<Group> {
   require limits.can_hold(likeness.size)
 
   join_alike(edit groups, likeness, limits)
   dissolve_surplus(edit groups, likeness, limits)
   fill_small(edit groups, likeness, limits)
-
-  var cell_of: List<Size> = List.filled(likeness.size, 0)
-  for cell, group in groups {
-    for machine in group { cell_of[machine] = cell }
-  }
-
-  cell_of
+  groups
 }
 
 fn mean_likeness(first: [Size], second: [Size], likeness: [List<F64>]) -> F64 {

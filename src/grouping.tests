@@ -15,8 +15,10 @@ test "the busiest families found groups first" {
 
 test "alike machines are joined, and an idle one only if the limits need it" {
   likeness = compare_machines(two_families())
-  expect draft_cells(lone_machines(6), likeness, Limits { least: 1, most: 3 }) == [0, 1, 0, 1, 0, 2]
-  expect draft_cells(lone_machines(6), likeness, Limits { least: 2, most: 3 }) == [0, 1, 0, 1, 0, 1]
+  expect draft_cells(lone_machines(6), likeness, Limits { least: 1, most: 3 })
+    == [[0, 2, 4], [1, 3], [5]]
+  expect draft_cells(lone_machines(6), likeness, Limits { least: 2, most: 3 })
+    == [[0, 2, 4], [1, 3, 5]]
 }
 
 test "a draft meets any limits that can be met" (seed: u32) {
@@ -29,7 +31,7 @@ test "a draft meets any limits that can be met" (seed: u32) {
       limits = Limits { least, most }
       if not limits.can_hold(count) { continue }
       for start in [lone_machines(count), family_groups(workshop, supports, limits)] {
-        expect Layout.checked(draft_cells(start, likeness, limits), limits) is not none
+        expect Layout.of_groups(draft_cells(start, likeness, limits), count, limits) is not none
       }
     }
   }

@@ -1,6 +1,9 @@
 // Which cell each machine and each part is in.
 import ./shop { Part }
 
+// The machines of one cell.
+pub type Group = List<Size>
+
 // How many machines a cell may have.
 pub data Limits { least: Size, most: Size } where 1 <= least <= most
 
@@ -41,6 +44,21 @@ pub fn Layout.checked(take cell_of: List<Size>, limits: Limits) -> Layout? {
   }
 
   Layout { cell_of, cell_count, limits }
+}
+
+// This is also none if a machine is in no group, or is listed twice.
+pub fn Layout.of_groups(groups: [Group], machine_count: Size, limits: Limits) -> Layout? {
+  claim if result is some(layout) {
+    layout.cell_of.size == machine_count and layout.limits == limits
+  }
+
+  if groups.sum(group => group.size) != machine_count { return none }
+  var cell_of = List<Size>()
+  for machine in 0..machine_count {
+    cell_of.push(try groups.find_where(group => group.has(machine)))
+  }
+
+  Layout.checked(cell_of, limits)
 }
 
 pub fn Layout.machines_in(self, cell: Size) -> List<Size> {

@@ -20,3 +20,9 @@ test "a part's home does most of its work, and a tie goes to where it starts" {
   expect cells.home_of(part_through(1, [2, 0, 1, 3])) == 1
   expect cells.home_of(part_through(1, [0, 2, 3, 1])) == 0
 }
+
+test "groups have to hold each machine once" {
+  expect Layout.of_groups([[3, 1], [0, 2]], 4, two_or_three)?.cell_of == [1, 0, 1, 0]
+  expect Layout.of_groups([[3, 1], [0, 1]], 4, two_or_three) is none
+  expect Layout.of_groups([[3, 1], [0, 1, 2]], 4, two_or_three) is none
+}
