@@ -1,0 +1,36 @@
+// Forms the cells: compares, drafts, improves, and keeps the best.
+import parallel
+import ./grouping
+import ./layout { Layout, Limits }
+import ./machine_likeness { compare_machines }
+import ./part_likeness { compare_parts }
+import ./search
+import ./shop { Shop }
+import ./transfers { total_trips }
+
+// These don't depend on the computer or the clock, so a shop always gets the same cells.
+const attempts = 4
+const rounds_per_machine = 5
+
+pub fn form_cells(workshop: Shop, limits: Limits) -> Layout {
+  require limits.can_hold(workshop.machines.size)
+  claim result.cell_of.size == workshop.machines.size and result.limits == limits
+
+  count = workshop.machines.size
+  likeness = compare_machines(workshop)
+  families = grouping.family_groups(workshop, compare_parts(workshop), limits)
+  drafts = [families, grouping.lone_machines(count)].map(
+    start => grouping.draft_cells(start, likeness, limits)
+  )
+
+  flows = search.flows_of(workshop)
+  layouts = parallel.filled_by(attempts, attempt => {
+    draft = drafts[attempt % drafts.size]
+    groups = search.improve(draft, flows, limits, rounds_per_machine * count, attempt)
+    in_name_order = groups.map(group => group.sorted()).sorted()
+    Layout.of_groups(in_name_order, count, limits) else panic("the search keeps to the limits")
+  })
+
+  layouts.min_by(found => total_trips(workshop.parts, found.cell_of))
+    else panic("there's at least one attempt")
+}
