@@ -5,7 +5,7 @@ import ./shop { Part }
 pub type Group = List<Size>
 
 // How many machines a cell may have.
-pub data Limits { least: Size, most: Size } where 1 <= least <= most
+pub data Limits { least: Int, most: Int } where 1 <= least <= most
 
 pub fn Limits.fewest_cells(self, machine_count: Size) -> Size { machine_count.ceil_div(@most) }
 

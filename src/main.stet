@@ -3,18 +3,31 @@ import cli
 import csv
 import io
 import system
+import ./cells { form_cells }
+import ./chart
 import ./input
-import ./shop { Hours }
+import ./layout { Limits }
+import ./report
+import ./shop { Hours, Shop }
 
+type CellSize = Int where it >= 1
 type Capacity = Hours where it >= 0, "can't be negative"
 
 // Groups machines and parts into workshop cells, and suggests duplicate machines.
 data Options {
   routings: cli.File?,        // CSV with the columns part, quantity, operation, machine and hours
   capacity: Capacity = 2000,  // the hours that each machine can work in a year
-}
+  min_size: CellSize = 1,     // the fewest machines in a cell
+  max_size: CellSize = 6,     // the most machines in a cell
+  brief: Bool,                // leave out the chart and the long lists
+} where min_size <= max_size, "--min-size is above --max-size"
 
-Options is cli.Cli { routings as "ROUTINGS", capacity as "--capacity HOURS" }
+Options is cli.Cli {
+  routings as "ROUTINGS",
+  capacity as "--capacity HOURS",
+  min_size as "--min-size N",
+  max_size as "--max-size N"
+}
 
 type Failure { exit_code: u8, message: Text }
 
@@ -44,9 +57,25 @@ fn read_csv<T: Owned>(
   }
 }
 
+fn plan(workshop: Shop, options: Options) -> Text {
+  limits = Limits { least: options.min_size, most: options.max_size }
+  if not limits.can_hold(workshop.machines.size) {
+    machines = workshop.machines.size.with_noun("machine", "machines")
+    message = "{machines} can't be divided into cells of {limits.least} to {limits.most}"
+    fail Failure { exit_code: bad_input, message }
+  }
+
+  formed = form_cells(workshop, limits)
+  var sections: List<Text> = [report.cell_section(workshop, formed)]
+  if not options.brief { sections.push(chart.block_chart(workshop, formed)) }
+  sections.push(report.transfer_section(workshop, formed, options.brief))
+  if report.overload_section(workshop) is some(section) { sections.push(section) }
+  sections.join("\n")
+}
+
 fn run(options: Options) {
   workshop = read_csv(options.routings, text => input.read_routings(text, options.capacity))
-  output = "{workshop.machines.size} machines and {workshop.parts.size} parts\n"
+  output = plan(workshop, options)
   io.with_stdout(print => print(output)) catch e {
     fail Failure { exit_code: lost_output, message: "the output is incomplete: {e.text()}" }
   }

@@ -12,9 +12,47 @@ fn refusal(exit_code: u8, message: Str) -> CommandResult {
   CommandResult { exit_code, stderr: "cellplan: {message}\n" }
 }
 
-test "the routings are read" with scenarios {
+test "a whole plan is printed" with scenarios {
   with_tool(() => {
-    expect run_command("in.csv") == CommandResult { stdout: "2 machines and 1 parts\n" }
+    stdout = """
+      2 machines and 1 part in 2 cells
+      Cell  Parts  Machines
+         1      0  Lathe
+         2      1  Saw
+
+      Block chart (# is work in the part's own cell, and x is work in another)
+          | L |   |
+          | a |   |
+          | t | S |
+          | h | a |
+          | e | w |
+      ----+---+---+
+      Pin | x | # |
+      ----+---+---+
+
+      Remaining transfers: 100 trips a year
+      Trips  From          To
+        100  Saw (cell 2)  Lathe (cell 1)
+
+      Overloaded today
+      Machine  Hours  Capacity
+      Lathe      200     150.5
+
+      """
+    expect run_command("in.csv --max-size 1 --capacity 150.5") == CommandResult { stdout }
+  })
+}
+
+test "size limits that can't be met are refused" with scenarios {
+  with_tool(() => {
+    expect run_command("in.csv --min-size 3")
+      == refusal(1, "2 machines can't be divided into cells of 3 to 6")
+    expect run_command("in.csv --min-size 7").exit_code == 2
+    expect run_command("in.csv --min-size 0").exit_code == 2
+
+    huge = Int.max_value()
+    expect run_command("in.csv --min-size {huge} --max-size {huge}").exit_code == 1
+    expect run_command("in.csv --max-size {huge}").exit_code == 0
   })
 }
 

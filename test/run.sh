@@ -19,9 +19,8 @@ expect_text() {
 }
 
 printf 'part,quantity,operation,machine,hours\nPin,1,10,Saw,1\n' > in
-echo '1 machines and 1 parts' > expected
 expect_exit 0 "$PROGRAM" in
-diff expected out
+expect_text out '1 machine and 1 part in 1 cell'
 
 expect_exit 2 "$PROGRAM" missing
 expect_text err 'no such file or folder'

@@ -1,0 +1,24 @@
+import ./samples { layout_of, part_through, shop_of }
+
+test "a brief list of transfers still adds up" {
+  workshop = shop_of(13, 0, [part_through(1000, List.filled_by(13, machine => Size(machine)))])
+  cells = layout_of(List.filled_by(13, machine => Size(machine)), 1)
+  expect transfer_section(workshop, cells, false).lines().size == 2 + 12
+
+  brief = transfer_section(workshop, cells, true)
+  expect brief.starts_with("Remaining transfers: 12,000 trips a year\n")
+  expect brief.count("\n1,000  M") == 10
+  expect brief.ends_with("\n2,000  all others\n")
+}
+
+test "a full machine isn't overloaded, and the smallest overload shows" {
+  var workshop = shop_of(1, 2000, [part_through(2000, [0])])
+  expect overload_section(workshop) is none
+  workshop.parts[0].routing[0].load += 0.000000001
+  expect overload_section(workshop) == """
+    Overloaded today
+    Machine  Hours  Capacity
+    M0       2,001     2,000
+
+    """
+}
