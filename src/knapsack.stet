@@ -1,0 +1,80 @@
+// Chooses the work that a duplicate takes over. This is a knapsack problem with a floor as well as
+// a ceiling: the copy mustn't take too much, and mustn't leave too much to the original.
+
+// A saving may be negative, and such an item is still worth taking if it's needed to reach the
+// floor.
+pub data Item { saving: Int, load: Int } where load >= 0
+
+// That's enough to try every choice among 19 items, and bounds usually settle far more. After that
+// many steps, the best choice so far stands.
+const max_steps = 1 << 20
+
+// Returns the positions of the items that save most, with a total load from `least` to `most`. It's
+// none if no such choice was found that saves more than `to_beat`.
+pub fn choose(items: [Item], least: Int, most: Int, to_beat: Int) -> List<Size>? {
+  require most >= 0
+
+  var order = List<Size>()
+  for position, item in items {
+    if item.saving > 0 or (least > 0 and item.load > 0) { order.push(position) }
+  }
+
+  order.sort_with((a, b) => saves_more_per_load(items[a], items[b]))
+  ranks = try Ranked(order.map(position => items[position]), least, most).search(to_beat)
+  ranks.map(rank => order[rank]).sorted()
+}
+
+fn saves_more_per_load(a: Item, b: Item) -> Bool {
+  i128(a.saving) * i128(b.load) > i128(b.saving) * i128(a.load)
+}
+
+// The items from best to worst. `ahead[at]` totals the loads and the positive savings from `at` on.
+type Ranked { items: List<Item>, ahead: List<Item>, least: Int, most: Int }
+
+fn Ranked.new(take items: List<Item>, least: Int, most: Int) -> Ranked {
+  var ahead = List.filled(items.size + 1, Item { saving: 0, load: 0 })
+  for at, item in reverse items {
+    next = ahead[at + 1]
+    ahead[at] = Item { saving: next.saving + max(item.saving, 0), load: next.load + item.load }
+  }
+
+  Ranked { items, ahead, least, most }
+}
+
+// Whether adding items from `at` on might give a choice that beats `best`. None of them saves more
+// for its load than the first does, which gives the bounds.
+fn Ranked.is_promising(self, at: Size, saving: Int, load: Int, best: Int) -> Bool {
+  next = @items.get(at) else return false
+  if load + @ahead[at].load < @least or saving + @ahead[at].saving <= best { return false }
+  if next.saving <= 0 and load >= @least { return false }
+
+  further_load = if next.saving > 0 { @most - load } else { @least - load }
+  i128(further_load) * i128(next.saving) >= i128(best + 1 - saving) * i128(next.load)
+}
+
+// Depth-first branch and bound. It tries taking an item before leaving it, so its first choice is
+// the greedy one.
+fn Ranked.search(self, to_beat: Int) -> List<Size>? {
+  var taken = List<Size>(), at: Size = 0, saving = 0, load = 0
+  var best: List<Size>? = none, best_saving = to_beat
+  for _ in 0..@items.size + max_steps {
+    if @is_promising(at, saving, load, best_saving) {
+      if @items[at].load <= @most - load {
+        taken.push(at)
+        saving += @items[at].saving
+        load += @items[at].load
+      }
+
+      at += 1
+      continue
+    }
+
+    if load >= @least and saving > best_saving { (best, best_saving) = (taken, saving) }
+    dropped = taken.pop() else break
+    saving -= @items[dropped].saving
+    load -= @items[dropped].load
+    at = dropped + 1
+  }
+
+  best
+}

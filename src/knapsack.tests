@@ -1,0 +1,46 @@
+fn items_of(pairs: [(Int, Int)]) -> List<Item> {
+  pairs.map(((saving, load)) => Item { saving, load })
+}
+
+test "it does better than the greedy choice" {
+  expect choose(items_of([(7, 6), (5, 5), (5, 5)]), 0, 10, 0) == [1, 2]
+}
+
+test "work that costs trips is taken only to reach the floor" {
+  items = items_of([(9, 2), (-1, 3), (-4, 3), (0, 1)])
+  expect choose(items, 0, 10, 0) == [0]
+  expect choose(items, 6, 10, 0) == [0, 1, 3]
+  expect choose(items, 10, 10, 0) is none
+}
+
+test "a hard case ends, with a choice that fits" {
+  // Every load is even and the room is odd, so the bound is never reached.
+  items = List.filled(60, Item { saving: 2, load: 2 })
+  expect choose(items, 0, 61, 0)?.size == 30
+}
+
+type Drawn = List<(u8, u8)> where it.size <= 8
+
+test "it saves as much as the best of all choices" (drawn: Drawn, floor: u8, room: u8, bar: u8) {
+  items = drawn.map(((saving, load)) => Item { saving: Int(saving % 15) - 5, load: load % 9 })
+  (least, most, to_beat) = (Int(floor % 20) - 5, Int(room % 25), Int(bar % 4))
+
+  var savings = List<Int>()
+  for subset in 0..1 << items.size {
+    var saving = 0, load = 0
+    for position, item in items {
+      if ((subset >> position) & 1) == 1 {
+        (saving, load) = (saving + item.saving, load + item.load)
+      }
+    }
+
+    if least <= load <= most and saving > to_beat { savings.push(saving) }
+  }
+
+  found = choose(items, least, most, to_beat)
+  expect found.map(chosen => chosen.sum(position => items[position].saving)) == savings.max()
+  if found is some(chosen) {
+    expect Set.of(chosen).size == chosen.size
+    expect least <= chosen.sum(position => items[position].load) <= most
+  }
+}
