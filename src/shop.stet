@@ -23,8 +23,17 @@ pub fn Part.machines(self) -> List<Size> {
 
 pub data Shop { machines: List<Machine>, parts: List<Part> }
 
+spec fn load_on(machine: Int, routing: [Operation]) -> Int {
+  routing.sum(operation => if operation.machine == machine { operation.load.units } else { 0 })
+}
+
 // The hours of work that each machine has in a year.
 pub fn Shop.loads(self) -> List<Hours> {
+  claim result.size == @machines.size
+  claim every machine, load in result {
+    load.units == @parts.sum(part => load_on(machine, part.routing))
+  }
+
   var loads = List.filled(@machines.size, Hours.units(0))
   for part in @parts {
     for operation in part.routing { loads[operation.machine] += operation.load }

@@ -1,0 +1,65 @@
+// A shop in its cells, to which duplicates can be added. The search for duplicates only proposes.
+// Every figure that the planner sees is measured here, from the rewritten routings.
+import ./layout { Layout }
+import ./shop { Hours, Shop }
+import ./transfers { total_trips, walked_trips }
+
+pub data Floor { workshop: Shop, cells: Layout }
+
+// The operations `first..end` of a part's routing, which are all on one machine.
+pub data Visit { part: Size, first: Size, end: Size }
+
+// To put a copy of `machine` in `cell`, and move these visits to it.
+pub data Proposal { machine: Size, cell: Size, visits: List<Visit> }
+
+pub type Duplicate {
+  pub readonly proposal: Proposal,
+  pub readonly trips_saved: Int,
+  pub readonly trips_left: Int,
+  pub readonly original_load: Hours,
+  pub readonly copy_load: Hours,
+  pub readonly capacity: Hours,
+}
+  claim @trips_saved > 0
+  claim @original_load <= @capacity and @copy_load <= @capacity
+
+pub type Refusal = no_room | saves_nothing | overloads
+
+// The copy becomes the last machine of the new floor.
+pub fn Floor.with_duplicate(self, proposal: Proposal) -> (Floor, Duplicate) {
+  claim if succeeds {
+    (after, added) = result
+    after.cells.cell_of == @cells.cell_of + [proposal.cell]
+      and after.cells.limits == @cells.limits
+      and added.trips_left == walked_trips(after.workshop.parts, after.cells.cell_of)
+      and added.trips_left + added.trips_saved == walked_trips(@workshop.parts, @cells.cell_of)
+  }
+
+  cells = Layout.checked(@cells.cell_of + [proposal.cell], @cells.limits) else fail Refusal.no_room
+  workshop = rerouted(@workshop, proposal)
+
+  trips_left = total_trips(workshop.parts, cells.cell_of)
+  trips_saved = total_trips(@workshop.parts, @cells.cell_of) - trips_left
+  if trips_saved <= 0 { fail Refusal.saves_nothing }
+
+  loads = workshop.loads()
+  (original_load, copy_load) = (loads[proposal.machine], loads[@workshop.machines.size])
+  capacity = @workshop.machines[proposal.machine].capacity
+  if original_load > capacity or copy_load > capacity { fail Refusal.overloads }
+
+  duplicate = Duplicate { proposal, trips_saved, trips_left, original_load, copy_load, capacity }
+  (Floor { workshop, cells }, duplicate)
+}
+
+fn rerouted(take workshop: Shop, proposal: Proposal) -> Shop {
+  new_machine = workshop.machines.size
+  workshop.machines.push(workshop.machines[proposal.machine])
+  for visit in proposal.visits {
+    for edit operation in workshop.parts[visit.part].routing[visit.first..visit.end] {
+      if operation.machine != proposal.machine { panic("a copy takes only its original's work") }
+      operation.machine = new_machine
+    }
+  }
+
+  workshop
+}

@@ -1,0 +1,27 @@
+import ./samples { layout_of, part_through, shop_of }
+
+// Machine 1 is in cell 0. It has 30 hours of work from that cell, and some from cell 1.
+fn sample(visitors: u32, capacity: Int, most: Size) -> Floor {
+  parts = [part_through(30, [0, 1]), part_through(visitors, [2, 1, 3])]
+  Floor { workshop: shop_of(4, capacity, parts), cells: layout_of([0, 0, 1, 1], most) }
+}
+
+fn moving(part: Size) -> Proposal {
+  Proposal { machine: 1, cell: 1, visits: [Visit { part, first: 1, end: 2 }] }
+}
+
+test "a duplicate takes over its visits, and may leave the original exactly full" {
+  (after, added) = sample(20, 30, 3).with_duplicate(moving(1))
+  expect after.workshop.parts[1].routing.map(operation => operation.machine) == [2, 4, 3]
+  expect after.cells.machines_in(1) == [2, 3, 4]
+  expect added.trips_saved == 40 and added.trips_left == 0
+  expect added.original_load == 30 and added.copy_load == 20
+}
+
+test "a harmful proposal is refused" {
+  expect sample(20, 30, 2).with_duplicate(moving(1)) fails :no_room
+  expect sample(20, 30, 3).with_duplicate(moving(0)) fails :saves_nothing
+  expect sample(0, 30, 3).with_duplicate(moving(1)) fails :saves_nothing
+  expect sample(20, 29, 3).with_duplicate(moving(1)) fails :overloads
+  expect sample(31, 30, 3).with_duplicate(moving(1)) fails :overloads
+}
