@@ -1,0 +1,86 @@
+import ./samples { hours, layout_of, part_through, random_shop, shop_of }
+import ./shop { Part }
+import ./transfers { total_trips }
+
+fn two_cells(capacity: Int, most: Size, parts: [Part]) -> Floor {
+  Floor { workshop: shop_of(4, capacity, parts), cells: layout_of([0, 0, 1, 1], most) }
+}
+
+fn suggested(take shop_floor: Floor) -> List<Duplicate> { suggest(edit shop_floor, 10) }
+
+test "a trip that either of two copies would save is saved once" {
+  expect suggested(two_cells(99, 3, [part_through(7, [1, 2])])).map(added => added.trips_saved)
+    == [7]
+}
+
+test "a copy takes only the work that fits" {
+  parts = [part_through(6, [2, 1, 3]), part_through(5, [2, 1, 3]), part_through(5, [2, 1, 3])]
+  first = suggested(two_cells(10, 3, parts))[0]
+  expect first.proposal.visits.map(visit => visit.part) == [1, 2]
+  expect first.trips_saved == 20 and first.original_load == 6 and first.copy_load == 10
+}
+
+test "a full cell and more work than two copies can do are obstacles" {
+  parts = [part_through(7, [2, 1, 3])]
+  expect suggested(two_cells(99, 2, parts)).is_empty()
+  expect openings(two_cells(99, 2, parts))[0]
+    == Opening { machine: 1, cell: 1, potential: 14, obstacle: :cell_is_full }
+  expect suggested(two_cells(3, 3, parts)).is_empty()
+  expect openings(two_cells(3, 3, parts))[0].obstacle == :too_much_work
+}
+
+// The model: moves the machine's operations that have a bit in `subset` to a copy. It's none if
+// that overloads either one, or parts two operations that follow each other on the machine.
+fn plainly_moved(shop_floor: Floor, machine: Size, subset: Int) -> List<Part>? {
+  var parts = shop_floor.workshop.parts, bits = subset, kept = hours(0), moved = hours(0)
+  for edit part in parts {
+    var previous_moved: Bool? = none
+    for edit operation in part.routing {
+      if operation.machine != machine {
+        previous_moved = none
+        continue
+      }
+
+      moves = bits % 2 == 1
+      if previous_moved == (not moves) { return none }
+      (bits, previous_moved) = (bits / 2, moves)
+      if moves { moved += operation.load } else { kept += operation.load }
+      if moves { operation.machine = shop_floor.workshop.machines.size }
+    }
+  }
+
+  if max(kept, moved) <= shop_floor.workshop.machines[machine].capacity { parts } else { none }
+}
+
+// The fewest trips with at most one duplicate, by trying every machine, cell and share of the work.
+fn fewest_trips(shop_floor: Floor) -> Int {
+  Floor { workshop, cells } = shop_floor
+  var fewest = total_trips(workshop.parts, cells.cell_of)
+  for machine in 0..workshop.machines.size {
+    uses = workshop.parts.sum(part => part.routing.count(operation => operation.machine == machine))
+    for subset in 0..1 << uses {
+      parts = plainly_moved(shop_floor, machine, subset) else continue
+      for cell in 0..cells.cell_count {
+        if cells.cell_of.count(other => other == cell) == cells.limits.most { continue }
+        fewest = min(fewest, total_trips(parts, cells.cell_of + [cell]))
+      }
+    }
+  }
+
+  fewest
+}
+
+test "each suggestion is the best there is, until none is left" (seed: u32) {
+  cells = layout_of([0, 0, 0, 1, 1, 2], 3 + seed % 2)
+  var shop_floor = Floor { workshop: random_shop(seed, 6, 5, 12), cells }
+  loop {
+    before = total_trips(shop_floor.workshop.parts, shop_floor.cells.cell_of)
+    fewest = fewest_trips(shop_floor)
+    [added] = suggest(edit shop_floor, 1) else {
+      expect fewest == before
+      return
+    }
+
+    expect added.trips_left == fewest and added.trips_saved == before - fewest
+  }
+}
