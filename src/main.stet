@@ -5,20 +5,23 @@ import io
 import system
 import ./cells { form_cells }
 import ./chart
+import ./duplicates
+import ./floor { Floor }
 import ./input
 import ./layout { Limits }
 import ./report
 import ./shop { Hours, Shop }
 
-type CellSize = Int where it >= 1
+type Count = Int where it >= 1
 type Capacity = Hours where it >= 0, "can't be negative"
 
 // Groups machines and parts into workshop cells, and suggests duplicate machines.
 data Options {
   routings: cli.File?,        // CSV with the columns part, quantity, operation, machine and hours
   capacity: Capacity = 2000,  // the hours that each machine can work in a year
-  min_size: CellSize = 1,     // the fewest machines in a cell
-  max_size: CellSize = 6,     // the most machines in a cell
+  min_size: Count = 1,        // the fewest machines in a cell
+  max_size: Count = 6,        // the most machines in a cell
+  max_duplicates: Count = 5,  // the most duplicates to suggest
   brief: Bool,                // leave out the chart and the long lists
 } where min_size <= max_size, "--min-size is above --max-size"
 
@@ -27,6 +30,8 @@ Options is cli.Cli {
   capacity as "--capacity HOURS",
   min_size as "--min-size N",
   max_size as "--max-size N"
+
+  max_duplicates as "--duplicates N"
 }
 
 type Failure { exit_code: u8, message: Text }
@@ -70,6 +75,11 @@ fn plan(workshop: Shop, options: Options) -> Text {
   if not options.brief { sections.push(chart.block_chart(workshop, formed)) }
   sections.push(report.transfer_section(workshop, formed, options.brief))
   if report.overload_section(workshop) is some(section) { sections.push(section) }
+
+  var shop_floor = Floor { workshop, cells: formed }
+  suggestions = duplicates.suggest(edit shop_floor, options.max_duplicates)
+  sections.push(report.duplicate_section(shop_floor, suggestions, options.brief))
+  if report.ruled_out_section(shop_floor) is some(section) { sections.push(section) }
   sections.join("\n")
 }
 

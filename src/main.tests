@@ -38,6 +38,13 @@ test "a whole plan is printed" with scenarios {
       Machine  Hours  Capacity
       Lathe      200     150.5
 
+      Worthwhile duplicates: none found
+
+      Ruled out
+      Machine  For cell  Saves up to  But
+      Lathe           2          100  the cell is full
+      Saw             1          100  the cell is full
+
       """
     expect run_command("in.csv --max-size 1 --capacity 150.5") == CommandResult { stdout }
   })

@@ -1,10 +1,13 @@
 // The sections of the printed plan, apart from the chart. People count cells from 1.
 import unicode
+import ./duplicates { Obstacle }
+import ./floor { Duplicate, Floor }
 import ./layout { Layout }
 import ./shop { Hours, Shop }
 import ./transfers
 
 const brief_transfer_count = 10
+const ruled_out_count = 3
 
 // Rounds up, so that an overload never looks like a fit.
 fn load_text(load: Hours) -> Text { load.to_int(:up).with_commas() }
@@ -65,4 +68,51 @@ pub fn transfer_section(workshop: Shop, cells: Layout, is_brief: Bool) -> Text {
   }
 
   title + unicode.format_table(rows, [:right])
+}
+
+// `after` is the floor with all of the duplicates on it.
+pub fn duplicate_section(after: Floor, suggestions: [Duplicate], is_brief: Bool) -> Text {
+  if suggestions.is_empty() { return "Worthwhile duplicates: none found\n" }
+
+  var section = "Worthwhile duplicates (each assumes the ones before it)\n"
+  for rank, added in suggestions {
+    proposal = added.proposal
+    name = after.workshop.machines[proposal.machine].name
+    home = after.cells.cell_of[proposal.machine]
+    section.add("{rank + 1}. Another {name} in cell {proposal.cell + 1} ")
+    section.add("saves {trips_text(added.trips_saved)} a year, ")
+    section.add("leaving {added.trips_left.with_commas()}.\n")
+    section.add("   Hours: {load_text(added.copy_load)} on the copy ")
+    section.add("and {load_text(added.original_load)} in cell {home + 1}, ")
+    section.add("of {capacity_text(added.capacity)} each.\n")
+    if is_brief { continue }
+
+    for visit in proposal.visits {
+      part = after.workshop.parts[visit.part]
+      for operation in part.routing[visit.first..visit.end] {
+        section.add("   Move {part.name}, operation {operation.number}.\n")
+      }
+    }
+  }
+
+  section
+}
+
+table reason_for(obstacle: Obstacle) -> Str {
+  :too_much_work => "two copies can't do all of its work"
+  :cell_is_full  => "the cell is full"
+}
+
+// The copies that would save most if a limit weren't in the way, or none if there are none.
+pub fn ruled_out_section(after: Floor) -> Text? {
+  var rows: List<List<Text>> = [["Machine", "For cell", "Saves up to", "But"]]
+  for opening in duplicates.openings(after) {
+    obstacle = opening.obstacle else continue
+    name = after.workshop.machines[opening.machine].name
+    rows.push([name, "{opening.cell + 1}", opening.potential.with_commas(), reason_for(obstacle)])
+    if rows.size > ruled_out_count { break }
+  }
+
+  if rows.size == 1 { return none }
+  "Ruled out\n" + unicode.format_table(rows, [:left, :right, :right])
 }

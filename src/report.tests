@@ -22,3 +22,18 @@ test "a full machine isn't overloaded, and the smallest overload shows" {
 
     """
 }
+
+test "a duplicate is shown with its saving, its hours and the work to move" {
+  parts = [part_through(30, [0, 1]), part_through(20, [2, 1, 1, 3]), part_through(3, [0, 3])]
+  var after = Floor { workshop: shop_of(4, 45, parts), cells: layout_of([0, 0, 1, 1], 3) }
+  suggestions = duplicates.suggest(edit after, 1)
+  brief = """
+    Worthwhile duplicates (each assumes the ones before it)
+    1. Another M1 in cell 2 saves 40 trips a year, leaving 3.
+       Hours: 40 on the copy and 30 in cell 1, of 45 each.
+
+    """
+  expect duplicate_section(after, suggestions, true) == brief
+  expect duplicate_section(after, suggestions, false)
+    == "{brief}   Move P1, operation 20.\n   Move P1, operation 30.\n"
+}
