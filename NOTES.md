@@ -1,7 +1,7 @@
 # Notes
 
 ## Open questions
-- **Does a duplicate count toward its cell's size?** The spec says that size limits always hold, so it does, and a full cell gets no duplicate.
+- **Does a duplicate count toward its cell's size?** The spec says that size limits always hold, so it does, and a full cell gets no duplicate. `--spare` keeps places free for them.
 - **When is a machine overloaded?** The spec gives no capacities. "Machine hours" is read as hours for each piece at each operation, and a machine has 2,000 hours a year unless the planner says otherwise. A duplicate has the capacity of its original.
 
 ## Rules that must always hold

@@ -61,6 +61,10 @@ pub fn Layout.of_groups(groups: [Group], machine_count: Size, limits: Limits) ->
   Layout.checked(cell_of, limits)
 }
 
+pub fn Layout.with_room_for(self, extra: Size) -> Layout {
+  Layout { ..self, limits: Limits { least: @limits.least, most: @limits.most + extra } }
+}
+
 pub fn Layout.machines_in(self, cell: Size) -> List<Size> {
   var machines = List<Size>()
   for machine, its_cell in @cell_of {

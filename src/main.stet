@@ -8,7 +8,7 @@ import ./chart
 import ./duplicates
 import ./floor { Floor }
 import ./input
-import ./layout { Limits }
+import ./layout { Layout, Limits }
 import ./report
 import ./shop { Hours, Shop }
 
@@ -21,15 +21,18 @@ data Options {
   capacity: Capacity = 2000,  // the hours that each machine can work in a year
   min_size: Count = 1,        // the fewest machines in a cell
   max_size: Count = 6,        // the most machines in a cell
+  spare: Size = 0,            // the places in each cell to keep free for duplicates
   max_duplicates: Count = 5,  // the most duplicates to suggest
   brief: Bool,                // leave out the chart and the long lists
-} where min_size <= max_size, "--min-size is above --max-size"
+} where min_size <= max_size - spare, "--min-size plus --spare is above --max-size"
 
 Options is cli.Cli {
   routings as "ROUTINGS",
   capacity as "--capacity HOURS",
   min_size as "--min-size N",
   max_size as "--max-size N"
+
+  spare as "--spare N"
 
   max_duplicates as "--duplicates N"
 }
@@ -62,15 +65,31 @@ fn read_csv<T: Owned>(
   }
 }
 
-fn plan(workshop: Shop, options: Options) -> Text {
-  limits = Limits { least: options.min_size, most: options.max_size }
+// The search fills cells to save trips, so it gets a lower limit if places are to stay free.
+fn lay_out(workshop: Shop, options: Options) -> Layout {
+  claim if succeeds {
+    result.cell_of.size == workshop.machines.size
+      and result.limits.least == options.min_size
+      and result.limits.most == options.max_size
+  }
+
+  claim every cell_count: Size {
+    room = cell_count * (options.max_size - options.spare)
+    if cell_count * options.min_size <= workshop.machines.size <= room { succeeds }
+  }
+
+  limits = Limits { least: options.min_size, most: options.max_size - options.spare }
   if not limits.can_hold(workshop.machines.size) {
     machines = workshop.machines.size.with_noun("machine", "machines")
     message = "{machines} can't be divided into cells of {limits.least} to {limits.most}"
     fail Failure { exit_code: bad_input, message }
   }
 
-  formed = form_cells(workshop, limits)
+  form_cells(workshop, limits).with_room_for(options.spare)
+}
+
+fn plan(workshop: Shop, options: Options) -> Text {
+  formed = lay_out(workshop, options)
   var sections: List<Text> = [report.cell_section(workshop, formed)]
   if not options.brief { sections.push(chart.block_chart(workshop, formed)) }
   sections.push(report.transfer_section(workshop, formed, options.brief))

@@ -50,6 +50,16 @@ test "a whole plan is printed" with scenarios {
   })
 }
 
+test "a spare place is left free, and a duplicate may take it" with scenarios {
+  with_tool(() => {
+    expect run_command("in.csv --max-size 2").stdout.contains("in 1 cell\n")
+    printed = run_command("in.csv --max-size 2 --spare 1").stdout
+    expect printed.contains("in 2 cells\n")
+    expect printed.contains("1. Another Lathe in cell 2 saves 100 trips a year, leaving 0.\n")
+    expect run_command("in.csv --max-size 2 --spare 2").exit_code == 2
+  })
+}
+
 test "size limits that can't be met are refused" with scenarios {
   with_tool(() => {
     expect run_command("in.csv --min-size 3")
