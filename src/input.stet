@@ -6,8 +6,13 @@ import ./shop { Hours, Machine, Operation, Part, Shop }
 pub data Mistake { line: Int, message: Text }
 
 data RoutingRow { part: Text, quantity: u32, operation: Int, machine: Text, hours: Hours }
+data MachineRow { machine: Text, capacity: Hours }
 
 RoutingRow is csv.Csv
+MachineRow is csv.Csv
+
+// The machines that routings may name. A list's keys are the names' `unicode.name_key`.
+pub type Inventory = any_machine(capacity: Hours) | listed(Map<Text, Machine>)
 
 // What the rows so far say. Each Map's key is a name's `unicode.name_key`.
 type Draft { machines: Map<Text, DraftMachine> = Map(), parts: Map<Text, DraftPart> = Map() }
@@ -17,11 +22,31 @@ type DraftPart { name: Text, quantity: u32, steps: List<DraftStep> = [] }
 // Until the machines are sorted, an operation names its machine by `arrival`.
 type DraftStep { operation: Operation, line: Int }
 
+// Reads a row for each machine.
+pub fn read_machines(text: Str) -> Inventory {
+  var machines = Map<Text, Machine>()
+  each_row<MachineRow>(text, (row, line) => {
+    key = key_of(row.machine, "machine", line)
+    if machines.has(key) {
+      fail Mistake { line, message: "{row.machine} is listed twice" }
+    }
+
+    if row.capacity < 0 { fail Mistake { line, message: "the capacity is negative" } }
+    machines[key] = Machine { name: row.machine, capacity: row.capacity }
+  })
+
+  :listed(machines)
+}
+
 // Reads a row for each operation. The machines and the parts come out sorted by name, so that the
 // order of the rows can't change the plan.
-pub fn read_routings(text: Str, capacity: Hours) -> Shop {
+pub fn read_routings(text: Str, inventory: Inventory) -> Shop {
   var draft = Draft {}
-  each_row<RoutingRow>(text, (row, line) => draft.add_operation(row, line, capacity))
+  if inventory is :listed(machines) {
+    for key, machine in machines { draft.add_machine(key, machine) }
+  }
+
+  each_row<RoutingRow>(text, (row, line) => draft.add_operation(row, line, inventory))
   if draft.parts.is_empty() { fail Mistake { line: 1, message: "there are no operations" } }
   draft.into_shop()
 }
@@ -49,15 +74,21 @@ fn key_of(name: Str, kind: Str, line: Int) -> Text {
   key
 }
 
-fn Draft.add_operation(edit self, row: RoutingRow, line: Int, capacity: Hours) {
+fn Draft.add_machine(edit self, key: Str, take machine: Machine) {
+  @machines[key] = DraftMachine { machine, arrival: @machines.size }
+}
+
+fn Draft.add_operation(edit self, row: RoutingRow, line: Int, inventory: Inventory) {
   part_key = key_of(row.part, "part", line)
   machine_key = key_of(row.machine, "machine", line)
   if row.hours < 0 { fail Mistake { line, message: "the hours are negative" } }
 
-  arrival = @machines.size
-  edit used = @machines.get_or_insert_by(machine_key, () => {
-    DraftMachine { machine: Machine { name: row.machine, capacity }, arrival }
-  })
+  if inventory is :any_machine(capacity) and not @machines.has(machine_key) {
+    @add_machine(machine_key, Machine { name: row.machine, capacity })
+  }
+
+  edit used = @machines.get(machine_key)
+    else fail Mistake { line, message: "{row.machine} isn't in the list of machines" }
 
   // Since a machine's total fits, so does any share of it that's added up later.
   load = row.hours.mul_div(row.quantity, 1, :down) else fail too_many_hours(row.machine, line)

@@ -1,6 +1,6 @@
 const header = "part,quantity,operation,machine,hours\n"
 
-fn parse(rows: Str) -> Shop { read_routings("{header}{rows}", 2000) }
+fn parse(rows: Str) -> Shop { read_routings("{header}{rows}", :any_machine(2000)) }
 
 fn complaint(rows: Str) -> Text {
   _ = parse(rows) catch Mistake(mistake) { return "{mistake.line}: {mistake.message}" }
@@ -24,7 +24,7 @@ test "the order of the rows makes no difference" {
 
 test "a spreadsheet's export is read" {
   text = "\u{feff}Machine;Note; Part ;Hours;Operation;Quantity\r\nSaw;rough; Rib ;0,5;10;4\r\n"
-  expect read_routings(text, 2000) == parse("Rib,4,10,Saw,0.5")
+  expect read_routings(text, :any_machine(2000)) == parse("Rib,4,10,Saw,0.5")
 }
 
 test complaint {
@@ -51,6 +51,33 @@ test "damaged input is read or refused, and never panics" (position: u16, new_by
   var bytes = concat([header, "\"Rib, left\",10,20,Saw,0.5\nPin,3,5,Mill,2\nPin,3,6,Saw,1\n"])
   at = Int(position) % bytes.size
   if new_byte is some(byte) { bytes[at] = byte } else { bytes.truncate(at) }
-  found = read_routings(bytes.utf8_lossy(), 2000) catch _ { return }
+  found = read_routings(bytes.utf8_lossy(), :any_machine(2000)) catch _ { return }
   expect found.loads().all(load => load >= 0)
+}
+
+test "a list gives each machine its capacity, keeps idle ones and catches a misspelling" {
+  inventory = read_machines("machine,capacity\nSaw,100\nIdle,0\nMill,3500.5\n")
+  found = read_routings("{header}a,1,1,MILL,3\na,1,2,Saw,1\n", inventory)
+  expect found.machines == [
+    Machine { name: "Idle", capacity: 0 },
+    Machine { name: "Mill", capacity: 3500.5 },
+    Machine { name: "Saw", capacity: 100 },
+  ]
+  expect found.loads() == [0, 3, 1]
+  expect read_routings("{header}a,1,1,Mil,3\n", inventory) fails Mistake {
+    line: 2,
+    message: "Mil isn't in the list of machines",
+  }
+}
+
+test "mistakes in a list of machines" {
+  expect read_machines("machine,capacity\nSaw,1\nsaw,2\n") fails Mistake {
+    line: 3,
+    message: "saw is listed twice",
+  }
+
+  expect read_machines("machine,capacity\nSaw,-1\n") fails Mistake {
+    line: 2,
+    message: "the capacity is negative",
+  }
 }

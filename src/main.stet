@@ -12,22 +12,29 @@ import ./layout { Layout, Limits }
 import ./report
 import ./shop { Hours, Shop }
 
+const one_shift: Hours = 2000
+
 type Count = Int where it >= 1
 type Capacity = Hours where it >= 0, "can't be negative"
 
 // Groups machines and parts into workshop cells, and suggests duplicate machines.
 data Options {
   routings: cli.File?,        // CSV with the columns part, quantity, operation, machine and hours
-  capacity: Capacity = 2000,  // the hours that each machine can work in a year
+  machines: cli.File?,        // CSV with the columns machine and capacity, for every machine
+  capacity: Capacity?,        // the hours that each machine can work in a year (2000 by default)
   min_size: Count = 1,        // the fewest machines in a cell
   max_size: Count = 6,        // the most machines in a cell
   spare: Size = 0,            // the places in each cell to keep free for duplicates
   max_duplicates: Count = 5,  // the most duplicates to suggest
   brief: Bool,                // leave out the chart and the long lists
-} where min_size <= max_size - spare, "--min-size plus --spare is above --max-size"
+}
+  where min_size <= max_size - spare, "--min-size plus --spare is above --max-size",
+    machines is none or capacity is none, "give --machines or --capacity, but not both"
 
 Options is cli.Cli {
-  routings as "ROUTINGS",
+  routings as "ROUTINGS"
+
+  machines as "--machines FILE",
   capacity as "--capacity HOURS",
   min_size as "--min-size N",
   max_size as "--max-size N"
@@ -103,7 +110,13 @@ fn plan(workshop: Shop, options: Options) -> Text {
 }
 
 fn run(options: Options) {
-  workshop = read_csv(options.routings, text => input.read_routings(text, options.capacity))
+  inventory = if options.machines is some(file) {
+    read_csv(file, input.read_machines)
+  } else {
+    input.Inventory.any_machine(options.capacity else one_shift)
+  }
+
+  workshop = read_csv(options.routings, text => input.read_routings(text, inventory))
   output = plan(workshop, options)
   io.with_stdout(print => print(output)) catch e {
     fail Failure { exit_code: lost_output, message: "the output is incomplete: {e.text()}" }

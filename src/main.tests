@@ -60,6 +60,15 @@ test "a spare place is left free, and a duplicate may take it" with scenarios {
   })
 }
 
+test "each machine's own capacity decides which is duplicated" with scenarios {
+  with_tool(() => {
+    write_file("machines.csv", "machine,capacity\nSaw,100\nLathe,199\n")
+    printed = run_command("in.csv --machines machines.csv --max-size 2 --spare 1").stdout
+    expect printed.contains("1. Another Saw in cell 1 saves 100 trips a year, leaving 0.\n")
+    expect run_command("in.csv --machines machines.csv --capacity 9").exit_code == 2
+  })
+}
+
 test "size limits that can't be met are refused" with scenarios {
   with_tool(() => {
     expect run_command("in.csv --min-size 3")
