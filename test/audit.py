@@ -1,0 +1,140 @@
+#!/usr/bin/env python3
+"""Runs the built program on generated shops, and recounts what it prints from the routings."""
+import math
+import os
+import random
+import re
+import subprocess
+from collections import Counter
+
+
+def make_shop(rng, machine_count, part_count):
+    """Returns {part: (quantity, [(machine, hundredths of an hour)])}, in loose families."""
+    shop = {}
+    for part in range(part_count):
+        family = rng.randrange(0, machine_count, 5)
+        routing = []
+        for _ in range(rng.randint(1, 15)):
+            offset = rng.randrange(5 if rng.random() < 0.85 else machine_count)
+            routing.append((f"M{(family + offset) % machine_count}", rng.randrange(100)))
+        shop[f"P{part}"] = (rng.randrange(rng.choice([10, 300, 20_000])), routing)
+    return shop
+
+
+def to_csv(shop):
+    return "part,quantity,operation,machine,hours\n" + "".join(
+        f"{part},{quantity},{step},{machine},0.{time:02}\n"
+        for part, (quantity, routing) in shop.items()
+        for step, (machine, time) in enumerate(routing)
+    )
+
+
+def walk(shop, cell_of):
+    trips = Counter()
+    for quantity, routing in shop.values():
+        for (source, _), (target, _) in zip(routing, routing[1:]):
+            if cell_of[source] != cell_of[target]:
+                trips[source, target] += quantity
+    return +trips
+
+
+def hours(shop):
+    loads = Counter()
+    for quantity, routing in shop.values():
+        for machine, time in routing:
+            loads[machine] += quantity * time
+    return Counter({machine: math.ceil(load / 100) for machine, load in loads.items()})
+
+
+def numbers(line):
+    return [int(digits.replace(",", "")) for digits in re.findall(r"\b\d[\d,]*", line)]
+
+
+def audit_cells(shop, lines, least, most):
+    cell_of = {}
+    for line in lines[2:]:
+        cell, _, *machines = line.replace(",", "").split()
+        assert least <= len(machines) <= most, line
+        for machine in machines:
+            assert machine not in cell_of, line
+            cell_of[machine] = int(cell)
+    assert cell_of.keys() == hours(shop).keys()
+    return cell_of
+
+
+def audit_chart(shop, lines, cell_of, family_sizes):
+    rows = [line.replace("|", "").split() for line in lines if line.startswith("P")]
+    assert sorted(row[0] for row in rows) == sorted(shop)
+    homes = Counter()
+    for part, *marks in rows:
+        marked = {machine: mark for machine, mark in zip(cell_of, marks) if mark != "."}
+        assert marked.keys() == {machine for machine, _ in shop[part][1]}, part
+        [home] = {cell_of[machine] for machine, mark in marked.items() if mark == "#"}
+        homes[home] += 1
+    assert homes == +family_sizes
+
+
+def audit_transfers(shop, lines, cell_of):
+    trips = walk(shop, cell_of)
+    assert numbers(lines[0]) == [sum(trips.values())]
+    listed = [(tuple(re.findall(r"M\d+", line)), numbers(line)[0]) for line in lines[2:]]
+    assert sorted(listed) == sorted(trips.items())
+
+
+def audit_duplicates(shop, lines, cell_of, most, capacity):
+    """Follows each suggestion, which changes the shop. Returns how many there were."""
+    suggestions = "\n".join(lines).split(". Another ")[1:]
+    for copy, text in enumerate(suggestions):
+        cell, saved, left, copy_hours, original_hours, home = numbers(text)[:6]
+        before = sum(walk(shop, cell_of).values())
+        cell_of[copy] = cell
+        originals = set()
+        for part, step in re.findall(r"Move (\w+), operation (\d+)", text):
+            original, time = shop[part][1][int(step)]
+            shop[part][1][int(step)] = (copy, time)
+            originals.add(original)
+
+        [original] = originals
+        loads = hours(shop)
+        assert saved > 0 and before - saved == left == sum(walk(shop, cell_of).values()), text
+        assert loads[copy] == copy_hours <= capacity, text
+        assert loads[original] == original_hours <= capacity, text
+        assert cell_of[original] == home and list(cell_of.values()).count(cell) <= most, text
+    return len(suggestions)
+
+
+def audit(shop, least, most, spare, capacity):
+    options = f"--min-size {least} --max-size {most} --spare {spare} --capacity {capacity}"
+    command = [os.environ["PROGRAM"], *options.split()]
+    run = subprocess.run(command, input=to_csv(shop), capture_output=True, text=True)
+    count = len(hours(shop))
+    if not any(cells * least <= count <= cells * (most - spare) for cells in range(count + 1)):
+        assert run.returncode == 1 and "can't be divided" in run.stderr, run
+        return 0
+
+    assert run.returncode == 0, run.stderr
+    cells, *others = [section.splitlines() for section in run.stdout.split("\n\n")]
+    sections = {lines[0].split()[0]: lines for lines in others}
+    cell_of = audit_cells(shop, cells, least, most - spare)
+    audit_chart(shop, sections["Block"], cell_of, Counter(dict(map(numbers, cells[2:]))))
+    audit_transfers(shop, sections["Remaining"], cell_of)
+    return audit_duplicates(shop, sections["Worthwhile"], cell_of, most, capacity)
+
+
+def main():
+    rng = random.Random(1)
+    suggested = 0
+    for _ in range(200):
+        shop = make_shop(rng, rng.randint(1, 40), rng.randint(1, 80))
+        least, spare = rng.randint(1, 4), rng.randint(0, 2)
+        most = least + spare + rng.randint(0, 3)
+        suggested += audit(shop, least, most, spare, rng.choice(sorted(hours(shop).values())))
+    assert suggested > 200, suggested
+
+    # Half of this large shop's machines are overloaded.
+    shop = make_shop(rng, 300, 30_000)
+    assert audit(shop, 2, 6, 0, sorted(hours(shop).values())[150]) == 5
+
+
+if __name__ == "__main__":
+    main()
