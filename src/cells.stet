@@ -11,9 +11,20 @@ import ./transfers { total_trips }
 // These don't depend on the computer or the clock, so a shop always gets the same cells.
 const attempts = 4
 const rounds_per_machine = 5
+const work_per_attempt = 1_000_000_000
+
+// A round takes about a step for each machine in a cell, and each step weighs that cell against the
+// whole shop. So large cells get fewer rounds, which keeps the search to a few seconds.
+fn rounds_for(machine_count: Size, limits: Limits) -> Size {
+  cell_size = min(limits.most, machine_count)
+  min(
+    rounds_per_machine * machine_count,
+    work_per_attempt / (cell_size * cell_size * machine_count),
+  )
+}
 
 pub fn form_cells(workshop: Shop, limits: Limits) -> Layout {
-  require limits.can_hold(workshop.machines.size)
+  require workshop.machines.size > 0, limits.can_hold(workshop.machines.size)
   claim result.cell_of.size == workshop.machines.size and result.limits == limits
 
   count = workshop.machines.size
@@ -26,7 +37,7 @@ pub fn form_cells(workshop: Shop, limits: Limits) -> Layout {
   flows = search.flows_of(workshop)
   layouts = parallel.filled_by(attempts, attempt => {
     draft = drafts[attempt % drafts.size]
-    groups = search.improve(draft, flows, limits, rounds_per_machine * count, attempt)
+    groups = search.improve(draft, flows, limits, rounds_for(count, limits), attempt)
     in_name_order = groups.map(group => group.sorted()).sorted()
     Layout.of_groups(in_name_order, count, limits) else panic("the search keeps to the limits")
   })

@@ -49,3 +49,9 @@ test "every machine gets a cell, even with no traffic" (seed: u32, sizes: [u8; 3
   if not limits.can_hold(count) { return }
   expect form_cells(random_shop(seed, count, 5, seed % 3), limits).cell_of.size == count
 }
+
+test "only large cells in a large shop shorten the search" {
+  expect rounds_for(1000, Limits { least: 1, most: 6 }) == 5000
+  expect rounds_for(50, Limits { least: 1, most: 100 }) == 250
+  expect rounds_for(1000, Limits { least: 1, most: 100 }) == 100
+}

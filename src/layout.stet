@@ -80,25 +80,17 @@ fn Layout.operations_in(self, cell: Size, part: Part) -> Size {
 
 // A part belongs to the cell that does most of its operations, or the first such cell it reaches.
 pub fn Layout.home_of(self, part: Part) -> Size {
-  require every operation in part.routing { operation.machine < @cell_of.size }
   claim result < @cell_count
   claim every operation in part.routing {
     @operations_in(@cell_of[operation.machine], part) <= @operations_in(result, part)
   }
 
-  var home = @cell_of[part.routing[0].machine]
-  var most = @operations_in(home, part)
+  var visited = List<Size>()
   for at, operation in part.routing {
-    invariant most == @operations_in(home, part)
-    invariant every earlier in part.routing[..at] {
-      @operations_in(@cell_of[earlier.machine], part) <= most
-    }
+    invariant every earlier in part.routing[..at] { visited.has(@cell_of[earlier.machine]) }
 
-    cell = @cell_of[operation.machine]
-    if cell == home { continue }
-    done_there = @operations_in(cell, part)
-    if done_there > most { (home, most) = (cell, done_there) }
+    visited.push_unique(@cell_of[operation.machine])
   }
 
-  home
+  visited.min_by(cell => -@operations_in(cell, part)) else panic("a routing isn't empty")
 }
