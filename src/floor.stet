@@ -35,6 +35,13 @@ pub fn Floor.with_duplicate(self, proposal: Proposal) -> (Floor, Duplicate) {
       and added.trips_left + added.trips_saved == walked_trips(@workshop.parts, @cells.cell_of)
   }
 
+  claim if succeeds {
+    (after, added) = result
+    added.original_load == after.workshop.loads()[proposal.machine]
+      and added.copy_load == after.workshop.loads()[@workshop.machines.size]
+      and added.capacity == @workshop.machines[proposal.machine].capacity
+  }
+
   cells = Layout.checked(@cells.cell_of + [proposal.cell], @cells.limits) else fail Refusal.no_room
   workshop = rerouted(@workshop, proposal)
 
