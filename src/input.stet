@@ -59,7 +59,10 @@ fn each_row<T: csv.Csv + Owned>(text: Str, handle: fn(T, Int) fails Mistake) {
 
   var reader = csv.named_reader(text, separator)
   reader.rename_columns(name => name.trim().lower_ascii())
-  while reader.next() { handle(reader.decode<T>(options), reader.line) }
+  while reader.next() {
+    if reader.row.all(cell => cell.is_blank()) { continue }
+    handle(reader.decode<T>(options), reader.line)
+  }
 }
 
 fn key_of(name: Str, kind: Str, line: Int) -> Text {

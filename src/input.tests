@@ -27,6 +27,10 @@ test "a spreadsheet's export is read" {
   expect read_routings(text, :any_machine(2000)) == parse("Rib,4,10,Saw,0.5")
 }
 
+test "rows of empty cells are skipped" {
+  expect parse(",,,,\na,1,1,x,1\n, ,,,\n") == parse("a,1,1,x,1")
+}
+
 test complaint {
   ""                                       => "1: there are no operations"
   "a,0,1,x,0"                              => "accepted"
