@@ -83,6 +83,7 @@ fn dissolve_surplus(edit groups: List<Group>, likeness: [List<F64>], limits: Lim
   kept = max(groups.count(group => group.size >= limits.least), limits.fewest_cells(likeness.size))
   for surplus in groups.split_off(kept) {
     for machine in surplus {
+      // A group with room outranks any that's full, and there's always one.
       best = groups.find_max_by(group => {
         (group.size < limits.most, mean_likeness([machine], group, likeness))
       }) else panic("at least one group is kept")

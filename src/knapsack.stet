@@ -1,8 +1,7 @@
 // Chooses the work that a duplicate takes over. This is a knapsack problem with a floor as well as
 // a ceiling: the copy mustn't take too much, and mustn't leave too much to the original.
 
-// A saving may be negative, and such an item is still worth taking if it's needed to reach the
-// floor.
+// A saving may be negative, since an item that costs trips may be needed to reach the floor.
 pub data Item { saving: Int, load: Int } where load >= 0
 
 // That's enough to try every choice among 19 items, and bounds usually settle far more. After that

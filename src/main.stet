@@ -32,15 +32,12 @@ data Options {
     machines is none or capacity is none, "give --machines or --capacity, but not both"
 
 Options is cli.Cli {
-  routings as "ROUTINGS"
-
+  routings as "ROUTINGS",
   machines as "--machines FILE",
   capacity as "--capacity HOURS",
   min_size as "--min-size N",
-  max_size as "--max-size N"
-
-  spare as "--spare N"
-
+  max_size as "--max-size N",
+  spare as "--spare N",
   max_duplicates as "--duplicates N"
 }
 
