@@ -11,3 +11,18 @@
 4. A suggested duplicate saves trips, and just as many as it says.
 5. A suggested duplicate leaves neither copy with more work than it has hours.
 6. My size limits are refused only if no cells could meet them.
+
+## Other rules
+- A part belongs to the cell that does most of its operations. A tie goes to the one that it reaches first. A cell may have no parts of its own.
+- Arriving for the first operation and leaving after the last aren't trips.
+- A duplicate is worthwhile if it saves even one trip, since the planner gives no prices.
+- A duplicate takes whole visits from one existing copy: all of a part's pieces, and all of its consecutive operations there. It may take all of that copy's work.
+- An overloaded machine is duplicated only if the one copy ends its overload, so the copy may also take work that saves no trips. A machine with over twice its capacity in work is never duplicated.
+- "Ruled out" lists at most three copies that a full cell or too much work prevents, once the suggested ones are bought. They aren't suggestions.
+- Hours are compared exactly, and printed loads are rounded up to a whole hour.
+- The same data and options always give the same cells and duplicates, whatever the order of the rows.
+- Names match in any case, and are shown as first spelled. They can't be blank or have control characters.
+- A part's rows must agree on its quantity, and can't repeat an operation number.
+- A list of machines must have each one that the routings use, once. A listed machine with no work still gets a cell.
+- Columns may come in any order, and other columns and empty rows are ignored. Commas, tabs, bars or semicolons separate them. With semicolons, the decimal mark is a comma.
+- A quantity is from 0 to 4,294,967,295. Hours have up to nine decimal places, and a machine's yearly total can reach about 9 billion. Anything else is refused, and never rounded.
