@@ -1,4 +1,5 @@
 import ./layout { Layout }
+import ./plain_search
 import ./samples { part_through, random_shop, shop_of }
 import ./transfers { total_trips }
 
@@ -52,4 +53,15 @@ test "reshuffling reaches cells that no step leads to" {
   expect improve(pairs, flows, limits, 0, 1).size == 3
   expect improve(pairs, flows, limits, 20, 1).map(cell => cell.sorted()).sorted()
     == [[0, 1, 2], [3, 4, 5]]
+}
+
+// Small quantities make many ties, which both searches have to break in the same way.
+test "it takes the plain search's steps" (seed: u32, sizes: [u8; 4]) {
+  (size, cell_count) = (1 + Int(sizes[0] % 4), 1 + Int(sizes[1] % 20))
+  limits = Limits { least: 1 + Int(seed) % size, most: size + sizes[2] % 4 }
+  workshop = random_shop(seed, size * cell_count, sizes[3] % 60, each(1, u32.max_value()))
+  flows = flows_of(workshop)
+  draft = List.filled_by(cell_count, cell => List.filled_by(size, at => Size(cell * size + at)))
+  expect improve(draft, flows, limits, 12, seed)
+    == plain_search.improve(draft, flows, limits, 12, seed)
 }
