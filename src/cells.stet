@@ -42,6 +42,6 @@ pub fn form_cells(workshop: Shop, limits: Limits) -> Layout {
     Layout.of_groups(in_name_order, count, limits) else panic("the search keeps to the limits")
   })
 
-  layouts.min_by(found => total_trips(workshop.parts, found.cell_of))
+  layouts.min_by(found => total_trips(workshop, found.cell_of))
     else panic("there's at least one attempt")
 }

@@ -5,7 +5,7 @@ import ./samples { part_through, random_shop, shop_of }
 fn fewest_trips(workshop: Shop, limits: Limits, cell_of: [Size], cell_count: Size) -> Int? {
   if cell_of.size == workshop.machines.size {
     fits = cell_of.all(cell => cell_of.count(other => other == cell) >= limits.least)
-    return if fits { total_trips(workshop.parts, cell_of) } else { none }
+    return if fits { total_trips(workshop, cell_of) } else { none }
   }
 
   var found = List<Int>()
@@ -24,7 +24,7 @@ test "small shops get the best cells that there are" {
   workshop = random_shop(each(0..20), 8, 10, 50)
   (least, most) = each((1, 3), (2, 4), (3, 5))
   limits = Limits { least, most }
-  expect total_trips(workshop.parts, form_cells(workshop, limits).cell_of)
+  expect total_trips(workshop, form_cells(workshop, limits).cell_of)
     == fewest_trips(workshop, limits, [], 0)
 }
 

@@ -8,7 +8,7 @@ const legend = "# is work in the part's own cell, and x is work in another"
 // Each machine's column is two characters wide, and so is the bar before each cell.
 pub fn block_chart(workshop: Shop, cells: Layout) -> Text {
   groups = List.filled_by(cells.cell_count, cell => cells.machines_in(cell))
-  width = workshop.parts.map(part => unicode.display_width(part.name)).max() else 0
+  width = workshop.parts.map(part => unicode.display_width(workshop.name_of(part))).max() else 0
 
   var blank_row = "", rule = "-".repeat(width)
   var offsets = List.filled(workshop.machines.size, 0)
@@ -23,17 +23,16 @@ pub fn block_chart(workshop: Shop, cells: Layout) -> Text {
 
   var families = List.filled(cells.cell_count, List<Row>())
   for part in workshop.parts {
-    home = cells.home_of(part)
+    home = cells.home_of(workshop.routing(part))
     var marks = copy blank_row.bytes
-    for operation in part.routing {
-      marks[offsets[operation.machine]] = if cells.cell_of[operation.machine] == home {
-        '#'
-      } else {
-        'x'
-      }
+    for step in workshop.routing(part) {
+      marks[offsets[step.machine()]] = if cells.cell_of[step.machine()] == home { '#' } else { 'x' }
     }
 
-    families[home].push(Row { name: part.name, marks: marks.into_text() else panic("it's ASCII") })
+    families[home].push(Row {
+      name: workshop.name_of(part),
+      marks: marks.into_text() else panic("it's ASCII"),
+    })
   }
 
   var chart = "Block chart ({legend})\n{heading(workshop, groups, width)}{rule}-+\n"

@@ -47,14 +47,16 @@ fn stops_of(shop_floor: Floor) -> List<List<Stop>> {
   var stops = List.filled(cell_of.size, List<Stop>())
   for position, part in shop_floor.workshop.parts {
     var first: Size = 0
-    for run in part.routing.chunks_by(operation => operation.machine) {
+    routing =
+      shop_floor.workshop.routing(part).map(step => shop_floor.workshop.operation(part, step))
+    for run in routing.chunks_by(operation => operation.machine) {
       end = first + run.size
       stops[run[0].machine].push(Stop {
         visit: Visit { part: position, first, end },
         quantity: part.quantity,
         load: run.sum(operation => operation.load),
-        before: part.routing.get(first - 1).map(operation => cell_of[operation.machine]),
-        after: part.routing.get(end).map(operation => cell_of[operation.machine]),
+        before: routing.get(first - 1).map(operation => cell_of[operation.machine]),
+        after: routing.get(end).map(operation => cell_of[operation.machine]),
       })
 
       first = end

@@ -1,4 +1,4 @@
-import ./samples { hours, layout_of, part_through, random_shop, shop_of }
+import ./samples { hours, layout_of, part_through, parts_of, random_shop, shop_of }
 import ./shop { Part }
 import ./transfers { total_trips }
 
@@ -32,7 +32,7 @@ test "a full cell and more work than two copies can do are obstacles" {
 // The model: moves the machine's operations that have a bit in `subset` to a copy. It's none if
 // that overloads either one, or parts two operations that follow each other on the machine.
 fn plainly_moved(shop_floor: Floor, machine: Size, subset: Int) -> List<Part>? {
-  var parts = shop_floor.workshop.parts, bits = subset, kept = hours(0), moved = hours(0)
+  var parts = parts_of(shop_floor.workshop), bits = subset, kept = hours(0), moved = hours(0)
   for edit part in parts {
     var previous_moved: Bool? = none
     for edit operation in part.routing {
@@ -55,14 +55,18 @@ fn plainly_moved(shop_floor: Floor, machine: Size, subset: Int) -> List<Part>? {
 // The fewest trips with at most one duplicate, by trying every machine, cell and share of the work.
 fn fewest_trips(shop_floor: Floor) -> Int {
   Floor { workshop, cells } = shop_floor
-  var fewest = total_trips(workshop.parts, cells.cell_of)
+  var fewest = total_trips(workshop, cells.cell_of)
   for machine in 0..workshop.machines.size {
-    uses = workshop.parts.sum(part => part.routing.count(operation => operation.machine == machine))
+    uses =
+      parts_of(workshop).sum(part => part.routing.count(operation => operation.machine == machine))
     for subset in 0..1 << uses {
       parts = plainly_moved(shop_floor, machine, subset) else continue
       for cell in 0..cells.cell_count {
         if cells.cell_of.count(other => other == cell) == cells.limits.most { continue }
-        fewest = min(fewest, total_trips(parts, cells.cell_of + [cell]))
+        fewest = min(
+          fewest,
+          total_trips(shop_of(workshop.machines.size + 1, 0, parts), cells.cell_of + [cell]),
+        )
       }
     }
   }
@@ -74,7 +78,7 @@ test "each suggestion is the best there is, until none is left" (seed: u32) {
   cells = layout_of([0, 0, 0, 1, 1, 2], 3 + seed % 2)
   var shop_floor = Floor { workshop: random_shop(seed, 6, 5, 12), cells }
   loop {
-    before = total_trips(shop_floor.workshop.parts, shop_floor.cells.cell_of)
+    before = total_trips(shop_floor.workshop, shop_floor.cells.cell_of)
     fewest = fewest_trips(shop_floor)
     [added] = suggest(edit shop_floor, 1) else {
       expect fewest == before

@@ -27,29 +27,29 @@ pub type Refusal = no_room | saves_nothing | overloads
 
 // The copy becomes the last machine of the new floor.
 pub fn Floor.with_duplicate(self, proposal: Proposal) -> (Floor, Duplicate) {
-  claim if succeeds {
+  tested claim if succeeds {
     (after, added) = result
     after.cells.cell_of == @cells.cell_of + [proposal.cell]
       and after.cells.limits == @cells.limits
-      and added.trips_left == walked_trips(after.workshop.parts, after.cells.cell_of)
-      and added.trips_left + added.trips_saved == walked_trips(@workshop.parts, @cells.cell_of)
+      and added.trips_left == walked_trips(after.workshop, after.cells.cell_of)
+      and added.trips_left + added.trips_saved == walked_trips(@workshop, @cells.cell_of)
   }
 
-  claim if succeeds {
+  tested claim if succeeds {
     (after, added) = result
-    added.original_load == after.workshop.loads()[proposal.machine]
-      and added.copy_load == after.workshop.loads()[@workshop.machines.size]
+    added.original_load == after.workshop.loads[proposal.machine]
+      and added.copy_load == after.workshop.loads[@workshop.machines.size]
       and added.capacity == @workshop.machines[proposal.machine].capacity
   }
 
   cells = Layout.checked(@cells.cell_of + [proposal.cell], @cells.limits) else fail Refusal.no_room
   workshop = rerouted(@workshop, proposal)
 
-  trips_left = total_trips(workshop.parts, cells.cell_of)
-  trips_saved = total_trips(@workshop.parts, @cells.cell_of) - trips_left
+  trips_left = total_trips(workshop, cells.cell_of)
+  trips_saved = total_trips(@workshop, @cells.cell_of) - trips_left
   if trips_saved <= 0 { fail Refusal.saves_nothing }
 
-  loads = workshop.loads()
+  loads = workshop.loads
   (original_load, copy_load) = (loads[proposal.machine], loads[@workshop.machines.size])
   capacity = @workshop.machines[proposal.machine].capacity
   if original_load > capacity or copy_load > capacity { fail Refusal.overloads }
@@ -61,10 +61,15 @@ pub fn Floor.with_duplicate(self, proposal: Proposal) -> (Floor, Duplicate) {
 fn rerouted(take workshop: Shop, proposal: Proposal) -> Shop {
   new_machine = workshop.machines.size
   workshop.machines.push(workshop.machines[proposal.machine])
+  workshop.loads.push(0)
   for visit in proposal.visits {
-    for edit operation in workshop.parts[visit.part].routing[visit.first..visit.end] {
+    part = workshop.parts[visit.part]
+    for at in visit.first..visit.end {
+      operation = workshop.operation(part, workshop.routing(part)[at])
       if operation.machine != proposal.machine { panic("a copy takes only its original's work") }
-      operation.machine = new_machine
+      workshop.steps[part.first + at] = workshop.steps[part.first + at].on(new_machine)
+      workshop.loads[proposal.machine] -= operation.load
+      workshop.loads[new_machine] += operation.load
     }
   }
 

@@ -1,4 +1,4 @@
-import ./samples { layout_of, part_through, shop_of }
+import ./samples { layout_of, part_through, parts_of, shop_of }
 
 // Machine 1 is in cell 0. It has 30 hours of work from that cell, and some from cell 1.
 fn sample(visitors: u32, capacity: Int, most: Size) -> Floor {
@@ -12,7 +12,7 @@ fn moving(part: Size) -> Proposal {
 
 test "a duplicate takes over its visits, and may leave the original exactly full" {
   (after, added) = sample(20, 30, 3).with_duplicate(moving(1))
-  expect after.workshop.parts[1].routing.map(operation => operation.machine) == [2, 4, 3]
+  expect parts_of(after.workshop)[1].routing.map(operation => operation.machine) == [2, 4, 3]
   expect after.cells.machines_in(1) == [2, 3, 4]
   expect added.trips_saved == 40 and added.trips_left == 0
   expect added.original_load == 30 and added.copy_load == 20

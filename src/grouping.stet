@@ -11,7 +11,7 @@ pub fn lone_machines(machine_count: Size) -> List<Group> {
 pub fn family_groups(workshop: Shop, supports: [Int], limits: Limits) -> List<Group> {
   var is_free = List.filled(workshop.machines.size, true), groups = List<Group>()
   for position in List.filled_by(supports.size, at => at).sorted_by(at => -supports[at]) {
-    used = workshop.parts[position].machines()
+    used = workshop.machines_of(workshop.parts[position])
     free = used.filter(machine => is_free[machine])
     if 2 * free.size <= used.size or not 2 <= free.size <= limits.most { continue }
     for machine in free { is_free[machine] = false }

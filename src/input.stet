@@ -118,10 +118,8 @@ fn Draft.into_shop(take self) -> Shop {
   var positions: List<Size> = List.filled(machines.size, 0)
   for position, drafted in machines { positions[drafted.arrival] = position }
 
-  Shop {
-    machines: machines.map(drafted => drafted.machine),
-    parts: in_key_order(@parts).map(part => part.finished(positions)),
-  }
+  parts = in_key_order(@parts).map(part => part.finished(positions))
+  Shop.of(machines.map(drafted => drafted.machine), parts)
 }
 
 fn in_key_order<T: Copy + Owned>(named: Map<Text, T>) -> List<T> {

@@ -1,3 +1,5 @@
+import ./samples { parts_of }
+
 const header = "part,quantity,operation,machine,hours\n"
 
 fn parse(rows: Str) -> Shop { read_routings("{header}{rows}", :any_machine(2000)) }
@@ -10,12 +12,12 @@ fn complaint(rows: Str) -> Text {
 test "operations go by their numbers, and names match in any case" {
   found = parse("Rib,10,100,Saw,0.5\nPin,3,5,mill,2\nrib,10,20,MILL,1.25\n")
   expect found.machines.map(machine => machine.name) == ["mill", "Saw"]
-  expect found.parts.map(part => (part.name, part.quantity)) == [("Pin", 3), ("Rib", 10)]
-  expect found.parts[1].routing == [
+  expect parts_of(found).map(part => (part.name, part.quantity)) == [("Pin", 3), ("Rib", 10)]
+  expect parts_of(found)[1].routing == [
     Operation { number: 20, machine: 0, load: 12.5 },
     Operation { number: 100, machine: 1, load: 5 },
   ]
-  expect found.loads() == [18.5, 5]
+  expect found.loads == [18.5, 5]
 }
 
 test "the order of the rows makes no difference" {
@@ -56,7 +58,7 @@ test "damaged input is read or refused, and never panics" (position: u16, new_by
   at = Int(position) % bytes.size
   if new_byte is some(byte) { bytes[at] = byte } else { bytes.truncate(at) }
   found = read_routings(bytes.utf8_lossy(), :any_machine(2000)) catch _ { return }
-  expect found.loads().all(load => load >= 0)
+  expect found.loads.all(load => load >= 0)
 }
 
 test "a list gives each machine its capacity, keeps idle ones and catches a misspelling" {
@@ -67,7 +69,7 @@ test "a list gives each machine its capacity, keeps idle ones and catches a miss
     Machine { name: "Mill", capacity: 3500.5 },
     Machine { name: "Saw", capacity: 100 },
   ]
-  expect found.loads() == [0, 3, 1]
+  expect found.loads == [0, 3, 1]
   expect read_routings("{header}a,1,1,Mil,3\n", inventory) fails Mistake {
     line: 2,
     message: "Mil isn't in the list of machines",

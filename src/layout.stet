@@ -1,5 +1,5 @@
 // Which cell each machine and each part is in.
-import ./shop { Part }
+import ./shop { Step }
 
 // The machines of one cell.
 pub type Group = List<Size>
@@ -74,23 +74,23 @@ pub fn Layout.machines_in(self, cell: Size) -> List<Size> {
   machines
 }
 
-fn Layout.operations_in(self, cell: Size, part: Part) -> Size {
-  part.routing.count(operation => @cell_of[operation.machine] == cell)
+fn Layout.operations_in(self, cell: Size, routing: [Step]) -> Size {
+  routing.count(operation => @cell_of[operation.machine()] == cell)
 }
 
 // A part belongs to the cell that does most of its operations, or the first such cell it reaches.
-pub fn Layout.home_of(self, part: Part) -> Size {
+pub fn Layout.home_of(self, routing: [Step]) -> Size {
   claim result < @cell_count
-  claim every operation in part.routing {
-    @operations_in(@cell_of[operation.machine], part) <= @operations_in(result, part)
+  claim every operation in routing {
+    @operations_in(@cell_of[operation.machine()], routing) <= @operations_in(result, routing)
   }
 
   var visited = List<Size>()
-  for at, operation in part.routing {
-    invariant every earlier in part.routing[..at] { visited.has(@cell_of[earlier.machine]) }
+  for at, operation in routing {
+    invariant every earlier in routing[..at] { visited.has(@cell_of[earlier.machine()]) }
 
-    visited.push_unique(@cell_of[operation.machine])
+    visited.push_unique(@cell_of[operation.machine()])
   }
 
-  visited.min_by(cell => -@operations_in(cell, part)) else panic("a routing isn't empty")
+  visited.min_by(cell => -@operations_in(cell, routing)) else panic("a routing isn't empty")
 }

@@ -1,4 +1,6 @@
-import ./samples { layout_of, part_through }
+import ./samples { layout_of }
+
+fn through(machines: [Size]) -> List<Step> { machines.map(machine => Step { bits: 0 }.on(machine)) }
 
 const two_or_three = Limits { least: 2, most: 3 }
 
@@ -16,9 +18,9 @@ test "cells of four or five can't hold every number of machines" {
 
 test "a part's home does most of its work, and a tie goes to where it starts" {
   cells = layout_of([0, 0, 1, 1], 2)
-  expect cells.home_of(part_through(1, [0, 2, 3])) == 1
-  expect cells.home_of(part_through(1, [2, 0, 1, 3])) == 1
-  expect cells.home_of(part_through(1, [0, 2, 3, 1])) == 0
+  expect cells.home_of(through([0, 2, 3])) == 1
+  expect cells.home_of(through([2, 0, 1, 3])) == 1
+  expect cells.home_of(through([0, 2, 3, 1])) == 0
 }
 
 test "groups have to hold each machine once" {

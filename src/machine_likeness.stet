@@ -3,7 +3,7 @@
 // A machine's usage mask has a bit for each part. The quantities are masks too, one for each binary
 // digit, so adding up the quantities under a mask takes only ANDs and bit counts.
 import parallel
-import ./shop { Part, Shop }
+import ./shop { Entry, Shop }
 
 type Mask = List<u32>
 
@@ -14,14 +14,14 @@ fn set_bit(edit mask: Mask, position: Size) { mask[position / 32] |= u32(1) << (
 fn usage_masks(workshop: Shop) -> List<Mask> {
   var masks = List.filled(workshop.machines.size, empty_mask(workshop.parts.size))
   for position, part in workshop.parts {
-    for operation in part.routing { set_bit(edit masks[operation.machine], position) }
+    for step in workshop.routing(part) { set_bit(edit masks[step.machine()], position) }
   }
 
   masks
 }
 
 // Mask `digit` has the parts whose quantity has that binary digit set.
-fn digit_masks(parts: [Part]) -> List<Mask> {
+fn digit_masks(parts: [Entry]) -> List<Mask> {
   var masks = List<Mask>()
   for position, part in parts {
     for digit in 0..part.quantity.bit_width() {

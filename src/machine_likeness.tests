@@ -1,4 +1,5 @@
-import ./samples { part_through, random_shop, shop_of }
+import ./samples { part_through, parts_of, random_shop, shop_of }
+import ./shop { Part }
 
 fn plain_likeness(parts: [Part], a: Size, b: Size) -> F64 {
   var both = 0, either = 0
@@ -13,8 +14,8 @@ fn plain_likeness(parts: [Part], a: Size, b: Size) -> F64 {
 }
 
 fn plain_comparison(workshop: Shop) -> List<List<F64>> {
-  count = workshop.machines.size
-  List.filled_by(count, a => List.filled_by(count, b => plain_likeness(workshop.parts, a, b)))
+  (count, parts) = (workshop.machines.size, parts_of(workshop))
+  List.filled_by(count, a => List.filled_by(count, b => plain_likeness(parts, a, b)))
 }
 
 test "likeness goes by pieces, and a second visit adds nothing" {

@@ -77,7 +77,7 @@ const parts_per_batch = 256
 const blocks_per_tile = 64
 
 pub fn compare_parts(workshop: Shop) -> List<Int> {
-  masks = workshop.parts.map(part => usage_mask(part.machines()))
+  masks = workshop.parts.map(part => usage_mask(workshop.machines_of(part)))
   catalog = Catalog(workshop, masks)
   block_count = catalog.quantities.size
 

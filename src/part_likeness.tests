@@ -1,7 +1,7 @@
 import ./samples { part_through, random_shop, shop_of }
 
 fn machine_sets(workshop: Shop) -> List<Set<Size>> {
-  workshop.parts.map(part => Set.of(part.routing.map(operation => operation.machine)))
+  workshop.parts.map(part => Set.of(workshop.routing(part).map(step => step.machine())))
 }
 
 fn plain_support(workshop: Shop, sets: [Set<Size>], own: Set<Size>) -> Int {

@@ -15,7 +15,7 @@ fn load_text(load: Hours) -> Text { load.to_int(:up).with_commas() }
 fn capacity_text(capacity: Hours) -> Text { capacity.text().without_trailing_zeros().with_commas() }
 
 pub fn cell_section(workshop: Shop, cells: Layout) -> Text {
-  homes = workshop.parts.map(part => cells.home_of(part))
+  homes = workshop.parts.map(part => cells.home_of(workshop.routing(part)))
   var rows: List<List<Text>> = [["Cell", "Parts", "Machines"]]
   for cell in 0..cells.cell_count {
     names = cells.machines_in(cell).map(machine => workshop.machines[machine].name)
@@ -31,7 +31,7 @@ pub fn cell_section(workshop: Shop, cells: Layout) -> Text {
 // This is none if every machine has enough hours.
 pub fn overload_section(workshop: Shop) -> Text? {
   var rows: List<List<Text>> = [["Machine", "Hours", "Capacity"]]
-  for position, load in workshop.loads() {
+  for position, load in workshop.loads {
     machine = workshop.machines[position]
     if load > machine.capacity {
       rows.push([machine.name, load_text(load), capacity_text(machine.capacity)])
@@ -47,11 +47,11 @@ fn trips_text(trips: Int) -> Text {
 }
 
 pub fn transfer_section(workshop: Shop, cells: Layout, is_brief: Bool) -> Text {
-  total = transfers.total_trips(workshop.parts, cells.cell_of)
+  total = transfers.total_trips(workshop, cells.cell_of)
   title = "Remaining transfers: {trips_text(total)} a year\n"
   if total == 0 { return title }
 
-  listed = transfers.remaining(workshop.parts, cells.cell_of)
+  listed = transfers.remaining(workshop, cells.cell_of)
   shown = listed.first_items(if is_brief { brief_transfer_count } else { listed.size })
   var rows: List<List<Text>> = [["Trips", "From", "To"]]
   for transfer in shown {
@@ -89,8 +89,9 @@ pub fn duplicate_section(after: Floor, suggestions: [Duplicate], is_brief: Bool)
 
     for visit in proposal.visits {
       part = after.workshop.parts[visit.part]
-      for operation in part.routing[visit.first..visit.end] {
-        section.add("   Move {part.name}, operation {operation.number}.\n")
+      for step in after.workshop.routing(part)[visit.first..visit.end] {
+        number = after.workshop.operation(part, step).number
+        section.add("   Move {after.workshop.name_of(part)}, operation {number}.\n")
       }
     }
   }

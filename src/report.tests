@@ -12,10 +12,10 @@ test "a brief list of transfers still adds up" {
 }
 
 test "a full machine isn't overloaded, and the smallest overload shows" {
-  var workshop = shop_of(1, 2000, [part_through(2000, [0])])
-  expect overload_section(workshop) is none
-  workshop.parts[0].routing[0].load += 0.000000001
-  expect overload_section(workshop) == """
+  var part = part_through(2000, [0])
+  expect overload_section(shop_of(1, 2000, [part])) is none
+  part.routing[0].load += 0.000000001
+  expect overload_section(shop_of(1, 2000, [part])) == """
     Overloaded today
     Machine  Hours  Capacity
     M0       2,001     2,000

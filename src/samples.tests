@@ -15,13 +15,19 @@ pub fn part_through(quantity: u32, machines: [Size]) -> Part {
 }
 
 pub fn shop_of(machine_count: Size, capacity: Int, parts: [Part]) -> Shop {
-  Shop {
-    machines: List.filled_by(machine_count, i => Machine {
-      name: "M{i}",
-      capacity: hours(capacity),
-    }),
-    parts: List.filled_by(parts.size, i => Part { ..parts[i], name: "P{i}" }),
-  }
+  Shop.of(
+    List.filled_by(machine_count, i => Machine { name: "M{i}", capacity: hours(capacity) }),
+    List.filled_by(parts.size, i => Part { ..parts[i], name: "P{i}" }),
+  )
+}
+
+// A shop's parts, unpacked.
+pub fn parts_of(workshop: Shop) -> List<Part> {
+  workshop.parts.map(part => Part {
+    name: workshop.name_of(part),
+    quantity: part.quantity,
+    routing: workshop.routing(part).map(step => workshop.operation(part, step)),
+  })
 }
 
 // Routings may repeat a machine, quantities may be zero, and a machine may be idle.

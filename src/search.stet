@@ -12,8 +12,9 @@ import ./shop { Shop }
 pub fn flows_of(workshop: Shop) -> List<List<Int>> {
   var flows = List.filled(workshop.machines.size, List.filled(workshop.machines.size, 0))
   for part in workshop.parts {
-    for step in 1..part.routing.size {
-      (from, to) = (part.routing[step - 1].machine, part.routing[step].machine)
+    routing = workshop.routing(part)
+    for step in 1..routing.size {
+      (from, to) = (routing[step - 1].machine(), routing[step].machine())
       if from == to { continue }
       flows[from][to] += part.quantity
       flows[to][from] += part.quantity

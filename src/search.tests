@@ -36,12 +36,11 @@ test "the result meets the limits, is no worse, and has no better neighbor" (
 
   groups = improve(draft, flows_of(workshop), limits, each(0, 5), seed)
   found = Layout.of_groups(groups, count, limits) else panic("the search broke the limits")
-  trips = total_trips(workshop.parts, found.cell_of)
-  expect trips
-    <= total_trips(workshop.parts, List.filled_by(count, machine => Size(machine / size)))
+  trips = total_trips(workshop, found.cell_of)
+  expect trips <= total_trips(workshop, List.filled_by(count, machine => Size(machine / size)))
   for other in neighbors(found.cell_of) {
     if other.all(cell => limits.least <= other.count(same => same == cell) <= limits.most) {
-      expect total_trips(workshop.parts, other) >= trips
+      expect total_trips(workshop, other) >= trips
     }
   }
 }

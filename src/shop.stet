@@ -10,34 +10,117 @@ pub data Machine { name: Text, capacity: Hours }
 // `load` is the hours that this operation takes for a whole year's quantity.
 pub data Operation { number: Int, machine: Size, load: Hours }
 
-// `quantity` is in pieces a year. It fills one lane of a vector when parts are compared.
+// `quantity` is in pieces a year.
 pub data Part { name: Text, quantity: u32, routing: List<Operation> } where routing.size > 0
 
+// A catalog has millions of operations, so a shop packs each into a word. From the top, that holds
+// the machine, a flag, the number, and the millionths of an hour for one piece. If those two don't
+// fit, the flag is set, and their bits hold a position in the shop's `details`.
+pub data Step { bits: u64 }
+
+pub data Detail { number: Int, load: Hours }
+
+const time_bits = 27
+const detail_bits = time_bits + 14
+const has_detail: u64 = 1 << detail_bits
+const machine_shift = detail_bits + 1
+const units_per_millionth = 1000
+
+// The 22 bits are no limit, since a table of that many machines by as many would take 128 TB.
+pub inline fn Step.machine(self) -> Size { Size(@bits >> machine_shift) }
+
+pub inline fn Step.on(self, machine: Size) -> Step {
+  Step { bits: (u64(machine) << machine_shift) | (@bits & (2 * has_detail - 1)) }
+}
+
+// This is none if the operation needs a Detail.
+pub inline fn Step.packed(machine: Size, number: Int, millionths: Int) -> Step? {
+  if not 0 <= number < 1 << (detail_bits - time_bits) or not 0 <= millionths < 1 << time_bits {
+    return none
+  }
+
+  Step { bits: u64((number << time_bits) | millionths) }.on(machine)
+}
+
+// Adds to `details` if the operation needs it.
+pub fn Step.of(operation: Operation, quantity: u32, edit details: List<Detail>) -> Step {
+  Operation { number, machine, load } = operation
+  millionths = load.units / max(Int(quantity) * units_per_millionth, 1)
+  is_exact = millionths * Int(quantity) * units_per_millionth == load.units
+  if is_exact and Step.packed(machine, number, millionths) is some(step) { return step }
+
+  details.push(Detail { number, load })
+  Step { bits: has_detail | u64(details.size - 1) }.on(machine)
+}
+
+inline fn Step.detail(self, quantity: u32, details: [Detail]) -> Detail {
+  rest = Int(@bits & (has_detail - 1))
+  if (@bits & has_detail) != 0 { return details[rest] }
+  units = (rest & ((1 << time_bits) - 1)) * units_per_millionth * Int(quantity)
+  Detail { number: rest >> time_bits, load: Hours.units(units) }
+}
+
+// A part in a shop. Its routing is `size` of the shop's steps, from `first` on.
+pub data Entry { first: Size, name_at: Size, size: u32, quantity: u32 }
+
+// `loads` has each machine's hours of work in a year. In `names`, a newline ends each part's name.
+pub data Shop {
+  machines: List<Machine>,
+  loads: List<Hours>,
+  parts: List<Entry> = [],
+  steps: List<Step> = [],
+  details: List<Detail> = [],
+  names: List<u8> = [],
+}
+
+pub fn Shop.of(take machines: List<Machine>, parts: [Part]) -> Shop {
+  var workshop = Shop { loads: List.filled(machines.size, Hours.units(0)), machines }
+  for part in parts {
+    workshop.parts.push(Entry {
+      first: workshop.steps.size,
+      name_at: workshop.names.size,
+      size: u32(part.routing.size),
+      quantity: part.quantity,
+    })
+
+    workshop.names.extend("{part.name}\n")
+    for operation in part.routing {
+      workshop.steps.push(Step.of(operation, part.quantity, edit workshop.details))
+      workshop.loads[operation.machine] += operation.load
+    }
+  }
+
+  workshop
+}
+
+pub inline fn Shop.routing(self, part: Entry) -> [Step] {
+  @steps[part.first..part.first + part.size]
+}
+
+pub fn Shop.name_of(self, part: Entry) -> Str {
+  @names[part.name_at..].cut('\n').0.utf8() else panic("names are text")
+}
+
+pub inline fn Shop.operation(self, part: Entry, step: Step) -> Operation {
+  Detail { number, load } = step.detail(part.quantity, @details)
+  Operation { number, machine: step.machine(), load }
+}
+
+// The routings needn't be stored in the parts' order, so a walk asks for each a little before it
+// gets there.
+pub inline fn Shop.prefetch(self, position: Int) {
+  part = @parts.get(position) else return
+  @steps.prefetch(part.first)
+  @steps.prefetch(part.first + part.size / 2)
+  @steps.prefetch(part.first + part.size - 1)
+}
+
+pub const lookahead = 12
+
 // The machines that a part visits, each once and in the shop's order.
-pub fn Part.machines(self) -> List<Size> {
-  var machines = @routing.map(operation => operation.machine)
+pub fn Shop.machines_of(self, part: Entry) -> List<Size> {
+  var machines = @routing(part).map(step => step.machine())
   machines.sort()
   machines.dedup()
   machines
-}
-
-pub data Shop { machines: List<Machine>, parts: List<Part> }
-
-spec fn load_on(machine: Int, routing: [Operation]) -> Int {
-  routing.sum(operation => if operation.machine == machine { operation.load.units } else { 0 })
-}
-
-// The hours of work that each machine has in a year.
-pub fn Shop.loads(self) -> List<Hours> {
-  claim result.size == @machines.size
-  claim every machine, load in result {
-    load.units == @parts.sum(part => load_on(machine, part.routing))
-  }
-
-  var loads = List.filled(@machines.size, Hours.units(0))
-  for part in @parts {
-    for operation in part.routing { loads[operation.machine] += operation.load }
-  }
-
-  loads
 }

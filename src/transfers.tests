@@ -1,18 +1,19 @@
-import ./samples { part_through, random_shop }
+import ./samples { part_through, parts_of, random_shop, shop_of }
 
 test "each change of cell is a trip for every piece, and so is each return" {
   parts = [part_through(10, [0, 1, 2, 2, 1]), part_through(5, [1, 2]), part_through(0, [0, 2])]
-  expect total_trips(parts, [0, 0, 1]) == 25
-  expect remaining(parts, [0, 0, 1])
+  workshop = shop_of(3, 0, parts)
+  expect total_trips(workshop, [0, 0, 1]) == 25
+  expect remaining(workshop, [0, 0, 1])
     == [Transfer { from: 1, to: 2, trips: 15 }, Transfer { from: 2, to: 1, trips: 10 }]
-  expect remaining(parts, [0, 0, 0]).is_empty()
+  expect remaining(workshop, [0, 0, 0]).is_empty()
 }
 
 test "the counts are those of carrying each piece by hand" (seed: u32, labels: [u8; 5]) {
-  parts = random_shop(seed, 5, 6, 4).parts
+  workshop = random_shop(seed, 5, 6, 4)
   cell_of = labels.map(label => Size(label % 3))
   var carried = List<(Size, Size)>()
-  for part in parts {
+  for part in parts_of(workshop) {
     for _ in 0..part.quantity {
       var at = part.routing[0].machine
       for operation in part.routing {
@@ -22,8 +23,8 @@ test "the counts are those of carrying each piece by hand" (seed: u32, labels: [
     }
   }
 
-  listed = remaining(parts, cell_of)
-  expect total_trips(parts, cell_of) == carried.size
+  listed = remaining(workshop, cell_of)
+  expect total_trips(workshop, cell_of) == carried.size
   expect listed.size == Set.of(carried).size
   for transfer in listed {
     expect transfer.trips == carried.count(pair => pair == (transfer.from, transfer.to))
