@@ -5,10 +5,10 @@ import ./shop { Hours, Machine, Operation, Part, Shop }
 
 pub data Mistake { line: Int, message: Text }
 
-data RoutingRow { part: Text, quantity: u32, operation: Int, machine: Text, hours: Hours }
+pub data RoutingRow { part: Text, quantity: u32, operation: Int, machine: Text, hours: Hours }
 data MachineRow { machine: Text, capacity: Hours }
 
-RoutingRow is csv.Csv
+pub RoutingRow is csv.Csv
 MachineRow is csv.Csv
 
 // The machines that routings may name. A list's keys are the names' `unicode.name_key`.
@@ -52,20 +52,32 @@ pub fn read_routings(text: Str, inventory: Inventory) -> Shop {
 }
 
 fn each_row<T: csv.Csv + Owned>(text: Str, handle: fn(T, Int) fails Mistake) {
-  // A spreadsheet separates cells with semicolons where the comma is the decimal mark.
   separator = csv.guess_separator(text)
-  decimal_mark: csv.DecimalMark = if separator == ';' { :comma } else { :point }
-  options = csv.RecordOptions { trim_cells: true, decimal_mark }
-
-  var reader = csv.named_reader(text, separator)
-  reader.rename_columns(name => name.trim().lower_ascii())
-  while reader.next() {
-    if reader.row.all(cell => cell.is_blank()) { continue }
-    handle(reader.decode<T>(options), reader.line)
-  }
+  var reader = open_rows(text, separator)
+  while next_row<T>(edit reader, separator) is some(row) { handle(row, reader.line) }
 }
 
-fn key_of(name: Str, kind: Str, line: Int) -> Text {
+pub fn open_rows(text: Str, separator: csv.Separator) -> csv.Reader {
+  var reader = csv.named_reader(text, separator)
+  reader.rename_columns(name => name.trim().lower_ascii())
+  reader
+}
+
+// A spreadsheet separates cells with semicolons where the comma is the decimal mark.
+pub fn decimal_mark(separator: csv.Separator) -> csv.DecimalMark {
+  if separator == ';' { :comma } else { :point }
+}
+
+pub fn next_row<T: csv.Csv + Owned>(edit reader: csv.Reader, separator: csv.Separator) -> T? {
+  options = csv.RecordOptions { trim_cells: true, decimal_mark: decimal_mark(separator) }
+  while reader.next() {
+    if not reader.row.all(cell => cell.is_blank()) { return reader.decode<T>(options) }
+  }
+
+  none
+}
+
+pub fn key_of(name: Str, kind: Str, line: Int) -> Text {
   key = unicode.name_key(name)
   if key.is_empty() { fail Mistake { line, message: "the {kind} has no name" } }
   for letter in name.chars {

@@ -1,0 +1,85 @@
+import sim
+import ./shop { Shop }
+
+const header = "part,quantity,operation,machine,hours\n"
+
+fn batch_of(header_line: Str, rows: Str) -> Batch {
+  bytes = concat([rows, " ".repeat(margin)])
+  Batch.read(Header(header_line, csv.guess_separator(header_line)), bytes, 0, rows.size)
+}
+
+fn rows_of(batch: Batch) -> List<(Text, u32, Int, Text, Hours)> {
+  packed = Shop {
+    machines: [],
+    loads: [],
+    steps: batch.steps,
+    details: batch.details,
+    names: batch.names,
+  }
+
+  batch.runs.flat_map(run => packed.routing(run).map(step => {
+    Operation { number, machine, load } = packed.operation(run, step)
+    (
+      Text(packed.name_of(run)),
+      run.quantity,
+      number,
+      Text(name_in(batch.spellings.keys()[machine])),
+      load,
+    )
+  }))
+}
+
+test "a run is the rows of one part while they stay in order" {
+  batch = batch_of(header, "a,2,10,x,1\na,2,20,y,0.5\r\na,2,15,x,3\nb,2,30,x,1\nb,3,40,\"x\",1\n")
+  expect batch.runs.map(run => run.size) == [2, 1, 1, 1]
+  expect batch.names == "a\na\nb\nb\n".bytes
+  expect batch.loads == [13_000_000_000, 1_000_000_000]
+}
+
+test "long names that start alike are told apart" {
+  long = "a name of more than sixteen bytes, ".replace(",", "").repeat(each(1, 3))
+  batch = batch_of(header, "{long}1,1,1,{long}1,1\n{long}2,1,2,{long}2,1\n{long}2,1,3,{long}1,1\n")
+  expect batch.runs.map(run => run.size) == [1, 2]
+  expect batch.steps.map(step => step.machine()) == [0, 1, 0]
+}
+
+test "there may be more machines than the small table holds" {
+  batch = batch_of(header, List.filled_by(5000, at => "a,1,{at},M{at % 2500},1\n").join(""))
+  expect batch.steps.map(step => step.machine()) == List.filled_by(5000, at => Size(at % 2500))
+}
+
+fn any_number() -> Text {
+  var cell = ""
+  for _ in 0..sim.one_of([1, 2, 3, 7, 8, 9, Sim.below(22)]) {
+    cell.add(sim.one_of(["0", "1", "9"]))
+  }
+
+  for _ in 0..sim.one_of([0, 0, 0, 1, 1, 2]) {
+    cell.insert(
+      Sim.below(cell.size + 1),
+      sim.one_of([".", ".", ",", ",", "-", "+", " ", ":", "/", "e"]),
+    )
+  }
+
+  cell
+}
+
+test "a number is read just as the careful reader reads it" (column: u8, has_semicolons: Bool) {
+  separator = if has_semicolons { ";" } else { "," }
+  first_line = header.replace(",", separator)
+  for _ in 0..30 {
+    var cells: List<Text> = ["a", "1", "1", "x", "1"]
+    cells[[1, 2, 4, 4][column % 4]] = any_number()
+    row = "{cells.join(separator)}\n"
+    trace(row)
+
+    careful = input.read_routings(first_line + row, :any_machine(0)) catch _ {
+      expect batch_of(first_line, row) fails Unusual {}
+      continue
+    }
+
+    operation = careful.operation(careful.parts[0], careful.steps[0])
+    expect rows_of(batch_of(first_line, row))
+      == [("a", careful.parts[0].quantity, operation.number, "x", operation.load)]
+  }
+}
