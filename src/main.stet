@@ -3,12 +3,14 @@ import cli
 import csv
 import io
 import system
+import ./batch { Unusual }
 import ./cells { form_cells }
 import ./chart
 import ./duplicates
 import ./floor { Floor }
 import ./input
 import ./layout { Layout, Limits }
+import ./quick_input
 import ./report
 import ./shop { Hours, Shop }
 
@@ -47,15 +49,20 @@ const bad_input: u8 = 1
 const cannot_start: u8 = 2
 const lost_output: u8 = 3
 
-// Parses a file, or standard input if there's none, and names it in any failure.
-fn read_csv<T: Owned>(
+fn read_all(take reader: io.Reader) -> List<u8> {
+  reader.read_all() catch e { fail unreadable(e) }
+}
+
+fn unreadable(problem: io.Error) -> Failure {
+  Failure { exit_code: cannot_start, message: "{problem}" }
+}
+
+// Parses what came from a file, or standard input if there's none, and names it in any failure.
+fn parse_csv<T: Owned>(
   file: cli.File?,
+  bytes: [u8],
   parse: fn(Str) -> T fails input.Mistake | csv.ParseError | csv.RecordError,
 ) -> T {
-  bytes = io.reader_or_stdin(file?.path()).read_all() catch e {
-    fail Failure { exit_code: cannot_start, message: "{e}" }
-  }
-
   source: Text = if file is some(named) { "{named.path()}" } else { "standard input" }
   text = bytes.utf8() else fail Failure { exit_code: bad_input, message: "{source} isn't UTF-8" }
   parse(text) catch e {
@@ -67,6 +74,42 @@ fn read_csv<T: Owned>(
 
     fail Failure { exit_code: bad_input, message: "{source}: {reason}" }
   }
+}
+
+// A piece stays in a core's cache while it's parsed.
+const piece_size = 1 << 20
+
+// This is none if the routings need the careful reader.
+fn read_in_pieces(path: Path, inventory: input.Inventory) -> Shop? {
+  file = io.open(path) catch _ { return none }
+  size = file.size() catch _ { return none }
+  quick_input.read_routings(size, inventory, piece_size, (at, edit buffer) => {
+    count = file.read_at(at, edit buffer) catch _ { fail Unusual {} }
+    if count < buffer.size { fail Unusual {} }
+  }) catch _ {
+    return none
+  }
+}
+
+fn parse_in_pieces(bytes: [u8], inventory: input.Inventory) -> Shop? {
+  quick_input.read_routings(bytes.size, inventory, piece_size, (at, edit buffer) => {
+    buffer.copy_from(bytes[at..at + buffer.size])
+  }) catch _ {
+    return none
+  }
+}
+
+fn read_shop(file: cli.File?, inventory: input.Inventory) -> Shop {
+  reader = io.reader_or_stdin(file?.path()) catch e { fail unreadable(e) }
+  if file is some(named) and reader.size() is not none {
+    if read_in_pieces(named.path(), inventory) is some(workshop) { return workshop }
+  }
+
+  // A stream can only be read once, so it's kept whole in case there's a mistake to report.
+  is_stream = file is none or reader.size() is none
+  bytes = read_all(reader)
+  if is_stream and parse_in_pieces(bytes, inventory) is some(workshop) { return workshop }
+  parse_csv(file, bytes, text => input.read_routings(text, inventory))
 }
 
 // The search fills cells to save trips, so it gets a lower limit if places are to stay free.
@@ -108,12 +151,13 @@ fn plan(workshop: Shop, options: Options) -> Text {
 
 fn run(options: Options) {
   inventory = if options.machines is some(file) {
-    read_csv(file, input.read_machines)
+    reader = io.reader(file.path()) catch e { fail unreadable(e) }
+    parse_csv(file, read_all(reader), input.read_machines)
   } else {
     input.Inventory.any_machine(options.capacity else one_shift)
   }
 
-  workshop = read_csv(options.routings, text => input.read_routings(text, inventory))
+  workshop = read_shop(options.routings, inventory)
   output = plan(workshop, options)
   io.with_stdout(print => print(output)) catch e {
     fail Failure { exit_code: lost_output, message: "the output is incomplete: {e.text()}" }

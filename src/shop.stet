@@ -33,6 +33,11 @@ pub inline fn Step.on(self, machine: Size) -> Step {
   Step { bits: (u64(machine) << machine_shift) | (@bits & (2 * has_detail - 1)) }
 }
 
+// The same step, for when this many other details come before those of its own list.
+pub inline fn Step.after(self, detail_count: Size) -> Step {
+  if (@bits & has_detail) == 0 { self } else { Step { bits: @bits + u64(detail_count) } }
+}
+
 // This is none if the operation needs a Detail.
 pub inline fn Step.packed(machine: Size, number: Int, millionths: Int) -> Step? {
   if not 0 <= number < 1 << (detail_bits - time_bits) or not 0 <= millionths < 1 << time_bits {

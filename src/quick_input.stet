@@ -1,0 +1,230 @@
+// Reads the routings a piece at a time, on all cores. It gives the shop that `input` would, and
+// fails with Unusual if they have a mistake, or anything else that it doesn't handle.
+import cores
+import csv
+import ./batch { Batch, Header, Unusual, margin, name_in }
+import ./input { Inventory }
+import ./name_order { Keys, Ranked }
+import ./shop { Entry, Hours, Machine, Shop, Step, lookahead }
+
+// `read_at` fills a buffer from that offset of the input, which has `size` bytes.
+pub fn read_routings(
+  size: Size,
+  inventory: Inventory,
+  piece_size: Size,
+  read_at: concurrent fn(Size, edit [u8]) fails Unusual,
+) -> Shop {
+  require piece_size > 0
+
+  (header, body) = header_of(size, read_at)
+  starts =
+    List.filled_by((size - body).ceil_div(piece_size), piece => Size(body + piece * piece_size))
+  draft = cores.fold(
+    starts,
+    :in_order,
+    Draft(inventory, size),
+    start => {
+      (bytes, first, end) = rows_from(start, min(start + piece_size, size), size, read_at)
+      Batch.read(header, bytes, first, end)
+    },
+    (edit draft, take found) => draft.add(found),
+  )
+
+  draft.into_shop()
+}
+
+// The guess at the separator goes by 20 rows.
+const rows_for_guess = 40
+
+// Returns the header, and the offset of the next line.
+fn header_of(size: Size, read_at: concurrent fn(Size, edit [u8]) fails Unusual) -> (Header, Size) {
+  var bytes = List.filled(min(size, 64 * 1024), u8(0))
+  read_at(0, edit bytes)
+  if bytes.size < size {
+    bytes.truncate((bytes.find_last('\n') else fail Unusual {}) + 1)
+  }
+
+  text = bytes.utf8() else fail Unusual {}
+  separator = csv.guess_separator(text)
+
+  var reader = csv.reader(text, separator), row_count = 0
+  while bytes.size < size and row_count < rows_for_guess {
+    if not (reader.next() catch _ { false }) { fail Unusual {} }
+    row_count += Int(not reader.row.all(cell => cell.is_blank()))
+  }
+
+  (line, some(_)) = text.cut('\n') else fail Unusual {}
+  (Header("{line}\n", separator), line.size + 1)
+}
+
+// Reads the lines that start at offsets in `start..end`, and returns where they are in the buffer.
+// If that cuts a quoted cell in two, the Batch before the cut has an open quote, and fails.
+fn rows_from(
+  start: Size,
+  end: Size,
+  size: Size,
+  read_at: concurrent fn(Size, edit [u8]) fails Unusual,
+) -> (List<u8>, Size, Size) {
+  var overrun: Size = 1024
+  loop {
+    stop = min(end + overrun, size)
+    count = stop - (start - 1)
+    var bytes = List.filled(count + 1 + margin, u8(0))
+    read_at(start - 1, edit bytes[..count])
+
+    // The last line needn't have a newline, but a carriage return can't stand for one.
+    if stop == size and bytes[count - 1] == '\r' { fail Unusual {} }
+    if stop == size { bytes[count] = '\n' }
+    if bytes[end - start..].find('\n') is some(last) {
+      first = bytes.find_or_end('\n') + 1
+      return (bytes, first, end - start + last + 1)
+    }
+
+    overrun *= 4
+  }
+}
+
+// The batches so far. The shop's parts are their runs, and its machines are in order of arrival.
+// `by_key` and `by_spelling` give a machine's position. A new machine gets `capacity`, if any.
+type Draft {
+  workshop: Shop = Shop { machines: [], loads: [] },
+  by_key: Map<Text, Size> = Map(),
+  by_spelling: Map<List<u8>, Size> = Map(),
+  capacity: Hours? = none,
+}
+
+fn Draft.new(inventory: Inventory, size: Size) -> Draft {
+  var draft = Draft {}
+  match inventory {
+    :any_machine(capacity) => draft.capacity = capacity
+    :listed(machines) => for entry in machines.entry_list().sorted_by(entry => entry.key) {
+      draft.add_machine(entry.key, entry.value)
+    }
+  }
+
+  // This is room for rows of 16 bytes. What isn't used takes no memory.
+  draft.workshop.steps.reserve(size / 16)
+  draft
+}
+
+fn Draft.add_machine(edit self, key: Str, take machine: Machine) {
+  @by_key[key] = @workshop.machines.size
+  @workshop.machines.push(machine)
+  @workshop.loads.push(0)
+}
+
+fn Draft.machine_for(edit self, spelling: [u8]) -> Size {
+  if @by_spelling.get(spelling) is some(machine) { return machine }
+  name = name_in(spelling)
+  key = input.key_of(name, "machine", 0) catch _ { fail Unusual {} }
+  if not @by_key.has(key) {
+    @add_machine(key, Machine { name, capacity: @capacity else fail Unusual {} })
+  }
+
+  machine = @by_key.get(key) else panic("it's been added")
+  @by_spelling[spelling] = machine
+  machine
+}
+
+fn Draft.add(edit self, take found: Batch) {
+  var machines = List<Size>()
+  for spelling, own in found.spellings {
+    machine = @machine_for(spelling)
+    edit load = @workshop.loads[machine]
+    load = load.checked_add(Hours.units(found.loads[own])) else fail Unusual {}
+    machines.push(machine)
+  }
+
+  edit workshop = @workshop
+  (first, name_at, detail_count) = (workshop.steps.size, workshop.names.size, workshop.details.size)
+  for edit run in found.runs {
+    (run.first, run.name_at) = (first + run.first, name_at + run.name_at)
+  }
+
+  for edit step in found.steps { step = step.on(machines[step.machine()]).after(detail_count) }
+  workshop.parts.extend(found.runs)
+  workshop.steps.extend(found.steps)
+  workshop.details.extend(found.details)
+  workshop.names.extend(found.names)
+}
+
+fn Draft.into_shop(take self) -> Shop {
+  Draft { workshop, by_key, .. } = take self
+  if workshop.parts.is_empty() { fail Unusual {} }
+
+  var sorted = workshop
+  sort_machines(
+    edit sorted,
+    by_key.entry_list().sorted_by(entry => entry.key).map(entry => entry.value),
+  )
+  sort_parts(edit sorted)
+  sorted
+}
+
+fn sort_machines(edit workshop: Shop, order: [Size]) {
+  if order.is_sorted() { return }
+  var positions: List<Size> = List.filled(order.size, 0)
+  for position, machine in order { positions[machine] = position }
+
+  workshop.machines = order.map(machine => workshop.machines[machine])
+  workshop.loads = order.map(machine => workshop.loads[machine])
+  workshop.steps.parallel_chunks(1 << 16, (_, edit steps) => {
+    for edit step in steps { step = step.on(positions[step.machine()]) }
+  })
+}
+
+// Some of the shop's parts, in order. A part that had several runs has new steps, and `joined` has
+// the positions of those parts.
+type Shelf { parts: List<Entry> = [], joined: List<Size> = [], steps: List<Step> = [] }
+
+fn sort_parts(edit workshop: Shop) {
+  shelves = Keys(workshop.names, workshop.parts).map_sorted(ranked => join_runs(workshop, ranked))
+  workshop.parts.clear()
+  for shelf in take shelves {
+    (start, first) = (workshop.parts.size, workshop.steps.size)
+    workshop.parts.extend(shelf.parts)
+    workshop.steps.extend(shelf.steps)
+    for position in shelf.joined { workshop.parts[start + position].first += first }
+  }
+}
+
+fn join_runs(workshop: Shop, ranked: [Ranked]) -> Shelf {
+  var shelf = Shelf {}, from: Size = 0
+  shelf.parts.reserve(ranked.size)
+  while from < ranked.size {
+    if ranked.get(from + lookahead) is some(later) { workshop.parts.prefetch(later.part) }
+    part = workshop.parts[ranked[from].part]
+    var to = from + 1
+    while to < ranked.size and ranked[to].is_repeat { to += 1 }
+
+    if to == from + 1 {
+      shelf.parts.push(part)
+    } else {
+      shelf.add_joined(workshop, ranked[from..to].map(item => workshop.parts[item.part]))
+    }
+
+    from = to
+  }
+
+  shelf
+}
+
+fn Shelf.add_joined(edit self, workshop: Shop, runs: [Entry]) {
+  (part, first) = (runs[0], @steps.size)
+  for run in runs {
+    if run.quantity != part.quantity { fail Unusual {} }
+    @steps.extend(workshop.routing(run))
+  }
+
+  edit routing = @steps[first..]
+  routing.sort_by_int(step => workshop.operation(part, step).number)
+  for at in 1..routing.size {
+    if workshop.operation(part, routing[at - 1]).number
+        == workshop.operation(part, routing[at]).number {
+      fail Unusual {}
+    }
+  }
+
+  @joined.push(@parts.size)
+  @parts.push(Entry { ..part, first, size: u32(@steps.size - first) })
+}
