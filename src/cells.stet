@@ -1,5 +1,6 @@
 // Forms the cells: compares, drafts, improves, and keeps the best.
 import parallel
+import ./clusters { Clusters, close_machines }
 import ./grouping
 import ./layout { Layout, Limits }
 import ./machine_likeness { compare_machines }
@@ -7,6 +8,7 @@ import ./part_likeness { compare_parts }
 import ./search
 import ./shop { Shop }
 import ./transfers { total_trips }
+import ./usage { Usage }
 
 // These don't depend on the computer or the clock, so a shop always gets the same cells.
 const attempts = 4
@@ -29,12 +31,14 @@ pub fn form_cells(workshop: Shop, limits: Limits) -> Layout {
 
   count = workshop.machines.size
   likeness = compare_machines(workshop)
-  families = grouping.family_groups(workshop, compare_parts(workshop), limits)
+  flows = search.flows_of(workshop)
+  usage = Usage(workshop)
+  clusters = Clusters(usage, close_machines(flows))
+  families = grouping.family_groups(workshop, compare_parts(usage, clusters), limits)
   drafts = [families, grouping.lone_machines(count)].map(
     start => grouping.draft_cells(start, likeness, limits)
   )
 
-  flows = search.flows_of(workshop)
   layouts = parallel.filled_by(attempts, attempt => {
     draft = drafts[attempt % drafts.size]
     groups = search.improve(draft, flows, limits, rounds_for(count, limits), attempt)

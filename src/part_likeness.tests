@@ -1,4 +1,11 @@
-import ./samples { part_through, random_shop, shop_of }
+import random
+import ./samples { part_through, random_clusters, random_shop, shop_of }
+import ./shop { Part, Shop }
+
+fn supports_in(workshop: Shop, cluster_count: Size) -> List<Int> {
+  usage = Usage(workshop)
+  compare_parts(usage, random_clusters(workshop.steps.size, usage, cluster_count))
+}
 
 fn machine_sets(workshop: Shop) -> List<Set<Size>> {
   workshop.parts.map(part => Set.of(workshop.routing(part).map(step => step.machine())))
@@ -16,7 +23,7 @@ fn plain_support(workshop: Shop, sets: [Set<Size>], own: Set<Size>) -> Int {
 
 test "parts look alike when they share half of their machines" {
   parts = [part_through(1, [0, 1, 2, 3]), part_through(10, [1, 0, 1]), part_through(100, [3, 4])]
-  expect compare_parts(shop_of(5, 0, parts)) == [4 + 20, 2 + 20, 200]
+  expect supports_in(shop_of(5, 0, parts), each(0..4)) == [4 + 20, 2 + 20, 200]
 }
 
 type PartCount = Size where it <= 70
@@ -29,14 +36,33 @@ test "the vectors give the plain version's answers" (
 ) {
   workshop = random_shop(seed, 1 + Int(machines), parts, max_quantity)
   sets = machine_sets(workshop)
-  expect compare_parts(workshop) == sets.map(own => plain_support(workshop, sets, own))
+  expect supports_in(workshop, seed % 5) == sets.map(own => plain_support(workshop, sets, own))
 }
 
 test "every batch meets every tile, with the largest quantities" {
   workshop = random_shop(1, each(3, 33), 2100, u32.max_value())
   sets = machine_sets(workshop)
-  supports = compare_parts(workshop)
+  supports = supports_in(workshop, each(0, 4))
   for position in [0, 31, 32, 255, 256, 2047, 2048, 2099] {
     expect supports[position] == plain_support(workshop, sets, sets[position])
   }
+}
+
+test "a part may use more machines than a byte can count" {
+  var rng = random.new(1)
+  parts = [20, 21, 42, 42, 43, 84, 85, 86, 127, 128, 254, 255, 256, 300].map(count => {
+    part = part_through(1, List.filled_by(count, machine => Size(machine)))
+    Part { ..part, quantity: u32(rng.below(1 << 32)) }
+  })
+
+  workshop = shop_of(300, 0, parts)
+  sets = machine_sets(workshop)
+  expect supports_in(workshop, each(0, 1, 7)) == sets.map(own => plain_support(workshop, sets, own))
+}
+
+test "there may be more look-alikes than one table holds" {
+  count = entrants_per_table + 1
+  usage = Usage(shop_of(2, 0, List.filled(count, part_through(3, [0, 1]))))
+  entrants = List.filled_by(count, part => Entrant { part: u32(part), gap: 0 })
+  expect compare(usage, entrants, [Seeker { part: 7, span: 0 }], [[]]) == [(7, 2 * 3 * count)]
 }

@@ -1,7 +1,9 @@
 // Shops and layouts that the tests share.
 import random
+import ./clusters { Clusters }
 import ./layout { Layout, Limits }
 import ./shop { Hours, Machine, Operation, Part, Shop }
+import ./usage { Usage }
 
 pub fn hours(count: Int) -> Hours { Hours.units(count * 1_000_000_000) }
 
@@ -44,4 +46,11 @@ pub fn random_shop(seed: Int, machine_count: Size, part_count: Size, max_quantit
 
 pub fn layout_of(cell_of: [Size], most: Size) -> Layout {
   Layout.checked(cell_of, Limits { least: 1, most }) else panic("the test's cells fit its limits")
+}
+
+// Puts each machine in any of `count` clusters, or in none.
+pub fn random_clusters(seed: Int, usage: Usage, count: Size) -> Clusters {
+  var rng = random.new(seed), machines = List.filled(count + 1, List<u32>())
+  for machine in 0..usage.machine_count { machines[rng.below(count + 1)].push(u32(machine)) }
+  Clusters(usage, machines[..count])
 }
