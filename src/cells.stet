@@ -30,11 +30,11 @@ pub fn form_cells(workshop: Shop, limits: Limits) -> Layout {
   claim result.cell_of.size == workshop.machines.size and result.limits == limits
 
   count = workshop.machines.size
-  likeness = compare_machines(workshop)
   flows = search.flows_of(workshop)
   usage = Usage(workshop)
   clusters = Clusters(usage, close_machines(flows))
-  families = grouping.family_groups(workshop, compare_parts(usage, clusters), limits)
+  likeness = compare_machines(usage, clusters)
+  families = grouping.family_groups(usage, compare_parts(usage, clusters), limits)
   drafts = [families, grouping.lone_machines(count)].map(
     start => grouping.draft_cells(start, likeness, limits)
   )

@@ -1,6 +1,7 @@
 // Turns the comparisons into a first draft of the cells.
+import parallel
 import ./layout { Group, Limits }
-import ./shop { Shop }
+import ./usage { Usage }
 
 pub fn lone_machines(machine_count: Size) -> List<Group> {
   List.filled_by(machine_count, machine => [machine])
@@ -8,17 +9,48 @@ pub fn lone_machines(machine_count: Size) -> List<Group> {
 
 // Each part in turn, from the best supported, founds a group with those of its machines that are
 // still free, if that's most of them and they fit in a cell. The other machines stand alone.
-pub fn family_groups(workshop: Shop, supports: [Int], limits: Limits) -> List<Group> {
-  var is_free = List.filled(workshop.machines.size, true), groups = List<Group>()
-  for position in List.filled_by(supports.size, at => at).sorted_by(at => -supports[at]) {
-    used = workshop.machines_of(workshop.parts[position])
-    free = used.filter(machine => is_free[machine])
-    if 2 * free.size <= used.size or not 2 <= free.size <= limits.most { continue }
-    for machine in free { is_free[machine] = false }
-    groups.push(free)
+pub fn family_groups(usage: Usage, supports: [Int], limits: Limits) -> List<Group> {
+  var is_free = List.filled(usage.machine_count, true), groups = List<Group>()
+
+  // The best supported parts take most of the machines, so few of the rest are worth sorting.
+  sample =
+    List.filled_by(min(supports.size, 256), at => supports[at * supports.size / 256]).sorted()
+  cutoff = sample.get(sample.size * 15 / 16) else 0
+  for is_above in [true, false] {
+    var founders = parallel
+      .filled_by(supports.size.ceil_div(parts_per_batch), batch => {
+        var found = List<u32>()
+        for part in batch * parts_per_batch..min((batch + 1) * parts_per_batch, supports.size) {
+          if (supports[part] > cutoff) == is_above
+              and has_enough_free(usage.machines_of(part), is_free) {
+            found.push(u32(part))
+          }
+        }
+
+        found
+      })
+      .flatten()
+
+    founders.sort_by_int(part => -supports[part])
+    for at, part in founders {
+      usage.prefetch(founders, at)
+      used = usage.machines_of(part)
+      if not has_enough_free(used, is_free) { continue }
+      free = used.filter(machine => is_free[machine]).map(machine => Size(machine))
+      if free.size > limits.most { continue }
+      for machine in free { is_free[machine] = false }
+      groups.push(free.sorted())
+    }
   }
 
   groups + lone_machines(is_free.size).filter(group => is_free[group[0]])
+}
+
+const parts_per_batch = 8192
+
+inline fn has_enough_free(used: [u32], is_free: [Bool]) -> Bool {
+  free = used.sum(machine => Int(is_free[machine]))
+  2 * free > used.size and free >= 2
 }
 
 // Grows the groups into cells that meet the limits.

@@ -1,66 +1,110 @@
 // Compares every machine with every other, by the pieces that visit them.
 //
-// A machine's usage mask has a bit for each part. The quantities are masks too, one for each binary
-// digit, so adding up the quantities under a mask takes only ANDs and bit counts.
+// A machine's usage mask has a bit for each part, and vector code adds up the quantities under two
+// masks at once. It takes a tile of alike parts at a time. Most machines have hardly any bits in a
+// tile, and those few are added singly.
 import parallel
-import ./shop { Entry, Shop }
+import ./clusters { Clusters }
+import ./usage { Table, Totals, Usage, lanes, rows }
 
-type Mask = List<u32>
+const parts_per_tile = 4096
 
-fn empty_mask(part_count: Size) -> Mask { List.filled(part_count.ceil_div(32), u32(0)) }
+// A machine is busy in a tile if at least one in this many of its parts use it.
+const busy_share = 32
 
-fn set_bit(edit mask: Mask, position: Size) { mask[position / 32] |= u32(1) << (position % 32) }
+// Where a table of the pairs `b <= a` keeps this one.
+inline fn pair_at(a: Size, b: Size) -> Size { max(a, b) * (max(a, b) + 1) / 2 + min(a, b) }
 
-fn usage_masks(workshop: Shop) -> List<Mask> {
-  var masks = List.filled(workshop.machines.size, empty_mask(workshop.parts.size))
-  for position, part in workshop.parts {
-    for step in workshop.routing(part) { set_bit(edit masks[step.machine()], position) }
-  }
-
-  masks
-}
-
-// Mask `digit` has the parts whose quantity has that binary digit set.
-fn digit_masks(parts: [Entry]) -> List<Mask> {
-  var masks = List<Mask>()
-  for position, part in parts {
-    for digit in 0..part.quantity.bit_width() {
-      if digit == masks.size { masks.push(empty_mask(parts.size)) }
-      if ((part.quantity >> digit) & 1) == 1 { set_bit(edit masks[digit], position) }
-    }
-  }
-
-  masks
-}
-
-simd fn volume_under(mask: [u32], digits: [Mask]) -> Int {
+// The yearly pieces that visit both machines.
+simd fn volume_under(table: Table, a: Size, b: Size) -> Int {
   var volume = 0
-  for digit, digit_mask in digits {
-    words = digit_mask[..mask.size]
-    var count: u32 = 0  // This can't wrap, since 2^32 parts wouldn't fit in memory.
-    for at in 0..mask.size { count +%= u32((mask[at] & words[at]).count_ones()) }
-    volume += Int(count) << digit
+  for half, volumes in table.volumes {
+    var totals = [Totals {}; 2]
+    for block, bytes in volumes {
+      masks = table.masks.chunk(block, table.machine_count)
+      for row in 0..rows {
+        both = masks[a][row] & masks[b][row]
+        var weights = [u8(0); lanes]
+        for k in 0..lanes {
+          weights[k] = if ((both >> k) & 1) == 1 { 1 } else { 0 }
+        }
+
+        totals[row % 2].add(weights, bytes[0][row], bytes[1][row])
+      }
+    }
+
+    volume += (totals[0].sum() + totals[1].sum()) << (16 * half)
   }
 
   volume
 }
 
-// For `b <= a`, `result[a][b]` is the yearly pieces that visit both machines.
-fn shared_volumes(workshop: Shop) -> List<List<Int>> {
-  masks = usage_masks(workshop)
-  digits = digit_masks(workshop.parts)
-  parallel.filled_by(masks.size, a => {
-    own = masks[a]
-    own_digits = digits.map(words => List.filled_by(own.size, at => own[at] & words[at]))
-    masks[..a + 1].map(other => volume_under(other, own_digits))
-  })
+simd fn user_counts(table: Table) -> List<Int> {
+  var counts = List.filled(table.machine_count, 0)
+  for masks in table.masks.chunks(table.machine_count) {
+    for machine, mask in masks { counts[machine] += mask.sum(word => word.count_ones()) }
+  }
+
+  counts
+}
+
+fn add_tile(edit shared: [Int], usage: Usage, parts: [u32]) {
+  table = Table(usage, parts)
+  var busy = List<Size>(), is_rare = List.filled(usage.machine_count, true)
+  for machine, count in user_counts(table) {
+    if count * busy_share < parts.size { continue }
+    busy.push(machine)
+    is_rare[machine] = false
+    for other in busy {
+      shared[pair_at(machine, other)] += volume_under(table, machine, other)
+    }
+  }
+
+  var rare = List.filled(usage.machine_count + 1, u32(0))
+  for part in parts {
+    (machines, quantity) = (usage.machines_of(part), Int(usage.quantity_of(part)))
+    var rare_count: Size = 0
+    for machine in machines {
+      rare[rare_count] = machine
+      rare_count += Int(is_rare[machine])
+    }
+
+    // A pair of rare machines comes up twice, and counts once.
+    for a in rare[..rare_count] {
+      for b in machines {
+        shared[pair_at(a, b)] += quantity * Int((b <= a) | (not is_rare[b]))
+      }
+    }
+  }
+}
+
+// The yearly pieces that visit both machines of each pair.
+fn shared_volumes(usage: Usage, clusters: Clusters) -> List<Int> {
+  tiles = parallel
+    .filled_by(clusters.machines.size + 1, cluster => {
+      members =
+        clusters.users_of(cluster).filter_map(user => if user.is_member { user.part } else { none })
+      members.chunks(parts_per_tile).map(tile => tile.list())
+    })
+    .flatten()
+
+  parallel.fold(
+    tiles.size,
+    4,
+    List.filled(pair_at(usage.machine_count, 0), 0),
+    (edit shared, tile) => add_tile(edit shared, usage, tiles[tile]),
+    (edit shared, take more) => {
+      for at, volume in more { shared[at] += volume }
+    },
+  )
 }
 
 // Of the pieces that visit machine `a` or `b`, `result[a][b]` is the share that visit both.
-pub fn compare_machines(workshop: Shop) -> List<List<F64>> {
-  shared = shared_volumes(workshop)
-  List.filled_by(shared.size, a => List.filled_by(shared.size, b => {
-    both = shared[max(a, b)][min(a, b)]
-    if both == 0 { 0.0 } else { F64(both) / F64(shared[a][a] + shared[b][b] - both) }
+pub fn compare_machines(usage: Usage, clusters: Clusters) -> List<List<F64>> {
+  shared = shared_volumes(usage, clusters)
+  own = List.filled_by(usage.machine_count, a => shared[pair_at(a, a)])
+  parallel.filled_by(own.size, a => List.filled_by(own.size, b => {
+    both = shared[pair_at(a, b)]
+    if both == 0 { 0.0 } else { F64(both) / F64(own[a] + own[b] - both) }
   }))
 }

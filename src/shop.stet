@@ -121,11 +121,3 @@ pub inline fn Shop.prefetch(self, position: Int) {
 }
 
 pub const lookahead = 12
-
-// The machines that a part visits, each once and in the shop's order.
-pub fn Shop.machines_of(self, part: Entry) -> List<Size> {
-  var machines = @routing(part).map(step => step.machine())
-  machines.sort()
-  machines.dedup()
-  machines
-}
