@@ -7,7 +7,7 @@ import ./machine_likeness { compare_machines }
 import ./part_likeness { compare_parts }
 import ./search
 import ./shop { Shop }
-import ./transfers { total_trips }
+import ./transfers { Traffic }
 import ./usage { Usage }
 
 // These don't depend on the computer or the clock, so a shop always gets the same cells.
@@ -25,12 +25,12 @@ fn rounds_for(machine_count: Size, limits: Limits) -> Size {
   )
 }
 
-pub fn form_cells(workshop: Shop, limits: Limits) -> Layout {
+pub fn form_cells(workshop: Shop, traffic: Traffic, limits: Limits) -> Layout {
   require workshop.machines.size > 0, limits.can_hold(workshop.machines.size)
   claim result.cell_of.size == workshop.machines.size and result.limits == limits
 
   count = workshop.machines.size
-  flows = search.flows_of(workshop)
+  flows = search.flows_of(traffic)
   usage = Usage(workshop)
   clusters = Clusters(usage, close_machines(flows))
   likeness = compare_machines(usage, clusters)
@@ -43,9 +43,10 @@ pub fn form_cells(workshop: Shop, limits: Limits) -> Layout {
     draft = drafts[attempt % drafts.size]
     groups = search.improve(draft, flows, limits, rounds_for(count, limits), attempt)
     in_name_order = groups.map(group => group.sorted()).sorted()
-    Layout.of_groups(in_name_order, count, limits) else panic("the search keeps to the limits")
+    found =
+      Layout.of_groups(in_name_order, count, limits) else panic("the search keeps to the limits")
+    (traffic.trips(found.cell_of), found)
   })
 
-  layouts.min_by(found => total_trips(workshop, found.cell_of))
-    else panic("there's at least one attempt")
+  (layouts.min_by(((trips, _)) => trips) else panic("there's at least one attempt")).1
 }

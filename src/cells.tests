@@ -1,5 +1,10 @@
 import random
 import ./samples { part_through, random_shop, shop_of }
+import ./transfers { total_trips }
+
+fn cells_for(workshop: Shop, limits: Limits) -> Layout {
+  form_cells(workshop, Traffic(workshop), limits)
+}
 
 // Tries every way to put the remaining machines in cells.
 fn fewest_trips(workshop: Shop, limits: Limits, cell_of: [Size], cell_count: Size) -> Int? {
@@ -24,7 +29,7 @@ test "small shops get the best cells that there are" {
   workshop = random_shop(each(0..20), 8, 10, 50)
   (least, most) = each((1, 3), (2, 4), (3, 5))
   limits = Limits { least, most }
-  expect total_trips(workshop, form_cells(workshop, limits).cell_of)
+  expect total_trips(workshop, cells_for(workshop, limits).cell_of)
     == fewest_trips(workshop, limits, [], 0)
 }
 
@@ -38,7 +43,7 @@ test "families that are hidden among stray parts are found" {
     }
   })
 
-  found = form_cells(shop_of(40, 0, parts), Limits { least: 1, most: 6 })
+  found = cells_for(shop_of(40, 0, parts), Limits { least: 1, most: 6 })
   expect found.cell_of == List.filled_by(40, machine => Size(machine % 8))
 }
 
@@ -47,7 +52,7 @@ test "every machine gets a cell, even with no traffic" (seed: u32, sizes: [u8; 3
   least = 1 + Int(sizes[1] % 3)
   limits = Limits { least, most: least + sizes[2] % 4 }
   if not limits.can_hold(count) { return }
-  expect form_cells(random_shop(seed, count, 5, seed % 3), limits).cell_of.size == count
+  expect cells_for(random_shop(seed, count, 5, seed % 3), limits).cell_of.size == count
 }
 
 test "only large cells in a large shop shorten the search" {

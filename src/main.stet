@@ -13,6 +13,7 @@ import ./layout { Layout, Limits }
 import ./quick_input
 import ./report
 import ./shop { Hours, Shop }
+import ./transfers { Traffic, total_trips }
 
 const one_shift: Hours = 2000
 
@@ -113,7 +114,7 @@ fn read_shop(file: cli.File?, inventory: input.Inventory) -> Shop {
 }
 
 // The search fills cells to save trips, so it gets a lower limit if places are to stay free.
-fn lay_out(workshop: Shop, options: Options) -> Layout {
+fn lay_out(workshop: Shop, traffic: Traffic, options: Options) -> Layout {
   claim if succeeds {
     result.cell_of.size == workshop.machines.size
       and result.limits.least == options.min_size
@@ -132,14 +133,18 @@ fn lay_out(workshop: Shop, options: Options) -> Layout {
     fail Failure { exit_code: bad_input, message }
   }
 
-  form_cells(workshop, limits).with_room_for(options.spare)
+  form_cells(workshop, traffic, limits).with_room_for(options.spare)
 }
 
 fn plan(workshop: Shop, options: Options) -> Text {
-  formed = lay_out(workshop, options)
+  traffic = Traffic(workshop)
+  formed = lay_out(workshop, traffic, options)
   var sections: List<Text> = [report.cell_section(workshop, formed)]
   if not options.brief { sections.push(chart.block_chart(workshop, formed)) }
-  sections.push(report.transfer_section(workshop, formed, options.brief))
+  total = total_trips(workshop, formed.cell_of)
+  sections.push(
+    report.transfer_section(workshop, formed, traffic, total, options.brief).into_text_lossy()
+  )
   if report.overload_section(workshop) is some(section) { sections.push(section) }
 
   var shop_floor = Floor { workshop, cells: formed }

@@ -4,7 +4,7 @@ import ./duplicates { Obstacle }
 import ./floor { Duplicate, Floor }
 import ./layout { Layout }
 import ./shop { Hours, Shop }
-import ./transfers
+import ./transfers { Traffic }
 
 const brief_transfer_count = 10
 const ruled_out_count = 3
@@ -46,28 +46,54 @@ fn trips_text(trips: Int) -> Text {
   "{trips.with_commas()} {if trips == 1 { "trip" } else { "trips" }}"
 }
 
-pub fn transfer_section(workshop: Shop, cells: Layout, is_brief: Bool) -> Text {
-  total = transfers.total_trips(workshop, cells.cell_of)
-  title = "Remaining transfers: {trips_text(total)} a year\n"
-  if total == 0 { return title }
+// `total` comes from a walk through the routings, and the list from `traffic`.
+pub fn transfer_section(
+  workshop: Shop,
+  cells: Layout,
+  traffic: Traffic,
+  total: Int,
+  is_brief: Bool,
+) -> List<u8> {
+  if traffic.trips(cells.cell_of) != total { panic("the transfers add up to the total") }
+  var section = concat(["Remaining transfers: {trips_text(total)} a year\n"])
+  if total == 0 { return section }
 
-  listed = transfers.remaining(workshop, cells.cell_of)
-  shown = listed.first_items(if is_brief { brief_transfer_count } else { listed.size })
-  var rows: List<List<Text>> = [["Trips", "From", "To"]]
+  limit = if is_brief { brief_transfer_count } else { cells.cell_of.size * cells.cell_of.size }
+  shown = transfers.remaining(traffic, cells.cell_of, limit)
+  others = total - shown.sum(transfer => transfer.trips)
+
+  // There may be a line for each pair of machines, so each machine's cell is formatted just once.
+  ends = List.filled_by(cells.cell_of.size, machine => {
+    label = "{workshop.machines[machine].name} (cell {cells.cell_of[machine] + 1})"
+    Text(unicode.format_table([[label]], []).trim_suffix("\n"))
+  })
+
+  widths = ends.map(end => unicode.display_width(end))
+  var from_width = if others > 0 { "all others".size } else { "From".size }
+  for transfer in shown { from_width = max(from_width, widths[transfer.from]) }
+  starts =
+    List.filled_by(ends.size, at => "  {ends[at]}{" ".repeat(max(from_width - widths[at], 0))}  ")
+  trips_width = max(max(shown[0].trips, others).with_commas().size, "Trips".size)
+
+  section.extend("{"Trips".pad_start(trips_width)}  {"From".pad_end(from_width)}  To\n")
+  section.reserve(shown.size * (trips_width + 2 * from_width + 5))
+  var trips = 0, trips_cell = ""
   for transfer in shown {
-    ends = [transfer.from, transfer.to].map(machine => {
-      "{workshop.machines[machine].name} (cell {cells.cell_of[machine] + 1})"
-    })
+    if transfer.trips != trips {
+      (trips, trips_cell) = (transfer.trips, transfer.trips.with_commas().pad_start(trips_width))
+    }
 
-    rows.push([transfer.trips.with_commas(), ends[0], ends[1]])
+    section.extend(trips_cell)
+    section.extend(starts[transfer.from])
+    section.extend(ends[transfer.to])
+    section.push('\n')
   }
 
-  others = listed[shown.size..]
-  if not others.is_empty() {
-    rows.push([others.sum(transfer => transfer.trips).with_commas(), "all others"])
+  if others > 0 {
+    section.extend("{others.with_commas().pad_start(trips_width)}  all others\n")
   }
 
-  title + unicode.format_table(rows, [:right])
+  section
 }
 
 // `after` is the floor with all of the duplicates on it.

@@ -1,11 +1,16 @@
-import ./samples { layout_of, part_through, shop_of }
+import ./samples { layout_of, part_through, random_shop, shop_of }
+
+fn transfers_in(workshop: Shop, cells: Layout, is_brief: Bool) -> Text {
+  total = transfers.total_trips(workshop, cells.cell_of)
+  transfer_section(workshop, cells, Traffic(workshop), total, is_brief).into_text_lossy()
+}
 
 test "a brief list of transfers still adds up" {
   workshop = shop_of(13, 0, [part_through(1000, List.filled_by(13, machine => Size(machine)))])
   cells = layout_of(List.filled_by(13, machine => Size(machine)), 1)
-  expect transfer_section(workshop, cells, false).lines().size == 2 + 12
+  expect transfers_in(workshop, cells, false).lines().size == 2 + 12
 
-  brief = transfer_section(workshop, cells, true)
+  brief = transfers_in(workshop, cells, true)
   expect brief.starts_with("Remaining transfers: 12,000 trips a year\n")
   expect brief.count("\n1,000  M") == 10
   expect brief.ends_with("\n2,000  all others\n")
@@ -36,4 +41,41 @@ test "a duplicate is shown with its saving, its hours and the work to move" {
   expect duplicate_section(after, suggestions, true) == brief
   expect duplicate_section(after, suggestions, false)
     == "{brief}   Move P1, operation 20.\n   Move P1, operation 30.\n"
+}
+
+fn plain_transfer_section(workshop: Shop, cells: Layout, is_brief: Bool) -> Text {
+  total = transfers.total_trips(workshop, cells.cell_of)
+  title = "Remaining transfers: {trips_text(total)} a year\n"
+  if total == 0 { return title }
+
+  listed = transfers.remaining(Traffic(workshop), cells.cell_of, 1 << 20)
+  shown = listed.first_items(if is_brief { brief_transfer_count } else { listed.size })
+  var rows: List<List<Text>> = [["Trips", "From", "To"]]
+  for transfer in shown {
+    ends = [transfer.from, transfer.to].map(machine => {
+      "{workshop.machines[machine].name} (cell {cells.cell_of[machine] + 1})"
+    })
+
+    rows.push([transfer.trips.with_commas(), ends[0], ends[1]])
+  }
+
+  others = listed[shown.size..]
+  if not others.is_empty() {
+    rows.push([others.sum(transfer => transfer.trips).with_commas(), "all others"])
+  }
+
+  title + unicode.format_table(rows, [:right])
+}
+
+test "the transfers are laid out as a plain table would be" (
+  seed: u32,
+  quantity: u32,
+  is_brief: Bool,
+) {
+  var workshop = random_shop(seed, 6, 1 + seed % 12, quantity)
+  names: List<Text> = ["a", "旋盤", "Fra\u{308}se", "Saw\u{200e}1", "\u{301}x", "A long name", "👍🏽"]
+  for at, edit machine in workshop.machines { machine.name = names[(at + Int(seed)) % names.size] }
+  cells = layout_of([0, 1, 1, 2, 3, 4], 2)
+  expect transfers_in(workshop, cells, is_brief)
+    == plain_transfer_section(workshop, cells, is_brief)
 }

@@ -4,24 +4,16 @@
 // between machines. It takes steps that save trips until there are none, and then again and again
 // reshuffles a few cells to see whether they settle into something better.
 import masks
+import parallel
 import random
 import ./layout { Group, Limits }
-import ./shop { Shop }
+import ./transfers { Traffic }
 
 // `result[a][b]` is the yearly pieces that go straight between two machines, in either direction.
-pub fn flows_of(workshop: Shop) -> List<List<Int>> {
-  var flows = List.filled(workshop.machines.size, List.filled(workshop.machines.size, 0))
-  for part in workshop.parts {
-    routing = workshop.routing(part)
-    for step in 1..routing.size {
-      (from, to) = (routing[step - 1].machine(), routing[step].machine())
-      if from == to { continue }
-      flows[from][to] += part.quantity
-      flows[to][from] += part.quantity
-    }
-  }
-
-  flows
+pub fn flows_of(traffic: Traffic) -> List<List<Int>> {
+  parallel.filled_by(traffic.machine_count, a => {
+    List.filled_by(traffic.machine_count, b => traffic.leaving(a)[b] + traffic.leaving(b)[a])
+  })
 }
 
 // Returns cells in which no single move, swap or merge within the limits would save a trip.

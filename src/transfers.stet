@@ -1,8 +1,10 @@
 // Counts trips between cells. A trip is one piece going from one cell to another.
-import ./shop { Entry, Shop, Step }
+import parallel
+import ./largest { Largest }
+import ./shop { Shop, Step, lookahead }
 
 // The yearly trips from one machine to another in a different cell.
-pub data Transfer { from: Size, to: Size, trips: Int }
+pub data Transfer { from: u32, to: u32, trips: Int }
 
 // How often one piece changes cells as it follows a routing.
 pub spec fn cell_changes(routing: [Step], cell_of: [Size]) -> Int {
@@ -15,62 +17,122 @@ pub spec fn walked_trips(workshop: Shop, cell_of: [Size]) -> Int {
   workshop.parts.sum(part => part.quantity * cell_changes(workshop.routing(part), cell_of))
 }
 
-pub fn trips_of(workshop: Shop, part: Entry, cell_of: [Size]) -> Int {
-  claim result == part.quantity * cell_changes(workshop.routing(part), cell_of)
+pub inline fn changes_along(routing: [Step], cell_of: [Size]) -> Int {
+  claim result == cell_changes(routing, cell_of)
 
-  var changes = 0
-  for step in 1..workshop.routing(part).size {
-    if cell_of[workshop.routing(part)[step - 1].machine()]
-        != cell_of[workshop.routing(part)[step].machine()] {
-      changes += 1
+  if routing.is_empty() { return 0 }
+  var changes = 0, cell = cell_of[routing[0].machine()]
+  for step in 1..routing.size {
+    next = cell_of[routing[step].machine()]
+    changes += Int(next != cell)
+    cell = next
+  }
+
+  changes
+}
+
+const parts_per_batch = 4096
+
+pub fn total_trips(workshop: Shop, cell_of: [Size]) -> Int {
+  tested claim result == walked_trips(workshop, cell_of)
+
+  parallel
+    .filled_by(workshop.parts.size.ceil_div(parts_per_batch), batch => {
+      var trips = 0
+      for at, part in workshop.parts.chunk_up_to(batch, parts_per_batch) {
+        workshop.prefetch(batch * parts_per_batch + at + lookahead)
+        trips += Int(part.quantity) * changes_along(workshop.routing(part), cell_of)
+      }
+
+      trips
+    })
+    .sum()
+}
+
+// `pieces[from * machine_count + to]` go straight from one machine to another in a year.
+pub type Traffic { pub readonly machine_count: Size, pieces: List<Int> }
+
+pub fn Traffic.new(workshop: Shop) -> Traffic {
+  count = workshop.machines.size
+
+  // Each thread needs a table of its own, which only pays if there are enough steps to fill it.
+  threads = (workshop.steps.size / max(count * count, 1)).clamp(1, 4)
+  var tables = parallel.filled_by(threads, thread => {
+    var pieces = List.filled(count * count, 0)
+    for at in thread * workshop.parts.size / threads..(thread + 1) * workshop.parts.size / threads {
+      workshop.prefetch(at + lookahead)
+      part = workshop.parts[at]
+      routing = workshop.routing(part)
+      var from = routing[0].machine()
+      for step in routing[1..] {
+        pieces[from * count + step.machine()] += part.quantity
+        from = step.machine()
+      }
+    }
+
+    pieces
+  })
+
+  var pieces = tables.pop() else panic("there's at least one thread")
+  pieces.parallel_chunks(1 << 14, (start, edit sums) => {
+    for table in tables {
+      for at, more in table[start..start + sums.size] { sums[at] += more }
+    }
+  })
+
+  for machine in 0..count { pieces[machine * count + machine] = 0 }
+  Traffic { machine_count: count, pieces }
+}
+
+pub inline fn Traffic.leaving(self, from: Size) -> [Int] { @pieces.chunk(from, @machine_count) }
+
+// The same as `total_trips`, without a walk.
+pub fn Traffic.trips(self, cell_of: [Size]) -> Int {
+  var trips = 0
+  for from, cell in cell_of {
+    for to, pieces in @leaving(from) {
+      trips += if cell_of[to] != cell { pieces } else { 0 }
     }
   }
 
-  Int(part.quantity) * changes
+  trips
 }
 
-pub fn total_trips(workshop: Shop, cell_of: [Size]) -> Int {
-  claim result == walked_trips(workshop, cell_of)
+// In order of their machines.
+pub fn Traffic.transfers(self, cell_of: [Size]) -> List<Transfer> {
+  tested claim result.sum(transfer => transfer.trips) == @trips(cell_of)
+  tested claim every transfer in result { cell_of.get(transfer.from) != cell_of.get(transfer.to) }
 
-  workshop.parts.sum(part => trips_of(workshop, part, cell_of))
-}
-
-// Lists the busiest first.
-pub fn remaining(workshop: Shop, cell_of: [Size]) -> List<Transfer> {
-  // No trip is left out or counted twice, and no move inside a cell is listed.
-  claim result.sum(transfer => transfer.trips) == walked_trips(workshop, cell_of)
-  claim every transfer in result { cell_of.get(transfer.from) != cell_of.get(transfer.to) }
-
-  var by_pair = Map<(Size, Size), Int>()
-  for at, part in workshop.parts {
-    invariant by_pair.values().sum() == workshop.parts[..at].sum(
-      done => done.quantity * cell_changes(workshop.routing(done), cell_of)
-    )
-    invariant every pair, _ in by_pair { cell_of.get(pair.0) != cell_of.get(pair.1) }
-
-    add_trips(edit by_pair, workshop, part, cell_of)
+  var listed =
+    List.filled(@pieces.count(pieces => pieces != 0) + 1, Transfer { from: 0, to: 0, trips: 0 })
+  var count: Size = 0
+  for from, cell in cell_of {
+    for to, trips in @leaving(from) {
+      listed[count] = Transfer { from: u32(from), to: u32(to), trips }
+      count += Int((trips != 0) & (cell_of[to] != cell))
+    }
   }
 
-  var listed = by_pair.map(((from, to), trips) => Transfer { from, to, trips })
-  listed.sort_by(transfer => (-transfer.trips, transfer.from, transfer.to))
+  listed.truncate(count)
   listed
 }
 
-fn add_trips(edit by_pair: Map<(Size, Size), Int>, workshop: Shop, part: Entry, cell_of: [Size]) {
-  claim by_pair.values().sum()
-    == (old by_pair).values().sum() + part.quantity * cell_changes(workshop.routing(part), cell_of)
-  claim every pair, _ in by_pair {
-    (old by_pair).has(pair) or cell_of.get(pair.0) != cell_of.get(pair.1)
+// Lists up to `limit` transfers, the busiest first.
+pub fn remaining(traffic: Traffic, cell_of: [Size], limit: Size) -> List<Transfer> {
+  if limit >= traffic.pieces.size {
+    var listed = traffic.transfers(cell_of)
+    listed.sort_by_int(transfer => -transfer.trips)
+    return listed
   }
 
-  if part.quantity == 0 { return }
-  for step in 1..workshop.routing(part).size {
-    invariant by_pair.values().sum()
-      == (old by_pair).values().sum()
-        + part.quantity * cell_changes(workshop.routing(part)[..step], cell_of)
-
-    (from, to) =
-      (workshop.routing(part)[step - 1].machine(), workshop.routing(part)[step].machine())
-    if cell_of[from] != cell_of[to] { by_pair.get_or_insert((from, to), 0) += part.quantity }
+  var busiest = Largest<Transfer>(limit)
+  for from, cell in cell_of {
+    for to, trips in traffic.leaving(from) {
+      if trips > busiest.bar and cell_of[to] != cell {
+        busiest.add(trips, Transfer { from: u32(from), to: u32(to), trips })
+      }
+    }
   }
+
+  busiest.into_list()
 }
