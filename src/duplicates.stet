@@ -1,130 +1,108 @@
 // Finds the duplicate machines that save the most trips.
-import ./floor { Duplicate, Floor, Proposal, Visit }
+import ./floor { Duplicate, Floor, Proposal }
 import ./knapsack
-import ./shop { Hours }
-
-// Each suggestion assumes that those before it were bought, so no trip is saved twice. They're all
-// added to the floor.
-pub fn suggest(edit shop_floor: Floor, max_count: Int) -> List<Duplicate> {
-  var suggestions = List<Duplicate>()
-  while suggestions.size < max_count and best_proposal(shop_floor) is some(proposal) {
-    (after, added) = shop_floor.with_duplicate(proposal) catch _ {
-      panic("the search only proposes a duplicate that saves trips and fits")
-    }
-
-    shop_floor = after
-    suggestions.push(added)
-  }
-
-  suggestions
-}
+import ./largest { Largest }
+import ./prospects { Prospects }
 
 // A copy of a machine in another cell, and the trips that it would save if there were no limits.
 pub data Opening { machine: Size, cell: Size, potential: Int, obstacle: Obstacle? }
 
 pub type Obstacle = too_much_work | cell_is_full
 
-// Lists the most promising first.
-pub fn openings(shop_floor: Floor) -> List<Opening> {
-  openings_among(shop_floor, stops_of(shop_floor))
-}
+// `ruled_out` has the most promising openings with an obstacle, once the suggestions are bought.
+pub data Advice { suggestions: List<Duplicate>, ruled_out: List<Opening> }
 
-// A visit, with the cells that its pieces come from and go on to.
-type Stop { visit: Visit, quantity: Int, load: Hours, before: Size?, after: Size? }
+const ruled_out_count = 3
 
-fn Stop.trips_if_in(self, cell: Size) -> Int {
-  arrives = @before is some(from) and from != cell
-  leaves = @after is some(to) and to != cell
-  @quantity * (Int(arrives) + Int(leaves))
-}
+// Each suggestion assumes that those before it were bought, so no trip is saved twice. They're all
+// added to the floor.
+pub fn suggest(edit shop_floor: Floor, max_count: Int) -> Advice {
+  var prospects = Prospects(shop_floor), suggestions = List<Duplicate>()
+  while suggestions.size < max_count and best_proposal(shop_floor, prospects) is some(proposal) {
+    var parts = proposal.visits.map(visit => visit.part)
+    parts.dedup()
+    prospects.count(shop_floor, parts, -1)
+    prospects.add_copy(proposal.machine)
+    suggestions.push(shop_floor.add_duplicate(proposal) catch _ {
+      panic("the search only proposes a duplicate that saves trips and fits")
+    })
 
-// Two stops at one machine are never adjacent, so their savings add up.
-fn Stop.saving(self, home: Size, cell: Size) -> Int { @trips_if_in(home) - @trips_if_in(cell) }
-
-// The stops at each machine.
-fn stops_of(shop_floor: Floor) -> List<List<Stop>> {
-  cell_of = shop_floor.cells.cell_of
-  var stops = List.filled(cell_of.size, List<Stop>())
-  for position, part in shop_floor.workshop.parts {
-    var first: Size = 0
-    routing =
-      shop_floor.workshop.routing(part).map(step => shop_floor.workshop.operation(part, step))
-    for run in routing.chunks_by(operation => operation.machine) {
-      end = first + run.size
-      stops[run[0].machine].push(Stop {
-        visit: Visit { part: position, first, end },
-        quantity: part.quantity,
-        load: run.sum(operation => operation.load),
-        before: routing.get(first - 1).map(operation => cell_of[operation.machine]),
-        after: routing.get(end).map(operation => cell_of[operation.machine]),
-      })
-
-      first = end
-    }
+    prospects.count(shop_floor, parts, 1)
   }
 
-  stops
+  Advice { suggestions, ruled_out: openings(shop_floor, prospects, true, ruled_out_count) }
 }
 
-fn openings_among(shop_floor: Floor, stops: [List<Stop>]) -> List<Opening> {
-  cells = shop_floor.cells
-  is_full =
-    List.filled_by(cells.cell_count, cell => cells.machines_in(cell).size == cells.limits.most)
+// Lists up to `limit` of the openings that have an obstacle, or that don't, the most promising
+// first.
+fn openings(
+  shop_floor: Floor,
+  prospects: Prospects,
+  has_obstacle: Bool,
+  limit: Size,
+) -> List<Opening> {
+  (workshop, cells) = (shop_floor.workshop, shop_floor.cells)
+  var room = List.filled(cells.cell_count, cells.limits.most)
+  for cell in cells.cell_of { room[cell] -= 1 }
 
-  var found = List<Opening>()
-  for machine, its_stops in stops {
-    capacity = shop_floor.workshop.machines[machine].capacity
-    is_swamped = its_stops.sum(stop => stop.load) - capacity > capacity
-    for cell, potential in potentials(its_stops, cells.cell_of[machine], cells.cell_count) {
-      if potential == 0 { continue }
+  var found = Largest<Opening>(limit)
+  for machine, load in workshop.loads {
+    capacity = workshop.machines[machine].capacity
+    is_swamped = load - capacity > capacity
+    if is_swamped and not has_obstacle { continue }
+    for cell, potential in prospects.of_machine(machine) {
+      if potential <= found.bar { continue }
       obstacle: Obstacle? = if is_swamped {
         :too_much_work
-      } else if is_full[cell] {
+      } else if room[cell] == 0 {
         :cell_is_full
       } else {
         none
       }
 
-      found.push(Opening { machine, cell, potential, obstacle })
+      if (obstacle is not none) == has_obstacle {
+        found.add(potential, Opening { machine, cell, potential, obstacle })
+      }
     }
   }
 
-  found.sort_by_int(opening => -opening.potential)
-  found
+  found.into_list()
 }
 
-// For each cell, what a copy there would save by taking every stop that gains from it.
-fn potentials(stops: [Stop], home: Size, cell_count: Size) -> List<Int> {
-  var by_cell = List.filled(cell_count, 0)
-  for stop in stops {
-    if stop.before is some(cell) { by_cell[cell] += max(stop.saving(home, cell), 0) }
-    if stop.after is some(cell) and stop.after != stop.before {
-      by_cell[cell] += max(stop.saving(home, cell), 0)
+// The first opening usually saves all that it promises, so more are only listed as they're needed.
+fn best_proposal(shop_floor: Floor, prospects: Prospects) -> Proposal? {
+  var best: Proposal? = none, best_saving = 0, tried: Size = 0
+  loop {
+    listed = openings(shop_floor, prospects, false, 16 * tried + 2)
+    if listed.size == tried { return best }
+    for opening in listed[tried..] {
+      if opening.potential <= best_saving { return best }
+      (best, best_saving) = proposal_for(opening, shop_floor, prospects, best_saving) else continue
     }
-  }
 
-  by_cell
+    tried = listed.size
+  }
 }
 
-fn best_proposal(shop_floor: Floor) -> Proposal? {
-  stops = stops_of(shop_floor)
-  var best: Proposal? = none, best_saving = 0
-  for opening in openings_among(shop_floor, stops) {
-    if opening.potential <= best_saving { break }
-    if opening.obstacle is not none { continue }
+// The best work for a copy to take, and what that saves, if it's more than `to_beat`.
+fn proposal_for(
+  opening: Opening,
+  shop_floor: Floor,
+  prospects: Prospects,
+  to_beat: Int,
+) -> (Proposal, Int)? {
+  Opening { machine, cell, .. } = opening
+  capacity = shop_floor.workshop.machines[machine].capacity.units
+  overload = shop_floor.workshop.loads[machine].units - capacity
 
-    Opening { machine, cell, .. } = opening
-    home = shop_floor.cells.cell_of[machine]
-    items = stops[machine].map(stop => {
-      knapsack.Item { saving: stop.saving(home, cell), load: stop.load.units }
-    })
-
-    capacity = shop_floor.workshop.machines[machine].capacity.units
-    overload = items.sum(item => item.load) - capacity
-    chosen = knapsack.choose(items, overload, capacity, best_saving) else continue
-    best_saving = chosen.sum(at => items[at].saving)
-    best = Proposal { machine, cell, visits: chosen.map(at => stops[machine][at].visit) }
-  }
-
-  best
+  // Unless it has to end an overload, a copy only takes work from parts that visit its cell.
+  partners = shop_floor.cells.machines_in(cell)
+  stops = prospects.stops_at(shop_floor, machine, if overload > 0 { none } else { partners[..] })
+  home = shop_floor.cells.cell_of[machine]
+  items = stops.map(stop => knapsack.Item { saving: stop.saving(home, cell), load: stop.load })
+  chosen = try knapsack.choose(items, overload, capacity, to_beat)
+  (
+    Proposal { machine, cell, visits: chosen.map(at => stops[at].visit) },
+    chosen.sum(at => items[at].saving),
+  )
 }

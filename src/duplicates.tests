@@ -1,12 +1,15 @@
+import ./plain_duplicates
 import ./samples { hours, layout_of, part_through, parts_of, random_shop, shop_of }
 import ./shop { Part }
 import ./transfers { total_trips }
 
 fn two_cells(capacity: Int, most: Size, parts: [Part]) -> Floor {
-  Floor { workshop: shop_of(4, capacity, parts), cells: layout_of([0, 0, 1, 1], most) }
+  Floor(shop_of(4, capacity, parts), layout_of([0, 0, 1, 1], most))
 }
 
-fn suggested(take shop_floor: Floor) -> List<Duplicate> { suggest(edit shop_floor, 10) }
+fn suggested(take shop_floor: Floor) -> List<Duplicate> { suggest(edit shop_floor, 10).suggestions }
+
+fn ruled_out(take shop_floor: Floor) -> List<Opening> { suggest(edit shop_floor, 0).ruled_out }
 
 test "a trip that either of two copies would save is saved once" {
   expect suggested(two_cells(99, 3, [part_through(7, [1, 2])])).map(added => added.trips_saved)
@@ -23,10 +26,10 @@ test "a copy takes only the work that fits" {
 test "a full cell and more work than two copies can do are obstacles" {
   parts = [part_through(7, [2, 1, 3])]
   expect suggested(two_cells(99, 2, parts)).is_empty()
-  expect openings(two_cells(99, 2, parts))[0]
+  expect ruled_out(two_cells(99, 2, parts))[0]
     == Opening { machine: 1, cell: 1, potential: 14, obstacle: :cell_is_full }
   expect suggested(two_cells(3, 3, parts)).is_empty()
-  expect openings(two_cells(3, 3, parts))[0].obstacle == :too_much_work
+  expect ruled_out(two_cells(3, 3, parts))[0].obstacle == :too_much_work
 }
 
 // The model: moves the machine's operations that have a bit in `subset` to a copy. It's none if
@@ -54,7 +57,7 @@ fn plainly_moved(shop_floor: Floor, machine: Size, subset: Int) -> List<Part>? {
 
 // The fewest trips with at most one duplicate, by trying every machine, cell and share of the work.
 fn fewest_trips(shop_floor: Floor) -> Int {
-  Floor { workshop, cells } = shop_floor
+  (workshop, cells) = (shop_floor.workshop, shop_floor.cells)
   var fewest = total_trips(workshop, cells.cell_of)
   for machine in 0..workshop.machines.size {
     uses =
@@ -76,15 +79,43 @@ fn fewest_trips(shop_floor: Floor) -> Int {
 
 test "each suggestion is the best there is, until none is left" (seed: u32) {
   cells = layout_of([0, 0, 0, 1, 1, 2], 3 + seed % 2)
-  var shop_floor = Floor { workshop: random_shop(seed, 6, 5, 12), cells }
+  var shop_floor = Floor(random_shop(seed, 6, 5, 12), cells)
   loop {
     before = total_trips(shop_floor.workshop, shop_floor.cells.cell_of)
     fewest = fewest_trips(shop_floor)
-    [added] = suggest(edit shop_floor, 1) else {
+    [added] = suggest(edit shop_floor, 1).suggestions else {
       expect fewest == before
       return
     }
 
     expect added.trips_left == fewest and added.trips_saved == before - fewest
   }
+}
+
+fn expect_plain_advice(take shop_floor: Floor) {
+  var plain_floor = copy shop_floor
+  advice = suggest(edit shop_floor, 6)
+  for added in advice.suggestions {
+    expect plain_duplicates.best_proposal(plain_floor) == added.proposal
+    _ = plain_floor.add_duplicate(added.proposal)
+  }
+
+  expect advice.suggestions.size == 6 or plain_duplicates.best_proposal(plain_floor) is none
+  expect advice.ruled_out
+    == plain_duplicates.openings(plain_floor)
+      .filter(opening => opening.obstacle is not none)
+      .first_items(3)
+}
+
+test "the advice is that of starting afresh for each duplicate" (seed: u32, parts: u8) {
+  workshop = random_shop(seed, 8, 1 + parts % 12, 9)
+  expect_plain_advice(Floor(workshop, layout_of([0, 0, 0, 1, 1, 2, 3, 3], 3 + seed % 3)))
+}
+
+test "so it is with several pages of parts, and machines that are just overloaded" {
+  var workshop = random_shop(each(0..2), 8, 150, 9)
+  spare = hours(each(-9, 0))
+  for at, load in workshop.loads { workshop.machines[at].capacity = load + spare }
+
+  expect_plain_advice(Floor(workshop, layout_of([0, 0, 0, 1, 1, 2, 3, 3], 4)))
 }

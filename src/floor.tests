@@ -3,15 +3,18 @@ import ./samples { layout_of, part_through, parts_of, shop_of }
 // Machine 1 is in cell 0. It has 30 hours of work from that cell, and some from cell 1.
 fn sample(visitors: u32, capacity: Int, most: Size) -> Floor {
   parts = [part_through(30, [0, 1]), part_through(visitors, [2, 1, 3])]
-  Floor { workshop: shop_of(4, capacity, parts), cells: layout_of([0, 0, 1, 1], most) }
+  Floor(shop_of(4, capacity, parts), layout_of([0, 0, 1, 1], most))
 }
+
+fn Floor.try_adding(take self, proposal: Proposal) -> Duplicate { @add_duplicate(proposal) }
 
 fn moving(part: Size) -> Proposal {
   Proposal { machine: 1, cell: 1, visits: [Visit { part, first: 1, end: 2 }] }
 }
 
 test "a duplicate takes over its visits, and may leave the original exactly full" {
-  (after, added) = sample(20, 30, 3).with_duplicate(moving(1))
+  var after = sample(20, 30, 3)
+  added = after.add_duplicate(moving(1))
   expect parts_of(after.workshop)[1].routing.map(operation => operation.machine) == [2, 4, 3]
   expect after.cells.machines_in(1) == [2, 3, 4]
   expect added.trips_saved == 40 and added.trips_left == 0
@@ -19,9 +22,9 @@ test "a duplicate takes over its visits, and may leave the original exactly full
 }
 
 test "a harmful proposal is refused" {
-  expect sample(20, 30, 2).with_duplicate(moving(1)) fails :no_room
-  expect sample(20, 30, 3).with_duplicate(moving(0)) fails :saves_nothing
-  expect sample(0, 30, 3).with_duplicate(moving(1)) fails :saves_nothing
-  expect sample(20, 29, 3).with_duplicate(moving(1)) fails :overloads
-  expect sample(31, 30, 3).with_duplicate(moving(1)) fails :overloads
+  expect sample(20, 30, 2).try_adding(moving(1)) fails :no_room
+  expect sample(20, 30, 3).try_adding(moving(0)) fails :saves_nothing
+  expect sample(0, 30, 3).try_adding(moving(1)) fails :saves_nothing
+  expect sample(20, 29, 3).try_adding(moving(1)) fails :overloads
+  expect sample(31, 30, 3).try_adding(moving(1)) fails :overloads
 }

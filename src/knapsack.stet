@@ -13,6 +13,36 @@ const max_steps = 1 << 20
 pub fn choose(items: [Item], least: Int, most: Int, to_beat: Int) -> List<Size>? {
   require most >= 0
 
+  every_gain(items, least, most, to_beat) else search_for(items, least, most, to_beat)
+}
+
+// Usually all of the items that save trips fit, and those that cost none are enough to reach the
+// floor. Nothing can beat that choice, and it's the search's first, so there's no need to sort.
+fn every_gain(items: [Item], least: Int, most: Int, to_beat: Int) -> List<Size>? {
+  var saving = 0, load = 0
+  for item in items {
+    saving += max(item.saving, 0)
+    load += if item.saving > 0 { item.load } else { 0 }
+  }
+
+  if load > most or not 0 <= to_beat < saving { return none }
+  var chosen = List<Size>()
+  for position, item in items {
+    if item.saving > 0 {
+      chosen.push(position)
+    } else if load < least and item.saving == 0 and 0 < item.load <= most - load {
+      chosen.push(position)
+      load += item.load
+    }
+  }
+
+  if load >= least { chosen } else { none }
+}
+
+// The same as `choose`, with no short cut.
+pub fn search_for(items: [Item], least: Int, most: Int, to_beat: Int) -> List<Size>? {
+  require most >= 0
+
   var order = List<Size>()
   for position, item in items {
     if item.saving > 0 or (least > 0 and item.load > 0) { order.push(position) }

@@ -38,6 +38,7 @@ test "it saves as much as the best of all choices" (drawn: Drawn, floor: u8, roo
   }
 
   found = choose(items, least, most, to_beat)
+  expect found == search_for(items, least, most, to_beat)
   expect found.map(chosen => chosen.sum(position => items[position].saving)) == savings.max()
   if found is some(chosen) {
     expect Set.of(chosen).size == chosen.size

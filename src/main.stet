@@ -147,10 +147,13 @@ fn plan(workshop: Shop, options: Options) -> Text {
   )
   if report.overload_section(workshop) is some(section) { sections.push(section) }
 
-  var shop_floor = Floor { workshop, cells: formed }
-  suggestions = duplicates.suggest(edit shop_floor, options.max_duplicates)
-  sections.push(report.duplicate_section(shop_floor, suggestions, options.brief))
-  if report.ruled_out_section(shop_floor) is some(section) { sections.push(section) }
+  var shop_floor = Floor(workshop, formed)
+  advice = duplicates.suggest(edit shop_floor, options.max_duplicates)
+  sections.push(report.duplicate_section(shop_floor, advice.suggestions, options.brief))
+  if report.ruled_out_section(shop_floor, advice.ruled_out) is some(section) {
+    sections.push(section)
+  }
+
   sections.join("\n")
 }
 

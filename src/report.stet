@@ -1,13 +1,12 @@
 // The sections of the printed plan, apart from the chart. People count cells from 1.
 import unicode
-import ./duplicates { Obstacle }
+import ./duplicates { Obstacle, Opening }
 import ./floor { Duplicate, Floor }
 import ./layout { Layout }
 import ./shop { Hours, Shop }
 import ./transfers { Traffic }
 
 const brief_transfer_count = 10
-const ruled_out_count = 3
 
 // Rounds up, so that an overload never looks like a fit.
 fn load_text(load: Hours) -> Text { load.to_int(:up).with_commas() }
@@ -131,13 +130,12 @@ table reason_for(obstacle: Obstacle) -> Str {
 }
 
 // The copies that would save most if a limit weren't in the way, or none if there are none.
-pub fn ruled_out_section(after: Floor) -> Text? {
+pub fn ruled_out_section(after: Floor, openings: [Opening]) -> Text? {
   var rows: List<List<Text>> = [["Machine", "For cell", "Saves up to", "But"]]
-  for opening in duplicates.openings(after) {
+  for opening in openings {
     obstacle = opening.obstacle else continue
     name = after.workshop.machines[opening.machine].name
     rows.push([name, "{opening.cell + 1}", opening.potential.with_commas(), reason_for(obstacle)])
-    if rows.size > ruled_out_count { break }
   }
 
   if rows.size == 1 { return none }

@@ -30,8 +30,8 @@ test "a full machine isn't overloaded, and the smallest overload shows" {
 
 test "a duplicate is shown with its saving, its hours and the work to move" {
   parts = [part_through(30, [0, 1]), part_through(20, [2, 1, 1, 3]), part_through(3, [0, 3])]
-  var after = Floor { workshop: shop_of(4, 45, parts), cells: layout_of([0, 0, 1, 1], 3) }
-  suggestions = duplicates.suggest(edit after, 1)
+  var after = Floor(shop_of(4, 45, parts), layout_of([0, 0, 1, 1], 3))
+  suggestions = duplicates.suggest(edit after, 1).suggestions
   brief = """
     Worthwhile duplicates (each assumes the ones before it)
     1. Another M1 in cell 2 saves 40 trips a year, leaving 3.

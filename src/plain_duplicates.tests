@@ -1,0 +1,110 @@
+// The search for duplicates as it was before it was tuned, which starts afresh for each one.
+import ./duplicates { Obstacle, Opening }
+import ./floor { Floor, Proposal, Visit }
+import ./knapsack
+import ./shop { Hours }
+
+// Lists the most promising first.
+pub fn openings(shop_floor: Floor) -> List<Opening> {
+  openings_among(shop_floor, stops_of(shop_floor))
+}
+
+// A visit, with the cells that its pieces come from and go on to.
+type Stop { visit: Visit, quantity: Int, load: Hours, before: Size?, after: Size? }
+
+fn Stop.trips_if_in(self, cell: Size) -> Int {
+  arrives = @before is some(from) and from != cell
+  leaves = @after is some(to) and to != cell
+  @quantity * (Int(arrives) + Int(leaves))
+}
+
+// Two stops at one machine are never adjacent, so their savings add up.
+fn Stop.saving(self, home: Size, cell: Size) -> Int { @trips_if_in(home) - @trips_if_in(cell) }
+
+// The stops at each machine.
+fn stops_of(shop_floor: Floor) -> List<List<Stop>> {
+  cell_of = shop_floor.cells.cell_of
+  var stops = List.filled(cell_of.size, List<Stop>())
+  for position, part in shop_floor.workshop.parts {
+    var first: Size = 0
+    routing =
+      shop_floor.workshop.routing(part).map(step => shop_floor.workshop.operation(part, step))
+    for run in routing.chunks_by(operation => operation.machine) {
+      end = first + run.size
+      stops[run[0].machine].push(Stop {
+        visit: Visit { part: position, first, end },
+        quantity: part.quantity,
+        load: run.sum(operation => operation.load),
+        before: routing.get(first - 1).map(operation => cell_of[operation.machine]),
+        after: routing.get(end).map(operation => cell_of[operation.machine]),
+      })
+
+      first = end
+    }
+  }
+
+  stops
+}
+
+fn openings_among(shop_floor: Floor, stops: [List<Stop>]) -> List<Opening> {
+  cells = shop_floor.cells
+  is_full =
+    List.filled_by(cells.cell_count, cell => cells.machines_in(cell).size == cells.limits.most)
+
+  var found = List<Opening>()
+  for machine, its_stops in stops {
+    capacity = shop_floor.workshop.machines[machine].capacity
+    is_swamped = its_stops.sum(stop => stop.load) - capacity > capacity
+    for cell, potential in potentials(its_stops, cells.cell_of[machine], cells.cell_count) {
+      if potential == 0 { continue }
+      obstacle: Obstacle? = if is_swamped {
+        :too_much_work
+      } else if is_full[cell] {
+        :cell_is_full
+      } else {
+        none
+      }
+
+      found.push(Opening { machine, cell, potential, obstacle })
+    }
+  }
+
+  found.sort_by_int(opening => -opening.potential)
+  found
+}
+
+// For each cell, what a copy there would save by taking every stop that gains from it.
+fn potentials(stops: [Stop], home: Size, cell_count: Size) -> List<Int> {
+  var by_cell = List.filled(cell_count, 0)
+  for stop in stops {
+    if stop.before is some(cell) { by_cell[cell] += max(stop.saving(home, cell), 0) }
+    if stop.after is some(cell) and stop.after != stop.before {
+      by_cell[cell] += max(stop.saving(home, cell), 0)
+    }
+  }
+
+  by_cell
+}
+
+pub fn best_proposal(shop_floor: Floor) -> Proposal? {
+  stops = stops_of(shop_floor)
+  var best: Proposal? = none, best_saving = 0
+  for opening in openings_among(shop_floor, stops) {
+    if opening.potential <= best_saving { break }
+    if opening.obstacle is not none { continue }
+
+    Opening { machine, cell, .. } = opening
+    home = shop_floor.cells.cell_of[machine]
+    items = stops[machine].map(stop => {
+      knapsack.Item { saving: stop.saving(home, cell), load: stop.load.units }
+    })
+
+    capacity = shop_floor.workshop.machines[machine].capacity.units
+    overload = items.sum(item => item.load) - capacity
+    chosen = knapsack.search_for(items, overload, capacity, best_saving) else continue
+    best_saving = chosen.sum(at => items[at].saving)
+    best = Proposal { machine, cell, visits: chosen.map(at => stops[machine][at].visit) }
+  }
+
+  best
+}

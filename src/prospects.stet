@@ -1,0 +1,185 @@
+// What a copy of each machine could save in each cell, and which parts it would take work from.
+import parallel
+import ./floor { Floor, Visit }
+import ./shop { Shop, Step, lookahead }
+
+// A visit, with the cells that its pieces come from and go on to. Those are the number of cells at
+// the ends of a routing.
+pub data Stop { visit: Visit, quantity: Int, load: Int, before: Size, after: Size }
+
+// Two stops at one machine are never adjacent, so their savings add up.
+pub inline fn Stop.saving(self, home: Size, cell: Size) -> Int {
+  @quantity
+    * (Int(@before == cell) + Int(@after == cell) - Int(@before == home) - Int(@after == home))
+}
+
+// For each machine, `users` has `words` words, with a bit for each of the parts from `first` on.
+type Page { first: Size, words: Size, users: List<u64> }
+
+// `potentials` has a row for each machine, with a column for each cell and a spare one. A copy's
+// parts are among those of the machine in `originals`.
+pub type Prospects {
+  cell_count: Size,
+  potentials: List<Int>,
+  pages: List<Page>,
+  originals: List<Size>,
+}
+
+const page_count = 4
+
+pub fn Prospects.new(shop_floor: Floor) -> Prospects {
+  (workshop, cells) = (shop_floor.workshop, shop_floor.cells)
+  count = workshop.machines.size
+  words = workshop.parts.size.ceil_div(64 * page_count)
+  found = parallel.filled_by(workshop.parts.size.ceil_div(max(64 * words, 1)), page => {
+    first = page * 64 * words
+    var potentials = List.filled(count * (cells.cell_count + 1), 0)
+    var users = List.filled(count * words, u64(0))
+    for at, part in workshop.parts.chunk_up_to(page, 64 * words) {
+      workshop.prefetch(first + at + lookahead)
+      routing = workshop.routing(part)
+      add_gains(
+        edit potentials,
+        routing,
+        part.quantity,
+        cells.cell_of,
+        cells.cell_count,
+        machine => { users[machine * words + at / 64] |= u64(1) << (at % 64) },
+      )
+    }
+
+    (Page { first, words, users }, potentials)
+  })
+
+  var potentials = List.filled(count * (cells.cell_count + 1), 0), pages = List<Page>()
+  for (page, more) in take found {
+    for at, potential in more { potentials[at] += potential }
+    pages.push(page)
+  }
+
+  originals = List.filled_by(count, machine => Size(machine))
+  Prospects { cell_count: cells.cell_count, potentials, pages, originals }
+}
+
+// A stop gains only if neither of its neighbors is in its own cell, and then a copy saves a trip
+// for each neighbor that it joins. `visit` is told of each step's machine.
+inline fn add_gains(
+  edit potentials: [Int],
+  routing: [Step],
+  quantity: Int,
+  cell_of: [Size],
+  no_cell: Size,
+  visit: fn(Size),
+) {
+  var machine = routing[0].machine(), home = cell_of[machine], before = no_cell
+  visit(machine)
+  for step in routing[1..] {
+    next = step.machine()
+    visit(next)
+    after = cell_of[next]
+    gain = quantity * Int((before != home) & (after != home))
+    potentials[machine * (no_cell + 1) + before] += gain
+    potentials[machine * (no_cell + 1) + after] += gain
+    before = if next == machine { before } else { home }
+    (machine, home) = (next, after)
+  }
+
+  potentials[machine * (no_cell + 1) + before] += quantity * Int(before != home)
+}
+
+// For each cell, what a copy there would save by taking every stop that gains from it.
+pub inline fn Prospects.of_machine(self, machine: Size) -> [Int] {
+  @potentials.chunk(machine, @cell_count + 1)[..@cell_count]
+}
+
+// Takes these parts out of the potentials, with a `sign` of -1, or puts them back, with 1.
+pub fn Prospects.count(edit self, shop_floor: Floor, parts: [Size], sign: Int) {
+  workshop = shop_floor.workshop
+  for position in parts {
+    part = workshop.parts[position]
+    quantity = sign * part.quantity
+    add_gains(
+      edit @potentials,
+      workshop.routing(part),
+      quantity,
+      shop_floor.cells.cell_of,
+      @cell_count,
+      _ => {},
+    )
+  }
+}
+
+pub fn Prospects.add_copy(edit self, machine: Size) {
+  @originals.push(@originals[machine])
+  @potentials.grow_by(@cell_count + 1, 0)
+}
+
+// A machine's stops, in order. If `partners` is given, it may leave out those of the parts that
+// visit none of them.
+pub fn Prospects.stops_at(self, shop_floor: Floor, machine: Size, partners: [Size]?) -> List<Stop> {
+  workshop = shop_floor.workshop
+  parallel
+    .map(@pages, page => {
+      var users = copy page.users.chunk(@originals[machine], page.words)
+      if partners is some(others) {
+        var near = List.filled(page.words, u64(0))
+        for other in others {
+          for at, word in page.users.chunk(@originals[other], page.words) { near[at] |= word }
+        }
+
+        for at, word in near { users[at] &= word }
+      }
+
+      var positions = List<Size>()
+      for at, word in users {
+        var rest = word
+        while rest != 0 {
+          positions.push(page.first + 64 * at + rest.trailing_zeros())
+          rest &= rest -% 1
+        }
+      }
+
+      var stops = List<Stop>()
+      stops.reserve(2 * positions.size)
+      for at, position in positions {
+        if positions.get(at + lookahead) is some(later) { workshop.parts.prefetch(later) }
+        if positions.get(at + lookahead / 2) is some(later) { workshop.prefetch(later) }
+        add_stops(edit stops, workshop, position, machine, shop_floor.cells.cell_of, @cell_count)
+      }
+
+      stops
+    })
+    .flatten()
+}
+
+inline fn add_stops(
+  edit stops: List<Stop>,
+  workshop: Shop,
+  position: Size,
+  machine: Size,
+  cell_of: [Size],
+  no_cell: Size,
+) {
+  part = workshop.parts[position]
+  routing = workshop.routing(part)
+  var end: Size = 0
+  while routing[end..].find_where(step => step.machine() == machine) is some(skipped) {
+    first = end + skipped
+    var load = 0
+    end = first
+    while end < routing.size and routing[end].machine() == machine {
+      load += workshop.operation(part, routing[end]).load.units
+      end += 1
+    }
+
+    before = if first > 0 { cell_of[routing[first - 1].machine()] } else { no_cell }
+    after = if end < routing.size { cell_of[routing[end].machine()] } else { no_cell }
+    stops.push(Stop {
+      visit: Visit { part: position, first, end },
+      quantity: part.quantity,
+      load,
+      before,
+      after,
+    })
+  }
+}
