@@ -1,5 +1,6 @@
 // Which cell each machine and each part is in.
-import ./shop { Step }
+import parallel
+import ./shop { Shop, Step, lookahead }
 
 // The machines of one cell.
 pub type Group = List<Size>
@@ -74,7 +75,7 @@ pub fn Layout.machines_in(self, cell: Size) -> List<Size> {
   machines
 }
 
-fn Layout.operations_in(self, cell: Size, routing: [Step]) -> Size {
+inline fn Layout.operations_in(self, cell: Size, routing: [Step]) -> Size {
   routing.count(operation => @cell_of[operation.machine()] == cell)
 }
 
@@ -93,4 +94,22 @@ pub fn Layout.home_of(self, routing: [Step]) -> Size {
   }
 
   visited.min_by(cell => -@operations_in(cell, routing)) else panic("a routing isn't empty")
+}
+
+// The same, but quicker where one cell does most of the work.
+inline fn Layout.likely_home_of(self, routing: [Step]) -> Size {
+  for guess in [0, routing.size - 1, routing.size / 2] {
+    cell = @cell_of[routing[guess].machine()]
+    if 2 * @operations_in(cell, routing) > routing.size { return cell }
+  }
+
+  @home_of(routing)
+}
+
+// Each part's cell.
+pub fn Layout.homes(self, workshop: Shop) -> List<u32> {
+  parallel.filled_by(workshop.parts.size, at => {
+    workshop.prefetch(at + lookahead)
+    u32(@likely_home_of(workshop.routing(workshop.parts[at])))
+  })
 }

@@ -28,3 +28,9 @@ test "groups have to hold each machine once" {
   expect Layout.of_groups([[3, 1], [0, 1]], 4, two_or_three) is none
   expect Layout.of_groups([[3, 1], [0, 1, 2]], 4, two_or_three) is none
 }
+
+test "a guess at a part's home doesn't change it" (first: u8, rest: List<u8>) {
+  cells = layout_of([0, 0, 1, 1, 2], 2)
+  routing = through(([first] + rest).map(machine => Size(machine % 5)))
+  expect cells.likely_home_of(routing) == cells.home_of(routing)
+}

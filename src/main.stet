@@ -2,6 +2,7 @@
 import cli
 import csv
 import io
+import parallel
 import system
 import ./batch { Unusual }
 import ./cells { form_cells }
@@ -136,25 +137,43 @@ fn lay_out(workshop: Shop, traffic: Traffic, options: Options) -> Layout {
   form_cells(workshop, traffic, limits).with_room_for(options.spare)
 }
 
-fn plan(workshop: Shop, options: Options) -> Text {
+// Everything is checked before anything is printed.
+fn print_plan(take workshop: Shop, options: Options) {
   traffic = Traffic(workshop)
   formed = lay_out(workshop, traffic, options)
-  var sections: List<Text> = [report.cell_section(workshop, formed)]
-  if not options.brief { sections.push(chart.block_chart(workshop, formed)) }
-  total = total_trips(workshop, formed.cell_of)
-  sections.push(
-    report.transfer_section(workshop, formed, traffic, total, options.brief).into_text_lossy()
-  )
-  if report.overload_section(workshop) is some(section) { sections.push(section) }
+  homes = formed.homes(workshop)
+  cell_section = report.cell_section(workshop, formed, homes)
+  overload_section = report.overload_section(workshop)
 
   var shop_floor = Floor(workshop, formed)
+  total = shop_floor.trips
+  if traffic.trips(formed.cell_of) != total { panic("the transfers add up to the total") }
   advice = duplicates.suggest(edit shop_floor, options.max_duplicates)
-  sections.push(report.duplicate_section(shop_floor, advice.suggestions, options.brief))
-  if report.ruled_out_section(shop_floor, advice.ruled_out) is some(section) {
-    sections.push(section)
-  }
+  originals = advice.suggestions.map(added => added.proposal.machine)
 
-  sections.join("\n")
+  Stdout.write("{cell_section}\n")
+  (_, (transfer_section, duplicate_section)) = parallel.both_complete(
+    () => if not options.brief {
+      chart.print_chart(shop_floor.workshop, formed, homes, originals, piece => Stdout.write(piece))
+      Stdout.write("\n")
+    },
+    () => (
+      report.transfer_section(shop_floor.workshop, formed, traffic, total, options.brief),
+      report.duplicate_section(shop_floor, advice.suggestions, options.brief),
+    ),
+  )
+
+  // This also fails if any of the output above was lost.
+  io.with_stdout(print => {
+    print(transfer_section)
+    if overload_section is some(section) { print("\n{section}") }
+    print("\n{duplicate_section}")
+    if report.ruled_out_section(shop_floor, advice.ruled_out) is some(section) {
+      print("\n{section}")
+    }
+  }) catch e {
+    fail Failure { exit_code: lost_output, message: "the output is incomplete: {e.text()}" }
+  }
 }
 
 fn run(options: Options) {
@@ -165,11 +184,7 @@ fn run(options: Options) {
     input.Inventory.any_machine(options.capacity else one_shift)
   }
 
-  workshop = read_shop(options.routings, inventory)
-  output = plan(workshop, options)
-  io.with_stdout(print => print(output)) catch e {
-    fail Failure { exit_code: lost_output, message: "the output is incomplete: {e.text()}" }
-  }
+  print_plan(read_shop(options.routings, inventory), options)
 }
 
 fn main() -> u8 {

@@ -13,12 +13,14 @@ fn load_text(load: Hours) -> Text { load.to_int(:up).with_commas() }
 
 fn capacity_text(capacity: Hours) -> Text { capacity.text().without_trailing_zeros().with_commas() }
 
-pub fn cell_section(workshop: Shop, cells: Layout) -> Text {
-  homes = workshop.parts.map(part => cells.home_of(workshop.routing(part)))
+pub fn cell_section(workshop: Shop, cells: Layout, homes: [u32]) -> Text {
+  var part_counts = List.filled(cells.cell_count, 0)
+  for home in homes { part_counts[home] += 1 }
+
   var rows: List<List<Text>> = [["Cell", "Parts", "Machines"]]
   for cell in 0..cells.cell_count {
     names = cells.machines_in(cell).map(machine => workshop.machines[machine].name)
-    rows.push(["{cell + 1}", homes.count(home => home == cell).with_commas(), names.join(", ")])
+    rows.push(["{cell + 1}", part_counts[cell].with_commas(), names.join(", ")])
   }
 
   machines = workshop.machines.size.with_noun("machine", "machines")
@@ -53,7 +55,6 @@ pub fn transfer_section(
   total: Int,
   is_brief: Bool,
 ) -> List<u8> {
-  if traffic.trips(cells.cell_of) != total { panic("the transfers add up to the total") }
   var section = concat(["Remaining transfers: {trips_text(total)} a year\n"])
   if total == 0 { return section }
 

@@ -102,8 +102,10 @@ pub inline fn Shop.routing(self, part: Entry) -> [Step] {
   @steps[part.first..part.first + part.size]
 }
 
+pub inline fn Shop.name_bytes(self, part: Entry) -> [u8] { @names[part.name_at..].cut('\n').0 }
+
 pub fn Shop.name_of(self, part: Entry) -> Str {
-  @names[part.name_at..].cut('\n').0.utf8() else panic("names are text")
+  @name_bytes(part).utf8() else panic("names are text")
 }
 
 pub inline fn Shop.operation(self, part: Entry, step: Step) -> Operation {
