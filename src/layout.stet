@@ -10,6 +10,9 @@ pub data Limits { least: Int, most: Int } where 1 <= least <= most
 
 pub fn Limits.fewest_cells(self, machine_count: Size) -> Size { machine_count.ceil_div(@most) }
 
+// Whether a machine can go from a cell of one size to a cell of another.
+pub fn Limits.can_pass(self, from: Size, to: Size) -> Bool { (from > @least) & (to < @most) }
+
 // Whether this many machines can be divided into cells.
 pub fn Limits.can_hold(self, machine_count: Size) -> Bool {
   // The limits are refused only if no number of cells would do.

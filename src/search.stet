@@ -3,10 +3,10 @@
 // Likeness ignores the order of operations, but trips depend on it. So this works on the flow
 // between machines. It takes steps that save trips until there are none, and then again and again
 // reshuffles a few cells to see whether they settle into something better.
-import masks
 import parallel
 import random
 import ./layout { Group, Limits }
+import ./settled { Member, Offer, Ranked, Settled }
 import ./transfers { Traffic }
 
 // `result[a][b]` is the yearly pieces that go straight between two machines, in either direction.
@@ -24,279 +24,276 @@ pub fn improve(
   rounds: Size,
   seed: Int,
 ) -> List<Group> {
-  var search = Search { flows, limits, settled_in: List.filled(flows.size, 0) }
-  for group in draft { search.activate(group) }
-  for group in draft { search.add_cell(group) }
-  search.settle()
-  search.accept()
-
-  var rng = random.new(seed)
-  for _ in 0..rounds {
-    search.reshuffle(edit rng)
-    search.settle()
-    if search.gain >= 0 { search.accept() } else { search.reject() }
+  var best = Settled(flows, limits), trial = Trial { flows, limits }
+  for group in draft {
+    first = trial.machines.size
+    for machine in group { trial.activate(machine, 0) }
+    trial.add_cell(List.filled_by(group.size, at => Size(first + at)), trial.cell_count)
   }
 
-  search.order.map(cell => search.members[cell])
+  trial.settle(edit best)
+  trial.finish(edit best, true)
+
+  var rng = random.new(seed)
+  trial = Trial { flows, limits }
+  for _ in 0..rounds {
+    trial.reshuffle(edit best, edit rng)
+    trial.settle(edit best)
+    trial.finish(edit best, trial.gain >= 0)
+  }
+
+  best.groups()
 }
 
-const lanes = 16
+const lanes = 32
 
-// A cell is known by its slot in these lists. A trial changes only a few cells, so it leaves the
-// *settled* ones as they are, and works on *open* copies in other slots. Their machines
-// are *active*.
+// A number for each of `lanes` of a trial's machines.
+type Row = [Int; lanes]
+
+inline fn lane(rows: [Row], machine: Size) -> Int { rows[machine / lanes][machine % lanes] }
+
+// `pull` is the flow between the cell and each of the trial's machines.
+type Cell { members: List<Size> = [], rank: Size = 0, pull: List<Row> = [] }
+
+// A trial changes only a few cells, so it withdraws those from the settled ones, and works on a
+// small table of their machines. Here a machine is known by its position in `machines`. Lists past
+// the counts are left from earlier trials, to be used again.
 //
-// `pull[machine * slots + cell]` is the flow between that machine and that cell. For an open cell,
-// it's only kept for the active machines.
-type Search {
+// A sum of flows is at most 2^32 for each operation in the shop, so vector code can't wrap it.
+type Trial {
   flows: [List<Int>],
   limits: Limits,
-  slots: Size = 0,
-  pull: List<Int> = [],
-  members: List<Group> = [],  // empty for a free slot
-  sizes: List<Int> = [],      // zero too for a settled cell that the trial has replaced
-  loosest: List<Int> = [],    // no member has less flow with the rest of its cell
-  bounds: List<Int> = [],     // no step with the cell that was last weighed saves more
-  is_open: List<Bool> = [],
-
-  // Ties go to the earlier cell in `order`, where a trial's new cells come last.
-  order: List<Size> = [],
-  ranks: List<Size> = [],
-  settled_in: List<Size>,
-
-  // The trial, and the trips that it has saved so far.
-  open: List<Size> = [],
-  replaced: List<Size> = [],
-  active: List<Size> = [],
+  machines: List<Size> = [],
+  links: List<List<Row>> = [],  // the flows between them
+  cell_of: List<Row> = [],      // -1 for a lane with no machine
+  outside: List<Int> = [],      // no settled cell has more flow with the machine
+  cells: List<Cell> = [],
+  cell_count: Size = 0,
+  withdrawn: List<Size> = [],
   changed: List<Size> = [],
-  gain: Int = 0,
+  gain: Int = 0,  // the trips that it has saved so far
+
+  // Scratch space. `leaning` is a machine's flow with the other cell, less that with the home cell.
+  ours: List<Member> = [],
+  leaning: List<Row> = [],
+}
+
+// Adds a machine that's in no cell yet.
+inline fn Trial.activate(edit self, machine: Size, outside: Int) {
+  own = @machines.size
+  (row, k) = (own / lanes, own % lanes)
+  @machines.push(machine)
+  @outside.push(outside)
+  if own == @links.size { @links.push([]) }
+  if k == 0 {
+    @cell_of.push([-1; lanes])
+    @leaning.grow_to(row + 1, [0; lanes])
+    for edit links in @links[..own] { links.grow_to(row + 1, [0; lanes]) }
+    for edit cell in @cells[..@cell_count] { cell.pull.grow_to(row + 1, [0; lanes]) }
+  }
+
+  @links[own].grow_to(row + 1, [0; lanes])
+  flows = @flows[machine]
+  for other, its_machine in @machines {
+    flow = flows[its_machine]
+    @links[own][other / lanes][other % lanes] = flow
+    @links[other][row][k] = flow
+  }
+
+  for edit cell in @cells[..@cell_count] {
+    cell.pull[row][k] = cell.members.sum(member => lane(@links[own], member))
+  }
+}
+
+// Takes a settled cell's machines, and returns the first of their positions.
+fn Trial.withdraw(edit self, edit best: Settled, slot: Size) -> Size {
+  first = @machines.size
+  best.withdraw(slot)
+  @withdrawn.push(slot)
+  for member in best.members[slot] { @activate(member.machine, best.strongest[member.machine]) }
+
+  first
+}
+
+// Returns the cell's position.
+inline fn Trial.open(edit self, members: [Size], rank: Size) -> Size {
+  position = @cell_count
+  if position == @cells.size { @cells.push(Cell {}) }
+  @cell_count += 1
+
+  edit cell = @cells[position]
+  cell.rank = rank
+  cell.members.clear()
+  cell.members.extend(members)
+  cell.pull.grow_to(@cell_of.size, [0; lanes])
+  for row in 0..@cell_of.size {
+    var pull: Row = [0; lanes]
+    for member in members {
+      links = @links[member][row]
+      for k in 0..lanes { pull[k] +%= links[k] }
+    }
+
+    cell.pull[row] = pull
+  }
+
+  for member in members { @cell_of[member / lanes][member % lanes] = position }
+  position
+}
+
+simd fn Trial.add_cell(edit self, members: [Size], rank: Size) {
+  cell = @open(members, rank)
+  @gain += members.sum(member => lane(@cells[cell].pull, member)) / 2
+  @changed.push(cell)
+}
+
+inline fn Trial.relocate(edit self, machine: Size, from: Size, to: Size) {
+  @cells[from].members.retain(member => member != machine)
+  @cells[to].members.push(machine)
+  @cell_of[machine / lanes][machine % lanes] = to
+  for row, links in @links[machine][..@cell_of.size] {
+    edit leaving = @cells[from].pull[row]
+    for k in 0..lanes { leaving[k] -%= links[k] }
+    edit joining = @cells[to].pull[row]
+    for k in 0..lanes { joining[k] +%= links[k] }
+  }
+}
+
+inline fn Trial.merge(edit self, from: Size, to: Size) {
+  for member in @cells[from].members { @cell_of[member / lanes][member % lanes] = to }
+  @cells.edit_two(from, to, (edit leaving, edit staying) => {
+    staying.members.extend(leaving.members)
+    leaving.members.clear()
+    for row in 0..@cell_of.size {
+      for k in 0..lanes { staying.pull[row][k] +%= leaving.pull[row][k] }
+    }
+  })
+}
+
+// The most that a step between two of the trial's cells saves, if that's above `bar`.
+inline fn Trial.best_saving(edit self, home: Size, other: Size, bar: Int) -> Int {
+  (ours, theirs) = (@cells[home], @cells[other])
+  var between = 0, by_sending = Int.min_value()
+  for row, cell_of in @cell_of {
+    (to_us, to_them) = (ours.pull[row], theirs.pull[row])
+    var leaning: Row = [0; lanes]
+    for k in 0..lanes { leaning[k] = to_them[k] -% to_us[k] }
+    for k in 0..lanes {
+      between +%= if cell_of[k] == home { to_them[k] } else { 0 }
+    }
+
+    for k in 0..lanes {
+      by_sending = max(by_sending, if cell_of[k] == home { leaning[k] } else { Int.min_value() })
+    }
+
+    @leaning[row] = leaning
+  }
+
+  if ours.members.size + theirs.members.size <= @limits.most { return between }
+
+  // A machine that's fetched can't save more trips than now pass between the cells.
+  can_fetch = @limits.can_pass(theirs.members.size, ours.members.size)
+  if between + min(if can_fetch { 0 } else { by_sending }, 0) <= bar { return 0 }
+
+  var best = if @limits.can_pass(ours.members.size, theirs.members.size) { by_sending } else { 0 }
+  for row, cell_of in @cell_of {
+    // What it saves to send the best machine in exchange for each, or none. Each half of a swap
+    // counts the flow between the two machines, which stay apart.
+    var in_exchange: Row = [if can_fetch { 0 } else { Int.min_value() / 2 }; lanes]
+    for sent in ours.members {
+      (saving, links) = (lane(@leaning, sent), @links[sent][row])
+      for k in 0..lanes {
+        in_exchange[k] = max(in_exchange[k], saving -% links[k] -% links[k])
+      }
+    }
+
+    leaning = @leaning[row]
+    for k in 0..lanes {
+      best = max(best, if cell_of[k] == other { in_exchange[k] -% leaning[k] } else { 0 })
+    }
+  }
+
+  best
+}
+
+// Of all the steps that change this cell, finds the one that saves most.
+inline fn Trial.best_offer(edit self, best: Settled, home: Size) -> Offer {
+  var offer = Offer {}
+  if @cells[home].members.is_empty() { return offer }
+
+  for other in 0..@cell_count {
+    if other == home or @cells[other].members.is_empty() { continue }
+    rank = @cells[other].rank
+    saving = @best_saving(home, other, offer.bar_for(rank))
+    if saving > offer.bar_for(rank) { offer = Offer { saving, rank, other, is_open: true } }
+  }
+
+  // That usually rules out all of the settled cells. A full cell also has to give up a machine.
+  ours = @cells[home]
+  var outside = 0, loosest = Int.max_value()
+  for member in ours.members {
+    outside += @outside[member]
+    loosest = min(loosest, lane(ours.pull, member))
+  }
+
+  if ours.members.size == @limits.most { outside -= loosest }
+  if outside >= max(offer.saving, 1) {
+    @ours.clear()
+    for member in ours.members {
+      @ours.push(Member { machine: @machines[member], inside: lane(ours.pull, member) })
+    }
+
+    best.raise(@ours, edit offer)
+  }
+
+  offer
 }
 
 // A change to a home cell and one other.
 type Step = send(Size) | fetch(Size) | swap(sent: Size, fetched: Size) | merge
-type Offer { step: Step, other: Size, rank: Size, saving: Int }
 
-inline fn Search.pull_on(self, machine: Size, cell: Size) -> edit Int {
-  @pull[machine * @slots + cell]
-}
+// The first step between two cells that saves this much.
+inline fn Trial.step_saving(self, saving: Int, home: Size, other: Size) -> Step {
+  (ours, theirs) = (@cells[home], @cells[other])
+  if ours.members.size + theirs.members.size <= @limits.most { return :merge }
 
-fn Search.add_slots(edit self) {
-  slots = @slots + lanes
-  var pull = List.filled(@flows.size * slots, 0)
-  for machine in 0..@flows.size {
-    pull.chunk(machine, slots)[..@slots].copy_from(@pull.chunk(machine, @slots))
+  can_fetch = @limits.can_pass(theirs.members.size, ours.members.size)
+  var best_fetch = Int.min_value()
+  for fetched in theirs.members {
+    by_fetching = lane(ours.pull, fetched) - lane(theirs.pull, fetched)
+    if can_fetch and by_fetching == saving { return :fetch(fetched) }
+    best_fetch = max(best_fetch, by_fetching)
   }
 
-  (@pull, @slots) = (pull, slots)
-  @members.grow_to(slots, [])
-  @sizes.grow_to(slots, 0)
-  @loosest.grow_to(slots, 0)
-  @bounds.grow_to(slots, 0)
-  @is_open.grow_to(slots, false)
-  @ranks.grow_to(slots, 0)
-}
-
-fn Search.activate(edit self, machines: [Size]) {
-  for machine in machines {
-    row = @flows[machine]
-    for cell in @open {
-      @pull[machine * @slots + cell] = @members[cell].sum(member => row[member])
-    }
-  }
-
-  @active.extend(machines)
-}
-
-// Opens a cell of active machines in a free slot, at this place in the order.
-fn Search.open_cell(edit self, machines: [Size], rank: Size) -> Size {
-  var cell: Size = 0
-  while cell < @slots and (@is_open[cell] or not @members[cell].is_empty()) { cell += 1 }
-  if cell == @slots { @add_slots() }
-
-  for machine in @active {
-    row = @flows[machine]
-    @pull[machine * @slots + cell] = machines.sum(member => row[member])
-  }
-
-  @members[cell].extend(machines)
-  (@sizes[cell], @loosest[cell], @is_open[cell], @ranks[cell]) = (machines.size, 0, true, rank)
-  @open.push(cell)
-  cell
-}
-
-fn Search.flow_inside(self, cell: Size) -> Int {
-  @members[cell].sum(member => @pull_on(member, cell)) / 2
-}
-
-fn Search.add_cell(edit self, machines: [Size]) {
-  cell = @open_cell(machines, @order.size + @open.size)
-  @gain += @flow_inside(cell)
-  @changed.push(cell)
-}
-
-// Takes a settled cell out of the trial, and returns its machines.
-fn Search.withdraw(edit self, cell: Size) -> Group {
-  machines = copy @members[cell]
-  @sizes[cell] = 0
-  @replaced.push(cell)
-  @activate(machines)
-  machines
-}
-
-// Returns a slot in which the trial may change this cell.
-fn Search.opened(edit self, cell: Size) -> Size {
-  if @is_open[cell] { cell } else { @open_cell(@withdraw(cell), @ranks[cell]) }
-}
-
-fn Search.relocate(edit self, machine: Size, from: Size, to: Size) {
-  @members[from].retain(member => member != machine)
-  @members[to].push(machine)
-  @sizes[from] -= 1
-  @sizes[to] += 1
-
-  row = @flows[machine]
-  for other in @active {
-    flow = row[other]
-    edit pull = @pull[other * @slots..]
-    pull[from] -= flow
-    pull[to] += flow
-  }
-}
-
-fn Search.merge(edit self, from: Size, to: Size) {
-  @members.edit_two(from, to, (edit leaving, edit staying) => {
-    staying.extend(leaving)
-    leaving.clear()
-  })
-
-  (@sizes[from], @sizes[to]) = (0, @members[to].size)
-  for machine in @active {
-    edit pull = @pull[machine * @slots..]
-    pull[to] += pull[from]
-  }
-}
-
-// Bounds what a step between `home` and each cell could save. The bound is exact for a merge or a
-// send. A sum is at most 2^32 for each operation in the shop, so nothing wraps.
-simd fn Search.weigh(edit self, home: Size) {
-  ours = @members[home]
-  (least, most) = (@limits.least, @limits.most)
-  room = most - ours.size
-  send_below = if ours.size > least { most } else { 0 }
-  fetch_above = if room > 0 { least } else { most }
-  for first in 0..@slots by lanes {
-    var between = [0; lanes], by_sending = [Int.min_value(); lanes]
-    for sent in ours {
-      inside = @pull_on(sent, home)
-      pull = @pull[sent * @slots + first..][..lanes]
-      for k in 0..lanes { between[k] +%= pull[k] }
-      for k in 0..lanes { by_sending[k] = max(by_sending[k], pull[k] -% inside) }
-    }
-
-    (sizes, loosest) = (@sizes[first..][..lanes], @loosest[first..][..lanes])
-    var bounds = [0; lanes]
-    for k in 0..lanes {
-      by_fetching = between[k] -% loosest[k]
-      sending = if sizes[k] < send_below { by_sending[k] } else { 0 }
-      fetching = if sizes[k] > fetch_above { by_fetching } else { 0 }
-      trading = max(max(sending, fetching), by_sending[k] +% by_fetching)
-      bound = if sizes[k] <= room { between[k] } else { min(trading, between[k]) }
-      bounds[k] = if sizes[k] > 0 { bound } else { 0 }
-    }
-
-    @bounds[first..][..lanes].copy_from(bounds)
-  }
-
-  @bounds[home] = 0
-}
-
-// Raises `best` to the first of the steps between two cells that save most, if that beats it.
-fn Search.compare(self, home: Size, other: Size, edit best: Offer) {
-  rank = @ranks[other]
-  var to_beat = best.saving - Int(rank < best.rank)
-  if @bounds[other] <= to_beat { return }
-
-  (ours, theirs) = (@members[home], @members[other])
-  if ours.size + theirs.size <= @limits.most {
-    best = Offer { step: :merge, other, rank, saving: @bounds[other] }
-    return
-  }
-
-  var best_fetch = Int.min_value(), chosen: Size = 0
-  for fetched in theirs {
-    saving = @by_fetching(fetched, home, other)
-    if saving > best_fetch { (best_fetch, chosen) = (saving, fetched) }
-  }
-
-  if best_fetch > to_beat and @can_pass(other, home) {
-    (best, to_beat) = (Offer { step: :fetch(chosen), other, rank, saving: best_fetch }, best_fetch)
-  }
-
-  for sent in ours {
-    by_sending = @pull_on(sent, other) - @pull_on(sent, home)
-    if by_sending > to_beat and @can_pass(home, other) {
-      (best, to_beat) = (Offer { step: :send(sent), other, rank, saving: by_sending }, by_sending)
-    }
-
-    if by_sending + best_fetch <= to_beat { continue }
-    row = @flows[sent]
-    for fetched in theirs {
-      // Each half counts the flow between the two machines, which stay apart.
-      saving = by_sending + @by_fetching(fetched, home, other) - 2 * row[fetched]
-      if saving > to_beat {
-        (best, to_beat) = (Offer { step: :swap(sent, fetched), other, rank, saving }, saving)
+  can_send = @limits.can_pass(ours.members.size, theirs.members.size)
+  for sent in ours.members {
+    by_sending = lane(theirs.pull, sent) - lane(ours.pull, sent)
+    if can_send and by_sending == saving { return :send(sent) }
+    if by_sending + best_fetch < saving { continue }
+    for fetched in theirs.members {
+      by_fetching = lane(ours.pull, fetched) - lane(theirs.pull, fetched)
+      if by_sending + by_fetching - 2 * lane(@links[sent], fetched) == saving {
+        return :swap(sent, fetched)
       }
     }
   }
-}
 
-inline fn Search.by_fetching(self, machine: Size, home: Size, from: Size) -> Int {
-  pull = if @is_open[from] {
-    @pull_on(machine, home)
-  } else {
-    @members[home].sum(member => @flows[member][machine])
-  }
-
-  pull - @pull_on(machine, from)
-}
-
-// Whether the limits let one machine go from one cell to another.
-fn Search.can_pass(self, from: Size, to: Size) -> Bool {
-  @sizes[from] > @limits.least and @sizes[to] < @limits.most
-}
-
-// The step that saves most, of all those that change this cell.
-simd fn Search.best_offer(edit self, home: Size) -> Offer? {
-  if @sizes[home] == 0 { return none }
-  @weigh(home)
-
-  // The open cells usually have the best offers, which rule out most of the rest.
-  var best = Offer { step: :merge, other: home, rank: 0, saving: 0 }
-  for other in @open {
-    if @bounds[other] >= max(best.saving, 1) { @compare(home, other, edit best) }
-  }
-
-  for first in 0..@slots by lanes {
-    bounds = @bounds[first..][..lanes]
-    enough = max(best.saving, 1)
-    var promising = u64(masks.bitmask_x16(k => bounds[k] >= enough))
-    while promising != 0 {
-      other = first + masks.first_set_bit(promising)
-      if not @is_open[other] { @compare(home, other, edit best) }
-      promising = masks.clear_first_set_bit(promising)
-    }
-  }
-
-  if best.saving > 0 { best } else { none }
+  panic("the offer came from one of these steps")
 }
 
 // Takes steps until none saves a trip. A step's saving depends only on its two cells, so only the
 // cells that have changed need another look.
-fn Search.settle(edit self) {
+simd fn Trial.settle(edit self, edit best: Settled) {
   while @changed.pop() is some(home) {
-    offer = @best_offer(home) else continue
-    other = @opened(offer.other)
-    match offer.step {
+    offer = @best_offer(best, home)
+    if offer.saving == 0 { continue }
+    other = if offer.is_open {
+      offer.other
+    } else {
+      first = @withdraw(edit best, offer.other)
+      @open(List.filled_by(@machines.size - first, at => Size(first + at)), offer.rank)
+    }
+
+    match @step_saving(offer.saving, home, other) {
       :send(sent) => @relocate(sent, home, other)
       :fetch(fetched) => @relocate(fetched, other, home)
       :swap(sent, fetched) => {
@@ -312,90 +309,45 @@ fn Search.settle(edit self) {
   }
 }
 
-// Settles an open cell, and returns its slot. Most trials come back to cells that they replaced.
-fn Search.close(edit self, cell: Size) -> Size {
-  machines = copy @members[cell]
-  before = @settled_in[machines[0]]
-  is_as_before = not @order.is_empty()
-    and @members[before].size == machines.size
-    and machines.all(machine => @settled_in[machine] == before)
-  if is_as_before {
-    (@sizes[before], @ranks[before]) = (machines.size, @ranks[cell])
-    @members[before] = machines
-    @sizes[cell] = 0
-    return before
+fn Trial.finish(edit self, edit best: Settled, is_accepted: Bool) {
+  if is_accepted {
+    var cells = List<Ranked>()
+    for cell in @cells[..@cell_count] {
+      members = cell.members.map(member => Member {
+        machine: @machines[member],
+        inside: lane(cell.pull, member),
+      })
+
+      if not members.is_empty() { cells.push(Ranked { rank: cell.rank, members }) }
+    }
+
+    best.accept(cells, @withdrawn)
+  } else {
+    for slot in @withdrawn { best.restore(slot) }
   }
 
-  var pull = List.filled(@flows.size, 0)
-  for member in machines {
-    for machine, flow in @flows[member] { pull[machine] += flow }
-  }
-
-  for machine, flow in pull { @pull[machine * @slots + cell] = flow }
-  @loosest[cell] = machines.map(machine => pull[machine]).min() else panic("it has machines")
-  cell
-}
-
-fn Search.accept(edit self) {
-  var by_rank: List<Size?> = List.filled(@order.size + @open.size, none)
-  for rank, cell in @order {
-    if @sizes[cell] > 0 { by_rank[rank] = cell }
-  }
-
-  for cell in copy @open {
-    if @sizes[cell] > 0 { by_rank[@ranks[cell]] = @close(cell) }
-  }
-
-  @order = by_rank.filter_map(cell => cell)
-  for rank, cell in @order { @ranks[cell] = rank }
-  for cell in @open {
-    if @sizes[cell] == 0 { continue }
-    for machine in @members[cell] { @settled_in[machine] = cell }
-  }
-
-  @end_trial()
-}
-
-fn Search.reject(edit self) {
-  for cell in @replaced { @sizes[cell] = @members[cell].size }
-  for cell in @open { @sizes[cell] = 0 }
-  @end_trial()
-}
-
-// Frees the slots of the cells that weren't kept.
-fn Search.end_trial(edit self) {
-  @open.extend(@replaced)
-  for cell in @open {
-    @is_open[cell] = false
-    if @sizes[cell] == 0 { @members[cell].clear() }
-  }
-
-  @open.clear()
-  @replaced.clear()
-  @active.clear()
-  @gain = 0
+  @machines.clear()
+  @cell_of.clear()
+  @outside.clear()
+  @withdrawn.clear()
+  (@cell_count, @gain) = (0, 0)
 }
 
 // Pools a random cell with up to two that it trades with, and deals their machines into any number
 // of cells that the limits allow.
-simd fn Search.reshuffle(edit self, edit rng: random.Rng) {
-  var pool = @withdraw(@order[rng.below(@order.size)])
-  var pull = List.filled(@slots, 0), counted: Size = 0
+simd fn Trial.reshuffle(edit self, edit best: Settled, edit rng: random.Rng) {
+  _ = @withdraw(edit best, best.order[rng.below(best.order.size)])
   for _ in 0..2 {
-    for machine in pool[counted..] {
-      row = @pull.chunk(machine, pull.size)
-      for cell in 0..pull.size { pull[cell] +%= row[cell] }
+    if rng.weighted(best.traffic_with(@machines)) is some(rank) {
+      _ = @withdraw(edit best, best.order[rank])
     }
-
-    counted = pool.size
-    traffic = @order.map(cell => if @sizes[cell] > 0 { F64(pull[cell]) } else { 0.0 })
-    if rng.weighted(traffic) is some(rank) { pool.append(@withdraw(@order[rank])) }
   }
 
-  @gain = -@replaced.sum(cell => @flow_inside(cell))
+  @gain = -@withdrawn.sum(slot => best.members[slot].sum(member => member.inside)) / 2
+  var pool = List.filled_by(@machines.size, machine => Size(machine))
   rng.shuffle(edit pool)
   count = rng.between(@limits.fewest_cells(pool.size), pool.size / @limits.least)
   for at in 0..count {
-    @add_cell(pool[at * pool.size / count..(at + 1) * pool.size / count])
+    @add_cell(pool[at * pool.size / count..(at + 1) * pool.size / count], best.order.size + at)
   }
 }
