@@ -3,7 +3,8 @@
 import csv
 import masks
 import ./input { RoutingRow }
-import ./shop { Detail, Entry, Hours, Operation, Step }
+import ./scan { Cells, Names, Scan, Words, lanes, name_size, unread }
+import ./shop { Detail, Entry, Hours, Operation, Step, max_number }
 
 // The routings need the careful reader.
 pub data Unusual {}
@@ -36,11 +37,11 @@ pub type Batch {
   pub details: List<Detail> = [],
   pub names: List<u8> = [],
   pub spellings: Map<List<u8>, Size> = Map(),
-  pub loads: List<Int> = [],
+  pub loads: List<u64> = [],
 }
 
 // The bytes that have to follow a piece, so that wide loads can run past its last row.
-pub const margin = 64
+pub const margin = scan.window_size + scan.margin
 
 // Reads the rows in `bytes[first..end]`, each of which ends with a newline.
 pub fn Batch.read(header: Header, bytes: [u8], first: Size, end: Size) -> Batch {
@@ -68,13 +69,18 @@ pub fn name_in(cell: [u8]) -> Str {
   cell.trim_chars(blanks).utf8() else panic("it's been checked")
 }
 
-fn Batch.start_run(edit self, cell: [u8], quantity: u32) {
+fn Batch.is_in_run(self, cell: [u8], quantity: u32) -> Bool {
+  run = @runs.last() else return false
+  run.quantity == quantity and @names[run.name_at..@names.size - 1] == cell.trim_chars(blanks)
+}
+
+fn Batch.start_run(edit self, cell: [u8], quantity: u32, first: Size) {
   name = cell.trim_chars(blanks)
   if name.is_empty() or name.skip(0, printable) < name.size {
     _ = input.key_of(name_in(cell), "part", 0) catch _ { fail Unusual {} }
   }
 
-  @runs.push(Entry { first: @steps.size, name_at: @names.size, size: 0, quantity })
+  @runs.push(Entry { first, name_at: @names.size, size: 0, quantity })
   @names.extend(name)
   @names.push('\n')
 }
@@ -89,7 +95,7 @@ fn Batch.machine_for(edit self, cell: [u8]) -> Size {
 // Returns the operation's load.
 inline fn Batch.add_load(edit self, machine: Size, units: Int, quantity: u32) -> Hours {
   load = units.checked_mul(quantity) else fail Unusual {}
-  @loads[machine] = @loads[machine].checked_add(load) else fail Unusual {}
+  @loads[machine] = @loads[machine].checked_add(u64(load)) else fail Unusual {}
   Hours.units(load)
 }
 
@@ -100,7 +106,7 @@ fn Batch.add_any_rows(edit self, header: Header, rows: Str) {
       is some(row) {
     if row.hours < 0 { fail Unusual {} }
     if row.part != last.part or row.quantity != last.quantity or row.operation <= last.operation {
-      @start_run(row.part, row.quantity)
+      @start_run(row.part, row.quantity, @steps.size)
     }
 
     machine = @machine_for(row.machine)
@@ -111,24 +117,6 @@ fn Batch.add_any_rows(edit self, header: Header, rows: Str) {
   }
 }
 
-// The first 16 bytes of a cell, and its size.
-type Print { head: u64, tail: u64, size: Int }
-
-const print_size = 16
-
-fn low_bytes(count: Int) -> u64 {
-  if count <= 0 { 0 } else if count >= 8 { u64.max_value() } else { (u64(1) << (8 * count)) - 1 }
-}
-
-const print_masks: List<(u64, u64)> =
-  List.filled_by(print_size + 1, size => (low_bytes(size), low_bytes(size - 8)))
-
-inline fn print_of(bytes: [u8], at: Size, size: Size) -> Print {
-  (head, tail) = print_masks[min(size, print_size)]
-  cell = bytes[at..at + print_size]
-  Print { head: cell.load_le64(0) & head, tail: cell.load_le64(8) & tail, size }
-}
-
 const slot_bits = 12
 const slot_count = 1 << slot_bits
 
@@ -136,104 +124,181 @@ const slot_count = 1 << slot_bits
 // slot holds a position in `known`, or 0 if it's free.
 type Recent {
   slots: [u16; slot_count] = [0; slot_count],
-  known: List<(Print, Size)> = [(Print { head: 0, tail: 0, size: -1 }, 0)],
+  known: List<Known> = [Known { head: u64.max_value(), tail: 0, machine: 0 }],  // no name has these
 }
 
-inline fn Recent.machine(edit self, bytes: [u8], at: Size, size: Size, edit batch: Batch) -> Size {
-  print = print_of(bytes, at, size)
-  hash = (print.head ^ (print.head >> 29) ^ (print.tail *% 0xff51_afd7_ed55_8ccd))
-    *% 0x9e37_79b9_7f4a_7c15
-  var slot = Int(hash >> (64 - slot_bits))
+type Known { head: u64, tail: u64, machine: u32 }
+
+inline fn slot_for(head: u64, tail: u64) -> u64 {
+  mixed = head ^ tail.rotate_left(21) ^ (tail >> 7)
+  ((u64(u32.wrap(mixed)) * 0x9e37_79b1 +% (mixed >> 32) * 0x85eb_ca6b) >> 20) & (slot_count - 1)
+}
+
+fn Recent.machine(edit self, head: u64, tail: u64, cell: [u8], edit batch: Batch) -> u32 {
+  if cell.size > name_size { return u32(batch.machine_for(cell)) }
+  var slot = Int(slot_for(head, tail))
   while @slots[slot] != 0 {
-    (known, machine) = @known[@slots[slot]]
-    if known == print { return machine }
+    known = @known[@slots[slot]]
+    if known.head == head and known.tail == tail { return known.machine }
     slot = (slot + 1) % slot_count
   }
 
-  machine = batch.machine_for(bytes[at..at + size])
-  if size <= print_size and @known.size < slot_count / 2 {
+  machine = u32(batch.machine_for(cell))
+  if @known.size < slot_count / 2 {
     @slots[slot] = u16(@known.size)
-    @known.push((print, machine))
+    @known.push(Known { head, tail, machine })
   }
 
   machine
 }
 
-const each_byte: u64 = 0x0101_0101_0101_0101
-
-// The number whose digits are the low `size` bytes of a word.
-inline fn short_number(word: u64, size: Int) -> Int? {
-  require 1 <= size <= 8
-
-  digits = (word ^ (each_byte * '0')) <<% (64 - 8 * size)
-  if ((digits | (digits +% each_byte * 0x76)) & (each_byte * 0x80)) != 0 { return none }
-  pairs = ((digits *% (1 + (10 << 8))) >> 8) & 0x00ff_00ff_00ff_00ff
-  fours = ((pairs *% (1 + (100 << 16))) >> 16) & 0x0000_ffff_0000_ffff
-  Int((fours *% (1 + (10_000 << 32))) >> 32)
-}
-
-inline fn number_in(bytes: [u8], at: Size, size: Size) -> Int? {
-  if 1 <= size <= 8 {
-    short_number(bytes.load_le64(at), size)
-  } else {
-    bytes[at..at + size].parse_digits(10)
-  }
-}
-
-const powers_of_ten: List<Int> = List.filled_by(10, power => Int(10).pow(power))
-
-// The millionths of an hour in a cell of up to 8 bytes, such as 12 or 0.125.
-inline fn millionths_in(bytes: [u8], at: Size, size: Size, mark: u8) -> Int? {
-  if not 1 <= size <= 8 { return none }
-  word = bytes.load_le64(at)
-  others = word ^ (each_byte *% u64(mark))
-  whole = ((others -% each_byte) & ~others & (each_byte * 0x80)).trailing_zeros() / 8
-  if whole >= size { return (try short_number(word, size)) * 1_000_000 }
-  if not 1 <= whole < size - 1 { return none }
-
-  before = (u64(1) << (8 * whole)) - 1
-  digits = try short_number((word & before) | ((word >> 8) & ~before), size - 1)
-  digits * powers_of_ten[7 + whole - size]
-}
-
-// The same for a longer cell, in billionths.
+// The billionths of an hour in a cell of just digits, and perhaps a decimal mark.
 fn units_in(cell: [u8], mark: u8) -> Int? {
   (whole, after) = cell.cut(mark)
   places = after else "0".bytes
   if places.size > 9 { return none }
-  fraction = (try places.parse_digits(10)) * powers_of_ten[9 - places.size]
+  fraction = (try places.parse_digits(10)) * Int(10).pow(9 - places.size)
   (try (try whole.parse_digits(10)).checked_mul(1_000_000_000)).checked_add(fraction)
 }
 
-// Finds where each cell of a row starts, and where one more would. Returns the start of the next
-// row, or none if this one has a quote, a stray carriage return or the wrong number of cells.
-inline fn split_row(bytes: [u8], row: Size, separator: u8, edit starts: [Size]) -> Size? {
-  var at = row, count: Size = 1
-  starts[0] = row
-  loop {
-    window = bytes[at..at + 64]
-    stops = masks.bitmask_x64(k => (window[k] == '\n') | (window[k] == '\r') | (window[k] == '"'))
-    var separators = masks.bitmask_x64(k => window[k] == separator) & (stops ^ (stops -% 1))
-    if count + separators.count_ones() >= starts.size { return none }
-    while separators != 0 {
-      starts[count] = at + separators.trailing_zeros() + 1
-      count += 1
-      separators &= separators -% 1
-    }
+// The rows that are being added, a column at a time, and what came before them.
+type Rows {
+  scan: Scan,
+  first: Size = 0,
+  count: Size = 0,
+  cells: Cells = Cells {},
+  names: Names = Names {},
+  numbers: Words = [0; lanes],
+  quantities: Words = [0; lanes],
+  millionths: Words = [0; lanes],
 
-    if stops != 0 {
-      stop = at + stops.trailing_zeros()
-      if count != starts.size - 1 { return none }
-      starts[count] = stop + 1
-      if bytes[stop] == '\n' { return stop + 1 }
-      return if bytes[stop] == '\r' and bytes[stop + 1] == '\n' { stop + 2 } else { none }
-    }
-
-    at += 64
-  }
+  // The rows whose numbers are too long for vector code or for a step, and their hours.
+  long: List<(Size, Int)> = [],
+  recent: Recent = Recent {},
+  last_number: u64 = unread,
 }
 
-// Adds rows until one has a quote, or a number that isn't just digits. Returns where it stopped.
+inline fn Rows.lanes_in_use(self) -> u64 { u64.max_value() >> (lanes - @count) }
+
+// Returns false if a number isn't just digits.
+inline fn Rows.read_numbers(edit self, header: Header, window: [u8]) -> Bool {
+  mark: u8 = if input.decimal_mark(header.separator) is :comma { ',' } else { '.' }
+  @scan.load(window, @first, @count, header.operation, edit @cells)
+  @cells.read_numbers(edit @numbers)
+  @scan.load(window, @first, @count, header.quantity, edit @cells)
+  @cells.read_numbers(edit @quantities)
+  @scan.load(window, @first, @count, header.hours, edit @cells)
+  @cells.read_millionths(mark, edit @millionths)
+
+  var long = @lanes_in_use() & masks.bitmask_x64(k => {
+    (@numbers[k] > max_number) | (@quantities[k] == unread) | (@millionths[k] == unread)
+  })
+
+  @long.clear()
+  while long != 0 {
+    k = masks.first_set_bit(long)
+    long = masks.clear_first_set_bit(long)
+    number = @scan.cell(window, @first + k, header.operation).parse_digits(10) else return false
+    quantity = @scan.cell(window, @first + k, header.quantity).parse_digits_max(10, u32.max_value())
+    units = units_in(@scan.cell(window, @first + k, header.hours), mark) else return false
+    (@numbers[k], @quantities[k], @millionths[k]) =
+      (u64(number), u64(quantity else return false), 0)
+    @long.push((k, units))
+  }
+
+  true
+}
+
+inline fn Rows.start_runs(edit self, header: Header, window: [u8], edit batch: Batch) {
+  @scan.load(window, @first, @count, header.part, edit @cells)
+  @cells.read_names(window, @count, edit @names)
+  (heads, tails) = (@names.heads, @names.tails)
+
+  // A row is compared with the one before. The first row, and any with a long name, get a second
+  // look.
+  var goes_on = ~masks.bitmask_x64(k => {
+    before = max(k - 1, 0)
+    (heads[k] != heads[before])
+      | (tails[k] != tails[before])
+      | (@quantities[k] != @quantities[before])
+      | (@numbers[k] <= @numbers[before])
+  })
+
+  goes_on &= masks.bitmask_x64(k => @cells.sizes[k] < name_size)
+  var others = @lanes_in_use() & ~goes_on
+  while others != 0 {
+    k = masks.first_set_bit(others)
+    others = masks.clear_first_set_bit(others)
+    cell = window[@cells.starts[k]..][..@cells.sizes[k]]
+    quantity = u32(@quantities[k])
+    if k == 0 or cell.size >= name_size {
+      last_number = if k == 0 { @last_number } else { @numbers[k - 1] }
+      if @numbers[k] > last_number and batch.is_in_run(cell, quantity) { continue }
+    }
+
+    batch.start_run(cell, quantity, batch.steps.size + k)
+  }
+
+  @last_number = @numbers[@count - 1]
+}
+
+inline fn Rows.add_steps(edit self, header: Header, window: [u8], edit batch: Batch) {
+  @scan.load(window, @first, @count, header.machine, edit @cells)
+  @cells.read_names(window, @count, edit @names)
+
+  // A short row's load is below 10^19, which fits.
+  var slots = [u16(0); lanes], loads: Words = [0; lanes], machines = [u32(0); lanes]
+  for k in 0..lanes {
+    slots[k] = u16.wrap(slot_for(@names.heads[k], @names.tails[k]))
+  }
+
+  for k in 0..lanes {
+    loads[k] = u64(u32.wrap(@millionths[k])) * u64(u32.wrap(@quantities[k])) *% 1000
+  }
+
+  var missed = @lanes_in_use() & masks.bitmask_x64(k => @cells.sizes[k] > name_size)
+  known = @recent.known[..]
+  var heads: Words = [0; lanes], tails: Words = [0; lanes]
+  for k in 0..@count {
+    found = known[@recent.slots[slots[k] % slot_count]]
+    (heads[k], tails[k], machines[k]) = (found.head, found.tail, found.machine)
+  }
+
+  missed |= @lanes_in_use()
+    & masks.bitmask_x64(k => (heads[k] != @names.heads[k]) | (tails[k] != @names.tails[k]))
+  while missed != 0 {
+    k = masks.first_set_bit(missed)
+    missed = masks.clear_first_set_bit(missed)
+    cell = window[@cells.starts[k]..][..@cells.sizes[k]]
+    machines[k] = @recent.machine(@names.heads[k], @names.tails[k], cell, edit batch)
+  }
+
+  edit totals = batch.loads[..]
+  for k in 0..@count {
+    edit total = totals[machines[k]]
+    total = total.checked_add(loads[k]) else fail Unusual {}
+  }
+
+  var steps = [Step { bits: 0 }; lanes]
+  for k in 0..lanes {
+    steps[k] = Step.of_fields(u64(machines[k]), @numbers[k], @millionths[k])
+  }
+
+  for (k, units) in @long {
+    (machine, quantity) = (Size(machines[k]), u32(@quantities[k]))
+    operation = Operation {
+      number: Int(@numbers[k]),
+      machine,
+      load: batch.add_load(machine, units, quantity),
+    }
+
+    steps[k] = Step.of(operation, quantity, edit batch.details)
+  }
+
+  batch.steps.extend(steps[..@count])
+}
+
+// Adds rows until some have a quote, or a number that isn't just digits. Returns where it stopped.
 simd fn Batch.add_simple_rows(
   edit self,
   header: Header,
@@ -241,57 +306,19 @@ simd fn Batch.add_simple_rows(
   first: Size,
   end: Size,
 ) -> Size {
-  mark: u8 = if input.decimal_mark(header.separator) is :comma { ',' } else { '.' }
-  var starts: List<Size> = List.filled(header.column_count + 1, 0), recent = Recent {}
-  var last_part = Print { head: 0, tail: 0, size: -1 }, last_part_at: Size = 0
-  var last_quantity = last_part, quantity: u32 = 0, last_number = 0
-  var row = first
-  while row < end {
-    next = split_row(bytes, row, header.separator, edit starts) else break
-
-    (number_at, number_size) = cell_in(starts, header.operation)
-    number = number_in(bytes, number_at, number_size) else break
-
-    (hours_at, hours_size) = cell_in(starts, header.hours)
-    millionths = millionths_in(bytes, hours_at, hours_size, mark)
-    units = if millionths is some(count) {
-      count * 1000
-    } else {
-      units_in(bytes[hours_at..hours_at + hours_size], mark) else break
+  var rows = Rows { scan: Scan(header.separator, header.column_count) }, at = first
+  while at < end {
+    window = bytes[at..at + margin]
+    if not rows.scan.split(window, min(end - at, scan.window_size)) { break }
+    for row in 0..rows.scan.rows by lanes {
+      (rows.first, rows.count) = (row, min(rows.scan.rows - row, lanes))
+      if not rows.read_numbers(header, window) { return at + rows.scan.start_of(row) }
+      rows.start_runs(header, window, edit self)
+      rows.add_steps(header, window, edit self)
     }
 
-    (part_at, part_size) = cell_in(starts, header.part)
-    (quantity_at, quantity_size) = cell_in(starts, header.quantity)
-    part = print_of(bytes, part_at, part_size)
-    pieces = print_of(bytes, quantity_at, quantity_size)
-    goes_on = part == last_part
-      and pieces == last_quantity
-      and number > last_number
-      and (part_size <= print_size
-        or bytes[last_part_at..].starts_with(bytes[part_at..][..part_size]))
-    if not goes_on {
-      if quantity_size > print_size { break }
-      quantity = u32.of(number_in(bytes, quantity_at, quantity_size) else break) else break
-      @start_run(bytes[part_at..part_at + part_size], quantity)
-      (last_part, last_part_at, last_quantity) = (part, part_at, pieces)
-    }
-
-    (machine_at, machine_size) = cell_in(starts, header.machine)
-    machine = recent.machine(bytes, machine_at, machine_size, edit self)
-    load = @add_load(machine, units, quantity)
-    if millionths is some(count) and Step.packed(machine, number, count) is some(step) {
-      @steps.push(step)
-    } else {
-      @steps.push(Step.of(Operation { number, machine, load }, quantity, edit @details))
-    }
-
-    (row, last_number) = (next, number)
+    at += rows.scan.start_of(rows.scan.rows)
   }
 
-  row
-}
-
-// Where a cell starts, and its size.
-inline fn cell_in(starts: [Size], column: Size) -> (Size, Size) {
-  (starts[column], starts[column + 1] - starts[column] - 1)
+  at
 }

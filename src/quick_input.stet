@@ -131,7 +131,8 @@ fn Draft.add(edit self, take found: Batch) {
   for spelling, own in found.spellings {
     machine = @machine_for(spelling)
     edit load = @workshop.loads[machine]
-    load = load.checked_add(Hours.units(found.loads[own])) else fail Unusual {}
+    load = load.checked_add(Hours.units(Int.of(found.loads[own]) else fail Unusual {}))
+      else fail Unusual {}
     machines.push(machine)
   }
 

@@ -38,13 +38,11 @@ pub inline fn Step.after(self, detail_count: Size) -> Step {
   if (@bits & has_detail) == 0 { self } else { Step { bits: @bits + u64(detail_count) } }
 }
 
-// This is none if the operation needs a Detail.
-pub inline fn Step.packed(machine: Size, number: Int, millionths: Int) -> Step? {
-  if not 0 <= number < 1 << (detail_bits - time_bits) or not 0 <= millionths < 1 << time_bits {
-    return none
-  }
+pub const max_number = (1 << (detail_bits - time_bits)) - 1
 
-  Step { bits: u64((number << time_bits) | millionths) }.on(machine)
+// The caller sees that they fit, as vector code does for a row of them at once.
+pub inline fn Step.of_fields(machine: u64, number: u64, millionths: u64) -> Step {
+  Step { bits: (machine <<% machine_shift) | (number <<% time_bits) | millionths }
 }
 
 // Adds to `details` if the operation needs it.
@@ -52,7 +50,9 @@ pub fn Step.of(operation: Operation, quantity: u32, edit details: List<Detail>) 
   Operation { number, machine, load } = operation
   millionths = load.units / max(Int(quantity) * units_per_millionth, 1)
   is_exact = millionths * Int(quantity) * units_per_millionth == load.units
-  if is_exact and Step.packed(machine, number, millionths) is some(step) { return step }
+  if is_exact and 0 <= number <= max_number and 0 <= millionths < 1 << time_bits {
+    return Step.of_fields(0, u64(number), u64(millionths)).on(machine)
+  }
 
   details.push(Detail { number, load })
   Step { bits: has_detail | u64(details.size - 1) }.on(machine)

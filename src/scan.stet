@@ -1,0 +1,179 @@
+// Vector code that finds the cells of simple CSV rows, and reads a column of them at a time.
+import masks
+
+// The text that's scanned at once. Wide loads run past it, so a window has a margin too.
+pub const window_size = 1 << 14
+pub const margin = 128
+
+pub const lanes = 64
+
+// A word for each of `lanes` rows.
+pub type Words = [u64; lanes]
+
+// `starts` has the offset of each cell, row by row, and then that of the next row.
+pub type Scan {
+  separator: u8,
+  columns: Size,
+  starts: List<u16>,
+  has_returns: Bool = false,
+  pub readonly rows: Size = 0,
+}
+
+pub fn Scan.new(separator: u8, columns: Size) -> Scan {
+  Scan { separator, columns, starts: List.filled(window_size + margin, 0) }
+}
+
+// Finds the whole rows in the first `size` bytes. Returns false if there are none, or if there's a
+// quote, a stray carriage return or a row with the wrong number of cells.
+pub simd fn Scan.split(edit self, window: [u8], size: Size) -> Bool {
+  require window.size == window_size + margin, size <= window_size
+
+  edit starts = @starts[..]
+  var count: Size = 1, rows: Size = 0, odd: u64 = 0, any_returns: u64 = 0
+  for at in 0..size by 64 {
+    bytes = window[at..at + 65]
+    wanted = if size - at >= 64 { u64.max_value() } else { (u64(1) << (size - at)) - 1 }
+    newlines = masks.bitmask_x64(k => bytes[k] == '\n') & wanted
+    unusual = masks.bitmask_x64(k => (bytes[k] == '"') | (bytes[k] == '\r')) & wanted
+    if unusual != 0 {
+      any_returns |= unusual
+      odd |= unusual & ~masks.bitmask_x64(k => (bytes[k] == '\r') & (bytes[k + 1] == '\n'))
+    }
+
+    // Storing a fixed number of offsets, needed or not, saves a branch that can't be predicted.
+    var ends = newlines | (masks.bitmask_x64(k => bytes[k] == @separator) & wanted)
+    (found, after) = (ends.count_ones(), u16(at + 1))
+    edit next = starts[count..count + 64]
+    for k in 0..12 {
+      next[k] = after + u16(ends.trailing_zeros())
+      ends &= ends -% 1
+    }
+
+    for k in 12..found {
+      next[k] = after + u16(ends.trailing_zeros())
+      ends &= ends -% 1
+    }
+
+    count += found
+    rows += newlines.count_ones()
+  }
+
+  if odd != 0 or rows == 0 or rows * @columns >= count { return false }
+  (@rows, @has_returns) = (rows, any_returns != 0)
+  var endings: u8 = 0
+  for row in 1..=rows { endings |= window[starts[row * @columns] - 1] ^ '\n' }
+  endings == 0
+}
+
+// Where a row starts, which for the row after the last is where they end.
+pub inline fn Scan.start_of(self, row: Size) -> Size { @starts[row * @columns] }
+
+pub inline fn Scan.cell(self, window: [u8], row: Size, column: Size) -> [u8] {
+  at = row * @columns + column
+  cell = window[@starts[at]..@starts[at + 1] - 1]
+  if @has_returns { cell.strip_suffix("\r") else cell } else { cell }
+}
+
+// A column's cells in some rows: where they start, their sizes, and eight bytes from each start.
+pub data Cells {
+  starts: [u16; lanes] = [0; lanes],
+  sizes: [u16; lanes] = [0; lanes],
+  words: Words = [0; lanes],
+}
+
+// Loads `count` cells. The other lanes keep what they had, and what's worked out for them is
+// nonsense.
+pub inline fn Scan.load(
+  self,
+  window: [u8],
+  first_row: Size,
+  count: Size,
+  column: Size,
+  edit cells: Cells,
+) {
+  require window.size == window_size + margin, count <= lanes
+
+  (starts, columns) = (@starts[..], @columns)
+  var at = first_row * columns + column
+  for k in 0..count {
+    (cells.sizes[k], cells.starts[k]) = (starts[at + 1], starts[at])
+    cells.words[k] = window.load_le64(starts[at])
+    at += columns
+  }
+
+  if @has_returns and column == columns - 1 {
+    for k in 0..count {
+      cells.sizes[k] -= u16(window[Int(cells.sizes[k]) - 2] == '\r')
+    }
+  }
+
+  for k in 0..lanes { cells.sizes[k] -%= cells.starts[k] +% 1 }
+}
+
+const each_byte: u64 = 0x0101_0101_0101_0101
+
+// A word with ones in its low `count` bytes.
+inline fn low_bytes(count: u64) -> u64 {
+  if count >= 8 { u64.max_value() } else { (u64(1) << Int((8 *% count) & 63)) -% 1 }
+}
+
+inline fn are_digits(values: u64) -> Bool {
+  ((values | (values +% each_byte * 0x76)) & (each_byte * 0x80)) == 0
+}
+
+// The number with these eight digits, of which the lowest byte has the first.
+inline fn number_of(digits: u64) -> u64 {
+  pairs = (digits *% 10 +% (digits >> 8)) & 0x00ff_00ff_00ff_00ff
+  fours = (pairs *% 100 +% (pairs >> 16)) & 0x0000_ffff_0000_ffff
+  u64(u32.wrap(fours)) * 10_000 + (fours >> 32)
+}
+
+// What a lane gets if its cell isn't such a number.
+pub const unread = u64.max_value()
+
+// Reads the cells that are just one to eight digits.
+pub inline fn Cells.read_numbers(self, edit numbers: Words) {
+  for k in 0..lanes {
+    spare = 8 -% u64(@sizes[k])
+    digits = (@words[k] ^ (each_byte * '0')) <<% Int((8 *% spare) & 63)
+    numbers[k] = if (spare < 8) & are_digits(digits) { number_of(digits) } else { unread }
+  }
+}
+
+// Reads the cells of up to eight bytes that are below 100, such as 12 or 0.125, in millionths.
+pub inline fn Cells.read_millionths(self, mark: u8, edit numbers: Words) {
+  point = u64(mark ^ '0')
+  for k in 0..lanes {
+    size = u64(@sizes[k])
+    values = (@words[k] ^ (each_byte * '0')) & low_bytes(size)
+    has_one = (size == 1) | ((((values >> 8) & 0xff) == point) & (size > 2))
+    has_two = (size == 2) | ((((values >> 16) & 0xff) == point) & (size > 3))
+    digits = if has_one {
+      ((values & 0xff) << 8) | (values & ~u64(0xffff))
+    } else {
+      (values & 0xffff) | ((values >> 24) << 16)
+    }
+
+    is_read = (has_one | has_two) & (size <= 8) & are_digits(digits)
+    numbers[k] = if is_read { number_of(digits) } else { unread }
+  }
+}
+
+// The first `name_size` bytes of each name, padded with a byte that no text has.
+pub data Names { heads: Words = [0; lanes], tails: Words = [0; lanes] }
+
+pub const name_size = 16
+
+pub inline fn Cells.read_names(self, window: [u8], count: Size, edit names: Names) {
+  require window.size == window_size + margin, count <= lanes
+
+  if masks.bitmask_x64(k => @sizes[k] > 8) != 0 {
+    for k in 0..count { names.tails[k] = window.load_le64(@starts[k] + 8) }
+  }
+
+  for k in 0..lanes {
+    size = u64(@sizes[k])
+    names.heads[k] = @words[k] | ~low_bytes(size)
+    names.tails[k] |= ~low_bytes(max(size, 8) - 8)
+  }
+}
