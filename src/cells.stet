@@ -1,6 +1,6 @@
 // Forms the cells: compares, drafts, improves, and keeps the best.
 import parallel
-import ./clusters { Clusters, close_machines }
+import ./clusters { close_machines, sort_parts }
 import ./grouping
 import ./layout { Layout, Limits }
 import ./machine_likeness { compare_machines }
@@ -32,7 +32,7 @@ pub fn form_cells(workshop: Shop, traffic: Traffic, limits: Limits) -> Layout {
   count = workshop.machines.size
   flows = search.flows_of(traffic)
   usage = Usage(workshop)
-  clusters = Clusters(usage, close_machines(flows))
+  clusters = sort_parts(usage, close_machines(flows))
   likeness = compare_machines(usage, clusters)
   families = grouping.family_groups(usage, compare_parts(usage, clusters), limits)
   drafts = [families, grouping.lone_machines(count)].map(

@@ -10,11 +10,13 @@ test "families are clusters, and a machine that they all share is in none" {
     == List.filled_by(12, family => [u32(2 * family), u32(2 * family + 1)].list())
 }
 
-test "a part is a member of the cluster that has most of its machines" {
-  usage = Usage(shop_of(5, 0, [part_through(1, [2, 0, 1, 0, 4]), part_through(1, [4])]))
-  found = Clusters(usage, [[0, 1], [2, 3]])
-  expect found.standing(0) == Standing { machine_count: 4, inside: 2, elsewhere: 1, cluster: 0 }
-  expect found.users_of(0) == [User { part: 0, inside: 2, machine_count: 4, is_member: true }]
-  expect found.users_of(1) == [User { part: 0, inside: 1, machine_count: 4, is_member: false }]
-  expect found.users_of(2) == [User { part: 1, inside: 0, machine_count: 1, is_member: true }]
+test "a part is a member of the cluster that has most of its machines, with any twins" {
+  parts = [part_through(1, [2, 0, 1, 0, 4]), part_through(2, [4]), part_through(4, [4, 2, 1, 0])]
+  found = sort_parts(Usage(shop_of(5, 0, parts)), [[0, 1], [2, 3]])
+  expect found[0].members
+    == [User { lot: Lot { part: 0, quantity: 5 }, machine_count: 4, inside: 2, elsewhere: 1 }]
+  expect found[0].twins == [(2, 0)] and found[0].visitors.is_empty()
+  expect found[1].visitors.map(user => (user.lot.part, user.inside)) == [(0, 1), (2, 1)]
+  expect found[2].members
+    == [User { lot: Lot { part: 1, quantity: 2 }, machine_count: 1, inside: 0, elsewhere: 0 }]
 }

@@ -33,7 +33,7 @@ pub fn family_groups(usage: Usage, supports: [Int], limits: Limits) -> List<Grou
 
     founders.sort_by_int(part => -supports[part])
     for at, part in founders {
-      usage.prefetch(founders, at)
+      usage.prefetch(at, founders.size, later => founders[later])
       used = usage.machines_of(part)
       if not has_enough_free(used, is_free) { continue }
       free = used.filter(machine => is_free[machine]).map(machine => Size(machine))

@@ -4,7 +4,7 @@
 // masks at once. It takes a tile of alike parts at a time. Most machines have hardly any bits in a
 // tile, and those few are added singly.
 import parallel
-import ./clusters { Clusters }
+import ./clusters { Cluster, User }
 import ./usage { Table, Totals, Usage, lanes, rows }
 
 const parts_per_tile = 4096
@@ -48,11 +48,12 @@ simd fn user_counts(table: Table) -> List<Int> {
   counts
 }
 
-fn add_tile(edit shared: [Int], usage: Usage, parts: [u32]) {
-  table = Table(usage, parts)
+fn add_tile(edit shared: [Int], usage: Usage, users: [User]) {
+  lots = users.map(user => user.lot)
+  table = Table(usage, lots)
   var busy = List<Size>(), is_rare = List.filled(usage.machine_count, true)
   for machine, count in user_counts(table) {
-    if count * busy_share < parts.size { continue }
+    if count * busy_share < lots.size { continue }
     busy.push(machine)
     is_rare[machine] = false
     for other in busy {
@@ -61,8 +62,8 @@ fn add_tile(edit shared: [Int], usage: Usage, parts: [u32]) {
   }
 
   var rare = List.filled(usage.machine_count + 1, u32(0))
-  for part in parts {
-    (machines, quantity) = (usage.machines_of(part), Int(usage.quantity_of(part)))
+  for lot in lots {
+    (machines, quantity) = (usage.machines_of(lot.part), Int(lot.quantity))
     var rare_count: Size = 0
     for machine in machines {
       rare[rare_count] = machine
@@ -79,15 +80,8 @@ fn add_tile(edit shared: [Int], usage: Usage, parts: [u32]) {
 }
 
 // The yearly pieces that visit both machines of each pair.
-fn shared_volumes(usage: Usage, clusters: Clusters) -> List<Int> {
-  tiles = parallel
-    .filled_by(clusters.machines.size + 1, cluster => {
-      members =
-        clusters.users_of(cluster).filter_map(user => if user.is_member { user.part } else { none })
-      members.chunks(parts_per_tile).map(tile => tile.list())
-    })
-    .flatten()
-
+fn shared_volumes(usage: Usage, clusters: [Cluster]) -> List<Int> {
+  tiles = clusters.flat_map(cluster => cluster.members.chunks(parts_per_tile).list())
   parallel.fold(
     tiles.size,
     4,
@@ -100,7 +94,7 @@ fn shared_volumes(usage: Usage, clusters: Clusters) -> List<Int> {
 }
 
 // Of the pieces that visit machine `a` or `b`, `result[a][b]` is the share that visit both.
-pub fn compare_machines(usage: Usage, clusters: Clusters) -> List<List<F64>> {
+pub fn compare_machines(usage: Usage, clusters: [Cluster]) -> List<List<F64>> {
   shared = shared_volumes(usage, clusters)
   own = List.filled_by(usage.machine_count, a => shared[pair_at(a, a)])
   parallel.filled_by(own.size, a => List.filled_by(own.size, b => {

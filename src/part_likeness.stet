@@ -11,32 +11,35 @@
 // of its machines.
 import masks as bits
 import parallel
-import ./clusters { Clusters, Standing }
-import ./usage { Table, Totals, Usage, block_size, lanes, max_blocks, rows }
+import ./clusters { Cluster, User }
+import ./usage { Lot, Table, Totals, Usage, block_size, lanes, max_blocks, rows }
 
-// A part can only look like those whose `gap` is at most its own `span`.
-type Entrant { part: u32, gap: i32 }
+// A seeker can only look like the entrants whose `gap` is at most its `span`.
+type Entrant { lot: Lot, gap: i32 }
 type Seeker { part: u32, span: i32, shuns: u32 = 0 }
 
-fn reach_of(machine_count: u32, inside: u32) -> i32 {
-  i32(2 * Int(machine_count) - 3 * Int(inside))
-}
+// Some parts, and what each gets from a round of comparisons.
+type Gains = List<(u32, Int)>
 
-pub fn compare_parts(usage: Usage, clusters: Clusters) -> List<Int> {
-  // The two kinds of round give each ordered pair of parts to just one round.
-  count = clusters.machines.size
-  (by_size, outreaching) = sorted_by_size(usage, clusters)
-  found = parallel.filled_by(by_size.size + count, round => {
-    if round < by_size.size {
-      compare_strangers(usage, clusters, round, by_size[round], outreaching)
+fn reach_of(member: User) -> i32 { i32(2 * Int(member.machine_count) - 3 * Int(member.inside)) }
+
+pub fn compare_parts(usage: Usage, clusters: [Cluster]) -> List<Int> {
+  // One part either uses another's cluster or doesn't, so they meet in just one round.
+  rounds = parallel.filled_by(1 + clusters.size, round => {
+    if round == 0 {
+      compare_strangers(usage, clusters)
     } else {
-      compare_users(usage, clusters, round - by_size.size)
+      compare_users(usage, clusters[round - 1])
     }
   })
 
   var supports = List.filled(usage.part_count, 0)
-  for gains in found {
+  for gains in rounds {
     for (part, support) in gains { supports[part] += support }
+  }
+
+  for cluster in clusters {
+    for (part, twin) in cluster.twins { supports[part] = supports[twin] }
   }
 
   supports
@@ -44,55 +47,42 @@ pub fn compare_parts(usage: Usage, clusters: Clusters) -> List<Int> {
 
 // Compares a cluster's members with the parts that use it. They share at most the machines that the
 // user has inside it, and those that the member has outside.
-fn compare_users(usage: Usage, clusters: Clusters, cluster: Size) -> List<(u32, Int)> {
-  var entrants = List<Entrant>(), seekers = List<Seeker>()
-  for user in clusters.users_of(cluster) {
-    entrants.push(Entrant {
-      part: user.part,
-      gap: i32(Int(user.machine_count) - 3 * Int(user.inside)),
-    })
+fn compare_users(usage: Usage, cluster: Cluster) -> Gains {
+  if cluster.machines.is_empty() { return [] }
+  entrants = (cluster.members + cluster.visitors).map(user => {
+    Entrant { lot: user.lot, gap: i32(Int(user.machine_count) - 3 * Int(user.inside)) }
+  })
 
-    if user.is_member {
-      seekers.push(Seeker { part: user.part, span: reach_of(user.machine_count, user.inside) })
-    }
-  }
-
+  seekers = cluster.members.map(member => Seeker { part: member.lot.part, span: reach_of(member) })
   compare(usage, entrants, seekers, [[]])
 }
 
-// A part that can reach others which don't use its cluster.
-type Outreach { seeker: Seeker, reach: i32 }
-
-// The parts that use each number of machines, and those whose reach is positive.
-fn sorted_by_size(usage: Usage, clusters: Clusters) -> (List<List<Entrant>>, List<Outreach>) {
-  var by_size = List<List<Entrant>>(), outreaching = List<Outreach>()
-  for part in 0..usage.part_count {
-    Standing { machine_count, inside, elsewhere, cluster } = clusters.standing(part)
-    reach = reach_of(machine_count, inside)
-    by_size.grow_to(machine_count + 1, [])
-    by_size[machine_count].push(Entrant { part: u32(part), gap: -reach })
-    if reach > 0 {
-      span = i32(3 * Int(elsewhere) - Int(machine_count))
-      outreaching.push(Outreach { seeker: Seeker { part: u32(part), span, shuns: cluster }, reach })
+// Compares each part with those that don't use its cluster. They share only machines outside it, so
+// the stranger can't have more machines than its reach. They also share at most the machines that
+// it has in the stranger's cluster, and those that the stranger has outside.
+fn compare_strangers(usage: Usage, clusters: [Cluster]) -> Gains {
+  var by_size = List<List<Entrant>>(), outreaching = List<(Seeker, i32)>()
+  for position, cluster in clusters {
+    for member in cluster.members {
+      reach = reach_of(member)
+      by_size.grow_to(member.machine_count + 1, [])
+      by_size[member.machine_count].push(Entrant { lot: member.lot, gap: -reach })
+      if reach > 0 {
+        span = i32(3 * Int(member.elsewhere) - Int(member.machine_count))
+        outreaching.push((Seeker { part: member.lot.part, span, shuns: u32(position) }, reach))
+      }
     }
   }
 
-  (by_size, outreaching)
-}
-
-// Compares each part with those of `size` machines that don't use its cluster. They share only
-// machines outside it, so its reach is at least `size`. They also share at most the machines that
-// it has in the stranger's cluster, and those that the stranger has outside.
-fn compare_strangers(
-  usage: Usage,
-  clusters: Clusters,
-  size: Size,
-  entrants: [Entrant],
-  outreaching: [Outreach],
-) -> List<(u32, Int)> {
-  if entrants.is_empty() { return [] }
-  seekers = outreaching.filter_map(found => if found.reach >= size { found.seeker } else { none })
-  compare(usage, entrants, seekers, clusters.machines + [[]])
+  shunned = clusters.map(cluster => cluster.machines)
+  parallel
+    .filled_by(by_size.size, size => {
+      if by_size[size].is_empty() { return [] }
+      seekers =
+        outreaching.filter_map(((seeker, reach)) => if reach >= size { seeker } else { none })
+      compare(usage, by_size[size], seekers, shunned)
+    })
+    .flatten()
 }
 
 // A thread takes a batch of seekers through one table at a time, which stays in its cache.
@@ -106,20 +96,19 @@ fn compare(
   all_entrants: [Entrant],
   seekers: [Seeker],
   shunned: [List<u32>],
-) -> List<(u32, Int)> {
+) -> Gains {
   widest = seekers.max_by(seeker => seeker.span)?.span else return []
   var entrants = all_entrants.filter(entrant => entrant.gap <= widest)
   entrants.sort_by_int(entrant => entrant.gap)
 
   var gains = seekers.map(seeker => (seeker.part, 0))
-  seeking = seekers.map(seeker => seeker.part)
   for some_entrants in entrants.chunks(entrants_per_table) {
-    parts = some_entrants.map(entrant => entrant.part)
-    table = Table(usage, parts)
+    lots = some_entrants.map(entrant => entrant.lot)
+    table = Table(usage, lots)
     first_gaps = some_entrants.chunks(block_size).map(block => block[0].gap)
     gains.parallel_chunks(seekers_per_batch, (start, edit batch) => {
       for at, edit gain in batch {
-        usage.prefetch(seeking, start + at)
+        usage.prefetch(start + at, seekers.size, later => seekers[later].part)
         Seeker { part, span, shuns } = seekers[start + at]
         blocks = first_gaps.count(gap => gap <= span)
         if blocks == 0 { continue }
@@ -129,7 +118,7 @@ fn compare(
         } else {
           long_support(
             table,
-            parts.first_items(blocks * block_size),
+            lots.first_items(blocks * block_size),
             usage,
             machines,
             shunned[shuns],
@@ -198,16 +187,16 @@ simd fn support(table: Table, blocks: Size, machines: [u32], shunned: [u32]) -> 
   tripled / 3
 }
 
-// The same for a part with more machines, in wider lanes. `parts` are the table's first ones.
+// The same for a part with more machines, in wider lanes. `lots` are the table's first ones.
 simd fn long_support(
   table: Table,
-  parts: [u32],
+  lots: [Lot],
   usage: Usage,
   machines: [u32],
   shunned: [u32],
 ) -> Int {
   var total = 0
-  for first in 0..parts.size by lanes {
+  for first in 0..lots.size by lanes {
     masks = table.masks.chunk(first / block_size, table.machine_count)
     row = first / lanes % rows
     var shared = [u32(0); lanes]
@@ -225,9 +214,9 @@ simd fn long_support(
     for machine in shunned { close &= ~masks[machine][row] }
     while close != 0 {
       k = close.trailing_zeros()
-      part = parts[first + k]
+      Lot { part, quantity } = lots[first + k]
       if 3 * Int(shared[k]) >= machines.size + usage.machines_of(part).size {
-        total += Int(shared[k]) * Int(usage.quantity_of(part))
+        total += Int(shared[k]) * Int(quantity)
       }
 
       close &= close -% 1

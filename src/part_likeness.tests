@@ -63,6 +63,13 @@ test "a part may use more machines than a byte can count" {
 test "there may be more look-alikes than one table holds" {
   count = entrants_per_table + 1
   usage = Usage(shop_of(2, 0, List.filled(count, part_through(3, [0, 1]))))
-  entrants = List.filled_by(count, part => Entrant { part: u32(part), gap: 0 })
+  entrants =
+    List.filled_by(count, part => Entrant { lot: Lot { part: u32(part), quantity: 3 }, gap: 0 })
   expect compare(usage, entrants, [Seeker { part: 7, span: 0 }], [[]]) == [(7, 2 * 3 * count)]
+}
+
+test "parts with the same machines all count, however many lots they fill" {
+  workshop = random_shop(1, 4, 90, each(9, 30_000))
+  sets = machine_sets(workshop)
+  expect supports_in(workshop, each(0..3)) == sets.map(own => plain_support(workshop, sets, own))
 }

@@ -1,6 +1,6 @@
 // Shops and layouts that the tests share.
 import random
-import ./clusters { Clusters }
+import ./clusters { Cluster, sort_parts }
 import ./layout { Layout, Limits }
 import ./shop { Hours, Machine, Operation, Part, Shop }
 import ./usage { Usage }
@@ -49,8 +49,8 @@ pub fn layout_of(cell_of: [Size], most: Size) -> Layout {
 }
 
 // Puts each machine in any of `count` clusters, or in none.
-pub fn random_clusters(seed: Int, usage: Usage, count: Size) -> Clusters {
+pub fn random_clusters(seed: Int, usage: Usage, count: Size) -> List<Cluster> {
   var rng = random.new(seed), machines = List.filled(count + 1, List<u32>())
   for machine in 0..usage.machine_count { machines[rng.below(count + 1)].push(u32(machine)) }
-  Clusters(usage, machines[..count])
+  sort_parts(usage, machines[..count])
 }

@@ -52,15 +52,23 @@ pub inline fn Usage.quantity_of(self, part: Size) -> u32 {
   @pages[part / parts_per_page].quantities[part % parts_per_page]
 }
 
-// For a loop over `parts` that has reached `at`.
-pub inline fn Usage.prefetch(self, parts: [u32], at: Size) {
-  if parts.get(at + 2 * lookahead) is some(part) {
-    page = @pages[part / parts_per_page]
-    page.starts.prefetch(part % parts_per_page)
-    page.quantities.prefetch(part % parts_per_page)
+pub fn Usage.have_same_machines(self, a: Size, b: Size) -> Bool {
+  (ours, theirs) = (@machines_of(a), @machines_of(b))
+  ours.size == theirs.size and ours.all(machine => theirs.count(other => other == machine) > 0)
+}
+
+// The yearly pieces of some parts that use just the machines that `part` does.
+pub data Lot { part: u32, quantity: u32 }
+
+// For a loop over `count` parts that has reached `at`.
+pub inline fn Usage.prefetch(self, at: Size, count: Size, part_at: fn(Size) -> u32) {
+  if at + 2 * lookahead < count {
+    part = part_at(at + 2 * lookahead)
+    @pages[part / parts_per_page].starts.prefetch(part % parts_per_page)
   }
 
-  if parts.get(at + lookahead) is some(part) {
+  if at + lookahead < count {
+    part = part_at(at + lookahead)
     page = @pages[part / parts_per_page]
     page.machines.prefetch(page.starts[part % parts_per_page])
     page.machines.prefetch(page.starts[part % parts_per_page + 1])
@@ -86,21 +94,21 @@ pub data Table {
 
 pub const max_count = 127
 
-pub fn Table.new(usage: Usage, parts: [u32]) -> Table {
-  blocks = parts.size.ceil_div(block_size)
+pub fn Table.new(usage: Usage, lots: [Lot]) -> Table {
+  blocks = lots.size.ceil_div(block_size)
   zeros: Bytes = [[0; lanes]; rows]
   var masks: List<Mask> = List.filled(blocks * usage.machine_count, [0; rows])
   var machine_counts = List.filled(blocks, zeros), low = List.filled(blocks, [zeros; 2])
   var high = List<[Bytes; 2]>()
-  for at, part in parts {
-    usage.prefetch(parts, at)
+  for at, lot in lots {
+    usage.prefetch(at, lots.size, later => lots[later].part)
     (block, row, lane) = (at / block_size, at / lanes % rows, at % lanes)
-    machines = usage.machines_of(part)
+    machines = usage.machines_of(lot.part)
     edit block_masks = masks.chunk(block, usage.machine_count)
     for machine in machines { block_masks[machine][row] |= u64(1) << lane }
     machine_counts[block][row][lane] = u8(min(machines.size, max_count))
 
-    quantity = usage.quantity_of(part).le_bytes()
+    quantity = lot.quantity.le_bytes()
     (low[block][0][row][lane], low[block][1][row][lane]) = (quantity[0], quantity[1])
     if (quantity[2] | quantity[3]) != 0 {
       high.grow_to(blocks, [zeros; 2])
