@@ -58,34 +58,51 @@ fn widest_name(workshop: Shop) -> Int {
   )
 }
 
-// The chart is far larger than the shop, so it's printed a piece at a time, while another thread
-// sorts the next families. `homes` has each part's cell. Any machines past those in `cells` are
-// copies of `originals`, and their work is shown on those.
+// The chart is far larger than the shop, so it's printed a piece at a time, while other threads
+// sort the next families. It's added to `unprinted`, which keeps the last of it. `homes` has each
+// part's cell. Any machines past those in `cells` are copies of `originals`, and their work is
+// shown on those.
 pub fn print_chart(
   workshop: Shop,
   cells: Layout,
   homes: [u32],
   originals: [Size],
+  edit unprinted: List<u8>,
   print: nonblocking fn([u8]),
 ) {
   groups = List.filled_by(cells.cell_count, cell => cells.machines_in(cell))
   var grid = Grid(workshop, groups, cells.cell_of.size)
   for original in originals { grid.column_of.push(grid.column_of[original]) }
-  print("Block chart ({legend})\n{heading(workshop, groups, grid.name_width)}{grid.rule}")
+  unprinted.extend(
+    "Block chart ({legend})\n{heading(workshop, groups, grid.name_width)}{grid.rule}"
+  )
 
   var members = List.filled(cells.cell_count, List<u32>())
   for part, home in homes { members[home].push(u32(part)) }
 
-  var page = List<u8>(), families = List.filled(4, Family {})
-  _ = families.pipeline(
-    members.size,
-    (cell, edit family) => {
-      family = Family(workshop, grid, cell, members[cell])
+  var spans = List<(Size, Size)>(), first: Size = 0, rows = 0
+  for cell, parts in members {
+    rows += parts.size
+    if rows < rows_per_span and cell + 1 < members.size { continue }
+    spans.push((first, cell + 1))
+    (first, rows) = (cell + 1, 0)
+  }
+
+  var sorted = List.filled(2, List<Family>())
+  _ = sorted.pipeline(
+    spans.size,
+    (at, edit families) => {
+      (from, to) = spans[at]
+      families =
+        parallel.filled_by(to - from, k => Family(workshop, grid, from + k, members[from + k]))
       true
     },
-    (_, edit family) => family.print(grid, edit page, print),
+    (_, edit families) => for family in families { family.print(grid, edit unprinted, print) },
   )
 }
+
+// Families are sorted together until they have about this many rows.
+const rows_per_span = 6000
 
 // The rows of one cell's parts, in order. Each has a padded name and some marks, which end where
 // `ends` says. A mark is 256 times its offset, plus its character.
@@ -146,7 +163,8 @@ fn Family.new(workshop: Shop, grid: Grid, home: Size, parts: [u32]) -> Family {
   family
 }
 
-// A page stays in the cache between being filled and being printed.
+// A page stays in the cache between being filled and being printed, and the system stores whole
+// pages a little faster.
 const page_size = 256 * 1024
 
 fn Family.print(self, grid: Grid, edit page: List<u8>, print: nonblocking fn([u8])) {
@@ -159,14 +177,13 @@ fn Family.print(self, grid: Grid, edit page: List<u8>, print: nonblocking fn([u8
     for mark in @marks[marks_at..marks_end] { page[row + mark / 256] = u8.wrap(mark) }
     (name_at, marks_at) = (name_end, marks_end)
     if page.size >= page_size {
-      print(page)
-      page.clear()
+      whole = page.size - page.size % page_size
+      print(page[..whole])
+      page.remove_range(0, whole)
     }
   }
 
   page.extend(grid.rule)
-  print(page)
-  page.clear()
 }
 
 // The machines' names, written downward so that they end on the same line.

@@ -2,9 +2,9 @@ import ./samples { layout_of, part_through, parts_of, random_shop, shop_of }
 import ./shop { Part }
 
 fn block_chart(workshop: Shop, cells: Layout) -> Text {
-  var chart = List<u8>()
-  print_chart(workshop, cells, cells.homes(workshop), [], piece => chart.extend(piece))
-  chart.into_text_lossy()
+  var chart = List<u8>(), rest = List<u8>()
+  print_chart(workshop, cells, cells.homes(workshop), [], edit rest, piece => chart.extend(piece))
+  (chart + rest).into_text_lossy()
 }
 
 test "parts and machines are drawn in blocks, and a cell may have no family" {

@@ -151,11 +151,18 @@ fn print_plan(take workshop: Shop, options: Options) {
   advice = duplicates.suggest(edit shop_floor, options.max_duplicates)
   originals = advice.suggestions.map(added => added.proposal.machine)
 
-  Stdout.write("{cell_section}\n")
+  var unprinted = concat([cell_section, "\n"])
   (_, (transfer_section, duplicate_section)) = parallel.both_complete(
     () => if not options.brief {
-      chart.print_chart(shop_floor.workshop, formed, homes, originals, piece => Stdout.write(piece))
-      Stdout.write("\n")
+      chart.print_chart(
+        shop_floor.workshop,
+        formed,
+        homes,
+        originals,
+        edit unprinted,
+        piece => Stdout.write(piece),
+      )
+      unprinted.push('\n')
     },
     () => (
       report.transfer_section(shop_floor.workshop, formed, traffic, total, options.brief),
@@ -165,6 +172,7 @@ fn print_plan(take workshop: Shop, options: Options) {
 
   // This also fails if any of the output above was lost.
   io.with_stdout(print => {
+    print(unprinted)
     print(transfer_section)
     if overload_section is some(section) { print("\n{section}") }
     print("\n{duplicate_section}")
