@@ -2,7 +2,7 @@
 import parallel
 import ./clusters { close_machines, sort_parts }
 import ./grouping
-import ./layout { Layout, Limits }
+import ./layout { Group, Layout, Limits }
 import ./machine_likeness { compare_machines }
 import ./part_likeness { compare_parts }
 import ./search
@@ -25,20 +25,31 @@ fn rounds_for(machine_count: Size, limits: Limits) -> Size {
   )
 }
 
+// One draft starts from the part families, and one from lone machines.
+fn drafts_for(workshop: Shop, flows: [List<Int>], limits: Limits) -> List<List<Group>> {
+  require limits.can_hold(workshop.machines.size)
+
+  (usage, close) = parallel.both_complete(() => Usage(workshop), () => close_machines(flows))
+  clusters = sort_parts(usage, close)
+  ((likeness, from_machines), families) = parallel.both_complete(
+    () => {
+      compared = compare_machines(usage, clusters)
+      draft = grouping.draft_cells(grouping.lone_machines(compared.size), compared, limits)
+      (compared, draft)
+    },
+    () => grouping.family_groups(usage, compare_parts(usage, clusters), limits),
+  )
+
+  [grouping.draft_cells(families, likeness, limits), from_machines]
+}
+
 pub fn form_cells(workshop: Shop, traffic: Traffic, limits: Limits) -> Layout {
   require workshop.machines.size > 0, limits.can_hold(workshop.machines.size)
   claim result.cell_of.size == workshop.machines.size and result.limits == limits
 
   count = workshop.machines.size
   flows = search.flows_of(traffic)
-  usage = Usage(workshop)
-  clusters = sort_parts(usage, close_machines(flows))
-  likeness = compare_machines(usage, clusters)
-  families = grouping.family_groups(usage, compare_parts(usage, clusters), limits)
-  drafts = [families, grouping.lone_machines(count)].map(
-    start => grouping.draft_cells(start, likeness, limits)
-  )
-
+  drafts = drafts_for(workshop, flows, limits)
   layouts = parallel.filled_by(attempts, attempt => {
     draft = drafts[attempt % drafts.size]
     groups = search.improve(draft, flows, limits, rounds_for(count, limits), attempt)

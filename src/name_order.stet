@@ -3,52 +3,33 @@ import parallel
 import unicode
 import ./shop { Entry }
 
-// A newline ends each key, and eight zeros end the list.
-pub type Keys { bytes: List<u8>, starts: List<Size> }
+// A newline ends each part's key, which is at its `name_at`. Capitals from A to Z count as small
+// letters, so a name that's all ASCII can serve as its key.
+type Keys { bytes: [u8], parts: [Entry] }
 
-pub fn Keys.new(names: [u8], parts: [Entry]) -> Keys {
-  if names.is_ascii() {
-    var bytes = names.lower_ascii()
-    bytes.grow_by(8, 0)
-    return Keys { bytes, starts: parts.map(part => part.name_at) }
-  }
-
-  keys = parallel.map(parts, part => {
-    unicode.name_key(names[part.name_at..].cut('\n').0.utf8() else panic("names are text"))
-  })
-
-  var found = Keys { bytes: [], starts: [] }
-  for key in keys {
-    found.starts.push(found.bytes.size)
-    found.bytes.extend("{key}\n")
-  }
-
-  found.bytes.grow_by(8, 0)
-  found
-}
+const each_byte: u64 = 0x0101_0101_0101_0101
 
 // The eight bytes of a key from `depth` on, as a number that sorts as they do. Zeros follow its
 // end.
 inline fn Keys.word(self, part: Size, depth: Size) -> Int {
-  word = @bytes.load_le64(@starts[part] + depth)
-  others = word ^ 0x0a0a_0a0a_0a0a_0a0a
-  ends = (others -% 0x0101_0101_0101_0101) & ~others & 0x8080_8080_8080_8080
-  kept = (((ends & (0 -% ends)) >> 7) -% 1) & word
+  word = @bytes[@parts[part].name_at + depth..].first_items(8).load_le64_padded()
+  low = word & (each_byte * 0x7f)
+  capitals = (low + each_byte * (0x80 - 'A')) & ~(low + each_byte * (0x7f - 'Z')) & ~word
+  others = word ^ (each_byte * '\n')
+  ends = (others -% each_byte) & ~others & (each_byte * 0x80)
+  kept = (((ends & (0 -% ends)) >> 7) -% 1) & (word | ((capitals & (each_byte * 0x80)) >> 2))
   Int.wrap(kept.swap_bytes() ^ (1 << 63))
 }
 
-// How many bytes all of these keys start with.
-fn Keys.shared_start(self, parts: Size) -> Size {
-  first = @bytes[@starts[0]..].cut('\n').0
+// How many bytes all of the keys start with.
+fn Keys.shared_start(self) -> Size {
+  first = @bytes[@parts[0].name_at..].cut('\n').0
   parallel.reduce(
-    @starts[..parts],
+    @parts,
     first.size,
-    (size, start) => {
-      if @bytes[start..].starts_with(first[..size]) {
-        size
-      } else {
-        first.common_prefix(@bytes[start..]).size
-      }
+    (size, part) => {
+      key = @bytes[part.name_at..]
+      if key.starts_with(first[..size]) { size } else { first.common_prefix(key).size }
     },
     (a, b) => min(a, b),
   )
@@ -61,12 +42,31 @@ const slice_count = 32
 
 // Sorts the parts, and passes `finish` a slice of them at a time. Parts with the same key stay in
 // their order, and come in the same slice.
-pub fn Keys.map_sorted<T: Owned, E>(self, finish: pure fn([Ranked]) -> T fails E) -> List<T> {
-  require @starts.size > 0
+pub fn map_sorted<T: Owned, E>(
+  names: [u8],
+  parts: [Entry],
+  finish: pure fn([Ranked]) -> T fails E,
+) -> List<T> {
+  require parts.size > 0
 
-  depth = @shared_start(@starts.size)
+  if names.is_ascii() { return Keys { bytes: names, parts }.map_sorted(finish) }
+  keys = parallel.map(parts, part => {
+    unicode.name_key(names[part.name_at..].cut('\n').0.utf8() else panic("names are text"))
+  })
+
+  var bytes = List<u8>(), keyed = List<Entry>()
+  for at, key in keys {
+    keyed.push(Entry { ..parts[at], name_at: bytes.size })
+    bytes.extend("{key}\n")
+  }
+
+  Keys { bytes, parts: keyed }.map_sorted(finish)
+}
+
+fn Keys.map_sorted<T: Owned, E>(self, finish: pure fn([Ranked]) -> T fails E) -> List<T> {
+  depth = @shared_start()
   var ranked =
-    parallel.filled_by(@starts.size, at => Ranked { word: @word(at, depth), part: u32(at) })
+    parallel.filled_by(@parts.size, at => Ranked { word: @word(at, depth), part: u32(at) })
   parallel.sort_by_int(edit ranked, item => item.word)
 
   bounds = List.filled_by(slice_count + 1, slice => {

@@ -1,7 +1,7 @@
 import sim
 
 test "parts are sorted by their keys, and repeats are marked" (count: u8, start: u8) {
-  pieces: List<Text> = ["a", "A", "b", "-", " z", "abcdefg", "ABCDEFGH", "É", "e\u{301}"]
+  pieces: List<Text> = ["a", "A", "Z", "[@", " z", "abcdefg", "ABCDEFGH", "É", "e\u{301}"]
   choices = if count % 2 == 0 { pieces[..7] } else { pieces[..] }
   names = List.filled_by(1 + count % 50, _ => {
     "pn".repeat(start % 6)
@@ -15,7 +15,7 @@ test "parts are sorted by their keys, and repeats are marked" (count: u8, start:
   }
 
   keys = names.map(name => unicode.name_key(name))
-  slices = Keys(bytes, parts).map_sorted(slice => slice.list())
+  slices = map_sorted(bytes, parts, slice => slice.list())
   expect slices.all(slice => not (slice.first()?.is_repeat else false))
   expect slices.flatten().map(item => (Int(item.part), item.is_repeat))
     == List

@@ -13,13 +13,14 @@ pub inline fn Stop.saving(self, home: Size, cell: Size) -> Int {
     * (Int(@before == cell) + Int(@after == cell) - Int(@before == home) - Int(@after == home))
 }
 
-// For each machine, `users` has `words` words, with a bit for each of the parts from `first` on.
-type Page { first: Size, words: Size, users: List<u64> }
+// For each 64 parts from `first` on, `users` has a word for each machine, with a bit for each part.
+type Page { first: Size, users: List<u64> }
 
 // `potentials` has a row for each machine, with a column for each cell and a spare one. A copy's
 // parts are among those of the machine in `originals`.
 pub type Prospects {
   cell_count: Size,
+  original_count: Size,
   potentials: List<Int>,
   pages: List<Page>,
   originals: List<Size>,
@@ -37,18 +38,19 @@ pub fn Prospects.new(shop_floor: Floor) -> Prospects {
     var users = List.filled(count * words, u64(0))
     for at, part in workshop.parts.chunk_up_to(page, 64 * words) {
       workshop.prefetch(first + at + lookahead)
-      routing = workshop.routing(part)
+      (routing, bit) = (workshop.routing(part), u64(1) << (at % 64))
+      edit masks = users.chunk(at / 64, count)
       add_gains(
         edit potentials,
         routing,
         part.quantity,
         cells.cell_of,
         cells.cell_count,
-        machine => { users[machine * words + at / 64] |= u64(1) << (at % 64) },
+        machine => { masks[machine] |= bit },
       )
     }
 
-    (Page { first, words, users }, potentials)
+    (Page { first, users }, potentials)
   })
 
   var potentials = List.filled(count * (cells.cell_count + 1), 0), pages = List<Page>()
@@ -58,7 +60,7 @@ pub fn Prospects.new(shop_floor: Floor) -> Prospects {
   }
 
   originals = List.filled_by(count, machine => Size(machine))
-  Prospects { cell_count: cells.cell_count, potentials, pages, originals }
+  Prospects { cell_count: cells.cell_count, original_count: count, potentials, pages, originals }
 }
 
 // A stop gains only if neither of its neighbors is in its own cell, and then a copy saves a trip
@@ -118,38 +120,44 @@ pub fn Prospects.add_copy(edit self, machine: Size) {
 // visit none of them.
 pub fn Prospects.stops_at(self, shop_floor: Floor, machine: Size, partners: [Size]?) -> List<Stop> {
   workshop = shop_floor.workshop
-  parallel
-    .map(@pages, page => {
-      var users = copy page.users.chunk(@originals[machine], page.words)
-      if partners is some(others) {
-        var near = List.filled(page.words, u64(0))
-        for other in others {
-          for at, word in page.users.chunk(@originals[other], page.words) { near[at] |= word }
-        }
+  by_page = parallel.map(@pages, page => {
+    positions = @users_of(page, machine, partners)
+    var stops = List<Stop>()
+    stops.reserve(2 * positions.size)
+    for at, position in positions {
+      if positions.get(at + lookahead) is some(later) { workshop.parts.prefetch(later) }
+      if positions.get(at + lookahead / 2) is some(later) { workshop.prefetch(later) }
+      add_stops(edit stops, workshop, position, machine, shop_floor.cells.cell_of, @cell_count)
+    }
 
-        for at, word in near { users[at] &= word }
-      }
+    stops
+  })
 
-      var positions = List<Size>()
-      for at, word in users {
-        var rest = word
-        while rest != 0 {
-          positions.push(page.first + 64 * at + rest.trailing_zeros())
-          rest &= rest -% 1
-        }
-      }
+  by_page.flatten()
+}
 
-      var stops = List<Stop>()
-      stops.reserve(2 * positions.size)
-      for at, position in positions {
-        if positions.get(at + lookahead) is some(later) { workshop.parts.prefetch(later) }
-        if positions.get(at + lookahead / 2) is some(later) { workshop.prefetch(later) }
-        add_stops(edit stops, workshop, position, machine, shop_floor.cells.cell_of, @cell_count)
-      }
+fn Prospects.users_of(self, page: Page, machine: Size, partners: [Size]?) -> List<Size> {
+  words = page.users.size / @original_count
+  var users = List.filled_by(words, at => page.users[at * @original_count + @originals[machine]])
+  if partners is some(others) {
+    columns = others.map(other => @originals[other])
+    for at, edit word in users {
+      masks = page.users.chunk(at, @original_count)
+      var near: u64 = 0
+      for column in columns { near |= masks[column] }
+      word &= near
+    }
+  }
 
-      stops
-    })
-    .flatten()
+  var positions = List<Size>()
+  for at, edit word in users {
+    while word != 0 {
+      positions.push(page.first + 64 * at + word.trailing_zeros())
+      word &= word -% 1
+    }
+  }
+
+  positions
 }
 
 inline fn add_stops(

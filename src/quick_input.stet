@@ -4,7 +4,7 @@ import cores
 import csv
 import ./batch { Batch, Header, Unusual, margin, name_in }
 import ./input { Inventory }
-import ./name_order { Keys, Ranked }
+import ./name_order { Ranked }
 import ./shop { Entry, Hours, Machine, Shop, Step, lookahead }
 
 // `read_at` fills a buffer from that offset of the input, which has `size` bytes.
@@ -38,23 +38,27 @@ const rows_for_guess = 40
 
 // Returns the header, and the offset of the next line.
 fn header_of(size: Size, read_at: concurrent fn(Size, edit [u8]) fails Unusual) -> (Header, Size) {
-  var bytes = List.filled(min(size, 64 * 1024), u8(0))
-  read_at(0, edit bytes)
-  if bytes.size < size {
-    bytes.truncate((bytes.find_last('\n') else fail Unusual {}) + 1)
+  for wanted in [4096, 1 << 20] {
+    var bytes = List.filled(min(size, wanted), u8(0))
+    read_at(0, edit bytes)
+    if bytes.size < size { bytes.truncate((bytes.find_last('\n') else continue) + 1) }
+    text = bytes.utf8() else fail Unusual {}
+    separator = csv.guess_separator(text)
+    if bytes.size < size and not has_enough_rows(text, separator) { continue }
+    (line, some(_)) = text.cut('\n') else fail Unusual {}
+    return (Header("{line}\n", separator), line.size + 1)
   }
 
-  text = bytes.utf8() else fail Unusual {}
-  separator = csv.guess_separator(text)
+  fail Unusual {}
+}
 
-  var reader = csv.reader(text, separator), row_count = 0
-  while bytes.size < size and row_count < rows_for_guess {
-    if not (reader.next() catch _ { false }) { fail Unusual {} }
-    row_count += Int(not reader.row.all(cell => cell.is_blank()))
+fn has_enough_rows(text: Str, separator: csv.Separator) -> Bool {
+  var reader = csv.reader(text, separator), count = 0
+  while count < rows_for_guess and (reader.next() catch _ { false }) {
+    count += Int(not reader.row.all(cell => cell.is_blank()))
   }
 
-  (line, some(_)) = text.cut('\n') else fail Unusual {}
-  (Header("{line}\n", separator), line.size + 1)
+  count == rows_for_guess
 }
 
 // Reads the lines that start at offsets in `start..end`, and returns where they are in the buffer.
@@ -179,7 +183,8 @@ fn sort_machines(edit workshop: Shop, order: [Size]) {
 type Shelf { parts: List<Entry> = [], joined: List<Size> = [], steps: List<Step> = [] }
 
 fn sort_parts(edit workshop: Shop) {
-  shelves = Keys(workshop.names, workshop.parts).map_sorted(ranked => join_runs(workshop, ranked))
+  shelves =
+    name_order.map_sorted(workshop.names, workshop.parts, ranked => join_runs(workshop, ranked))
   workshop.parts.clear()
   for shelf in take shelves {
     (start, first) = (workshop.parts.size, workshop.steps.size)
