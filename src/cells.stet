@@ -48,12 +48,19 @@ pub fn form_cells(workshop: Shop, traffic: Traffic, limits: Limits) -> Layout {
   claim result.cell_of.size == workshop.machines.size and result.limits == limits
 
   count = workshop.machines.size
-  flows = search.flows_of(traffic)
-  drafts = drafts_for(workshop, flows, limits)
+  drafts =
+    drafts_for(workshop, search.flows_of(traffic, List.filled_by(count, at => Size(at))), limits)
+
+  // The search is quicker if machines that belong together are side by side in its tables.
+  order = drafts[1].flatten()
+  var positions: List<Size> = List.filled(count, 0)
+  for position, machine in order { positions[machine] = position }
+
+  flows = search.flows_of(traffic, order)
   layouts = parallel.filled_by(attempts, attempt => {
-    draft = drafts[attempt % drafts.size]
+    draft = drafts[attempt % drafts.size].map(group => group.map(machine => positions[machine]))
     groups = search.improve(draft, flows, limits, rounds_for(count, limits), attempt)
-    in_name_order = groups.map(group => group.sorted()).sorted()
+    in_name_order = groups.map(group => group.map(position => order[position]).sorted()).sorted()
     found =
       Layout.of_groups(in_name_order, count, limits) else panic("the search keeps to the limits")
     (traffic.trips(found.cell_of), found)

@@ -1,12 +1,10 @@
-import ./samples { part_through, shop_of }
-import ./search { flows_of }
-import ./transfers { Traffic }
+import ./samples { flows_in, part_through, shop_of }
 
 test "families are clusters, and a machine that they all share is in none" {
   var parts =
     List.filled_by(12, family => part_through(50, [Size(2 * family), Size(2 * family + 1)]))
   parts.append(List.filled_by(12, family => part_through(5, [Size(2 * family), 24])))
-  expect close_machines(flows_of(Traffic(shop_of(26, 0, parts))))
+  expect close_machines(flows_in(shop_of(26, 0, parts)))
     == List.filled_by(12, family => [u32(2 * family), u32(2 * family + 1)].list())
 }
 

@@ -2,7 +2,9 @@
 import random
 import ./clusters { Cluster, sort_parts }
 import ./layout { Layout, Limits }
+import ./search { flows_of }
 import ./shop { Hours, Machine, Operation, Part, Shop }
+import ./transfers { Traffic }
 import ./usage { Usage }
 
 pub fn hours(count: Int) -> Hours { Hours.units(count * 1_000_000_000) }
@@ -53,4 +55,8 @@ pub fn random_clusters(seed: Int, usage: Usage, count: Size) -> List<Cluster> {
   var rng = random.new(seed), machines = List.filled(count + 1, List<u32>())
   for machine in 0..usage.machine_count { machines[rng.below(count + 1)].push(u32(machine)) }
   sort_parts(usage, machines[..count])
+}
+
+pub fn flows_in(workshop: Shop) -> List<List<Int>> {
+  flows_of(Traffic(workshop), List.filled_by(workshop.machines.size, at => Size(at)))
 }

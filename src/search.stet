@@ -9,11 +9,10 @@ import ./layout { Group, Limits }
 import ./settled { Member, Offer, Ranked, Settled }
 import ./transfers { Traffic }
 
-// `result[a][b]` is the yearly pieces that go straight between two machines, in either direction.
-pub fn flows_of(traffic: Traffic) -> List<List<Int>> {
-  parallel.filled_by(traffic.machine_count, a => {
-    List.filled_by(traffic.machine_count, b => traffic.leaving(a)[b] + traffic.leaving(b)[a])
-  })
+// `result[a][b]` is the yearly pieces that go straight between two of these machines, in either
+// direction.
+pub fn flows_of(traffic: Traffic, machines: [Size]) -> List<List<Int>> {
+  parallel.map(machines, a => machines.map(b => traffic.leaving(a)[b] + traffic.leaving(b)[a]))
 }
 
 // Returns cells in which no single move, swap or merge within the limits would save a trip.
@@ -24,18 +23,26 @@ pub fn improve(
   rounds: Size,
   seed: Int,
 ) -> List<Group> {
-  var best = Settled(flows, limits), trial = Trial { flows, limits }
-  for group in draft {
-    first = trial.machines.size
-    for machine in group { trial.activate(machine, 0) }
-    trial.add_cell(List.filled_by(group.size, at => Size(first + at)), trial.cell_count)
+  var best = Settled(draft, flows, limits), trial = Trial { flows, limits }
+
+  // All of the draft's cells need a look. Each step is a trial of its own, which keeps trials
+  // small. `cells` has the draft's positions of those that are left.
+  var cells = List.filled_by(draft.size, at => at), changed = copy cells
+  while changed.pop() is some(home) {
+    rank = cells.find(home) else continue
+    offer = trial.take_step(edit best, trial.open_settled(edit best, rank))
+    if offer is some(other) {
+      (other_rank, is_merged) = (trial.cells[other].rank, trial.cells[other].members.is_empty())
+      changed.push_unique(cells[other_rank])
+      changed.push(home)
+      if is_merged { cells.remove(other_rank) }
+    }
+
+    trial.finish(edit best, offer is not none)
   }
 
-  trial.settle(edit best)
-  trial.finish(edit best, true)
-
+  best.is_stable = true
   var rng = random.new(seed)
-  trial = Trial { flows, limits }
   for _ in 0..rounds {
     trial.reshuffle(edit best, edit rng)
     trial.settle(edit best)
@@ -78,41 +85,39 @@ type Trial {
   leaning: List<Row> = [],
 }
 
-// Adds a machine that's in no cell yet.
-inline fn Trial.activate(edit self, machine: Size, outside: Int) {
-  own = @machines.size
-  (row, k) = (own / lanes, own % lanes)
-  @machines.push(machine)
-  @outside.push(outside)
-  if own == @links.size { @links.push([]) }
-  if k == 0 {
-    @cell_of.push([-1; lanes])
-    @leaning.grow_to(row + 1, [0; lanes])
-    for edit links in @links[..own] { links.grow_to(row + 1, [0; lanes]) }
-    for edit cell in @cells[..@cell_count] { cell.pull.grow_to(row + 1, [0; lanes]) }
-  }
-
-  @links[own].grow_to(row + 1, [0; lanes])
-  flows = @flows[machine]
-  for other, its_machine in @machines {
-    flow = flows[its_machine]
-    @links[own][other / lanes][other % lanes] = flow
-    @links[other][row][k] = flow
-  }
-
-  for edit cell in @cells[..@cell_count] {
-    cell.pull[row][k] = cell.members.sum(member => lane(@links[own], member))
+// Takes a settled cell's machines. They're in no cell yet, and `link` has to follow.
+fn Trial.withdraw(edit self, edit best: Settled, slot: Size) {
+  best.withdraw(slot)
+  @withdrawn.push(slot)
+  for member in best.members[slot] {
+    @machines.push(member.machine)
+    @outside.push(best.strongest[member.machine])
   }
 }
 
-// Takes a settled cell's machines, and returns the first of their positions.
-fn Trial.withdraw(edit self, edit best: Settled, slot: Size) -> Size {
-  first = @machines.size
-  best.withdraw(slot)
-  @withdrawn.push(slot)
-  for member in best.members[slot] { @activate(member.machine, best.strongest[member.machine]) }
+// Extends the tables to the machines from `first` on.
+fn Trial.link(edit self, first: Size) {
+  rows = @machines.size.ceil_div(lanes)
+  @cell_of.grow_to(rows, [-1; lanes])
+  @leaning.grow_to(rows, [0; lanes])
+  @links.grow_to(@machines.size, [])
+  for own, machine in @machines {
+    edit links = @links[own]
+    if links.size < rows { links.grow_to(rows, [0; lanes]) }
+    (flows, from) = (@flows[machine], if own < first { first } else { 0 })
+    for row in from / lanes..rows {
+      others = @machines.chunk_up_to(row, lanes)
+      edit known = links[row]
+      for k in max(from - row * lanes, 0)..others.size { known[k] = flows[others[k]] }
+    }
+  }
 
-  first
+  for edit cell in @cells[..@cell_count] {
+    cell.pull.grow_to(rows, [0; lanes])
+    for own in first..@machines.size {
+      cell.pull[own / lanes][own % lanes] = cell.members.sum(member => lane(@links[own], member))
+    }
+  }
 }
 
 // Returns the cell's position.
@@ -224,7 +229,7 @@ inline fn Trial.best_offer(edit self, best: Settled, home: Size) -> Offer {
     if other == home or @cells[other].members.is_empty() { continue }
     rank = @cells[other].rank
     saving = @best_saving(home, other, offer.bar_for(rank))
-    if saving > offer.bar_for(rank) { offer = Offer { saving, rank, other, is_open: true } }
+    if saving > offer.bar_for(rank) { offer = Offer { saving, rank, open: other } }
   }
 
   // That usually rules out all of the settled cells. A full cell also has to give up a machine.
@@ -280,30 +285,38 @@ inline fn Trial.step_saving(self, saving: Int, home: Size, other: Size) -> Step 
   panic("the offer came from one of these steps")
 }
 
+// Moves the settled cell of this rank into the trial, and returns its position there.
+simd fn Trial.open_settled(edit self, edit best: Settled, rank: Size) -> Size {
+  first = @machines.size
+  @withdraw(edit best, best.order[rank])
+  @link(first)
+  @open(List.filled_by(@machines.size - first, at => Size(first + at)), rank)
+}
+
+// Takes the best step that changes this cell, if any saves a trip, and returns the other cell.
+simd fn Trial.take_step(edit self, edit best: Settled, home: Size) -> Size? {
+  offer = @best_offer(best, home)
+  if offer.saving == 0 { return none }
+  other = offer.open else @open_settled(edit best, offer.rank)
+  match @step_saving(offer.saving, home, other) {
+    :send(sent) => @relocate(sent, home, other)
+    :fetch(fetched) => @relocate(fetched, other, home)
+    :swap(sent, fetched) => {
+      @relocate(sent, home, other)
+      @relocate(fetched, other, home)
+    }
+    :merge => @merge(other, home)
+  }
+
+  @gain += offer.saving
+  other
+}
+
 // Takes steps until none saves a trip. A step's saving depends only on its two cells, so only the
 // cells that have changed need another look.
-simd fn Trial.settle(edit self, edit best: Settled) {
+fn Trial.settle(edit self, edit best: Settled) {
   while @changed.pop() is some(home) {
-    offer = @best_offer(best, home)
-    if offer.saving == 0 { continue }
-    other = if offer.is_open {
-      offer.other
-    } else {
-      first = @withdraw(edit best, offer.other)
-      @open(List.filled_by(@machines.size - first, at => Size(first + at)), offer.rank)
-    }
-
-    match @step_saving(offer.saving, home, other) {
-      :send(sent) => @relocate(sent, home, other)
-      :fetch(fetched) => @relocate(fetched, other, home)
-      :swap(sent, fetched) => {
-        @relocate(sent, home, other)
-        @relocate(fetched, other, home)
-      }
-      :merge => @merge(other, home)
-    }
-
-    @gain += offer.saving
+    other = @take_step(edit best, home) else continue
     @changed.push_unique(other)
     @changed.push(home)
   }
@@ -336,13 +349,14 @@ fn Trial.finish(edit self, edit best: Settled, is_accepted: Bool) {
 // Pools a random cell with up to two that it trades with, and deals their machines into any number
 // of cells that the limits allow.
 simd fn Trial.reshuffle(edit self, edit best: Settled, edit rng: random.Rng) {
-  _ = @withdraw(edit best, best.order[rng.below(best.order.size)])
+  @withdraw(edit best, best.order[rng.below(best.order.size)])
   for _ in 0..2 {
     if rng.weighted(best.traffic_with(@machines)) is some(rank) {
-      _ = @withdraw(edit best, best.order[rank])
+      @withdraw(edit best, best.order[rank])
     }
   }
 
+  @link(0)
   @gain = -@withdrawn.sum(slot => best.members[slot].sum(member => member.inside)) / 2
   var pool = List.filled_by(@machines.size, machine => Size(machine))
   rng.shuffle(edit pool)

@@ -1,11 +1,11 @@
 import ./layout { Layout }
 import ./plain_search
-import ./samples { part_through, random_shop, shop_of }
+import ./samples { flows_in, part_through, random_shop, shop_of }
 import ./transfers { total_trips }
 
 test "flow counts both directions, and not a stay on one machine" {
   workshop = shop_of(3, 0, [part_through(5, [0, 1, 1, 0]), part_through(2, [2, 1])])
-  expect flows_of(Traffic(workshop)) == [[0, 10, 0], [10, 0, 2], [0, 2, 0]]
+  expect flows_in(workshop) == [[0, 10, 0], [10, 0, 2], [0, 2, 0]]
 }
 
 // Every layout that's one move, swap or merge away.
@@ -34,7 +34,7 @@ test "the result meets the limits, is no worse, and has no better neighbor" (
   workshop = random_shop(seed, count, 8, 20)
   draft = List.filled_by(cell_count, cell => List.filled_by(size, at => Size(cell * size + at)))
 
-  groups = improve(draft, flows_of(Traffic(workshop)), limits, each(0, 5), seed)
+  groups = improve(draft, flows_in(workshop), limits, each(0, 5), seed)
   found = Layout.of_groups(groups, count, limits) else panic("the search broke the limits")
   trips = total_trips(workshop, found.cell_of)
   expect trips <= total_trips(workshop, List.filled_by(count, machine => Size(machine / size)))
@@ -47,7 +47,7 @@ test "the result meets the limits, is no worse, and has no better neighbor" (
 
 test "reshuffling reaches cells that no step leads to" {
   parts = [part_through(9, [0, 1, 2, 0]), part_through(9, [3, 4, 5, 3])]
-  flows = flows_of(Traffic(shop_of(6, 0, parts)))
+  flows = flows_in(shop_of(6, 0, parts))
   pairs: List<Group> = [[0, 1], [2, 3], [4, 5]]
   limits = Limits { least: 2, most: 3 }
   expect improve(pairs, flows, limits, 0, 1).size == 3
@@ -60,7 +60,7 @@ test "it takes the plain search's steps" (seed: u32, sizes: [u8; 4]) {
   (size, cell_count) = (1 + Int(sizes[0] % 4), 1 + Int(sizes[1] % 20))
   limits = Limits { least: 1 + Int(seed) % size, most: size + sizes[2] % 4 }
   workshop = random_shop(seed, size * cell_count, sizes[3] % 60, each(1, u32.max_value()))
-  flows = flows_of(Traffic(workshop))
+  flows = flows_in(workshop)
   draft = List.filled_by(cell_count, cell => List.filled_by(size, at => Size(cell * size + at)))
   expect improve(draft, flows, limits, 12, seed)
     == plain_search.improve(draft, flows, limits, 12, seed)

@@ -13,6 +13,7 @@ pub type Settled {
   pub readonly members: List<List<Member>> = [],  // empty for a free slot
   pub readonly ranks: List<Size> = [],            // each cell's position in `order`
   pub readonly strongest: List<Int>,              // no other cell has more flow with each machine
+  pub is_stable: Bool = false,                    // no step between two of these cells saves a trip
   slot_of: List<Size>,
 
   // Vector code reads these, for `lanes` slots at a time. A size is zero too while a trial has
@@ -28,14 +29,26 @@ type Row = [Int; lanes]
 
 inline fn lane(rows: [Row], slot: Size) -> Int { rows[slot / lanes][slot % lanes] }
 
-pub fn Settled.new(flows: [List<Int>], limits: Limits) -> Settled {
-  Settled {
+pub fn Settled.new(groups: [Group], flows: [List<Int>], limits: Limits) -> Settled {
+  var settled = Settled {
     flows,
     limits,
     strongest: List.filled(flows.size, 0),
     slot_of: List.filled(flows.size, 0),
     pull: List.filled(flows.size, []),
   }
+
+  for rank, group in groups {
+    slot = settled.add(group.map(machine => Member {
+      machine,
+      inside: group.sum(other => flows[machine][other]),
+    }))
+
+    settled.order.push(slot)
+    settled.ranks[slot] = rank
+  }
+
+  settled
 }
 
 pub fn Settled.groups(self) -> List<Group> {
@@ -69,8 +82,17 @@ pub inline fn Settled.traffic_with(self, machines: [Size]) -> List<F64> {
   @order.map(slot => F64(lane(totals, slot)))
 }
 
-// The other cell in the best step so far. It's one of the trial's own if `is_open`.
-pub data Offer { saving: Int = 0, rank: Size = 0, other: Size = 0, is_open: Bool = false }
+// The slot of the cell that has just these machines, even if it's been withdrawn.
+inline fn Settled.slot_for(self, members: [Member]) -> Size? {
+  slot = @slot_of[members[0].machine]
+  is_same =
+    @members[slot].size == members.size and members.all(member => @slot_of[member.machine] == slot)
+  if is_same { slot } else { none }
+}
+
+// The other cell in the best step so far. If it's one of the trial's own, `open` is its position
+// there.
+pub data Offer { saving: Int = 0, rank: Size = 0, open: Size? = none }
 
 // What a step with the cell of this rank has to save more than.
 pub inline fn Offer.bar_for(self, rank: Size) -> Int { @saving - Int(rank < @rank) }
@@ -79,6 +101,8 @@ pub inline fn Offer.bar_for(self, rank: Size) -> Int { @saving - Int(rank < @ran
 // steps with every cell, and few are left to try. A sum is at most 2^32 for each operation in the
 // shop, so nothing wraps.
 pub inline fn Settled.raise(self, ours: [Member], edit best: Offer) {
+  if @is_stable and @slot_for(ours) is not none { return }
+
   (least, most) = (@limits.least, @limits.most)
   room = most - ours.size
   send_below = if ours.size > least { most } else { 0 }
@@ -111,7 +135,7 @@ pub inline fn Settled.raise(self, ours: [Member], edit best: Offer) {
       bar = best.bar_for(@ranks[slot])
       if bounds[k] <= bar { continue }
       saving = @best_saving(ours, slot, between[k], by_sending[k], bar)
-      if saving > bar { best = Offer { saving, rank: @ranks[slot], other: slot } }
+      if saving > bar { best = Offer { saving, rank: @ranks[slot] } }
     }
   }
 }
@@ -152,25 +176,24 @@ pub data Ranked { rank: Size, members: List<Member> }
 
 // Puts a trial's cells in place of those that it withdrew. Most trials come back to the same ones.
 pub fn Settled.accept(edit self, take cells: List<Ranked>, withdrawn: [Size]) {
+  var is_withdrawn = List.filled(@order.size, false)
+  for slot in withdrawn { is_withdrawn[@ranks[slot]] = true }
+
   var ranked = List<(Size, Size)>(), changed = List<Ranked>()
   for cell in take cells {
-    slot = @slot_of[cell.members[0].machine]
-    is_as_before = not @order.is_empty()
-      and @members[slot].size == cell.members.size
-      and cell.members.all(member => @slot_of[member.machine] == slot)
-    if is_as_before {
+    if @slot_for(cell.members) is some(slot) {
       ranked.push((cell.rank, slot))
       @members[slot] = cell.members
+      @restore(slot)
     } else {
       changed.push(cell)
     }
   }
 
   for slot in withdrawn {
-    if not ranked.any(kept => kept.1 == slot) { @members[slot].clear() }
+    if lane(@sizes, slot) == 0 { @members[slot].clear() }
   }
 
-  has_changed = not changed.is_empty()
   for cell in take changed { ranked.push((cell.rank, @add(cell.members))) }
 
   ranked.sort()
@@ -180,36 +203,18 @@ pub fn Settled.accept(edit self, take cells: List<Ranked>, withdrawn: [Size]) {
     if ranked.get(next)?.0 == rank {
       order.push(ranked[next].1)
       next += 1
-    } else if lane(@sizes, slot) > 0 {
+    } else if not is_withdrawn[rank] {
       order.push(slot)
     }
   }
 
   for (_, slot) in ranked[next..] { order.push(slot) }
-  for (_, slot) in ranked { @restore(slot) }
   for rank, slot in order { @ranks[slot] = rank }
   @order = order
-  if has_changed { @find_strongest() }
-}
-
-simd fn Settled.find_strongest(edit self) {
-  for machine, rows in @pull {
-    var strongest: Row = [0; lanes]
-    for row, pull in rows {
-      (sizes, own) = (@sizes[row], @slot_of[machine] - row * lanes)
-      for k in 0..lanes {
-        strongest[k] = max(strongest[k], if (sizes[k] > 0) & (k != own) { pull[k] } else { 0 })
-      }
-    }
-
-    var found = 0
-    for k in 0..lanes { found = max(found, strongest[k]) }
-    @strongest[machine] = found
-  }
 }
 
 // Puts a cell in a free slot, and returns that.
-fn Settled.add(edit self, take members: List<Member>) -> Size {
+simd fn Settled.add(edit self, take members: List<Member>) -> Size {
   slot = @members.find_where(others => others.is_empty()) else @members.size
   if slot == @members.size {
     @members.grow_by(lanes, [])
@@ -221,13 +226,36 @@ fn Settled.add(edit self, take members: List<Member>) -> Size {
 
   var pull = List.filled(@flows.size, 0)
   for member in members {
-    @slot_of[member.machine] = slot
-    for machine, flow in @flows[member.machine] { pull[machine] += flow }
+    flows = @flows[member.machine][..pull.size]
+    for machine in 0..pull.size { pull[machine] +%= flows[machine] }
   }
 
   (row, k) = (slot / lanes, slot % lanes)
-  for machine, flow in pull { @pull[machine][row][k] = flow }
+  for machine, flow in pull {
+    @pull[machine][row][k] = flow
+    @strongest[machine] = max(@strongest[machine], flow)
+  }
+
+  for member in members {
+    @slot_of[member.machine] = slot
+    @strongest[member.machine] = @strongest_pull(member.machine)
+  }
+
   @loosest[row][k] = members.map(member => member.inside).min() else panic("a cell has machines")
+  @sizes[row][k] = members.size
   @members[slot] = members
   slot
+}
+
+// The most flow between this machine and any cell that's here.
+inline fn Settled.strongest_pull(self, machine: Size) -> Int {
+  var strongest = 0
+  for row, pull in @pull[machine] {
+    sizes = @sizes[row]
+    for k in 0..lanes {
+      strongest = max(strongest, if sizes[k] > 0 { pull[k] } else { 0 })
+    }
+  }
+
+  strongest
 }
