@@ -1,5 +1,6 @@
 // The command line. Only this module reads files or prints.
 import cli
+import cores
 import csv
 import io
 import parallel
@@ -79,7 +80,7 @@ fn parse_csv<T: Owned>(
 }
 
 // A piece stays in a core's cache while it's parsed.
-const piece_size = 1 << 20
+const piece_size = 1 << 19
 
 // This is none if the routings need the careful reader.
 fn read_in_pieces(path: Path, inventory: input.Inventory) -> Shop? {
@@ -185,6 +186,7 @@ fn print_plan(take workshop: Shop, options: Options) {
 }
 
 fn run(options: Options) {
+  cores.use_huge_pages()
   inventory = if options.machines is some(file) {
     reader = io.reader(file.path()) catch e { fail unreadable(e) }
     parse_csv(file, read_all(reader), input.read_machines)

@@ -14,13 +14,12 @@ pub inline fn Stop.saving(self, home: Size, cell: Size) -> Int {
 }
 
 // For each 64 parts from `first` on, `users` has a word for each machine, with a bit for each part.
-type Page { first: Size, users: List<u64> }
+type Page { first: Size, users: List<List<u64>> }
 
 // `potentials` has a row for each machine, with a column for each cell and a spare one. A copy's
 // parts are among those of the machine in `originals`.
 pub type Prospects {
   cell_count: Size,
-  original_count: Size,
   potentials: List<Int>,
   pages: List<Page>,
   originals: List<Size>,
@@ -35,11 +34,12 @@ pub fn Prospects.new(shop_floor: Floor) -> Prospects {
   found = parallel.filled_by(workshop.parts.size.ceil_div(max(64 * words, 1)), page => {
     first = page * 64 * words
     var potentials = List.filled(count * (cells.cell_count + 1), 0)
-    var users = List.filled(count * words, u64(0))
+    var users = List<List<u64>>()
     for at, part in workshop.parts.chunk_up_to(page, 64 * words) {
       workshop.prefetch(first + at + lookahead)
       (routing, bit) = (workshop.routing(part), u64(1) << (at % 64))
-      edit masks = users.chunk(at / 64, count)
+      if at % 64 == 0 { users.push(List.filled(count, u64(0))) }
+      edit masks = users[at / 64][..]
       add_gains(
         edit potentials,
         routing,
@@ -60,7 +60,7 @@ pub fn Prospects.new(shop_floor: Floor) -> Prospects {
   }
 
   originals = List.filled_by(count, machine => Size(machine))
-  Prospects { cell_count: cells.cell_count, original_count: count, potentials, pages, originals }
+  Prospects { cell_count: cells.cell_count, potentials, pages, originals }
 }
 
 // A stop gains only if neither of its neighbors is in its own cell, and then a copy saves a trip
@@ -137,12 +137,11 @@ pub fn Prospects.stops_at(self, shop_floor: Floor, machine: Size, partners: [Siz
 }
 
 fn Prospects.users_of(self, page: Page, machine: Size, partners: [Size]?) -> List<Size> {
-  words = page.users.size / @original_count
-  var users = List.filled_by(words, at => page.users[at * @original_count + @originals[machine]])
+  var users = page.users.map(masks => masks[@originals[machine]])
   if partners is some(others) {
     columns = others.map(other => @originals[other])
     for at, edit word in users {
-      masks = page.users.chunk(at, @original_count)
+      masks = page.users[at]
       var near: u64 = 0
       for column in columns { near |= masks[column] }
       word &= near

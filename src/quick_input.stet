@@ -106,8 +106,10 @@ fn Draft.new(inventory: Inventory, size: Size) -> Draft {
     }
   }
 
-  // This is room for rows of 16 bytes. What isn't used takes no memory.
+  // This is room for rows of 16 bytes, and a part for every four. What isn't used takes no memory.
   draft.workshop.steps.reserve(size / 16)
+  draft.workshop.parts.reserve(size / 64)
+  draft.workshop.names.reserve(size / 8)
   draft
 }
 
