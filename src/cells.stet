@@ -26,10 +26,16 @@ fn rounds_for(machine_count: Size, limits: Limits) -> Size {
 }
 
 // One draft starts from the part families, and one from lone machines.
-fn drafts_for(workshop: Shop, flows: [List<Int>], limits: Limits) -> List<List<Group>> {
+fn drafts_for(workshop: Shop, traffic: Traffic, limits: Limits) -> List<List<Group>> {
   require limits.can_hold(workshop.machines.size)
 
-  (usage, close) = parallel.both_complete(() => Usage(workshop), () => close_machines(flows))
+  (usage, close) = parallel.both_complete(
+    () => Usage(workshop),
+    () => close_machines(
+      search.flows_of(traffic, List.filled_by(traffic.machine_count, at => Size(at)))
+    ),
+  )
+
   clusters = sort_parts(usage, close)
   ((likeness, from_machines), families) = parallel.both_complete(
     () => {
@@ -48,8 +54,7 @@ pub fn form_cells(workshop: Shop, traffic: Traffic, limits: Limits) -> Layout {
   claim result.cell_of.size == workshop.machines.size and result.limits == limits
 
   count = workshop.machines.size
-  drafts =
-    drafts_for(workshop, search.flows_of(traffic, List.filled_by(count, at => Size(at))), limits)
+  drafts = drafts_for(workshop, traffic, limits)
 
   // The search is quicker if machines that belong together are side by side in its tables.
   order = drafts[1].flatten()

@@ -82,10 +82,13 @@ fn add_tile(edit shared: [Int], usage: Usage, users: [User]) {
 // The yearly pieces that visit both machines of each pair.
 fn shared_volumes(usage: Usage, clusters: [Cluster]) -> List<Int> {
   tiles = clusters.flat_map(cluster => cluster.members.chunks(parts_per_tile).list())
+
+  // Each thread needs a table of its own, which only pays if there are enough parts to fill it.
+  pairs = pair_at(usage.machine_count, 0)
   parallel.fold(
     tiles.size,
-    4,
-    List.filled(pair_at(usage.machine_count, 0), 0),
+    (20 * usage.part_count / max(pairs, 1)).clamp(1, 4),
+    List.filled(pairs, 0),
     (edit shared, tile) => add_tile(edit shared, usage, tiles[tile]),
     (edit shared, take more) => {
       for at, volume in more { shared[at] += volume }
