@@ -1,7 +1,7 @@
 // Counts trips between cells. A trip is one piece going from one cell to another.
 import parallel
 import ./largest { Largest }
-import ./shop { Shop, Step, lookahead }
+import ./shop { Entry, Shop, Step, lookahead }
 
 // The yearly trips from one machine to another in a different cell.
 pub data Transfer { from: u32, to: u32, trips: Int }
@@ -31,22 +31,54 @@ pub inline fn changes_along(routing: [Step], cell_of: [Size]) -> Int {
   changes
 }
 
+spec fn trips_of(workshop: Shop, parts: [Entry], cell_of: [Size]) -> Int {
+  parts.sum(part => part.quantity * cell_changes(workshop.routing(part), cell_of))
+}
+
+fn trips_between(workshop: Shop, first: Size, end: Size, cell_of: [Size]) -> Int {
+  require first <= end <= workshop.parts.size
+  claim result
+    == trips_of(workshop, workshop.parts[..end], cell_of)
+      - trips_of(workshop, workshop.parts[..first], cell_of)
+
+  var trips = 0
+  for at in first..end {
+    invariant trips
+      == trips_of(workshop, workshop.parts[..at], cell_of)
+        - trips_of(workshop, workshop.parts[..first], cell_of)
+
+    workshop.prefetch(at + lookahead)
+    part = workshop.parts[at]
+    trips += Int(part.quantity) * changes_along(workshop.routing(part), cell_of)
+  }
+
+  trips
+}
+
 const parts_per_batch = 4096
 
 pub fn total_trips(workshop: Shop, cell_of: [Size]) -> Int {
-  tested claim result == walked_trips(workshop, cell_of)
+  claim result == walked_trips(workshop, cell_of)
 
-  parallel
-    .filled_by(workshop.parts.size.ceil_div(parts_per_batch), batch => {
-      var trips = 0
-      for at, part in workshop.parts.chunk_up_to(batch, parts_per_batch) {
-        workshop.prefetch(batch * parts_per_batch + at + lookahead)
-        trips += Int(part.quantity) * changes_along(workshop.routing(part), cell_of)
-      }
+  count = workshop.parts.size
+  by_batch = parallel.filled_by(count.ceil_div(parts_per_batch), batch => {
+    trips_between(
+      workshop,
+      batch * parts_per_batch,
+      min((batch + 1) * parts_per_batch, count),
+      cell_of,
+    )
+  })
 
-      trips
-    })
-    .sum()
+  var total = 0
+  for batch, trips in by_batch {
+    invariant total
+      == trips_of(workshop, workshop.parts[..min(batch * parts_per_batch, count)], cell_of)
+
+    total += trips
+  }
+
+  total
 }
 
 // `pieces[from * machine_count + to]` go straight from one machine to another in a year.
@@ -101,7 +133,7 @@ pub fn Traffic.trips(self, cell_of: [Size]) -> Int {
 // In order of their machines.
 pub fn Traffic.transfers(self, cell_of: [Size]) -> List<Transfer> {
   tested claim result.sum(transfer => transfer.trips) == @trips(cell_of)
-  tested claim every transfer in result { cell_of.get(transfer.from) != cell_of.get(transfer.to) }
+  claim every transfer in result { cell_of.get(transfer.from) != cell_of.get(transfer.to) }
 
   var listed =
     List.filled(@pieces.count(pieces => pieces != 0) + 1, Transfer { from: 0, to: 0, trips: 0 })
