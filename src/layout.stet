@@ -99,11 +99,29 @@ pub fn Layout.home_of(self, routing: [Step]) -> Size {
   visited.min_by(cell => -@operations_in(cell, routing)) else panic("a routing isn't empty")
 }
 
+proof fn cells_share_a_routing(cells: Layout, a: Size, b: Size, routing: [Step]) {
+  require every step in routing { step.machine() < cells.cell_of.size }
+  claim a == b or cells.operations_in(a, routing) + cells.operations_in(b, routing) <= routing.size
+}
+
 // The same, but quicker where one cell does most of the work.
 inline fn Layout.likely_home_of(self, routing: [Step]) -> Size {
+  claim result < @cell_count
+  claim every operation in routing {
+    @operations_in(@cell_of[operation.machine()], routing) <= @operations_in(result, routing)
+  }
+
   for guess in [0, routing.size - 1, routing.size / 2] {
     cell = @cell_of[routing[guess].machine()]
-    if 2 * @operations_in(cell, routing) > routing.size { return cell }
+    if 2 * @operations_in(cell, routing) > routing.size {
+      prove every operation in routing {
+        @operations_in(@cell_of[operation.machine()], routing) <= @operations_in(cell, routing)
+      } by {
+        cells_share_a_routing(self, @cell_of[operation.machine()], cell, routing)
+      }
+
+      return cell
+    }
   }
 
   @home_of(routing)
@@ -111,6 +129,14 @@ inline fn Layout.likely_home_of(self, routing: [Step]) -> Size {
 
 // Each part's cell.
 pub fn Layout.homes(self, workshop: Shop) -> List<u32> {
+  claim result.size == workshop.parts.size
+  claim every at, home in result {
+    routing = workshop.routing(workshop.parts[at])
+    home < @cell_count and every operation in routing {
+      @operations_in(@cell_of[operation.machine()], routing) <= @operations_in(home, routing)
+    }
+  }
+
   parallel.filled_by(workshop.parts.size, at => {
     workshop.prefetch(at + lookahead)
     u32(@likely_home_of(workshop.routing(workshop.parts[at])))

@@ -151,6 +151,10 @@ pub fn Traffic.transfers(self, cell_of: [Size]) -> List<Transfer> {
 
 // Lists up to `limit` transfers, the busiest first.
 pub fn remaining(traffic: Traffic, cell_of: [Size], limit: Size) -> List<Transfer> {
+  claim if limit >= traffic.pieces.size {
+    every transfer in result { cell_of.get(transfer.from) != cell_of.get(transfer.to) }
+  }
+
   if limit >= traffic.pieces.size {
     var listed = traffic.transfers(cell_of)
     listed.sort_by_int(transfer => -transfer.trips)
