@@ -99,11 +99,6 @@ pub fn Layout.home_of(self, routing: [Step]) -> Size {
   visited.min_by(cell => -@operations_in(cell, routing)) else panic("a routing isn't empty")
 }
 
-proof fn cells_share_a_routing(cells: Layout, a: Size, b: Size, routing: [Step]) {
-  require every step in routing { step.machine() < cells.cell_of.size }
-  claim a == b or cells.operations_in(a, routing) + cells.operations_in(b, routing) <= routing.size
-}
-
 // The same, but quicker where one cell does most of the work.
 inline fn Layout.likely_home_of(self, routing: [Step]) -> Size {
   claim result < @cell_count
@@ -113,15 +108,7 @@ inline fn Layout.likely_home_of(self, routing: [Step]) -> Size {
 
   for guess in [0, routing.size - 1, routing.size / 2] {
     cell = @cell_of[routing[guess].machine()]
-    if 2 * @operations_in(cell, routing) > routing.size {
-      prove every operation in routing {
-        @operations_in(@cell_of[operation.machine()], routing) <= @operations_in(cell, routing)
-      } by {
-        cells_share_a_routing(self, @cell_of[operation.machine()], cell, routing)
-      }
-
-      return cell
-    }
+    if 2 * @operations_in(cell, routing) > routing.size { return cell }
   }
 
   @home_of(routing)

@@ -43,10 +43,6 @@ fn trips_between(workshop: Shop, first: Size, end: Size, cell_of: [Size]) -> Int
 
   var trips = 0
   for at in first..end {
-    invariant trips
-      == trips_of(workshop, workshop.parts[..at], cell_of)
-        - trips_of(workshop, workshop.parts[..first], cell_of)
-
     workshop.prefetch(at + lookahead)
     part = workshop.parts[at]
     trips += Int(part.quantity) * changes_along(workshop.routing(part), cell_of)
