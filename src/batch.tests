@@ -45,6 +45,7 @@ test "long names that start alike are told apart" {
 
 test "there may be more machines than the small table holds" {
   batch = batch_of(header, List.filled_by(5000, at => "a,1,{at},M{at % 2500},1\n").join(""))
+  expect batch.runs.size == 1
   expect batch.steps.map(step => step.machine()) == List.filled_by(5000, at => Size(at % 2500))
 }
 

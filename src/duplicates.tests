@@ -100,6 +100,7 @@ fn expect_plain_advice(take shop_floor: Floor) {
     _ = plain_floor.add_duplicate(added.proposal)
   }
 
+  expect shop_floor.trips == total_trips(shop_floor.workshop, shop_floor.cells.cell_of)
   expect advice.suggestions.size == 6 or plain_duplicates.best_proposal(plain_floor) is none
   expect advice.ruled_out
     == plain_duplicates.openings(plain_floor)

@@ -17,8 +17,9 @@ fn any_inventory() -> Inventory {
   input.read_machines("machine,capacity\nSAW,1\nIdle,2\nFräse,3\nA five-axis milling center,4\n")
 }
 
-// Valid routings, with the columns and the rows in any order.
-fn any_routings() -> Text {
+// Valid routings, with the columns and the rows in any order. Simple ones have no quotes or signs,
+// so vector code reads them all.
+fn any_routings(max_rows: Size, is_simple: Bool) -> Text {
   separator = sim.one_of([",", ";", "\t", "|"])
   ending = sim.one_of(["\n", "\r\n"])
   mark = if separator == ";" { "," } else { "." }
@@ -27,7 +28,7 @@ fn any_routings() -> Text {
     "pin",
     " PIN ",
     "Träger",
-    "\"Rib\"",
+    if is_simple { "Rib" } else { "\"Rib\"" },
     "Bracket for the left flap 1",
     "Bracket for the left flap 2",
   ]
@@ -35,9 +36,9 @@ fn any_routings() -> Text {
 
   var rows: List<List<Text>> = [["Part", "quantity", "operation", " machine", "hours", "note"]]
   var name = 0
-  for at in 0..1 + Sim.below(25) {
+  for at in 0..1 + Sim.below(max_rows) {
     if Sim.below(3) == 0 { name = Sim.below(names.size) }
-    number = sim.one_of([at, at, at, 100 - at, 20_000 + at, -1 - at])
+    number = sim.one_of([at, at, at, 1000 - at, 20_000 + at, if is_simple { at } else { -1 - at }])
     hours = sim.one_of(["2", "0{mark}125", "0{mark}083333333", "250{mark}5"])
     note = "n".repeat(sim.one_of([0, 1, 70]))
     rows.push([names[name], "{max(name, 2)}", "{number}", sim.one_of(machines), hours, note])
@@ -50,7 +51,7 @@ fn any_routings() -> Text {
 }
 
 test "it gives the careful reader's shop, wherever the pieces end" (piece_size: u8) {
-  (text, inventory) = (any_routings(), any_inventory())
+  (text, inventory) = (any_routings(25, Sim.below(2) == 0), any_inventory())
   trace(text)
   expect_same(
     quickly(text, inventory, 1 + 4 * Int(piece_size)),
@@ -58,8 +59,14 @@ test "it gives the careful reader's shop, wherever the pieces end" (piece_size: 
   )
 }
 
+test "so it does when a piece has several windows of rows" (_run: u8) {
+  (text, inventory) = (any_routings(400, true), any_inventory())
+  trace(text)
+  expect_same(quickly(text, inventory, 1 << 20), input.read_routings(text, inventory))
+}
+
 test "damaged routings are read the same, or left to the careful reader" (piece_size: u8) {
-  var bytes = any_routings().into_bytes()
+  var bytes = any_routings(25, Sim.below(2) == 0).into_bytes()
   for _ in 0..1 + Sim.below(2) {
     bytes[Sim.below(bytes.size)] = sim.one_of("\"\"\r\n,;\t 01-.x\u{0}\u{7f}é".bytes)
   }

@@ -1,7 +1,7 @@
 #!/usr/bin/env python3
 """Plans a large supplier's catalog, and checks that the plans are those of the untuned program.
 
-To keep the files for timing, give it a folder: `slow/catalog.py tmp`.
+To keep the files for timing, give it a folder: `test/catalog.py tmp`.
 """
 import hashlib
 import os
