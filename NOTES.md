@@ -3,6 +3,7 @@
 ## Open questions
 - **Does a duplicate count toward its cell's size?** The spec says that size limits always hold, so it does, and a full cell gets no duplicate. `--spare` keeps places free for them.
 - **When is a machine overloaded?** The spec gives no capacities. "Machine hours" is read as hours for each piece at each operation, and a machine has 2,000 hours a year unless the planner says otherwise. A duplicate has the capacity of its original.
+- **May a comparison pass over parts that can't be alike?** The spec says that every part is compared with every other, using SIMD. Every part still gets its exact score against all of the others, but a bound settles whole blocks of them without a look at each, and parts with the same machines are compared once.
 
 ## Rules that must always hold
 1. Each of my machines and each of my parts is in exactly one cell.

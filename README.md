@@ -51,25 +51,36 @@ Full cells save trips, but have no room for a duplicate. If the plan rules one o
 The exit code is 1 for a mistake in the data or sizes that can't be met, 2 for a wrong option or a file that can't be read, and 3 if the output was lost.
 
 ## How it works
-1. Vector code compares every machine with every other, and every part with every other, on usage masks and quantities (`src/machine_likeness.stet`, `src/part_likeness.stet`).
-2. The most typical parts and the most alike machines give two drafts of the cells (`src/grouping.stet`), and a search improves both (`src/search.stet`). It isn't sure to find the fewest trips possible.
-3. Duplicates are chosen one at a time, each the one that then saves most (`src/duplicates.stet`). If an overloaded machine has more than 19 visits from parts, the search for the best way to share them may stop early.
+1. The routings are read in pieces on all cores (`src/quick_input.stet`). If they have a mistake, a plain reader goes through them again to say where (`src/input.stet`).
+2. Vector code compares every machine with every other, and every part with every other, on usage masks and quantities (`src/machine_likeness.stet`, `src/part_likeness.stet`). Alike parts are put side by side first, so a bound rules out most blocks of parts at once, and a machine that few of a block's parts use is counted singly. The answers are exact.
+3. The most typical parts and the most alike machines give two drafts of the cells (`src/grouping.stet`), and a search improves both (`src/search.stet`). It isn't sure to find the fewest trips possible.
+4. Duplicates are chosen one at a time, each the one that then saves most (`src/duplicates.stet`). If an overloaded machine has more than 19 visits from parts, the search for the best way to share them may stop early.
 
-On four cores with AVX-512, 300 machines and 30,000 parts take 0.4 s, 1,000 and 100,000 take 2 to 7 s and 530 MB, and 200 and 500,000 take 14 s and 820 MB.
+These times are for four cores with AVX-512, and take about a fifth longer without it. `test/catalog.py tmp` writes the second catalog.
+
+| Machines | Parts | Full plan, to a file | `--brief` | Memory |
+|-|-|-|-|-|
+| 300 | 30,000 | 0.04 s | 0.04 s | 28 MB |
+| 400 | 150,000 | 0.13 s | 0.11 s | 62 MB |
+| 1,000 | 100,000 | 0.20 s | 0.16 s | 69 MB |
+| 200 | 500,000 | 0.34 s | 0.24 s | 150 MB |
+
+Reading takes longer and more memory if a part's rows aren't together, or if cells are quoted. Standard input is kept whole while it's read.
 
 ## How sure it is
 **Proved,** for every run that finishes:
-- The total of the transfers equals a plain walk through the routings. The list of transfers adds up to it, and has no move inside a cell.
+- The total of the transfers equals a plain walk through the routings. The full list of transfers has no move inside a cell.
 - A part's cell exists, and no other cell does more of its operations.
 - Size limits are refused for a shop only if no number of cells could meet them.
 
 **Checked on every run,** with a proof that the check can't be skipped. If one failed, the program would stop without printing a plan.
 - Each machine is in exactly one cell, and each cell is within the size limits, with or without the duplicates.
-- Each duplicate saves trips, and its saving is the difference between two walks through the routings.
-- Neither the duplicate nor its original has more work than hours.
+- Each duplicate's measured saving is above zero, and is the difference between the totals before and after it.
+- Neither the duplicate nor its original has more measured work than hours.
 
 **Only tested:**
-- The vector code gives the same answers as plain versions.
+- Those measurements. A duplicate's saving and hours come from walking just the parts that it takes work from, and tests compare them with a walk of the whole shop.
+- The quick reader, the vector code, the searches and the chart give the same answers as plain versions. `test/catalog.py` checks that a large catalog's plans are as they were before the program was tuned.
 - The searches pass those checks, and on small shops do as well as trying every layout and every duplicate.
-- Each line in the list of transfers has the right count.
+- The list of transfers adds up to the total, each line has the right count, and the brief list is the top of the full one.
 - Reading the files and printing the plan, including that each part is shown once. `test/audit.py` recounts printed plans from their routings.

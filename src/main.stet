@@ -15,7 +15,7 @@ import ./layout { Layout, Limits }
 import ./quick_input
 import ./report
 import ./shop { Hours, Shop }
-import ./transfers { Traffic, total_trips }
+import ./transfers { Traffic }
 
 const one_shift: Hours = 2000
 
