@@ -80,7 +80,8 @@ fn Batch.start_run(edit self, cell: [u8], quantity: u32, first: Size) {
     _ = input.key_of(name_in(cell), "part", 0) catch _ { fail Unusual {} }
   }
 
-  @runs.push(Entry { first, name_at: @names.size, size: 0, quantity })
+  // `Batch.read` sets the size once it knows where the next run starts.
+  @runs.push(Entry { first, name_at: @names.size, size: 1, quantity })
   @names.extend(name)
   @names.push('\n')
 }

@@ -10,7 +10,7 @@ test "parts are sorted by their keys, and repeats are marked" (count: u8, start:
 
   var bytes = List<u8>(), parts = List<Entry>()
   for name in names {
-    parts.push(Entry { first: 0, name_at: bytes.size, size: 0, quantity: 0 })
+    parts.push(Entry { first: 0, name_at: bytes.size, size: 1, quantity: 0 })
     bytes.extend("{name}\n")
   }
 

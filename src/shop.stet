@@ -114,7 +114,7 @@ inline fn Step.detail(self, quantity: u32, details: [Detail]) -> Detail {
 }
 
 // A part in a shop. Its routing is `size` of the shop's steps, from `first` on.
-pub data Entry { first: Size, name_at: Size, size: u32, quantity: u32 }
+pub data Entry { first: Size, name_at: Size, size: u32, quantity: u32 } where size > 0
 
 // `loads` has each machine's hours of work in a year. In `names`, a newline ends each part's name.
 pub data Shop {
@@ -147,6 +147,8 @@ pub fn Shop.of(take machines: List<Machine>, parts: [Part]) -> Shop {
 }
 
 pub inline fn Shop.routing(self, part: Entry) -> [Step] {
+  claim result.size > 0
+
   @steps[part.first..part.first + part.size]
 }
 
