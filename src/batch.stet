@@ -30,14 +30,13 @@ pub fn Header.new(line: Str, separator: csv.Separator) -> Header {
 }
 
 // Each of the `runs` is some consecutive rows of one part, whose operations are in order. A step's
-// machine is a position in `spellings`, and so is a position in `loads`.
+// machine is a position in `spellings`.
 pub type Batch {
   pub runs: List<Entry> = [],
   pub steps: List<Step> = [],
   pub details: List<Detail> = [],
   pub names: List<u8> = [],
   pub spellings: Map<List<u8>, Size> = Map(),
-  pub loads: List<u64> = [],
 }
 
 // The bytes that have to follow a piece, so that wide loads can run past its last row.
@@ -88,16 +87,13 @@ fn Batch.start_run(edit self, cell: [u8], quantity: u32, first: Size) {
 
 fn Batch.machine_for(edit self, cell: [u8]) -> Size {
   if @spellings.get(cell) is some(machine) { return machine }
-  @spellings[cell] = @loads.size
-  @loads.push(0)
-  @loads.size - 1
+  machine = @spellings.size
+  @spellings[cell] = machine
+  machine
 }
 
-// Returns the operation's load.
-inline fn Batch.add_load(edit self, machine: Size, units: Int, quantity: u32) -> Hours {
-  load = units.checked_mul(quantity) else fail Unusual {}
-  @loads[machine] = @loads[machine].checked_add(u64(load)) else fail Unusual {}
-  Hours.units(load)
+inline fn load_of(units: Int, quantity: u32) -> Hours {
+  Hours.units(units.checked_mul(quantity) else fail Unusual {})
 }
 
 fn Batch.add_any_rows(edit self, header: Header, rows: Str) {
@@ -111,7 +107,7 @@ fn Batch.add_any_rows(edit self, header: Header, rows: Str) {
     }
 
     machine = @machine_for(row.machine)
-    load = @add_load(machine, row.hours.units, row.quantity)
+    load = load_of(row.hours.units, row.quantity)
     operation = Operation { number: row.operation, machine, load }
     @steps.push(Step.of(operation, row.quantity, edit @details))
     last = row
@@ -247,14 +243,9 @@ inline fn Rows.add_steps(edit self, header: Header, window: [u8], edit batch: Ba
   @scan.load(window, @first, @count, header.machine, edit @cells)
   @cells.read_names(window, @count, edit @names)
 
-  // A short row's load is below 10^19, which fits.
-  var slots = [u16(0); lanes], loads: Words = [0; lanes], machines = [u32(0); lanes]
+  var slots = [u16(0); lanes], machines = [u32(0); lanes]
   for k in 0..lanes {
     slots[k] = u16.wrap(slot_for(@names.heads[k], @names.tails[k]))
-  }
-
-  for k in 0..lanes {
-    loads[k] = u64(u32.wrap(@millionths[k])) * u64(u32.wrap(@quantities[k])) *% 1000
   }
 
   var missed = @lanes_in_use() & masks.bitmask_x64(k => @cells.sizes[k] > name_size)
@@ -274,12 +265,6 @@ inline fn Rows.add_steps(edit self, header: Header, window: [u8], edit batch: Ba
     machines[k] = @recent.machine(@names.heads[k], @names.tails[k], cell, edit batch)
   }
 
-  edit totals = batch.loads[..]
-  for k in 0..@count {
-    edit total = totals[machines[k]]
-    total = total.checked_add(loads[k]) else fail Unusual {}
-  }
-
   var steps = [Step { bits: 0 }; lanes]
   for k in 0..lanes {
     steps[k] = Step.of_fields(u64(machines[k]), @numbers[k], @millionths[k])
@@ -287,11 +272,7 @@ inline fn Rows.add_steps(edit self, header: Header, window: [u8], edit batch: Ba
 
   for (k, units) in @long {
     (machine, quantity) = (Size(machines[k]), u32(@quantities[k]))
-    operation = Operation {
-      number: Int(@numbers[k]),
-      machine,
-      load: batch.add_load(machine, units, quantity),
-    }
+    operation = Operation { number: Int(@numbers[k]), machine, load: load_of(units, quantity) }
 
     steps[k] = Step.of(operation, quantity, edit batch.details)
   }

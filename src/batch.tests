@@ -1,5 +1,5 @@
 import sim
-import ./shop { Shop }
+import ./shop { Machine, Packed, Shop }
 
 const header = "part,quantity,operation,machine,hours\n"
 
@@ -8,15 +8,18 @@ fn batch_of(header_line: Str, rows: Str) -> Batch {
   Batch.read(Header(header_line, csv.guess_separator(header_line)), bytes, 0, rows.size)
 }
 
-fn rows_of(batch: Batch) -> List<(Text, u32, Int, Text, Hours)> {
-  packed = Shop {
-    machines: [],
-    loads: [],
+fn shop_in(batch: Batch) -> Shop {
+  Shop.checked(Packed {
+    machines: List.filled(batch.spellings.size, Machine { name: "M", capacity: 0 }),
+    parts: batch.runs,
     steps: batch.steps,
     details: batch.details,
     names: batch.names,
-  }
+  }) else fail Unusual {}
+}
 
+fn rows_of(batch: Batch) -> List<(Text, u32, Int, Text, Hours)> {
+  packed = shop_in(batch)
   batch.runs.flat_map(run => packed.routing(run).map(step => {
     Operation { number, machine, load } = packed.operation(run, step)
     (
@@ -33,7 +36,7 @@ test "a run is the rows of one part while they stay in order" {
   batch = batch_of(header, "a,2,10,x,1\na,2,20,y,0.5\r\na,2,15,x,3\nb,2,30,x,1\nb,3,40,\"x\",1\n")
   expect batch.runs.map(run => run.size) == [2, 1, 1, 1]
   expect batch.names == "a\na\nb\nb\n".bytes
-  expect batch.loads == [13_000_000_000, 1_000_000_000]
+  expect shop_in(batch).loads == [13, 1]
 }
 
 test "long names that start alike are told apart" {

@@ -24,12 +24,10 @@ test "parts and machines are drawn in blocks, and a cell may have no family" {
 }
 
 test "wide letters and accents keep the columns straight" {
-  var workshop = Shop.of(shop_of(2, 0, []).machines, [
-    Part { ..part_through(1, [0]), name: "部品" },
-    part_through(1, [1]),
-  ])
-  workshop.machines[0].name = "旋盤"
-  workshop.machines[1].name = "Fra\u{308}se"
+  var machines = copy shop_of(2, 0, []).machines
+  (machines[0].name, machines[1].name) = ("旋盤", "Fra\u{308}se")
+  workshop =
+    Shop.of(machines, [Part { ..part_through(1, [0]), name: "部品" }, part_through(1, [1])])
   for line in block_chart(workshop, layout_of([0, 1], 1)).lines()[1..] {
     expect unicode.display_width(line) == 14
   }

@@ -1,5 +1,5 @@
 import ./plain_duplicates
-import ./samples { hours, layout_of, part_through, parts_of, random_shop, shop_of }
+import ./samples { hours, layout_of, part_through, parts_of, random_shop, shop_of, with_machines }
 import ./shop { Part }
 import ./transfers { total_trips }
 
@@ -114,9 +114,10 @@ test "the advice is that of starting afresh for each duplicate" (seed: u32, part
 }
 
 test "so it is with several pages of parts, and machines that are just overloaded" {
-  var workshop = random_shop(each(0..2), 8, 150, 9)
-  spare = hours(each(-9, 0))
-  for at, load in workshop.loads { workshop.machines[at].capacity = load + spare }
+  (drawn, spare) = (random_shop(each(0..2), 8, 150, 9), hours(each(-9, 0)))
+  var machines = copy drawn.machines
+  for at, load in drawn.loads { machines[at].capacity = load + spare }
 
+  workshop = with_machines(drawn, machines)
   expect_plain_advice(Floor(workshop, layout_of([0, 0, 0, 1, 1, 2, 3, 3], 4)))
 }

@@ -1,7 +1,7 @@
 // A shop in its cells, to which duplicates can be added. The search for duplicates only proposes.
 // Every figure that the planner sees is measured here, from the rewritten routings.
 import ./layout { Layout }
-import ./shop { Hours, Shop, Step }
+import ./shop { Hours, Shop, Step, Visit }
 import ./transfers { changes_along, total_trips, walked_trips }
 
 // `trips` is the total of a walk through the routings.
@@ -13,9 +13,6 @@ pub fn Floor.new(take workshop: Shop, take cells: Layout) -> Floor {
   trips = total_trips(workshop, cells.cell_of)
   Floor { workshop, cells, trips }
 }
-
-// The operations `first..end` of a part's routing, which are all on one machine.
-pub data Visit { part: Size, first: Size, end: Size }
 
 // To put a copy of `machine` in `cell`, and move these visits to it. They're in order of their
 // parts.
@@ -64,16 +61,11 @@ pub fn Floor.add_duplicate(edit self, take proposal: Proposal) -> Duplicate {
   capacity = @workshop.machines[proposal.machine].capacity
   if original_load > capacity or copy_load > capacity { fail Refusal.overloads }
 
+  @workshop.add_copy(proposal.machine)
   for visit in proposal.visits {
-    first = @workshop.parts[visit.part].first
-    for edit step in @workshop.steps[first + visit.first..first + visit.end] {
-      step = step.on(@cells.cell_of.size)
-    }
+    @workshop.move_visit(visit, proposal.machine, @cells.cell_of.size)
   }
 
-  @workshop.machines.push(@workshop.machines[proposal.machine])
-  @workshop.loads[proposal.machine] = original_load
-  @workshop.loads.push(copy_load)
   (@cells, @trips) = (cells, @trips - trips_saved)
   Duplicate { proposal, trips_saved, trips_left: @trips, original_load, copy_load, capacity }
 }

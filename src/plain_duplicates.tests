@@ -1,8 +1,8 @@
 // The search for duplicates as it was before it was tuned, which starts afresh for each one.
 import ./duplicates { Obstacle, Opening }
-import ./floor { Floor, Proposal, Visit }
+import ./floor { Floor, Proposal }
 import ./knapsack
-import ./shop { Hours }
+import ./shop { Hours, Visit }
 
 // Lists the most promising first.
 pub fn openings(shop_floor: Floor) -> List<Opening> {

@@ -1,7 +1,7 @@
 // What a copy of each machine could save in each cell, and which parts it would take work from.
 import parallel
-import ./floor { Floor, Visit }
-import ./shop { Shop, Step, lookahead }
+import ./floor { Floor }
+import ./shop { Shop, Step, Visit, lookahead }
 
 // A visit, with the cells that its pieces come from and go on to. Those are the number of cells at
 // the ends of a routing.

@@ -5,7 +5,7 @@ import csv
 import ./batch { Batch, Header, Unusual, margin, name_in }
 import ./input { Inventory }
 import ./name_order { Ranked }
-import ./shop { Entry, Hours, Machine, Shop, Step, lookahead }
+import ./shop { Entry, Hours, Machine, Packed, Shop, Step, lookahead }
 
 // `read_at` fills a buffer from that offset of the input, which has `size` bytes.
 pub fn read_routings(
@@ -91,7 +91,7 @@ fn rows_from(
 // The batches so far. The shop's parts are their runs, and its machines are in order of arrival.
 // `by_key` and `by_spelling` give a machine's position. A new machine gets `capacity`, if any.
 type Draft {
-  workshop: Shop = Shop { machines: [], loads: [] },
+  workshop: Packed = Packed {},
   by_key: Map<Text, Size> = Map(),
   by_spelling: Map<List<u8>, Size> = Map(),
   capacity: Hours? = none,
@@ -116,7 +116,6 @@ fn Draft.new(inventory: Inventory, size: Size) -> Draft {
 fn Draft.add_machine(edit self, key: Str, take machine: Machine) {
   @by_key[key] = @workshop.machines.size
   @workshop.machines.push(machine)
-  @workshop.loads.push(0)
 }
 
 fn Draft.machine_for(edit self, spelling: [u8]) -> Size {
@@ -134,13 +133,7 @@ fn Draft.machine_for(edit self, spelling: [u8]) -> Size {
 
 fn Draft.add(edit self, take found: Batch) {
   var machines = List<Size>()
-  for spelling, own in found.spellings {
-    machine = @machine_for(spelling)
-    edit load = @workshop.loads[machine]
-    load = load.checked_add(Hours.units(Int.of(found.loads[own]) else fail Unusual {}))
-      else fail Unusual {}
-    machines.push(machine)
-  }
+  for spelling, _ in found.spellings { machines.push(@machine_for(spelling)) }
 
   edit workshop = @workshop
   (first, name_at, detail_count) = (workshop.steps.size, workshop.names.size, workshop.details.size)
@@ -165,16 +158,15 @@ fn Draft.into_shop(take self) -> Shop {
     by_key.entry_list().sorted_by(entry => entry.key).map(entry => entry.value),
   )
   sort_parts(edit sorted)
-  sorted
+  Shop.checked(sorted) else fail Unusual {}
 }
 
-fn sort_machines(edit workshop: Shop, order: [Size]) {
+fn sort_machines(edit workshop: Packed, order: [Size]) {
   if order.is_sorted() { return }
   var positions: List<Size> = List.filled(order.size, 0)
   for position, machine in order { positions[machine] = position }
 
   workshop.machines = order.map(machine => workshop.machines[machine])
-  workshop.loads = order.map(machine => workshop.loads[machine])
   workshop.steps.parallel_chunks(1 << 16, (_, edit steps) => {
     for edit step in steps { step = step.on(positions[step.machine()]) }
   })
@@ -184,7 +176,7 @@ fn sort_machines(edit workshop: Shop, order: [Size]) {
 // the positions of those parts.
 type Shelf { parts: List<Entry> = [], joined: List<Size> = [], steps: List<Step> = [] }
 
-fn sort_parts(edit workshop: Shop) {
+fn sort_parts(edit workshop: Packed) {
   shelves =
     name_order.map_sorted(workshop.names, workshop.parts, ranked => join_runs(workshop, ranked))
   workshop.parts.clear()
@@ -196,7 +188,7 @@ fn sort_parts(edit workshop: Shop) {
   }
 }
 
-fn join_runs(workshop: Shop, ranked: [Ranked]) -> Shelf {
+fn join_runs(workshop: Packed, ranked: [Ranked]) -> Shelf {
   var shelf = Shelf {}, from: Size = 0
   shelf.parts.reserve(ranked.size)
   while from < ranked.size {
@@ -217,7 +209,7 @@ fn join_runs(workshop: Shop, ranked: [Ranked]) -> Shelf {
   shelf
 }
 
-fn Shelf.add_joined(edit self, workshop: Shop, runs: [Entry]) {
+fn Shelf.add_joined(edit self, workshop: Packed, runs: [Entry]) {
   (part, first) = (runs[0], @steps.size)
   for run in runs {
     if run.quantity != part.quantity { fail Unusual {} }
@@ -225,10 +217,9 @@ fn Shelf.add_joined(edit self, workshop: Shop, runs: [Entry]) {
   }
 
   edit routing = @steps[first..]
-  routing.sort_by_int(step => workshop.operation(part, step).number)
+  routing.sort_by_int(step => step.number_in(workshop.details))
   for at in 1..routing.size {
-    if workshop.operation(part, routing[at - 1]).number
-        == workshop.operation(part, routing[at]).number {
+    if routing[at - 1].number_in(workshop.details) == routing[at].number_in(workshop.details) {
       fail Unusual {}
     }
   }

@@ -86,6 +86,8 @@ test "a mistake is left to the careful reader, even if it spans two pieces" {
     "a,1,1,x,1\na,2,2,x,1",
     "a,1,1,x,1\nb,1,2,x,1\nA,1,1,y,1",
     "a,4294967295,1,x,2\nb,4294967295,1,x,2",
+    "a,99999999,1,x,99.9",
+    "a,99999999,2,x,99.9\na,99999999,1,y,1",
     "a,1,1,\"x,1\nb,1,1,y\",1",
   )
 

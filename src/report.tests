@@ -1,4 +1,4 @@
-import ./samples { layout_of, part_through, random_shop, shop_of }
+import ./samples { layout_of, part_through, random_shop, shop_of, with_machines }
 
 fn transfers_in(workshop: Shop, cells: Layout, is_brief: Bool) -> Text {
   total = transfers.total_trips(workshop, cells.cell_of)
@@ -72,9 +72,11 @@ test "the transfers are laid out as a plain table would be" (
   quantity: u32,
   is_brief: Bool,
 ) {
-  var workshop = random_shop(seed, 6, 1 + seed % 12, quantity)
+  drawn = random_shop(seed, 6, 1 + seed % 12, quantity)
   names: List<Text> = ["a", "旋盤", "Fra\u{308}se", "Saw\u{200e}1", "\u{301}x", "A long name", "👍🏽"]
-  for at, edit machine in workshop.machines { machine.name = names[(at + Int(seed)) % names.size] }
+  var machines = copy drawn.machines
+  for at, edit machine in machines { machine.name = names[(at + Int(seed)) % names.size] }
+  workshop = with_machines(drawn, machines)
   cells = layout_of([0, 1, 1, 2, 3, 4], 2)
   expect transfers_in(workshop, cells, is_brief)
     == plain_transfer_section(workshop, cells, is_brief)

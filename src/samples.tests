@@ -25,6 +25,11 @@ pub fn shop_of(machine_count: Size, capacity: Int, parts: [Part]) -> Shop {
   )
 }
 
+// The same routings on other machines.
+pub fn with_machines(workshop: Shop, machines: [Machine]) -> Shop {
+  Shop.of(machines, parts_of(workshop))
+}
+
 // A shop's parts, unpacked.
 pub fn parts_of(workshop: Shop) -> List<Part> {
   workshop.parts.map(part => Part {

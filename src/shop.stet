@@ -1,5 +1,8 @@
 // The workshop as the planner describes it. Other modules refer to a machine or a part by its
 // position in the shop's list.
+part shop_checks
+
+import parallel
 
 // Spreadsheets export nine places, as in 0.083333333 for five minutes.
 pub type Hours = Decimal(9)
@@ -104,50 +107,123 @@ pub fn Step.of(operation: Operation, quantity: u32, edit details: List<Detail>) 
   Step { bits: has_detail | u64(details.size - 1) }.on(machine)
 }
 
-inline fn Step.detail(self, quantity: u32, details: [Detail]) -> Detail {
-  claim result.number == @number(details) and result.load.units == @units(quantity, details)
+inline fn Step.rest(self) -> Int { Int(@bits & (has_detail - 1)) }
 
-  rest = Int(@bits & (has_detail - 1))
-  if (@bits & has_detail) != 0 { return details[rest] }
-  units = (rest & ((1 << time_bits) - 1)) * units_per_millionth * Int(quantity)
-  Detail { number: rest >> time_bits, load: Hours.units(units) }
+pub inline fn Step.number_in(self, details: [Detail]) -> Int {
+  claim result == @number(details)
+
+  if (@bits & has_detail) != 0 { details[@rest()].number } else { @rest() >> time_bits }
+}
+
+// This is none if the load is too large for Hours.
+inline fn Step.load_in(self, quantity: u32, details: [Detail]) -> Hours? {
+  claim if result is some(load) { load.units == @units(quantity, details) }
+
+  if (@bits & has_detail) != 0 { return details[@rest()].load }
+  millionths = @rest() & ((1 << time_bits) - 1)
+  Hours.units(try millionths.checked_mul(units_per_millionth * Int(quantity)))
 }
 
 // A part in a shop. Its routing is `size` of the shop's steps, from `first` on.
 pub data Entry { first: Size, name_at: Size, size: u32, quantity: u32 } where size > 0
 
-// `loads` has each machine's hours of work in a year. In `names`, a newline ends each part's name.
-pub data Shop {
-  machines: List<Machine>,
-  loads: List<Hours>,
+pub spec fn Entry.steps_in(self, steps: [Step]) -> [Step] {
+  if @first + @size <= steps.size { steps[@first..@first + @size] } else { [] }
+}
+
+// The load that a part's routing puts on a machine.
+pub spec fn load_on(machine: Int, routing: [Step], quantity: u32, details: [Detail]) -> Int {
+  routing.sum(step => if step.machine() == machine { step.units(quantity, details) } else { 0 })
+}
+
+pub spec fn walked_load(machine: Int, parts: [Entry], steps: [Step], details: [Detail]) -> Int {
+  parts.sum(part => load_on(machine, part.steps_in(steps), part.quantity, details))
+}
+
+spec fn are_apart(parts: [Entry]) -> Bool {
+  every i, a in parts {
+    every j, b in parts {
+      i == j or a.first + a.size <= b.first or b.first + b.size <= a.first
+    }
+  }
+}
+
+spec fn fits(part: Entry, steps: [Step], machine_count: Int) -> Bool {
+  part.first + part.size <= steps.size
+    and every at in part.first..part.first + part.size { steps[at].machine() < machine_count }
+}
+
+// What a reader fills in to make a Shop. In `names`, a newline ends each part's name.
+pub data Packed {
+  machines: List<Machine> = [],
   parts: List<Entry> = [],
   steps: List<Step> = [],
   details: List<Detail> = [],
   names: List<u8> = [],
 }
 
+pub inline fn Packed.routing(self, part: Entry) -> [Step] {
+  @steps[part.first..part.first + part.size]
+}
+
+// `loads` has each machine's hours of work in a year.
+pub type Shop {
+  pub readonly machines: List<Machine>,
+  pub readonly loads: List<Hours>,
+  pub readonly parts: List<Entry>,
+  pub readonly steps: List<Step>,
+  pub readonly details: List<Detail>,
+  pub readonly names: List<u8>,
+}
+  claim @loads.size == @machines.size
+  claim every machine, load in @loads {
+    load.units == walked_load(machine, @parts, @steps, @details)
+  }
+
+  // Every operation is on one of the machines.
+  claim every part in @parts { fits(part, @steps, @machines.size) }
+
+  // No two parts share a step, so one can be rerouted in place.
+  claim are_apart(@parts)
+
+// The only way to make a Shop. It's none if a machine's load is too large for Hours.
+pub fn Shop.checked(take packed: Packed) -> Shop? {
+  claim if result is some(workshop) {
+    workshop.machines == old packed.machines
+      and workshop.parts == old packed.parts
+      and workshop.steps == old packed.steps
+      and workshop.details == old packed.details
+      and workshop.names == old packed.names
+  }
+
+  if not has_parts_apart(packed.parts, packed.steps.size) { panic("no two parts share a step") }
+  loads = try loads_of(packed)
+  Packed { machines, parts, steps, details, names } = take packed
+  Shop { machines, loads, parts, steps, details, names }
+}
+
+// The caller sees that no machine's load is too large for Hours.
 pub fn Shop.of(take machines: List<Machine>, parts: [Part]) -> Shop {
-  var workshop = Shop { loads: List.filled(machines.size, Hours.units(0)), machines }
+  var packed = Packed { machines }
   for part in parts {
-    workshop.parts.push(Entry {
-      first: workshop.steps.size,
-      name_at: workshop.names.size,
+    packed.parts.push(Entry {
+      first: packed.steps.size,
+      name_at: packed.names.size,
       size: u32(part.routing.size),
       quantity: part.quantity,
     })
 
-    workshop.names.extend("{part.name}\n")
+    packed.names.extend("{part.name}\n")
     for operation in part.routing {
-      workshop.steps.push(Step.of(operation, part.quantity, edit workshop.details))
-      workshop.loads[operation.machine] += operation.load
+      packed.steps.push(Step.of(operation, part.quantity, edit packed.details))
     }
   }
 
-  workshop
+  Shop.checked(packed) else panic("the loads fit")
 }
 
 pub inline fn Shop.routing(self, part: Entry) -> [Step] {
-  claim result.size > 0
+  claim result == part.steps_in(@steps) and result.size > 0
 
   @steps[part.first..part.first + part.size]
 }
@@ -162,17 +238,102 @@ pub inline fn Shop.operation(self, part: Entry, step: Step) -> Operation {
   claim result.machine == step.machine() and result.number == step.number(@details)
   claim result.load.units == step.units(part.quantity, @details)
 
-  Detail { number, load } = step.detail(part.quantity, @details)
-  Operation { number, machine: step.machine(), load }
-}
-
-// The routings needn't be stored in the parts' order, so a walk asks for each a little before it
-// gets there.
-pub inline fn Shop.prefetch(self, position: Int) {
-  part = @parts.get(position) else return
-  @steps.prefetch(part.first)
-  @steps.prefetch(part.first + part.size / 2)
-  @steps.prefetch(part.first + part.size - 1)
+  load = step.load_in(part.quantity, @details) else panic("a shop's loads fit")
+  Operation { number: step.number_in(@details), machine: step.machine(), load }
 }
 
 pub const lookahead = 12
+
+// The routings needn't be stored in the parts' order, so a walk asks for each a little before it
+// gets there.
+inline fn prefetch(parts: [Entry], steps: [Step], position: Int) {
+  part = parts.get(position) else return
+  steps.prefetch(part.first)
+  steps.prefetch(part.first + part.size / 2)
+  steps.prefetch(part.first + part.size - 1)
+}
+
+pub inline fn Shop.prefetch(self, position: Int) { prefetch(@parts, @steps, position) }
+
+// Adds an idle copy of a machine, as the last one.
+pub fn Shop.add_copy(edit self, machine: Size) {
+  claim @machines == old @machines + [old @machines[machine]]
+  claim @loads == old @loads + [Hours.units(0)]
+  claim @parts == old @parts
+    and @steps == old @steps
+    and @details == old @details
+    and @names == old @names
+
+  prove every part in @parts {
+    load_on(@machines.size, part.steps_in(@steps), part.quantity, @details) == 0
+  }
+
+  @machines.push(@machines[machine])
+  @loads.push(0)
+}
+
+// The operations `first..end` of a part's routing, which are all on one machine.
+pub data Visit { part: Size, first: Size, end: Size }
+
+pub fn Shop.move_visit(edit self, visit: Visit, from: Size, to: Size) {
+  require from != to, to < @machines.size
+  claim @machines == old @machines and @parts == old @parts
+  claim @details == old @details and @names == old @names
+
+  part = @parts[visit.part]
+  if visit.end > part.size { panic("a visit is inside its routing") }
+  for at in part.first + visit.first..part.first + visit.end {
+    @move_step(visit.part, at, from, to)
+  }
+}
+
+inline fn Shop.move_step(edit self, position: Size, at: Size, from: Size, to: Size) {
+  proved require position < @parts.size
+    and @parts[position].first <= at < @parts[position].first + @parts[position].size
+  proved require from != to and to < @machines.size
+  claim @machines == old @machines and @parts == old @parts
+  claim @details == old @details and @names == old @names
+  claim (old @steps)[at].machine() == from
+  claim @steps == (old @steps).with_item_at(at, (old @steps)[at].on(to))
+
+  (part, step) = (@parts[position], @steps[at])
+  if step.machine() != from { panic("a copy takes only its original's work") }
+  load = @operation(part, step).load
+  proof one_step_changes(@parts, @steps, @details, position, at, step.on(to))
+  @steps[at] = step.on(to)
+  @loads[from] -= load
+  @loads[to] += load
+}
+
+proof fn one_step_changes(
+  parts: [Entry],
+  steps: [Step],
+  details: [Detail],
+  position: Int,
+  at: Int,
+  moved: Step,
+) {
+  require are_apart(parts), every part in parts { part.first + part.size <= steps.size }
+  require 0 <= position < parts.size,
+    parts[position].first <= at < parts[position].first + parts[position].size
+  claim every machine: Size {
+    walked_load(machine, parts, steps.with_item_at(at, moved), details)
+      == walked_load(machine, parts, steps, details)
+        - load_on(machine, [steps[at]], parts[position].quantity, details)
+        + load_on(machine, [moved], parts[position].quantity, details)
+  } by {
+    after = steps.with_item_at(at, moved)
+    prove every i, part in parts {
+      i == position or part.steps_in(after) == part.steps_in(steps)
+    }
+
+    prove parts[position].steps_in(after)
+      == parts[position].steps_in(steps).with_item_at(at - parts[position].first, moved)
+    sum_differs_at(
+      parts,
+      position,
+      part => load_on(machine, part.steps_in(after), part.quantity, details),
+      part => load_on(machine, part.steps_in(steps), part.quantity, details),
+    )
+  }
+}

@@ -14,6 +14,31 @@ test "only what doesn't fit in a step needs a detail" {
   var details = List<Detail>()
   step = Step.of(operation, 3, edit details)
   expect step.machine() == operation.machine
-  expect step.on(5).detail(3, details) == Detail { number, load: operation.load }
+  expect step.on(5).number_in(details) == number
+    and step.on(5).load_in(3, details) == operation.load
   expect details.is_empty() == (0 <= number < 16_384 and units != 1 and units < 134_217_728_000)
+}
+
+fn two_parts(first: Size, size: u32) -> List<Entry> {
+  [
+    Entry { first: 2, name_at: 0, size: 3, quantity: 1 },
+    Entry { first, name_at: 0, size, quantity: 1 },
+  ]
+}
+
+test "parts may be stored in any order, but can't share a step" {
+  (first, size) = (each(0..7), each(1..5))
+  expect has_parts_apart(two_parts(first, u32(size)), 10) == (first + size <= 2 or first >= 5)
+}
+
+test "a machine's load may be the most that Hours holds, and no more" {
+  extra = each(0, 1)
+  var packed = Packed { machines: [Machine { name: "M", capacity: 0 }] }
+  for units in [Int.max_value() - 2, 1, 1 + extra] {
+    operation = Operation { number: 1, machine: 0, load: Hours.units(units) }
+    packed.parts.push(Entry { first: packed.steps.size, name_at: 0, size: 1, quantity: 1 })
+    packed.steps.push(Step.of(operation, 1, edit packed.details))
+  }
+
+  expect Shop.checked(packed)?.loads[0].units == if extra == 0 { Int.max_value() } else { none }
 }
