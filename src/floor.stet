@@ -61,11 +61,7 @@ pub fn Floor.add_duplicate(edit self, take proposal: Proposal) -> Duplicate {
   capacity = @workshop.machines[proposal.machine].capacity
   if original_load > capacity or copy_load > capacity { fail Refusal.overloads }
 
-  @workshop.add_copy(proposal.machine)
-  for visit in proposal.visits {
-    @workshop.move_visit(visit, proposal.machine, @cells.cell_of.size)
-  }
-
+  @workshop.add_copy(proposal.machine, proposal.visits)
   (@cells, @trips) = (cells, @trips - trips_saved)
   Duplicate { proposal, trips_saved, trips_left: @trips, original_load, copy_load, capacity }
 }

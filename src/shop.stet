@@ -1,6 +1,6 @@
 // The workshop as the planner describes it. Other modules refer to a machine or a part by its
 // position in the shop's list.
-part shop_checks
+part rerouting, shop_checks
 
 import parallel
 
@@ -30,6 +30,8 @@ const machine_shift = detail_bits + 1
 const units_per_millionth = 1000
 
 // The 22 bits are no limit, since a table of that many machines by as many would take 128 TB.
+pub type MachineId = Size where it < 1 << (64 - machine_shift)
+
 pub inline fn Step.machine(self) -> Size { Size(@bits >> machine_shift) }
 
 // All that a step says apart from its machine.
@@ -51,7 +53,7 @@ pub spec fn Step.units(self, quantity: u32, details: [Detail]) -> Int {
   details.get(at)?.load.units else 0
 }
 
-pub inline fn Step.on(self, machine: Size) -> Step {
+pub inline fn Step.on(self, machine: MachineId) -> Step {
   claim result.machine() == machine and result.work() == @work()
 
   Step { bits: (u64(machine) << machine_shift) | (@bits & (2 * has_detail - 1)) }
@@ -254,86 +256,3 @@ inline fn prefetch(parts: [Entry], steps: [Step], position: Int) {
 }
 
 pub inline fn Shop.prefetch(self, position: Int) { prefetch(@parts, @steps, position) }
-
-// Adds an idle copy of a machine, as the last one.
-pub fn Shop.add_copy(edit self, machine: Size) {
-  claim @machines == old @machines + [old @machines[machine]]
-  claim @loads == old @loads + [Hours.units(0)]
-  claim @parts == old @parts
-    and @steps == old @steps
-    and @details == old @details
-    and @names == old @names
-
-  prove every part in @parts {
-    load_on(@machines.size, part.steps_in(@steps), part.quantity, @details) == 0
-  }
-
-  @machines.push(@machines[machine])
-  @loads.push(0)
-}
-
-// The operations `first..end` of a part's routing, which are all on one machine.
-pub data Visit { part: Size, first: Size, end: Size }
-
-pub fn Shop.move_visit(edit self, visit: Visit, from: Size, to: Size) {
-  require from != to, to < @machines.size
-  claim @machines == old @machines and @parts == old @parts
-  claim @details == old @details and @names == old @names
-
-  part = @parts[visit.part]
-  if visit.end > part.size { panic("a visit is inside its routing") }
-  for at in part.first + visit.first..part.first + visit.end {
-    @move_step(visit.part, at, from, to)
-  }
-}
-
-inline fn Shop.move_step(edit self, position: Size, at: Size, from: Size, to: Size) {
-  proved require position < @parts.size
-    and @parts[position].first <= at < @parts[position].first + @parts[position].size
-  proved require from != to and to < @machines.size
-  claim @machines == old @machines and @parts == old @parts
-  claim @details == old @details and @names == old @names
-  claim (old @steps)[at].machine() == from
-  claim @steps == (old @steps).with_item_at(at, (old @steps)[at].on(to))
-
-  (part, step) = (@parts[position], @steps[at])
-  if step.machine() != from { panic("a copy takes only its original's work") }
-  load = @operation(part, step).load
-  proof one_step_changes(@parts, @steps, @details, position, at, step.on(to))
-  @steps[at] = step.on(to)
-  @loads[from] -= load
-  @loads[to] += load
-}
-
-proof fn one_step_changes(
-  parts: [Entry],
-  steps: [Step],
-  details: [Detail],
-  position: Int,
-  at: Int,
-  moved: Step,
-) {
-  require are_apart(parts), every part in parts { part.first + part.size <= steps.size }
-  require 0 <= position < parts.size,
-    parts[position].first <= at < parts[position].first + parts[position].size
-  claim every machine: Size {
-    walked_load(machine, parts, steps.with_item_at(at, moved), details)
-      == walked_load(machine, parts, steps, details)
-        - load_on(machine, [steps[at]], parts[position].quantity, details)
-        + load_on(machine, [moved], parts[position].quantity, details)
-  } by {
-    after = steps.with_item_at(at, moved)
-    prove every i, part in parts {
-      i == position or part.steps_in(after) == part.steps_in(steps)
-    }
-
-    prove parts[position].steps_in(after)
-      == parts[position].steps_in(steps).with_item_at(at - parts[position].first, moved)
-    sum_differs_at(
-      parts,
-      position,
-      part => load_on(machine, part.steps_in(after), part.quantity, details),
-      part => load_on(machine, part.steps_in(steps), part.quantity, details),
-    )
-  }
-}
