@@ -1,14 +1,20 @@
 // A shop in its cells, to which duplicates can be added. The search for duplicates only proposes.
 // Every figure that the planner sees is measured here, from the rewritten routings.
-import ./layout { Layout }
-import ./shop { Hours, Shop, Step, Visit }
-import ./transfers { changes_along, total_trips, walked_trips }
+part proofs/floor
 
-// `trips` is the total of a walk through the routings.
+import ./layout { Layout }
+import ./shop {
+  Entry, Hours, MachineId, Shop, Step, Visit, is_listed, load_on, rerouted, walked_load,
+}
+import ./transfers { cell_changes, changes_along, total_trips, walked_trips }
+
 pub type Floor { pub readonly workshop: Shop, pub readonly cells: Layout, pub readonly trips: Int }
+  claim @cells.cell_of.size == @workshop.machines.size
+  claim @trips == walked_trips(@workshop, @cells.cell_of)
 
 pub fn Floor.new(take workshop: Shop, take cells: Layout) -> Floor {
-  claim result.trips == walked_trips(result.workshop, result.cells.cell_of)
+  require cells.cell_of.size == workshop.machines.size
+  claim result.workshop == old workshop and result.cells == old cells
 
   trips = total_trips(workshop, cells.cell_of)
   Floor { workshop, cells, trips }
@@ -31,61 +37,176 @@ pub type Duplicate {
 
 pub type Refusal = no_room | saves_nothing | overloads
 
-spec fn walked_load(workshop: Shop, machine: Int) -> Int {
-  workshop.parts.sum(part => workshop.routing(part).sum(step => {
-    if step.machine() == machine { workshop.operation(part, step).load.units } else { 0 }
-  }))
-}
-
 // The copy becomes the last machine. Only the parts that it takes work from are walked again.
 pub fn Floor.add_duplicate(edit self, take proposal: Proposal) -> Duplicate {
+  claim if fails { self == old self }
   claim if succeeds {
-    @cells.cell_of == old @cells.cell_of + [old proposal.cell]
+    result.proposal == old proposal
+      and @workshop.is_with_copy(old @workshop, result.proposal.machine, result.proposal.visits)
+      and @cells.cell_of == old @cells.cell_of + [result.proposal.cell]
       and @cells.limits == old @cells.limits
-      and result.trips_left == @trips
-      and result.trips_left + result.trips_saved == old @trips
-      and result.capacity == old @workshop.machines[proposal.machine].capacity
   }
 
-  tested claim if succeeds {
-    @trips == walked_trips(@workshop, @cells.cell_of)
-      and result.original_load.units == walked_load(@workshop, result.proposal.machine)
-      and result.copy_load.units == walked_load(@workshop, @workshop.machines.size - 1)
+  // It saves just the trips that it says.
+  claim if succeeds {
+    result.trips_left == walked_trips(@workshop, @cells.cell_of)
+      and result.trips_left + result.trips_saved == walked_trips(old @workshop, old @cells.cell_of)
+  }
+
+  // Its hours are those of the rewritten routings, as all of a Shop's loads are.
+  claim if succeeds {
+    (original, added) = (result.proposal.machine, old @workshop.machines.size)
+    @workshop.loads
+        == (old @workshop.loads).with_item_at(original, result.original_load) + [result.copy_load]
+      and result.capacity == @workshop.machines[original].capacity
+      and result.capacity == @workshop.machines[added].capacity
   }
 
   cells = Layout.checked(@cells.cell_of + [proposal.cell], @cells.limits) else fail Refusal.no_room
-  (trips_saved, copy_load) = measure(@workshop, cells.cell_of, proposal)
+  (trips_saved, copy_load) = measure(@workshop, cells.cell_of, proposal.visits)
   if trips_saved <= 0 { fail Refusal.saves_nothing }
 
   original_load = @workshop.loads[proposal.machine] - copy_load
   capacity = @workshop.machines[proposal.machine].capacity
   if original_load > capacity or copy_load > capacity { fail Refusal.overloads }
 
+  spec before = @workshop
   @workshop.add_copy(proposal.machine, proposal.visits)
+  proof {
+    spare_cell_is_unused(before, @cells.cell_of, proposal.cell)
+    measure_is_right(before, @workshop, cells.cell_of, proposal.machine, proposal.visits)
+  }
+
   (@cells, @trips) = (cells, @trips - trips_saved)
   Duplicate { proposal, trips_saved, trips_left: @trips, original_load, copy_load, capacity }
 }
 
-// The trips that the last machine of `cell_of` would save by taking these visits, and its hours.
-fn measure(workshop: Shop, cell_of: [Size], proposal: Proposal) -> (Int, Hours) {
-  if not proposal.visits.is_sorted_by(visit => visit.part) { panic("a part's visits are together") }
+// The trips that one part saves if the machine `to` takes these visits.
+spec fn saving_of(
+  workshop: Shop,
+  position: Int,
+  cell_of: [Size],
+  visits: [Visit],
+  to: MachineId,
+) -> Int {
+  part = workshop.parts.get(position) else return 0
+  routing = workshop.routing_at(position)
+  part.quantity * (
+    cell_changes(routing, cell_of) - cell_changes(rerouted(routing, position, visits, to), cell_of)
+  )
+}
 
-  var trips_saved = 0, load = Hours.units(0), routing = List<Step>()
-  for visits in proposal.visits.chunks_by(visit => visit.part) {
-    part = workshop.parts[visits[0].part]
+// The load that it then puts on that machine.
+spec fn share_of(workshop: Shop, position: Int, visits: [Visit], to: MachineId) -> Int {
+  part = workshop.parts.get(position) else return 0
+  load_on(
+    to,
+    rerouted(workshop.routing_at(position), position, visits, to),
+    part.quantity,
+    workshop.details,
+  )
+}
+
+spec fn total_saving(workshop: Shop, cell_of: [Size], visits: [Visit], to: MachineId) -> Int {
+  range_list(0, workshop.parts.size)
+    .sum(position => saving_of(workshop, position, cell_of, visits, to))
+}
+
+spec fn total_share(workshop: Shop, visits: [Visit], to: MachineId) -> Int {
+  range_list(0, workshop.parts.size).sum(position => share_of(workshop, position, visits, to))
+}
+
+// The trips that one more machine would save by taking these visits, and its hours.
+fn measure(workshop: Shop, cell_of: [Size], visits: [Visit]) -> (Int, Hours) {
+  require workshop.machines.size < 1 << 22
+  claim result.0 == total_saving(workshop, cell_of, visits, workshop.machines.size)
+  claim result.1.units == total_share(workshop, visits, workshop.machines.size)
+
+  to = workshop.machines.size
+  var trips_saved = 0, load = Hours.units(0), routing = List<Step>(), first: Size = 0
+  prove every position in 0..workshop.parts.size {
+    saving_of(workshop, position, cell_of, visits[..0], to) == 0
+      and share_of(workshop, position, visits[..0], to) == 0
+  } by {
+    untouched_part(workshop, position, cell_of, visits[..0], to)
+  }
+
+  while first < visits.size {
+    invariant first <= visits.size
+    invariant trips_saved == total_saving(workshop, cell_of, visits[..first], to)
+    invariant load.units == total_share(workshop, visits[..first], to)
+    invariant first == visits.size
+      or every visit in visits[..first] { visit.part < visits[first].part }
+
+    position = visits[first].part
+    end = end_of_part(visits, first)
+    part = workshop.parts[position]
     routing.clear()
     routing.extend(workshop.routing(part))
     changes_before = changes_along(routing, cell_of)
-    for visit in visits {
-      for edit step in routing[visit.first..visit.end] {
-        if step.machine() != proposal.machine { panic("a copy takes only its original's work") }
-        load += workshop.operation(part, step).load
-        step = step.on(cell_of.size - 1)
-      }
-    }
-
+    reroute(edit routing, position, visits[first..end], to)
+    load += load_along(workshop, part, routing, to)
     trips_saved += Int(part.quantity) * (changes_before - changes_along(routing, cell_of))
+    proof one_more_part(workshop, cell_of, visits, first, end, to)
+    first = end
   }
 
   (trips_saved, load)
+}
+
+// Where the visits of the next part start.
+inline fn end_of_part(visits: [Visit], first: Size) -> Size {
+  require first < visits.size
+  claim first < result <= visits.size
+  claim every at in first..result { visits[at].part == visits[first].part }
+  claim result == visits.size or visits[result].part > visits[first].part
+
+  var end = first + 1
+  while end < visits.size and visits[end].part == visits[first].part { end += 1 }
+  if end < visits.size and visits[end].part < visits[first].part {
+    panic("visits are in order of their parts")
+  }
+
+  end
+}
+
+inline fn reroute(edit routing: [Step], position: Size, visits: [Visit], to: MachineId) {
+  proved require every visit in visits { visit.part == position }
+  claim routing == rerouted(old routing, position, visits, to)
+
+  for done, visit in visits {
+    invariant every at, step in routing {
+      step
+        == if is_listed(visits[..done], position, at) {
+          (old routing)[at].on(to)
+        } else {
+          (old routing)[at]
+        }
+    }
+
+    proof shop.one_more_visit(visits, done)
+    for at in visit.first..visit.end {
+      invariant every other, step in routing {
+        step
+          == if is_listed(visits[..done], position, other) or visit.first <= other < at {
+            (old routing)[other].on(to)
+          } else {
+            (old routing)[other]
+          }
+      }
+
+      routing[at] = routing[at].on(to)
+    }
+  }
+}
+
+inline fn load_along(workshop: Shop, part: Entry, routing: [Step], machine: Size) -> Hours {
+  claim result.units == load_on(machine, routing, part.quantity, workshop.details)
+
+  var load = Hours.units(0)
+  for step in routing {
+    if step.machine() == machine { load += workshop.operation(part, step).load }
+  }
+
+  load
 }

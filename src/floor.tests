@@ -28,3 +28,22 @@ test "a harmful proposal is refused" {
   expect sample(20, 29, 3).try_adding(moving(1)) fails :overloads
   expect sample(31, 30, 3).try_adding(moving(1)) fails :overloads
 }
+
+test "a copy takes just the listed visits, even of a part that comes back" {
+  parts = [
+    part_through(5, [2, 1, 1, 3, 1, 0, 2, 1]),
+    part_through(7, [2, 1]),
+    part_through(1, [1, 3]),
+  ]
+  var after = Floor(shop_of(4, 99, parts), layout_of([0, 0, 1, 1], 3))
+  visits: List<Visit> = [
+    Visit { part: 0, first: 7, end: 8 },
+    Visit { part: 0, first: 1, end: 3 },
+    Visit { part: 2, first: 0, end: 1 },
+  ]
+  added = after.add_duplicate(Proposal { machine: 1, cell: 1, visits })
+  expect parts_of(after.workshop).map(part => part.routing.map(operation => operation.machine))
+    == [[2, 4, 4, 3, 1, 0, 2, 4], [2, 1], [4, 3]]
+  expect added.trips_saved == 16 and added.trips_left == 17
+  expect after.workshop.loads == [5, 12, 17, 6, 16]
+}

@@ -14,7 +14,7 @@ pub spec fn cell_changes(routing: [Step], cell_of: [Size]) -> Int {
 }
 
 pub spec fn walked_trips(workshop: Shop, cell_of: [Size]) -> Int {
-  workshop.parts.sum(part => part.quantity * cell_changes(workshop.routing(part), cell_of))
+  workshop.parts.sum(part => part.quantity * cell_changes(part.steps_in(workshop.steps), cell_of))
 }
 
 pub inline fn changes_along(routing: [Step], cell_of: [Size]) -> Int {
@@ -32,7 +32,7 @@ pub inline fn changes_along(routing: [Step], cell_of: [Size]) -> Int {
 }
 
 spec fn trips_of(workshop: Shop, parts: [Entry], cell_of: [Size]) -> Int {
-  parts.sum(part => part.quantity * cell_changes(workshop.routing(part), cell_of))
+  parts.sum(part => part.quantity * cell_changes(part.steps_in(workshop.steps), cell_of))
 }
 
 fn trips_between(workshop: Shop, first: Size, end: Size, cell_of: [Size]) -> Int {
