@@ -3,6 +3,7 @@ import ./floor { Duplicate, Floor, Proposal }
 import ./knapsack
 import ./largest { Largest }
 import ./prospects { Prospects }
+import ./shop { Shop, is_listed }
 
 // A copy of a machine in another cell, and the trips that it would save if there were no limits.
 pub data Opening { machine: Size, cell: Size, potential: Int, obstacle: Obstacle? }
@@ -14,11 +15,75 @@ pub data Advice { suggestions: List<Duplicate>, ruled_out: List<Opening> }
 
 const ruled_out_count = 3
 
+// Whether each saving starts from the total that the one before left, and they lead from one
+// floor's trips to the other's.
+spec fn savings_follow_on(suggestions: [Duplicate], before: Floor, after: Floor) -> Bool {
+  (every rank, added in suggestions {
+    added.trips_left + added.trips_saved
+      == if rank == 0 { before.trips } else { suggestions[rank - 1].trips_left }
+  })
+    and after.trips == (suggestions.last()?.trips_left else before.trips)
+    and after.trips == before.trips - suggestions.sum(added => added.trips_saved)
+}
+
+// Whether the only new machines are the copies, each like its original and in its proposed cell.
+spec fn adds_copies(suggestions: [Duplicate], before: Floor, after: Floor) -> Bool {
+  machines = after.workshop.machines
+  before.workshop.machines.is_prefix_of(machines)
+    and machines.size == before.workshop.machines.size + suggestions.size
+    and after.cells.cell_of == before.cells.cell_of + suggestions.map(added => added.proposal.cell)
+    and after.cells.limits == before.cells.limits
+    and every rank, added in suggestions {
+      position = before.workshop.machines.size + rank
+      added.proposal.machine < position and machines[position] == machines[added.proposal.machine]
+    }
+}
+
+// Whether every operation keeps its number and hours, and stays put unless a suggestion lists it.
+spec fn moves_only_listed(suggestions: [Duplicate], before: Shop, after: Shop) -> Bool {
+  after.has_parts_of(before) and every position in 0..before.parts.size {
+    routing = after.routing_at(position)
+    routing.size == before.routing_at(position).size
+      and every at, was in before.routing_at(position) {
+        routing[at].work() == was.work()
+          and (routing[at] == was
+            or any added in suggestions { is_listed(added.proposal.visits, position, at) })
+      }
+  }
+}
+
+spec fn has_enough_hours(workshop: Shop, machine: Int) -> Bool {
+  0 <= machine < workshop.machines.size
+    and workshop.loads[machine].units <= workshop.machines[machine].capacity.units
+}
+
+// Whether the copies, from `first_copy` on, and their originals can all do their work.
+spec fn overloads_none(suggestions: [Duplicate], first_copy: Int, after: Shop) -> Bool {
+  every rank, added in suggestions {
+    has_enough_hours(after, added.proposal.machine) and has_enough_hours(after, first_copy + rank)
+  }
+}
+
 // Each suggestion assumes that those before it were bought, so no trip is saved twice. They're all
 // added to the floor.
 pub fn suggest(edit shop_floor: Floor, max_count: Int) -> Advice {
+  spec before = old shop_floor
+  claim result.suggestions.size <= max(max_count, 0)
+  claim savings_follow_on(result.suggestions, before, shop_floor)
+  claim adds_copies(result.suggestions, before, shop_floor)
+  claim moves_only_listed(result.suggestions, before.workshop, shop_floor.workshop)
+
+  // A later duplicate doesn't overload an earlier one, or its original.
+  claim overloads_none(result.suggestions, before.workshop.machines.size, shop_floor.workshop)
+
   var prospects = Prospects(shop_floor), suggestions = List<Duplicate>()
   while suggestions.size < max_count and best_proposal(shop_floor, prospects) is some(proposal) {
+    invariant suggestions.size <= max(max_count, 0)
+    invariant savings_follow_on(suggestions, before, shop_floor)
+    invariant adds_copies(suggestions, before, shop_floor)
+    invariant moves_only_listed(suggestions, before.workshop, shop_floor.workshop)
+    invariant overloads_none(suggestions, before.workshop.machines.size, shop_floor.workshop)
+
     var parts = proposal.visits.map(visit => visit.part)
     parts.dedup()
     prospects.count(shop_floor, parts, -1)
