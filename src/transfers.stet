@@ -1,4 +1,6 @@
 // Counts trips between cells. A trip is one piece going from one cell to another.
+part proofs/transfers
+
 import parallel
 import ./largest { Largest }
 import ./shop { Entry, Shop, Step, lookahead }
@@ -77,52 +79,185 @@ pub fn total_trips(workshop: Shop, cell_of: [Size]) -> Int {
   total
 }
 
-// `pieces[from * machine_count + to]` go straight from one machine to another in a year.
-pub type Traffic { pub readonly machine_count: Size, pieces: List<Int> }
+// How often one piece goes straight from one machine to another as it follows a routing.
+spec fn moves_along(routing: [Step], from: Int, to: Int) -> Int {
+  range_list(1, routing.size).count(step => {
+    routing[step - 1].machine() == from and routing[step].machine() == to
+  })
+}
+
+// The yearly pieces of these parts that go straight from one machine to another.
+pub spec fn pieces_between(workshop: Shop, parts: [Entry], from: Int, to: Int) -> Int {
+  parts.sum(part => part.quantity * moves_along(part.steps_in(workshop.steps), from, to))
+}
+
+// Whether a table has those for each pair of machines, a row at a time.
+spec fn is_table_of(pieces: [Int], workshop: Shop, parts: [Entry]) -> Bool {
+  count = workshop.machines.size
+  pieces.size == count * count and every at, found in pieces {
+    count > 0 and found == pieces_between(workshop, parts, at / count, at % count)
+  }
+}
+
+// `pieces[from * machine_count + to]` go straight from one machine to another in a year. Only
+// proofs see `workshop`, which is the shop that was walked.
+pub type Traffic {
+  pub readonly machine_count: Size,
+  pub readonly workshop: ProofOnly<Shop>,
+  pieces: List<Int>,
+}
+  claim @machine_count == @workshop.machines.size
+    and @pieces.size == @machine_count * @machine_count
+  claim every at, found in @pieces {
+    @machine_count > 0 and found == flow(@workshop, at / @machine_count, at % @machine_count)
+  }
+
+// A piece that stays on its machine isn't traffic.
+pub spec fn flow(workshop: Shop, from: Int, to: Int) -> Int {
+  if from == to { 0 } else { pieces_between(workshop, workshop.parts, from, to) }
+}
+
+inline fn add_moves(edit pieces: [Int], count: Size, routing: [Step], quantity: u32) {
+  proved require pieces.size == count * count and every step in routing { step.machine() < count }
+  claim every at, found in pieces {
+    count > 0
+      and found == (old pieces)[at] + quantity * moves_along(routing, at / count, at % count)
+  }
+
+  var from = routing[0].machine()
+  for done, step in routing[1..] {
+    invariant from == routing[done].machine()
+    invariant every at, found in pieces {
+      count > 0
+        and found
+          == (old pieces)[at] + quantity * moves_along(routing[..done + 1], at / count, at % count)
+    }
+
+    proof {
+      place_of_pair(from, step.machine(), count)
+      one_more_move(routing, done + 1)
+    }
+
+    pieces[from * count + step.machine()] += quantity
+    from = step.machine()
+  }
+}
+
+fn table_between(workshop: Shop, first: Size, end: Size) -> List<Int> {
+  require first <= end <= workshop.parts.size
+  claim is_table_of(result, workshop, workshop.parts[first..end])
+
+  count = workshop.machines.size
+  var pieces = List.filled(count * count, 0)
+  for at in first..end {
+    invariant is_table_of(pieces, workshop, workshop.parts[first..at])
+
+    workshop.prefetch(at + lookahead)
+    part = workshop.parts[at]
+    add_moves(edit pieces, count, workshop.routing(part), part.quantity)
+  }
+
+  pieces
+}
+
+fn add_table(edit pieces: [Int], table: [Int]) {
+  require table.size == pieces.size
+  claim every at, sum in pieces { sum == (old pieces)[at] + table[at] }
+
+  pieces.parallel_chunks(1 << 14, (start, edit sums) => {
+    for at, more in table[start..start + sums.size] { sums[at] += more }
+  })
+}
 
 pub fn Traffic.new(workshop: Shop) -> Traffic {
-  count = workshop.machines.size
+  claim result.workshop == workshop
+
+  (count, part_count) = (workshop.machines.size, workshop.parts.size)
 
   // Each thread needs a table of its own, which only pays if there are enough steps to fill it.
   threads = (workshop.steps.size / max(count * count, 1)).clamp(1, 4)
   var tables = parallel.filled_by(threads, thread => {
-    var pieces = List.filled(count * count, 0)
-    for at in thread * workshop.parts.size / threads..(thread + 1) * workshop.parts.size / threads {
-      workshop.prefetch(at + lookahead)
-      part = workshop.parts[at]
-      routing = workshop.routing(part)
-      var from = routing[0].machine()
-      for step in routing[1..] {
-        pieces[from * count + step.machine()] += part.quantity
-        from = step.machine()
-      }
-    }
-
-    pieces
+    table_between(workshop, thread * part_count / threads, (thread + 1) * part_count / threads)
   })
 
   var pieces = tables.pop() else panic("there's at least one thread")
-  pieces.parallel_chunks(1 << 14, (start, edit sums) => {
-    for table in tables {
-      for at, more in table[start..start + sums.size] { sums[at] += more }
-    }
-  })
+  for thread, table in reverse tables {
+    invariant is_table_of(pieces, workshop, workshop.parts[thread * part_count / threads..])
 
-  for machine in 0..count { pieces[machine * count + machine] = 0 }
-  Traffic { machine_count: count, pieces }
+    prove is_table_of(
+      table,
+      workshop,
+      workshop.parts[thread * part_count / threads..(thread + 1) * part_count / threads],
+    )
+    add_table(edit pieces, table)
+  }
+
+  for machine in 0..count {
+    invariant pieces.size == count * count
+    invariant every at, found in pieces {
+      count > 0
+        and found
+          == if at / count == at % count and at / count < machine {
+            0
+          } else {
+            pieces_between(workshop, workshop.parts, at / count, at % count)
+          }
+    }
+
+    proof place_of_pair(machine, machine, count)
+    pieces[machine * count + machine] = 0
+  }
+
+  Traffic { machine_count: count, workshop: proof_only(workshop), pieces }
 }
 
-pub inline fn Traffic.leaving(self, from: Size) -> [Int] { @pieces.chunk(from, @machine_count) }
+pub inline fn Traffic.leaving(self, from: Size) -> [Int] {
+  claim result.size == @machine_count
+  claim every to, pieces in result { pieces == flow(@workshop, from, to) }
+
+  prove every to in 0..@machine_count {
+    (from * @machine_count + to) / @machine_count == from
+      and (from * @machine_count + to) % @machine_count == to
+  } by {
+    place_of_pair(from, to, @machine_count)
+  }
+
+  @pieces.chunk(from, @machine_count)
+}
+
+// The yearly trips from one machine to another.
+pub spec fn trips_from_to(workshop: Shop, cell_of: [Size], from: Int, to: Int) -> Int {
+  if cell_of.get(from) != cell_of.get(to) { flow(workshop, from, to) } else { 0 }
+}
+
+// The trips from a machine to those before `end`.
+spec fn trips_leaving(workshop: Shop, cell_of: [Size], from: Int, end: Int) -> Int {
+  range_list(0, end).sum(to => trips_from_to(workshop, cell_of, from, to))
+}
+
+// The trips from all of the machines before `end`.
+spec fn trips_leaving_all(workshop: Shop, cell_of: [Size], end: Int) -> Int {
+  range_list(0, end).sum(from => trips_leaving(workshop, cell_of, from, cell_of.size))
+}
 
 // The same as `total_trips`, without a walk.
 pub fn Traffic.trips(self, cell_of: [Size]) -> Int {
+  require cell_of.size == @machine_count
+  claim result == walked_trips(@workshop, cell_of)
+
   var trips = 0
   for from, cell in cell_of {
+    invariant trips == trips_leaving_all(@workshop, cell_of, from)
+
     for to, pieces in @leaving(from) {
+      invariant trips
+        == trips_leaving_all(@workshop, cell_of, from) + trips_leaving(@workshop, cell_of, from, to)
+
       trips += if cell_of[to] != cell { pieces } else { 0 }
     }
   }
 
+  proof pairs_add_up(@workshop, cell_of)
   trips
 }
 
