@@ -2,7 +2,7 @@
 part proofs/transfers
 
 import parallel
-import ./largest { Largest }
+import ./largest { Largest, has_no_repeats }
 import ./shop { Entry, Shop, Step, lookahead }
 
 // The yearly trips from one machine to another in a different cell.
@@ -261,45 +261,134 @@ pub fn Traffic.trips(self, cell_of: [Size]) -> Int {
   trips
 }
 
+// Whether a line is between two cells, and has the count of a walk through the routings.
+spec fn is_true_line(line: Transfer, workshop: Shop, cell_of: [Size]) -> Bool {
+  line.from < cell_of.size
+    and line.to < cell_of.size
+    and cell_of[line.from] != cell_of[line.to]
+    and line.trips == pieces_between(workshop, workshop.parts, line.from, line.to)
+    and line.trips > 0
+}
+
+spec fn comes_before(line: Transfer, from: Int, to: Int) -> Bool {
+  line.from < from or (line.from == from and line.to < to)
+}
+
+spec fn is_listed(lines: [Transfer], from: Int, to: Int) -> Bool {
+  any line in lines { line.from == from and line.to == to }
+}
+
 // In order of their machines.
-pub fn Traffic.transfers(self, cell_of: [Size]) -> List<Transfer> {
-  tested claim result.sum(transfer => transfer.trips) == @trips(cell_of)
-  claim every transfer in result { cell_of.get(transfer.from) != cell_of.get(transfer.to) }
+fn Traffic.transfers(self, cell_of: [Size]) -> List<Transfer> {
+  require cell_of.size == @machine_count
+  claim result.sum(line => line.trips) == walked_trips(@workshop, cell_of)
+  claim every line in result { is_true_line(line, @workshop, cell_of) }
+  claim has_no_repeats(result)
 
   var listed =
     List.filled(@pieces.count(pieces => pieces != 0) + 1, Transfer { from: 0, to: 0, trips: 0 })
   var count: Size = 0
   for from, cell in cell_of {
+    invariant count <= listed.size and has_no_repeats(listed[..count])
+    invariant listed[..count].sum(line => line.trips) == trips_leaving_all(@workshop, cell_of, from)
+    invariant every line in listed[..count] {
+      is_true_line(line, @workshop, cell_of) and comes_before(line, from, 0)
+    }
+
     for to, trips in @leaving(from) {
+      invariant count <= listed.size and has_no_repeats(listed[..count])
+      invariant listed[..count].sum(line => line.trips)
+        == trips_leaving_all(@workshop, cell_of, from) + trips_leaving(@workshop, cell_of, from, to)
+      invariant every line in listed[..count] {
+        is_true_line(line, @workshop, cell_of) and comes_before(line, from, to)
+      }
+
+      spec before = listed[..count]
       listed[count] = Transfer { from: u32(from), to: u32(to), trips }
+      prove listed[..count] == before and listed[..count + 1] == before + [listed[count]]
+      prove trips >= 0
       count += Int((trips != 0) & (cell_of[to] != cell))
     }
   }
 
+  proof pairs_add_up(@workshop, cell_of)
   listed.truncate(count)
   listed
 }
 
-// Lists up to `limit` transfers, the busiest first.
-pub fn remaining(traffic: Traffic, cell_of: [Size], limit: Size) -> List<Transfer> {
-  claim if limit >= traffic.pieces.size {
-    every transfer in result { cell_of.get(transfer.from) != cell_of.get(transfer.to) }
+// Whether no transfer is missing from the lines, unless they're full and each has as many trips.
+spec fn are_busiest(lines: [Transfer], limit: Int, workshop: Shop, cell_of: [Size]) -> Bool {
+  every from in 0..cell_of.size {
+    every to in 0..cell_of.size {
+      trips = trips_from_to(workshop, cell_of, from, to)
+      trips <= 0
+        or is_listed(lines, from, to)
+        or (lines.size == limit and every line in lines { line.trips >= trips })
+    }
   }
+}
 
-  if limit >= traffic.pieces.size {
-    var listed = traffic.transfers(cell_of)
-    listed.sort_by_int(transfer => -transfer.trips)
-    return listed
-  }
+// Whether the search has dealt with the pairs of machines before this one.
+spec fn has_reached(
+  busiest: Largest<Transfer>,
+  workshop: Shop,
+  cell_of: [Size],
+  from: Int,
+  to: Int,
+) -> Bool {
+  has_no_repeats(busiest.kept)
+    and (every (score, line) in busiest.kept {
+      score == line.trips and is_true_line(line, workshop, cell_of) and comes_before(line, from, to)
+    })
+    and every a in 0..cell_of.size {
+      every b in 0..cell_of.size {
+        if a < from or (a == from and b < to) {
+          trips_from_to(workshop, cell_of, a, b) <= busiest.bar
+            or any (_, line) in busiest.kept { line.from == a and line.to == b }
+        }
+      }
+    }
+}
+
+fn Traffic.busiest(self, cell_of: [Size], limit: Size) -> List<Transfer> {
+  require cell_of.size == @machine_count
+  claim every line in result { is_true_line(line, @workshop, cell_of) }
+  claim has_no_repeats(result) and are_busiest(result, limit, @workshop, cell_of)
+  claim result.size <= limit
+    and every at in 1..result.size { result[at - 1].trips >= result[at].trips }
 
   var busiest = Largest<Transfer>(limit)
   for from, cell in cell_of {
-    for to, trips in traffic.leaving(from) {
+    invariant busiest.limit == limit and has_reached(busiest, @workshop, cell_of, from, 0)
+
+    for to, trips in @leaving(from) {
+      invariant busiest.limit == limit and has_reached(busiest, @workshop, cell_of, from, to)
+
       if trips > busiest.bar and cell_of[to] != cell {
         busiest.add(trips, Transfer { from: u32(from), to: u32(to), trips })
       }
     }
   }
 
-  busiest.into_list()
+  busiest.trim()
+  prove has_reached(busiest, @workshop, cell_of, cell_of.size, 0)
+  busiest.kept.map(entry => entry.1)
+}
+
+// Lists up to `limit` transfers, the busiest first.
+pub fn remaining(traffic: Traffic, cell_of: [Size], limit: Size) -> List<Transfer> {
+  require cell_of.size == traffic.machine_count
+  claim every line in result { is_true_line(line, traffic.workshop, cell_of) }
+  claim has_no_repeats(result)
+  claim every at in 1..result.size { result[at - 1].trips >= result[at].trips }
+  claim if limit >= cell_of.size * cell_of.size {
+    result.sum(line => line.trips) == walked_trips(traffic.workshop, cell_of)
+  } else {
+    result.size <= limit and are_busiest(result, limit, traffic.workshop, cell_of)
+  }
+
+  if limit < traffic.pieces.size { return traffic.busiest(cell_of, limit) }
+  var listed = traffic.transfers(cell_of)
+  listed.sort_by_int(transfer => -transfer.trips)
+  listed
 }
