@@ -78,37 +78,82 @@ pub fn Layout.machines_in(self, cell: Size) -> List<Size> {
   machines
 }
 
-inline fn Layout.operations_in(self, cell: Size, routing: [Step]) -> Size {
-  routing.count(operation => @cell_of[operation.machine()] == cell)
+spec fn Layout.is_in(self, step: Step, cell: Int) -> Bool {
+  @cell_of.get(step.machine()) is some(its_cell) and its_cell == cell
+}
+
+spec fn Layout.share_of(self, cell: Int, routing: [Step]) -> Int {
+  routing.count(step => @is_in(step, cell))
 }
 
 // A part belongs to the cell that does most of its operations, or the first such cell it reaches.
+pub spec fn Layout.is_home(self, home: Int, routing: [Step]) -> Bool {
+  0 <= home < @cell_count
+    and (every cell in 0..@cell_count { @share_of(cell, routing) <= @share_of(home, routing) })
+    and every at, step in routing {
+      every cell in 0..@cell_count {
+        if @is_in(step, cell) and @share_of(cell, routing) == @share_of(home, routing) {
+          any earlier in 0..=at { @is_in(routing[earlier], home) }
+        }
+      }
+    }
+}
+
+inline fn Layout.operations_in(self, cell: Size, routing: [Step]) -> Size {
+  claim result == @share_of(cell, routing)
+
+  routing.count(operation => @cell_of[operation.machine()] == cell)
+}
+
 pub fn Layout.home_of(self, routing: [Step]) -> Size {
-  claim result < @cell_count
-  claim every operation in routing {
-    @operations_in(@cell_of[operation.machine()], routing) <= @operations_in(result, routing)
+  require routing.size > 0
+  claim @is_home(result, routing)
+
+  var home = @cell_of[routing[0].machine()], most = @operations_in(home, routing)
+  var visited: List<Size> = [home]
+  spec var reached_at = 0
+  for at, step in routing {
+    invariant home < @cell_count and most == @share_of(home, routing)
+    invariant 0 <= reached_at <= at
+      and reached_at < routing.size
+      and @is_in(routing[reached_at], home)
+    invariant every cell in visited { @share_of(cell, routing) <= most }
+    invariant every earlier in 0..at {
+      every cell in 0..@cell_count {
+        if @is_in(routing[earlier], cell) {
+          @share_of(cell, routing) + Int(earlier < reached_at) <= most
+        }
+      }
+    }
+
+    cell = @cell_of[step.machine()]
+    if visited.has(cell) { continue }
+    visited.push(cell)
+    count = @operations_in(cell, routing)
+    if count > most {
+      (home, most) = (cell, count)
+      spec reached_at = at
+    }
   }
 
-  var visited = List<Size>()
-  for at, operation in routing {
-    invariant every earlier in routing[..at] { visited.has(@cell_of[earlier.machine()]) }
-
-    visited.push_unique(@cell_of[operation.machine()])
-  }
-
-  visited.min_by(cell => -@operations_in(cell, routing)) else panic("a routing isn't empty")
+  home
 }
 
 // The same, but quicker where one cell does most of the work.
 inline fn Layout.likely_home_of(self, routing: [Step]) -> Size {
-  claim result < @cell_count
-  claim every operation in routing {
-    @operations_in(@cell_of[operation.machine()], routing) <= @operations_in(result, routing)
-  }
+  claim @is_home(result, routing)
 
   for guess in [0, routing.size - 1, routing.size / 2] {
     cell = @cell_of[routing[guess].machine()]
-    if 2 * @operations_in(cell, routing) > routing.size { return cell }
+    if 2 * @operations_in(cell, routing) > routing.size {
+      prove every other in 0..@cell_count {
+        other == cell or @share_of(other, routing) < @share_of(cell, routing)
+      } by {
+        counts_overlap(routing, step => @is_in(step, other), step => @is_in(step, cell))
+      }
+
+      return cell
+    }
   }
 
   @home_of(routing)
@@ -117,12 +162,7 @@ inline fn Layout.likely_home_of(self, routing: [Step]) -> Size {
 // Each part's cell.
 pub fn Layout.homes(self, workshop: Shop) -> List<u32> {
   claim result.size == workshop.parts.size
-  claim every at, home in result {
-    routing = workshop.routing(workshop.parts[at])
-    home < @cell_count and every operation in routing {
-      @operations_in(@cell_of[operation.machine()], routing) <= @operations_in(home, routing)
-    }
-  }
+  claim every at, home in result { @is_home(home, workshop.routing_at(at)) }
 
   parallel.filled_by(workshop.parts.size, at => {
     workshop.prefetch(at + lookahead)
