@@ -15,7 +15,7 @@ import ./layout { Layout, Limits }
 import ./quick_input
 import ./report
 import ./shop { Hours, Shop }
-import ./transfers { Traffic }
+import ./transfers { Traffic, walked_trips }
 
 const one_shift: Hours = 2000
 
@@ -140,6 +140,20 @@ fn lay_out(workshop: Shop, traffic: Traffic, options: Options) -> Layout {
 
 // Everything is checked before anything is printed.
 fn print_plan(take workshop: Shop, options: Options) {
+  spec given = old workshop
+
+  // The plan is for the shop that was read, and its cells meet the options.
+  claim before report.cell_section(shown, cells, homes) {
+    shown == given
+      and cells.cell_of.size == given.machines.size
+      and cells.limits.least == options.min_size
+      and cells.limits.most == options.max_size
+      and homes.size == given.parts.size
+      and every at, home in homes { cells.is_home(home, given.routing_at(at)) }
+  }
+
+  claim before report.overload_section(shown) { shown == given }
+
   traffic = Traffic(workshop)
   formed = lay_out(workshop, traffic, options)
   homes = formed.homes(workshop)
@@ -148,8 +162,15 @@ fn print_plan(take workshop: Shop, options: Options) {
 
   var shop_floor = Floor(workshop, formed)
   total = shop_floor.trips
-  if traffic.trips(formed.cell_of) != total { panic("the transfers add up to the total") }
   advice = duplicates.suggest(edit shop_floor, options.max_duplicates)
+
+  // The transfers are those of that shop in those cells, and the savings start from their total.
+  // A claim can't follow the calls that print them, since those run side by side.
+  prove traffic.workshop == given
+    and total == walked_trips(given, formed.cell_of)
+    and shop_floor.trips == total - advice.suggestions.sum(added => added.trips_saved)
+    and shop_floor.cells.limits == formed.limits
+
   originals = advice.suggestions.map(added => added.proposal.machine)
 
   var unprinted = concat([cell_section, "\n"])

@@ -4,7 +4,7 @@ import ./duplicates { Obstacle, Opening }
 import ./floor { Duplicate, Floor }
 import ./layout { Layout }
 import ./shop { Hours, Shop }
-import ./transfers { Traffic }
+import ./transfers { Traffic, Transfer, is_true_line, walked_trips }
 
 const brief_transfer_count = 10
 
@@ -47,7 +47,25 @@ fn trips_text(trips: Int) -> Text {
   "{trips.with_commas()} {if trips == 1 { "trip" } else { "trips" }}"
 }
 
-// `total` comes from a walk through the routings, and the list from `traffic`.
+// The lines of the list, and the trips that are left for "all others".
+fn transfers_to_show(
+  traffic: Traffic,
+  cell_of: [Size],
+  total: Int,
+  is_brief: Bool,
+) -> (List<Transfer>, Int) {
+  proved require total == walked_trips(traffic.workshop, cell_of)
+  claim result.0.sum(line => line.trips) + result.1 == walked_trips(traffic.workshop, cell_of)
+  claim every line in result.0 { is_true_line(line, traffic.workshop, cell_of) }
+  claim is_brief or result.1 == 0
+
+  limit = if is_brief { brief_transfer_count } else { cell_of.size * cell_of.size }
+  shown = transfers.remaining(traffic, cell_of, limit)
+  (shown, total - shown.sum(transfer => transfer.trips))
+}
+
+// `total` comes from a walk through the routings, and the list from `traffic`. `workshop` only
+// gives the names.
 pub fn transfer_section(
   workshop: Shop,
   cells: Layout,
@@ -55,12 +73,12 @@ pub fn transfer_section(
   total: Int,
   is_brief: Bool,
 ) -> List<u8> {
+  proved require total == walked_trips(traffic.workshop, cells.cell_of)
+
   var section = concat(["Remaining transfers: {trips_text(total)} a year\n"])
   if total == 0 { return section }
 
-  limit = if is_brief { brief_transfer_count } else { cells.cell_of.size * cells.cell_of.size }
-  shown = transfers.remaining(traffic, cells.cell_of, limit)
-  others = total - shown.sum(transfer => transfer.trips)
+  (shown, others) = transfers_to_show(traffic, cells.cell_of, total, is_brief)
 
   // There may be a line for each pair of machines, so each machine's cell is formatted just once.
   ends = List.filled_by(cells.cell_of.size, machine => {

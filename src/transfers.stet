@@ -262,7 +262,7 @@ pub fn Traffic.trips(self, cell_of: [Size]) -> Int {
 }
 
 // Whether a line is between two cells, and has the count of a walk through the routings.
-spec fn is_true_line(line: Transfer, workshop: Shop, cell_of: [Size]) -> Bool {
+pub spec fn is_true_line(line: Transfer, workshop: Shop, cell_of: [Size]) -> Bool {
   line.from < cell_of.size
     and line.to < cell_of.size
     and cell_of[line.from] != cell_of[line.to]
