@@ -19,16 +19,17 @@ test "only what doesn't fit in a step needs a detail" {
   expect details.is_empty() == (0 <= number < 16_384 and units != 1 and units < 134_217_728_000)
 }
 
-fn two_parts(first: Size, size: u32) -> List<Entry> {
-  [
-    Entry { first: 2, name_at: 0, size: 3, quantity: 1 },
-    Entry { first, name_at: 0, size, quantity: 1 },
-  ]
-}
-
 test "parts may be stored in any order, but can't share a step" {
-  (first, size) = (each(0..7), each(1..5))
-  expect has_parts_apart(two_parts(first, u32(size)), 10) == (first + size <= 2 or first >= 5)
+  (first, size) =
+    (each(0, 1, 58, 59, 60, 63, 64, 100, 128, 129, 130, 191), each(1, 2, 59, 60, 61, 64, 200))
+  parts = [(60, 70), (first, size)].map(((at, count)) => Entry {
+    first: at,
+    name_at: 0,
+    size: u32(count),
+    quantity: 1,
+  })
+
+  expect has_parts_apart(parts, 391) == (first + size <= 60 or first >= 130)
 }
 
 test "a machine's load may be the most that Hours holds, and no more" {

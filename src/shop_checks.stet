@@ -1,29 +1,81 @@
 // The walks that turn what a reader packed into a Shop. They take nothing on trust from the reader.
 part of shop
 
+// `taken` has a bit for each step.
+spec fn is_taken(taken: [u64], at: Int) -> Bool {
+  0 <= at and at / 64 < taken.size and ((taken[at / 64] >> (at % 64)) & 1) == 1
+}
+
+// Sets the bits `low..high`, and returns whether they were all clear.
+inline fn take_bits(edit word: u64, low: Size, high: Size) -> Bool {
+  require low < high <= 64
+  claim every k in 0..64 {
+    (((word >> k) & 1) == 1) == ((((old word) >> k) & 1) == 1 or low <= k < high)
+  }
+
+  claim every k in 0..64 {
+    if result and low <= k < high { (((old word) >> k) & 1) == 0 }
+  }
+
+  mask = (u64.max_value() <<% low) & (u64.max_value() >> (64 - high))
+  were_clear = (word & mask) == 0
+  word |= mask
+  were_clear
+}
+
+// Takes the steps `first..end`, and returns whether they were all free.
+inline fn take_steps(edit taken: [u64], first: Size, end: Size) -> Bool {
+  claim if result {
+    every at: Size {
+      if first <= at < end {
+        is_taken(taken, at) and not is_taken(old taken, at)
+      } else {
+        is_taken(taken, at) == is_taken(old taken, at)
+      }
+    }
+  }
+
+  var next = first
+  while next < end {
+    invariant first <= next and (next <= end or next == first)
+    invariant every at: Size {
+      if first <= at < next {
+        is_taken(taken, at) and not is_taken(old taken, at)
+      } else {
+        is_taken(taken, at) == is_taken(old taken, at)
+      }
+    }
+
+    start = next / 64 * 64
+    stop = min(end, start + 64)
+    if not take_bits(edit taken[next / 64], next - start, stop - start) { return false }
+    next = stop
+  }
+
+  true
+}
+
 fn has_parts_apart(parts: [Entry], step_count: Size) -> Bool {
   claim if result { are_apart(parts) }
 
-  var is_taken = List.filled(step_count, false)
+  var taken = List.filled(step_count.ceil_div(64), u64(0))
   for done, part in parts {
     invariant are_apart(parts[..done])
     invariant every earlier in parts[..done] {
-      earlier.first + earlier.size <= is_taken.size
-        and every at in earlier.first..earlier.first + earlier.size { is_taken[at] }
+      every at: Size {
+        if earlier.first <= at < earlier.first + earlier.size { is_taken(taken, at) }
+      }
     }
 
-    if is_taken[part.first..part.first + part.size].has(true) { return false }
+    spec before = taken
+    if not take_steps(edit taken, part.first, part.first + part.size) { return false }
     prove every earlier in parts[..done] {
       earlier.first + earlier.size <= part.first or part.first + part.size <= earlier.first
     } by {
       spec shared = max(earlier.first, part.first)
-      prove if shared < earlier.first + earlier.size { is_taken[shared] }
-      prove if shared < part.first + part.size {
-        not is_taken[part.first..part.first + part.size][shared - part.first]
-      }
+      prove if shared < earlier.first + earlier.size { is_taken(before, shared) }
+      prove if shared < part.first + part.size { not is_taken(before, shared) }
     }
-
-    is_taken[part.first..part.first + part.size].fill(true)
   }
 
   true
