@@ -93,7 +93,7 @@ fn Batch.machine_for(edit self, cell: [u8]) -> Size {
 }
 
 inline fn load_of(units: Int, quantity: u32) -> Hours {
-  Hours.units(units.checked_mul(quantity) else fail Unusual {})
+  shop.yearly_load(Hours.units(units), quantity) else fail Unusual {}
 }
 
 fn Batch.add_any_rows(edit self, header: Header, rows: Str) {

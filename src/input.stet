@@ -94,6 +94,16 @@ fn Draft.add_machine(edit self, key: Str, take machine: Machine) {
 }
 
 fn Draft.add_operation(edit self, row: RoutingRow, line: Int, inventory: Inventory) {
+  // The row becomes its part's latest operation, whose load is the quantity times the hours.
+  claim if succeeds {
+    @parts.get(unicode.name_key(row.part)) is some(part)
+      and part.quantity == row.quantity
+      and part.steps.last() is some(step)
+      and step.operation.number == row.operation
+      and step.operation.load.units == row.quantity * row.hours.units
+      and step.operation.load.units >= 0
+  }
+
   part_key = key_of(row.part, "part", line)
   machine_key = key_of(row.machine, "machine", line)
   if row.hours < 0 { fail Mistake { line, message: "the hours are negative" } }
@@ -106,7 +116,7 @@ fn Draft.add_operation(edit self, row: RoutingRow, line: Int, inventory: Invento
     else fail Mistake { line, message: "{row.machine} isn't in the list of machines" }
 
   // Since a machine's total fits, so does any share of it that's added up later.
-  load = row.hours.mul_div(row.quantity, 1, :down) else fail too_many_hours(row.machine, line)
+  load = shop.yearly_load(row.hours, row.quantity) else fail too_many_hours(row.machine, line)
   used.load = used.load.checked_add(load) else fail too_many_hours(row.machine, line)
 
   edit part = @parts.get_or_insert_by(part_key, () => {

@@ -13,6 +13,18 @@ pub data Machine { name: Text, capacity: Hours }
 // `load` is the hours that this operation takes for a whole year's quantity.
 pub data Operation { number: Int, machine: Size, load: Hours }
 
+// The load of an operation that takes `hours` for each piece, or none if that's too large.
+pub inline fn yearly_load(hours: Hours, quantity: u32) -> Hours? {
+  spec exact = hours.units * quantity
+  claim if result is some(load) {
+    load.units == exact
+  } else {
+    not Int.min_value() <= exact <= Int.max_value()
+  }
+
+  Hours.units(try hours.units.checked_mul(quantity))
+}
+
 // `quantity` is in pieces a year.
 pub data Part { name: Text, quantity: u32, routing: List<Operation> } where routing.size > 0
 
@@ -204,10 +216,36 @@ pub fn Shop.checked(take packed: Packed) -> Shop? {
   Shop { machines, loads, parts, steps, details, names }
 }
 
+spec fn is_packed(operation: Operation, step: Step, quantity: u32, details: [Detail]) -> Bool {
+  step.machine() == operation.machine
+    and step.number(details) == operation.number
+    and step.units(quantity, details) == operation.load.units
+    and (step.detail_at() else -1) < details.size
+}
+
+// Whether an entry has this part's quantity and operations.
+spec fn Entry.holds(self, part: Part, steps: [Step], details: [Detail]) -> Bool {
+  @quantity == part.quantity
+    and @size == part.routing.size
+    and @first + @size <= steps.size
+    and every at, operation in part.routing {
+      is_packed(operation, steps[@first + at], @quantity, details)
+    }
+}
+
 // The caller sees that no machine's load is too large for Hours.
 pub fn Shop.of(take machines: List<Machine>, parts: [Part]) -> Shop {
+  claim result.machines == old machines and result.parts.size == parts.size
+  claim every at, part in parts { result.parts[at].holds(part, result.steps, result.details) }
+
   var packed = Packed { machines }
-  for part in parts {
+  for done, part in parts {
+    invariant packed.parts.size == done
+    invariant every at in 0..done {
+      packed.parts[at].holds(parts[at], packed.steps, packed.details)
+    }
+
+    spec first = packed.steps.size
     packed.parts.push(Entry {
       first: packed.steps.size,
       name_at: packed.names.size,
@@ -216,7 +254,16 @@ pub fn Shop.of(take machines: List<Machine>, parts: [Part]) -> Shop {
     })
 
     packed.names.extend("{part.name}\n")
-    for operation in part.routing {
+    for count, operation in part.routing {
+      invariant packed.steps.size == first + count
+      invariant every at in 0..done {
+        packed.parts[at].holds(parts[at], packed.steps, packed.details)
+      }
+
+      invariant every at in 0..count {
+        is_packed(part.routing[at], packed.steps[first + at], part.quantity, packed.details)
+      }
+
       packed.steps.push(Step.of(operation, part.quantity, edit packed.details))
     }
   }
