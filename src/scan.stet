@@ -1,4 +1,6 @@
 // Vector code that finds the cells of simple CSV rows, and reads a column of them at a time.
+part proofs/scan
+
 import masks
 
 // The text that's scanned at once. Wide loads run past it, so a window has a margin too.
@@ -117,46 +119,142 @@ inline fn low_bytes(count: u64) -> u64 {
   if count >= 8 { u64.max_value() } else { (u64(1) << Int((8 *% count) & 63)) -% 1 }
 }
 
+pub spec fn byte_of(word: u64, at: Int) -> Int {
+  if 0 <= at < 8 { Int((word >> (8 * at)) & 0xff) } else { 0 }
+}
+
+// The text of a cell that fits in a word.
+pub spec fn text_in(word: u64, size: Int) -> [u8] {
+  range_list(0, size).map(at => u8(byte_of(word, at)))
+}
+
 inline fn are_digits(values: u64) -> Bool {
+  claim result == every at in 0..8 { byte_of(values, at) <= 9 }
+
   ((values | (values +% each_byte * 0x76)) & (each_byte * 0x80)) == 0
 }
 
 // The number with these eight digits, of which the lowest byte has the first.
 inline fn number_of(digits: u64) -> u64 {
+  claim if every at in 0..8 { byte_of(digits, at) <= 9 } { result == value_of(digits, 0, 8) } by {
+    unfold value_of(digits, 0, 8) 9
+  }
+
   pairs = (digits *% 10 +% (digits >> 8)) & 0x00ff_00ff_00ff_00ff
   fours = (pairs *% 100 +% (pairs >> 16)) & 0x0000_ffff_0000_ffff
+  proof if every at in 0..8 { byte_of(digits, at) <= 9 } {
+    prove every at in 0..4 {
+      (pairs >> (16 * at)) & 0xffff == 10 * byte_of(digits, 2 * at) + byte_of(digits, 2 * at + 1)
+    } by bits
+
+    prove fours & 0xffff_ffff == 100 * (pairs & 0xffff) + ((pairs >> 16) & 0xffff) by bits
+    prove fours >> 32 == 100 * ((pairs >> 32) & 0xffff) + ((pairs >> 48) & 0xffff) by bits
+  }
+
   u64(u32.wrap(fours)) * 10_000 + (fours >> 32)
 }
 
 // What a lane gets if its cell isn't such a number.
 pub const unread = u64.max_value()
 
+inline fn number_in(word: u64, size: u16) -> u64 {
+  claim result == unread or (size <= 8 and text_in(word, size).parse_digits(10) == Int(result))
+
+  spare = 8 -% u64(size)
+  digits = (word ^ (each_byte * '0')) <<% Int((8 *% spare) & 63)
+  proof if spare < 8 and are_digits(digits) {
+    prove every at in 0..8 {
+      byte_of(digits, at) == if at < spare { 0 } else { byte_of(word, at - Int(spare)) ^ '0' }
+    } by {
+      cases size
+    }
+
+    digits_spell(digits, Int(spare), text_in(word, size))
+    zeros_before(digits, Int(spare), 8)
+  }
+
+  if (spare < 8) & are_digits(digits) { number_of(digits) } else { unread }
+}
+
 // Reads the cells that are just one to eight digits.
 pub inline fn Cells.read_numbers(self, edit numbers: Words) {
-  for k in 0..lanes {
-    spare = 8 -% u64(@sizes[k])
-    digits = (@words[k] ^ (each_byte * '0')) <<% Int((8 *% spare) & 63)
-    numbers[k] = if (spare < 8) & are_digits(digits) { number_of(digits) } else { unread }
+  claim every k, number in numbers {
+    number == unread
+      or (@sizes[k] <= 8 and text_in(@words[k], @sizes[k]).parse_digits(10) == Int(number))
   }
+
+  for k in 0..lanes { numbers[k] = number_in(@words[k], @sizes[k]) }
+}
+
+// Whether a cell's first `point` bytes are digits, any others are a mark and up to six more, and
+// they spell this many millionths.
+spec fn spells_with_point(cell: [u8], point: Int, mark: u8, millionths: Int) -> Bool {
+  0 <= point <= cell.size
+    and cell[..point].parse_digits(10) is some(whole)
+    and if point == cell.size {
+      millionths == whole * 1_000_000
+    } else {
+      places = cell[point + 1..]
+      cell[point] == mark
+        and places.size <= 6
+        and places.parse_digits(10) is some(fraction)
+        and millionths == whole * 1_000_000 + fraction * pow10(6 - places.size)
+    }
+}
+
+pub spec fn spells_millionths(cell: [u8], mark: u8, millionths: Int) -> Bool {
+  spells_with_point(cell, 1, mark, millionths) or spells_with_point(cell, 2, mark, millionths)
+}
+
+inline fn millionths_in(word: u64, size: u16, mark: u8) -> u64 {
+  claim result == unread
+    or (result < 100_000_000
+      and size <= 8
+      and spells_millionths(text_in(word, size), mark, Int(result)))
+
+  point = u64(mark ^ '0')
+  values = (word ^ (each_byte * '0')) & low_bytes(size)
+  has_one = (size == 1) | ((((values >> 8) & 0xff) == point) & (size > 2))
+  has_two = (size == 2) | ((((values >> 16) & 0xff) == point) & (size > 3))
+  digits = if has_one {
+    ((values & 0xff) << 8) | (values & ~u64(0xffff))
+  } else {
+    (values & 0xffff) | ((values >> 24) << 16)
+  }
+
+  is_read = (has_one | has_two) & (size <= 8) & are_digits(digits)
+  proof if is_read {
+    width = if has_one { 1 } else { 2 }
+    prove every at in 0..8 {
+      byte_of(values, at) == if at < size { byte_of(word, at) ^ '0' } else { 0 }
+    } by {
+      cases size
+    }
+
+    prove every at in 0..8 {
+      byte_of(digits, at)
+        == if at < 2 { byte_of(values, at - 2 + width) } else { byte_of(values, at - 1 + width) }
+    } by {
+      cases has_one
+    }
+
+    prove size == width or byte_of(word, width) == mark
+    digits_spell_millionths(digits, text_in(word, size), width, mark)
+  }
+
+  if is_read { number_of(digits) } else { unread }
 }
 
 // Reads the cells of up to eight bytes that are below 100, such as 12 or 0.125, in millionths.
 pub inline fn Cells.read_millionths(self, mark: u8, edit numbers: Words) {
-  point = u64(mark ^ '0')
-  for k in 0..lanes {
-    size = u64(@sizes[k])
-    values = (@words[k] ^ (each_byte * '0')) & low_bytes(size)
-    has_one = (size == 1) | ((((values >> 8) & 0xff) == point) & (size > 2))
-    has_two = (size == 2) | ((((values >> 16) & 0xff) == point) & (size > 3))
-    digits = if has_one {
-      ((values & 0xff) << 8) | (values & ~u64(0xffff))
-    } else {
-      (values & 0xffff) | ((values >> 24) << 16)
-    }
-
-    is_read = (has_one | has_two) & (size <= 8) & are_digits(digits)
-    numbers[k] = if is_read { number_of(digits) } else { unread }
+  claim every k, number in numbers {
+    number == unread
+      or (number < 100_000_000
+        and @sizes[k] <= 8
+        and spells_millionths(text_in(@words[k], @sizes[k]), mark, Int(number)))
   }
+
+  for k in 0..lanes { numbers[k] = millionths_in(@words[k], @sizes[k], mark) }
 }
 
 // The first `name_size` bytes of each name, padded with a byte that no text has.
