@@ -1,5 +1,5 @@
 // Vector code that finds the cells of simple CSV rows, and reads a column of them at a time.
-part proofs/scan
+part proofs/scan, proofs/split
 
 import masks
 
@@ -20,51 +20,147 @@ pub type Scan {
   has_returns: Bool = false,
   pub readonly rows: Size = 0,
 }
+  claim @separator is not '\n' | '\r' | '"' and @columns > 1
+  claim @starts.size == window_size + margin and @starts[0] == 0
 
 pub fn Scan.new(separator: u8, columns: Size) -> Scan {
+  require separator is not '\n' | '\r' | '"', columns > 1
+
   Scan { separator, columns, starts: List.filled(window_size + margin, 0) }
+}
+
+// Whether the cell with this number ends at the next separator, or at the next newline if it's the
+// last of its row. It has no quote, and a carriage return only just before that newline.
+spec fn Scan.has_cell(self, window: [u8], at: Int) -> Bool {
+  0 <= at < @starts.size - 1
+    and @starts[at] < @starts[at + 1] <= min(window.size, window_size)
+    and {
+      end = @starts[at + 1] - 1
+      window[end] == (if (at + 1) % @columns == 0 { '\n' } else { @separator })
+        and every offset in Int(@starts[at])..end {
+          byte = window[offset]
+          byte != @separator
+            and byte != '\n'
+            and byte != '"'
+            and (byte != '\r' or (@has_returns and window[offset + 1] == '\n'))
+        }
+    }
+}
+
+// Whether `starts` divides the first `rows` lines of the window into their cells.
+pub spec fn Scan.has_rows_of(self, window: [u8]) -> Bool {
+  every at in 0..@rows * @columns { @has_cell(window, at) }
 }
 
 // Finds the whole rows in the first `size` bytes. Returns false if there are none, or if there's a
 // quote, a stray carriage return or a row with the wrong number of cells.
 pub simd fn Scan.split(edit self, window: [u8], size: Size) -> Bool {
   require window.size == window_size + margin, size <= window_size
+  claim @columns == old @columns and @separator == old @separator
+  claim if result {
+    @has_rows_of(window) and @rows == window[..size].count(byte => byte == '\n')
+  }
 
   edit starts = @starts[..]
   var count: Size = 1, rows: Size = 0, odd: u64 = 0, any_returns: u64 = 0
-  for at in 0..size by 64 {
+  for block in 0..size.ceil_div(64) {
+    spec done = min(64 * block, size)
+
+    invariant are_starts(starts, count, window, @separator, done)
+    invariant rows == newlines_before(window, done)
+    invariant odd != 0 or is_simple(window, done, any_returns != 0)
+
+    at = 64 * block
     bytes = window[at..at + 65]
     wanted = if size - at >= 64 { u64.max_value() } else { (u64(1) << (size - at)) - 1 }
+    prove every k in 0..64 { has_bit(wanted, k) == (at + k < size) }
     newlines = masks.bitmask_x64(k => bytes[k] == '\n') & wanted
     unusual = masks.bitmask_x64(k => (bytes[k] == '"') | (bytes[k] == '\r')) & wanted
+    prove every k in 0..64 {
+      has_bit(newlines, k) == (at + k < size and window[at + k] == '\n')
+    }
+
+    prove every k in 0..64 {
+      has_bit(unusual, k) == (at + k < size and window[at + k] is '"' | '\r')
+    }
+
+    spec (was_odd, had_returns) = (odd, any_returns)
     if unusual != 0 {
       any_returns |= unusual
       odd |= unusual & ~masks.bitmask_x64(k => (bytes[k] == '\r') & (bytes[k + 1] == '\n'))
     }
 
-    // Storing a fixed number of offsets, needed or not, saves a branch that can't be predicted.
-    var ends = newlines | (masks.bitmask_x64(k => bytes[k] == @separator) & wanted)
-    (found, after) = (ends.count_ones(), u16(at + 1))
-    edit next = starts[count..count + 64]
-    for k in 0..12 {
-      next[k] = after + u16(ends.trailing_zeros())
-      ends &= ends -% 1
+    prove if odd == 0 {
+      was_odd == 0 and every k in 0..64 {
+        if has_bit(unusual, k) {
+          any_returns != 0 and window[at + k] == '\r' and window[at + k + 1] == '\n'
+        }
+      }
     }
 
-    for k in 12..found {
-      next[k] = after + u16(ends.trailing_zeros())
-      ends &= ends -% 1
+    prove had_returns == 0 or any_returns != 0
+    prove if odd == 0 {
+      every offset in at..min(at + 64, size) {
+        window[offset] is not '"' | '\r' or has_bit(unusual, offset - at)
+      }
     }
 
-    count += found
+    ends = newlines | (masks.bitmask_x64(k => bytes[k] == @separator) & wanted)
+    prove every k in 0..64 {
+      has_bit(ends, k) == (at + k < size and is_end(window, @separator, at + k))
+    }
+
+    spec (before, first) = (starts, count)
+    count += store_offsets(edit starts[count..count + 64], ends, u16(at + 1))
+    proof {
+      more_starts(before, starts, first, count, window, @separator, at, min(at + 64, size), ends)
+      ones_are_newlines(newlines, window, at, min(64, size - at))
+    }
+
     rows += newlines.count_ones()
   }
 
   if odd != 0 or rows == 0 or rows * @columns >= count { return false }
   (@rows, @has_returns) = (rows, any_returns != 0)
   var endings: u8 = 0
-  for row in 1..=rows { endings |= window[starts[row * @columns] - 1] ^ '\n' }
+  for row in 1..rows + 1 {
+    invariant endings != 0
+      or every earlier in 1..row { ends_line(starts, window, earlier * @columns) }
+
+    endings |= window[starts[row * @columns] - 1] ^ '\n'
+  }
+
+  proof if endings == 0 { rows_are_whole(self, count, window, size) }
   endings == 0
+}
+
+// Stores `base` plus the position of each set bit, and returns how many there are.
+inline fn store_offsets(edit offsets: [u16], bits: u64, base: u16) -> Size {
+  require offsets.size == 64, base <= window_size
+  claim are_offsets(offsets, result, bits, base, 64)
+
+  // Storing a fixed number of offsets, needed or not, saves a branch that can't be predicted.
+  found = bits.count_ones()
+  var rest = bits
+  for k in 0..12 {
+    invariant has_stored(offsets, k, bits, base, rest)
+
+    spec before = offsets
+    offsets[k] = base + u16(rest.trailing_zeros())
+    proof one_more_offset(before, offsets, k, bits, base, rest)
+    rest &= rest -% 1
+  }
+
+  for k in 12..max(found, 12) {
+    invariant has_stored(offsets, k, bits, base, rest)
+
+    spec before = offsets
+    offsets[k] = base + u16(rest.trailing_zeros())
+    proof one_more_offset(before, offsets, k, bits, base, rest)
+    rest &= rest -% 1
+  }
+
+  found
 }
 
 // Where a row starts, which for the row after the last is where they end.
