@@ -3,7 +3,7 @@
 import csv
 import masks
 import ./input { RoutingRow }
-import ./scan { Cells, Names, Scan, Words, lanes, name_size, unread }
+import ./scan { Cells, Names, Scan, Words, has_bit, lanes, name_size, unread }
 import ./shop { Detail, Entry, Hours, Operation, Step, max_number }
 
 // The routings need the careful reader.
@@ -20,12 +20,15 @@ pub type Header {
   machine: Size,
   hours: Size,
 }
+  claim every column in [@part, @quantity, @operation, @machine, @hours] { column < @column_count }
+
+fn column_of(names: [Text], name: Str) -> Size { names.find(name) else fail Unusual {} }
 
 pub fn Header.new(line: Str, separator: csv.Separator) -> Header {
   names = input.open_rows(line, separator).names catch _ { fail Unusual {} }
-  [part, quantity, operation, machine, hours] = [
-    "part", "quantity", "operation", "machine", "hours",
-  ].filter_map(name => names.find(name)) else fail Unusual {}
+  part = column_of(names, "part")
+  (quantity, operation) = (column_of(names, "quantity"), column_of(names, "operation"))
+  (machine, hours) = (column_of(names, "machine"), column_of(names, "hours"))
   Header { line, separator, column_count: names.size, part, quantity, operation, machine, hours }
 }
 
@@ -175,10 +178,29 @@ type Rows {
   last_number: u64 = unread,
 }
 
-inline fn Rows.lanes_in_use(self) -> u64 { u64.max_value() >> (lanes - @count) }
+// Whether the rows are some of those that the scan found in the window.
+spec fn Rows.are_in(self, header: Header, window: [u8]) -> Bool {
+  @scan.has_rows_of(window)
+    and @scan.columns == header.column_count
+    and @first + @count <= @scan.rows
+    and 0 < @count <= lanes
+}
+
+spec fn Rows.are_same_as(self, other: Rows) -> Bool {
+  @scan == other.scan and @first == other.first and @count == other.count
+}
+
+inline fn Rows.lanes_in_use(self) -> u64 {
+  claim every k in 0..lanes { has_bit(result, k) == (k < @count) }
+
+  u64.max_value() >> (lanes - @count)
+}
 
 // Returns false if a number isn't just digits.
 inline fn Rows.read_numbers(edit self, header: Header, window: [u8]) -> Bool {
+  proved require @are_in(header, window)
+  claim @are_same_as(old self)
+
   mark: u8 = if input.decimal_mark(header.separator) is :comma { ',' } else { '.' }
   @scan.load(window, @first, @count, header.operation, edit @cells)
   @cells.read_numbers(edit @numbers)
@@ -193,6 +215,10 @@ inline fn Rows.read_numbers(edit self, header: Header, window: [u8]) -> Bool {
 
   @long.clear()
   while long != 0 {
+    invariant every k in 0..lanes {
+      if has_bit(long, k) { k < @count }
+    }
+
     k = masks.first_set_bit(long)
     long = masks.clear_first_set_bit(long)
     number = @scan.cell(window, @first + k, header.operation).parse_digits(10) else return false
@@ -207,6 +233,9 @@ inline fn Rows.read_numbers(edit self, header: Header, window: [u8]) -> Bool {
 }
 
 inline fn Rows.start_runs(edit self, header: Header, window: [u8], edit batch: Batch) {
+  proved require @are_in(header, window)
+  claim @are_same_as(old self)
+
   @scan.load(window, @first, @count, header.part, edit @cells)
   @cells.read_names(window, @count, edit @names)
   (heads, tails) = (@names.heads, @names.tails)
@@ -240,6 +269,9 @@ inline fn Rows.start_runs(edit self, header: Header, window: [u8], edit batch: B
 }
 
 inline fn Rows.add_steps(edit self, header: Header, window: [u8], edit batch: Batch) {
+  proved require @are_in(header, window)
+  claim @are_same_as(old self)
+
   @scan.load(window, @first, @count, header.machine, edit @cells)
   @cells.read_names(window, @count, edit @names)
 
@@ -290,9 +322,14 @@ simd fn Batch.add_simple_rows(
 ) -> Size {
   var rows = Rows { scan: Scan(header.separator, header.column_count) }, at = first
   while at < end {
+    invariant rows.scan.columns == header.column_count
+
     window = bytes[at..at + margin]
     if not rows.scan.split(window, min(end - at, scan.window_size)) { break }
+    spec found = rows.scan
     for row in 0..rows.scan.rows by lanes {
+      invariant rows.scan == found
+
       (rows.first, rows.count) = (row, min(rows.scan.rows - row, lanes))
       if not rows.read_numbers(header, window) { return at + rows.scan.start_of(row) }
       rows.start_runs(header, window, edit self)

@@ -12,10 +12,12 @@ pub const lanes = 64
 // A word for each of `lanes` rows.
 pub type Words = [u64; lanes]
 
+pub spec fn has_bit(mask: u64, k: Int) -> Bool { 0 <= k < 64 and ((mask >> k) & 1) == 1 }
+
 // `starts` has the offset of each cell, row by row, and then that of the next row.
 pub type Scan {
   separator: u8,
-  columns: Size,
+  pub readonly columns: Size,
   starts: List<u16>,
   has_returns: Bool = false,
   pub readonly rows: Size = 0,
@@ -166,7 +168,19 @@ inline fn store_offsets(edit offsets: [u16], bits: u64, base: u16) -> Size {
 // Where a row starts, which for the row after the last is where they end.
 pub inline fn Scan.start_of(self, row: Size) -> Size { @starts[row * @columns] }
 
+// A cell's text, without the separator or the line ending after it.
+pub spec fn Scan.text(self, window: [u8], row: Int, column: Int) -> [u8] {
+  at = row * @columns + column
+  if not @has_cell(window, at) { return [] }
+  (start, end) = (Int(@starts[at]), @starts[at + 1] - 1)
+  if start < end and window[end - 1] == '\r' { window[start..end - 1] } else { window[start..end] }
+}
+
 pub inline fn Scan.cell(self, window: [u8], row: Size, column: Size) -> [u8] {
+  proved require @has_rows_of(window) and row < @rows and column < @columns
+  claim result == @text(window, row, column)
+
+  proof cell_is_found(self, window, row, column)
   at = row * @columns + column
   cell = window[@starts[at]..@starts[at + 1] - 1]
   if @has_returns { cell.strip_suffix("\r") else cell } else { cell }
@@ -177,6 +191,14 @@ pub data Cells {
   starts: [u16; lanes] = [0; lanes],
   sizes: [u16; lanes] = [0; lanes],
   words: Words = [0; lanes],
+}
+
+// Whether a lane has the place, the size and the first bytes of this text.
+pub spec fn Cells.holds(self, k: Int, window: [u8], text: [u8]) -> Bool {
+  0 <= k < lanes
+    and @sizes[k] == text.size
+    and window.slice(@starts[k], @starts[k] + text.size) == text
+    and every at in 0..min(text.size, 8) { byte_of(@words[k], at) == text[at] }
 }
 
 // Loads `count` cells. The other lanes keep what they had, and what's worked out for them is
@@ -190,22 +212,45 @@ pub inline fn Scan.load(
   edit cells: Cells,
 ) {
   require window.size == window_size + margin, count <= lanes
+  proved require @has_rows_of(window) and first_row + count <= @rows and column < @columns
+  claim every k in 0..count { cells.holds(k, window, @text(window, first_row + k, column)) }
 
   (starts, columns) = (@starts[..], @columns)
   var at = first_row * columns + column
   for k in 0..count {
+    invariant at == (first_row + k) * columns + column
+    invariant every j in 0..k {
+      @is_loaded(cells, j, window, first_row + j, column)
+        and cells.sizes[j] == @end_of(first_row + j, column)
+    }
+
+    proof cell_is_found(self, window, first_row + k, column)
     (cells.sizes[k], cells.starts[k]) = (starts[at + 1], starts[at])
     cells.words[k] = window.load_le64(starts[at])
     at += columns
   }
 
+  spec loaded = cells
   if @has_returns and column == columns - 1 {
     for k in 0..count {
+      invariant every j in 0..count {
+        cells.sizes[j] == loaded.sizes[j] - Int(j < k and window.get(loaded.sizes[j] - 2) == '\r')
+      }
+
       cells.sizes[k] -= u16(window[Int(cells.sizes[k]) - 2] == '\r')
     }
   }
 
+  prove every k in 0..count {
+    cells.sizes[k] == cells.starts[k] + @text(window, first_row + k, column).size + 1
+  } by {
+    text_ends(self, window, first_row + k, column)
+  }
+
   for k in 0..lanes { cells.sizes[k] -%= cells.starts[k] +% 1 }
+  prove every k in 0..count { cells.holds(k, window, @text(window, first_row + k, column)) } by {
+    text_ends(self, window, first_row + k, column)
+  }
 }
 
 const each_byte: u64 = 0x0101_0101_0101_0101
@@ -358,16 +403,71 @@ pub data Names { heads: Words = [0; lanes], tails: Words = [0; lanes] }
 
 pub const name_size = 16
 
+// Whether these are the two words of a name.
+pub spec fn are_words_of(head: u64, tail: u64, name: [u8]) -> Bool {
+  every at in 0..8 {
+    byte_of(head, at) == (name.get(at) else 0xff)
+      and byte_of(tail, at) == (name.get(at + 8) else 0xff)
+  }
+}
+
+// Short names have the same words only if they're the same.
+pub proof fn words_tell_names_apart(head: u64, tail: u64, a: [u8], b: [u8]) {
+  require a.size <= name_size, b.size <= name_size, not a.has(0xff), not b.has(0xff)
+  require are_words_of(head, tail, a), are_words_of(head, tail, b)
+  claim a == b
+
+  prove every at in 0..16 { (a.get(at) else 0xff) == (b.get(at) else 0xff) } by {
+    prove byte_of(head, at) >= 0 and byte_of(tail, at - 8) >= 0
+    cases at
+  }
+
+  prove a.size == b.size by {
+    prove (a.get(min(a.size, b.size)) else 0xff) == (b.get(min(a.size, b.size)) else 0xff)
+  }
+}
+
+inline fn padded(word: u64, size: u64) -> u64 {
+  claim every at in 0..8 {
+    byte_of(result, at) == if at < size { byte_of(word, at) } else { 0xff }
+  }
+
+  word | ~low_bytes(size)
+}
+
 pub inline fn Cells.read_names(self, window: [u8], count: Size, edit names: Names) {
   require window.size == window_size + margin, count <= lanes
+  claim every k in 0..count {
+    if window.slice(@starts[k], @starts[k] + @sizes[k]) is some(name) and @holds(k, window, name) {
+      are_words_of(names.heads[k], names.tails[k], name)
+    }
+  }
 
   if masks.bitmask_x64(k => @sizes[k] > 8) != 0 {
-    for k in 0..count { names.tails[k] = window.load_le64(@starts[k] + 8) }
+    for k in 0..count {
+      invariant every j in 0..k { is_word_at(names.tails[j], window, @starts[j] + 8) }
+
+      names.tails[k] = window.load_le64(@starts[k] + 8)
+    }
+  }
+
+  spec tails = names.tails
+  prove every k in 0..count {
+    @sizes[k] <= 8 or is_word_at(tails[k], window, @starts[k] + 8)
   }
 
   for k in 0..lanes {
+    invariant every j in 0..lanes {
+      if j < k {
+        names.heads[j] == padded(@words[j], @sizes[j])
+          and names.tails[j] == padded(tails[j], max(@sizes[j], 8) - 8)
+      } else {
+        names.tails[j] == tails[j]
+      }
+    }
+
     size = u64(@sizes[k])
-    names.heads[k] = @words[k] | ~low_bytes(size)
-    names.tails[k] |= ~low_bytes(max(size, 8) - 8)
+    names.heads[k] = padded(@words[k], size)
+    names.tails[k] = padded(names.tails[k], max(size, 8) - 8)
   }
 }

@@ -1,8 +1,6 @@
 // Why the masks of a window's separators and newlines give its cells.
 part of scan
 
-spec fn has_bit(mask: u64, k: Int) -> Bool { 0 <= k < 64 and ((mask >> k) & 1) == 1 }
-
 // Whether the first `count` offsets are those of the set bits before `end`, in order.
 spec fn are_offsets(offsets: [u16], count: Int, bits: u64, base: Int, end: Int) -> Bool {
   0 <= count <= min(offsets.size, end)
@@ -194,4 +192,41 @@ proof fn whole_rows_end(starts: [u16], window: [u8], columns: Int, rows: Int, at
     prove 1 <= row <= rows
     prove ends_line(starts, window, row * columns)
   }
+}
+
+proof fn cell_is_found(scan: Scan, window: [u8], row: Int, column: Int) {
+  require scan.has_rows_of(window), 0 <= row < scan.rows, 0 <= column < scan.columns
+
+  spec at = row * scan.columns + column
+  claim 0 <= at < scan.rows * scan.columns and scan.has_cell(window, at)
+  claim ((at + 1) % scan.columns == 0) == (column == scan.columns - 1)
+  claim column == 0 or (at % scan.columns != 0 and scan.has_cell(window, at - 1))
+
+  scaling_keeps_order(row, scan.rows, scan.columns)
+}
+
+spec fn is_word_at(word: u64, window: [u8], start: Int) -> Bool {
+  0 <= start <= window.size - 8 and every at in 0..8 { byte_of(word, at) == window[start + at] }
+}
+
+spec fn Scan.end_of(self, row: Int, column: Int) -> Int {
+  Int(@starts.get(row * @columns + column + 1) else 0)
+}
+
+spec fn Scan.is_loaded(self, cells: Cells, k: Int, window: [u8], row: Int, column: Int) -> Bool {
+  0 <= k < lanes
+    and @starts.get(row * @columns + column) == cells.starts[k]
+    and is_word_at(cells.words[k], window, cells.starts[k])
+}
+
+// Only the last cell of a row can end with a carriage return.
+proof fn text_ends(scan: Scan, window: [u8], row: Int, column: Int) {
+  require scan.has_rows_of(window), 0 <= row < scan.rows, 0 <= column < scan.columns
+
+  spec end = scan.end_of(row, column)
+  spec has_return = scan.has_returns and column == scan.columns - 1 and window.get(end - 2) == '\r'
+  claim scan.starts.get(row * scan.columns + column) is some(start)
+    and window.slice(start, end - 1 - Int(has_return)) == scan.text(window, row, column)
+
+  cell_is_found(scan, window, row, column)
 }
