@@ -1,9 +1,14 @@
 // Reads a piece of the routings quickly. It accepts only what `input` would, and leaves it to that
 // module to say what's wrong with the rest.
+part proofs/batch
+
 import csv
 import masks
 import ./input { RoutingRow }
-import ./scan { Cells, Names, Scan, Words, has_bit, lanes, name_size, unread }
+import ./scan {
+  Cells, Names, Scan, Words, has_bit, lanes, name_size, spells_millionths, spells_with_point,
+  text_in, unread,
+}
 import ./shop { Detail, Entry, Hours, Operation, Step, max_number }
 
 // The routings need the careful reader.
@@ -153,10 +158,25 @@ fn Recent.machine(edit self, head: u64, tail: u64, cell: [u8], edit batch: Batch
 }
 
 // The billionths of an hour in a cell of just digits, and perhaps a decimal mark.
+spec fn spelled_units(cell: [u8], mark: u8) -> Int? {
+  point = cell.find(mark) else cell.size
+  whole = (try cell[..point].parse_digits(10)) * 1_000_000_000
+  if point == cell.size { return whole }
+  places = cell[point + 1..]
+  if places.size > 9 {
+    none
+  } else {
+    whole + (try places.parse_digits(10)) * pow10(9 - places.size)
+  }
+}
+
 fn units_in(cell: [u8], mark: u8) -> Int? {
+  claim result is none or result == spelled_units(cell, mark)
+
   (whole, after) = cell.cut(mark)
   places = after else "0".bytes
   if places.size > 9 { return none }
+  prove Int(10).power(9 - places.size) == pow10(9 - places.size) by { cases places.size }
   fraction = (try places.parse_digits(10)) * Int(10).pow(9 - places.size)
   (try (try whole.parse_digits(10)).checked_mul(1_000_000_000)).checked_add(fraction)
 }
@@ -190,28 +210,76 @@ spec fn Rows.are_same_as(self, other: Rows) -> Bool {
   @scan == other.scan and @first == other.first and @count == other.count
 }
 
+spec fn Rows.has_numbers_of(self, other: Rows) -> Bool {
+  @numbers == other.numbers
+    and @quantities == other.quantities
+    and @millionths == other.millionths
+    and @long == other.long
+}
+
 inline fn Rows.lanes_in_use(self) -> u64 {
   claim every k in 0..lanes { has_bit(result, k) == (k < @count) }
 
   u64.max_value() >> (lanes - @count)
 }
 
+inline fn Header.mark(self) -> u8 {
+  if input.decimal_mark(@separator) is :comma { ',' } else { '.' }
+}
+
+// The number in one of the cells of the row in lane `k`, and the row's hours.
+spec fn Rows.number_at(self, window: [u8], k: Int, column: Int) -> Int? {
+  @scan.text(window, @first + k, column).parse_digits(10)
+}
+
+spec fn Rows.units_at(self, header: Header, window: [u8], k: Int) -> Int? {
+  spelled_units(@scan.text(window, @first + k, header.hours), header.mark())
+}
+
+spec fn Rows.has_whole_numbers(self, header: Header, window: [u8], k: Int) -> Bool {
+  0 <= k < lanes
+    and @number_at(window, k, header.operation) == Int(@numbers[k])
+    and @number_at(window, k, header.quantity) == Int(@quantities[k])
+    and @quantities[k] <= u32.max_value()
+}
+
+// Whether a lane has its row's numbers, and they fit in a step.
+spec fn Rows.is_short(self, header: Header, window: [u8], k: Int) -> Bool {
+  @has_whole_numbers(header, window, k)
+    and @numbers[k] <= max_number
+    and @millionths[k] < 100_000_000
+    and @units_at(header, window, k) == 1000 * @millionths[k]
+}
+
+// Whether every row has been read, apart from those with a bit in `pending`.
+spec fn Rows.are_read(self, header: Header, window: [u8], pending: u64) -> Bool {
+  (every (k, units) in @long {
+    k < @count
+      and not has_bit(pending, k)
+      and @has_whole_numbers(header, window, k)
+      and @units_at(header, window, k) == units
+  })
+    and every k in 0..@count {
+      has_bit(pending, k) or @is_short(header, window, k) or any (row, _) in @long { row == k }
+    }
+}
+
 // Returns false if a number isn't just digits.
 inline fn Rows.read_numbers(edit self, header: Header, window: [u8]) -> Bool {
   proved require @are_in(header, window)
   claim @are_same_as(old self)
+  claim if result { @are_read(header, window, 0) }
 
-  mark: u8 = if input.decimal_mark(header.separator) is :comma { ',' } else { '.' }
-  @scan.load(window, @first, @count, header.operation, edit @cells)
-  @cells.read_numbers(edit @numbers)
-  @scan.load(window, @first, @count, header.quantity, edit @cells)
-  @cells.read_numbers(edit @quantities)
-  @scan.load(window, @first, @count, header.hours, edit @cells)
-  @cells.read_millionths(mark, edit @millionths)
-
+  @read_short_numbers(header, window)
   var long = @lanes_in_use() & masks.bitmask_x64(k => {
     (@numbers[k] > max_number) | (@quantities[k] == unread) | (@millionths[k] == unread)
   })
+
+  prove every k in 0..lanes {
+    has_bit(long, k)
+      == (k < @count
+        and (@numbers[k] > max_number or @quantities[k] == unread or @millionths[k] == unread))
+  }
 
   @long.clear()
   while long != 0 {
@@ -219,11 +287,18 @@ inline fn Rows.read_numbers(edit self, header: Header, window: [u8]) -> Bool {
       if has_bit(long, k) { k < @count }
     }
 
+    invariant @are_read(header, window, long)
+
     k = masks.first_set_bit(long)
+    spec before = long
     long = masks.clear_first_set_bit(long)
+    prove has_bit(before, k) and every other in 0..lanes {
+      has_bit(long, other) == (has_bit(before, other) and other != k)
+    }
+
     number = @scan.cell(window, @first + k, header.operation).parse_digits(10) else return false
     quantity = @scan.cell(window, @first + k, header.quantity).parse_digits_max(10, u32.max_value())
-    units = units_in(@scan.cell(window, @first + k, header.hours), mark) else return false
+    units = units_in(@scan.cell(window, @first + k, header.hours), header.mark()) else return false
     (@numbers[k], @quantities[k], @millionths[k]) =
       (u64(number), u64(quantity else return false), 0)
     @long.push((k, units))
@@ -232,9 +307,49 @@ inline fn Rows.read_numbers(edit self, header: Header, window: [u8]) -> Bool {
   true
 }
 
-inline fn Rows.start_runs(edit self, header: Header, window: [u8], edit batch: Batch) {
+inline fn Rows.read_short_numbers(edit self, header: Header, window: [u8]) {
   proved require @are_in(header, window)
   claim @are_same_as(old self)
+  claim every k in 0..@count {
+    @numbers[k] > max_number
+      or @quantities[k] == unread
+      or @millionths[k] == unread
+      or @is_short(header, window, k)
+  }
+
+  @scan.load(window, @first, @count, header.operation, edit @cells)
+  @cells.read_numbers(edit @numbers)
+  prove every k in 0..@count {
+    @numbers[k] == unread or @number_at(window, k, header.operation) == Int(@numbers[k])
+  } by {
+    word_has_text(@cells, k, window, @scan.text(window, @first + k, header.operation))
+  }
+
+  @scan.load(window, @first, @count, header.quantity, edit @cells)
+  @cells.read_numbers(edit @quantities)
+  prove every k in 0..@count {
+    @quantities[k] == unread or @number_at(window, k, header.quantity) == Int(@quantities[k])
+  } by {
+    word_has_text(@cells, k, window, @scan.text(window, @first + k, header.quantity))
+  }
+
+  @scan.load(window, @first, @count, header.hours, edit @cells)
+  @cells.read_millionths(header.mark(), edit @millionths)
+  prove every k in 0..@count {
+    @millionths[k] == unread or @units_at(header, window, k) == 1000 * @millionths[k]
+  } by {
+    word_has_text(@cells, k, window, @scan.text(window, @first + k, header.hours))
+    millionths_are_units(
+      @scan.text(window, @first + k, header.hours),
+      header.mark(),
+      Int(@millionths[k]),
+    )
+  }
+}
+
+inline fn Rows.start_runs(edit self, header: Header, window: [u8], edit batch: Batch) {
+  proved require @are_in(header, window)
+  claim @are_same_as(old self) and @has_numbers_of(old self)
 
   @scan.load(window, @first, @count, header.part, edit @cells)
   @cells.read_names(window, @count, edit @names)
@@ -268,9 +383,15 @@ inline fn Rows.start_runs(edit self, header: Header, window: [u8], edit batch: B
   @last_number = @numbers[@count - 1]
 }
 
-inline fn Rows.add_steps(edit self, header: Header, window: [u8], edit batch: Batch) {
+// Each row's machine, as a position in the batch's `spellings`.
+inline fn Rows.find_machines(
+  edit self,
+  header: Header,
+  window: [u8],
+  edit batch: Batch,
+) -> [u32; lanes] {
   proved require @are_in(header, window)
-  claim @are_same_as(old self)
+  claim @are_same_as(old self) and @has_numbers_of(old self)
 
   @scan.load(window, @first, @count, header.machine, edit @cells)
   @cells.read_names(window, @count, edit @names)
@@ -297,14 +418,72 @@ inline fn Rows.add_steps(edit self, header: Header, window: [u8], edit batch: Ba
     machines[k] = @recent.machine(@names.heads[k], @names.tails[k], cell, edit batch)
   }
 
-  var steps = [Step { bits: 0 }; lanes]
-  for k in 0..lanes {
-    steps[k] = Step.of_fields(u64(machines[k]), @numbers[k], @millionths[k])
+  machines
+}
+
+// Whether a step has its row's operation number, and a load of the row's quantity times its hours.
+spec fn Rows.is_step_of(
+  self,
+  header: Header,
+  window: [u8],
+  k: Int,
+  step: Step,
+  details: [Detail],
+) -> Bool {
+  @number_at(window, k, header.operation) == step.number(details)
+    and @number_at(window, k, header.quantity) is some(quantity)
+    and 0 <= quantity <= u32.max_value()
+    and @units_at(header, window, k) is some(units)
+    and step.units(u32(quantity), details) == quantity * units
+    and (step.detail_at() else -1) < details.size
+}
+
+inline fn Rows.add_steps(
+  self,
+  header: Header,
+  window: [u8],
+  machines: [u32; lanes],
+  edit batch: Batch,
+) {
+  proved require @count <= lanes and @are_read(header, window, 0)
+  claim if succeeds {
+    first = old batch.steps.size
+    (old batch.steps).is_prefix_of(batch.steps)
+      and (old batch.details).is_prefix_of(batch.details)
+      and batch.steps.size == first + @count
+      and every k in 0..@count {
+        @is_step_of(header, window, k, batch.steps[first + k], batch.details)
+      }
   }
 
-  for (k, units) in @long {
-    (machine, quantity) = (Size(machines[k]), u32(@quantities[k]))
-    operation = Operation { number: Int(@numbers[k]), machine, load: load_of(units, quantity) }
+  var steps = [Step { bits: 0 }; lanes]
+  for k in 0..lanes {
+    invariant every j in 0..k {
+      if @is_short(header, window, j) { @is_step_of(header, window, j, steps[j], batch.details) }
+    }
+
+    steps[k] = Step.of_fields(u64(machines[k]), @numbers[k], @millionths[k])
+    proof if @is_short(header, window, k) {
+      quantity = u32(@quantities[k])
+      prove steps[k].units(quantity, []) == quantity * @millionths[k] * 1000
+      prove steps[k].units(quantity, batch.details) == quantity * (1000 * @millionths[k])
+      prove @is_step_of(header, window, k, steps[k], batch.details)
+    }
+  }
+
+  for done, (k, units) in @long {
+    invariant (old batch.details).is_prefix_of(batch.details)
+    invariant every j in 0..@count {
+      @is_step_of(header, window, j, steps[j], batch.details)
+        or any at in done..@long.size { @long[at].0 == j }
+    }
+
+    quantity = u32(@quantities[k])
+    operation = Operation {
+      number: Int(@numbers[k]),
+      machine: machines[k],
+      load: load_of(units, quantity),
+    }
 
     steps[k] = Step.of(operation, quantity, edit batch.details)
   }
@@ -333,7 +512,8 @@ simd fn Batch.add_simple_rows(
       (rows.first, rows.count) = (row, min(rows.scan.rows - row, lanes))
       if not rows.read_numbers(header, window) { return at + rows.scan.start_of(row) }
       rows.start_runs(header, window, edit self)
-      rows.add_steps(header, window, edit self)
+      machines = rows.find_machines(header, window, edit self)
+      rows.add_steps(header, window, machines, edit self)
     }
 
     at += rows.scan.start_of(rows.scan.rows)

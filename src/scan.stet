@@ -299,7 +299,8 @@ inline fn number_of(digits: u64) -> u64 {
 pub const unread = u64.max_value()
 
 inline fn number_in(word: u64, size: u16) -> u64 {
-  claim result == unread or (size <= 8 and text_in(word, size).parse_digits(10) == Int(result))
+  claim result == unread
+    or (result < 100_000_000 and size <= 8 and text_in(word, size).parse_digits(10) == Int(result))
 
   spare = 8 -% u64(size)
   digits = (word ^ (each_byte * '0')) <<% Int((8 *% spare) & 63)
@@ -312,6 +313,7 @@ inline fn number_in(word: u64, size: u16) -> u64 {
 
     digits_spell(digits, Int(spare), text_in(word, size))
     zeros_before(digits, Int(spare), 8)
+    prove pow10(size) <= 100_000_000 by { cases size }
   }
 
   if (spare < 8) & are_digits(digits) { number_of(digits) } else { unread }
@@ -321,7 +323,9 @@ inline fn number_in(word: u64, size: u16) -> u64 {
 pub inline fn Cells.read_numbers(self, edit numbers: Words) {
   claim every k, number in numbers {
     number == unread
-      or (@sizes[k] <= 8 and text_in(@words[k], @sizes[k]).parse_digits(10) == Int(number))
+      or (number < 100_000_000
+        and @sizes[k] <= 8
+        and text_in(@words[k], @sizes[k]).parse_digits(10) == Int(number))
   }
 
   for k in 0..lanes { numbers[k] = number_in(@words[k], @sizes[k]) }
@@ -329,7 +333,7 @@ pub inline fn Cells.read_numbers(self, edit numbers: Words) {
 
 // Whether a cell's first `point` bytes are digits, any others are a mark and up to six more, and
 // they spell this many millionths.
-spec fn spells_with_point(cell: [u8], point: Int, mark: u8, millionths: Int) -> Bool {
+pub spec fn spells_with_point(cell: [u8], point: Int, mark: u8, millionths: Int) -> Bool {
   0 <= point <= cell.size
     and cell[..point].parse_digits(10) is some(whole)
     and if point == cell.size {

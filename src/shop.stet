@@ -87,16 +87,21 @@ pub const max_number = (1 << (detail_bits - time_bits)) - 1
 
 // The caller sees that they fit, as vector code does for a row of them at once.
 pub inline fn Step.of_fields(machine: u64, number: u64, millionths: u64) -> Step {
-  claim if machine < 1 << (64 - machine_shift)
-      and number <= max_number
-      and millionths < 1 << time_bits {
-    result.machine() == machine
+  claim if number <= max_number and millionths < 1 << time_bits {
+    (result.machine() == machine or machine >= 1 << (64 - machine_shift))
       and result.detail_at() is none
       and result.number([]) == number
       and every quantity: u32 { result.units(quantity, []) == quantity * millionths * 1000 }
   }
 
-  Step { bits: (machine <<% machine_shift) | (number <<% time_bits) | millionths }
+  step = Step { bits: (machine <<% machine_shift) | (number <<% time_bits) | millionths }
+  proof if number <= max_number and millionths < 1 << time_bits {
+    prove step.bits & (2 * has_detail - 1) == (number << time_bits) + millionths by bits
+    prove step.work() == (number << time_bits) + millionths
+    prove step.work() % (1 << time_bits) == millionths
+  }
+
+  step
 }
 
 // Adds to `details` if the operation needs it.
