@@ -3,9 +3,11 @@
 // A machine's usage mask has a bit for each part, and vector code adds up the quantities under two
 // masks at once. It takes a tile of alike parts at a time. Most machines have hardly any bits in a
 // tile, and those few are added singly.
+part proofs/machine_likeness
+
 import parallel
 import ./clusters { Cluster, User }
-import ./usage { Table, Totals, Usage, lanes, rows }
+import ./usage { Table, Totals, Usage, block_size, lanes, max_blocks, rows, weighted }
 
 const parts_per_tile = 4096
 
@@ -16,19 +18,39 @@ const busy_share = 32
 inline fn pair_at(a: Size, b: Size) -> Size { max(a, b) * (max(a, b) + 1) / 2 + min(a, b) }
 
 // The yearly pieces that visit both machines.
-simd fn volume_under(table: Table, a: Size, b: Size) -> Int {
+simd fn volume_under(table: Table, a: u32, b: u32) -> Int {
+  spec blocks = table.machine_counts.size
+  proved require table.is_sound() and blocks <= max_blocks
+  claim result == table.lots.sum(lot => {
+    used = table.usage.machines_at(lot.part)
+    if used.has(a) and used.has(b) { Int(lot.quantity) } else { 0 }
+  })
+
   var volume = 0
   for half, volumes in table.volumes {
-    var totals = [Totals {}; 2]
+    invariant volume
+      == (if half > 0 { half_under(table, a, b, 0, blocks * block_size) } else { 0 })
+        + (if half > 1 { 65_536 * half_under(table, a, b, 1, blocks * block_size) } else { 0 })
+
+    var totals = [Totals(); 2]
     for block, bytes in volumes {
+      invariant totals[0].adds + totals[1].adds == rows * block
+      invariant totals[0].value() + totals[1].value()
+        == half_under(table, a, b, half, block * block_size)
+
       masks = table.masks.chunk(block, table.machine_count)
       for row in 0..rows {
+        invariant totals[0].adds + totals[1].adds == rows * block + row
+        invariant totals[0].value() + totals[1].value()
+          == half_under(table, a, b, half, block * block_size + row * lanes)
+
         both = masks[a][row] & masks[b][row]
         var weights = [u8(0); lanes]
         for k in 0..lanes {
           weights[k] = if ((both >> k) & 1) == 1 { 1 } else { 0 }
         }
 
+        proof one_more_row(table, a, b, half, block, row, weights)
         totals[row % 2].add(weights, bytes[0][row], bytes[1][row])
       }
     }
@@ -36,6 +58,7 @@ simd fn volume_under(table: Table, a: Size, b: Size) -> Int {
     volume += (totals[0].sum() + totals[1].sum()) << (16 * half)
   }
 
+  proof halves_add_up(table, a, b)
   volume
 }
 
@@ -49,6 +72,8 @@ simd fn user_counts(table: Table) -> List<Int> {
 }
 
 fn add_tile(edit shared: [Int], usage: Usage, users: [User]) {
+  require users.size <= parts_per_tile
+
   lots = users.map(user => user.lot)
   table = Table(usage, lots)
   var busy = List<Size>(), is_rare = List.filled(usage.machine_count, true)
@@ -57,7 +82,7 @@ fn add_tile(edit shared: [Int], usage: Usage, users: [User]) {
     busy.push(machine)
     is_rare[machine] = false
     for other in busy {
-      shared[pair_at(machine, other)] += volume_under(table, machine, other)
+      shared[pair_at(machine, other)] += volume_under(table, u32(machine), u32(other))
     }
   }
 

@@ -9,10 +9,16 @@
 // what they can share with it, so it stops at the first block that has no look-alike by that bound.
 // The bounds use a part's *reach*, which is three times its machines outside its cluster, less all
 // of its machines.
+part proofs/part_likeness
+
 import masks as bits
 import parallel
 import ./clusters { Cluster, User }
-import ./usage { Lot, Table, Totals, Usage, block_size, lanes, max_blocks, rows }
+import ./scan { has_bit }
+import ./usage {
+  Bytes, Lot, Mask, Table, Totals, Usage, block_size, lanes, machines_in, max_blocks, quantity_in,
+  rows, weighted,
+}
 
 // A seeker can only look like the entrants whose `gap` is at most its `span`.
 type Entrant { lot: Lot, gap: i32 }
@@ -131,59 +137,145 @@ fn compare(
   gains.into_filtered(gain => gain.1 > 0)
 }
 
+// How many of `machines` the lot in the lane `at` uses.
+spec fn shared_with(table: Table, at: Int, machines: [u32]) -> Int {
+  machines.count(machine => machines_in(table.usage, table.lots, at).has(machine))
+}
+
+// The same if it's a look-alike that isn't shunned, and otherwise 0.
+spec fn weight_of(table: Table, at: Int, machines: [u32], shunned: [u32]) -> Int {
+  shared = shared_with(table, at, machines)
+  is_alike = 3 * shared >= machines.size + machines_in(table.usage, table.lots, at).size
+  if is_alike and shared_with(table, at, shunned) == 0 { shared } else { 0 }
+}
+
+// The support from the table's first `end` lots, taken one at a time.
+spec fn support_from(table: Table, end: Int, machines: [u32], shunned: [u32]) -> Int {
+  range_list(0, end)
+    .sum(at => weight_of(table, at, machines, shunned) * quantity_in(table.lots, at))
+}
+
 // Three times this many machines fit in a signed byte.
 const max_short = 42
+
+// For each lot of a block, three times the machines that it shares, or 0 if it's shunned.
+inline fn tripled_shares(table: Table, block: Size, machines: [u32], shunned: [u32]) -> Bytes {
+  proved require table.is_sound() and machines.size <= max_short
+  claim has_shares(result, table, block, machines, shunned)
+
+  masks = table.masks.chunk(block, table.machine_count)
+  var shared = [[u8(0); lanes]; rows]
+  for done, machine in machines {
+    invariant has_shares(shared, table, block, machines[..done], [])
+
+    mask = masks[machine]
+    spec before = shared
+    add_three(edit shared, mask)
+    proof one_more_machine(before, shared, table, block, machines[..done], machine, mask)
+    prove machines[..done + 1] == machines[..done] + [machine]
+  }
+
+  for done, machine in shunned {
+    invariant has_shares(shared, table, block, machines, shunned[..done])
+
+    mask = masks[machine]
+    spec before = shared
+    clear_under(edit shared, mask)
+    proof one_more_shunned(before, shared, table, block, machines, shunned[..done], machine, mask)
+    prove shunned[..done + 1] == shunned[..done] + [machine]
+  }
+
+  shared
+}
+
+spec fn is_set(mask: Mask, row: Int, k: Int) -> Bool {
+  0 <= row < rows and 0 <= k < lanes and ((mask[row] >> k) & 1) == 1
+}
+
+inline fn add_three(edit shared: Bytes, mask: Mask) {
+  claim every row in 0..rows {
+    every k in 0..lanes {
+      shared[row][k] == ((old shared)[row][k] + 3 * Int(is_set(mask, row, k))) % 256
+    }
+  }
+
+  for row in 0..rows {
+    for k in 0..lanes {
+      shared[row][k] = if ((mask[row] >> k) & 1) == 1 {
+        shared[row][k] +% 3
+      } else {
+        shared[row][k]
+      }
+    }
+  }
+}
+
+inline fn clear_under(edit shared: Bytes, mask: Mask) {
+  claim every row in 0..rows {
+    every k in 0..lanes {
+      shared[row][k] == if is_set(mask, row, k) { 0 } else { (old shared)[row][k] }
+    }
+  }
+
+  for row in 0..rows {
+    for k in 0..lanes {
+      shared[row][k] = if ((mask[row] >> k) & 1) == 1 { 0 } else { shared[row][k] }
+    }
+  }
+}
 
 // The support from the table's first blocks. A lane counts in threes, so it can be tested as it is.
 simd fn support(table: Table, blocks: Size, machines: [u32], shunned: [u32]) -> Int {
   require machines.size <= max_short, blocks <= max_blocks
+  proved require table.is_sound()
+  claim result == support_from(table, blocks * block_size, machines, shunned)
 
   own_count = u8(machines.size)
   var tripled = 0
   for half, volumes in table.volumes {
-    var totals = [Totals {}; 2]
+    invariant tripled
+      == (if half > 0 {
+        half_support(table, 0, blocks * block_size, machines, shunned)
+      } else {
+        0
+      })
+        + (if half > 1 {
+          65_536 * half_support(table, 1, blocks * block_size, machines, shunned)
+        } else {
+          0
+        })
+
+    var totals = [Totals(); 2]
     for block in 0..blocks {
-      masks = table.masks.chunk(block, table.machine_count)
-      var shared = [[u8(0); lanes]; rows]
-      for machine in machines {
-        mask = masks[machine]
-        for row in 0..rows {
-          for k in 0..lanes {
-            shared[row][k] = if ((mask[row] >> k) & 1) == 1 {
-              shared[row][k] +% 3
-            } else {
-              shared[row][k]
-            }
-          }
-        }
-      }
+      invariant totals[0].adds + totals[1].adds == rows * block
+      invariant totals[0].value() + totals[1].value()
+        == half_support(table, half, block * block_size, machines, shunned)
 
-      for machine in shunned {
-        mask = masks[machine]
-        for row in 0..rows {
-          for k in 0..lanes {
-            shared[row][k] = if ((mask[row] >> k) & 1) == 1 { 0 } else { shared[row][k] }
-          }
-        }
-      }
-
+      shared = tripled_shares(table, block, machines, shunned)
       (counts, volume) = (table.machine_counts[block], volumes[block])
       for row in 0..rows {
+        invariant totals[0].adds + totals[1].adds == rows * block + row
+        invariant totals[0].value() + totals[1].value()
+          == half_support(table, half, block * block_size + row * lanes, machines, shunned)
+
+        var weights = [u8(0); lanes]
         for k in 0..lanes {
-          shared[row][k] = if shared[row][k] >= counts[row][k] +% own_count {
+          weights[k] = if shared[row][k] >= counts[row][k] +% own_count {
             shared[row][k]
           } else {
             0
           }
         }
 
-        totals[row % 2].add(shared[row], volume[0][row], volume[1][row])
+        proof one_more_row(table, half, block, row, machines, shunned, shared, weights)
+        totals[row % 2].add(weights, volume[0][row], volume[1][row])
       }
     }
 
     tripled += (totals[0].sum() + totals[1].sum()) << (16 * half)
   }
 
+  proof halves_add_up(table, blocks * block_size, machines, shunned)
   tripled / 3
 }
 
@@ -195,33 +287,125 @@ simd fn long_support(
   machines: [u32],
   shunned: [u32],
 ) -> Int {
-  var total = 0
-  for first in 0..lots.size by lanes {
-    masks = table.masks.chunk(first / block_size, table.machine_count)
-    row = first / lanes % rows
-    var shared = [u32(0); lanes]
-    for machine in machines {
-      mask = masks[machine][row]
-      for k in 0..lanes {
-        shared[k] = if ((mask >> k) & 1) == 1 { shared[k] +% 1 } else { shared[k] }
-      }
-    }
+  require machines.size <= 1 << 22
+  proved require table.is_sound() and table.usage == usage and lots.is_prefix_of(table.lots)
+  claim result == support_from(table, lots.size, machines, shunned)
 
-    // Few parts share enough to be worth a closer look.
-    counts = table.machine_counts[first / block_size][row]
-    own_count = u32(machines.size)
-    var close = bits.bitmask_x64(k => shared[k] *% 3 >= own_count +% u32(counts[k]))
-    for machine in shunned { close &= ~masks[machine][row] }
+  var total = 0
+  for word in 0..lots.size.ceil_div(lanes) {
+    invariant total == support_from(table, min(word * lanes, lots.size), machines, shunned)
+
+    first = word * lanes
+    (shared, found) = close_lots(table, word / rows, word % rows, machines, shunned)
+    var close = found
+    proof far_lots_add_nothing(
+      table,
+      first,
+      found,
+      0,
+      close.trailing_zeros(),
+      lots.size,
+      machines,
+      shunned,
+    )
     while close != 0 {
+      invariant every k in close.trailing_zeros()..lanes { has_bit(close, k) == has_bit(found, k) }
+      invariant total
+        == support_from(table, min(first + close.trailing_zeros(), lots.size), machines, shunned)
+
       k = close.trailing_zeros()
+      proof scan.lowest_bit(close)
       Lot { part, quantity } = lots[first + k]
+      prove shared[k] == shared_with(table, first + k, machines)
+        and shared_with(table, first + k, shunned) == 0
+      prove machines_in(table.usage, table.lots, first + k) == usage.machines_at(part)
+        and quantity_in(table.lots, first + k) == quantity
       if 3 * Int(shared[k]) >= machines.size + usage.machines_of(part).size {
         total += Int(shared[k]) * Int(quantity)
       }
 
+      prove total == support_from(table, first + k + 1, machines, shunned)
       close &= close -% 1
+      proof {
+        scan.lowest_bit(close)
+        far_lots_add_nothing(
+          table,
+          first,
+          found,
+          k + 1,
+          close.trailing_zeros(),
+          lots.size,
+          machines,
+          shunned,
+        )
+      }
     }
   }
 
   total
+}
+
+// The machines that each lot of a row shares, and a bit for each that's worth a closer look. Few
+// are.
+inline fn close_lots(
+  table: Table,
+  block: Size,
+  row: Size,
+  machines: [u32],
+  shunned: [u32],
+) -> ([u32; lanes], u64) {
+  proved require table.is_sound() and machines.size <= 1 << 22 and row < rows
+  spec first = block * block_size + row * lanes
+  claim every k in 0..lanes { result.0[k] == shared_with(table, first + k, machines) }
+  claim every k in 0..lanes {
+    if has_bit(result.1, k) {
+      shared_with(table, first + k, shunned) == 0
+    } else {
+      weight_of(table, first + k, machines, shunned) == 0
+    }
+  }
+
+  masks = table.masks.chunk(block, table.machine_count)
+  var shared = [u32(0); lanes]
+  for done, machine in machines {
+    invariant every k in 0..lanes { shared[k] == shared_with(table, first + k, machines[..done]) }
+
+    mask = masks[machine][row]
+    proof mask_has_users(table, block, machine, masks[machine])
+    prove every k in 0..lanes {
+      shared_with(table, first + k, machines[..done + 1])
+          == shared[k] + Int(is_set(masks[machine], row, k))
+        and shared[k] <= done
+    }
+
+    for k in 0..lanes {
+      shared[k] = if ((mask >> k) & 1) == 1 { shared[k] +% 1 } else { shared[k] }
+    }
+  }
+
+  counts = table.machine_counts[block][row]
+  own_count = u32(machines.size)
+  var close = bits.bitmask_x64(k => shared[k] *% 3 >= own_count +% u32(counts[k]))
+  proof lanes_have_counts(table, block, row)
+  prove every k in 0..lanes { shared[k] <= machines.size }
+  spec alike = close
+  prove every k in 0..lanes {
+    has_bit(alike, k) or weight_of(table, first + k, machines, shunned) == 0
+  }
+
+  for done, machine in shunned {
+    invariant every k in 0..lanes {
+      has_bit(close, k)
+        == (has_bit(alike, k) and shared_with(table, first + k, shunned[..done]) == 0)
+    }
+
+    spec before = close
+    close &= ~masks[machine][row]
+    proof mask_has_users(table, block, machine, masks[machine])
+    prove every k in 0..lanes {
+      has_bit(close, k) == (has_bit(before, k) and not is_set(masks[machine], row, k))
+    }
+  }
+
+  (shared, close)
 }

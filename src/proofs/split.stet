@@ -23,7 +23,7 @@ spec fn has_stored(offsets: [u16], done: Int, bits: u64, base: Int, rest: u64) -
     and every k in rest.trailing_zeros()..64 { has_bit(rest, k) == has_bit(bits, k) }
 }
 
-proof fn lowest_bit(rest: u64) {
+pub proof fn lowest_bit(rest: u64) {
   claim (rest == 0) == (rest.count_ones() == 0) and (rest == 0) == (rest.trailing_zeros() == 64)
   claim rest == 0 or (rest & (rest -% 1)).count_ones() == rest.count_ones() - 1
   claim rest == 0
