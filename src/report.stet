@@ -3,7 +3,7 @@ import unicode
 import ./duplicates { Obstacle, Opening }
 import ./floor { Duplicate, Floor }
 import ./layout { Layout }
-import ./shop { Hours, Shop }
+import ./shop { Hours, Shop, walked_load }
 import ./transfers { Traffic, Transfer, is_true_line, walked_trips }
 
 const brief_transfer_count = 10
@@ -29,14 +29,28 @@ pub fn cell_section(workshop: Shop, cells: Layout, homes: [u32]) -> Text {
     + unicode.format_table(rows, [:right, :right])
 }
 
+// The machines whose operations take more hours than they have, in order.
+fn overloaded(workshop: Shop) -> List<Size> {
+  claim every machine in result { machine < workshop.machines.size }
+  claim every position, machine in workshop.machines {
+    load = walked_load(position, workshop.parts, workshop.steps, workshop.details)
+    result.has(position) == (load > machine.capacity.units)
+  }
+
+  var found = List<Size>()
+  for position, load in workshop.loads {
+    if load > workshop.machines[position].capacity { found.push(position) }
+  }
+
+  found
+}
+
 // This is none if every machine has enough hours.
 pub fn overload_section(workshop: Shop) -> Text? {
   var rows: List<List<Text>> = [["Machine", "Hours", "Capacity"]]
-  for position, load in workshop.loads {
+  for position in overloaded(workshop) {
     machine = workshop.machines[position]
-    if load > machine.capacity {
-      rows.push([machine.name, load_text(load), capacity_text(machine.capacity)])
-    }
+    rows.push([machine.name, load_text(workshop.loads[position]), capacity_text(machine.capacity)])
   }
 
   if rows.size == 1 { return none }
