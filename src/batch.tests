@@ -46,6 +46,29 @@ test "long names that start alike are told apart" {
   expect batch.steps.map(step => step.machine()) == [0, 1, 0]
 }
 
+test "names of any size are told apart by any one byte" {
+  size = each(1..=18)
+  for at in 0..size {
+    (one, other) = ("a".repeat(size), "{"a".repeat(at)}b{"a".repeat(size - at - 1)}")
+    batch = batch_of(header, "{one},1,1,{one},1\n{other},1,2,{other},1\n{other},1,3,{one},1\n")
+    expect batch.runs.map(run => run.size) == [1, 2]
+    expect batch.steps.map(step => step.machine()) == [0, 1, 0]
+  }
+}
+
+test "machines whose first eight bytes are the same may meet in the small table" {
+  batch = batch_of(header, List.filled_by(1000, at => "a,1,{at},Machine {at % 500},1\n").join(""))
+  expect batch.steps.map(step => step.machine()) == List.filled_by(1000, at => Size(at % 500))
+}
+
+// A run is taken to be in order, so only a new one lets the repeat be found.
+test "a repeated operation number starts a new run, wherever it falls" {
+  name = each("a", "a name of more than sixteen bytes", "\"a\"")
+  count = each(1, lanes - 1, lanes, lanes + 1)
+  rows = List.filled_by(count + 1, at => "{name},1,{min(at, count - 1)},x,1\n")
+  expect batch_of(header, rows.join("")).runs.map(run => Int(run.size)) == [count, 1]
+}
+
 test "there may be more machines than the small table holds" {
   batch = batch_of(header, List.filled_by(5000, at => "a,1,{at},M{at % 2500},1\n").join(""))
   expect batch.runs.size == 1
@@ -66,6 +89,10 @@ fn any_number() -> Text {
   }
 
   cell
+}
+
+test "a load that's too large for one long row is left to the careful reader" {
+  expect batch_of(header, "a,4294967295,1,{each("x", "\"x\"")},3\n") fails Unusual {}
 }
 
 test "a number is read just as the careful reader reads it" (column: u8, has_semicolons: Bool) {

@@ -18,3 +18,24 @@ test "a part is a member of the cluster that has most of its machines, with any 
   expect found[2].members
     == [User { lot: Lot { part: 1, quantity: 2 }, machine_count: 1, inside: 0, elsewhere: 0 }]
 }
+
+test "parts whose hashes collide are twins only if they use the same machines" {
+  routings: List<List<Size>> = [[0, 1], [0, 1, 2], [0, 1], [0, 2], [2, 0, 2]]
+  usage = Usage(shop_of(3, 0, routings.map(machines => part_through(1, machines))))
+  members = List.filled_by(routings.size, part => {
+    count = u32(usage.machines_of(part).size)
+    (
+      User {
+        lot: Lot { part: u32(part), quantity: 1 },
+        machine_count: count,
+        inside: 0,
+        elsewhere: 0,
+      },
+      u32(7),
+    )
+  })
+
+  var cluster = Cluster { machines: [] }
+  cluster.add_members(usage, [members[..]])
+  expect cluster.twins == [(4, 3)]
+}

@@ -69,6 +69,13 @@ test "each machine's own capacity decides which is duplicated" with scenarios {
   })
 }
 
+test "a machine has 2,000 hours unless the planner says otherwise" with scenarios {
+  with_tool(() => {
+    printed = run_command("--brief", input: "{header}Pin,1000,10,Saw,2\nPin,1000,20,Lathe,2.001\n")
+    expect printed.stdout.contains("Machine  Hours  Capacity\nLathe    2,001     2,000\n\n")
+  })
+}
+
 test "size limits that can't be met are refused" with scenarios {
   with_tool(() => {
     expect run_command("in.csv --min-size 3")

@@ -34,8 +34,11 @@ test "parts may be stored in any order, but can't share a step" {
 
 test "a machine's load may be the most that Hours holds, and no more" {
   extra = each(0, 1)
+
+  // With idle parts after them, the three are added up in the same batch.
+  idle = List.filled(each(0, 3 * load_batches), 0)
   var packed = Packed { machines: [Machine { name: "M", capacity: 0 }] }
-  for units in [Int.max_value() - 2, 1, 1 + extra] {
+  for units in [Int.max_value() - 2, 1, 1 + extra] + idle {
     operation = Operation { number: 1, machine: 0, load: Hours.units(units) }
     packed.parts.push(Entry { first: packed.steps.size, name_at: 0, size: 1, quantity: 1 })
     packed.steps.push(Step.of(operation, 1, edit packed.details))
