@@ -46,6 +46,12 @@ def hours(shop):
     return Counter({machine: math.ceil(load / 100) for machine, load in loads.items()})
 
 
+def shuffled(rng, text):
+    header, *rows = text.splitlines(keepends=True)
+    rng.shuffle(rows)
+    return header + "".join(rows)
+
+
 def numbers(line):
     return [int(digits.replace(",", "")) for digits in re.findall(r"\b\d[\d,]*", line)]
 
@@ -70,6 +76,8 @@ def audit_chart(shop, lines, cell_of, family_sizes):
         marked = {machine: mark for machine, mark in zip(cell_of, marks) if mark != "."}
         assert marked.keys() == {machine for machine, _ in shop[part][1]}, part
         [home] = {cell_of[machine] for machine, mark in marked.items() if mark == "#"}
+        visited = [cell_of[machine] for machine, _ in shop[part][1]]
+        assert home == max(visited, key=visited.count), part  # The first wins a tie.
         homes[home] += 1
     assert homes == +family_sizes
 
@@ -79,6 +87,20 @@ def audit_transfers(shop, lines, cell_of):
     assert numbers(lines[0]) == [sum(trips.values())]
     listed = [(tuple(re.findall(r"M\d+", line)), numbers(line)[0]) for line in lines[2:]]
     assert sorted(listed) == sorted(trips.items())
+
+
+def audit_brief(full, brief):
+    """The brief list is the top of the full one, and a line for the rest."""
+    counts = [numbers(line)[0] for line in full[2:]]
+    assert counts == sorted(counts, reverse=True)
+    rest = [[f"{sum(counts[10:]):,}", "all", "others"]] if counts[10:] else []
+    assert [line.split() for line in brief] == [line.split() for line in full[:12]] + rest
+
+
+def audit_overloads(shop, lines, capacity):
+    listed = [(line.split()[0], numbers(line)) for line in lines[2:]]
+    over = [(name, [load, capacity]) for name, load in hours(shop).items() if load > capacity]
+    assert sorted(listed) == sorted(over)
 
 
 def audit_duplicates(shop, lines, cell_of, most, capacity):
@@ -103,6 +125,11 @@ def audit_duplicates(shop, lines, cell_of, most, capacity):
     return len(suggestions)
 
 
+def sections_of(plan):
+    cells, *others = [section.splitlines() for section in plan.split("\n\n")]
+    return cells, {lines[0].split()[0]: lines for lines in others}
+
+
 def audit(shop, least, most, spare, capacity):
     options = f"--min-size {least} --max-size {most} --spare {spare} --capacity {capacity}"
     command = [os.environ["PROGRAM"], *options.split()]
@@ -113,11 +140,20 @@ def audit(shop, least, most, spare, capacity):
         return 0
 
     assert run.returncode == 0, run.stderr
-    cells, *others = [section.splitlines() for section in run.stdout.split("\n\n")]
-    sections = {lines[0].split()[0]: lines for lines in others}
+    cells, sections = sections_of(run.stdout)
+
+    # The order of the rows changes nothing, and --brief only leaves things out.
+    with open("shuffled.csv", "w") as file:
+        file.write(shuffled(random.Random(count), to_csv(shop)))
+    assert subprocess.check_output([*command, "shuffled.csv"], text=True) == run.stdout
+    _, brief = sections_of(subprocess.check_output([*command, "--brief", "shuffled.csv"], text=True))
+    audit_brief(sections["Remaining"], brief["Remaining"])
+    assert brief["Worthwhile"] == [line for line in sections["Worthwhile"] if "Move" not in line]
+
     cell_of = audit_cells(shop, cells, least, most - spare)
     audit_chart(shop, sections["Block"], cell_of, Counter(dict(map(numbers, cells[2:]))))
     audit_transfers(shop, sections["Remaining"], cell_of)
+    audit_overloads(shop, sections.get("Overloaded", []), capacity)
     return audit_duplicates(shop, sections["Worthwhile"], cell_of, most, capacity)
 
 
