@@ -81,17 +81,6 @@ pub fn Shop.add_copy(edit self, machine: Size, visits: [Visit]) {
   }
 }
 
-pub proof fn one_more_visit(visits: [Visit], done: Int) {
-  require 0 <= done < visits.size
-  claim every position: Size {
-    every at: Size {
-      is_listed(visits[..done + 1], position, at)
-        == (is_listed(visits[..done], position, at)
-          or (visits[done].part == position and visits[done].first <= at < visits[done].end))
-    }
-  }
-}
-
 fn Shop.move_visit(edit self, visit: Visit, from: Size, to: MachineId) {
   require from < to < @machines.size
   claim @machines == old @machines and @has_parts_of(old self) and @steps.size == old @steps.size
@@ -151,37 +140,4 @@ inline fn Shop.move_step(edit self, position: Size, at: Size, from: Size, to: Ma
   @steps[at] = step.on(to)
   @loads[from] -= load
   @loads[to] += load
-}
-
-proof fn one_step_changes(
-  parts: [Entry],
-  steps: [Step],
-  details: [Detail],
-  position: Int,
-  at: Int,
-  moved: Step,
-) {
-  require are_apart(parts), every part in parts { part.first + part.size <= steps.size }
-  require 0 <= position < parts.size,
-    parts[position].first <= at < parts[position].first + parts[position].size
-  claim every machine: Size {
-    walked_load(machine, parts, steps.with_item_at(at, moved), details)
-      == walked_load(machine, parts, steps, details)
-        - load_on(machine, [steps[at]], parts[position].quantity, details)
-        + load_on(machine, [moved], parts[position].quantity, details)
-  } by {
-    after = steps.with_item_at(at, moved)
-    prove every i, part in parts {
-      i == position or part.steps_in(after) == part.steps_in(steps)
-    }
-
-    prove parts[position].steps_in(after)
-      == parts[position].steps_in(steps).with_item_at(at - parts[position].first, moved)
-    sum_differs_at(
-      parts,
-      position,
-      part => load_on(machine, part.steps_in(after), part.quantity, details),
-      part => load_on(machine, part.steps_in(steps), part.quantity, details),
-    )
-  }
 }

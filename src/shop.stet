@@ -1,6 +1,6 @@
 // The workshop as the planner describes it. Other modules refer to a machine or a part by its
 // position in the shop's list.
-part rerouting, shop_checks
+part rerouting, shop_checks, proofs/shop
 
 import parallel
 

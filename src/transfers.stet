@@ -274,7 +274,7 @@ spec fn comes_before(line: Transfer, from: Int, to: Int) -> Bool {
   line.from < from or (line.from == from and line.to < to)
 }
 
-spec fn is_listed(lines: [Transfer], from: Int, to: Int) -> Bool {
+spec fn has_line(lines: [Transfer], from: Int, to: Int) -> Bool {
   any line in lines { line.from == from and line.to == to }
 }
 
@@ -322,7 +322,7 @@ spec fn are_busiest(lines: [Transfer], limit: Int, workshop: Shop, cell_of: [Siz
     every to in 0..cell_of.size {
       trips = trips_from_to(workshop, cell_of, from, to)
       trips <= 0
-        or is_listed(lines, from, to)
+        or has_line(lines, from, to)
         or (lines.size == limit and every line in lines { line.trips >= trips })
     }
   }
