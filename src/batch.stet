@@ -176,7 +176,7 @@ fn units_in(cell: [u8], mark: u8) -> Int? {
   (whole, after) = cell.cut(mark)
   places = after else "0".bytes
   if places.size > 9 { return none }
-  prove Int(10).power(9 - places.size) == pow10(9 - places.size) by { cases places.size }
+  prove Int(10).power(9 - places.size) == pow10(9 - places.size)
   fraction = (try places.parse_digits(10)) * Int(10).pow(9 - places.size)
   (try (try whole.parse_digits(10)).checked_mul(1_000_000_000)).checked_add(fraction)
 }
@@ -290,11 +290,7 @@ inline fn Rows.read_numbers(edit self, header: Header, window: [u8]) -> Bool {
     invariant @are_read(header, window, long)
 
     k = masks.first_set_bit(long)
-    spec before = long
     long = masks.clear_first_set_bit(long)
-    prove has_bit(before, k) and every other in 0..lanes {
-      has_bit(long, other) == (has_bit(before, other) and other != k)
-    }
 
     number = @scan.cell(window, @first + k, header.operation).parse_digits(10) else return false
     quantity = @scan.cell(window, @first + k, header.quantity).parse_digits_max(10, u32.max_value())
@@ -338,7 +334,6 @@ inline fn Rows.read_short_numbers(edit self, header: Header, window: [u8]) {
   prove every k in 0..@count {
     @millionths[k] == unread or @units_at(header, window, k) == 1000 * @millionths[k]
   } by {
-    word_has_text(@cells, k, window, @scan.text(window, @first + k, header.hours))
     millionths_are_units(
       @scan.text(window, @first + k, header.hours),
       header.mark(),
@@ -466,13 +461,10 @@ inline fn Rows.add_steps(
     proof if @is_short(header, window, k) {
       quantity = u32(@quantities[k])
       prove steps[k].units(quantity, []) == quantity * @millionths[k] * 1000
-      prove steps[k].units(quantity, batch.details) == quantity * (1000 * @millionths[k])
-      prove @is_step_of(header, window, k, steps[k], batch.details)
     }
   }
 
   for done, (k, units) in @long {
-    invariant (old batch.details).is_prefix_of(batch.details)
     invariant every j in 0..@count {
       @is_step_of(header, window, j, steps[j], batch.details)
         or any at in done..@long.size { @long[at].0 == j }

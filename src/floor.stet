@@ -132,10 +132,11 @@ fn measure(workshop: Shop, cell_of: [Size], visits: [Visit]) -> (Int, Hours) {
   }
 
   while first < visits.size {
-    invariant first <= visits.size
     invariant trips_saved == total_saving(workshop, cell_of, visits[..first], to)
     invariant load.units == total_share(workshop, visits[..first], to)
-    invariant first == visits.size
+
+    // No part comes up twice, so each is measured from its routing as it stands.
+    invariant first >= visits.size
       or every visit in visits[..first] { visit.part < visits[first].part }
 
     position = visits[first].part
@@ -174,29 +175,8 @@ inline fn reroute(edit routing: [Step], position: Size, visits: [Visit], to: Mac
   proved require every visit in visits { visit.part == position }
   claim routing == rerouted(old routing, position, visits, to)
 
-  for done, visit in visits {
-    invariant every at, step in routing {
-      step
-        == if is_listed(visits[..done], position, at) {
-          (old routing)[at].on(to)
-        } else {
-          (old routing)[at]
-        }
-    }
-
-    proof shop.one_more_visit(visits, done)
-    for at in visit.first..visit.end {
-      invariant every other, step in routing {
-        step
-          == if is_listed(visits[..done], position, other) or visit.first <= other < at {
-            (old routing)[other].on(to)
-          } else {
-            (old routing)[other]
-          }
-      }
-
-      routing[at] = routing[at].on(to)
-    }
+  for visit in visits {
+    for at in visit.first..visit.end { routing[at] = routing[at].on(to) }
   }
 }
 

@@ -148,8 +148,6 @@ inline fn Layout.likely_home_of(self, routing: [Step]) -> Size {
     if 2 * @operations_in(cell, routing) > routing.size {
       prove every other in 0..@cell_count {
         other == cell or @share_of(other, routing) < @share_of(cell, routing)
-      } by {
-        counts_overlap(routing, step => @is_in(step, other), step => @is_in(step, cell))
       }
 
       return cell

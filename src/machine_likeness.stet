@@ -34,7 +34,6 @@ simd fn volume_under(table: Table, a: u32, b: u32) -> Int {
 
     var totals = [Totals(); 2]
     for block, bytes in volumes {
-      invariant totals[0].adds + totals[1].adds == rows * block
       invariant totals[0].value() + totals[1].value()
         == half_under(table, a, b, half, block * block_size)
 

@@ -166,23 +166,17 @@ inline fn tripled_shares(table: Table, block: Size, machines: [u32], shunned: [u
   masks = table.masks.chunk(block, table.machine_count)
   var shared = [[u8(0); lanes]; rows]
   for done, machine in machines {
-    invariant has_shares(shared, table, block, machines[..done], [])
-
     mask = masks[machine]
     spec before = shared
     add_three(edit shared, mask)
     proof one_more_machine(before, shared, table, block, machines[..done], machine, mask)
-    prove machines[..done + 1] == machines[..done] + [machine]
   }
 
   for done, machine in shunned {
-    invariant has_shares(shared, table, block, machines, shunned[..done])
-
     mask = masks[machine]
     spec before = shared
     clear_under(edit shared, mask)
     proof one_more_shunned(before, shared, table, block, machines, shunned[..done], machine, mask)
-    prove shunned[..done + 1] == shunned[..done] + [machine]
   }
 
   shared
@@ -247,7 +241,6 @@ simd fn support(table: Table, blocks: Size, machines: [u32], shunned: [u32]) -> 
 
     var totals = [Totals(); 2]
     for block in 0..blocks {
-      invariant totals[0].adds + totals[1].adds == rows * block
       invariant totals[0].value() + totals[1].value()
         == half_support(table, half, block * block_size, machines, shunned)
 
@@ -371,12 +364,6 @@ inline fn close_lots(
     invariant every k in 0..lanes { shared[k] == shared_with(table, first + k, machines[..done]) }
 
     mask = masks[machine][row]
-    proof mask_has_users(table, block, machine, masks[machine])
-    prove every k in 0..lanes {
-      shared_with(table, first + k, machines[..done + 1])
-          == shared[k] + Int(is_set(masks[machine], row, k))
-        and shared[k] <= done
-    }
 
     for k in 0..lanes {
       shared[k] = if ((mask >> k) & 1) == 1 { shared[k] +% 1 } else { shared[k] }
@@ -386,12 +373,7 @@ inline fn close_lots(
   counts = table.machine_counts[block][row]
   own_count = u32(machines.size)
   var close = bits.bitmask_x64(k => shared[k] *% 3 >= own_count +% u32(counts[k]))
-  proof lanes_have_counts(table, block, row)
-  prove every k in 0..lanes { shared[k] <= machines.size }
   spec alike = close
-  prove every k in 0..lanes {
-    has_bit(alike, k) or weight_of(table, first + k, machines, shunned) == 0
-  }
 
   for done, machine in shunned {
     invariant every k in 0..lanes {
@@ -399,12 +381,8 @@ inline fn close_lots(
         == (has_bit(alike, k) and shared_with(table, first + k, shunned[..done]) == 0)
     }
 
-    spec before = close
     close &= ~masks[machine][row]
     proof mask_has_users(table, block, machine, masks[machine])
-    prove every k in 0..lanes {
-      has_bit(close, k) == (has_bit(before, k) and not is_set(masks[machine], row, k))
-    }
   }
 
   (shared, close)

@@ -56,8 +56,6 @@ pub fn Shop.add_copy(edit self, machine: Size, visits: [Visit]) {
   @machines.push(@machines[machine])
   @loads.push(0)
   for done, visit in visits {
-    invariant @machines == before.machines + [before.machines[machine]] and @has_parts_of(before)
-    invariant @steps.size == before.steps.size
     invariant every position, part in @parts {
       every at in 0..part.size {
         (was, step) = (before.steps[part.first + at], @steps[part.first + at])
@@ -70,14 +68,8 @@ pub fn Shop.add_copy(edit self, machine: Size, visits: [Visit]) {
     }
 
     invariant @loads[machine].units + @loads[copy_id].units == before.loads[machine].units
-    invariant every other, load in before.loads { other == machine or @loads[other] == load }
 
-    proof one_more_visit(visits, done)
     @move_visit(visit, machine, copy_id)
-  }
-
-  prove every position in 0..@parts.size {
-    @routing_at(position) == rerouted(before.routing_at(position), position, visits, copy_id)
   }
 }
 
@@ -101,23 +93,6 @@ fn Shop.move_visit(edit self, visit: Visit, from: Size, to: MachineId) {
   part = @parts[visit.part]
   if not visit.first <= visit.end <= part.size { panic("a visit is inside its routing") }
   for at in part.first + visit.first..part.first + visit.end {
-    invariant @machines == old @machines
-      and @has_parts_of(old self)
-      and @steps.size == old @steps.size
-    invariant every other, was in old @steps {
-      if part.first + visit.first <= other < at {
-        was.machine() == from and @steps[other] == was.on(to)
-      } else {
-        @steps[other] == was
-      }
-    }
-
-    invariant @loads[from].units + @loads[to].units
-      == (old @loads)[from].units + (old @loads)[to].units
-    invariant every other, load in old @loads {
-      other == from or other == to or @loads[other] == load
-    }
-
     @move_step(visit.part, at, from, to)
   }
 }

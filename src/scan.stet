@@ -75,16 +75,8 @@ pub simd fn Scan.split(edit self, window: [u8], size: Size) -> Bool {
     at = 64 * block
     bytes = window[at..at + 65]
     wanted = if size - at >= 64 { u64.max_value() } else { (u64(1) << (size - at)) - 1 }
-    prove every k in 0..64 { has_bit(wanted, k) == (at + k < size) }
     newlines = masks.bitmask_x64(k => bytes[k] == '\n') & wanted
     unusual = masks.bitmask_x64(k => (bytes[k] == '"') | (bytes[k] == '\r')) & wanted
-    prove every k in 0..64 {
-      has_bit(newlines, k) == (at + k < size and window[at + k] == '\n')
-    }
-
-    prove every k in 0..64 {
-      has_bit(unusual, k) == (at + k < size and window[at + k] is '"' | '\r')
-    }
 
     spec (was_odd, had_returns) = (odd, any_returns)
     if unusual != 0 {
@@ -101,24 +93,14 @@ pub simd fn Scan.split(edit self, window: [u8], size: Size) -> Bool {
     }
 
     prove had_returns == 0 or any_returns != 0
-    prove if odd == 0 {
-      every offset in at..min(at + 64, size) {
-        window[offset] is not '"' | '\r' or has_bit(unusual, offset - at)
-      }
-    }
 
     ends = newlines | (masks.bitmask_x64(k => bytes[k] == @separator) & wanted)
     prove every k in 0..64 {
       has_bit(ends, k) == (at + k < size and is_end(window, @separator, at + k))
     }
 
-    spec (before, first) = (starts, count)
     count += store_offsets(edit starts[count..count + 64], ends, u16(at + 1))
-    proof {
-      more_starts(before, starts, first, count, window, @separator, at, min(at + 64, size), ends)
-      ones_are_newlines(newlines, window, at, min(64, size - at))
-    }
-
+    proof ones_are_newlines(newlines, window, at, min(64, size - at))
     rows += newlines.count_ones()
   }
 
@@ -180,7 +162,6 @@ pub inline fn Scan.cell(self, window: [u8], row: Size, column: Size) -> [u8] {
   proved require @has_rows_of(window) and row < @rows and column < @columns
   claim result == @text(window, row, column)
 
-  proof cell_is_found(self, window, row, column)
   at = row * @columns + column
   cell = window[@starts[at]..@starts[at + 1] - 1]
   if @has_returns { cell.strip_suffix("\r") else cell } else { cell }
@@ -224,33 +205,18 @@ pub inline fn Scan.load(
         and cells.sizes[j] == @end_of(first_row + j, column)
     }
 
-    proof cell_is_found(self, window, first_row + k, column)
     (cells.sizes[k], cells.starts[k]) = (starts[at + 1], starts[at])
     cells.words[k] = window.load_le64(starts[at])
     at += columns
   }
 
-  spec loaded = cells
   if @has_returns and column == columns - 1 {
     for k in 0..count {
-      invariant every j in 0..count {
-        cells.sizes[j] == loaded.sizes[j] - Int(j < k and window.get(loaded.sizes[j] - 2) == '\r')
-      }
-
       cells.sizes[k] -= u16(window[Int(cells.sizes[k]) - 2] == '\r')
     }
   }
 
-  prove every k in 0..count {
-    cells.sizes[k] == cells.starts[k] + @text(window, first_row + k, column).size + 1
-  } by {
-    text_ends(self, window, first_row + k, column)
-  }
-
   for k in 0..lanes { cells.sizes[k] -%= cells.starts[k] +% 1 }
-  prove every k in 0..count { cells.holds(k, window, @text(window, first_row + k, column)) } by {
-    text_ends(self, window, first_row + k, column)
-  }
 }
 
 const each_byte: u64 = 0x0101_0101_0101_0101
@@ -277,20 +243,10 @@ inline fn are_digits(values: u64) -> Bool {
 
 // The number with these eight digits, of which the lowest byte has the first.
 inline fn number_of(digits: u64) -> u64 {
-  claim if every at in 0..8 { byte_of(digits, at) <= 9 } { result == value_of(digits, 0, 8) } by {
-    unfold value_of(digits, 0, 8) 9
-  }
+  claim if every at in 0..8 { byte_of(digits, at) <= 9 } { result == value_of(digits, 0, 8) }
 
   pairs = (digits *% 10 +% (digits >> 8)) & 0x00ff_00ff_00ff_00ff
   fours = (pairs *% 100 +% (pairs >> 16)) & 0x0000_ffff_0000_ffff
-  proof if every at in 0..8 { byte_of(digits, at) <= 9 } {
-    prove every at in 0..4 {
-      (pairs >> (16 * at)) & 0xffff == 10 * byte_of(digits, 2 * at) + byte_of(digits, 2 * at + 1)
-    } by bits
-
-    prove fours & 0xffff_ffff == 100 * (pairs & 0xffff) + ((pairs >> 16) & 0xffff) by bits
-    prove fours >> 32 == 100 * ((pairs >> 32) & 0xffff) + ((pairs >> 48) & 0xffff) by bits
-  }
 
   u64(u32.wrap(fours)) * 10_000 + (fours >> 32)
 }
@@ -307,13 +263,11 @@ inline fn number_in(word: u64, size: u16) -> u64 {
   proof if spare < 8 and are_digits(digits) {
     prove every at in 0..8 {
       byte_of(digits, at) == if at < spare { 0 } else { byte_of(word, at - Int(spare)) ^ '0' }
-    } by {
-      cases size
     }
 
     digits_spell(digits, Int(spare), text_in(word, size))
     zeros_before(digits, Int(spare), 8)
-    prove pow10(size) <= 100_000_000 by { cases size }
+    prove pow10(size) <= 100_000_000
   }
 
   if (spare < 8) & are_digits(digits) { number_of(digits) } else { unread }
@@ -379,8 +333,6 @@ inline fn millionths_in(word: u64, size: u16, mark: u8) -> u64 {
     prove every at in 0..8 {
       byte_of(digits, at)
         == if at < 2 { byte_of(values, at - 2 + width) } else { byte_of(values, at - 1 + width) }
-    } by {
-      cases has_one
     }
 
     prove size == width or byte_of(word, width) == mark
@@ -420,15 +372,6 @@ pub proof fn words_tell_names_apart(head: u64, tail: u64, a: [u8], b: [u8]) {
   require a.size <= name_size, b.size <= name_size, not a.has(0xff), not b.has(0xff)
   require are_words_of(head, tail, a), are_words_of(head, tail, b)
   claim a == b
-
-  prove every at in 0..16 { (a.get(at) else 0xff) == (b.get(at) else 0xff) } by {
-    prove byte_of(head, at) >= 0 and byte_of(tail, at - 8) >= 0
-    cases at
-  }
-
-  prove a.size == b.size by {
-    prove (a.get(min(a.size, b.size)) else 0xff) == (b.get(min(a.size, b.size)) else 0xff)
-  }
 }
 
 inline fn padded(word: u64, size: u64) -> u64 {
@@ -455,21 +398,7 @@ pub inline fn Cells.read_names(self, window: [u8], count: Size, edit names: Name
     }
   }
 
-  spec tails = names.tails
-  prove every k in 0..count {
-    @sizes[k] <= 8 or is_word_at(tails[k], window, @starts[k] + 8)
-  }
-
   for k in 0..lanes {
-    invariant every j in 0..lanes {
-      if j < k {
-        names.heads[j] == padded(@words[j], @sizes[j])
-          and names.tails[j] == padded(tails[j], max(@sizes[j], 8) - 8)
-      } else {
-        names.tails[j] == tails[j]
-      }
-    }
-
     size = u64(@sizes[k])
     names.heads[k] = padded(@words[k], size)
     names.tails[k] = padded(names.tails[k], max(size, 8) - 8)

@@ -97,8 +97,6 @@ pub inline fn Step.of_fields(machine: u64, number: u64, millionths: u64) -> Step
   step = Step { bits: (machine <<% machine_shift) | (number <<% time_bits) | millionths }
   proof if number <= max_number and millionths < 1 << time_bits {
     prove step.bits & (2 * has_detail - 1) == (number << time_bits) + millionths by bits
-    prove step.work() == (number << time_bits) + millionths
-    prove step.work() % (1 << time_bits) == millionths
   }
 
   step
@@ -246,9 +244,6 @@ pub fn Shop.of(take machines: List<Machine>, parts: [Part]) -> Shop {
   var packed = Packed { machines }
   for done, part in parts {
     invariant packed.parts.size == done
-    invariant every at in 0..done {
-      packed.parts[at].holds(parts[at], packed.steps, packed.details)
-    }
 
     spec first = packed.steps.size
     packed.parts.push(Entry {

@@ -38,13 +38,6 @@ inline fn take_steps(edit taken: [u64], first: Size, end: Size) -> Bool {
   var next = first
   while next < end {
     invariant first <= next and (next <= end or next == first)
-    invariant every at: Size {
-      if first <= at < next {
-        is_taken(taken, at) and not is_taken(old taken, at)
-      } else {
-        is_taken(taken, at) == is_taken(old taken, at)
-      }
-    }
 
     start = next / 64 * 64
     stop = min(end, start + 64)
@@ -60,7 +53,6 @@ fn has_parts_apart(parts: [Entry], step_count: Size) -> Bool {
 
   var taken = List.filled(step_count.ceil_div(64), u64(0))
   for done, part in parts {
-    invariant are_apart(parts[..done])
     invariant every earlier in parts[..done] {
       every at: Size {
         if earlier.first <= at < earlier.first + earlier.size { is_taken(taken, at) }
@@ -74,7 +66,6 @@ fn has_parts_apart(parts: [Entry], step_count: Size) -> Bool {
     } by {
       spec shared = max(earlier.first, part.first)
       prove if shared < earlier.first + earlier.size { is_taken(before, shared) }
-      prove if shared < part.first + part.size { not is_taken(before, shared) }
     }
   }
 
@@ -106,14 +97,7 @@ fn loads_of(packed: Packed) -> List<Hours>? {
     invariant are_loads(loads, packed, 0, batch * count / load_batches)
 
     more = try found
-    prove are_loads(more, packed, batch * count / load_batches, (batch + 1) * count / load_batches)
-    spec before = loads
     for machine, load in more {
-      invariant loads.size == before.size
-      invariant every other, total in loads {
-        total.units == before[other].units + if other < machine { more[other].units } else { 0 }
-      }
-
       loads[machine] = Hours.units(try loads[machine].units.checked_add(load.units))
     }
   }
@@ -127,8 +111,6 @@ fn loads_between(packed: Packed, first: Size, end: Size) -> List<Hours>? {
 
   var loads = List.filled(packed.machines.size, Hours.units(0))
   for at in first..end {
-    invariant are_loads(loads, packed, first, at)
-
     prefetch(packed.parts, packed.steps, at + lookahead)
     part = packed.parts[at]
     if not add_loads(edit loads, packed.routing(part), part.quantity, packed.details) {
@@ -156,12 +138,7 @@ inline fn add_loads(
     }
   }
 
-  for done, step in routing {
-    invariant every machine, load in loads {
-      load.units
-        == (old loads)[machine].units + load_on(machine, routing[..done], quantity, details)
-    }
-
+  for step in routing {
     load = step.load_in(quantity, details) else return false
     edit total = loads[step.machine()]
     total = Hours.units(total.units.checked_add(load.units) else return false)

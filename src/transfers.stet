@@ -133,11 +133,7 @@ inline fn add_moves(edit pieces: [Int], count: Size, routing: [Step], quantity: 
           == (old pieces)[at] + quantity * moves_along(routing[..done + 1], at / count, at % count)
     }
 
-    proof {
-      place_of_pair(from, step.machine(), count)
-      one_more_move(routing, done + 1)
-    }
-
+    proof place_of_pair(from, step.machine(), count)
     pieces[from * count + step.machine()] += quantity
     from = step.machine()
   }
@@ -150,8 +146,6 @@ fn table_between(workshop: Shop, first: Size, end: Size) -> List<Int> {
   count = workshop.machines.size
   var pieces = List.filled(count * count, 0)
   for at in first..end {
-    invariant is_table_of(pieces, workshop, workshop.parts[first..at])
-
     workshop.prefetch(at + lookahead)
     part = workshop.parts[at]
     add_moves(edit pieces, count, workshop.routing(part), part.quantity)
@@ -193,7 +187,6 @@ pub fn Traffic.new(workshop: Shop) -> Traffic {
   }
 
   for machine in 0..count {
-    invariant pieces.size == count * count
     invariant every at, found in pieces {
       count > 0
         and found
@@ -204,7 +197,6 @@ pub fn Traffic.new(workshop: Shop) -> Traffic {
           }
     }
 
-    proof place_of_pair(machine, machine, count)
     pieces[machine * count + machine] = 0
   }
 
@@ -214,13 +206,6 @@ pub fn Traffic.new(workshop: Shop) -> Traffic {
 pub inline fn Traffic.leaving(self, from: Size) -> [Int] {
   claim result.size == @machine_count
   claim every to, pieces in result { pieces == flow(@workshop, from, to) }
-
-  prove every to in 0..@machine_count {
-    (from * @machine_count + to) / @machine_count == from
-      and (from * @machine_count + to) % @machine_count == to
-  } by {
-    place_of_pair(from, to, @machine_count)
-  }
 
   @pieces.chunk(from, @machine_count)
 }
@@ -289,23 +274,16 @@ fn Traffic.transfers(self, cell_of: [Size]) -> List<Transfer> {
     List.filled(@pieces.count(pieces => pieces != 0) + 1, Transfer { from: 0, to: 0, trips: 0 })
   var count: Size = 0
   for from, cell in cell_of {
-    invariant count <= listed.size and has_no_repeats(listed[..count])
     invariant listed[..count].sum(line => line.trips) == trips_leaving_all(@workshop, cell_of, from)
-    invariant every line in listed[..count] {
-      is_true_line(line, @workshop, cell_of) and comes_before(line, from, 0)
-    }
 
     for to, trips in @leaving(from) {
-      invariant count <= listed.size and has_no_repeats(listed[..count])
       invariant listed[..count].sum(line => line.trips)
         == trips_leaving_all(@workshop, cell_of, from) + trips_leaving(@workshop, cell_of, from, to)
       invariant every line in listed[..count] {
         is_true_line(line, @workshop, cell_of) and comes_before(line, from, to)
       }
 
-      spec before = listed[..count]
       listed[count] = Transfer { from: u32(from), to: u32(to), trips }
-      prove listed[..count] == before and listed[..count + 1] == before + [listed[count]]
       prove trips >= 0
       count += Int((trips != 0) & (cell_of[to] != cell))
     }
@@ -359,8 +337,6 @@ fn Traffic.busiest(self, cell_of: [Size], limit: Size) -> List<Transfer> {
 
   var busiest = Largest<Transfer>(limit)
   for from, cell in cell_of {
-    invariant busiest.limit == limit and has_reached(busiest, @workshop, cell_of, from, 0)
-
     for to, trips in @leaving(from) {
       invariant busiest.limit == limit and has_reached(busiest, @workshop, cell_of, from, to)
 

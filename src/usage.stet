@@ -170,25 +170,8 @@ inline fn set_marks(edit masks: [Mask], machine_count: Size, at: Size, machines:
   }
 
   (block, row, lane) = (at / block_size, at / lanes % rows, at % lanes)
-  for done, machine in machines {
-    invariant every other: Size {
-      every used: u32 {
-        has_mark(masks, machine_count, other, used)
-          == (has_mark(old masks, machine_count, other, used)
-            or (other == at and machines[..done].has(used)))
-      }
-    }
-
-    spec before = masks
+  for machine in machines {
     masks.chunk(block, machine_count)[machine][row] |= u64(1) << lane
-    prove every other: Size {
-      every used: u32 {
-        has_mark(masks, machine_count, other, used)
-          == (has_mark(before, machine_count, other, used) or (other == at and used == machine))
-      }
-    } by {
-      own_place(block, machine, other / block_size, used, machine_count)
-    }
   }
 }
 
@@ -244,9 +227,7 @@ pub fn Table.new(usage: Usage, lots: [Lot]) -> Table {
     set_count(edit machine_counts, at, u8(min(machines.size, max_count)))
     set_half(edit low, at, u16(lot.quantity % 65_536))
     if lot.quantity >= 65_536 {
-      spec before = high
       high.grow_to(blocks, [zeros; 2])
-      prove every other: Size { half_in(high, other) == half_in(before, other) }
       set_half(edit high, at, u16(lot.quantity / 65_536))
     }
   }

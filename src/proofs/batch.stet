@@ -14,11 +14,9 @@ proof fn millionths_are_units(cell: [u8], mark: u8, millionths: Int) {
 
   if spells_millionths(cell, mark, millionths) {
     point = if spells_with_point(cell, 1, mark, millionths) { 1 } else { 2 }
-    prove every at in 0..point { cell[..point][at] != mark }
-    prove (cell.find(mark) else cell.size) == point
     if point < cell.size {
       count = cell.size - point - 1
-      prove pow10(9 - count) == 1000 * pow10(6 - count) by { cases count }
+      prove pow10(9 - count) == 1000 * pow10(6 - count)
     }
   }
 }

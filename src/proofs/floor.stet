@@ -46,10 +46,6 @@ proof fn one_more_part(
     routing = workshop.routing_at(other)
     rerouted(routing, other, both, to)
       == rerouted(routing, other, if other == position { own } else { earlier }, to)
-  } by {
-    prove every at in 0..workshop.routing_at(other).size {
-      is_listed(both, other, at) == (is_listed(earlier, other, at) or is_listed(own, other, at))
-    }
   }
 
   positions = range_list(0, workshop.parts.size)
@@ -75,8 +71,6 @@ proof fn spare_cell_is_unused(workshop: Shop, cell_of: [Size], cell: Size) {
   prove every part in workshop.parts {
     cell_changes(part.steps_in(workshop.steps), cell_of + [cell])
       == cell_changes(part.steps_in(workshop.steps), cell_of)
-  } by {
-    prove every step in part.steps_in(workshop.steps) { step.machine() < cell_of.size }
   }
 }
 

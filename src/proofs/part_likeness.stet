@@ -17,12 +17,6 @@ proof fn mask_has_users(table: Table, block: Int, machine: u32, mask: Mask) {
         == machines_in(table.usage, table.lots, lane_at(block, row, k)).has(machine)
     }
   }
-
-  prove every row in 0..rows {
-    every k in 0..lanes {
-      is_set(mask, row, k) == table.is_user(lane_at(block, row, k), machine)
-    }
-  }
 }
 
 proof fn lanes_have_counts(table: Table, block: Int, row: Int) {
@@ -30,10 +24,6 @@ proof fn lanes_have_counts(table: Table, block: Int, row: Int) {
   claim every k in 0..lanes {
     table.machine_counts[block][row][k]
       == min(machines_in(table.usage, table.lots, lane_at(block, row, k)).size, usage.max_count)
-  }
-
-  prove every k in 0..lanes {
-    table.machine_counts[block][row][k] == table.count_at(lane_at(block, row, k))
   }
 }
 
@@ -75,8 +65,6 @@ proof fn one_more_machine(
   }
 
   claim has_shares(after, table, block, machines + [machine], [])
-
-  mask_has_users(table, block, machine, mask)
 }
 
 proof fn one_more_shunned(

@@ -26,7 +26,6 @@ proof fn digits_spell(digits: u64, from: Int, text: [u8]) {
   prove every byte in text { '0' <= byte <= '9' and byte ^ '0' == byte - '0' }
 
   if text.size > 0 { digits_spell(digits, from, text[..text.size - 1]) }
-  cases text.size
 }
 
 proof fn zeros_before(digits: u64, from: Int, to: Int) {
@@ -34,7 +33,6 @@ proof fn zeros_before(digits: u64, from: Int, to: Int) {
   claim value_of(digits, 0, to) == value_of(digits, from, to)
 
   prove every end in 0..=from { value_of(digits, 0, end) == 0 }
-  prove every end in from..=to { value_of(digits, 0, end) == value_of(digits, from, end) }
 }
 
 // The first two bytes have the whole hours, and the other six have the places, and then zeros.
@@ -53,13 +51,10 @@ proof fn digits_spell_millionths(digits: u64, cell: [u8], width: Int, mark: u8) 
 
   count = max(cell.size - width - 1, 0)
   digits_spell(digits, 2 - width, cell[..width])
-  zeros_before(digits, 2 - width, 2)
   if count > 0 { digits_spell(digits, 2, cell[width + 1..]) }
   prove every at in 2 + count..8 { byte_of(digits, at) == 0 }
-  unfold value_of(digits, 0, 8) 9
   prove value_of(digits, 0, 8)
       == value_of(digits, 0, 2) * 1_000_000 + value_of(digits, 2, 2 + count) * pow10(6 - count) by {
-    cases count
     unfold value_of(digits, 2, 2 + count) 7
   }
 }

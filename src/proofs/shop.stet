@@ -30,12 +30,7 @@ proof fn one_step_changes(
         + load_on(machine, [moved], parts[position].quantity, details)
   } by {
     after = steps.with_item_at(at, moved)
-    prove every i, part in parts {
-      i == position or part.steps_in(after) == part.steps_in(steps)
-    }
 
-    prove parts[position].steps_in(after)
-      == parts[position].steps_in(steps).with_item_at(at - parts[position].first, moved)
     sum_differs_at(
       parts,
       position,

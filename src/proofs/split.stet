@@ -65,33 +65,6 @@ spec fn are_starts(starts: [u16], count: Int, window: [u8], separator: u8, end: 
     and every offset in Int(starts[count - 1])..end { not is_end(window, separator, offset) }
 }
 
-proof fn more_starts(
-  before: [u16],
-  after: [u16],
-  first: Int,
-  count: Int,
-  window: [u8],
-  separator: u8,
-  at: Int,
-  end: Int,
-  ends: u64,
-) {
-  require 0 <= at <= end <= at + 64, are_starts(before, first, window, separator, at)
-  require first + 64 <= after.size, every i in 0..first { after[i] == before[i] }
-  require are_offsets(after[first..first + 64], count - first, ends, at + 1, 64)
-  require every k in 0..64 {
-    has_bit(ends, k) == (at + k < end and is_end(window, separator, at + k))
-  }
-
-  claim are_starts(after, count, window, separator, end)
-
-  prove every offset in at..end {
-    is_end(window, separator, offset) == has_bit(ends, offset - at)
-  }
-
-  prove every i in first..count { after[i] == after[first..first + 64][i - first] }
-}
-
 spec fn is_simple(window: [u8], end: Int, has_returns: Bool) -> Bool {
   end < window.size and every offset in 0..end {
     window[offset] != '"'
@@ -148,12 +121,7 @@ proof fn newlines_up_to(starts: [u16], window: [u8], columns: Int, extra: Int, a
   decreases at
   claim newlines_before(window, starts[at]) >= at / columns + Int(extra <= at)
 
-  if at > 0 {
-    prove (at - 1) / columns == at / columns - Int(at % columns == 0)
-    newlines_up_to(starts, window, columns, extra, at - 1)
-    prove at % columns != 0 or ends_line(starts, window, at / columns * columns)
-    prove newlines_before(window, starts[at] - 1) >= newlines_before(window, starts[at - 1])
-  }
+  if at > 0 { newlines_up_to(starts, window, columns, extra, at - 1) }
 }
 
 // The newlines that end the rows are all that there are, so every other cell ends at a separator.
@@ -173,10 +141,7 @@ proof fn rows_are_whole(scan: Scan, count: Int, window: [u8], size: Int) {
   prove every at in 1..=last {
     if ends_line(scan.starts, window, at) { at % scan.columns == 0 }
   } by {
-    if at % scan.columns != 0 {
-      newlines_up_to(scan.starts, window, scan.columns, at, last)
-      prove newlines_before(window, scan.starts[last]) <= newlines_before(window, size)
-    }
+    if at % scan.columns != 0 { newlines_up_to(scan.starts, window, scan.columns, at, last) }
   }
 }
 
@@ -188,21 +153,8 @@ proof fn whole_rows_end(starts: [u16], window: [u8], columns: Int, rows: Int, at
 
   if at % columns == 0 {
     row = at / columns
-    prove at == row * columns
-    prove 1 <= row <= rows
     prove ends_line(starts, window, row * columns)
   }
-}
-
-proof fn cell_is_found(scan: Scan, window: [u8], row: Int, column: Int) {
-  require scan.has_rows_of(window), 0 <= row < scan.rows, 0 <= column < scan.columns
-
-  spec at = row * scan.columns + column
-  claim 0 <= at < scan.rows * scan.columns and scan.has_cell(window, at)
-  claim ((at + 1) % scan.columns == 0) == (column == scan.columns - 1)
-  claim column == 0 or (at % scan.columns != 0 and scan.has_cell(window, at - 1))
-
-  scaling_keeps_order(row, scan.rows, scan.columns)
 }
 
 spec fn is_word_at(word: u64, window: [u8], start: Int) -> Bool {
@@ -217,16 +169,4 @@ spec fn Scan.is_loaded(self, cells: Cells, k: Int, window: [u8], row: Int, colum
   0 <= k < lanes
     and @starts.get(row * @columns + column) == cells.starts[k]
     and is_word_at(cells.words[k], window, cells.starts[k])
-}
-
-// Only the last cell of a row can end with a carriage return.
-proof fn text_ends(scan: Scan, window: [u8], row: Int, column: Int) {
-  require scan.has_rows_of(window), 0 <= row < scan.rows, 0 <= column < scan.columns
-
-  spec end = scan.end_of(row, column)
-  spec has_return = scan.has_returns and column == scan.columns - 1 and window.get(end - 2) == '\r'
-  claim scan.starts.get(row * scan.columns + column) is some(start)
-    and window.slice(start, end - 1 - Int(has_return)) == scan.text(window, row, column)
-
-  cell_is_found(scan, window, row, column)
 }

@@ -94,13 +94,6 @@ proof fn row_adds_up(workshop: Shop, cell_of: [Size], from: Int) {
     )
   }
 
-  prove every to in machines {
-    trips_from_to(workshop, cell_of, from, to)
-      == workshop.parts.sum(part => part_trips(workshop, part, cell_of, from, to))
-  } by {
-    cases cell_of.get(from) != cell_of.get(to)
-  }
-
   sum_by_rows_or_columns(
     workshop.parts,
     machines,

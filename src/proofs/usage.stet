@@ -1,14 +1,5 @@
-// Facts about a table's places, and about four lanes of a dot product.
+// Why a dot product of four lanes at a time adds up to that of a whole row.
 part of usage
-
-proof fn own_place(block: Int, machine: Int, other_block: Int, other: Int, count: Int) {
-  require 0 <= machine < count
-  claim if 0 <= other < count and other_block * count + other == block * count + machine {
-    other_block == block and other == machine
-  }
-
-  scaling_keeps_order(block, other_block, count)
-}
 
 proof fn four_more(weights: [u8; lanes], low: [u8; lanes], high: [u8; lanes], k: Int) {
   claim if 0 <= k < 16 {
@@ -23,10 +14,5 @@ proof fn four_more(weights: [u8; lanes], low: [u8; lanes], high: [u8; lanes], k:
       weighted(weights, low, high, at + 1)
         == weighted(weights, low, high, at) + weights[at] * low[at] + 256 * (weights[at] * high[at])
     }
-
-    prove weighted(weights, low, high, 4 * k + 2)
-      == weighted(weights, low, high, 4 * k + 1)
-        + weights[4 * k + 1] * low[4 * k + 1]
-        + 256 * (weights[4 * k + 1] * high[4 * k + 1])
   }
 }
