@@ -39,6 +39,19 @@ test "a run is the rows of one part while they stay in order" {
   expect shop_in(batch).loads == [13, 1]
 }
 
+// The vector code's claims would also hold if it left every row to the slower code.
+test "vector code reads ordinary rows itself" {
+  rows = "Pin,12345678,16383,Saw,0.125{each("\n", "\r\n")}Rib,0,0,Mill,99\nRib,0,1,Saw,12.34567\n"
+  (first_line, bytes) = (Header(header, ','), concat([rows, " ".repeat(margin)]))
+  var batch = Batch {}
+  expect batch.add_simple_rows(first_line, bytes, 0, rows.size) == rows.size
+
+  var found = Rows { scan: Scan(',', 5), count: 3 }
+  expect found.scan.split(bytes[..margin], rows.size)
+    and found.read_numbers(first_line, bytes[..margin])
+  expect found.long.is_empty() and found.millionths[..3] == [125_000, 99_000_000, 12_345_670]
+}
+
 test "long names that start alike are told apart" {
   long = "a name of more than sixteen bytes, ".replace(",", "").repeat(each(1, 3))
   batch = batch_of(header, "{long}1,1,1,{long}1,1\n{long}2,1,2,{long}2,1\n{long}2,1,3,{long}1,1\n")
