@@ -12,6 +12,9 @@
 4. A suggested duplicate saves trips, and just as many as it says.
 5. A suggested duplicate leaves neither copy with more work than it has hours.
 6. My size limits are refused only if no cells could meet them.
+7. A machine's hours are the sum, over its operations, of the quantity times the hours for one piece.
+8. A duplicate changes nothing in my routings but the machine of the operations that it lists, and its saving starts from the total that the one before left.
+9. The listed transfers add up to the total, and none stays inside a cell.
 
 ## Other rules
 - A part belongs to the cell that does most of its operations. A tie goes to the one that it reaches first. A cell may have no parts of its own.

@@ -51,7 +51,7 @@ Full cells save trips, but have no room for a duplicate. If the plan rules one o
 The exit code is 1 for a mistake in the data or sizes that can't be met, 2 for a wrong option or a file that can't be read, and 3 if the output was lost.
 
 ## How it works
-1. The routings are read in pieces on all cores (`src/quick_input.stet`). If they have a mistake, a plain reader goes through them again to say where (`src/input.stet`).
+1. The routings are read in pieces on all cores (`src/quick_input.stet`). If they have a mistake, a plain reader goes through them again to say where (`src/input.stet`). Either way, one more walk adds up the machines' hours (`src/shop_checks.stet`).
 2. Vector code compares every machine with every other, and every part with every other, on usage masks and quantities (`src/machine_likeness.stet`, `src/part_likeness.stet`). Alike parts are put side by side first, so a bound rules out most blocks of parts at once, and a machine that few of a block's parts use is counted singly. The answers are exact.
 3. The most typical parts and the most alike machines give two drafts of the cells (`src/grouping.stet`), and a search improves both (`src/search.stet`). It isn't sure to find the fewest trips possible.
 4. Duplicates are chosen one at a time, each the one that then saves most (`src/duplicates.stet`). If an overloaded machine has more than 19 visits from parts, the search for the best way to share them may stop early.
@@ -68,19 +68,27 @@ These times are for four cores with AVX-512, and take about a fifth longer witho
 Reading takes longer and more memory if a part's rows aren't together, or if cells are quoted. Standard input is kept whole while it's read.
 
 ## How sure it is
-**Proved,** for every run that finishes:
-- The total of the transfers equals a plain walk through the routings. The full list of transfers has no move inside a cell.
-- A part's cell exists, and no other cell does more of its operations.
-- Size limits are refused for a shop only if no number of cells could meet them.
+The proofs are about the shop as it was read, and end at the figures that are handed to the printing code. They cover every run that finishes.
+
+**Proved:**
+- *Transfers.* The total equals a plain walk through the routings. Each line, in the full list or the brief one, is between two cells and has the walk's count for its two machines. No pair comes twice, and the busiest comes first. The full list adds up to the total, and the brief one leaves out nothing that's busier than a line it shows.
+- *Hours.* A machine's load is the sum of its operations' loads, before and after each duplicate. A machine is listed as overloaded just when that sum is above its capacity.
+- *Duplicates.* Each saves just the trips that it says, from the total that the one before left, and its two loads are the hours of the rewritten routings. It takes its listed visits from its original, whose capacity it has. Every other operation stays where it was, and all keep their numbers and hours. A later duplicate never overloads an earlier one, or its original.
+- *Parts.* Each has one cell. No other cell does more of its operations, and a tie goes to the one that it reaches first.
+- *Size limits* are refused for a shop only if no number of cells could meet them.
+- *Packing.* A packed operation gives back the machine, number and load that went in, and moving it changes only its machine.
+- *One row of input.* The plain reader gives it a load of its quantity times its hours. If the vector reader accepts it, it's split at just its separators, and gets the operation number that its cell spells, and that same load for the quantity in its row.
+- *The comparisons' vector code.* For a table of parts, it gives the same sums as taking those parts one at a time.
 
 **Checked on every run,** with a proof that the check can't be skipped. If one failed, the program would stop without printing a plan.
 - Each machine is in exactly one cell, and each cell is within the size limits, with or without the duplicates.
-- Each duplicate's measured saving is above zero, and is the difference between the totals before and after it.
-- Neither the duplicate nor its original has more measured work than hours.
+- Each duplicate's saving is above zero, and neither it nor its original has more work than hours.
+- No routing is empty, no two parts share a stored operation, and every operation is on one of the shop's machines.
 
 **Only tested:**
-- Those measurements. A duplicate's saving and hours come from walking just the parts that it takes work from, and tests compare them with a walk of the whole shop.
-- The quick reader, the vector code, the searches and the chart give the same answers as plain versions. `test/catalog.py` checks that a large catalog's plans are as they were before the program was tuned.
-- The searches pass those checks, and on small shops do as well as trying every layout and every duplicate.
-- The list of transfers adds up to the total, each line has the right count, and the brief list is the top of the full one.
-- Reading the files and printing the plan, including that each part is shown once. `test/audit.py` recounts printed plans from their routings.
+- The rest of reading: CSV with quotes, matching names, gathering rows into parts, joining the pieces, and refusing mistakes. Tests compare the quick reader with the plain one, and check that vector code doesn't give up on ordinary rows.
+- The rest of the comparisons: listing each part's machines, the bounds that skip blocks, counting rare machines singly, and comparing parts with the same machines once. Tests compare the whole answers with plain versions. A slip here could give worse cells, but no wrong figure.
+- The searches pass the checks above, give the same answers as plain versions, and on small shops do as well as trying every layout and every duplicate. "Ruled out" comes from the search, so it's only tested too.
+- Printing, including the chart, rounding hours up, and that each part is shown once. `test/audit.py` recounts printed plans from their routings, and `test/catalog.py` checks that a large catalog's plans are as they were before the program was tuned.
+
+The claims stand beside the code, and the lemmas are in `src/proofs/`. `stet prove --list-claims` lists them.
