@@ -146,7 +146,8 @@ def audit(shop, least, most, spare, capacity):
     with open("shuffled.csv", "w") as file:
         file.write(shuffled(random.Random(count), to_csv(shop)))
     assert subprocess.check_output([*command, "shuffled.csv"], text=True) == run.stdout
-    _, brief = sections_of(subprocess.check_output([*command, "--brief", "shuffled.csv"], text=True))
+    brief_plan = subprocess.check_output([*command, "--brief", "shuffled.csv"], text=True)
+    _, brief = sections_of(brief_plan)
     audit_brief(sections["Remaining"], brief["Remaining"])
     assert brief["Worthwhile"] == [line for line in sections["Worthwhile"] if "Move" not in line]
 
