@@ -45,6 +45,13 @@ def write_catalog(folder):
             listed.write(f"{machine},{int(load / 1000 / rng.uniform(0.5, 1.1)) + 1}\n")
 
 
+def check_speed(capacity):
+    """Some duplicates come within a second or two. The limit allows for a far slower computer."""
+    options = f"routings.csv --brief --max-size 7 --spare 1 --capacity {capacity}"
+    plan = subprocess.check_output([os.environ["PROGRAM"], *options.split()], timeout=60)
+    assert b"1. Another" in plan, options
+
+
 def main():
     if len(sys.argv) > 1:
         return write_catalog(sys.argv[1])
@@ -56,6 +63,8 @@ def main():
         assert hashlib.sha256(from_file).hexdigest() == digest, options
         with open("routings.csv", "rb") as routings:
             assert subprocess.check_output(command, input=routings.read()) == from_file, options
+
+    check_speed(1_100_000)
 
 
 if __name__ == "__main__":
