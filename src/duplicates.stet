@@ -137,16 +137,61 @@ fn openings(
 // The first opening usually saves all that it promises, so more are only listed as they're needed.
 fn best_proposal(shop_floor: Floor, prospects: Prospects) -> Proposal? {
   var best: Proposal? = none, best_saving = 0, tried: Size = 0
+  var ceilings = Map<Size, List<Int>>()
   loop {
     listed = openings(shop_floor, prospects, false, 16 * tried + 2)
     if listed.size == tried { return best }
     for opening in listed[tried..] {
       if opening.potential <= best_saving { return best }
+      Opening { machine, cell, .. } = opening
+      if overload_of(shop_floor.workshop, machine) > 0 {
+        by_cell =
+          ceilings.get_or_insert_by(machine, () => ceilings_for(machine, shop_floor, prospects))
+        if by_cell[cell] <= best_saving { continue }
+      }
+
       (best, best_saving) = proposal_for(opening, shop_floor, prospects, best_saving) else continue
     }
 
     tried = listed.size
   }
+}
+
+// The work that a machine has beyond its capacity, in the units of Hours. It may be negative.
+fn overload_of(workshop: Shop, machine: Size) -> Int {
+  workshop.loads[machine].units - workshop.machines[machine].capacity.units
+}
+
+// For each cell, the most that a copy of an overloaded machine could save there. That can be far
+// below its potential, since the copy may have to take work that costs trips.
+//
+// Suppose that a copy earned a price for each hour that it took, and paid that for each hour of the
+// overload. It takes at least those hours, so it can't lose by this. It then does best with just
+// the stops that pay, which is a plain sum. Any price gives a bound, and the closest comes from the
+// last stop that it has to take. Few stops depend on the copy's cell, so one price does for them
+// all.
+fn ceilings_for(machine: Size, shop_floor: Floor, prospects: Prospects) -> List<Int> {
+  (home, cell_count) = (shop_floor.cells.cell_of[machine], shop_floor.cells.cell_count)
+  overload = overload_of(shop_floor.workshop, machine)
+  stops = prospects.stops_at(shop_floor, machine, none)
+
+  // These are the savings in a cell that no stop comes from or goes on to.
+  items =
+    stops.map(stop => knapsack.Item { saving: stop.saving(home, cell_count + 1), load: stop.load })
+  last = knapsack.last_needed(items, overload)
+
+  var anywhere = i128(last.saving) * i128(overload), nearby = List.filled(cell_count + 1, i128(0))
+  for at, stop in stops {
+    usual = items[at].worth_beyond(last)
+    anywhere += usual
+    for side, cell in [stop.before, stop.after] {
+      if side == 1 and cell == stop.before { continue }
+      there = knapsack.Item { saving: stop.saving(home, cell), load: stop.load }
+      nearby[cell] += there.worth_beyond(last) - usual
+    }
+  }
+
+  nearby[..cell_count].map(more => Int((anywhere + more) / i128(last.load)))
 }
 
 // The best work for a copy to take, and what that saves, if it's more than `to_beat`.
@@ -158,7 +203,7 @@ fn proposal_for(
 ) -> (Proposal, Int)? {
   Opening { machine, cell, .. } = opening
   capacity = shop_floor.workshop.machines[machine].capacity.units
-  overload = shop_floor.workshop.loads[machine].units - capacity
+  overload = overload_of(shop_floor.workshop, machine)
 
   // Unless it has to end an overload, a copy only takes work from parts that visit its cell.
   partners = shop_floor.cells.machines_in(cell)

@@ -121,3 +121,23 @@ test "so it is with several pages of parts, and machines that are just overloade
   workshop = with_machines(drawn, machines)
   expect_plain_advice(Floor(workshop, layout_of([0, 0, 0, 1, 1, 2, 3, 3], 4)))
 }
+
+test "no copy of an overloaded machine saves more than its ceiling" (seed: u32, parts: u8) {
+  shop_floor = Floor(random_shop(seed, 6, 1 + parts % 12, 20), layout_of([0, 0, 0, 1, 1, 2], 4))
+  prospects = Prospects(shop_floor)
+  for machine in 0..6 {
+    if overload_of(shop_floor.workshop, machine) <= 0 { continue }
+    for cell, ceiling in ceilings_for(machine, shop_floor, prospects) {
+      opening = Opening { machine, cell, potential: 0, obstacle: none }
+      if proposal_for(opening, shop_floor, prospects, -1000) is some((_, saving)) {
+        expect saving <= ceiling
+      }
+    }
+  }
+}
+
+test "a ceiling counts the trips that it costs to end the overload" {
+  parts = [part_through(2, [2, 1, 3])] + List.filled(4, part_through(3, [0, 1]))
+  shop_floor = two_cells(9, 3, parts)
+  expect ceilings_for(1, shop_floor, Prospects(shop_floor))[1] == 2 * 2 - 3
+}

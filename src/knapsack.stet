@@ -57,6 +57,25 @@ fn saves_more_per_load(a: Item, b: Item) -> Bool {
   i128(a.saving) * i128(b.load) > i128(b.saving) * i128(a.load)
 }
 
+// What an item saves beyond the other's rate, if anything, times the other's load.
+pub fn Item.worth_beyond(self, other: Item) -> i128 {
+  max(i128(@saving) * i128(other.load) - i128(other.saving) * i128(@load), 0)
+}
+
+// The item at which the best ones reach a floor that's above zero.
+pub fn last_needed(items: [Item], least: Int) -> Item {
+  require 0 < least <= items.sum(item => item.load)
+
+  var loaded = items.filter(item => item.load > 0), load = 0
+  loaded.sort_with(saves_more_per_load)
+  for item in loaded {
+    load += item.load
+    if load >= least { return item }
+  }
+
+  panic("the loads add up to the floor")
+}
+
 // The items from best to worst. `ahead[at]` totals the loads and the positive savings from `at` on.
 type Ranked { items: List<Item>, ahead: List<Item>, least: Int, most: Int }
 
