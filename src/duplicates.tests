@@ -141,3 +141,12 @@ test "a ceiling counts the trips that it costs to end the overload" {
   shop_floor = two_cells(9, 3, parts)
   expect ceilings_for(1, shop_floor, Prospects(shop_floor))[1] == 2 * 2 - 3
 }
+
+test "many small jobs don't hide the way to share a few large ones" {
+  // The two jobs that save most can't both move, since no other large one would then fit.
+  large = [part_through(600, [3, 1, 4]), part_through(500, [3, 1, 4])]
+  unrelated = [part_through(1400, [1]), part_through(1300, [1])]
+  parts = large[..] + unrelated + List.filled(30, part_through(2, [3, 1]))
+  shop_floor = Floor(shop_of(5, 2000, parts), layout_of([0, 0, 0, 1, 1], 3))
+  expect suggested(shop_floor).map(added => added.trips_saved) == [2 * 600 + 30 * 2]
+}
