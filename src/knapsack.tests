@@ -1,3 +1,5 @@
+import random
+
 fn items_of(pairs: [(Int, Int)]) -> List<Item> {
   pairs.map(((saving, load)) => Item { saving, load })
 }
@@ -44,4 +46,34 @@ test "it saves as much as the best of all choices" (drawn: Drawn, floor: u8, roo
     expect Set.of(chosen).size == chosen.size
     expect least <= chosen.sum(position => items[position].load) <= most
   }
+}
+
+// The most that any choice saves, from a table of the best saving for each total load.
+fn most_saved(items: [Item], least: Int, most: Int) -> Int? {
+  var by_load: List<Int?> = List.filled(most + 1, none)
+  by_load[0] = 0
+  for item in items {
+    for load in reverse item.load..most + 1 {
+      without = by_load[load - item.load] else continue
+      by_load[load] = max(without + item.saving, by_load[load] else Int.min_value())
+    }
+  }
+
+  by_load[least..].filter_map(saving => saving).filter(saving => saving > 0).max()
+}
+
+// The search isn't sure to find the best choice among this many, so this is a benchmark of fixed
+// cases. Each is a machine with up to twice its capacity in work, most of it from a few parts.
+test "a few heavy items among many light ones are shared in the best way" {
+  var rng = random.new(each(0..100))
+  heavy_count = rng.between(3, 7)
+  items = List.filled_by(40, at => {
+    load = if at < heavy_count { rng.between(100, 900) } else { rng.between(1, 6) }
+    Item { saving: rng.between(-load, 2 * load), load }
+  })
+
+  total = items.sum(item => item.load)
+  most = total * 100 / rng.between(150, 198)
+  expect choose(items, total - most, most, 0).map(chosen => chosen.sum(at => items[at].saving))
+    == most_saved(items, total - most, most)
 }
