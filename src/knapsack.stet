@@ -4,9 +4,12 @@
 // A saving may be negative, since an item that costs trips may be needed to reach the floor.
 pub data Item { saving: Int, load: Int } where load >= 0
 
-// That's enough to try every choice among 19 items, and bounds usually settle far more. After that
-// many steps, the best choice so far stands.
+// That's enough to try every choice among 19 items, and bounds usually settle far more.
 const max_steps = 1 << 20
+
+// A search that runs out of steps has spent them on its last items, and may never have come back to
+// a heavy one that's in the way. So as many again are shared among all choices of the heaviest.
+const heavy_count = 8
 
 // Returns the positions of the items that save most, with a total load from `least` to `most`. It's
 // none if no such choice was found that saves more than `to_beat`.
@@ -49,9 +52,25 @@ pub fn search_for(items: [Item], least: Int, most: Int, to_beat: Int) -> List<Si
   }
 
   order.sort_with((a, b) => saves_more_per_load(items[a], items[b]))
-  ranks = try Ranked(order.map(position => items[position]), least, most).search(to_beat)
-  ranks.map(rank => order[rank]).sorted()
+  var best = Best { saving: to_beat }
+  if not Ranked(items, order, least, most).search([], max_steps, edit best) {
+    heavy = order.sorted_by(position => -items[position].load)[..heavy_count]
+    light = Ranked(items, order.filter(position => not heavy.has(position)), least, most)
+    for subset in 0..1 << heavy_count {
+      var given = List<Size>()
+      for bit, position in heavy {
+        if ((subset >> bit) & 1) == 1 { given.push(position) }
+      }
+
+      _ = light.search(given, max_steps >> heavy_count, edit best)
+    }
+  }
+
+  (try best.positions).sorted()
 }
+
+// The best choice so far, if any, and what another has to beat.
+type Best { saving: Int, positions: List<Size>? = none }
 
 fn saves_more_per_load(a: Item, b: Item) -> Bool {
   i128(a.saving) * i128(b.load) > i128(b.saving) * i128(a.load)
@@ -76,17 +95,26 @@ pub fn last_needed(items: [Item], least: Int) -> Item {
   panic("the loads add up to the floor")
 }
 
-// The items from best to worst. `ahead[at]` totals the loads and the positive savings from `at` on.
-type Ranked { items: List<Item>, ahead: List<Item>, least: Int, most: Int }
+// Some of `all` the items, from best to worst, and their positions there. `ahead[at]` totals the
+// loads and the positive savings from `at` on.
+type Ranked {
+  all: [Item],
+  positions: List<Size>,
+  items: List<Item>,
+  ahead: List<Item>,
+  least: Int,
+  most: Int,
+}
 
-fn Ranked.new(take items: List<Item>, least: Int, most: Int) -> Ranked {
+fn Ranked.new(all: [Item], take positions: List<Size>, least: Int, most: Int) -> Ranked {
+  items = positions.map(position => all[position])
   var ahead = List.filled(items.size + 1, Item { saving: 0, load: 0 })
   for at, item in reverse items {
     next = ahead[at + 1]
     ahead[at] = Item { saving: next.saving + max(item.saving, 0), load: next.load + item.load }
   }
 
-  Ranked { items, ahead, least, most }
+  Ranked { all, positions, items, ahead, least, most }
 }
 
 // Whether adding items from `at` on might give a choice that beats `best`. None of them saves more
@@ -100,13 +128,17 @@ fn Ranked.is_promising(self, at: Size, saving: Int, load: Int, best: Int) -> Boo
   i128(further_load) * i128(next.saving) >= i128(best + 1 - saving) * i128(next.load)
 }
 
-// Depth-first branch and bound. It tries taking an item before leaving it, so its first choice is
-// the greedy one.
-fn Ranked.search(self, to_beat: Int) -> List<Size>? {
-  var taken = List<Size>(), at: Size = 0, saving = 0, load = 0
-  var best: List<Size>? = none, best_saving = to_beat
-  for _ in 0..@items.size + max_steps {
-    if @is_promising(at, saving, load, best_saving) {
+// Depth-first branch and bound, for what to add to the items at the `given` positions. It tries
+// taking an item before leaving it, so its first choice is the greedy one. Returns false if it ran
+// out of steps.
+fn Ranked.search(self, given: [Size], steps: Size, edit best: Best) -> Bool {
+  var saving = given.sum(position => @all[position].saving)
+  var load = given.sum(position => @all[position].load)
+  if load > @most { return true }
+
+  var taken = List<Size>(), at: Size = 0
+  for _ in 0..@items.size + steps {
+    if @is_promising(at, saving, load, best.saving) {
       if @items[at].load <= @most - load {
         taken.push(at)
         saving += @items[at].saving
@@ -117,12 +149,15 @@ fn Ranked.search(self, to_beat: Int) -> List<Size>? {
       continue
     }
 
-    if load >= @least and saving > best_saving { (best, best_saving) = (taken, saving) }
-    dropped = taken.pop() else break
+    if load >= @least and saving > best.saving {
+      best = Best { saving, positions: given + taken.map(rank => @positions[rank]) }
+    }
+
+    dropped = taken.pop() else return true
     saving -= @items[dropped].saving
     load -= @items[dropped].load
     at = dropped + 1
   }
 
-  best
+  false
 }
