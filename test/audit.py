@@ -21,6 +21,18 @@ def make_shop(rng, machine_count, part_count):
     return shop
 
 
+def make_clogged_shop(rng, large_jobs):
+    """Each of 300 machines has about 200 small visits, and jobs of these many hours."""
+    shop = {}
+    for part in range(6000):
+        routing = [(f"M{rng.randrange(300)}", rng.randint(5, 30)) for _ in range(10)]
+        shop[f"P{part}"] = (rng.randint(1, 20), routing)
+    for machine in range(300):
+        for job, load in enumerate(large_jobs):
+            shop[f"P_{machine}_{job}"] = (2 * load, [(f"M{machine}", 50)])
+    return shop
+
+
 def to_csv(shop):
     return "part,quantity,operation,machine,hours\n" + "".join(
         f"{part},{quantity},{step},{machine},0.{time:02}\n"
@@ -133,7 +145,7 @@ def sections_of(plan):
 def audit(shop, least, most, spare, capacity):
     options = f"--min-size {least} --max-size {most} --spare {spare} --capacity {capacity}"
     command = [os.environ["PROGRAM"], *options.split()]
-    run = subprocess.run(command, input=to_csv(shop), capture_output=True, text=True)
+    run = subprocess.run(command, input=to_csv(shop), capture_output=True, text=True, timeout=60)
     count = len(hours(shop))
     if not any(cells * least <= count <= cells * (most - spare) for cells in range(count + 1)):
         assert run.returncode == 1 and "can't be divided" in run.stderr, run
@@ -171,6 +183,9 @@ def main():
     # Half of this large shop's machines are overloaded.
     shop = make_shop(rng, 300, 30_000)
     assert audit(shop, 2, 6, 0, sorted(hours(shop).values())[150]) == 5
+
+    # No two copies can share a job that's too large for one, and it mustn't take long to see that.
+    assert audit(make_clogged_shop(rng, [2100]), 1, 7, 1, 2000) == 0
 
 
 if __name__ == "__main__":
