@@ -21,21 +21,22 @@ def make_shop(rng, machine_count, part_count):
     return shop
 
 
-def make_clogged_shop(rng, large_jobs):
-    """Each of 300 machines has about 200 small visits, and jobs of these many hours."""
+def make_clogged_shop(rng, large_jobs, span=1):
+    """Each of 300 machines has about 200 small visits, and jobs of these many hours. Such a job
+    goes through `span` machines."""
     shop = {}
     for part in range(6000):
         routing = [(f"M{rng.randrange(300)}", rng.randint(5, 30)) for _ in range(10)]
         shop[f"P{part}"] = (rng.randint(1, 20), routing)
-    for machine in range(300):
+    for first in range(0, 300, span):
         for job, load in enumerate(large_jobs):
-            shop[f"P_{machine}_{job}"] = (2 * load, [(f"M{machine}", 50)])
+            shop[f"P_{first}_{job}"] = (100, [(f"M{first + k}", load) for k in range(span)])
     return shop
 
 
 def to_csv(shop):
     return "part,quantity,operation,machine,hours\n" + "".join(
-        f"{part},{quantity},{step},{machine},0.{time:02}\n"
+        f"{part},{quantity},{step},{machine},{time // 100}.{time % 100:02}\n"
         for part, (quantity, routing) in shop.items()
         for step, (machine, time) in enumerate(routing)
     )
@@ -184,8 +185,13 @@ def main():
     shop = make_shop(rng, 300, 30_000)
     assert audit(shop, 2, 6, 0, sorted(hours(shop).values())[150]) == 5
 
-    # No two copies can share a job that's too large for one, and it mustn't take long to see that.
-    assert audit(make_clogged_shop(rng, [2100]), 1, 7, 1, 2000) == 0
+    # Two copies have the hours for these jobs, but one would get more than it can do, however
+    # they're shared. It mustn't take long to see that.
+    for large_jobs in [[2100], [1050] * 3, [401] * 9]:
+        assert audit(make_clogged_shop(rng, large_jobs), 1, 7, 1, 2000) == 0
+
+    # Here a copy has to take one of them whole, though the ceilings count only a share of its cost.
+    audit(make_clogged_shop(rng, [1010] * 2, span=2), 1, 7, 1, 2000)
 
 
 if __name__ == "__main__":
