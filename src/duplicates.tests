@@ -32,6 +32,13 @@ test "a full cell and more work than two copies can do are obstacles" {
   expect ruled_out(two_cells(3, 3, parts))[0].obstacle == :too_much_work
 }
 
+test "a job that's too large for one copy is too much work, whether or not the cell has room" {
+  workshop = shop_of(4, 5, [part_through(7, [2, 1, 3])])
+  shop_floor = Floor(workshop, layout_of([0, 0, 1, 1], each(2, 3)))
+  expect ruled_out(shop_floor).first()
+    == Opening { machine: 1, cell: 1, potential: 14, obstacle: :too_much_work }
+}
+
 // The model: moves the machine's operations that have a bit in `subset` to a copy. It's none if
 // that overloads either one, or parts two operations that follow each other on the machine.
 fn plainly_moved(shop_floor: Floor, machine: Size, subset: Int) -> List<Part>? {
