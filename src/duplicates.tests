@@ -62,14 +62,27 @@ fn plainly_moved(shop_floor: Floor, machine: Size, subset: Int) -> List<Part>? {
   if max(kept, moved) <= shop_floor.workshop.machines[machine].capacity { parts } else { none }
 }
 
+fn operations_on(shop_floor: Floor, machine: Size) -> Size {
+  parts_of(shop_floor.workshop)
+    .flat_map(part => part.routing)
+    .count(operation => operation.machine == machine)
+}
+
+test "a full cell is blamed just when there's a way to share the work" (seed: u32) {
+  shop_floor = Floor(random_shop(seed, 6, 5, 12), layout_of([0, 0, 1, 1, 2, 2], 2))
+  for Opening { machine, obstacle, .. } in ruled_out(shop_floor) {
+    subsets = List.filled_by(1 << operations_on(shop_floor, machine), subset => subset)
+    can_share = subsets.any(subset => plainly_moved(shop_floor, machine, subset) is not none)
+    expect obstacle == if can_share { :cell_is_full } else { :too_much_work }
+  }
+}
+
 // The fewest trips with at most one duplicate, by trying every machine, cell and share of the work.
 fn fewest_trips(shop_floor: Floor) -> Int {
   (workshop, cells) = (shop_floor.workshop, shop_floor.cells)
   var fewest = total_trips(workshop, cells.cell_of)
   for machine in 0..workshop.machines.size {
-    uses =
-      parts_of(workshop).sum(part => part.routing.count(operation => operation.machine == machine))
-    for subset in 0..1 << uses {
+    for subset in 0..1 << operations_on(shop_floor, machine) {
       parts = plainly_moved(shop_floor, machine, subset) else continue
       for cell in 0..cells.cell_count {
         if cells.cell_of.count(other => other == cell) == cells.limits.most { continue }

@@ -1,4 +1,4 @@
-// The search for duplicates as it was before it was tuned, which starts afresh for each one.
+// A plain search for duplicates, which starts afresh for each one.
 import ./duplicates { Obstacle, Opening }
 import ./floor { Floor, Proposal }
 import ./knapsack
@@ -46,6 +46,14 @@ fn stops_of(shop_floor: Floor) -> List<List<Stop>> {
   stops
 }
 
+// Whether two copies can do these stops, by listing every load that one of them could have.
+fn can_share(stops: [Stop], capacity: Hours) -> Bool {
+  var loads = Set.of([0])
+  for stop in stops { loads.extend(loads.keys().map(load => load + stop.load.units)) }
+  total = stops.sum(stop => stop.load.units)
+  loads.any(load => max(load, total - load) <= capacity.units)
+}
+
 fn openings_among(shop_floor: Floor, stops: [List<Stop>]) -> List<Opening> {
   cells = shop_floor.cells
   is_full =
@@ -54,7 +62,7 @@ fn openings_among(shop_floor: Floor, stops: [List<Stop>]) -> List<Opening> {
   var found = List<Opening>()
   for machine, its_stops in stops {
     capacity = shop_floor.workshop.machines[machine].capacity
-    is_swamped = its_stops.sum(stop => stop.load) - capacity > capacity
+    is_swamped = not can_share(its_stops, capacity)
     for cell, potential in potentials(its_stops, cells.cell_of[machine], cells.cell_count) {
       if potential == 0 { continue }
       obstacle: Obstacle? = if is_swamped {
