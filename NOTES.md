@@ -21,7 +21,7 @@
 - Arriving for the first operation and leaving after the last aren't trips.
 - A duplicate is worthwhile if it saves even one trip, since the planner gives no prices.
 - A duplicate takes whole visits from one existing copy: all of a part's pieces, and all of its consecutive operations there. It may take all of that copy's work.
-- An overloaded machine is duplicated only if the one copy ends its overload, so the copy may also take work that saves no trips. A machine with over twice its capacity in work is never duplicated.
+- An overloaded machine is duplicated only if the one copy ends its overload, so the copy may also take work that saves no trips. A machine whose visits can't be shared between two copies is never duplicated, and has too much work for any cell, full or not.
 - "Ruled out" lists at most three copies that a full cell or too much work prevents, once the suggested ones are bought. They aren't suggestions.
 - Hours are compared exactly, and printed loads are rounded up to a whole hour.
 - The same data and options always give the same cells and duplicates, whatever the order of the rows.

@@ -1,4 +1,5 @@
 // Finds the duplicate machines that save the most trips.
+import parallel
 import ./floor { Duplicate, Floor, Proposal }
 import ./knapsack
 import ./largest { Largest }
@@ -77,7 +78,9 @@ pub fn suggest(edit shop_floor: Floor, max_count: Int) -> Advice {
   claim overloads_none(result.suggestions, before.workshop.machines.size, shop_floor.workshop)
 
   var prospects = Prospects(shop_floor), suggestions = List<Duplicate>()
-  while suggestions.size < max_count and best_proposal(shop_floor, prospects) is some(proposal) {
+  swamped = swamped_machines(shop_floor, prospects)
+  while suggestions.size < max_count
+      and best_proposal(shop_floor, prospects, swamped) is some(proposal) {
     invariant suggestions.size <= max(max_count, 0)
     invariant savings_follow_on(suggestions, before, shop_floor)
     invariant adds_copies(suggestions, before, shop_floor)
@@ -95,7 +98,21 @@ pub fn suggest(edit shop_floor: Floor, max_count: Int) -> Advice {
     prospects.count(shop_floor, parts, 1)
   }
 
-  Advice { suggestions, ruled_out: openings(shop_floor, prospects, true, ruled_out_count) }
+  Advice { suggestions, ruled_out: openings(shop_floor, prospects, swamped, true, ruled_out_count) }
+}
+
+// The machines whose visits can't be shared between two copies. No duplicate changes that.
+fn swamped_machines(shop_floor: Floor, prospects: Prospects) -> Set<Size> {
+  machines = List.filled_by(shop_floor.workshop.machines.size, machine => Size(machine))
+  can_share = parallel.map(machines, machine => {
+    capacity = shop_floor.workshop.machines[machine].capacity.units
+    overload = overload_of(shop_floor.workshop, machine)
+    if not 0 < overload <= capacity { return overload <= 0 }
+    loads = prospects.stops_at(shop_floor, machine, none).map(stop => stop.load)
+    knapsack.has_choice(loads, overload, capacity)
+  })
+
+  Set.of(machines.filter(machine => not can_share[machine]))
 }
 
 // Lists up to `limit` of the openings that have an obstacle, or that don't, the most promising
@@ -103,6 +120,7 @@ pub fn suggest(edit shop_floor: Floor, max_count: Int) -> Advice {
 fn openings(
   shop_floor: Floor,
   prospects: Prospects,
+  swamped: Set<Size>,
   has_obstacle: Bool,
   limit: Size,
 ) -> List<Opening> {
@@ -111,9 +129,8 @@ fn openings(
   for cell in cells.cell_of { room[cell] -= 1 }
 
   var found = Largest<Opening>(limit)
-  for machine, load in workshop.loads {
-    capacity = workshop.machines[machine].capacity
-    is_swamped = load - capacity > capacity
+  for machine in 0..workshop.machines.size {
+    is_swamped = swamped.has(machine)
     if is_swamped and not has_obstacle { continue }
     for cell, potential in prospects.of_machine(machine) {
       if potential <= found.bar { continue }
@@ -135,11 +152,11 @@ fn openings(
 }
 
 // The first opening usually saves all that it promises, so more are only listed as they're needed.
-fn best_proposal(shop_floor: Floor, prospects: Prospects) -> Proposal? {
+fn best_proposal(shop_floor: Floor, prospects: Prospects, swamped: Set<Size>) -> Proposal? {
   var best: Proposal? = none, best_saving = 0, tried: Size = 0
   var ceilings = Map<Size, List<Int>>()
   loop {
-    listed = openings(shop_floor, prospects, false, 16 * tried + 2)
+    listed = openings(shop_floor, prospects, swamped, false, 16 * tried + 2)
     if listed.size == tried { return best }
     for opening in listed[tried..] {
       if opening.potential <= best_saving { return best }

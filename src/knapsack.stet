@@ -4,12 +4,14 @@
 // A saving may be negative, since an item that costs trips may be needed to reach the floor.
 pub data Item { saving: Int, load: Int } where load >= 0
 
-// That's enough to try every choice among 19 items, and bounds usually settle far more.
+// That's enough to try every choice among 19 items, and bounds usually settle far more. After that
+// many steps, the best choice so far stands.
 const max_steps = 1 << 20
 
-// A search that runs out of steps has spent them on its last items, and may never have come back to
-// a heavy one that's in the way. So as many again are shared among all choices of the heaviest.
+// A search spends its steps on its last items, and may never come back to a heavy one that's in the
+// way. So if a short search doesn't settle it, each choice of the heaviest gets a short one too.
 const heavy_count = 8
+const few_steps = max_steps >> heavy_count
 
 // Returns the positions of the items that save most, with a total load from `least` to `most`. It's
 // none if no such choice was found that saves more than `to_beat`.
@@ -53,20 +55,23 @@ pub fn search_for(items: [Item], least: Int, most: Int, to_beat: Int) -> List<Si
 
   order.sort_with((a, b) => saves_more_per_load(items[a], items[b]))
   var best = Best { saving: to_beat }
-  if not Ranked(items, order, least, most).search([], max_steps, edit best) {
-    heavy = order.sorted_by(position => -items[position].load)[..heavy_count]
-    light = Ranked(items, order.filter(position => not heavy.has(position)), least, most)
-    for subset in 0..1 << heavy_count {
-      var given = List<Size>()
-      for bit, position in heavy {
-        if ((subset >> bit) & 1) == 1 { given.push(position) }
-      }
-
-      _ = light.search(given, max_steps >> heavy_count, edit best)
-    }
+  whole = Ranked(items, order, least, most)
+  if not whole.search([], few_steps, edit best) and not whole.search_by_heaviest(edit best) {
+    _ = whole.search([], max_steps, edit best)
   }
 
   (try best.positions).sorted()
+}
+
+// Whether a choice was found that has a total load from `least` to `most`, whatever it saves.
+pub fn has_choice(loads: [Int], least: Int, most: Int) -> Bool {
+  require most >= 0
+
+  items = loads.map(load => Item { saving: 0, load })
+  var order = List.filled_by(items.size, at => Size(at)), best = Best { saving: -1 }
+  order.sort_by_int(position => -loads[position])
+  _ = Ranked(items, order, least, most).search([], max_steps, edit best)
+  best.positions is not none
 }
 
 // The best choice so far, if any, and what another has to beat.
@@ -160,4 +165,21 @@ fn Ranked.search(self, given: [Size], steps: Size, edit best: Best) -> Bool {
   }
 
   false
+}
+
+// Returns false if any of its searches ran out of steps.
+fn Ranked.search_by_heaviest(self, edit best: Best) -> Bool {
+  heavy = @positions.sorted_by(position => -@all[position].load)[..heavy_count]
+  light = Ranked(@all, @positions.filter(position => not heavy.has(position)), @least, @most)
+  var is_settled = true
+  for subset in 0..1 << heavy_count {
+    var given = List<Size>()
+    for bit, position in heavy {
+      if ((subset >> bit) & 1) == 1 { given.push(position) }
+    }
+
+    if not light.search(given, few_steps, edit best) { is_settled = false }
+  }
+
+  is_settled
 }

@@ -27,7 +27,7 @@ test "it saves as much as the best of all choices" (drawn: Drawn, floor: u8, roo
   items = drawn.map(((saving, load)) => Item { saving: Int(saving % 15) - 5, load: load % 9 })
   (least, most, to_beat) = (Int(floor % 20) - 5, Int(room % 25), Int(bar % 4))
 
-  var savings = List<Int>()
+  var savings = List<Int>(), has_fit = false
   for subset in 0..1 << items.size {
     var saving = 0, load = 0
     for position, item in items {
@@ -36,9 +36,11 @@ test "it saves as much as the best of all choices" (drawn: Drawn, floor: u8, roo
       }
     }
 
+    if least <= load <= most { has_fit = true }
     if least <= load <= most and saving > to_beat { savings.push(saving) }
   }
 
+  expect has_choice(items.map(item => item.load), least, most) == has_fit
   found = choose(items, least, most, to_beat)
   expect found == search_for(items, least, most, to_beat)
   expect found.map(chosen => chosen.sum(position => items[position].saving)) == savings.max()

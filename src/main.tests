@@ -42,7 +42,7 @@ test "a whole plan is printed" with scenarios {
 
       Ruled out
       Machine  For cell  Saves up to  But
-      Lathe           2          100  the cell is full
+      Lathe           2          100  two copies can't do all of its work
       Saw             1          100  the cell is full
 
       """

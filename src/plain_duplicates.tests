@@ -49,7 +49,10 @@ fn stops_of(shop_floor: Floor) -> List<List<Stop>> {
 // Whether two copies can do these stops, by listing every load that one of them could have.
 fn can_share(stops: [Stop], capacity: Hours) -> Bool {
   var loads = Set.of([0])
-  for stop in stops { loads.extend(loads.keys().map(load => load + stop.load.units)) }
+  for stop in stops {
+    loads.extend(loads.keys().map(load => load + stop.load.units))
+  }
+
   total = stops.sum(stop => stop.load.units)
   loads.any(load => max(load, total - load) <= capacity.units)
 }
