@@ -64,10 +64,8 @@ def main():
         with open("routings.csv", "rb") as routings:
             assert subprocess.check_output(command, input=routings.read()) == from_file, options
 
-    # Most machines have about 1.7 million hours of work, and the shared ones 3.7 million. So this
-    # goes from over twice the capacity on all but two of them, down to no overload at all.
-    for capacity in [700, 800, 900, 1000, 1100, 1300, 1500, 2000, 3000, 4000]:
-        check_speed(1000 * capacity)
+    # This overloads nearly every machine. slow/overloads.py tries other capacities.
+    check_speed(1_100_000)
 
 
 if __name__ == "__main__":
