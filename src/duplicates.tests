@@ -39,6 +39,14 @@ test "a job that's too large for one copy is too much work, whether or not the c
     == Opening { machine: 1, cell: 1, potential: 14, obstacle: :too_much_work }
 }
 
+test "a second copy isn't bought for a cell where the first has the hours" {
+  // Once machine 1 has a copy in the last cell, the second part could stay there for machine 0 too.
+  parts = [part_through(10, [2, 0, 3]), part_through(5, [0, 1, 2]), part_through(3, [2, 1, 3])]
+  shop_floor = Floor(shop_of(4, 99, parts), layout_of([0, 1, 2, 2], 5))
+  expect suggested(shop_floor).map(added => (added.proposal.machine, added.proposal.cell))
+    == [(0, 2), (1, 2)]
+}
+
 // The model: moves the machine's operations that have a bit in `subset` to a copy. It's none if
 // that overloads either one, or parts two operations that follow each other on the machine.
 fn plainly_moved(shop_floor: Floor, machine: Size, subset: Int) -> List<Part>? {
