@@ -62,6 +62,17 @@ pub fn Floor.add_duplicate(edit self, take proposal: Proposal) -> Duplicate {
       and result.capacity == @workshop.machines[added].capacity
   }
 
+  // It's needed: no machine like it that's already in the cell has the hours for its work.
+  claim if succeeds {
+    was = old @workshop
+    every other, machine in was.machines {
+      if machine == was.machines[result.proposal.machine]
+          and (old @cells.cell_of)[other] == result.proposal.cell {
+        was.loads[other].units + result.copy_load.units > machine.capacity.units
+      }
+    }
+  }
+
   cells = Layout.checked(@cells.cell_of + [proposal.cell], @cells.limits) else fail Refusal.no_room
   (trips_saved, copy_load) = measure(@workshop, cells.cell_of, proposal.visits)
   if trips_saved <= 0 { fail Refusal.saves_nothing }
