@@ -15,6 +15,7 @@
 7. A machine's hours are the sum, over its operations, of the quantity times the hours for one piece.
 8. A duplicate changes nothing in my routings but the machine of the operations that it lists, and its saving starts from the total that the one before left.
 9. The listed transfers add up to the total, and none stays inside a cell.
+10. I'm not told to buy a machine for a cell that already has one like it with the hours for that work.
 
 ## Other rules
 - A part belongs to the cell that does most of its operations. A tie goes to the one that it reaches first. A cell may have no parts of its own.
@@ -22,7 +23,7 @@
 - A duplicate is worthwhile if it saves even one trip, since the planner gives no prices.
 - A duplicate takes whole visits from one existing copy: all of a part's pieces, and all of its consecutive operations there. It may take all of that copy's work.
 - An overloaded machine is duplicated only if the one copy ends its overload, so the copy may also take work that saves no trips. A machine whose visits can't be shared between two copies is never duplicated, and has too much work for any cell, full or not.
-- "Ruled out" lists at most three copies that a full cell or too much work prevents, once the suggested ones are bought. They aren't suggestions.
+- "Ruled out" lists at most three copies that a full cell, too much work or rule 10 prevents, once the suggested ones are bought. They aren't suggestions.
 - Hours are compared exactly, and printed loads are rounded up to a whole hour.
 - The same data and options always give the same cells and duplicates, whatever the order of the rows.
 - Names match in any case, and are shown as first spelled. They can't be blank or have control characters.

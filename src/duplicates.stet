@@ -4,12 +4,12 @@ import ./floor { Duplicate, Floor, Proposal }
 import ./knapsack
 import ./largest { Largest }
 import ./prospects { Prospects }
-import ./shop { Shop, is_listed }
+import ./shop { Hours, Shop, is_listed }
 
 // A copy of a machine in another cell, and the trips that it would save if there were no limits.
 pub data Opening { machine: Size, cell: Size, potential: Int, obstacle: Obstacle? }
 
-pub type Obstacle = too_much_work | cell_is_full
+pub type Obstacle = too_much_work | not_needed | cell_is_full
 
 // `ruled_out` has the most promising openings with an obstacle, once the suggestions are bought.
 pub data Advice { suggestions: List<Duplicate>, ruled_out: List<Opening> }
@@ -92,7 +92,7 @@ pub fn suggest(edit shop_floor: Floor, max_count: Int) -> Advice {
     prospects.count(shop_floor, parts, -1)
     prospects.add_copy(proposal.machine)
     suggestions.push(shop_floor.add_duplicate(proposal) catch _ {
-      panic("the search only proposes a duplicate that saves trips and fits")
+      panic("the search only proposes a duplicate that saves trips, fits and is needed")
     })
 
     prospects.count(shop_floor, parts, 1)
@@ -136,6 +136,8 @@ fn openings(
       if potential <= found.bar { continue }
       obstacle: Obstacle? = if is_swamped {
         :too_much_work
+      } else if is_needless(machine, cell, shop_floor, prospects) {
+        :not_needed
       } else if room[cell] == 0 {
         :cell_is_full
       } else {
@@ -149,6 +151,16 @@ fn openings(
   }
 
   found.into_list()
+}
+
+// Whether another copy that's already in the cell could do all of the work that's worth moving. A
+// machine with a copy isn't overloaded, so a new one would take just that work.
+fn is_needless(machine: Size, cell: Size, shop_floor: Floor, prospects: Prospects) -> Bool {
+  if not shop_floor.has_hours_in(cell, machine, 0) { return false }
+  home = shop_floor.cells.cell_of[machine]
+  stops = prospects.stops_at(shop_floor, machine, shop_floor.cells.machines_in(cell)[..])
+  load = stops.sum(stop => if stop.saving(home, cell) > 0 { stop.load } else { 0 })
+  shop_floor.has_hours_in(cell, machine, Hours.units(load))
 }
 
 // The first opening usually saves all that it promises, so more are only listed as they're needed.

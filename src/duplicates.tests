@@ -42,9 +42,16 @@ test "a job that's too large for one copy is too much work, whether or not the c
 test "a second copy isn't bought for a cell where the first has the hours" {
   // Once machine 1 has a copy in the last cell, the second part could stay there for machine 0 too.
   parts = [part_through(10, [2, 0, 3]), part_through(5, [0, 1, 2]), part_through(3, [2, 1, 3])]
-  shop_floor = Floor(shop_of(4, 99, parts), layout_of([0, 1, 2, 2], 5))
-  expect suggested(shop_floor).map(added => (added.proposal.machine, added.proposal.cell))
+  cells = layout_of([0, 1, 2, 2], 5)
+  var just_enough = Floor(shop_of(4, 15, parts), cells)
+  advice = suggest(edit just_enough, 10)
+  expect advice.suggestions.map(added => (added.proposal.machine, added.proposal.cell))
     == [(0, 2), (1, 2)]
+  expect advice.ruled_out[0] == Opening { machine: 0, cell: 2, potential: 5, obstacle: :not_needed }
+
+  // With an hour less, it takes another.
+  expect suggested(Floor(shop_of(4, 14, parts), cells)).map(added => added.proposal.machine)
+    == [0, 1, 0]
 }
 
 // The model: moves the machine's operations that have a bit in `subset` to a copy. It's none if
@@ -86,19 +93,28 @@ test "a full cell is blamed just when there's a way to share the work" (seed: u3
 }
 
 // The fewest trips with at most one duplicate, by trying every machine, cell and share of the work.
+// A copy doesn't count if one that's in the cell could do its best share.
 fn fewest_trips(shop_floor: Floor) -> Int {
   (workshop, cells) = (shop_floor.workshop, shop_floor.cells)
+  count = workshop.machines.size
   var fewest = total_trips(workshop, cells.cell_of)
-  for machine in 0..workshop.machines.size {
+  for machine, original in workshop.machines {
+    var shares = List<Shop>()
     for subset in 0..1 << operations_on(shop_floor, machine) {
-      parts = plainly_moved(shop_floor, machine, subset) else continue
-      for cell in 0..cells.cell_count {
-        if cells.cell_of.count(other => other == cell) == cells.limits.most { continue }
-        fewest = min(
-          fewest,
-          total_trips(shop_of(workshop.machines.size + 1, 0, parts), cells.cell_of + [cell]),
-        )
-      }
+      shares.push(shop_of(count + 1, 0, plainly_moved(shop_floor, machine, subset) else continue))
+    }
+
+    for cell in 0..cells.cell_count {
+      present = cells.machines_in(cell)
+      if present.size == cells.limits.most { continue }
+      outcomes =
+        shares.map(share => (total_trips(share, cells.cell_of + [cell]), share.loads[count]))
+      (trips, load) = outcomes.min() else continue
+      has_hours = present.any(
+        other => workshop.machines[other] == original
+          and workshop.loads[other] + load <= original.capacity
+      )
+      if not has_hours { fewest = min(fewest, trips) }
     }
   }
 

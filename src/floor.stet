@@ -35,7 +35,27 @@ pub type Duplicate {
   claim @trips_saved > 0
   claim @original_load <= @capacity and @copy_load <= @capacity
 
-pub type Refusal = no_room | saves_nothing | overloads
+pub type Refusal = no_room | saves_nothing | overloads | not_needed
+
+// Whether the cell already has a machine like this one, with these hours free.
+pub fn Floor.has_hours_in(self, cell: Size, machine: Size, hours: Hours) -> Bool {
+  require machine < @workshop.machines.size
+  claim result == any other, found in @workshop.machines {
+    @cells.cell_of[other] == cell
+      and found == @workshop.machines[machine]
+      and @workshop.loads[other].units + hours.units <= found.capacity.units
+  }
+
+  for other, found in @workshop.machines {
+    if @cells.cell_of[other] == cell
+        and found == @workshop.machines[machine]
+        and hours <= found.capacity - @workshop.loads[other] {
+      return true
+    }
+  }
+
+  false
+}
 
 // The copy becomes the last machine. Only the parts that it takes work from are walked again.
 pub fn Floor.add_duplicate(edit self, take proposal: Proposal) -> Duplicate {
@@ -80,6 +100,7 @@ pub fn Floor.add_duplicate(edit self, take proposal: Proposal) -> Duplicate {
   original_load = @workshop.loads[proposal.machine] - copy_load
   capacity = @workshop.machines[proposal.machine].capacity
   if original_load > capacity or copy_load > capacity { fail Refusal.overloads }
+  if @has_hours_in(proposal.cell, proposal.machine, copy_load) { fail Refusal.not_needed }
 
   spec before = @workshop
   @workshop.add_copy(proposal.machine, proposal.visits)

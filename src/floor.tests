@@ -29,6 +29,13 @@ test "a harmful proposal is refused" {
   expect sample(31, 30, 3).try_adding(moving(1)) fails :overloads
 }
 
+test "a second copy is refused if the first could do its work" {
+  parts = [part_through(20, [2, 1, 3]), part_through(10, [2, 1, 3])]
+  var after = Floor(shop_of(4, 30, parts), layout_of([0, 0, 1, 1], 4))
+  _ = after.add_duplicate(moving(0))
+  expect after.try_adding(moving(1)) fails :not_needed
+}
+
 test "a copy takes just the listed visits, even of a part that comes back" {
   parts = [
     part_through(5, [2, 1, 1, 3, 1, 0, 2, 1]),

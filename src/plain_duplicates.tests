@@ -68,8 +68,18 @@ fn openings_among(shop_floor: Floor, stops: [List<Stop>]) -> List<Opening> {
     is_swamped = not can_share(its_stops, capacity)
     for cell, potential in potentials(its_stops, cells.cell_of[machine], cells.cell_count) {
       if potential == 0 { continue }
+      work = its_stops
+        .filter(stop => stop.saving(cells.cell_of[machine], cell) > 0)
+        .sum(stop => stop.load)
+      is_needless = cells.machines_in(cell).any(other => {
+        shop_floor.workshop.machines[other].name == shop_floor.workshop.machines[machine].name
+          and stops[other].sum(stop => stop.load) + work <= capacity
+      })
+
       obstacle: Obstacle? = if is_swamped {
         :too_much_work
+      } else if is_needless {
+        :not_needed
       } else if is_full[cell] {
         :cell_is_full
       } else {

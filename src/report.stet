@@ -159,6 +159,7 @@ pub fn duplicate_section(after: Floor, suggestions: [Duplicate], is_brief: Bool)
 
 table reason_for(obstacle: Obstacle) -> Str {
   :too_much_work => "two copies can't do all of its work"
+  :not_needed    => "the one that's there has the hours"
   :cell_is_full  => "the cell is full"
 }
 
