@@ -33,6 +33,16 @@ test "rows of empty cells are skipped" {
   expect parse(",,,,\na,1,1,x,1\n, ,,,\n") == parse("a,1,1,x,1")
 }
 
+test "so are empty rows before the header, and short ones" {
+  text = each(",,,,\n{header}a,1,1,x,1\n", "{header}a,1,1,x,1\n  \n", "{header},,\na,1,1,x,1\n")
+  expect read_routings(text, :any_machine(2000)) == parse("a,1,1,x,1")
+}
+
+test "other columns may have the same name" {
+  text = "part,Description,quantity,operation,Description,machine,hours\na,Rib,1,1,Cut,x,1\n"
+  expect read_routings(text, :any_machine(2000)) == parse("a,1,1,x,1")
+}
+
 test complaint {
   ""                                       => "1: there are no operations"
   "a,0,1,x,0"                              => "accepted"
