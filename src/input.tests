@@ -1,3 +1,4 @@
+import sim
 import ./samples { parts_of }
 
 const header = "part,quantity,operation,machine,hours\n"
@@ -41,6 +42,35 @@ test "so are empty rows before the header, and short ones" {
 test "other columns may have the same name" {
   text = "part,Description,quantity,operation,Description,machine,hours\na,Rib,1,1,Cut,x,1\n"
   expect read_routings(text, :any_machine(2000)) == parse("a,1,1,x,1")
+}
+
+// These rows as CSV, with other columns and empty rows put in anywhere.
+fn cluttered(take rows: List<List<Text>>) -> Text {
+  for _ in 0..Sim.below(5) {
+    at = Sim.below(rows[0].size + 1)
+    rows[0].insert(at, sim.one_of(["Note", "note", " note", "", " ", "\"Two\nlines\""]))
+    for edit row in rows[1..] { row.insert(at, sim.one_of(["", "n", "\"a\n,\n\""])) }
+  }
+
+  for _ in 0..Sim.below(4) {
+    rows.insert(Sim.below(rows.size + 1), List.filled(Sim.below(9), sim.one_of(["", " ", "\"\""])))
+  }
+
+  separator = sim.one_of([",", ";", "\t", "|"])
+  sim.one_of(["", "\u{feff}"])
+    + rows.map(row => row.join(separator)).join(sim.one_of(["\n", "\r\n"]))
+}
+
+fn cells_of(text: Str) -> List<List<Text>> {
+  csv.rows(text, ',') catch _ { panic("it's CSV") }
+}
+
+test "other columns and empty rows never change what's read" (_run: u32) {
+  (routings, machines) = ("{header}a,2,1,x,1\nb,3,1,y,4\na,2,2,y,5", "machine,capacity\nx,7\ny,8")
+  (routings_text, machines_text) = (cluttered(cells_of(routings)), cluttered(cells_of(machines)))
+  trace((routings_text, machines_text))
+  expect read_routings(routings_text, read_machines(machines_text))
+    == read_routings(routings, read_machines(machines))
 }
 
 test complaint {
