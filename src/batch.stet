@@ -29,7 +29,8 @@ pub type Header {
 
 fn column_of(names: [Text], name: Str) -> Size { names.find(name) else fail Unusual {} }
 
-pub fn Header.new(line: Str, separator: csv.Separator) -> Header {
+pub fn Header.new(given: Str, separator: csv.Separator) -> Header {
+  line = input.with_distinct_columns<RoutingRow>(given, separator) catch _ { fail Unusual {} }
   names = input.open_rows(line, separator).names catch _ { fail Unusual {} }
   part = column_of(names, "part")
   (quantity, operation) = (column_of(names, "quantity"), column_of(names, "operation"))

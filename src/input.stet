@@ -51,15 +51,50 @@ pub fn read_routings(text: Str, inventory: Inventory) -> Shop {
   draft.into_shop()
 }
 
-fn each_row<T: csv.Csv + Owned>(text: Str, handle: fn(T, Int) fails Mistake) {
+fn each_row<T: csv.Csv + Owned>(given: Str, handle: fn(T, Int) fails Mistake) {
+  text = without_empty_rows(given)
   separator = csv.guess_separator(text)
-  var reader = open_rows(text, separator)
+  readable = with_distinct_columns<T>(text, separator)
+  var reader = open_rows(readable, separator)
   while next_row<T>(edit reader, separator) is some(row) { handle(row, reader.line) }
+}
+
+const filler = ascii_set(" \r,;\t|")
+
+// Leaves a blank line for each empty row, which a reader skips whatever the header's width. Such a
+// line may also be inside a quoted cell, but that's in an ignored column or refused anyway.
+pub fn without_empty_rows(text: Str) -> Text {
+  lines = text.trim_prefix("\u{feff}").split('\n').list()
+  lines.map(line => if is_empty_row(line) { line[..0] } else { line }).join("\n")
+}
+
+fn is_empty_row(line: Str) -> Bool {
+  line.split_text("\"\"").all(piece => piece.trim_chars(filler).is_empty())
+}
+
+fn column_name(cell: Str) -> Text { cell.trim().lower_ascii() }
+
+// A reader refuses any repeated name. So if there is one, the columns that aren't T's are numbered.
+pub fn with_distinct_columns<T: csv.Csv>(text: Str, separator: csv.Separator) -> Text {
+  var reader = csv.reader(text, separator)
+  if not reader.next() { return text }
+  names = reader.row.map(column_name)
+  if Set.of(names).size == names.size { return text }
+
+  var changes = List<csv.Change>()
+  for column, cell in reader.row {
+    if csv.column_names<T>().has(names[column]) { continue }
+    changes.push(:set(reader.row_number, column, "{column + 1}: {cell}"))
+  }
+
+  csv.with_changes(text, csv.Writer.for_programs(separator), changes) catch csv.MissingRow(_) {
+    panic("the header was just read")
+  }
 }
 
 pub fn open_rows(text: Str, separator: csv.Separator) -> csv.Reader {
   var reader = csv.named_reader(text, separator)
-  reader.rename_columns(name => name.trim().lower_ascii())
+  reader.rename_columns(column_name)
   reader
 }
 

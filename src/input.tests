@@ -44,6 +44,19 @@ test "other columns may have the same name" {
   expect read_routings(text, :any_machine(2000)) == parse("a,1,1,x,1")
 }
 
+test "a column that's used can't come twice" {
+  text = "part,hours,quantity,operation,machine,Hours\na,1,1,1,x,2\n"
+  expect read_routings(text, :any_machine(2000)) fails csv.ParseError {
+    line: 1,
+    kind: :duplicate_column,
+  }
+}
+
+test "what's ignored still counts toward a mistake's line" {
+  text = ",,\n\"a\nb\",\"a\nb\",{header} \n,,a,1,1,x,-1\n"
+  expect read_routings(text, :any_machine(2000)) fails Mistake { line: 6, .. }
+}
+
 // These rows as CSV, with other columns and empty rows put in anywhere.
 fn cluttered(take rows: List<List<Text>>) -> Text {
   for _ in 0..Sim.below(5) {

@@ -43,8 +43,9 @@ fn header_of(size: Size, read_at: concurrent fn(Size, edit [u8]) fails Unusual) 
     read_at(0, edit bytes)
     if bytes.size < size { bytes.truncate((bytes.find_last('\n') else continue) + 1) }
     text = bytes.utf8() else fail Unusual {}
-    separator = csv.guess_separator(text)
-    if bytes.size < size and not has_enough_rows(text, separator) { continue }
+    rows = input.without_empty_rows(text)
+    separator = csv.guess_separator(rows)
+    if bytes.size < size and not has_enough_rows(rows, separator) { continue }
     (line, some(_)) = text.cut('\n') else fail Unusual {}
     return (Header("{line}\n", separator), line.size + 1)
   }

@@ -94,6 +94,11 @@ test "a mistake is left to the careful reader, even if it spans two pieces" {
   expect quickly(header + rows, :any_machine(5), each(1, 100)) fails Unusual {}
 }
 
+test "other columns may have the same name" {
+  text = "note,part,quantity,operation,Note,machine,hours\nn,a,1,1,n,{each("x", "\"x\"")},1\n"
+  expect_same(quickly(text, :any_machine(5), 100), input.read_routings(text, :any_machine(5)))
+}
+
 test "a line may be far longer than a piece" {
   text = "{header}{"a".repeat(5000)},1,1,x,1\nb,1,1,x,1"
   expect_same(quickly(text, :any_machine(5), 500), input.read_routings(text, :any_machine(5)))
