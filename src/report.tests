@@ -1,3 +1,4 @@
+import ./shop
 import ./samples { layout_of, part_through, random_shop, shop_of, with_machines }
 
 fn transfers_in(workshop: Shop, cells: Layout, is_brief: Bool) -> Text {
@@ -41,6 +42,21 @@ test "a duplicate is shown with its saving, its hours and the work to move" {
   expect duplicate_section(after, suggestions, true) == brief
   expect duplicate_section(after, suggestions, false)
     == "{brief}   Move P1, operation 20.\n   Move P1, operation 30.\n"
+}
+
+// The hours of a copy that takes all of its original's work.
+fn hours_line(load: Hours, capacity: Hours) -> Text {
+  var part = part_through(1, [2, 1, 3])
+  for edit operation in part.routing { operation.load = load }
+  workshop = Shop.of(List.filled_by(4, at => shop.Machine { name: "M{at}", capacity }), [part])
+  var after = Floor(workshop, layout_of([0, 0, 1, 1], 3))
+  suggestions = duplicates.suggest(edit after, 1).suggestions
+  duplicate_section(after, suggestions, true).lines()[2].trim()
+}
+
+test "a copy that just fits isn't shown with more hours than it has" {
+  expect hours_line(1837.2, 1837.5)
+    == "Hours: 1,837.5 on the copy and 0 in cell 1, of 1,837.5 each."
 }
 
 fn plain_transfer_section(workshop: Shop, cells: Layout, is_brief: Bool) -> Text {
