@@ -59,6 +59,24 @@ test "a copy that just fits isn't shown with more hours than it has" {
     == "Hours: 1,837.5 on the copy and 0 in cell 1, of 1,837.5 each."
 }
 
+fn hours_printed(word: Str) -> F64 { word.replace(",", "").to_float() else panic("it's a number") }
+
+test "printed hours are under an hour high, and fit just when the real ones do" (
+  tenths: u16,
+  gap: u8,
+) {
+  (work, limit) = (Int(tenths), max(Int(tenths) + gap % 25 - 12, 0))
+  (load, capacity) = (Hours.units(work * 100_000_000), Hours.units(limit * 100_000_000))
+  var part = part_through(1, [0])
+  part.routing[0].load = load
+  overloads = overload_section(Shop.of([shop.Machine { name: "M", capacity }], [part]))
+  line = if overloads is some(section) { section.lines()[2] } else { hours_line(load, capacity) }
+
+  shown = hours_printed(line.words().list()[1])
+  expect F64(work) / 10.0 <= shown < F64(work + 10) / 10.0
+  expect (shown <= F64(limit) / 10.0) == (work <= limit)
+}
+
 fn plain_transfer_section(workshop: Shop, cells: Layout, is_brief: Bool) -> Text {
   total = transfers.total_trips(workshop, cells.cell_of)
   title = "Remaining transfers: {trips_text(total)} a year\n"
