@@ -24,7 +24,7 @@
 - A duplicate takes whole visits from one existing copy: all of a part's pieces, and all of its consecutive operations there. It may take all of that copy's work.
 - An overloaded machine is duplicated only if the one copy ends its overload, so the copy may also take work that saves no trips. A machine whose visits can't be shared between two copies is never duplicated, and has too much work for any cell, full or not.
 - "Ruled out" lists at most three copies that a full cell, too much work or rule 10 prevents, once the suggested ones are bought. They aren't suggestions.
-- Hours are compared exactly, and printed loads are rounded up to a whole hour.
+- Hours are compared exactly, and printed loads are rounded up to a whole hour, or to the capacity if they fit it and that comes first.
 - The same data and options always give the same cells and duplicates, whatever the order of the rows.
 - Names match in any case, and are shown as first spelled. They can't be blank or have control characters.
 - A part's rows must agree on its quantity, and can't repeat an operation number.

@@ -3,13 +3,20 @@ import unicode
 import ./duplicates { Obstacle, Opening }
 import ./floor { Duplicate, Floor }
 import ./layout { Layout }
-import ./shop { Hours, Shop, walked_load }
+import ./shop { Hours, Machine, Shop, walked_load }
 import ./transfers { Traffic, Transfer, is_true_line, walked_trips }
 
 const brief_transfer_count = 10
 
-// Rounds up, so that an overload never looks like a fit.
-fn load_text(load: Hours) -> Text { load.to_int(:up).with_commas() }
+// Rounds up, so that an overload never looks like a fit, but not past a capacity that it does fit.
+fn load_text(load: Hours, capacity: Hours) -> Text {
+  whole = load.to_int(:up)
+  if load <= capacity and whole > capacity.to_int(:down) {
+    capacity_text(capacity)
+  } else {
+    whole.with_commas()
+  }
+}
 
 fn capacity_text(capacity: Hours) -> Text { capacity.text().without_trailing_zeros().with_commas() }
 
@@ -49,8 +56,8 @@ fn overloaded(workshop: Shop) -> List<Size> {
 pub fn overload_section(workshop: Shop) -> Text? {
   var rows: List<List<Text>> = [["Machine", "Hours", "Capacity"]]
   for position in overloaded(workshop) {
-    machine = workshop.machines[position]
-    rows.push([machine.name, load_text(workshop.loads[position]), capacity_text(machine.capacity)])
+    Machine { name, capacity } = workshop.machines[position]
+    rows.push([name, load_text(workshop.loads[position], capacity), capacity_text(capacity)])
   }
 
   if rows.size == 1 { return none }
@@ -140,8 +147,8 @@ pub fn duplicate_section(after: Floor, suggestions: [Duplicate], is_brief: Bool)
     section.add("{rank + 1}. Another {name} in cell {proposal.cell + 1} ")
     section.add("saves {trips_text(added.trips_saved)} a year, ")
     section.add("leaving {added.trips_left.with_commas()}.\n")
-    section.add("   Hours: {load_text(added.copy_load)} on the copy ")
-    section.add("and {load_text(added.original_load)} in cell {home + 1}, ")
+    section.add("   Hours: {load_text(added.copy_load, added.capacity)} on the copy ")
+    section.add("and {load_text(added.original_load, added.capacity)} in cell {home + 1}, ")
     section.add("of {capacity_text(added.capacity)} each.\n")
     if is_brief { continue }
 

@@ -1,4 +1,3 @@
-import ./shop
 import ./samples { layout_of, part_through, random_shop, shop_of, with_machines }
 
 fn transfers_in(workshop: Shop, cells: Layout, is_brief: Bool) -> Text {
@@ -48,7 +47,7 @@ test "a duplicate is shown with its saving, its hours and the work to move" {
 fn hours_line(load: Hours, capacity: Hours) -> Text {
   var part = part_through(1, [2, 1, 3])
   for edit operation in part.routing { operation.load = load }
-  workshop = Shop.of(List.filled_by(4, at => shop.Machine { name: "M{at}", capacity }), [part])
+  workshop = Shop.of(List.filled_by(4, at => Machine { name: "M{at}", capacity }), [part])
   var after = Floor(workshop, layout_of([0, 0, 1, 1], 3))
   suggestions = duplicates.suggest(edit after, 1).suggestions
   duplicate_section(after, suggestions, true).lines()[2].trim()
@@ -69,7 +68,7 @@ test "printed hours are under an hour high, and fit just when the real ones do" 
   (load, capacity) = (Hours.units(work * 100_000_000), Hours.units(limit * 100_000_000))
   var part = part_through(1, [0])
   part.routing[0].load = load
-  overloads = overload_section(Shop.of([shop.Machine { name: "M", capacity }], [part]))
+  overloads = overload_section(Shop.of([Machine { name: "M", capacity }], [part]))
   line = if overloads is some(section) { section.lines()[2] } else { hours_line(load, capacity) }
 
   shown = hours_printed(line.words().list()[1])
