@@ -2,9 +2,10 @@
 import unicode
 import ./duplicates { Obstacle, Opening }
 import ./floor { Duplicate, Floor }
+import ./largest { has_no_repeats }
 import ./layout { Layout }
 import ./shop { Hours, Machine, Shop, walked_load }
-import ./transfers { Traffic, Transfer, is_true_line, walked_trips }
+import ./transfers { Traffic, Transfer, are_busiest, is_true_line, walked_trips }
 
 const brief_transfer_count = 10
 
@@ -79,6 +80,11 @@ fn transfers_to_show(
   claim result.0.sum(line => line.trips) + result.1 == walked_trips(traffic.workshop, cell_of)
   claim every line in result.0 { is_true_line(line, traffic.workshop, cell_of) }
   claim is_brief or result.1 == 0
+  claim has_no_repeats(result.0)
+  claim every at in 1..result.0.size { result.0[at - 1].trips >= result.0[at].trips }
+
+  // The brief list is the ten busiest, unless it's all of them.
+  claim result.1 == 0 or are_busiest(result.0, 10, traffic.workshop, cell_of)
 
   limit = if is_brief { brief_transfer_count } else { cell_of.size * cell_of.size }
   shown = transfers.remaining(traffic, cell_of, limit)

@@ -295,7 +295,7 @@ fn Traffic.transfers(self, cell_of: [Size]) -> List<Transfer> {
 }
 
 // Whether no transfer is missing from the lines, unless they're full and each has as many trips.
-spec fn are_busiest(lines: [Transfer], limit: Int, workshop: Shop, cell_of: [Size]) -> Bool {
+pub spec fn are_busiest(lines: [Transfer], limit: Int, workshop: Shop, cell_of: [Size]) -> Bool {
   every from in 0..cell_of.size {
     every to in 0..cell_of.size {
       trips = trips_from_to(workshop, cell_of, from, to)
