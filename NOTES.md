@@ -4,6 +4,10 @@
 - **Does a duplicate count toward its cell's size?** The spec says that size limits always hold, so it does, and a full cell gets no duplicate. `--spare` keeps places free for them.
 - **When is a machine overloaded?** The spec gives no capacities. "Machine hours" is read as hours for each piece at each operation, and a machine has 2,000 hours a year unless the planner says otherwise. A duplicate has the capacity of its original.
 - **May a comparison pass over parts that can't be alike?** The spec says that every part is compared with every other, using SIMD. Every part still gets its exact score against all of the others, but a bound settles whole blocks of them without a look at each, and parts with the same machines are compared once.
+- **Should a plan move work to a copy that it has already bought?** A later duplicate can make that worthwhile. For now the trips stay in the total, and "Ruled out" may say that the one that's there has the hours. The alternative is a step in the plan that buys nothing.
+- **Should duplicates be weighed in pairs?** Each has to save trips by itself. So a part that leaves its cell for two machines in a row, both in one other cell, gets no suggestion, though copies of both would keep it home.
+- **Should a plan say when the search for a duplicate stopped early?** It's silent now, and may show a smaller saving than the best, or none. README.md says when that can happen.
+- **May the search for cells give up sooner?** A thousand machines with no families, in cells of 12 or more, take from 20 seconds to over a minute. A limit on its work would be quicker, but would leave more trips.
 
 ## Rules that must always hold
 1. Each of my machines and each of my parts is in exactly one cell.
@@ -29,5 +33,5 @@
 - Names match in any case, and are shown as first spelled. They can't be blank or have control characters.
 - A part's rows must agree on its quantity, and can't repeat an operation number.
 - A list of machines must have each one that the routings use, once. A listed machine with no work still gets a cell.
-- Columns may come in any order, and other columns and empty rows are ignored. Commas, tabs, bars or semicolons separate them. With semicolons, the decimal mark is a comma.
+- Columns may come in any order, and other columns and empty rows are ignored. A column that's used can't come twice. Commas, tabs, bars or semicolons separate them. With semicolons, the decimal mark is a comma.
 - A quantity is from 0 to 4,294,967,295. Hours have up to nine decimal places, and a machine's yearly total can reach about 9 billion. Anything else is refused, and never rounded.

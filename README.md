@@ -54,7 +54,7 @@ The exit code is 1 for a mistake in the data or sizes that can't be met, 2 for a
 1. The routings are read in pieces on all cores (`src/quick_input.stet`). If they have a mistake, a plain reader goes through them again to say where (`src/input.stet`). Either way, one more walk adds up the machines' hours (`src/shop_checks.stet`).
 2. Vector code compares every machine with every other, and every part with every other, on usage masks and quantities (`src/machine_likeness.stet`, `src/part_likeness.stet`). Alike parts are put side by side first, so a bound rules out most blocks of parts at once, and a machine that few of a block's parts use is counted singly. The answers are exact.
 3. The most typical parts and the most alike machines give two drafts of the cells (`src/grouping.stet`), and a search improves both (`src/search.stet`). It isn't sure to find the fewest trips possible.
-4. Duplicates are chosen one at a time, each the one that then saves most (`src/duplicates.stet`). If an overloaded machine has more than 19 visits from parts, the search for the best way to share them may stop early.
+4. Duplicates are chosen one at a time, each the one that then saves most (`src/duplicates.stet`). If an overloaded machine has more than 19 visits from parts, the search for the best way to share them may stop early. That seldom costs anything: of some 2,900 such machines drawn at random, one got a saving 2% below the best.
 
 These times are for four cores with AVX-512, and take about a fifth longer without it. `test/catalog.py tmp` writes the second catalog.
 
@@ -65,7 +65,7 @@ These times are for four cores with AVX-512, and take about a fifth longer witho
 | 1,000 | 100,000 | 0.20 s | 0.16 s | 69 MB |
 | 200 | 500,000 | 0.34 s | 0.24 s | 150 MB |
 
-Reading takes longer and more memory if a part's rows aren't together, or if cells are quoted. Standard input is kept whole while it's read.
+Reading takes longer and more memory if a part's rows aren't together, or if cells are quoted. Standard input is kept whole while it's read. If nearly every machine is overloaded, the second catalog takes 2 s. Cells of dozens of machines take seconds, and up to a minute or more if a thousand machines form no families. Memory also grows with the square of the number of machines.
 
 ## How sure it is
 The proofs are about the shop as it was read, and end at the figures that are handed to the printing code. They cover every run that finishes.
@@ -82,13 +82,13 @@ The proofs are about the shop as it was read, and end at the figures that are ha
 
 **Checked on every run,** with a proof that the check can't be skipped. If one failed, the program would stop without printing a plan.
 - Each machine is in exactly one cell, and each cell is within the size limits, with or without the duplicates.
-- Each duplicate's saving is above zero, and neither it nor its original has more work than hours.
+- Each duplicate's saving is above zero, and neither it nor its original has more work than hours. No machine like it that's already in its cell has the hours for its work.
 - No routing is empty, no two parts share a stored operation, and every operation is on one of the shop's machines.
 
 **Only tested:**
-- The rest of reading: CSV with quotes, matching names, gathering rows into parts, joining the pieces, and refusing mistakes. Tests compare the quick reader with the plain one, and check that vector code doesn't give up on ordinary rows.
+- The rest of reading: CSV with quotes, matching names, giving each machine its capacity, gathering rows into parts, joining the pieces, and refusing mistakes. Tests compare the quick reader with the plain one, and check that vector code doesn't give up on ordinary rows.
 - The rest of the comparisons: listing each part's machines, the bounds that skip blocks, counting rare machines singly, and comparing parts with the same machines once. Tests compare the whole answers with plain versions. A slip here could give worse cells, but no wrong figure.
-- The searches pass the checks above, give the same answers as plain versions, and on small shops do as well as trying every layout and every duplicate. "Ruled out" comes from the search, so it's only tested too.
-- Printing, including the chart, rounding hours up, and that each part is shown once. `test/audit.py` recounts printed plans from their routings, and `test/catalog.py` checks that a large catalog's plans are as they were before the program was tuned.
+- The searches pass the checks above, and give the same answers as plain versions. On small shops each duplicate is the best there is. The cells are the best on 60 fixed small cases, but about one small shop in a thousand has better ones. "Ruled out" comes from the search, so it's only tested too.
+- Printing, including the chart, rounding hours up, and that each part is shown once. `test/audit.py` recounts printed plans from their routings, and `test/catalog.py` checks that a large catalog's plans are as they were before the program was tuned. `slow/overloads.py` times that catalog at ten capacities.
 
 The claims stand beside the code, and the lemmas are in `src/proofs/`. `stet prove --list-claims` lists them.
