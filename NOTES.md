@@ -1,13 +1,7 @@
 # Notes
 
 ## Open questions
-- **Does a duplicate count toward its cell's size?** The spec says that size limits always hold, so it does, and a full cell gets no duplicate. `--spare` keeps places free for them.
-- **When is a machine overloaded?** The spec gives no capacities. "Machine hours" is read as hours for each piece at each operation, and a machine has 2,000 hours a year unless the planner says otherwise. A duplicate has the capacity of its original.
-- **May a comparison pass over parts that can't be alike?** The spec says that every part is compared with every other, using SIMD. Every part still gets its exact score against all of the others, but a bound settles whole blocks of them without a look at each, and parts with the same machines are compared once.
-- **Should a plan move work to a copy that it has already bought?** A later duplicate can make that worthwhile. For now the trips stay in the total, and "Ruled out" may say that the one that's there has the hours. The alternative is a step in the plan that buys nothing.
-- **Should duplicates be weighed in pairs?** Each has to save trips by itself. So a part that leaves its cell for two machines in a row, both in one other cell, gets no suggestion, though copies of both would keep it home.
-- **Should a plan say when the search for a duplicate stopped early?** It's silent now, and may show a smaller saving than the best, or none. README.md says when that can happen.
-- **May the search for cells give up sooner?** A thousand machines with no families, in cells of 12 or more, take from 20 seconds to over a minute. A limit on its work would be quicker, but would leave more trips.
+- **May a machine with no work cost trips?** With nothing fixed and no `--moves`, a plan should have no more trips than it has without `--today`. But a machine that only today's floor lists takes a place too, and with `--min-size` above 1 there may be none for it. Six busy machines fit cells of 2 to 3 as 3 and 3, and a seventh makes that 3, 2 and 2. Rule 2 wins then, and the plan may have more trips.
 
 ## Rules that must always hold
 1. Each of my machines and each of my parts is in exactly one cell.
@@ -20,18 +14,36 @@
 8. A duplicate changes nothing in my routings but the machine of the operations that it lists, and its saving starts from the total that the one before left.
 9. The listed transfers add up to the total, and none stays inside a cell.
 10. I'm not told to buy a machine for a cell that already has one like it with the hours for that work.
+11. A fixed machine never moves, and no more machines move than I allowed.
+12. Making just the listed moves on today's floor gives the printed cells. Today's trips, and the change in them, are what I'd count by walking the routings.
+13. I'm refused a plan only if no layout meets my sizes, fixed machines and moves together.
 
 ## Other rules
 - A part belongs to the cell that does most of its operations. A tie goes to the one that it reaches first. A cell may have no parts of its own.
 - Arriving for the first operation and leaving after the last aren't trips.
 - A duplicate is worthwhile if it saves even one trip, since the planner gives no prices.
+- Each duplicate has to save trips by itself, so none are weighed in pairs. No step moves work to a copy that's already suggested. A duplicate has the capacity of its original.
+- A search that stops early doesn't say so, and the search for cells doesn't give up sooner to save time.
 - A duplicate takes whole visits from one existing copy: all of a part's pieces, and all of its consecutive operations there. It may take all of that copy's work.
 - An overloaded machine is duplicated only if the one copy ends its overload, so the copy may also take work that saves no trips. A machine whose visits can't be shared between two copies is never duplicated, and has too much work for any cell, full or not.
 - "Ruled out" lists at most three copies that a full cell, too much work or rule 10 prevents, once the suggested ones are bought. They aren't suggestions.
 - Hours are compared exactly, and printed loads are rounded up to a whole hour, or to the capacity if they fit it and that comes first.
-- The same data and options always give the same cells and duplicates, whatever the order of the rows.
-- Names match in any case, and are shown as first spelled. They can't be blank or have control characters.
+- The same data and options always give the same cells, moves and duplicates, whatever the order of the rows.
+- Names match in any case, and are shown as first spelled, looking in the list of machines, then today's floor, then the routings. They can't be blank or have control characters.
 - A part's rows must agree on its quantity, and can't repeat an operation number.
 - A list of machines must have each one that the routings use, once. A listed machine with no work still gets a cell.
 - Columns may come in any order, and other columns and empty rows are ignored. A column that's used can't come twice. Commas, tabs, bars or semicolons separate them. With semicolons, the decimal mark is a comma.
 - A quantity is from 0 to 4,294,967,295. Hours have up to nine decimal places, and a machine's yearly total can reach about 9 billion. Anything else is refused, and never rounded.
+
+With `--today`:
+- Today's floor lists every machine once, and one with no work still takes a place. With `--machines`, both list the same machines. A cell's number is from 1 to 999,999,999, and `fixed` is yes, no or blank.
+- Today's cells may break the size limits, and they also do if they lack the `--spare` places. Cells may close or open.
+- A cell in which a machine stays keeps its number. New cells are numbered on from today's highest, in order of their first machines' names, even past 999,999,999. Every section uses these numbers, and the list of cells and the chart follow their order.
+- The plan seeks the fewest trips, and then the fewest moves. It may miss the best, but:
+  - If today's cells meet the limits, machines move only if that saves trips.
+  - With nothing fixed and no `--moves`, it has no more trips than without `--today` (but see the open question).
+  - No moved machine could go back alone without adding trips or breaking a limit.
+  - No renumbering that leaves the fixed machines their numbers needs fewer moves.
+- Duplicates come after the moves, and aren't moves. A fixed machine can be duplicated.
+- The moves are listed in name order, and in full even with `--brief`.
+- A refusal blames the sizes if no cells could meet them, or else the fixed machines if they leave no layout, or else `--moves`, with the fewest that would do.
