@@ -69,6 +69,10 @@ pub fn Layout.with_room_for(self, extra: Size) -> Layout {
   Layout { ..self, limits: Limits { least: @limits.least, most: @limits.most + extra } }
 }
 
+pub fn Layout.numbers_from_one(self) -> List<Size> {
+  List.filled_by(@cell_count, cell => Size(cell + 1))
+}
+
 pub fn Layout.machines_in(self, cell: Size) -> List<Size> {
   var machines = List<Size>()
   for machine, its_cell in @cell_of {

@@ -143,7 +143,7 @@ fn print_plan(take workshop: Shop, options: Options) {
   spec given = old workshop
 
   // The plan is for the shop that was read, and its cells meet the options.
-  claim before report.cell_section(shown, cells, homes) {
+  claim before report.cell_section(shown, cells, _, homes) {
     shown == given
       and cells.cell_of.size == given.machines.size
       and cells.limits.least == options.min_size
@@ -156,8 +156,9 @@ fn print_plan(take workshop: Shop, options: Options) {
 
   traffic = Traffic(workshop)
   formed = lay_out(workshop, traffic, options)
+  numbers = formed.numbers_from_one()
   homes = formed.homes(workshop)
-  cell_section = report.cell_section(workshop, formed, homes)
+  cell_section = report.cell_section(workshop, formed, numbers, homes)
   overload_section = report.overload_section(workshop)
 
   var shop_floor = Floor(workshop, formed)
@@ -187,8 +188,8 @@ fn print_plan(take workshop: Shop, options: Options) {
       unprinted.push('\n')
     },
     () => (
-      report.transfer_section(shop_floor.workshop, formed, traffic, total, options.brief),
-      report.duplicate_section(shop_floor, advice.suggestions, options.brief),
+      report.transfer_section(shop_floor.workshop, formed, numbers, traffic, total, options.brief),
+      report.duplicate_section(shop_floor, numbers, advice.suggestions, options.brief),
     ),
   )
 
@@ -198,7 +199,7 @@ fn print_plan(take workshop: Shop, options: Options) {
     print(transfer_section)
     if overload_section is some(section) { print("\n{section}") }
     print("\n{duplicate_section}")
-    if report.ruled_out_section(shop_floor, advice.ruled_out) is some(section) {
+    if report.ruled_out_section(shop_floor, numbers, advice.ruled_out) is some(section) {
       print("\n{section}")
     }
   }) catch e {

@@ -1,4 +1,5 @@
-// The sections of the printed plan, apart from the chart. People count cells from 1.
+// The sections of the printed plan, apart from the chart. `numbers` has the number that people know
+// each cell by.
 import unicode
 import ./duplicates { Obstacle, Opening }
 import ./floor { Duplicate, Floor }
@@ -21,14 +22,14 @@ fn load_text(load: Hours, capacity: Hours) -> Text {
 
 fn capacity_text(capacity: Hours) -> Text { capacity.text().without_trailing_zeros().with_commas() }
 
-pub fn cell_section(workshop: Shop, cells: Layout, homes: [u32]) -> Text {
+pub fn cell_section(workshop: Shop, cells: Layout, numbers: [Size], homes: [u32]) -> Text {
   var part_counts = List.filled(cells.cell_count, 0)
   for home in homes { part_counts[home] += 1 }
 
   var rows: List<List<Text>> = [["Cell", "Parts", "Machines"]]
   for cell in 0..cells.cell_count {
     names = cells.machines_in(cell).map(machine => workshop.machines[machine].name)
-    rows.push(["{cell + 1}", part_counts[cell].with_commas(), names.join(", ")])
+    rows.push(["{numbers[cell]}", part_counts[cell].with_commas(), names.join(", ")])
   }
 
   machines = workshop.machines.size.with_noun("machine", "machines")
@@ -96,6 +97,7 @@ fn transfers_to_show(
 pub fn transfer_section(
   workshop: Shop,
   cells: Layout,
+  numbers: [Size],
   traffic: Traffic,
   total: Int,
   is_brief: Bool,
@@ -109,7 +111,7 @@ pub fn transfer_section(
 
   // There may be a line for each pair of machines, so each machine's cell is formatted just once.
   ends = List.filled_by(cells.cell_of.size, machine => {
-    label = "{workshop.machines[machine].name} (cell {cells.cell_of[machine] + 1})"
+    label = "{workshop.machines[machine].name} (cell {numbers[cells.cell_of[machine]]})"
     Text(unicode.format_table([[label]], []).trim_suffix("\n"))
   })
 
@@ -142,7 +144,12 @@ pub fn transfer_section(
 }
 
 // `after` is the floor with all of the duplicates on it.
-pub fn duplicate_section(after: Floor, suggestions: [Duplicate], is_brief: Bool) -> Text {
+pub fn duplicate_section(
+  after: Floor,
+  numbers: [Size],
+  suggestions: [Duplicate],
+  is_brief: Bool,
+) -> Text {
   if suggestions.is_empty() { return "Worthwhile duplicates: none found\n" }
 
   var section = "Worthwhile duplicates (each assumes the ones before it)\n"
@@ -150,11 +157,11 @@ pub fn duplicate_section(after: Floor, suggestions: [Duplicate], is_brief: Bool)
     proposal = added.proposal
     name = after.workshop.machines[proposal.machine].name
     home = after.cells.cell_of[proposal.machine]
-    section.add("{rank + 1}. Another {name} in cell {proposal.cell + 1} ")
+    section.add("{rank + 1}. Another {name} in cell {numbers[proposal.cell]} ")
     section.add("saves {trips_text(added.trips_saved)} a year, ")
     section.add("leaving {added.trips_left.with_commas()}.\n")
     section.add("   Hours: {load_text(added.copy_load, added.capacity)} on the copy ")
-    section.add("and {load_text(added.original_load, added.capacity)} in cell {home + 1}, ")
+    section.add("and {load_text(added.original_load, added.capacity)} in cell {numbers[home]}, ")
     section.add("of {capacity_text(added.capacity)} each.\n")
     if is_brief { continue }
 
@@ -177,12 +184,17 @@ table reason_for(obstacle: Obstacle) -> Str {
 }
 
 // The copies that would save most if a limit weren't in the way, or none if there are none.
-pub fn ruled_out_section(after: Floor, openings: [Opening]) -> Text? {
+pub fn ruled_out_section(after: Floor, numbers: [Size], openings: [Opening]) -> Text? {
   var rows: List<List<Text>> = [["Machine", "For cell", "Saves up to", "But"]]
   for opening in openings {
     obstacle = opening.obstacle else continue
     name = after.workshop.machines[opening.machine].name
-    rows.push([name, "{opening.cell + 1}", opening.potential.with_commas(), reason_for(obstacle)])
+    rows.push([
+      name,
+      "{numbers[opening.cell]}",
+      opening.potential.with_commas(),
+      reason_for(obstacle),
+    ])
   }
 
   if rows.size == 1 { return none }

@@ -2,7 +2,8 @@ import ./samples { layout_of, part_through, random_shop, shop_of, with_machines 
 
 fn transfers_in(workshop: Shop, cells: Layout, is_brief: Bool) -> Text {
   total = transfers.total_trips(workshop, cells.cell_of)
-  transfer_section(workshop, cells, Traffic(workshop), total, is_brief).into_text_lossy()
+  transfer_section(workshop, cells, cells.numbers_from_one(), Traffic(workshop), total, is_brief)
+    .into_text_lossy()
 }
 
 test "a brief list of transfers still adds up" {
@@ -38,9 +39,26 @@ test "a duplicate is shown with its saving, its hours and the work to move" {
        Hours: 40 on the copy and 30 in cell 1, of 45 each.
 
     """
-  expect duplicate_section(after, suggestions, true) == brief
-  expect duplicate_section(after, suggestions, false)
+  expect duplicate_section(after, [1, 2], suggestions, true) == brief
+  expect duplicate_section(after, [1, 2], suggestions, false)
     == "{brief}   Move P1, operation 20.\n   Move P1, operation 30.\n"
+}
+
+test "every section calls a cell by its number" {
+  workshop = shop_of(3, 45, [part_through(30, [0, 1]), part_through(20, [2, 1])])
+  cells = layout_of([0, 1, 1], 2)
+  numbers: List<Size> = [40, 7000]
+  expect cell_section(workshop, cells, numbers, [0, 1])
+    .ends_with("  40      1  M0\n7000      1  M1, M2\n")
+  expect transfer_section(workshop, cells, numbers, Traffic(workshop), 30, false)
+    .ends_with("30  M0 (cell 40)  M1 (cell 7000)\n")
+
+  var after = Floor(workshop, cells)
+  opening = Opening { machine: 0, cell: 1, potential: 30, obstacle: :cell_is_full }
+  expect ruled_out_section(after, numbers, [opening])?.contains("M0           7000  ") == true
+  suggestions = duplicates.suggest(edit after, 1).suggestions
+  suggested = duplicate_section(after, numbers, suggestions, true)
+  expect suggested.contains("Another M1 in cell 40 ") and suggested.contains("20 in cell 7000,")
 }
 
 // The hours of a copy that takes all of its original's work.
@@ -50,7 +68,7 @@ fn hours_line(load: Hours, capacity: Hours) -> Text {
   workshop = Shop.of(List.filled_by(4, at => Machine { name: "M{at}", capacity }), [part])
   var after = Floor(workshop, layout_of([0, 0, 1, 1], 3))
   suggestions = duplicates.suggest(edit after, 1).suggestions
-  duplicate_section(after, suggestions, true).lines()[2].trim()
+  duplicate_section(after, [1, 2], suggestions, true).lines()[2].trim()
 }
 
 test "a copy that just fits isn't shown with more hours than it has" {
