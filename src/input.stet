@@ -2,17 +2,26 @@
 import csv
 import unicode
 import ./shop { Hours, Machine, Operation, Part, Shop }
+import ./today { Place }
 
 pub data Mistake { line: Int, message: Text }
 
+// A machine that's in the list of machines, but not on today's floor.
+pub data Unplaced { machine: Text }
+
 pub data RoutingRow { part: Text, quantity: u32, operation: Int, machine: Text, hours: Hours }
 data MachineRow { machine: Text, capacity: Hours }
+data TodayRow { machine: Text, cell: Int, fixed: Text? }
 
 pub RoutingRow is csv.Csv
 MachineRow is csv.Csv
+TodayRow is csv.Csv
 
-// The machines that routings may name. A list's keys are the names' `unicode.name_key`.
-pub type Inventory = any_machine(capacity: Hours) | listed(Map<Text, Machine>)
+const max_cell_number = 999_999_999
+
+// The machines that routings may name. A list's keys are the names' `unicode.name_key`, and its
+// title is what a message calls it.
+pub type Inventory = any_machine(capacity: Hours) | listed(Map<Text, Machine>, title: Text)
 
 // What the rows so far say. Each Map's key is a name's `unicode.name_key`.
 type Draft { machines: Map<Text, DraftMachine> = Map(), parts: Map<Text, DraftPart> = Map() }
@@ -35,14 +44,58 @@ pub fn read_machines(text: Str) -> Inventory {
     machines[key] = Machine { name: row.machine, capacity: row.capacity }
   })
 
-  :listed(machines)
+  :listed(machines, "the list of machines")
+}
+
+// Reads a row for each machine. Returns their places in the order that a shop's machines have, and
+// an inventory of just those machines.
+pub fn read_today(text: Str, inventory: Inventory) -> (List<Place>, Inventory) {
+  var places = Map<Text, Place>(), found = Map<Text, Machine>()
+  each_row<TodayRow>(text, (row, line) => {
+    key = key_of(row.machine, "machine", line)
+    if places.has(key) {
+      fail Mistake { line, message: "{row.machine} is listed twice" }
+    }
+
+    places[key] = place_in(row, line)
+    found[key] = match inventory {
+      :any_machine(capacity) => Machine { name: row.machine, capacity }
+      :listed(machines, title) => machines.get(key) else fail unlisted(row.machine, title, line)
+    }
+  })
+
+  if inventory is :listed(machines, _) {
+    for key, machine in machines {
+      if not places.has(key) { fail Unplaced { machine: machine.name } }
+    }
+  }
+
+  (in_key_order(places), :listed(found, "the list of today's cells"))
+}
+
+fn place_in(row: TodayRow, line: Int) -> Place {
+  if not 1 <= row.cell <= max_cell_number {
+    fail Mistake { line, message: "the cell isn't from 1 to {max_cell_number.with_commas()}" }
+  }
+
+  is_fixed = match (row.fixed else "").lower_ascii() {
+    "yes" => true
+    "no" | "" => false
+    else => fail Mistake { line, message: "fixed isn't yes, no or blank" }
+  }
+
+  Place { cell: row.cell, is_fixed }
+}
+
+fn unlisted(machine: Str, title: Str, line: Int) -> Mistake {
+  Mistake { line, message: "{machine} isn't in {title}" }
 }
 
 // Reads a row for each operation. The machines and the parts come out sorted by name, so that the
 // order of the rows can't change the plan.
 pub fn read_routings(text: Str, inventory: Inventory) -> Shop {
   var draft = Draft {}
-  if inventory is :listed(machines) {
+  if inventory is :listed(machines, _) {
     for key, machine in machines { draft.add_machine(key, machine) }
   }
 
@@ -104,7 +157,12 @@ pub fn decimal_mark(separator: csv.Separator) -> csv.DecimalMark {
 }
 
 pub fn next_row<T: csv.Csv + Owned>(edit reader: csv.Reader, separator: csv.Separator) -> T? {
-  options = csv.RecordOptions { trim_cells: true, decimal_mark: decimal_mark(separator) }
+  options = csv.RecordOptions {
+    allow_missing: ["fixed"],
+    trim_cells: true,
+    decimal_mark: decimal_mark(separator),
+  }
+
   while reader.next() {
     if not reader.row.all(cell => cell.is_blank()) { return reader.decode<T>(options) }
   }
@@ -143,12 +201,14 @@ fn Draft.add_operation(edit self, row: RoutingRow, line: Int, inventory: Invento
   machine_key = key_of(row.machine, "machine", line)
   if row.hours < 0 { fail Mistake { line, message: "the hours are negative" } }
 
-  if inventory is :any_machine(capacity) and not @machines.has(machine_key) {
-    @add_machine(machine_key, Machine { name: row.machine, capacity })
+  if not @machines.has(machine_key) {
+    match inventory {
+      :any_machine(capacity) => @add_machine(machine_key, Machine { name: row.machine, capacity })
+      :listed(_, title) => fail unlisted(row.machine, title, line)
+    }
   }
 
-  edit used = @machines.get(machine_key)
-    else fail Mistake { line, message: "{row.machine} isn't in the list of machines" }
+  edit used = @machines.get(machine_key) else panic("it's been added")
 
   // Since a machine's total fits, so does any share of it that's added up later.
   load = shop.yearly_load(row.hours, row.quantity) else fail too_many_hours(row.machine, line)

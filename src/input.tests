@@ -140,3 +140,62 @@ test "mistakes in a list of machines" {
     message: "the capacity is negative",
   }
 }
+
+fn places_in(text: Str) -> List<Place> { read_today(text, :any_machine(2000)).0 }
+
+test "today's places come in the shop's order, and `fixed` is optional" {
+  expect places_in("machine,cell\nSaw,999999999\nlathe,1\n")
+    == [Place { cell: 1, is_fixed: false }, Place { cell: 999_999_999, is_fixed: false }]
+  expect places_in("Fixed;Cell;Machine\n YES ;1;a\nNo;1;b\n;1;c\n ;1;d\nyes;1;e\n")
+      .map(place => place.is_fixed)
+    == [true, false, false, false, true]
+}
+
+test "other columns and empty rows never change today's places" (_run: u32) {
+  text = "machine,cell,fixed\nx,7,yes\ny,8,"
+  expect places_in(cluttered(cells_of(text))) == places_in(text)
+}
+
+fn floor_complaint(rows: Str) -> Text {
+  _ = places_in("machine,cell,fixed\n{rows}") catch Mistake(mistake) {
+    return "{mistake.line}: {mistake.message}"
+  }
+
+  "accepted"
+}
+
+test floor_complaint {
+  "a,0,"          => "2: the cell isn't from 1 to 999,999,999"
+  "a,-1,"         => "2: the cell isn't from 1 to 999,999,999"
+  "a,1000000000," => "2: the cell isn't from 1 to 999,999,999"
+  "a,1,y"         => "2: fixed isn't yes, no or blank"
+  ",1,"           => "2: the machine has no name"
+  "a,1,\nA,1,"    => "3: A is listed twice"
+}
+
+test "a cell has to be a whole number" {
+  cell = each("", "1.5", "B", "99999999999999999999")
+  expect places_in("machine,cell\na,{cell}\n") fails csv.RecordError { line: 2, .. }
+}
+
+test "today's floor keeps idle machines, and has to have the busy ones" {
+  (_, inventory) = read_today("machine,cell\nSaw,1\nIdle,2\n", :any_machine(7))
+  expect read_routings("{header}a,1,1,SAW,3\n", inventory).machines
+    == [Machine { name: "Idle", capacity: 7 }, Machine { name: "Saw", capacity: 7 }]
+  expect read_routings("{header}a,1,1,Mill,3\n", inventory) fails Mistake {
+    line: 2,
+    message: "Mill isn't in the list of today's cells",
+  }
+}
+
+test "today's floor and a list of machines have to agree" {
+  listed = read_machines("machine,capacity\nSaw,100\nIdle,5\n")
+  (_, inventory) = read_today("machine,cell\nidle,1\nsaw,2\n", listed)
+  routings = "{header}a,1,1,Saw,3\n"
+  expect read_routings(routings, inventory) == read_routings(routings, listed)
+  expect read_today("machine,cell\nSaw,1\n", listed) fails Unplaced { machine: "Idle" }
+  expect read_today("machine,cell\nSaw,1\nMill,1\n", listed) fails Mistake {
+    line: 3,
+    message: "Mill isn't in the list of machines",
+  }
+}

@@ -102,7 +102,7 @@ fn Draft.new(inventory: Inventory, size: Size) -> Draft {
   var draft = Draft {}
   match inventory {
     :any_machine(capacity) => draft.capacity = capacity
-    :listed(machines) => for entry in machines.entry_list().sorted_by(entry => entry.key) {
+    :listed(machines, _) => for entry in machines.entry_list().sorted_by(entry => entry.key) {
       draft.add_machine(entry.key, entry.value)
     }
   }
