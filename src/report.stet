@@ -5,6 +5,7 @@ import ./duplicates { Obstacle, Opening }
 import ./floor { Duplicate, Floor }
 import ./largest { has_no_repeats }
 import ./layout { Layout }
+import ./plan { Plan }
 import ./shop { Hours, Machine, Shop, walked_load }
 import ./transfers { Traffic, Transfer, are_busiest, is_true_line, walked_trips }
 
@@ -68,6 +69,21 @@ pub fn overload_section(workshop: Shop) -> Text? {
 
 fn trips_text(trips: Int) -> Text {
   "{trips.with_commas()} {if trips == 1 { "trip" } else { "trips" }}"
+}
+
+pub fn move_section(workshop: Shop, planned: Plan) -> Text {
+  opening = "Transfers today: {trips_text(planned.trips_today)} a year\nMachines to move: "
+  if planned.moves.is_empty() { return "{opening}none\n" }
+
+  var rows: List<List<Text>> = [["Machine", "From", "To"]]
+  for move in planned.moves {
+    rows.push([workshop.machines[move.machine].name, "{move.from}", "{move.to}"])
+  }
+
+  effect = if planned.trips_saved < 0 { "adding" } else { "saving" }
+  change = trips_text(planned.trips_saved.abs())
+  "{opening}{planned.moves.size.with_commas()}, {effect} {change} a year\n"
+    + unicode.format_table(rows, [:left, :right, :right])
 }
 
 // The lines of the list, and the trips that are left for "all others".

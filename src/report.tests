@@ -1,4 +1,7 @@
+import ./layout { Limits }
+import ./plain_moves { places_at }
 import ./samples { layout_of, part_through, random_shop, shop_of, with_machines }
+import ./today { Today }
 
 fn transfers_in(workshop: Shop, cells: Layout, is_brief: Bool) -> Text {
   total = transfers.total_trips(workshop, cells.cell_of)
@@ -59,6 +62,29 @@ test "every section calls a cell by its number" {
   suggestions = duplicates.suggest(edit after, 1).suggestions
   suggested = duplicate_section(after, numbers, suggestions, true)
   expect suggested.contains("Another M1 in cell 40 ") and suggested.contains("20 in cell 7000,")
+}
+
+// Today M0 and M1 share a cell. One piece a year goes between them, and a thousand from M1 to M2.
+fn moves_shown(arranged: [Size]) -> Text {
+  workshop = shop_of(4, 0, [part_through(1, [0, 1]), part_through(1000, [1, 2])])
+  today = Today(places_at([9, 9, 1000, 1001]))
+  planned = Plan.checked(today, arranged, Traffic(workshop), Limits { least: 1, most: 3 }, 4)
+  move_section(workshop, planned else panic("it's allowed"))
+}
+
+test "the moves are listed with what they save or add" {
+  expect moves_shown([0, 0, 1, 2])
+    == "Transfers today: 1,000 trips a year\nMachines to move: none\n"
+  expect moves_shown([0, 0, 0, 3]) == """
+    Transfers today: 1,000 trips a year
+    Machines to move: 2, saving 1,000 trips a year
+    Machine  From    To
+    M2       1000     9
+    M3       1001  1002
+
+    """
+  expect moves_shown([2, 0, 1, 2]).contains("Machines to move: 1, adding 1 trip a year\n")
+  expect moves_shown([0, 0, 1, 1]).contains("Machines to move: 1, saving 0 trips a year\n")
 }
 
 // The hours of a copy that takes all of its original's work.

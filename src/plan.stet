@@ -1,0 +1,73 @@
+// The planned cells with their numbers, and the moves that lead to them from today's floor. The
+// search for moves only proposes. What the planner sees is worked out and checked here.
+import ./layout { Layout, Limits }
+import ./today { Place, Today }
+import ./transfers { Traffic }
+
+// `from` and `to` are cells' numbers.
+pub data Move { machine: Size, from: Size, to: Size }
+
+// `numbers` has the number of each of the cells.
+pub type Plan {
+  pub readonly cells: Layout,
+  pub readonly numbers: List<Size>,
+  pub readonly moves: List<Move>,
+  pub readonly trips_today: Int,
+  pub readonly trips_saved: Int,  // negative if the moves add trips
+}
+
+// The only way to make a Plan. It's none if the arrangement breaks the size limits, moves a fixed
+// machine or has too many moves.
+pub fn Plan.checked(
+  today: Today,
+  arranged: [Size],
+  traffic: Traffic,
+  limits: Limits,
+  max_moves: Int,
+) -> Plan? {
+  require arranged.size == today.places.size
+
+  planned = numbered(arranged, today)
+  numbers = Set.of(planned).keys().sorted()
+  cell_of: List<Size> = planned.map(number => numbers.find(number) else panic("it's one of them"))
+  cells = try Layout.checked(cell_of, limits)
+  moves = try moves_between(today.places, cell_of.map(cell => numbers[cell]))
+  if moves.size > max_moves { return none }
+
+  trips_today = traffic.trips(today.places.map(place => place.cell))
+  trips_saved = trips_today - traffic.trips(cells.cell_of)
+  Plan { cells, numbers, moves, trips_today, trips_saved }
+}
+
+// The number of each machine's cell. A cell keeps its number if a machine stays in it. The others
+// are numbered on from today's highest, as their first machines come up.
+fn numbered(arranged: [Size], today: Today) -> List<Size> {
+  var numbers = Map<Size, Size>(), highest = today.numbers.max() else 0
+  for machine, cell in arranged {
+    if cell == today.cell_of[machine] { numbers[cell] = today.numbers[cell] }
+  }
+
+  var planned = List<Size>()
+  for cell in arranged {
+    if not numbers.has(cell) {
+      highest += 1
+      numbers[cell] = highest
+    }
+
+    planned.push(numbers.get(cell) else panic("it's been numbered"))
+  }
+
+  planned
+}
+
+// This is none if a fixed machine would have to move.
+fn moves_between(places: [Place], planned: [Size]) -> List<Move>? {
+  var moves = List<Move>()
+  for machine, place in places {
+    if planned[machine] == place.cell { continue }
+    if place.is_fixed { return none }
+    moves.push(Move { machine, from: place.cell, to: planned[machine] })
+  }
+
+  moves
+}
