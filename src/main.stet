@@ -11,15 +11,19 @@ import ./chart
 import ./duplicates
 import ./floor { Floor }
 import ./input
-import ./layout { Layout, Limits }
+import ./layout { Limits }
+import ./plan { Plan }
 import ./quick_input
+import ./replan
 import ./report
 import ./shop { Hours, Shop }
+import ./today { Today }
 import ./transfers { Traffic, walked_trips }
 
 const one_shift: Hours = 2000
 
 type Count = Int where it >= 1
+type MoveCount = Int where it >= 0, "can't be negative"
 type Capacity = Hours where it >= 0, "can't be negative"
 
 // Groups machines and parts into workshop cells, and suggests duplicate machines.
@@ -27,6 +31,8 @@ data Options {
   routings: cli.File?,        // CSV with the columns part, quantity, operation, machine and hours
   machines: cli.File?,        // CSV with the columns machine and capacity, for every machine
   capacity: Capacity?,        // the hours that each machine can work in a year (2000 by default)
+  today: cli.File?,           // CSV with the columns machine, cell and optionally fixed
+  max_moves: MoveCount?,      // the most machines that may change cell (no limit by default)
   min_size: Count = 1,        // the fewest machines in a cell
   max_size: Count = 6,        // the most machines in a cell
   spare: Size = 0,            // the places in each cell to keep free for duplicates
@@ -34,12 +40,15 @@ data Options {
   brief: Bool,                // leave out the chart and the long lists
 }
   where min_size <= max_size - spare, "--min-size plus --spare is above --max-size",
-    machines is none or capacity is none, "give --machines or --capacity, but not both"
+    machines is none or capacity is none, "give --machines or --capacity, but not both",
+    max_moves is none or today is not none, "--moves needs --today"
 
 Options is cli.Cli {
   routings as "ROUTINGS",
   machines as "--machines FILE",
   capacity as "--capacity HOURS",
+  today as "--today FILE",
+  max_moves as "--moves N",
   min_size as "--min-size N",
   max_size as "--max-size N",
   spare as "--spare N",
@@ -56,6 +65,10 @@ fn read_all(take reader: io.Reader) -> List<u8> {
   reader.read_all() catch e { fail unreadable(e) }
 }
 
+fn read_whole(file: cli.File) -> List<u8> {
+  read_all(io.reader(file.path()) catch e { fail unreadable(e) })
+}
+
 fn unreadable(problem: io.Error) -> Failure {
   Failure { exit_code: cannot_start, message: "{problem}" }
 }
@@ -64,13 +77,14 @@ fn unreadable(problem: io.Error) -> Failure {
 fn parse_csv<T: Owned>(
   file: cli.File?,
   bytes: [u8],
-  parse: fn(Str) -> T fails input.Mistake | csv.ParseError | csv.RecordError,
+  parse: fn(Str) -> T fails input.Mistake | input.Unplaced | csv.ParseError | csv.RecordError,
 ) -> T {
   source: Text = if file is some(named) { "{named.path()}" } else { "standard input" }
   text = bytes.utf8() else fail Failure { exit_code: bad_input, message: "{source} isn't UTF-8" }
   parse(text) catch e {
     reason: Text = match e {
       input.Mistake(mistake) => "line {mistake.line}: {mistake.message}"
+      input.Unplaced(lost) => "{lost.machine} is in the list of machines, but has no cell"
       csv.ParseError(problem) => "{problem}"
       csv.RecordError(problem) => "{problem}"
     }
@@ -116,11 +130,9 @@ fn read_shop(file: cli.File?, inventory: input.Inventory) -> Shop {
 }
 
 // The search fills cells to save trips, so it gets a lower limit if places are to stay free.
-fn lay_out(workshop: Shop, traffic: Traffic, options: Options) -> Layout {
+fn limits_for(workshop: Shop, options: Options) -> Limits {
   claim if succeeds {
-    result.cell_of.size == workshop.machines.size
-      and result.limits.least == options.min_size
-      and result.limits.most == options.max_size
+    result.least == options.min_size and result.most == options.max_size - options.spare
   }
 
   claim every cell_count: Size {
@@ -135,11 +147,35 @@ fn lay_out(workshop: Shop, traffic: Traffic, options: Options) -> Layout {
     fail Failure { exit_code: bad_input, message }
   }
 
-  form_cells(workshop, traffic, limits).with_room_for(options.spare)
+  limits
+}
+
+fn plan_moves(
+  workshop: Shop,
+  traffic: Traffic,
+  today: Today,
+  limits: Limits,
+  max_moves: Int?,
+) -> Plan {
+  replan.plan_from(
+    today,
+    workshop,
+    traffic,
+    limits,
+    max_moves else workshop.machines.size,
+  ) catch refusal {
+    cells = "cells of {limits.least} to {limits.most}"
+    message = match refusal {
+      :fixed_machines => "the fixed machines leave no way to make {cells}"
+      :too_few_moves(fewest) => "making {cells} takes at least {fewest.with_noun("move", "moves")}"
+    }
+
+    fail Failure { exit_code: bad_input, message }
+  }
 }
 
 // Everything is checked before anything is printed.
-fn print_plan(take workshop: Shop, options: Options) {
+fn print_plan(take workshop: Shop, today: Today?, options: Options) {
   spec given = old workshop
 
   // The plan is for the shop that was read, and its cells meet the options.
@@ -155,8 +191,16 @@ fn print_plan(take workshop: Shop, options: Options) {
   claim before report.overload_section(shown) { shown == given }
 
   traffic = Traffic(workshop)
-  formed = lay_out(workshop, traffic, options)
-  numbers = formed.numbers_from_one()
+  limits = limits_for(workshop, options)
+  (filled, numbers, move_section) = if today is some(start) {
+    planned = plan_moves(workshop, traffic, start, limits, options.max_moves)
+    (planned.cells, planned.numbers, "{report.move_section(workshop, planned)}\n")
+  } else {
+    fresh = form_cells(workshop, traffic, limits)
+    (fresh, fresh.numbers_from_one(), "")
+  }
+
+  formed = filled.with_room_for(options.spare)
   homes = formed.homes(workshop)
   cell_section = report.cell_section(workshop, formed, numbers, homes)
   overload_section = report.overload_section(workshop)
@@ -174,7 +218,7 @@ fn print_plan(take workshop: Shop, options: Options) {
 
   originals = advice.suggestions.map(added => added.proposal.machine)
 
-  var unprinted = concat([cell_section, "\n"])
+  var unprinted = concat([cell_section, "\n", move_section])
   (_, (transfer_section, duplicate_section)) = parallel.both_complete(
     () => if not options.brief {
       chart.print_chart(
@@ -210,13 +254,17 @@ fn print_plan(take workshop: Shop, options: Options) {
 fn run(options: Options) {
   cores.use_huge_pages()
   inventory = if options.machines is some(file) {
-    reader = io.reader(file.path()) catch e { fail unreadable(e) }
-    parse_csv(file, read_all(reader), input.read_machines)
+    parse_csv(file, read_whole(file), input.read_machines)
   } else {
     input.Inventory.any_machine(options.capacity else one_shift)
   }
 
-  print_plan(read_shop(options.routings, inventory), options)
+  if options.today is some(file) {
+    (places, placed) = parse_csv(file, read_whole(file), text => input.read_today(text, inventory))
+    print_plan(read_shop(options.routings, placed), Today(places), options)
+  } else {
+    print_plan(read_shop(options.routings, inventory), none, options)
+  }
 }
 
 fn main() -> u8 {

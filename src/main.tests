@@ -109,3 +109,102 @@ test "a reader that goes away ends the tool with 141" with scenarios {
     expect process.wait_for_exit(1m) == 141
   })
 }
+
+const four_parts = """
+  part,quantity,operation,machine,hours
+  Pin,1000,10,Saw,0.1
+  Pin,1000,20,Lathe,0.5
+  Pin,1000,30,Grinder,0.2
+  Rib,600,10,Mill,1
+  Rib,600,20,Drill,0.5
+  Rib,600,30,Deburr,0.25
+  Axle,150,10,Saw,0.2
+  Axle,150,20,Lathe,1
+  Axle,150,30,Deburr,0.2
+  Spar,70,10,Saw,0.5
+  Spar,70,20,Mill,2
+  Spar,70,30,Drill,1
+
+  """
+
+fn run_from(floor: Str, options: Str) -> CommandResult {
+  write_file("today.csv", floor)
+  run_command("--today today.csv {options}", input: four_parts)
+}
+
+const one_cell = "machine,cell\nSaw,410\nLathe,410\nDrill,410\nMill,410\nDeburr,410\nGrinder,410\n"
+
+test "with no moves allowed, today's cells stay, and a fixed machine can be duplicated"
+    with scenarios {
+  stdout = """
+    6 machines and 4 parts in 2 cells
+    Cell  Parts  Machines
+       9      3  Drill, Lathe, Saw
+      10      1  Deburr, Grinder, Mill
+
+    Transfers today: 2,490 trips a year
+    Machines to move: none
+
+    Remaining transfers: 2,490 trips a year
+    Trips  From            To
+    1,000  Lathe (cell 9)  Grinder (cell 10)
+      670  Mill (cell 10)  Drill (cell 9)
+      600  Drill (cell 9)  Deburr (cell 10)
+      150  Lathe (cell 9)  Deburr (cell 10)
+       70  Saw (cell 9)    Mill (cell 10)
+
+    Worthwhile duplicates (each assumes the ones before it)
+    1. Another Drill in cell 10 saves 1,270 trips a year, leaving 1,220.
+       Hours: 370 on the copy and 0 in cell 9, of 2,000 each.
+    2. Another Grinder in cell 9 saves 1,000 trips a year, leaving 220.
+       Hours: 200 on the copy and 0 in cell 10, of 2,000 each.
+
+    Ruled out
+    Machine  For cell  Saves up to  But
+    Deburr          9          150  the cell is full
+    Saw            10           70  the cell is full
+
+    """
+  floor =
+    "machine,cell,fixed\nSaw,9,\nLathe,9,\nDrill,9,yes\nMill,10,\nDeburr,10,\nGrinder,10,yes\n"
+  with_tool(() => {
+    expect run_from(floor, "--max-size 4 --moves 0 --brief") == CommandResult { stdout }
+  })
+}
+
+test "a refusal blames the sizes, or else the fixed machines, or else the moves" with scenarios {
+  with_tool(() => {
+    pinned =
+      "machine,cell,fixed\nSaw,1,yes\nLathe,1,\nGrinder,2,yes\nMill,3,yes\nDrill,3,\nDeburr,3,\n"
+    expect run_from(pinned, "--min-size 4 --max-size 5 --moves 0")
+      == refusal(1, "6 machines can't be divided into cells of 4 to 5")
+    expect run_from(pinned, "--min-size 3 --max-size 4 {each("--brief", "--moves 0")}")
+      == refusal(1, "the fixed machines leave no way to make cells of 3 to 4")
+    expect run_from(one_cell, "--max-size 4 --spare 1 --moves 2 --brief")
+      == refusal(1, "making cells of 1 to 3 takes at least 3 moves")
+    expect run_from(one_cell, "--max-size 5 --moves 0")
+      == refusal(1, "making cells of 1 to 5 takes at least 1 move")
+    expect run_from(one_cell, "--max-size 4 --spare 1 --moves 3").exit_code == 0
+  })
+}
+
+test "--moves needs --today, and any count from 0 up" with scenarios {
+  with_tool(() => {
+    expect run_command("in.csv --moves 1").exit_code == 2
+    expect run_from(one_cell, "--moves=-1").exit_code == 2
+    expect run_from(one_cell, "--moves {Int.max_value()} --max-size {Int.max_value()}").exit_code
+      == 0
+  })
+}
+
+test "a mistake in today's floor names its line or its machine" with scenarios {
+  with_tool(() => {
+    expect run_from("{one_cell}saw,1\n", "") == refusal(1, "today.csv: line 8: saw is listed twice")
+    expect run_from("machine,cell\nSaw,1\n", "")
+      == refusal(1, "standard input: line 3: Lathe isn't in the list of today's cells")
+    write_file("machines.csv", "machine,capacity\nSaw,1\nPress,1\n")
+    expect run_from("machine,cell\nSaw,1\n", "--machines machines.csv")
+      == refusal(1, "today.csv: Press is in the list of machines, but has no cell")
+    expect run_command("in.csv --today x") == refusal(2, "\"x\": no such file or folder")
+  })
+}
