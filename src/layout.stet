@@ -13,6 +13,11 @@ pub fn Limits.fewest_cells(self, machine_count: Size) -> Size { machine_count.ce
 // Whether a machine can go from a cell of one size to a cell of another.
 pub fn Limits.can_pass(self, from: Size, to: Size) -> Bool { (from > @least) & (to < @most) }
 
+// How many machines a cell has too many or too few. An empty one is closed, and so has none.
+pub inline fn Limits.misfit(self, size: Int) -> Int {
+  if size == 0 { 0 } else { max(max(size - @most, @least - size), 0) }
+}
+
 // Whether this many machines can be divided into cells.
 pub fn Limits.can_hold(self, machine_count: Size) -> Bool {
   // The limits are refused only if no number of cells would do.

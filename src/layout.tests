@@ -34,3 +34,7 @@ test "a guess at a part's home doesn't change it" (first: u8, rest: List<u8>) {
   routing = through(([first] + rest).map(machine => Size(machine % 5)))
   expect cells.likely_home_of(routing) == cells.home_of(routing)
 }
+
+test "a cell's misfit is its distance from the limits, unless it's closed" {
+  expect List.filled_by(6, size => two_or_three.misfit(size)) == [0, 1, 0, 0, 1, 2]
+}
