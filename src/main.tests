@@ -208,3 +208,86 @@ test "a mistake in today's floor names its line or its machine" with scenarios {
     expect run_command("in.csv --today x") == refusal(2, "\"x\": no such file or folder")
   })
 }
+
+test "a plan from today's floor lists the moves, and uses today's numbers throughout"
+    with scenarios {
+  stdout = """
+    6 machines and 4 parts in 2 cells
+    Cell  Parts  Machines
+       9      2  Grinder, Lathe, Saw
+      10      2  Deburr, Drill, Mill
+
+    Transfers today: 2,490 trips a year
+    Machines to move: 2, saving 2,270 trips a year
+    Machine  From  To
+    Drill       9  10
+    Grinder    10   9
+
+    Block chart (# is work in the part's own cell, and x is work in another)
+         | G     |       |
+         | r     | D     |
+         | i L   | e D   |
+         | n a   | b r M |
+         | d t S | u i i |
+         | e h a | r l l |
+         | r e w | r l l |
+    -----+-------+-------+
+    Pin  | # # # | . . . |
+    Axle | . # # | x . . |
+    -----+-------+-------+
+    Rib  | . . . | # # # |
+    Spar | . . x | . # # |
+    -----+-------+-------+
+
+    Remaining transfers: 220 trips a year
+    Trips  From            To
+      150  Lathe (cell 9)  Deburr (cell 10)
+       70  Saw (cell 9)    Mill (cell 10)
+
+    Worthwhile duplicates (each assumes the ones before it)
+    1. Another Deburr in cell 9 saves 150 trips a year, leaving 70.
+       Hours: 30 on the copy and 150 in cell 10, of 2,000 each.
+       Move Axle, operation 30.
+    2. Another Saw in cell 10 saves 70 trips a year, leaving 0.
+       Hours: 35 on the copy and 130 in cell 9, of 2,000 each.
+       Move Spar, operation 10.
+
+    """
+  floor = "machine,cell\nSaw,9\nLathe,9\nDrill,9\nMill,10\nDeburr,10\nGrinder,10\n"
+  with_tool(() => {
+    expect run_from(floor, "--max-size 4 --spare 1") == CommandResult { stdout }
+  })
+}
+
+test "a cell that's too large is split, even if that adds trips" with scenarios {
+  stdout = """
+    7 machines and 4 parts in 3 cells
+    Cell  Parts  Machines
+     410      2  Deburr, Drill, Mill
+     420      0  Press
+     421      2  Grinder, Lathe, Saw
+
+    Transfers today: 0 trips a year
+    Machines to move: 3, adding 220 trips a year
+    Machine  From   To
+    Grinder   410  421
+    Lathe     410  421
+    Saw       410  421
+
+    Remaining transfers: 220 trips a year
+    Trips  From              To
+      150  Lathe (cell 421)  Deburr (cell 410)
+       70  Saw (cell 421)    Mill (cell 410)
+
+    Worthwhile duplicates (each assumes the ones before it)
+    1. Another Deburr in cell 421 saves 150 trips a year, leaving 70.
+       Hours: 30 on the copy and 150 in cell 410, of 2,000 each.
+    2. Another Saw in cell 410 saves 70 trips a year, leaving 0.
+       Hours: 35 on the copy and 130 in cell 421, of 2,000 each.
+
+    """
+  floor = "machine,cell,fixed\nSaw,410,\nLathe,410,\nDrill,410,\nMill,410,yes\nDeburr,410,\nGrinder,410,\nPress,420,\n"
+  with_tool(() => {
+    expect run_from(floor, "--max-size 4 --spare 1 --brief") == CommandResult { stdout }
+  })
+}

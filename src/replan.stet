@@ -1,7 +1,10 @@
 // Plans the cells from today's floor.
 import ./layout { Limits }
+import ./move_search
 import ./plan { Plan }
+import ./search
 import ./shop { Shop }
+import ./sketch { Problem }
 import ./today { Today }
 import ./transfers { Traffic }
 
@@ -19,6 +22,9 @@ pub fn plan_from(
   outline = today.fewest_moves(limits) else fail Refusal.fixed_machines
   if outline.moves > max_moves { fail Refusal.too_few_moves(outline.moves) }
 
-  Plan.checked(today, today.arrange(outline, limits), traffic, limits, max_moves)
-    else panic("the outline keeps to the limits")
+  flows = search.flows_of(traffic, List.filled_by(traffic.machine_count, at => Size(at)))
+  found =
+    move_search.improve(Problem { today, flows, limits, max_moves }, today.arrange(outline, limits))
+  Plan.checked(today, found.cell_of, traffic, limits, max_moves)
+    else panic("the search keeps to the limits")
 }

@@ -18,6 +18,8 @@ pub type Sketch {
 }
 
 pub fn Sketch.new(problem: Problem, arranged: [Size]) -> Sketch {
+  from problem
+
   var sketch = Sketch { problem, cell_of: arranged }
   for _ in 0..max(problem.today.numbers.size, (arranged.max() else 0) + 1) { sketch.add_cell() }
   for machine, cell in arranged {
