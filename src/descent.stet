@@ -2,15 +2,15 @@
 import ./sketch { Sketch }
 
 // Sends a machine to another cell, perhaps in exchange for one of that cell's.
-type Step { machine: Size, to: Size, swapped: Size? = none, trips: Int, moves: Int }
+pub data Step { machine: Size, to: Size, swapped: Size? = none, trips: Int, moves: Int }
 
-fn take_step(edit sketch: Sketch, step: Step) {
+pub fn take_step(edit sketch: Sketch, step: Step) {
   from = sketch.cell_of[step.machine]
   sketch.send(step.machine, step.to)
   if step.swapped is some(other) { sketch.send(other, from) }
 }
 
-inline fn sending(sketch: Sketch, machine: Size, to: Size) -> Step {
+pub inline fn sending(sketch: Sketch, machine: Size, to: Size) -> Step {
   Step {
     machine,
     to,
@@ -19,7 +19,7 @@ inline fn sending(sketch: Sketch, machine: Size, to: Size) -> Step {
   }
 }
 
-inline fn swapping(sketch: Sketch, machine: Size, other: Size) -> Step {
+pub inline fn swapping(sketch: Sketch, machine: Size, other: Size) -> Step {
   there = sending(sketch, machine, sketch.cell_of[other])
   back = sending(sketch, other, sketch.cell_of[machine])
 

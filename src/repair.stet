@@ -1,0 +1,63 @@
+// Brings a sketch back within its limits, at the least cost in trips at each step. That may not
+// succeed. None of the steps moves a machine that `is_held`.
+import ./descent { Step, sending, swapping, take_step }
+import ./sketch { Sketch }
+
+// If it `is_thrifty`, it mends the sizes with as few moves as it can, whatever the trips.
+pub fn repair(edit sketch: Sketch, is_held: [Bool], is_thrifty: Bool) {
+  while sketch.misfit > 0 {
+    _ = sketch.empty_cell()
+    take_step(edit sketch, best_resizing(sketch, is_held, is_thrifty) else return)
+  }
+
+  while sketch.moves > sketch.problem.max_moves {
+    take_step(edit sketch, best_return(sketch, is_held) else return)
+  }
+}
+
+// Takes the first cell that's too large or too small nearer to the limits.
+fn best_resizing(sketch: Sketch, is_held: [Bool], is_thrifty: Bool) -> Step? {
+  cell = try sketch.members.find_where(members => sketch.problem.limits.misfit(members.size) > 0)
+  var best: Step? = none, lowest = (0, 0, 0, 0)
+  for other in 0..sketch.members.size {
+    for (from, to) in [(cell, other), (other, cell)] {
+      if from == to or sketch.members[from].is_empty() { continue }
+      misfit = sketch.added_misfit(from, to)
+      if misfit >= 0 { continue }
+      for machine in sketch.members[from] {
+        if is_held[machine] { continue }
+        step = sending(sketch, machine, to)
+        cost = (misfit, if is_thrifty { step.moves } else { 0 }, step.trips, step.moves)
+        if cost < lowest { (best, lowest) = (step, cost) }
+      }
+    }
+  }
+
+  best
+}
+
+// Sends a machine back to today's cell, alone or in exchange for another that has moved.
+fn best_return(sketch: Sketch, is_held: [Bool]) -> Step? {
+  var best: Step? = none
+  for machine, cell in sketch.cell_of {
+    if is_held[machine] or not sketch.has_moved(machine) { continue }
+    origin = sketch.origin(machine)
+    if sketch.added_misfit(cell, origin) <= 0 {
+      keep_cheaper(edit best, sending(sketch, machine, origin))
+    }
+
+    for other in sketch.members[origin] {
+      if not is_held[other] and sketch.has_moved(other) {
+        keep_cheaper(edit best, swapping(sketch, machine, other))
+      }
+    }
+  }
+
+  best
+}
+
+// It goes by the trips that are added for each move that's saved.
+inline fn keep_cheaper(edit best: Step?, step: Step) {
+  if best is some(known) and known.trips * -step.moves <= step.trips * -known.moves { return }
+  best = step
+}
