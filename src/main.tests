@@ -291,3 +291,102 @@ test "a cell that's too large is split, even if that adds trips" with scenarios 
     expect run_from(floor, "--max-size 4 --spare 1 --brief") == CommandResult { stdout }
   })
 }
+
+test "a cell that's too small is closed" with scenarios {
+  stdout = """
+    6 machines and 4 parts in 2 cells
+    Cell  Parts  Machines
+       1      2  Grinder, Lathe, Saw
+       3      2  Deburr, Drill, Mill
+
+    Transfers today: 1,220 trips a year
+    Machines to move: 1, saving 1,000 trips a year
+    Machine  From  To
+    Grinder     2   1
+
+    Remaining transfers: 220 trips a year
+    Trips  From            To
+      150  Lathe (cell 1)  Deburr (cell 3)
+       70  Saw (cell 1)    Mill (cell 3)
+
+    Worthwhile duplicates (each assumes the ones before it)
+    1. Another Deburr in cell 1 saves 150 trips a year, leaving 70.
+       Hours: 30 on the copy and 150 in cell 3, of 2,000 each.
+    2. Another Saw in cell 3 saves 70 trips a year, leaving 0.
+       Hours: 35 on the copy and 130 in cell 1, of 2,000 each.
+
+    """
+  floor = "machine,cell\nSaw,1\nLathe,1\nGrinder,2\nMill,3\nDrill,3\nDeburr,3\n"
+  with_tool(() => {
+    expect run_from(floor, "--min-size 2 --max-size 4 --moves 1 --brief")
+      == CommandResult { stdout }
+  })
+}
+
+test "if a machine is fixed, its family comes to it" with scenarios {
+  stdout = """
+    6 machines and 4 parts in 2 cells
+    Cell  Parts  Machines
+       9      2  Deburr, Drill, Mill
+      10      2  Grinder, Lathe, Saw
+
+    Transfers today: 2,490 trips a year
+    Machines to move: 4, saving 2,270 trips a year
+    Machine  From  To
+    Deburr     10   9
+    Lathe       9  10
+    Mill       10   9
+    Saw         9  10
+
+    Remaining transfers: 220 trips a year
+    Trips  From             To
+      150  Lathe (cell 10)  Deburr (cell 9)
+       70  Saw (cell 10)    Mill (cell 9)
+
+    Worthwhile duplicates (each assumes the ones before it)
+    1. Another Deburr in cell 10 saves 150 trips a year, leaving 70.
+       Hours: 30 on the copy and 150 in cell 9, of 2,000 each.
+    2. Another Saw in cell 9 saves 70 trips a year, leaving 0.
+       Hours: 35 on the copy and 130 in cell 10, of 2,000 each.
+
+    """
+  floor = "Machine,Cell,Fixed\nSaw,9,no\nLathe,9,\nDrill,9,\nMill,10,\nDeburr,10,\nGrinder,10,Yes\n"
+  with_tool(() => {
+    expect run_from(floor, "--max-size 4 --spare 1 --brief") == CommandResult { stdout }
+  })
+}
+
+test "the one move that's allowed is the best one" with scenarios {
+  stdout = """
+    6 machines and 4 parts in 2 cells
+    Cell  Parts  Machines
+       9      2  Lathe, Saw
+      10      2  Deburr, Drill, Grinder, Mill
+
+    Transfers today: 2,490 trips a year
+    Machines to move: 1, saving 1,270 trips a year
+    Machine  From  To
+    Drill       9  10
+
+    Remaining transfers: 1,220 trips a year
+    Trips  From            To
+    1,000  Lathe (cell 9)  Grinder (cell 10)
+      150  Lathe (cell 9)  Deburr (cell 10)
+       70  Saw (cell 9)    Mill (cell 10)
+
+    Worthwhile duplicates (each assumes the ones before it)
+    1. Another Grinder in cell 9 saves 1,000 trips a year, leaving 220.
+       Hours: 200 on the copy and 0 in cell 10, of 2,000 each.
+    2. Another Deburr in cell 9 saves 150 trips a year, leaving 70.
+       Hours: 30 on the copy and 150 in cell 10, of 2,000 each.
+
+    Ruled out
+    Machine  For cell  Saves up to  But
+    Saw            10           70  the cell is full
+
+    """
+  floor = "machine,cell\nSaw,9\nLathe,9\nDrill,9\nMill,10\nDeburr,10\nGrinder,10\n"
+  with_tool(() => {
+    expect run_from(floor, "--max-size 4 --moves 1 --brief") == CommandResult { stdout }
+  })
+}

@@ -1,4 +1,5 @@
 // Plans the cells from today's floor.
+import parallel
 import ./layout { Limits }
 import ./move_search
 import ./plan { Plan }
@@ -9,6 +10,10 @@ import ./today { Today }
 import ./transfers { Traffic }
 
 pub type Refusal = fixed_machines | too_few_moves(fewest: Size)
+
+// These don't depend on the computer or the clock, so a shop always gets the same moves.
+const attempts = 4
+const rounds_per_machine = 50
 
 pub fn plan_from(
   today: Today,
@@ -23,8 +28,13 @@ pub fn plan_from(
   if outline.moves > max_moves { fail Refusal.too_few_moves(outline.moves) }
 
   flows = search.flows_of(traffic, List.filled_by(traffic.machine_count, at => Size(at)))
-  found =
-    move_search.improve(Problem { today, flows, limits, max_moves }, today.arrange(outline, limits))
-  Plan.checked(today, found.cell_of, traffic, limits, max_moves)
-    else panic("the search keeps to the limits")
+  problem = Problem { today, flows, limits, max_moves }
+  draft = today.arrange(outline, limits)
+  tried = parallel.filled_by(attempts, attempt => {
+    found = move_search.improve(problem, draft, rounds_per_machine * draft.size, attempt)
+    (found.score(), copy found.cell_of)
+  })
+
+  (_, best) = tried.min_by(((score, _)) => score) else panic("there's at least one attempt")
+  Plan.checked(today, best, traffic, limits, max_moves) else panic("the search keeps to the limits")
 }

@@ -69,3 +69,11 @@ test "a plan is no worse than today's floor, and no machine could go back alone"
     if case.allows(back) { expect case.cost(back) >= case.cost(planned) }
   }
 }
+
+// The search isn't sure to find the best floor, so this is a benchmark of fixed cases.
+test "small shops get the fewest trips, and then the fewest moves" {
+  case = draw_case(each(0..120), 6) else return
+  floors = allowed_floors(case.places, case.limits).filter(floor => case.allows(floor))
+  expect case.planned().map(floor => case.cost(floor))
+    == floors.map(floor => case.cost(floor)).min()
+}
