@@ -32,19 +32,30 @@ pub inline fn swapping(sketch: Sketch, machine: Size, other: Size) -> Step {
 // only on its two cells, so it looks at just these, and at those that it changes.
 pub fn descend(edit sketch: Sketch, is_held: [Bool], take changed: List<Size>) {
   while changed.pop() is some(cell) {
-    step = best_step(sketch, is_held, cell) else continue
+    if sketch.members[cell].is_empty() { continue }
+    choice = choose(sketch, is_held, cell)
+    sketch.effort += choice.effort
+    step = choice.step else continue
     changed.push_unique(sketch.cell_of[step.machine])
     changed.push_unique(step.to)
     take_step(edit sketch, step)
   }
 }
 
-fn best_step(sketch: Sketch, is_held: [Bool], cell: Size) -> Step? {
-  if sketch.members[cell].is_empty() { return none }
+// The best step so far and what it adds, and how many steps have been weighed.
+type Choice {
+  spare_moves: Int,
+  step: Step? = none,
+  trips: Int = 0,
+  moves: Int = 0,
+  effort: Int = 0,
+}
 
+// Weighs the steps between this cell and each of the others.
+fn choose(sketch: Sketch, is_held: [Bool], cell: Size) -> Choice {
   var best = Choice { spare_moves: max(sketch.problem.max_moves - sketch.moves, 0) }
-  for other, members in sketch.members {
-    if other != cell and not members.is_empty() { best.try_pair(sketch, is_held, cell, other) }
+  for other, theirs in sketch.members {
+    if other != cell and not theirs.is_empty() { best.try_pair(sketch, is_held, cell, other) }
   }
 
   // An empty cell saves no trips, so it's only worth going to if it's the machine's own.
@@ -57,52 +68,64 @@ fn best_step(sketch: Sketch, is_held: [Bool], cell: Size) -> Step? {
     }
   }
 
-  best.step
+  best
 }
 
-// The best step so far, and what it adds.
-type Choice { spare_moves: Int, step: Step? = none, trips: Int = 0, moves: Int = 0 }
-
 inline fn Choice.offer(edit self, step: Step) {
-  if step.trips <= @trips
-      and (step.trips < @trips or step.moves < @moves)
-      and step.moves <= @spare_moves {
+  if step.moves <= @spare_moves and (step.trips, step.moves) < (@trips, @moves) {
     (@step, @trips, @moves) = (step, step.trips, step.moves)
   }
 }
 
 inline fn Choice.try_pair(edit self, sketch: Sketch, is_held: [Bool], cell: Size, other: Size) {
-  cheapest_there = @try_sending(sketch, is_held, cell, other)
-  cheapest_back = @try_sending(sketch, is_held, other, cell) else return
-  if (cheapest_there else return) + cheapest_back > @trips { return }
+  (trips_there, moves_there) = @try_sending(sketch, is_held, cell, other)
+  (trips_back, moves_back) = @try_sending(sketch, is_held, other, cell)
 
-  // A swap adds at least the trips of its two halves.
+  // A swap adds at least what its two halves do.
+  if trips_there + trips_back > @trips or moves_there + moves_back > @spare_moves { return }
   for machine in sketch.members[cell] {
-    if is_held[machine] or sketch.added_trips(machine, other) + cheapest_back > @trips { continue }
+    there = sending(sketch, machine, other)
+    if is_held[machine]
+        or there.trips + trips_back > @trips
+        or there.moves + moves_back > @spare_moves {
+      continue
+    }
+
+    @effort += sketch.members[other].size
     for swapped in sketch.members[other] {
       if not is_held[swapped] { @offer(swapping(sketch, machine, swapped)) }
     }
   }
 }
 
-// Returns the fewest trips that sending a machine adds, even if the sizes rule that out.
+// More than a step could save, and small enough to add up.
+const never_worth_it = Int.max_value() / 2
+
+// Returns the fewest trips and the fewest moves that sending a machine adds, even if the sizes rule
+// that out.
 inline fn Choice.try_sending(
   edit self,
   sketch: Sketch,
   is_held: [Bool],
   from: Size,
   to: Size,
-) -> Int? {
-  (staying, leaving) = (sketch.pull[from], sketch.pull[to])
-  var cheapest = Int.max_value()
+) -> (Int, Int) {
+  (staying, leaving, origins) = (sketch.pull[from], sketch.pull[to], sketch.problem.today.cell_of)
+  var fewest_trips = never_worth_it, fewest_moves = 1
   for machine in sketch.members[from] {
     if is_held[machine] { continue }
-    trips = staying[machine] - leaving[machine]
-    cheapest = min(cheapest, trips)
-    if trips <= @trips and sketch.added_misfit(from, to) <= 0 {
-      @offer(sending(sketch, machine, to))
+    fewest_trips = min(fewest_trips, staying[machine] - leaving[machine])
+    fewest_moves = min(fewest_moves, Int(origins[machine] == from) - Int(origins[machine] == to))
+  }
+
+  @effort += sketch.members[from].size + 2
+  if fewest_moves <= @spare_moves
+      and fewest_trips <= @trips
+      and sketch.added_misfit(from, to) <= 0 {
+    for machine in sketch.members[from] {
+      if not is_held[machine] { @offer(sending(sketch, machine, to)) }
     }
   }
 
-  if cheapest == Int.max_value() { none } else { cheapest }
+  (fewest_trips, fewest_moves)
 }

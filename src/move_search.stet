@@ -11,12 +11,19 @@ import ./sketch { Problem, Sketch }
 
 // Returns a sketch that's no worse than the draft. No single machine or swap would improve it, and
 // nor would other numbers for its cells.
-pub fn improve(problem: Problem, draft: [Size], rounds: Size, seed: Int) -> Sketch {
+pub fn improve(
+  problem: Problem,
+  draft: [Size],
+  rounds: Size,
+  max_effort: Int,
+  seed: Int,
+) -> Sketch {
   from problem
 
   is_fixed = problem.today.places.map(place => place.is_fixed)
   var sketch = polished(problem, draft, is_fixed), rng = random.new(seed)
   for _ in 0..rounds {
+    if sketch.effort > max_effort { break }
     before = sketch.score()
     try_shaking(edit sketch, is_fixed, edit rng)
     if sketch.score() <= before { sketch.keep() } else { sketch.undo() }

@@ -5,9 +5,11 @@ import ./sketch { Sketch }
 
 // If it `is_thrifty`, it mends the sizes with as few moves as it can, whatever the trips.
 pub fn repair(edit sketch: Sketch, is_held: [Bool], is_thrifty: Bool) {
-  while sketch.misfit > 0 {
+  limits = sketch.problem.limits
+  while sketch.members.find_where(members => limits.misfit(members.size) > 0) is some(cell) {
     _ = sketch.empty_cell()
-    take_step(edit sketch, best_resizing(sketch, is_held, is_thrifty) else return)
+    sketch.effort += sketch.members[cell].size * sketch.members.size
+    take_step(edit sketch, best_resizing(sketch, cell, is_held, is_thrifty) else return)
   }
 
   while sketch.moves > sketch.problem.max_moves {
@@ -15,9 +17,8 @@ pub fn repair(edit sketch: Sketch, is_held: [Bool], is_thrifty: Bool) {
   }
 }
 
-// Takes the first cell that's too large or too small nearer to the limits.
-fn best_resizing(sketch: Sketch, is_held: [Bool], is_thrifty: Bool) -> Step? {
-  cell = try sketch.members.find_where(members => sketch.problem.limits.misfit(members.size) > 0)
+// Takes a cell that's too large or too small nearer to the limits.
+fn best_resizing(sketch: Sketch, cell: Size, is_held: [Bool], is_thrifty: Bool) -> Step? {
   var best: Step? = none, lowest = (0, 0, 0, 0)
   for other in 0..sketch.members.size {
     for (from, to) in [(cell, other), (other, cell)] {

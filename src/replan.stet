@@ -13,7 +13,8 @@ pub type Refusal = fixed_machines | too_few_moves(fewest: Size)
 
 // These don't depend on the computer or the clock, so a shop always gets the same moves.
 const attempts = 4
-const rounds_per_machine = 50
+const rounds_per_machine = 100
+const effort_per_attempt = 200_000_000
 
 pub fn plan_from(
   today: Today,
@@ -31,7 +32,13 @@ pub fn plan_from(
   problem = Problem { today, flows, limits, max_moves }
   draft = today.arrange(outline, limits)
   tried = parallel.filled_by(attempts, attempt => {
-    found = move_search.improve(problem, draft, rounds_per_machine * draft.size, attempt)
+    found = move_search.improve(
+      problem,
+      draft,
+      rounds_per_machine * draft.size,
+      effort_per_attempt,
+      attempt,
+    )
     (found.score(), copy found.cell_of)
   })
 

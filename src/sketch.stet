@@ -15,6 +15,7 @@ pub type Sketch {
   pub readonly trips: Int = 0,
   pub readonly moves: Int = 0,
   pub readonly history: List<(Size, Size)> = [],  // machines, and the cells that they left
+  pub effort: Int = 0,                            // about how many steps have been weighed
 }
 
 pub fn Sketch.new(problem: Problem, arranged: [Size]) -> Sketch {
@@ -83,6 +84,7 @@ pub fn Sketch.send(edit self, machine: Size, to: Size) {
   require not @problem.today.places[machine].is_fixed, to != @cell_of[machine]
 
   @history.push((machine, @cell_of[machine]))
+  @effort += @cell_of.size
   @relocate(machine, to)
 }
 
