@@ -155,15 +155,11 @@ fn plan_moves(
   traffic: Traffic,
   today: Today,
   limits: Limits,
-  max_moves: Int?,
+  options: Options,
 ) -> Plan {
-  replan.plan_from(
-    today,
-    workshop,
-    traffic,
-    limits,
-    max_moves else workshop.machines.size,
-  ) catch refusal {
+  (max_moves, has_list) =
+    (options.max_moves else workshop.machines.size, options.machines is not none)
+  replan.plan_from(today, workshop, traffic, limits, max_moves, has_list) catch refusal {
     cells = "cells of {limits.least} to {limits.most}"
     message = match refusal {
       :fixed_machines => "the fixed machines leave no way to make {cells}"
@@ -193,7 +189,7 @@ fn print_plan(take workshop: Shop, today: Today?, options: Options) {
   traffic = Traffic(workshop)
   limits = limits_for(workshop, options)
   (filled, numbers, move_section) = if today is some(start) {
-    planned = plan_moves(workshop, traffic, start, limits, options.max_moves)
+    planned = plan_moves(workshop, traffic, start, limits, options)
     (planned.cells, planned.numbers, "{report.move_section(workshop, planned)}\n")
   } else {
     fresh = form_cells(workshop, traffic, limits)

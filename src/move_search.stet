@@ -9,8 +9,8 @@ import ./numbering { renumbered }
 import ./repair { repair }
 import ./sketch { Problem, Sketch }
 
-// Returns a sketch that's no worse than the draft. No single machine or swap would improve it, and
-// nor would other numbers for its cells.
+// If the draft meets the limits, the result does too, and is no worse. No single machine or swap
+// would improve it, and nor would other numbers for its cells.
 pub fn improve(
   problem: Problem,
   draft: [Size],
@@ -39,6 +39,7 @@ fn polished(problem: Problem, draft: [Size], is_fixed: [Bool]) -> Sketch {
   var arranged = copy draft
   loop {
     var sketch = Sketch(problem, renumbered(arranged, problem.today))
+    repair(edit sketch, is_fixed, false)
     descend(edit sketch, is_fixed, List.filled_by(sketch.members.size, cell => Size(cell)))
     if sketch.history.is_empty() { return sketch }
     arranged = sketch.cell_of

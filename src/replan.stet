@@ -1,5 +1,6 @@
 // Plans the cells from today's floor.
 import parallel
+import ./fresh_start { fresh_cells }
 import ./layout { Limits }
 import ./move_search
 import ./plan { Plan }
@@ -16,12 +17,14 @@ const attempts = 4
 const rounds_per_machine = 100
 const effort_per_attempt = 200_000_000
 
+// `has_list` says that the shop's machines came from a list of machines.
 pub fn plan_from(
   today: Today,
   workshop: Shop,
   traffic: Traffic,
   limits: Limits,
   max_moves: Int,
+  has_list: Bool,
 ) -> Plan {
   require today.places.size == workshop.machines.size, limits.can_hold(workshop.machines.size)
 
@@ -30,15 +33,23 @@ pub fn plan_from(
 
   flows = search.flows_of(traffic, List.filled_by(traffic.machine_count, at => Size(at)))
   problem = Problem { today, flows, limits, max_moves }
-  draft = today.arrange(outline, limits)
+
+  rounds = rounds_per_machine * today.places.size
+
+  // The first draft meets the limits, and is today's floor if that does. So the best attempt does
+  // too. The second has all the moves that it wants, and gives up those that save least.
+  cautious = today.arrange(outline, limits)
+  bold = if max_moves >= cautious.size and not today.places.any(place => place.is_fixed) {
+    fresh_cells(workshop, traffic, limits, has_list)
+  } else {
+    unlimited = Problem { ..problem, max_moves: cautious.size }
+    copy move_search.improve(unlimited, cautious, rounds, effort_per_attempt / 8, attempts).cell_of
+  }
+
+  drafts = [cautious, bold]
   tried = parallel.filled_by(attempts, attempt => {
-    found = move_search.improve(
-      problem,
-      draft,
-      rounds_per_machine * draft.size,
-      effort_per_attempt,
-      attempt,
-    )
+    draft = drafts[attempt % drafts.size]
+    found = move_search.improve(problem, draft, rounds, effort_per_attempt, attempt)
     (found.score(), copy found.cell_of)
   })
 

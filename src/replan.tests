@@ -1,4 +1,5 @@
 import random
+import ./cells { form_cells }
 import ./layout { Limits }
 import ./plain_moves { allowed_floors, is_allowed, moves_to, random_places }
 import ./samples { random_shop }
@@ -20,7 +21,14 @@ fn draw_case(seed: Int, count: Size) -> Case? {
 
 // Each machine's cell, after just the listed moves.
 fn Case.planned(self) -> List<Size>? {
-  found = plan_from(Today(@places), @workshop, Traffic(@workshop), @limits, @max_moves) catch _ {
+  found = plan_from(
+    Today(@places),
+    @workshop,
+    Traffic(@workshop),
+    @limits,
+    @max_moves,
+    true,
+  ) catch _ {
     return none
   }
 
@@ -76,4 +84,16 @@ test "small shops get the fewest trips, and then the fewest moves" {
   floors = allowed_floors(case.places, case.limits).filter(floor => case.allows(floor))
   expect case.planned().map(floor => case.cost(floor))
     == floors.map(floor => case.cost(floor)).min()
+}
+
+test "with nothing fixed and moves to spare, a plan has no more trips than one from an empty floor" (
+  seed: u32,
+  size: u8,
+) {
+  drawn = draw_case(seed, 1 + size % 30) else return
+  places = drawn.places.map(place => Place { ..place, is_fixed: false })
+  case = Case { ..drawn, places, max_moves: places.size }
+  fresh = form_cells(case.workshop, Traffic(case.workshop), case.limits)
+  expect case.cost(case.planned() else panic("nothing rules it out")).0
+    <= total_trips(case.workshop, fresh.cell_of)
 }
