@@ -83,6 +83,7 @@ inline fn Choice.try_pair(edit self, sketch: Sketch, is_held: [Bool], cell: Size
 
   // A swap adds at least what its two halves do.
   if trips_there + trips_back > @trips or moves_there + moves_back > @spare_moves { return }
+  (ours, theirs) = (sketch.pull[cell], sketch.pull[other])
   for machine in sketch.members[cell] {
     there = sending(sketch, machine, other)
     if is_held[machine]
@@ -92,7 +93,9 @@ inline fn Choice.try_pair(edit self, sketch: Sketch, is_held: [Bool], cell: Size
     }
 
     @effort += sketch.members[other].size
+    flows = sketch.problem.flows[machine]
     for swapped in sketch.members[other] {
+      if there.trips + theirs[swapped] - ours[swapped] + 2 * flows[swapped] > @trips { continue }
       if not is_held[swapped] { @offer(swapping(sketch, machine, swapped)) }
     }
   }
