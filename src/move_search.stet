@@ -9,6 +9,8 @@ import ./numbering { renumbered }
 import ./repair { repair }
 import ./sketch { Problem, Sketch }
 
+const stages = 4
+
 // If the draft meets the limits, the result does too, and is no worse. No single machine or swap
 // would improve it, and nor would other numbers for its cells.
 pub fn improve(
@@ -21,15 +23,28 @@ pub fn improve(
   from problem
 
   is_fixed = problem.today.places.map(place => place.is_fixed)
-  var sketch = polished(problem, draft, is_fixed), rng = random.new(seed)
-  for _ in 0..rounds {
-    if sketch.effort > max_effort { break }
-    before = sketch.score()
-    try_shaking(edit sketch, is_fixed, edit rng)
-    if sketch.score() <= before { sketch.keep() } else { sketch.undo() }
+  var best = polished(problem, draft, is_fixed), rng = random.new(seed)
+
+  // A round may lose some trips, which gets it out of a rut. That leeway starts at a typical
+  // machine's busiest flow, and halves at each stage. The last has none, and so saves moves too.
+  typical_flow = problem.flows.sum(flows => flows.max() else 0) / draft.size
+  for stage in 0..stages {
+    leeway = if stage + 1 == stages { 0 } else { typical_flow >> stage }
+    var sketch = Sketch(problem, best.cell_of)
+    var found = copy best.cell_of, lowest = best.score()
+    for _ in 0..rounds / stages {
+      if sketch.effort >= max_effort / stages { break }
+      (faults, trips, moves) = sketch.score()
+      try_shaking(edit sketch, is_fixed, edit rng)
+      if sketch.score() < lowest { (found, lowest) = (sketch.cell_of, sketch.score()) }
+      is_accepted = sketch.score() <= (faults, trips + rng.between(0, leeway), moves)
+      if is_accepted { sketch.keep() } else { sketch.undo() }
+    }
+
+    best = polished(problem, found, is_fixed)
   }
 
-  polished(problem, sketch.cell_of, is_fixed)
+  best
 }
 
 // New numbers can make a step worthwhile, and the other way round, so it goes on until neither is.
