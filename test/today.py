@@ -1,0 +1,147 @@
+#!/usr/bin/env python3
+"""Plans generated shops from today's floor, and checks what's printed against the routings."""
+import os
+import random
+import re
+import subprocess
+import sys
+from collections import Counter
+
+sys.dont_write_bytecode = True
+from audit import audit_chart, audit_duplicates, audit_transfers, hours, make_shop, numbers
+from audit import sections_of, shuffled, to_csv, walk
+from catalog import write_catalog
+
+CAPACITY = 5000
+
+
+def run(options):
+    command = [os.environ["PROGRAM"], "routings.csv", *options.split()]
+    return subprocess.run(command, capture_output=True, text=True, timeout=60)
+
+
+def write(name, text):
+    with open(name, "w") as file:
+        file.write(text)
+
+
+def floor_csv(today, fixed):
+    rows = [f"{name},{cell},{'yes' if name in fixed else ''}\n" for name, cell in today.items()]
+    return "machine,cell,fixed\n" + "".join(rows)
+
+
+def fewest_moves(today, fixed, least, most):
+    """Tries every size for each cell, today's or new. It's None if no sizes would do."""
+    sizes, pinned = Counter(today.values()), Counter(today[name] for name in fixed)
+    staying = {0: 0}  # for each number of machines in the cells so far
+    for size, held in [(sizes[cell], pinned[cell]) for cell in sizes] + [(0, 0)] * len(today):
+        choices = [planned for planned in [0, *range(least, most + 1)] if planned >= held]
+        reached = [(n + p, kept + min(size, p)) for n, kept in staying.items() for p in choices]
+        staying = dict(sorted(pair for pair in reached if pair[0] <= len(today)))
+    return len(today) - staying[len(today)] if len(today) in staying else None
+
+
+def fits(cell_of, least, most):
+    return all(least <= size <= most for size in Counter(cell_of.values()).values())
+
+
+def trips(shop, cell_of):
+    return sum(walk(shop, cell_of).values())
+
+
+def audit_moves(today, fixed, cells, lines, limit):
+    """Returns each machine's planned cell, in the order that they're printed."""
+    rows = [line.replace(",", "").split() for line in cells[2:]]
+    cell_of = {name: int(cell) for cell, _, *names in rows for name in names}
+    assert sorted(name for row in rows for name in row[2:]) == sorted(today)
+    moved = sorted(name for name in today if cell_of[name] != today[name])
+    listed = [line.split() for line in lines[3:]]
+    assert listed == [[name, str(today[name]), str(cell_of[name])] for name in moved]
+    assert len(moved) <= limit and not fixed.intersection(moved)
+
+    kept = sorted({today[name] for name in today if name not in moved})
+    new = list(dict.fromkeys(cell_of[name] for name in moved if cell_of[name] not in kept))
+    assert new == [max(today.values()) + 1 + at for at in range(len(new))]
+    assert [int(row[0]) for row in rows] == kept + new
+    return cell_of
+
+
+def audit(rng, shop, today, fixed, least, most, spare, limit):
+    """Returns what came of it."""
+    write("routings.csv", to_csv(shop))
+    write("today.csv", floor_csv(today, fixed))
+    sizes = f"--min-size {least} --max-size {most + spare} --spare {spare} --capacity {CAPACITY}"
+    options = f"{sizes} --today today.csv" + ("" if limit is None else f" --moves {limit}")
+    result = run(options)
+    fewest = fewest_moves(today, fixed, least, most)
+    if fewest is None or (limit is not None and fewest > limit):
+        if fewest_moves(today, set(), least, most) is None:
+            reason = "can't be divided"
+        else:
+            reason = "fixed" if fewest is None else f"at least {fewest} move"
+        assert (result.returncode, result.stdout) == (1, "") and reason in result.stderr, result
+        return reason.split()[0]
+
+    assert result.returncode == 0, result.stderr
+    cells, sections = sections_of(result.stdout)
+    lines = sections["Transfers"]
+    cell_of = audit_moves(today, fixed, cells, lines, len(today) if limit is None else limit)
+    before, after = trips(shop, today), trips(shop, cell_of)
+    assert fits(cell_of, least, most) and numbers(lines[0]) == [before]
+    if cell_of == today:
+        assert lines[1:] == ["Machines to move: none"]
+    else:
+        effect = f"{'adding' if after > before else 'saving'} {abs(before - after):,} trip"
+        assert lines[1].startswith(f"Machines to move: {len(lines) - 3}, {effect}")
+        assert after < before or not fits(today, least, most)
+
+    for name in today:
+        back = {**cell_of, name: today[name]}
+        assert back == cell_of or not fits(back, least, most) or trips(shop, back) > after, name
+
+    # Unless an idle machine needs a place in a busy cell, the plan without --today is a ceiling.
+    if not fixed and limit is None and (least == 1 or today.keys() == hours(shop).keys()):
+        assert after <= numbers(sections_of(run(sizes).stdout)[1]["Remaining"][0])[0]
+
+    write("routings.csv", shuffled(rng, to_csv(shop)))
+    write("today.csv", shuffled(rng, floor_csv(today, fixed)))
+    assert run(options).stdout == result.stdout
+
+    audit_chart(shop, sections["Block"], cell_of, Counter(dict(map(numbers, cells[2:]))))
+    audit_transfers(shop, sections["Remaining"], cell_of)
+    audit_duplicates(shop, sections["Worthwhile"], cell_of, most + spare, CAPACITY)
+    return "planned"
+
+
+def check_catalog(rng):
+    """Each of these takes a second or two. The limit allows for a far slower computer."""
+    write_catalog(".")
+    names = [f"MC-{number:03}" for number in range(400)]
+    today = {name: 1 + at // 5 for at, name in enumerate(names)}
+    for fixed, options, limit in [(set(), "", 400), (set(rng.sample(names, 40)), "--moves 50", 50)]:
+        write("today.csv", floor_csv(today, fixed))
+        cells, sections = sections_of(run(f"--brief --today today.csv {options}").stdout)
+        audit_moves(today, fixed, cells, sections["Transfers"], limit)
+        assert re.match(r"Machines to move: \d+, saving", sections["Transfers"][1])
+
+
+def main():
+    rng = random.Random(1)
+    outcomes = Counter()
+    for _ in range(250):
+        shop = make_shop(rng, rng.randint(1, 24), rng.randint(1, 40))
+        names = [*hours(shop), *(f"M{k}0x" for k in range(rng.choice([0, 0, 1, 4])))]
+        cells = rng.sample([*range(1, 40), 999_999_999], rng.randint(1, len(names)))
+        today = {name: rng.choice(cells) for name in names}
+        share = rng.choice([0, 0, 0.1, 0.4])
+        fixed = {name for name in names if rng.random() < share}
+        least = rng.choice([1, 1, 2, 3, 4])
+        most, spare = least + rng.randint(0, 4), rng.randint(0, 1)
+        limit = rng.choice([None, rng.randint(0, len(names))])
+        outcomes[audit(rng, shop, today, fixed, least, most, spare, limit)] += 1
+    assert len(outcomes) == 4 and outcomes["planned"] > 120, outcomes
+    check_catalog(rng)
+
+
+if __name__ == "__main__":
+    main()
