@@ -184,6 +184,22 @@ fn print_plan(take workshop: Shop, today: Today?, options: Options) {
       and every at, home in homes { cells.is_home(home, given.routing_at(at)) }
   }
 
+  // The listed moves lead from today's floor to the cells that are shown, by the numbers shown.
+  claim before report.move_section(shown, planned) {
+    shown == given
+      and today is some(start)
+      and planned.follows_from(start.places, given)
+      and planned.respects(start.places, options.max_moves else given.machines.size)
+      and planned.cells.limits.most == options.max_size - options.spare
+  }
+
+  claim before report.cell_section(_, cells, numbers, _) {
+    (today is none or report.move_section called)
+      and every report.move_section(_, planned) returned _ {
+        planned.cells.cell_of == cells.cell_of and planned.numbers == numbers
+      }
+  }
+
   claim before report.overload_section(shown) { shown == given }
 
   traffic = Traffic(workshop)

@@ -1,8 +1,9 @@
 // The planned cells with their numbers, and the moves that lead to them from today's floor. The
 // search for moves only proposes. What the planner sees is worked out and checked here.
 import ./layout { Layout, Limits }
+import ./shop { Shop }
 import ./today { Place, Today }
-import ./transfers { Traffic }
+import ./transfers { Traffic, walked_trips }
 
 // `from` and `to` are cells' numbers.
 pub data Move { machine: Size, from: Size, to: Size }
@@ -16,6 +17,40 @@ pub type Plan {
   pub readonly trips_saved: Int,  // negative if the moves add trips
 }
 
+// Whether these moves, and no others, take the machines from their places to the planned cells.
+spec fn are_moves(moves: [Move], places: [Place], planned: [Size]) -> Bool {
+  planned.size == places.size
+    and (every at in 1..moves.size { moves[at - 1].machine < moves[at].machine })
+    and (every move in moves {
+      move.machine < places.size
+        and move.from == places[move.machine].cell
+        and move.to == planned[move.machine]
+        and move.from != move.to
+    })
+    and every machine, place in places {
+      planned[machine] == place.cell or any move in moves { move.machine == machine }
+    }
+}
+
+// The number of each machine's cell.
+spec fn Plan.floor(self) -> [Size] { @cells.cell_of.map(cell => @numbers.get(cell) else 0) }
+
+// Whether the moves lead from today's floor to the cells, and the trips are those of a walk.
+pub spec fn Plan.follows_from(self, places: [Place], workshop: Shop) -> Bool {
+  (every cell in @cells.cell_of { cell < @numbers.size })
+    and (every at in 1..@numbers.size { @numbers[at - 1] < @numbers[at] })
+    and are_moves(@moves, places, @floor())
+    and @trips_today == walked_trips(workshop, places.map(place => place.cell))
+    and @trips_today - @trips_saved == walked_trips(workshop, @cells.cell_of)
+}
+
+// Whether each fixed machine is in today's cell, and few enough of the others aren't.
+pub spec fn Plan.respects(self, places: [Place], max_moves: Int) -> Bool {
+  @moves.size <= max_moves and every machine, place in places {
+    if place.is_fixed { @floor().get(machine) == place.cell }
+  }
+}
+
 // The only way to make a Plan. It's none if the arrangement breaks the size limits, moves a fixed
 // machine or has too many moves.
 pub fn Plan.checked(
@@ -26,6 +61,12 @@ pub fn Plan.checked(
   max_moves: Int,
 ) -> Plan? {
   require arranged.size == today.places.size
+  claim if result is some(made) {
+    made.follows_from(today.places, traffic.workshop)
+      and made.respects(today.places, max_moves)
+      and made.cells.cell_of.size == today.places.size
+      and made.cells.limits == limits
+  }
 
   planned = numbered(arranged, today)
   numbers = Set.of(planned).keys().sorted()
@@ -62,6 +103,13 @@ fn numbered(arranged: [Size], today: Today) -> List<Size> {
 
 // This is none if a fixed machine would have to move.
 fn moves_between(places: [Place], planned: [Size]) -> List<Move>? {
+  require planned.size == places.size
+  claim if result is some(moves) {
+    are_moves(moves, places, planned) and every machine, place in places {
+      if place.is_fixed { planned[machine] == place.cell }
+    }
+  }
+
   var moves = List<Move>()
   for machine, place in places {
     if planned[machine] == place.cell { continue }

@@ -27,6 +27,12 @@ pub fn plan_from(
   has_list: Bool,
 ) -> Plan {
   require today.places.size == workshop.machines.size, limits.can_hold(workshop.machines.size)
+  claim if succeeds {
+    result.follows_from(today.places, traffic.workshop)
+      and result.respects(today.places, max_moves)
+      and result.cells.cell_of.size == workshop.machines.size
+      and result.cells.limits == limits
+  }
 
   outline = today.fewest_moves(limits) else fail Refusal.fixed_machines
   if outline.moves > max_moves { fail Refusal.too_few_moves(outline.moves) }
