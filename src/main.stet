@@ -17,7 +17,7 @@ import ./quick_input
 import ./replan
 import ./report
 import ./shop { Hours, Shop }
-import ./today { Today }
+import ./today { Today, allows, machines_moved }
 import ./transfers { Traffic, walked_trips }
 
 const one_shift: Hours = 2000
@@ -157,6 +157,11 @@ fn plan_moves(
   limits: Limits,
   options: Options,
 ) -> Plan {
+  claim every floor: List<Size> {
+    moves = machines_moved(floor, today.places)
+    if allows(floor, today.places, limits) and moves <= (options.max_moves else moves) { succeeds }
+  }
+
   (max_moves, has_list) =
     (options.max_moves else workshop.machines.size, options.machines is not none)
   replan.plan_from(today, workshop, traffic, limits, max_moves, has_list) catch refusal {

@@ -7,7 +7,7 @@ import ./plan { Plan }
 import ./search
 import ./shop { Shop }
 import ./sketch { Problem }
-import ./today { Today }
+import ./today { Today, allows, machines_moved }
 import ./transfers { Traffic }
 
 pub type Refusal = fixed_machines | too_few_moves(fewest: Size)
@@ -32,6 +32,14 @@ pub fn plan_from(
       and result.respects(today.places, max_moves)
       and result.cells.cell_of.size == workshop.machines.size
       and result.cells.limits == limits
+  }
+
+  // It's refused only if no floor would do, and the reason is true of every floor.
+  claim every floor: List<Size> {
+    if allows(floor, today.places, limits) {
+      moves = machines_moved(floor, today.places)
+      succeeds or (fails Refusal.too_few_moves(fewest) and max_moves < fewest <= moves)
+    }
   }
 
   outline = today.fewest_moves(limits) else fail Refusal.fixed_machines
