@@ -113,10 +113,7 @@ pub fn Today.fewest_moves(self, limits: Limits) -> Outline? {
     (size, fixed) = (@size_of(cell), @fixed_in(cell))
     if fixed > limits.most { return none }
     if max(fixed, limits.least) > count - needed {
-      prove every more in cell + 1..=count { @needed(limits, more) > count } by {
-        more_cells_need_more(self, limits, cell + 1, more)
-      }
-
+      prove every more in cell + 1..=count { @needed(limits, more) > count }
       break
     }
 
