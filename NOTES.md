@@ -1,22 +1,24 @@
 # Notes
 
 ## Open questions
-- **May a machine with no work cost trips?** With nothing fixed and no `--moves`, a plan should have no more trips than it has without `--today`. But a machine that only today's floor lists takes a place too, and with `--min-size` above 1 there may be none for it. Six busy machines fit cells of 2 to 3 as 3 and 3, and a seventh makes that 3, 2 and 2. Rule 2 wins then, and the plan may have more trips.
+- **May a move in place of a purchase break my limits?** The ticket doesn't name them, so rules 2 and 11 outrank rule 14. The machine is still bought if it's fixed, if `--moves` is used up, or if the cell that it leaves would be below `--min-size` and not empty. The plan doesn't say which of these it was.
+- **Does a machine that's moved back count toward `--moves`?** The plan may move a machine out of a cell to free a `--spare` place, and a step may then move it back into that place. It ends where it is today, so it no longer counts, and a later step may move another.
 
 ## Rules that must always hold
 1. Each of my machines and each of my parts is in exactly one cell.
-2. No cell is smaller or larger than I allowed, even after I buy the duplicates.
+2. No cell is smaller or larger than I allowed, even after any of the suggested steps.
 3. The transfers are what I'd count by walking each piece through its routing.
-4. A suggested duplicate saves trips, and just as many as it says.
+4. Each suggested step, a move or a purchase, saves trips, and just as many as it says, from the total that the one before left.
 5. A suggested duplicate leaves neither copy with more work than it has hours.
 6. My size limits are refused only if no cells could meet them.
 7. A machine's hours are the sum, over its operations, of the quantity times the hours for one piece.
-8. A duplicate changes nothing in my routings but the machine of the operations that it lists, and its saving starts from the total that the one before left.
+8. A duplicate changes nothing in my routings but the machine of the operations that it lists. A move changes nothing but its machine's cell.
 9. The listed transfers add up to the total, and none stays inside a cell.
 10. I'm not told to buy a machine for a cell that already has one like it with the hours for that work.
-11. A fixed machine never moves, and no more machines move than I allowed.
+11. A fixed machine never moves, and no more machines move than I allowed, counting the suggested steps.
 12. Making just the listed moves on today's floor gives the printed cells. Today's trips, and the change in them, are what I'd count by walking the routings.
 13. I'm refused a plan only if no layout meets my sizes, fixed machines and moves together.
+14. I'm not told to buy a machine when I could move my own and save as many trips.
 
 ## Other rules
 - A part belongs to the cell that does most of its operations. A tie goes to the one that it reaches first. A cell may have no parts of its own.
@@ -26,7 +28,11 @@
 - A search that stops early doesn't say so, and the search for cells doesn't give up sooner to save time.
 - A duplicate takes whole visits from one existing copy: all of a part's pieces, and all of its consecutive operations there. It may take all of that copy's work.
 - An overloaded machine is duplicated only if the one copy ends its overload, so the copy may also take work that saves no trips. A machine whose visits can't be shared between two copies is never duplicated, and has too much work for any cell, full or not.
-- "Ruled out" lists at most three copies that a full cell, too much work or rule 10 prevents, once the suggested ones are bought. They aren't suggestions.
+- Each duplicate is chosen first. If moving that same machine to that cell, with all of its work, would save at least as many trips, the step is that move. No other move is looked for.
+- A move is one line, even without `--brief`. It's numbered with the duplicates, counts toward `--duplicates`, and may take a `--spare` place.
+- A machine isn't moved while it's overloaded, but may be once a copy has ended that. A copy is never moved.
+- Later steps and "Ruled out" see a moved machine in its new cell, where it can be duplicated or moved again. The place that it left is free, and a cell that's left empty closes. All that's printed above the steps is as it is before them.
+- "Ruled out" lists at most three copies that a full cell, too much work or rule 10 prevents, once the suggested steps are taken. They aren't suggestions.
 - Hours are compared exactly, and printed loads are rounded up to a whole hour, or to the capacity if they fit it and that comes first.
 - The same data and options always give the same cells, moves and duplicates, whatever the order of the rows.
 - Names match in any case, and are shown as first spelled, looking in the list of machines, then today's floor, then the routings. They can't be blank or have control characters.
@@ -41,9 +47,9 @@ With `--today`:
 - A cell in which a machine stays keeps its number. New cells are numbered on from today's highest, in order of their first machines' names, even past 999,999,999. Every section uses these numbers, and the list of cells and the chart follow their order.
 - The plan seeks the fewest trips, and then the fewest moves. It may miss the best, but:
   - If today's cells meet the limits, machines move only if that saves trips.
-  - With nothing fixed and no `--moves`, it has no more trips than without `--today` (but see the open question).
+  - With nothing fixed and no `--moves`, it has no more trips than without `--today`, unless the size limits force them to make a place for a machine with no work.
   - No moved machine could go back alone without adding trips or breaking a limit.
   - No renumbering that leaves the fixed machines their numbers needs fewer moves.
-- Duplicates come after the moves, and aren't moves. A fixed machine can be duplicated.
+- The suggested steps come after the listed moves. After each, at most `--moves` machines are out of today's cells, so a machine that moves twice counts once. A purchase isn't a move, and a fixed machine can be duplicated.
 - The moves are listed in name order, and in full even with `--brief`.
 - A refusal blames the sizes if no cells could meet them, or else the fixed machines if they leave no layout, or else `--moves`, with the fewest that would do.
