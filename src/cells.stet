@@ -53,6 +53,7 @@ fn drafts_for(workshop: Shop, traffic: Traffic, limits: Limits) -> List<List<Gro
 pub fn form_cells(workshop: Shop, traffic: Traffic, limits: Limits) -> Layout {
   require workshop.machines.size > 0, limits.can_hold(workshop.machines.size)
   claim result.cell_of.size == workshop.machines.size and result.limits == limits
+  claim result.has_no_closed_cell()
 
   count = workshop.machines.size
   drafts = drafts_for(workshop, traffic, limits)

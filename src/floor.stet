@@ -93,7 +93,7 @@ pub fn Floor.add_duplicate(edit self, take proposal: Proposal) -> Duplicate {
     }
   }
 
-  cells = Layout.checked(@cells.cell_of + [proposal.cell], @cells.limits) else fail Refusal.no_room
+  cells = @cells.rearranged(@cells.cell_of + [proposal.cell]) else fail Refusal.no_room
   (trips_saved, copy_load) = measure(@workshop, cells.cell_of, proposal.visits)
   if trips_saved <= 0 { fail Refusal.saves_nothing }
 

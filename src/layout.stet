@@ -32,7 +32,8 @@ pub fn Limits.can_hold(self, machine_count: Size) -> Bool {
   @fewest_cells(machine_count) <= machine_count / @least
 }
 
-// `cell_of` has one entry for each machine, so no machine can be in two cells.
+// `cell_of` has one entry for each machine, so no machine can be in two cells. A cell with no
+// machines is closed.
 pub type Layout {
   pub readonly cell_of: List<Size>,
   pub readonly cell_count: Size,
@@ -40,12 +41,18 @@ pub type Layout {
 }
   claim every cell in @cell_of { cell < @cell_count }
   claim every cell in 0..@cell_count {
-    @limits.least <= @cell_of.count(other => other == cell) <= @limits.most
+    size = @cell_of.count(other => other == cell)
+    size == 0 or @limits.least <= size <= @limits.most
   }
 
-// The only way to make a Layout. It's none if a cell's size is outside the limits.
+pub spec fn Layout.has_no_closed_cell(self) -> Bool {
+  every cell in 0..@cell_count { @cell_of.count(other => other == cell) > 0 }
+}
+
+// It's none if a cell's size is outside the limits, as an empty one's is.
 pub fn Layout.checked(take cell_of: List<Size>, limits: Limits) -> Layout? {
   claim if result is some(layout) { layout.cell_of == old cell_of and layout.limits == limits }
+  claim if result is some(layout) { layout.has_no_closed_cell() }
 
   cell_count = if cell_of.max() is some(last) { last + 1 } else { 0 }
   for cell in 0..cell_count {
@@ -58,7 +65,7 @@ pub fn Layout.checked(take cell_of: List<Size>, limits: Limits) -> Layout? {
 // This is also none if a machine is in no group, or is listed twice.
 pub fn Layout.of_groups(groups: [Group], machine_count: Size, limits: Limits) -> Layout? {
   claim if result is some(layout) {
-    layout.cell_of.size == machine_count and layout.limits == limits
+    layout.cell_of.size == machine_count and layout.limits == limits and layout.has_no_closed_cell()
   }
 
   if groups.sum(group => group.size) != machine_count { return none }
@@ -68,6 +75,19 @@ pub fn Layout.of_groups(groups: [Group], machine_count: Size, limits: Limits) ->
   }
 
   Layout.checked(cell_of, limits)
+}
+
+// The same cells with other machines in them. A cell that's left empty closes, and the others keep
+// their positions. It's none if an open cell's size is outside the limits.
+pub fn Layout.rearranged(self, take cell_of: List<Size>) -> Layout? {
+  require every cell in cell_of { cell < @cell_count }
+  claim if result is some(layout) { layout.cell_of == old cell_of and layout.limits == @limits }
+
+  for cell in 0..@cell_count {
+    if @limits.misfit(cell_of.count(other => other == cell)) > 0 { return none }
+  }
+
+  Layout { cell_of, cell_count: @cell_count, limits: @limits }
 }
 
 pub fn Layout.with_room_for(self, extra: Size) -> Layout {

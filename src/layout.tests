@@ -11,6 +11,14 @@ test "a layout has to meet its limits" {
   expect Layout.checked([0, 0, 2, 2], two_or_three) is none
 }
 
+test "a cell that's left empty closes, but can't be left too small" {
+  cells = Layout.checked([0, 0, 1, 1, 2, 2], two_or_three) else panic("they fit")
+  expect cells.rearranged([0, 0, 0, 2, 2, 2])?.machines_in(2) == [3, 4, 5]
+  expect cells.rearranged([0, 0, 0, 1, 1, 1])?.cell_count == 3
+  expect cells.rearranged([0, 0, 0, 1, 2, 2]) is none
+  expect cells.rearranged([0, 0, 0, 0, 2, 2]) is none
+}
+
 test "cells of four or five can't hold every number of machines" {
   count = each(1..20)
   expect Limits { least: 4, most: 5 }.can_hold(count) == not [1, 2, 3, 6, 7, 11].has(count)

@@ -185,6 +185,7 @@ fn print_plan(take workshop: Shop, today: Today?, options: Options) {
       and cells.cell_of.size == given.machines.size
       and cells.limits.least == options.min_size
       and cells.limits.most == options.max_size
+      and cells.has_no_closed_cell()
       and homes.size == given.parts.size
       and every at, home in homes { cells.is_home(home, given.routing_at(at)) }
   }

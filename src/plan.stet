@@ -16,6 +16,7 @@ pub type Plan {
   pub readonly trips_today: Int,
   pub readonly trips_saved: Int,  // negative if the moves add trips
 }
+  claim @cells.has_no_closed_cell()
 
 // Whether these moves, and no others, take the machines from their places to the planned cells.
 spec fn are_moves(moves: [Move], places: [Place], planned: [Size]) -> Bool {
