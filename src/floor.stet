@@ -1,23 +1,32 @@
-// A shop in its cells, to which duplicates can be added. The search for duplicates only proposes.
-// Every figure that the planner sees is measured here, from the rewritten routings.
+// A shop in its cells, where machines can be duplicated or moved. The search only proposes. Every
+// figure that the planner sees is measured here, from the rewritten routings.
 part proofs/floor
 
 import ./layout { Layout }
+import ./leeway { Leeway }
 import ./shop {
   Entry, Hours, MachineId, Shop, Step, Visit, is_listed, load_on, rerouted, walked_load,
 }
 import ./transfers { cell_changes, changes_along, total_trips, walked_trips }
 
-pub type Floor { pub readonly workshop: Shop, pub readonly cells: Layout, pub readonly trips: Int }
+// The first `own_count` machines are the shop's own, and the rest are copies.
+pub type Floor {
+  pub readonly workshop: Shop,
+  pub readonly cells: Layout,
+  pub readonly trips: Int,
+  pub readonly own_count: Size,
+}
   claim @cells.cell_of.size == @workshop.machines.size
   claim @trips == walked_trips(@workshop, @cells.cell_of)
 
 pub fn Floor.new(take workshop: Shop, take cells: Layout) -> Floor {
   require cells.cell_of.size == workshop.machines.size
   claim result.workshop == old workshop and result.cells == old cells
+  claim result.own_count == result.workshop.machines.size
 
   trips = total_trips(workshop, cells.cell_of)
-  Floor { workshop, cells, trips }
+  own_count = workshop.machines.size
+  Floor { workshop, cells, trips, own_count }
 }
 
 // To put a copy of `machine` in `cell`, and move these visits to it. They're in order of their
@@ -35,7 +44,7 @@ pub type Duplicate {
   claim @trips_saved > 0
   claim @original_load <= @capacity and @copy_load <= @capacity
 
-pub type Refusal = no_room | saves_nothing | overloads | not_needed
+pub type Refusal = no_room | saves_nothing | overloads | not_needed | cannot_move
 
 // Whether the cell already has a machine like this one, with these hours free.
 pub fn Floor.has_hours_in(self, cell: Size, machine: Size, hours: Hours) -> Bool {
@@ -65,6 +74,7 @@ pub fn Floor.add_duplicate(edit self, take proposal: Proposal) -> Duplicate {
       and @workshop.is_with_copy(old @workshop, result.proposal.machine, result.proposal.visits)
       and @cells.cell_of == old @cells.cell_of + [result.proposal.cell]
       and @cells.limits == old @cells.limits
+      and @own_count == old @own_count
   }
 
   // It saves just the trips that it says.
@@ -111,6 +121,60 @@ pub fn Floor.add_duplicate(edit self, take proposal: Proposal) -> Duplicate {
 
   (@cells, @trips) = (cells, @trips - trips_saved)
   Duplicate { proposal, trips_saved, trips_left: @trips, original_load, copy_load, capacity }
+}
+
+// A machine that goes from one cell to another, with all of its work.
+pub type Relocation {
+  pub readonly machine: Size,
+  pub readonly from: Size,
+  pub readonly to: Size,
+  pub readonly trips_saved: Int,
+  pub readonly trips_left: Int,
+}
+  claim @trips_saved > 0
+
+// A copy is never moved, and nor is an overloaded machine, which needs a copy's hours. The
+// planner's limits on sizes, fixed machines and moves all have to hold afterward.
+pub fn Floor.can_move(self, machine: Size, to: Size, leeway: Leeway) -> Bool {
+  if machine >= @own_count { return false }
+  if @workshop.loads[machine] > @workshop.machines[machine].capacity { return false }
+  cells = @cells.with_machine_in(machine, to) else return false
+  leeway.allows(cells.cell_of)
+}
+
+// Any part may be affected, so they're all walked again.
+pub fn Floor.move_machine(edit self, machine: Size, to: Size, leeway: Leeway) -> Relocation {
+  claim if fails { self == old self }
+  claim if succeeds {
+    result.machine == machine
+      and result.from == (old @cells.cell_of)[machine]
+      and result.to == to
+      and @cells.cell_of == (old @cells.cell_of).with_item_at(machine, to)
+      and @cells.limits == old @cells.limits
+      and @workshop == old @workshop
+      and @own_count == old @own_count
+  }
+
+  // It saves just the trips that it says.
+  claim if succeeds {
+    result.trips_left == walked_trips(@workshop, @cells.cell_of)
+      and result.trips_left + result.trips_saved == walked_trips(old @workshop, old @cells.cell_of)
+  }
+
+  claim if succeeds {
+    machine < @own_count
+      and @workshop.loads[machine] <= @workshop.machines[machine].capacity
+      and leeway.allows(@cells.cell_of)
+  }
+
+  if not @can_move(machine, to, leeway) { fail Refusal.cannot_move }
+  cells = @cells.with_machine_in(machine, to) else panic("it can move")
+  trips_left = total_trips(@workshop, cells.cell_of)
+  if trips_left >= @trips { fail Refusal.saves_nothing }
+
+  (from, trips_saved) = (@cells.cell_of[machine], @trips - trips_left)
+  (@cells, @trips) = (cells, trips_left)
+  Relocation { machine, from, to, trips_saved, trips_left }
 }
 
 // The trips that one part saves if the machine `to` takes these visits.

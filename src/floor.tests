@@ -1,3 +1,5 @@
+import ./layout { Limits }
+import ./plain_moves { places_at }
 import ./samples { layout_of, part_through, parts_of, shop_of }
 
 // Machine 1 is in cell 0. It has 30 hours of work from that cell, and some from cell 1.
@@ -53,4 +55,36 @@ test "a copy takes just the listed visits, even of a part that comes back" {
     == [[2, 4, 4, 3, 1, 0, 2, 4], [2, 1], [4, 3]]
   expect added.trips_saved == 16 and added.trips_left == 17
   expect after.workshop.loads == [5, 12, 17, 6, 16]
+}
+
+fn Floor.try_moving(take self, machine: Size, to: Size, leeway: Leeway = Leeway {}) -> Relocation {
+  @move_machine(machine, to, leeway)
+}
+
+test "a machine moves with all of its work, even the work that then costs trips" {
+  var after = sample(20, 50, 3)
+  moved = after.move_machine(1, 1, Leeway {})
+  expect moved == Relocation { machine: 1, from: 0, to: 1, trips_saved: 10, trips_left: 30 }
+  expect after.cells.cell_of == [0, 1, 1, 1] and after.trips == 30
+}
+
+test "a move is refused if it saves nothing, or the machine is overloaded or a copy" {
+  expect sample(15, 50, 3).try_moving(1, 1) fails :saves_nothing
+  expect sample(20, 49, 3).try_moving(1, 1) fails :cannot_move
+
+  var after = sample(20, 49, 4)
+  _ = after.add_duplicate(moving(1))
+  expect after.can_move(1, 1, Leeway {}) and not after.can_move(4, 0, Leeway {})
+}
+
+test "a move is refused if it breaks one of the planner's limits" {
+  expect sample(20, 50, 2).try_moving(1, 1) fails :cannot_move
+  pairs = Layout.checked([0, 0, 1, 1], Limits { least: 2, most: 3 }) else panic("they fit")
+  expect Floor(sample(20, 50, 3).workshop, pairs).try_moving(1, 1) fails :cannot_move
+
+  one_move = Leeway { places: places_at([7, 7, 8, 8]), numbers: [7, 8], max_moves: 1 }
+  expect sample(20, 50, 3).try_moving(1, 1, one_move).trips_saved == 10
+  no_moves = Leeway { ..one_move, max_moves: 0 }
+  fixed = Leeway { ..one_move, places: places_at([7, 7, 8, 8], fixed: [1]) }
+  expect sample(20, 50, 3).try_moving(1, 1, each(no_moves, fixed)) fails :cannot_move
 }

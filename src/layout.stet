@@ -90,6 +90,12 @@ pub fn Layout.rearranged(self, take cell_of: List<Size>) -> Layout? {
   Layout { cell_of, cell_count: @cell_count, limits: @limits }
 }
 
+pub fn Layout.with_machine_in(self, machine: Size, cell: Size) -> Layout? {
+  var cell_of = copy @cell_of
+  cell_of[machine] = cell
+  @rearranged(cell_of)
+}
+
 pub fn Layout.with_room_for(self, extra: Size) -> Layout {
   Layout { ..self, limits: Limits { least: @limits.least, most: @limits.most + extra } }
 }

@@ -1,0 +1,26 @@
+// What the planner's fixed machines and limit on moves still allow, once the cells are planned.
+import ./today { Place, machines_moved }
+
+// `places` is today's floor, and is empty if there's none, which leaves every machine free to move.
+// `numbers` has the number of each planned cell.
+pub data Leeway { places: List<Place> = [], numbers: List<Size> = [], max_moves: Int = 0 }
+
+// Whether each fixed machine is in today's cell, and few enough of the others aren't. Any copies
+// come last in `cell_of`, and don't count.
+pub fn Leeway.allows(self, cell_of: [Size]) -> Bool {
+  require @places.size <= cell_of.size
+  spec floor = cell_of.map(cell => @numbers.get(cell) else 0)
+  claim result
+    == (machines_moved(floor, @places) <= @max_moves and every machine, place in @places {
+      if place.is_fixed { floor[machine] == place.cell }
+    })
+
+  var moves = 0
+  for machine, place in @places {
+    if @numbers[cell_of[machine]] == place.cell { continue }
+    if place.is_fixed { return false }
+    moves += 1
+  }
+
+  moves <= @max_moves
+}
