@@ -33,8 +33,10 @@ pub fn Floor.new(take workshop: Shop, take cells: Layout) -> Floor {
 // parts.
 pub data Proposal { machine: Size, cell: Size, visits: List<Visit> }
 
+// `home` is the cell that the original is in when the copy is bought.
 pub type Duplicate {
   pub readonly proposal: Proposal,
+  pub readonly home: Size,
   pub readonly trips_saved: Int,
   pub readonly trips_left: Int,
   pub readonly original_load: Hours,
@@ -71,6 +73,7 @@ pub fn Floor.add_duplicate(edit self, take proposal: Proposal) -> Duplicate {
   claim if fails { self == old self }
   claim if succeeds {
     result.proposal == old proposal
+      and result.home == (old @cells.cell_of)[result.proposal.machine]
       and @workshop.is_with_copy(old @workshop, result.proposal.machine, result.proposal.visits)
       and @cells.cell_of == old @cells.cell_of + [result.proposal.cell]
       and @cells.limits == old @cells.limits
@@ -119,8 +122,9 @@ pub fn Floor.add_duplicate(edit self, take proposal: Proposal) -> Duplicate {
     measure_is_right(before, @workshop, cells.cell_of, proposal.machine, proposal.visits)
   }
 
+  home = @cells.cell_of[proposal.machine]
   (@cells, @trips) = (cells, @trips - trips_saved)
-  Duplicate { proposal, trips_saved, trips_left: @trips, original_load, copy_load, capacity }
+  Duplicate { proposal, home, trips_saved, trips_left: @trips, original_load, copy_load, capacity }
 }
 
 // A machine that goes from one cell to another, with all of its work.

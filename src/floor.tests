@@ -18,7 +18,7 @@ test "a duplicate takes over its visits, and may leave the original exactly full
   var after = sample(20, 30, 3)
   added = after.add_duplicate(moving(1))
   expect parts_of(after.workshop)[1].routing.map(operation => operation.machine) == [2, 4, 3]
-  expect after.cells.machines_in(1) == [2, 3, 4]
+  expect after.cells.machines_in(1) == [2, 3, 4] and added.home == 0
   expect added.trips_saved == 40 and added.trips_left == 0
   expect added.original_load == 30 and added.copy_load == 20
 }

@@ -172,7 +172,7 @@ pub fn duplicate_section(
   for rank, added in suggestions {
     proposal = added.proposal
     name = after.workshop.machines[proposal.machine].name
-    home = after.cells.cell_of[proposal.machine]
+    home = added.home
     section.add("{rank + 1}. Another {name} in cell {numbers[proposal.cell]} ")
     section.add("saves {trips_text(added.trips_saved)} a year, ")
     section.add("leaving {added.trips_left.with_commas()}.\n")
