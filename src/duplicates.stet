@@ -1,8 +1,10 @@
-// Finds the duplicate machines that save the most trips.
+// Finds the duplicate machines that save the most trips, and moves a machine instead if that does
+// as well.
 import parallel
-import ./floor { Duplicate, Floor, Proposal }
+import ./floor { Duplicate, Floor, Proposal, Relocation }
 import ./knapsack
 import ./largest { Largest }
+import ./leeway { Leeway }
 import ./prospects { Prospects }
 import ./shop { Hours, Shop, is_listed }
 
@@ -11,32 +13,68 @@ pub data Opening { machine: Size, cell: Size, potential: Int, obstacle: Obstacle
 
 pub type Obstacle = too_much_work | not_needed | cell_is_full
 
-// `ruled_out` has the most promising openings with an obstacle, once the suggestions are bought.
-pub data Advice { suggestions: List<Duplicate>, ruled_out: List<Opening> }
+pub type Suggestion = buy(Duplicate) | move(Relocation)
+
+pub fn Suggestion.trips_saved(self) -> Int {
+  match self {
+    :buy(added) => added.trips_saved
+    :move(moved) => moved.trips_saved
+  }
+}
+
+pub fn Suggestion.trips_left(self) -> Int {
+  match self {
+    :buy(added) => added.trips_left
+    :move(moved) => moved.trips_left
+  }
+}
+
+// `ruled_out` has the most promising openings with an obstacle, once the suggestions are followed.
+pub data Advice { suggestions: List<Suggestion>, ruled_out: List<Opening> }
+
+// The machine that each copy is like, in the order that they're bought.
+pub fn Advice.originals(self) -> List<Size> {
+  @suggestions.filter_map(step => if step is :buy(added) { added.proposal.machine } else { none })
+}
 
 const ruled_out_count = 3
 
 // Whether each saving starts from the total that the one before left, and they lead from one
 // floor's trips to the other's.
-spec fn savings_follow_on(suggestions: [Duplicate], before: Floor, after: Floor) -> Bool {
-  (every rank, added in suggestions {
-    added.trips_left + added.trips_saved
-      == if rank == 0 { before.trips } else { suggestions[rank - 1].trips_left }
+spec fn savings_follow_on(suggestions: [Suggestion], before: Floor, after: Floor) -> Bool {
+  (every rank, step in suggestions {
+    step.trips_left() + step.trips_saved()
+      == if rank == 0 { before.trips } else { suggestions[rank - 1].trips_left() }
   })
-    and after.trips == (suggestions.last()?.trips_left else before.trips)
-    and after.trips == before.trips - suggestions.sum(added => added.trips_saved)
+    and after.trips == (suggestions.last()?.trips_left() else before.trips)
+    and after.trips == before.trips - suggestions.sum(step => step.trips_saved())
 }
 
-// Whether the only new machines are the copies, each like its original and in its proposed cell.
-spec fn adds_copies(suggestions: [Duplicate], before: Floor, after: Floor) -> Bool {
-  machines = after.workshop.machines
-  before.workshop.machines.is_prefix_of(machines)
-    and machines.size == before.workshop.machines.size + suggestions.size
-    and after.cells.cell_of == before.cells.cell_of + suggestions.map(added => added.proposal.cell)
-    and after.cells.limits == before.cells.limits
+spec fn purchases(suggestions: [Suggestion]) -> [Duplicate] {
+  last = suggestions.last() else return []
+  earlier = purchases(suggestions[..suggestions.size - 1])
+  if last is :buy(added) { earlier + [added] } else { earlier }
+}
+
+// Each machine's cell, once just these suggestions are followed.
+spec fn cells_after(suggestions: [Suggestion], cell_of: [Size]) -> [Size] {
+  last = suggestions.last() else return cell_of
+  earlier = cells_after(suggestions[..suggestions.size - 1], cell_of)
+  match last {
+    :buy(added) => earlier + [added.proposal.cell]
+    :move(moved) if moved.machine < earlier.size => earlier.with_item_at(moved.machine, moved.to)
+    :move(_) => earlier
+  }
+}
+
+// Whether the only new machines are the copies, each like its original.
+spec fn adds_copies(suggestions: [Duplicate], before: Shop, after: Shop) -> Bool {
+  before.machines.is_prefix_of(after.machines)
+    and after.machines.size == before.machines.size + suggestions.size
     and every rank, added in suggestions {
-      position = before.workshop.machines.size + rank
-      added.proposal.machine < position and machines[position] == machines[added.proposal.machine]
+      position = before.machines.size + rank
+      added.proposal.machine < position
+        and after.machines[position] == after.machines[added.proposal.machine]
     }
 }
 
@@ -65,40 +103,77 @@ spec fn overloads_none(suggestions: [Duplicate], first_copy: Int, after: Shop) -
   }
 }
 
-// Each suggestion assumes that those before it were bought, so no trip is saved twice. They're all
-// added to the floor.
-pub fn suggest(edit shop_floor: Floor, max_count: Int) -> Advice {
+// Each suggestion assumes that those before it were followed, so no trip is saved twice. They're
+// all carried out on the floor.
+pub fn suggest(edit shop_floor: Floor, max_count: Int, leeway: Leeway) -> Advice {
   spec before = old shop_floor
   claim result.suggestions.size <= max(max_count, 0)
   claim savings_follow_on(result.suggestions, before, shop_floor)
-  claim adds_copies(result.suggestions, before, shop_floor)
-  claim moves_only_listed(result.suggestions, before.workshop, shop_floor.workshop)
+  claim shop_floor.cells.cell_of == cells_after(result.suggestions, before.cells.cell_of)
+  claim shop_floor.cells.limits == before.cells.limits
+  claim adds_copies(purchases(result.suggestions), before.workshop, shop_floor.workshop)
+  claim moves_only_listed(purchases(result.suggestions), before.workshop, shop_floor.workshop)
 
   // A later duplicate doesn't overload an earlier one, or its original.
-  claim overloads_none(result.suggestions, before.workshop.machines.size, shop_floor.workshop)
+  claim overloads_none(
+    purchases(result.suggestions),
+    before.workshop.machines.size,
+    shop_floor.workshop,
+  )
 
-  var prospects = Prospects(shop_floor), suggestions = List<Duplicate>()
+  var prospects = Prospects(shop_floor), suggestions = List<Suggestion>()
   swamped = swamped_machines(shop_floor, prospects)
   while suggestions.size < max_count
       and best_proposal(shop_floor, prospects, swamped) is some(proposal) {
     invariant suggestions.size <= max(max_count, 0)
     invariant savings_follow_on(suggestions, before, shop_floor)
-    invariant adds_copies(suggestions, before, shop_floor)
-    invariant moves_only_listed(suggestions, before.workshop, shop_floor.workshop)
-    invariant overloads_none(suggestions, before.workshop.machines.size, shop_floor.workshop)
+    invariant shop_floor.cells.cell_of == cells_after(suggestions, before.cells.cell_of)
+    invariant shop_floor.cells.limits == before.cells.limits
+    invariant adds_copies(purchases(suggestions), before.workshop, shop_floor.workshop)
+    invariant moves_only_listed(purchases(suggestions), before.workshop, shop_floor.workshop)
+    invariant overloads_none(
+      purchases(suggestions),
+      before.workshop.machines.size,
+      shop_floor.workshop,
+    )
+
+    Proposal { machine, cell, .. } = proposal
+    if can_move_instead(machine, cell, shop_floor, prospects, leeway) {
+      parts = prospects.parts_at(machine)
+      prospects.count(shop_floor, parts, -1)
+      suggestions.push(:move(shop_floor.move_machine(machine, cell, leeway) catch _ {
+        panic("the machine can move, and that saves what its copy would")
+      }))
+
+      prospects.count(shop_floor, parts, 1)
+      continue
+    }
 
     var parts = proposal.visits.map(visit => visit.part)
     parts.dedup()
     prospects.count(shop_floor, parts, -1)
-    prospects.add_copy(proposal.machine)
-    suggestions.push(shop_floor.add_duplicate(proposal) catch _ {
+    prospects.add_copy(machine)
+    suggestions.push(:buy(shop_floor.add_duplicate(proposal) catch _ {
       panic("the search only proposes a duplicate that saves trips, fits and is needed")
-    })
+    }))
 
     prospects.count(shop_floor, parts, 1)
   }
 
   Advice { suggestions, ruled_out: openings(shop_floor, prospects, swamped, true, ruled_out_count) }
+}
+
+// Whether the machine can move to the cell, and would save as many trips as its best copy there.
+// One that can move isn't overloaded, so that copy takes every stop that gains. A move takes the
+// others too, and so does as well just if none of them loses.
+fn can_move_instead(
+  machine: Size,
+  cell: Size,
+  shop_floor: Floor,
+  prospects: Prospects,
+  leeway: Leeway,
+) -> Bool {
+  not prospects.loses_in(shop_floor, machine, cell) and shop_floor.can_move(machine, cell, leeway)
 }
 
 // The machines whose visits can't be shared between two copies. No duplicate changes that.

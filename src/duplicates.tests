@@ -1,5 +1,7 @@
 import ./plain_duplicates
-import ./samples { hours, layout_of, part_through, parts_of, random_shop, shop_of, with_machines }
+import ./samples {
+  all_fixed, hours, layout_of, part_through, parts_of, random_shop, shop_of, with_machines,
+}
 import ./shop { Part }
 import ./transfers { total_trips }
 
@@ -7,9 +9,18 @@ fn two_cells(capacity: Int, most: Size, parts: [Part]) -> Floor {
   Floor(shop_of(4, capacity, parts), layout_of([0, 0, 1, 1], most))
 }
 
-fn suggested(take shop_floor: Floor) -> List<Duplicate> { suggest(edit shop_floor, 10).suggestions }
+fn Advice.bought(self) -> List<Duplicate> {
+  @suggestions.map(step => if step is :buy(added) { added } else { panic("nothing may move") })
+}
 
-fn ruled_out(take shop_floor: Floor) -> List<Opening> { suggest(edit shop_floor, 0).ruled_out }
+// The advice if no machine may move.
+fn buy(edit shop_floor: Floor, max_count: Int) -> Advice {
+  suggest(edit shop_floor, max_count, all_fixed(shop_floor.cells))
+}
+
+fn suggested(take shop_floor: Floor) -> List<Duplicate> { buy(edit shop_floor, 10).bought() }
+
+fn ruled_out(take shop_floor: Floor) -> List<Opening> { buy(edit shop_floor, 0).ruled_out }
 
 test "a trip that either of two copies would save is saved once" {
   expect suggested(two_cells(99, 3, [part_through(7, [1, 2])])).map(added => added.trips_saved)
@@ -44,8 +55,8 @@ test "a second copy isn't bought for a cell where the first has the hours" {
   parts = [part_through(10, [2, 0, 3]), part_through(5, [0, 1, 2]), part_through(3, [2, 1, 3])]
   cells = layout_of([0, 1, 2, 2], 5)
   var just_enough = Floor(shop_of(4, 15, parts), cells)
-  advice = suggest(edit just_enough, 10)
-  expect advice.suggestions.map(added => (added.proposal.machine, added.proposal.cell))
+  advice = buy(edit just_enough, 10)
+  expect advice.bought().map(added => (added.proposal.machine, added.proposal.cell))
     == [(0, 2), (1, 2)]
   expect advice.ruled_out[0] == Opening { machine: 0, cell: 2, potential: 5, obstacle: :not_needed }
 
@@ -127,7 +138,7 @@ test "each suggestion is the best there is, until none is left" (seed: u32) {
   loop {
     before = total_trips(shop_floor.workshop, shop_floor.cells.cell_of)
     fewest = fewest_trips(shop_floor)
-    [added] = suggest(edit shop_floor, 1).suggestions else {
+    [added] = buy(edit shop_floor, 1).bought() else {
       expect fewest == before
       return
     }
@@ -138,8 +149,8 @@ test "each suggestion is the best there is, until none is left" (seed: u32) {
 
 fn expect_plain_advice(take shop_floor: Floor) {
   var plain_floor = copy shop_floor
-  advice = suggest(edit shop_floor, 6)
-  for added in advice.suggestions {
+  advice = buy(edit shop_floor, 6)
+  for added in advice.bought() {
     expect plain_duplicates.best_proposal(plain_floor) == added.proposal
     _ = plain_floor.add_duplicate(added.proposal)
   }

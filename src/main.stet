@@ -12,6 +12,7 @@ import ./duplicates
 import ./floor { Floor }
 import ./input
 import ./layout { Limits }
+import ./leeway { Leeway }
 import ./plan { Plan }
 import ./quick_input
 import ./replan
@@ -36,7 +37,7 @@ data Options {
   min_size: Count = 1,        // the fewest machines in a cell
   max_size: Count = 6,        // the most machines in a cell
   spare: Size = 0,            // the places in each cell to keep free for duplicates
-  max_duplicates: Count = 5,  // the most duplicates to suggest
+  max_duplicates: Count = 5,  // the most duplicates, or moves in their place, to suggest
   brief: Bool,                // leave out the chart and the long lists
 }
   where min_size <= max_size - spare, "--min-size plus --spare is above --max-size",
@@ -223,18 +224,25 @@ fn print_plan(take workshop: Shop, today: Today?, options: Options) {
   cell_section = report.cell_section(workshop, formed, numbers, homes)
   overload_section = report.overload_section(workshop)
 
+  max_moves = options.max_moves else workshop.machines.size
+  leeway = if today is some(start) {
+    Leeway { places: start.places, numbers, max_moves }
+  } else {
+    Leeway {}
+  }
+
   var shop_floor = Floor(workshop, formed)
   total = shop_floor.trips
-  advice = duplicates.suggest(edit shop_floor, options.max_duplicates)
+  advice = duplicates.suggest(edit shop_floor, options.max_duplicates, leeway)
 
   // The transfers are those of that shop in those cells, and the savings start from their total.
   // A claim can't follow the calls that print them, since those run side by side.
   prove traffic.workshop == given
     and total == walked_trips(given, formed.cell_of)
-    and shop_floor.trips == total - advice.suggestions.sum(added => added.trips_saved)
+    and shop_floor.trips == total - advice.suggestions.sum(step => step.trips_saved())
     and shop_floor.cells.limits == formed.limits
 
-  originals = advice.suggestions.map(added => added.proposal.machine)
+  originals = advice.originals()
 
   var unprinted = concat([cell_section, "\n", move_section])
   (_, (transfer_section, duplicate_section)) = parallel.both_complete(

@@ -50,21 +50,25 @@ test "a whole plan is printed" with scenarios {
   })
 }
 
-test "a spare place is left free, and a duplicate may take it" with scenarios {
+test "a spare place is left free, and a step may take it" with scenarios {
   with_tool(() => {
     expect run_command("in.csv --max-size 2").stdout.contains("in 1 cell\n")
     printed = run_command("in.csv --max-size 2 --spare 1").stdout
     expect printed.contains("in 2 cells\n")
-    expect printed.contains("1. Another Lathe in cell 2 saves 100 trips a year, leaving 0.\n")
+    expect printed.contains(
+      "1. Moving Lathe from cell 1 to cell 2 saves 100 trips a year, leaving 0.\n"
+    )
     expect run_command("in.csv --max-size 2 --spare 2").exit_code == 2
   })
 }
 
-test "each machine's own capacity decides which is duplicated" with scenarios {
+test "each machine's own capacity decides which is chosen" with scenarios {
   with_tool(() => {
     write_file("machines.csv", "machine,capacity\nSaw,100\nLathe,199\n")
     printed = run_command("in.csv --machines machines.csv --max-size 2 --spare 1").stdout
-    expect printed.contains("1. Another Saw in cell 1 saves 100 trips a year, leaving 0.\n")
+    expect printed.contains(
+      "1. Moving Saw from cell 2 to cell 1 saves 100 trips a year, leaving 0.\n"
+    )
     expect run_command("in.csv --machines machines.csv --capacity 9").exit_code == 2
   })
 }
@@ -388,5 +392,262 @@ test "the one move that's allowed is the best one" with scenarios {
   floor = "machine,cell\nSaw,9\nLathe,9\nDrill,9\nMill,10\nDeburr,10\nGrinder,10\n"
   with_tool(() => {
     expect run_from(floor, "--max-size 4 --moves 1 --brief") == CommandResult { stdout }
+  })
+}
+
+const honed_parts = """
+  part,quantity,operation,machine,hours
+  Pin,1000,10,Saw,0.1
+  Pin,1000,20,Lathe,0.5
+  Pin,1000,30,Grinder,0.2
+  Pin,1000,40,Hone,0.3
+  Shaft,300,10,Saw,0.1
+  Shaft,300,20,Lathe,0.5
+  Shaft,300,30,Grinder,0.2
+  Spar,70,10,Saw,0.1
+  Spar,70,20,Mill,1
+  Spar,70,30,Drill,0.5
+  Rib,600,10,Mill,1
+  Rib,600,20,Drill,0.5
+  Rib,600,30,Deburr,0.25
+
+  """
+
+test "a machine is moved in place of a purchase, and the step is one line" with scenarios {
+  stdout = """
+    7 machines and 4 parts in 3 cells
+    Cell  Parts  Machines
+       1      2  Deburr, Drill, Mill
+       2      2  Grinder, Lathe, Saw
+       3      0  Hone
+
+    Block chart (# is work in the part's own cell, and x is work in another)
+          |       | G     |   |
+          | D     | r     |   |
+          | e D   | i L   |   |
+          | b r M | n a   | H |
+          | u i i | d t S | o |
+          | r l l | e h a | n |
+          | r l l | r e w | e |
+    ------+-------+-------+---+
+    Rib   | # # # | . . . | . |
+    Spar  | . # # | . . x | . |
+    ------+-------+-------+---+
+    Shaft | . . . | # # # | . |
+    Pin   | . . . | # # # | x |
+    ------+-------+-------+---+
+
+    Remaining transfers: 1,070 trips a year
+    Trips  From              To
+    1,000  Grinder (cell 2)  Hone (cell 3)
+       70  Saw (cell 2)      Mill (cell 1)
+
+    Worthwhile duplicates (each assumes the ones before it)
+    1. Moving Hone from cell 3 to cell 2 saves 1,000 trips a year, leaving 70.
+    2. Another Saw in cell 1 saves 70 trips a year, leaving 0.
+       Hours: 7 on the copy and 130 in cell 2, of 2,000 each.
+       Move Spar, operation 10.
+
+    """
+  with_tool(() => {
+    expect run_command("--max-size 4 --spare 1", input: honed_parts) == CommandResult { stdout }
+  })
+}
+
+test "a moved machine can be duplicated, and fills its new cell" with scenarios {
+  stdout = """
+    7 machines and 5 parts in 3 cells
+    Cell  Parts  Machines
+       1      3  Deburr, Drill, Mill
+       2      2  Grinder, Lathe, Saw
+       3      0  Hone
+
+    Remaining transfers: 1,160 trips a year
+    Trips  From              To
+    1,000  Grinder (cell 2)  Hone (cell 3)
+       90  Deburr (cell 1)   Hone (cell 3)
+       70  Saw (cell 2)      Mill (cell 1)
+
+    Worthwhile duplicates (each assumes the ones before it)
+    1. Moving Hone from cell 3 to cell 2 saves 1,000 trips a year, leaving 160.
+    2. Another Hone in cell 1 saves 90 trips a year, leaving 70.
+       Hours: 27 on the copy and 300 in cell 2, of 2,000 each.
+
+    Ruled out
+    Machine  For cell  Saves up to  But
+    Saw             1           70  the cell is full
+
+    """
+  routings = "{honed_parts}Clip,90,10,Deburr,0.25\nClip,90,20,Hone,0.3\n"
+  with_tool(() => {
+    expect run_command("--max-size 4 --spare 1 --brief", input: routings)
+      == CommandResult { stdout }
+  })
+}
+
+const bossed_parts = """
+  part,quantity,operation,machine,hours
+  Pin,1000,10,Saw,0.1
+  Pin,1000,20,Lathe,0.5
+  Pin,1000,30,Grinder,0.2
+  Pin,1000,40,Hone,0.3
+  Shaft,300,10,Saw,0.1
+  Shaft,300,20,Lathe,0.5
+  Shaft,300,30,Grinder,0.2
+  Spar,70,10,Saw,0.1
+  Spar,70,20,Mill,1
+  Spar,70,30,Drill,0.5
+  Rib,600,10,Mill,1
+  Rib,600,20,Drill,0.5
+  Boss,50,10,Mill,1
+  Boss,50,20,Drill,0.5
+  Boss,50,30,Lathe,0.5
+
+  """
+
+test "a move frees a place for a later step" with scenarios {
+  stdout = """
+    6 machines and 5 parts in 2 cells
+    Cell  Parts  Machines
+      10      2  Grinder, Lathe, Saw
+      20      3  Drill, Hone, Mill
+
+    Transfers today: 2,090 trips a year
+    Machines to move: 2, saving 970 trips a year
+    Machine  From  To
+    Drill      10  20
+    Grinder    20  10
+
+    Remaining transfers: 1,120 trips a year
+    Trips  From               To
+    1,000  Grinder (cell 10)  Hone (cell 20)
+       70  Saw (cell 10)      Mill (cell 20)
+       50  Drill (cell 20)    Lathe (cell 10)
+
+    Worthwhile duplicates (each assumes the ones before it)
+    1. Moving Hone from cell 20 to cell 10 saves 1,000 trips a year, leaving 120.
+    2. Another Saw in cell 20 saves 70 trips a year, leaving 50.
+       Hours: 7 on the copy and 130 in cell 10, of 2,000 each.
+    3. Another Lathe in cell 20 saves 50 trips a year, leaving 0.
+       Hours: 25 on the copy and 650 in cell 10, of 2,000 each.
+
+    """
+  with_tool(() => {
+    write_file(
+      "today.csv",
+      "machine,cell\nSaw,10\nLathe,10\nDrill,10\nMill,20\nGrinder,20\nHone,20\n",
+    )
+    expect run_command("--today today.csv --max-size 4 --spare 1 --brief", input: bossed_parts)
+      == CommandResult { stdout }
+  })
+}
+
+test "a move counts toward --duplicates" with scenarios {
+  stdout = """
+    6 machines and 5 parts in 2 cells
+    Cell  Parts  Machines
+      10      2  Grinder, Lathe, Saw
+      20      3  Drill, Hone, Mill
+
+    Transfers today: 1,120 trips a year
+    Machines to move: none
+
+    Remaining transfers: 1,120 trips a year
+    Trips  From               To
+    1,000  Grinder (cell 10)  Hone (cell 20)
+       70  Saw (cell 10)      Mill (cell 20)
+       50  Drill (cell 20)    Lathe (cell 10)
+
+    Worthwhile duplicates (each assumes the ones before it)
+    1. Moving Hone from cell 20 to cell 10 saves 1,000 trips a year, leaving 120.
+
+    """
+  with_tool(() => {
+    write_file(
+      "today.csv",
+      "machine,cell\nSaw,10\nLathe,10\nGrinder,10\nMill,20\nDrill,20\nHone,20\n",
+    )
+    expect run_command(
+      "--today today.csv --max-size 4 --spare 1 --duplicates 1 --brief",
+      input: bossed_parts,
+    ) == CommandResult { stdout }
+  })
+}
+
+test "a machine is still bought if a move would save one trip less" with scenarios {
+  stdout = """
+    8 machines and 5 parts in 3 cells
+    Cell  Parts  Machines
+       1      2  Deburr, Drill, Mill
+       2      2  Grinder, Lathe, Saw
+       3      1  Hone, Wash
+
+    Remaining transfers: 1,070 trips a year
+    Trips  From              To
+    1,000  Grinder (cell 2)  Hone (cell 3)
+       70  Saw (cell 2)      Mill (cell 1)
+
+    Worthwhile duplicates (each assumes the ones before it)
+    1. Another Hone in cell 2 saves 1,000 trips a year, leaving 70.
+       Hours: 300 on the copy and 1 in cell 3, of 2,000 each.
+    2. Another Saw in cell 1 saves 70 trips a year, leaving 0.
+       Hours: 7 on the copy and 130 in cell 2, of 2,000 each.
+
+    """
+  routings = "{honed_parts}Plug,1,10,Hone,0.3\nPlug,1,20,Wash,0.1\n"
+  with_tool(() => {
+    expect run_command("--max-size 4 --spare 1 --brief", input: routings)
+      == CommandResult { stdout }
+  })
+}
+
+test "an overloaded machine is still duplicated" with scenarios {
+  stdout = """
+    7 machines and 5 parts in 3 cells
+    Cell  Parts  Machines
+       1      2  Deburr, Drill, Mill
+       2      3  Grinder, Lathe, Saw
+       3      0  Hone
+
+    Remaining transfers: 1,470 trips a year
+    Trips  From              To
+    1,400  Grinder (cell 2)  Hone (cell 3)
+       70  Saw (cell 2)      Mill (cell 1)
+
+    Overloaded today
+    Machine  Hours  Capacity
+    Hone     2,100     2,000
+
+    Worthwhile duplicates (each assumes the ones before it)
+    1. Another Hone in cell 2 saves 1,000 trips a year, leaving 470.
+       Hours: 1,500 on the copy and 600 in cell 3, of 2,000 each.
+    2. Another Grinder in cell 3 saves 400 trips a year, leaving 70.
+       Hours: 80 on the copy and 380 in cell 2, of 2,000 each.
+    3. Another Saw in cell 1 saves 70 trips a year, leaving 0.
+       Hours: 7 on the copy and 190 in cell 2, of 2,000 each.
+
+    """
+  routings = """
+    part,quantity,operation,machine,hours
+    Pin,1000,10,Saw,0.1
+    Pin,1000,20,Lathe,0.5
+    Pin,1000,30,Grinder,0.2
+    Pin,1000,40,Hone,1.5
+    Shaft,900,10,Saw,0.1
+    Shaft,900,20,Lathe,0.5
+    Shaft,900,30,Grinder,0.2
+    Spar,70,10,Saw,0.1
+    Spar,70,20,Mill,1
+    Spar,70,30,Drill,0.5
+    Rib,600,10,Mill,1
+    Rib,600,20,Drill,0.5
+    Rib,600,30,Deburr,0.25
+    Spool,400,10,Grinder,0.2
+    Spool,400,20,Hone,1.5
+
+    """
+  with_tool(() => {
+    expect run_command("--max-size 4 --spare 1 --brief", input: routings)
+      == CommandResult { stdout }
   })
 }

@@ -136,6 +136,29 @@ pub fn Prospects.stops_at(self, shop_floor: Floor, machine: Size, partners: [Siz
   by_page.flatten()
 }
 
+// Whether any of a machine's stops would have more trips in this cell. Only one that's next to
+// another machine of its own cell can, and the first of those usually does.
+pub fn Prospects.loses_in(self, shop_floor: Floor, machine: Size, cell: Size) -> Bool {
+  cells = shop_floor.cells
+  home = cells.cell_of[machine]
+  neighbors = cells.machines_in(home).filter(other => other != machine)
+  var stops = List<Stop>()
+  for page in @pages {
+    for position in @users_of(page, machine, neighbors[..]) {
+      stops.clear()
+      add_stops(edit stops, shop_floor.workshop, position, machine, cells.cell_of, @cell_count)
+      if stops.any(stop => stop.saving(home, cell) < 0) { return true }
+    }
+  }
+
+  false
+}
+
+// The parts that visit a machine or one like it.
+pub fn Prospects.parts_at(self, machine: Size) -> List<Size> {
+  @pages.flat_map(page => @users_of(page, machine, none))
+}
+
 fn Prospects.users_of(self, page: Page, machine: Size, partners: [Size]?) -> List<Size> {
   var users = page.users.map(masks => masks[@originals[machine]])
   if partners is some(others) {

@@ -1,8 +1,8 @@
 // The sections of the printed plan, apart from the chart. `numbers` has the number that people know
 // each cell by.
 import unicode
-import ./duplicates { Obstacle, Opening }
-import ./floor { Duplicate, Floor }
+import ./duplicates { Obstacle, Opening, Suggestion }
+import ./floor { Floor }
 import ./largest { has_no_repeats }
 import ./layout { Layout }
 import ./plan { Plan }
@@ -159,29 +159,39 @@ pub fn transfer_section(
   section
 }
 
-// `after` is the floor with all of the duplicates on it.
+// `after` is the floor once all of the suggestions are followed.
 pub fn duplicate_section(
   after: Floor,
   numbers: [Size],
-  suggestions: [Duplicate],
+  suggestions: [Suggestion],
   is_brief: Bool,
 ) -> Text {
   if suggestions.is_empty() { return "Worthwhile duplicates: none found\n" }
 
   var section = "Worthwhile duplicates (each assumes the ones before it)\n"
-  for rank, added in suggestions {
-    proposal = added.proposal
-    name = after.workshop.machines[proposal.machine].name
-    home = added.home
-    section.add("{rank + 1}. Another {name} in cell {numbers[proposal.cell]} ")
-    section.add("saves {trips_text(added.trips_saved)} a year, ")
-    section.add("leaving {added.trips_left.with_commas()}.\n")
+  for rank, suggested in suggestions {
+    action = match suggested {
+      :buy(added) => {
+        name = after.workshop.machines[added.proposal.machine].name
+        "Another {name} in cell {numbers[added.proposal.cell]}"
+      }
+      :move(moved) => {
+        name = after.workshop.machines[moved.machine].name
+        "Moving {name} from cell {numbers[moved.from]} to cell {numbers[moved.to]}"
+      }
+    }
+
+    section.add("{rank + 1}. {action} saves {trips_text(suggested.trips_saved())} a year, ")
+    section.add("leaving {suggested.trips_left().with_commas()}.\n")
+    :buy(added) = suggested else continue
+
+    home = numbers[added.home]
     section.add("   Hours: {load_text(added.copy_load, added.capacity)} on the copy ")
-    section.add("and {load_text(added.original_load, added.capacity)} in cell {numbers[home]}, ")
+    section.add("and {load_text(added.original_load, added.capacity)} in cell {home}, ")
     section.add("of {capacity_text(added.capacity)} each.\n")
     if is_brief { continue }
 
-    for visit in proposal.visits {
+    for visit in added.proposal.visits {
       part = after.workshop.parts[visit.part]
       for step in after.workshop.routing(part)[visit.first..visit.end] {
         number = after.workshop.operation(part, step).number

@@ -1,6 +1,6 @@
 import ./layout { Limits }
 import ./plain_moves { places_at }
-import ./samples { layout_of, part_through, random_shop, shop_of, with_machines }
+import ./samples { all_fixed, layout_of, part_through, random_shop, shop_of, with_machines }
 import ./today { Today }
 
 fn transfers_in(workshop: Shop, cells: Layout, is_brief: Bool) -> Text {
@@ -35,7 +35,7 @@ test "a full machine isn't overloaded, and the smallest overload shows" {
 test "a duplicate is shown with its saving, its hours and the work to move" {
   parts = [part_through(30, [0, 1]), part_through(20, [2, 1, 1, 3]), part_through(3, [0, 3])]
   var after = Floor(shop_of(4, 45, parts), layout_of([0, 0, 1, 1], 3))
-  suggestions = duplicates.suggest(edit after, 1).suggestions
+  suggestions = duplicates.suggest(edit after, 1, all_fixed(after.cells)).suggestions
   brief = """
     Worthwhile duplicates (each assumes the ones before it)
     1. Another M1 in cell 2 saves 40 trips a year, leaving 3.
@@ -59,7 +59,7 @@ test "every section calls a cell by its number" {
   var after = Floor(workshop, cells)
   opening = Opening { machine: 0, cell: 1, potential: 30, obstacle: :cell_is_full }
   expect ruled_out_section(after, numbers, [opening])?.contains("M0           7000  ") == true
-  suggestions = duplicates.suggest(edit after, 1).suggestions
+  suggestions = duplicates.suggest(edit after, 1, all_fixed(after.cells)).suggestions
   suggested = duplicate_section(after, numbers, suggestions, true)
   expect suggested.contains("Another M1 in cell 40 ") and suggested.contains("20 in cell 7000,")
 }
@@ -93,7 +93,7 @@ fn hours_line(load: Hours, capacity: Hours) -> Text {
   for edit operation in part.routing { operation.load = load }
   workshop = Shop.of(List.filled_by(4, at => Machine { name: "M{at}", capacity }), [part])
   var after = Floor(workshop, layout_of([0, 0, 1, 1], 3))
-  suggestions = duplicates.suggest(edit after, 1).suggestions
+  suggestions = duplicates.suggest(edit after, 1, all_fixed(after.cells)).suggestions
   duplicate_section(after, [1, 2], suggestions, true).lines()[2].trim()
 }
 

@@ -2,8 +2,10 @@
 import random
 import ./clusters { Cluster, sort_parts }
 import ./layout { Layout, Limits }
+import ./leeway { Leeway }
 import ./search { flows_of }
 import ./shop { Hours, Machine, Operation, Part, Shop }
+import ./today { Place }
 import ./transfers { Traffic }
 import ./usage { Usage }
 
@@ -53,6 +55,12 @@ pub fn random_shop(seed: Int, machine_count: Size, part_count: Size, max_quantit
 
 pub fn layout_of(cell_of: [Size], most: Size) -> Layout {
   Layout.checked(cell_of, Limits { least: 1, most }) else panic("the test's cells fit its limits")
+}
+
+// Every machine is fixed in its cell, so each suggestion is a purchase.
+pub fn all_fixed(cells: Layout) -> Leeway {
+  places = cells.cell_of.map(cell => Place { cell: cell + 1, is_fixed: true })
+  Leeway { places, numbers: cells.numbers_from_one() }
 }
 
 // Puts each machine in any of `count` clusters, or in none.
