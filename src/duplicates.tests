@@ -1,8 +1,11 @@
+import random
+import ./layout { Layout, Limits }
 import ./plain_duplicates
 import ./samples {
   all_fixed, hours, layout_of, part_through, parts_of, random_shop, shop_of, with_machines,
 }
 import ./shop { Part }
+import ./today { Place }
 import ./transfers { total_trips }
 
 fn two_cells(capacity: Int, most: Size, parts: [Part]) -> Floor {
@@ -147,12 +150,21 @@ test "each suggestion is the best there is, until none is left" (seed: u32) {
   }
 }
 
-fn expect_plain_advice(take shop_floor: Floor) {
+fn expect_plain_advice(take shop_floor: Floor, leeway: Leeway) {
   var plain_floor = copy shop_floor
-  advice = buy(edit shop_floor, 6)
-  for added in advice.bought() {
-    expect plain_duplicates.best_proposal(plain_floor) == added.proposal
-    _ = plain_floor.add_duplicate(added.proposal)
+  own_count = shop_floor.workshop.machines.size
+  advice = suggest(edit shop_floor, 6, leeway)
+  for step in advice.suggestions {
+    proposal = plain_duplicates.best_proposal(plain_floor) else panic("a step needs a duplicate")
+    var if_bought = copy plain_floor
+    added = if_bought.add_duplicate(proposal)
+    if plain_duplicates.trips_if_moved(plain_floor, proposal, own_count, leeway) is some(left)
+        and left <= added.trips_left {
+      expect step == :move(plain_floor.move_machine(proposal.machine, proposal.cell, leeway))
+    } else {
+      expect step == :buy(added)
+      plain_floor = if_bought
+    }
   }
 
   expect shop_floor.trips == total_trips(shop_floor.workshop, shop_floor.cells.cell_of)
@@ -165,7 +177,25 @@ fn expect_plain_advice(take shop_floor: Floor) {
 
 test "the advice is that of starting afresh for each duplicate" (seed: u32, parts: u8) {
   workshop = random_shop(seed, 8, 1 + parts % 12, 9)
-  expect_plain_advice(Floor(workshop, layout_of([0, 0, 0, 1, 1, 2, 3, 3], 3 + seed % 3)))
+  cells = layout_of([0, 0, 0, 1, 1, 2, 3, 3], 3 + seed % 3)
+  expect_plain_advice(Floor(workshop, cells), each(all_fixed(cells), Leeway {}))
+}
+
+test "a machine moves just when that saves as much and keeps to the limits" (seed: u32, parts: u8) {
+  var rng = random.new(seed)
+  least = 1 + rng.below(2)
+  cell_of: List<Size> = if least == 1 { [0, 1, 1, 2, 3, 3, 3, 4] } else { [0, 0, 1, 1, 1, 2, 2, 2] }
+  cells = Layout.checked(cell_of, Limits { least, most: 3 + rng.below(3) }) else panic("they fit")
+
+  // The plan has moved two machines already.
+  places = List.filled_by(8, machine => {
+    is_moved = machine < 2
+    cell = if is_moved { 1 + Size(rng.below(3)) } else { cell_of[machine] + 1 }
+    Place { cell, is_fixed: not is_moved and rng.below(6) == 0 }
+  })
+
+  leeway = Leeway { places, numbers: cells.numbers_from_one(), max_moves: 2 + rng.below(3) }
+  expect_plain_advice(Floor(random_shop(seed, 8, 1 + parts % 6, 9), cells), leeway)
 }
 
 test "so it is with several pages of parts, and machines that are just overloaded" {
@@ -174,7 +204,13 @@ test "so it is with several pages of parts, and machines that are just overloade
   for at, load in drawn.loads { machines[at].capacity = load + spare }
 
   workshop = with_machines(drawn, machines)
-  expect_plain_advice(Floor(workshop, layout_of([0, 0, 0, 1, 1, 2, 3, 3], 4)))
+  expect_plain_advice(Floor(workshop, layout_of([0, 0, 0, 1, 1, 2, 3, 3], 4)), Leeway {})
+}
+
+test "a move is seen by the parts on every page, and a loss on any page prevents it" {
+  drawn = parts_of(random_shop(each(0..2), 4, 150, 9))
+  workshop = shop_of(5, 9999, drawn + [part_through(1, each([4], [0, 4], [1, 4], [2, 4], [3, 4]))])
+  expect_plain_advice(Floor(workshop, layout_of([0, 1, 2, 3, each(0..4)], 3)), Leeway {})
 }
 
 test "no copy of an overloaded machine saves more than its ceiling" (seed: u32, parts: u8) {

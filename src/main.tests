@@ -651,3 +651,50 @@ test "an overloaded machine is still duplicated" with scenarios {
       == CommandResult { stdout }
   })
 }
+
+// The numbered lines of the plan for these routings, from today's floor.
+fn steps_from(floor: Str, routings: Str, options: Str) -> List<Text> {
+  write_file("today.csv", "machine,cell,fixed\n{floor}")
+  printed = run_command("--today today.csv --brief {options}", input: routings).stdout
+  printed.lines().filter(line => line.contains(" a year, leaving ")).map(line => Text(line))
+}
+
+// Two pairs of machines, with no work in common.
+const two_pairs = "{header}Pin,9,1,Hone,1\nPin,9,2,Lathe,1\nRib,5,1,Drill,1\nRib,5,2,Mill,1\n"
+
+test "a step moves no fixed machine, and no more than --moves allows" with scenarios {
+  apart = "Hone,1,\nLathe,2,\nDrill,3,\nMill,4,\n"
+  hone_moves = "1. Moving Hone from cell 1 to cell 2 saves 9 trips a year, leaving 5."
+  hone_is_bought = "1. Another Hone in cell 2 saves 9 trips a year, leaving 5."
+  drill_moves = "2. Moving Drill from cell 3 to cell 4 saves 5 trips a year, leaving 0."
+  drill_is_bought = "2. Another Drill in cell 4 saves 5 trips a year, leaving 0."
+  with_tool(() => {
+    sizes = "--max-size 2 --spare 1"
+    expect steps_from(apart, two_pairs, "{sizes} --moves 2") == [hone_moves, drill_moves]
+    expect steps_from(apart, two_pairs, "{sizes} --moves 1") == [hone_moves, drill_is_bought]
+    expect steps_from(apart, two_pairs, "{sizes} --moves 0") == [hone_is_bought, drill_is_bought]
+    expect steps_from(apart.replace("Hone,1,", "Hone,1,yes"), two_pairs, sizes)
+      == [hone_is_bought, drill_moves]
+  })
+}
+
+test "a machine that's moved back to today's cell no longer counts toward --moves" with scenarios {
+  with_tool(() => {
+    floor = "Hone,1,\nLathe,1,yes\nDrill,3,\nMill,4,\n"
+    expect steps_from(floor, two_pairs, "--max-size 2 --spare 1 --moves 1") == [
+      "1. Moving Hone from cell 5 to cell 1 saves 9 trips a year, leaving 5.",
+      "2. Moving Drill from cell 3 to cell 4 saves 5 trips a year, leaving 0.",
+    ]
+  })
+}
+
+test "a machine is bought if moving it would leave its cell below --min-size" with scenarios {
+  routings = "{two_pairs}Pin,9,3,Saw,1\nPin,9,4,Lathe,1\n"
+  with_tool(() => {
+    floor = "Hone,1,\nPress,1,\nLathe,2,\nSaw,2,\nDrill,3,\nMill,3,\n"
+    expect steps_from(floor, routings, "--max-size 3 --spare 1")
+      == ["1. Moving Hone from cell 1 to cell 2 saves 9 trips a year, leaving 0."]
+    expect steps_from(floor, routings, "--max-size 3 --spare 1 --min-size 2")
+      == ["1. Another Hone in cell 2 saves 9 trips a year, leaving 0."]
+  })
+}

@@ -2,7 +2,10 @@
 import ./duplicates { Obstacle, Opening }
 import ./floor { Floor, Proposal }
 import ./knapsack
+import ./leeway { Leeway }
 import ./shop { Hours, Visit }
+import ./today { Place }
+import ./transfers { total_trips }
 
 // Lists the most promising first.
 pub fn openings(shop_floor: Floor) -> List<Opening> {
@@ -128,4 +131,32 @@ pub fn best_proposal(shop_floor: Floor) -> Proposal? {
   }
 
   best
+}
+
+// The trips that are left if the proposal's machine moves to its cell. It's none if the machine is
+// a copy or is overloaded, or if that breaks one of the planner's limits.
+pub fn trips_if_moved(
+  shop_floor: Floor,
+  proposal: Proposal,
+  own_count: Size,
+  leeway: Leeway,
+) -> Int? {
+  (workshop, limits, machine) = (shop_floor.workshop, shop_floor.cells.limits, proposal.machine)
+  if machine >= own_count or workshop.loads[machine] > workshop.machines[machine].capacity {
+    return none
+  }
+
+  var cell_of = copy shop_floor.cells.cell_of
+  cell_of[machine] = proposal.cell
+  for cell in cell_of {
+    if not limits.least <= cell_of.count(other => other == cell) <= limits.most { return none }
+  }
+
+  var left = List<Place>()
+  for at, place in leeway.places {
+    if leeway.numbers[cell_of[at]] != place.cell { left.push(place) }
+  }
+
+  if left.any(place => place.is_fixed) or left.size > leeway.max_moves { return none }
+  total_trips(workshop, cell_of)
 }

@@ -1,4 +1,5 @@
 import ./layout { Limits }
+import ./leeway { Leeway }
 import ./plain_moves { places_at }
 import ./samples { all_fixed, layout_of, part_through, random_shop, shop_of, with_machines }
 import ./today { Today }
@@ -157,4 +158,19 @@ test "the transfers are laid out as a plain table would be" (
   cells = layout_of([0, 1, 1, 2, 3, 4], 2)
   expect transfers_in(workshop, cells, is_brief)
     == plain_transfer_section(workshop, cells, is_brief)
+}
+
+test "a purchase names the cell that its original is in then, even if it moves later" {
+  // M1 is overloaded until its copy takes the first part.
+  parts = [part_through(30, [0, 1, 0]), part_through(20, [2, 1, 2])]
+  var after = Floor(shop_of(3, 45, parts), layout_of([0, 1, 2], 2))
+  suggestions = duplicates.suggest(edit after, 5, Leeway {}).suggestions
+  expect duplicate_section(after, [7, 8, 9], suggestions, false) == """
+    Worthwhile duplicates (each assumes the ones before it)
+    1. Another M1 in cell 7 saves 60 trips a year, leaving 40.
+       Hours: 30 on the copy and 20 in cell 8, of 45 each.
+       Move P0, operation 20.
+    2. Moving M1 from cell 8 to cell 9 saves 40 trips a year, leaving 0.
+
+    """
 }
