@@ -43,12 +43,20 @@ def to_csv(shop):
 
 
 def walk(shop, cell_of):
-    trips = Counter()
+    counts = Counter()
     for quantity, routing in shop.values():
         for (source, _), (target, _) in zip(routing, routing[1:]):
             if cell_of[source] != cell_of[target]:
-                trips[source, target] += quantity
-    return +trips
+                counts[source, target] += quantity
+    return +counts
+
+
+def trips(shop, cell_of):
+    return sum(walk(shop, cell_of).values())
+
+
+def fits(cell_of, least, most):
+    return all(least <= size <= most for size in Counter(cell_of.values()).values())
 
 
 def hours(shop):
@@ -96,10 +104,9 @@ def audit_chart(shop, lines, cell_of, family_sizes):
 
 
 def audit_transfers(shop, lines, cell_of):
-    trips = walk(shop, cell_of)
-    assert numbers(lines[0]) == [sum(trips.values())]
+    assert numbers(lines[0]) == [trips(shop, cell_of)]
     listed = [(tuple(re.findall(r"M\d+", line)), numbers(line)[0]) for line in lines[2:]]
-    assert sorted(listed) == sorted(trips.items())
+    assert sorted(listed) == sorted(walk(shop, cell_of).items())
 
 
 def audit_brief(full, brief):
@@ -116,26 +123,45 @@ def audit_overloads(shop, lines, capacity):
     assert sorted(listed) == sorted(over)
 
 
-def audit_duplicates(shop, lines, cell_of, most, capacity):
-    """Follows each suggestion, which changes the shop. Returns how many there were."""
-    suggestions = "\n".join(lines).split(". Another ")[1:]
-    for copy, text in enumerate(suggestions):
-        cell, saved, left, copy_hours, original_hours, home = numbers(text)[:6]
-        before = sum(walk(shop, cell_of).values())
-        cell_of[copy] = cell
-        originals = set()
-        for part, step in re.findall(r"Move (\w+), operation (\d+)", text):
-            original, time = shop[part][1][int(step)]
-            shop[part][1][int(step)] = (copy, time)
-            originals.add(original)
+def audit_steps(shop, lines, cell_of, least, most, capacity, is_allowed=lambda cell_of: True):
+    """Follows each move or purchase, which changes the shop. Counts the steps of each kind."""
+    own = set(cell_of)
 
-        [original] = originals
-        loads = hours(shop)
-        assert saved > 0 and before - saved == left == sum(walk(shop, cell_of).values()), text
-        assert loads[copy] == copy_hours <= capacity, text
-        assert loads[original] == original_hours <= capacity, text
-        assert cell_of[original] == home and list(cell_of.values()).count(cell) <= most, text
-    return len(suggestions)
+    def trips_if_moved(machine, cell):
+        """It's None if the machine mustn't move there."""
+        moved = {**cell_of, machine: cell}
+        if machine in own and hours(shop)[machine] <= capacity:
+            if fits(moved, least, most) and is_allowed(moved):
+                return trips(shop, moved)
+
+    steps = re.split(r"\n\d+\. ", "\n".join(lines))[1:]
+    for rank, text in enumerate(steps):
+        before = trips(shop, cell_of)
+        if text.startswith("Moving"):
+            machine = text.split()[1]
+            home, cell, saved, left = numbers(text)
+            assert "\n" not in text and trips_if_moved(machine, cell) == left, text
+            assert cell_of[machine] == home, text
+            cell_of[machine] = cell
+        else:
+            cell, saved, left, copy_hours, original_hours, home = numbers(text)[:6]
+            found = re.findall(r"Move (\w+), operation (\d+)", text)
+            listed = [(part, int(at)) for part, at in found]
+            [original] = {shop[part][1][at][0] for part, at in listed}
+            if_moved = trips_if_moved(original, cell)
+            assert if_moved is None or if_moved > left, text
+
+            cell_of[rank] = cell
+            for part, at in listed:
+                shop[part][1][at] = (rank, shop[part][1][at][1])
+            loads = hours(shop)
+            assert loads[rank] == copy_hours <= capacity, text
+            assert loads[original] == original_hours <= capacity, text
+            assert cell_of[original] == home, text
+
+        assert saved > 0 and before - saved == left == trips(shop, cell_of), text
+        assert fits(cell_of, least, most), text
+    return Counter(text.split()[0] for text in steps)
 
 
 def sections_of(plan):
@@ -150,7 +176,7 @@ def audit(shop, least, most, spare, capacity):
     count = len(hours(shop))
     if not any(cells * least <= count <= cells * (most - spare) for cells in range(count + 1)):
         assert run.returncode == 1 and "can't be divided" in run.stderr, run
-        return 0
+        return Counter()
 
     assert run.returncode == 0, run.stderr
     cells, sections = sections_of(run.stdout)
@@ -168,27 +194,27 @@ def audit(shop, least, most, spare, capacity):
     audit_chart(shop, sections["Block"], cell_of, Counter(dict(map(numbers, cells[2:]))))
     audit_transfers(shop, sections["Remaining"], cell_of)
     audit_overloads(shop, sections.get("Overloaded", []), capacity)
-    return audit_duplicates(shop, sections["Worthwhile"], cell_of, most, capacity)
+    return audit_steps(shop, sections["Worthwhile"], cell_of, least, most, capacity)
 
 
 def main():
     rng = random.Random(1)
-    suggested = 0
+    suggested = Counter()
     for _ in range(200):
         shop = make_shop(rng, rng.randint(1, 40), rng.randint(1, 80))
         least, spare = rng.randint(1, 4), rng.randint(0, 2)
         most = least + spare + rng.randint(0, 3)
         suggested += audit(shop, least, most, spare, rng.choice(sorted(hours(shop).values())))
-    assert suggested > 200, suggested
+    assert suggested["Another"] > 200 and suggested["Moving"] > 20, suggested
 
     # Half of this large shop's machines are overloaded.
     shop = make_shop(rng, 300, 30_000)
-    assert audit(shop, 2, 6, 0, sorted(hours(shop).values())[150]) == 5
+    assert audit(shop, 2, 6, 0, sorted(hours(shop).values())[150]) == {"Another": 5}
 
     # Two copies have the hours for these jobs, but one would get more than it can do, however
     # they're shared. It mustn't take long to see that.
     for large_jobs in [[2100], [1050] * 3, [401] * 9]:
-        assert audit(make_clogged_shop(rng, large_jobs), 1, 7, 1, 2000) == 0
+        assert audit(make_clogged_shop(rng, large_jobs), 1, 7, 1, 2000) == {}
 
     # Here a copy has to take one of them whole, though the ceilings count only a share of its cost.
     audit(make_clogged_shop(rng, [1010] * 2, span=2), 1, 7, 1, 2000)

@@ -8,8 +8,8 @@ import sys
 from collections import Counter
 
 sys.dont_write_bytecode = True
-from audit import audit_chart, audit_duplicates, audit_transfers, hours, make_shop, numbers
-from audit import sections_of, shuffled, to_csv, walk
+from audit import audit_chart, audit_steps, audit_transfers, fits, hours, make_shop, numbers
+from audit import sections_of, shuffled, to_csv, trips
 from catalog import write_catalog
 
 CAPACITY = 5000
@@ -39,14 +39,6 @@ def fewest_moves(today, fixed, least, most):
         reached = [(n + p, kept + min(size, p)) for n, kept in staying.items() for p in choices]
         staying = dict(sorted(pair for pair in reached if pair[0] <= len(today)))
     return len(today) - staying[len(today)] if len(today) in staying else None
-
-
-def fits(cell_of, least, most):
-    return all(least <= size <= most for size in Counter(cell_of.values()).values())
-
-
-def trips(shop, cell_of):
-    return sum(walk(shop, cell_of).values())
 
 
 def audit_moves(today, fixed, cells, lines, limit):
@@ -109,7 +101,12 @@ def audit(rng, shop, today, fixed, least, most, spare, limit):
 
     audit_chart(shop, sections["Block"], cell_of, Counter(dict(map(numbers, cells[2:]))))
     audit_transfers(shop, sections["Remaining"], cell_of)
-    audit_duplicates(shop, sections["Worthwhile"], cell_of, most + spare, CAPACITY)
+
+    def is_allowed(floor):
+        moved = {name for name in today if floor[name] != today[name]}
+        return not moved & fixed and (limit is None or len(moved) <= limit)
+
+    audit_steps(shop, sections["Worthwhile"], cell_of, least, most + spare, CAPACITY, is_allowed)
     return "planned"
 
 
