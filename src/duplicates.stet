@@ -67,6 +67,20 @@ spec fn cells_after(suggestions: [Suggestion], cell_of: [Size]) -> [Size] {
   }
 }
 
+// Whether each suggestion names the cell that its machine is in by then, and each move is of one of
+// the shop's own machines, and leaves a floor that the planner allows.
+spec fn are_allowed(suggestions: [Suggestion], before: Floor, leeway: Leeway) -> Bool {
+  last = suggestions.last() else return true
+  earlier = suggestions[..suggestions.size - 1]
+  cell_of = cells_after(earlier, before.cells.cell_of)
+  are_allowed(earlier, before, leeway) and match last {
+    :buy(added) => cell_of.get(added.proposal.machine) == added.home
+    :move(moved) => cell_of.get(moved.machine) == moved.from
+      and moved.machine < before.own_count
+      and leeway.is_kept_by(cells_after(suggestions, before.cells.cell_of))
+  }
+}
+
 // Whether the only new machines are the copies, each like its original.
 spec fn adds_copies(suggestions: [Duplicate], before: Shop, after: Shop) -> Bool {
   before.machines.is_prefix_of(after.machines)
@@ -111,6 +125,7 @@ pub fn suggest(edit shop_floor: Floor, max_count: Int, leeway: Leeway) -> Advice
   claim savings_follow_on(result.suggestions, before, shop_floor)
   claim shop_floor.cells.cell_of == cells_after(result.suggestions, before.cells.cell_of)
   claim shop_floor.cells.limits == before.cells.limits
+  claim are_allowed(result.suggestions, before, leeway)
   claim adds_copies(purchases(result.suggestions), before.workshop, shop_floor.workshop)
   claim moves_only_listed(purchases(result.suggestions), before.workshop, shop_floor.workshop)
 
@@ -129,6 +144,7 @@ pub fn suggest(edit shop_floor: Floor, max_count: Int, leeway: Leeway) -> Advice
     invariant savings_follow_on(suggestions, before, shop_floor)
     invariant shop_floor.cells.cell_of == cells_after(suggestions, before.cells.cell_of)
     invariant shop_floor.cells.limits == before.cells.limits
+    invariant shop_floor.own_count == before.own_count and are_allowed(suggestions, before, leeway)
     invariant adds_copies(purchases(suggestions), before.workshop, shop_floor.workshop)
     invariant moves_only_listed(purchases(suggestions), before.workshop, shop_floor.workshop)
     invariant overloads_none(

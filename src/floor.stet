@@ -168,7 +168,7 @@ pub fn Floor.move_machine(edit self, machine: Size, to: Size, leeway: Leeway) ->
   claim if succeeds {
     machine < @own_count
       and @workshop.loads[machine] <= @workshop.machines[machine].capacity
-      and leeway.allows(@cells.cell_of)
+      and leeway.is_kept_by(@cells.cell_of)
   }
 
   if not @can_move(machine, to, leeway) { fail Refusal.cannot_move }

@@ -7,13 +7,16 @@ pub data Leeway { places: List<Place> = [], numbers: List<Size> = [], max_moves:
 
 // Whether each fixed machine is in today's cell, and few enough of the others aren't. Any copies
 // come last in `cell_of`, and don't count.
+pub spec fn Leeway.is_kept_by(self, cell_of: [Size]) -> Bool {
+  floor = cell_of.map(cell => @numbers.get(cell) else 0)
+  machines_moved(floor, @places) <= @max_moves and every machine, place in @places {
+    if place.is_fixed { floor.get(machine) == place.cell }
+  }
+}
+
 pub fn Leeway.allows(self, cell_of: [Size]) -> Bool {
   require @places.size <= cell_of.size
-  spec floor = cell_of.map(cell => @numbers.get(cell) else 0)
-  claim result
-    == (machines_moved(floor, @places) <= @max_moves and every machine, place in @places {
-      if place.is_fixed { floor[machine] == place.cell }
-    })
+  claim result == @is_kept_by(cell_of)
 
   var moves = 0
   for machine, place in @places {

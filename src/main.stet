@@ -209,6 +209,15 @@ fn print_plan(take workshop: Shop, today: Today?, options: Options) {
 
   claim before report.overload_section(shown) { shown == given }
 
+  // A step that moves a machine is held to today's floor too, by the numbers shown.
+  claim before duplicates.suggest(_, _, leeway) {
+    if today is some(start) {
+      leeway.places == start.places
+        and leeway.max_moves == (options.max_moves else given.machines.size)
+        and every report.cell_section(_, _, numbers, _) returned _ { leeway.numbers == numbers }
+    }
+  }
+
   traffic = Traffic(workshop)
   limits = limits_for(workshop, options)
   (filled, numbers, move_section) = if today is some(start) {
