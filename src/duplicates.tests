@@ -208,7 +208,7 @@ test "so it is with several pages of parts, and machines that are just overloade
 }
 
 test "a move is seen by the parts on every page, and a loss on any page prevents it" {
-  drawn = parts_of(random_shop(each(0..2), 4, 150, 9))
+  drawn = parts_of(random_shop(each(0..2), 4, 500, 9))
   workshop = shop_of(5, 9999, drawn + [part_through(1, each([4], [0, 4], [1, 4], [2, 4], [3, 4]))])
   expect_plain_advice(Floor(workshop, layout_of([0, 1, 2, 3, each(0..4)], 3)), Leeway {})
 }

@@ -144,10 +144,19 @@ pub fn Prospects.loses_in(self, shop_floor: Floor, machine: Size, cell: Size) ->
   neighbors = cells.machines_in(home).filter(other => other != machine)
   var stops = List<Stop>()
   for page in @pages {
-    for position in @users_of(page, machine, neighbors[..]) {
-      stops.clear()
-      add_stops(edit stops, shop_floor.workshop, position, machine, cells.cell_of, @cell_count)
-      if stops.any(stop => stop.saving(home, cell) < 0) { return true }
+    for at, masks in page.users {
+      var word: u64 = 0
+      for neighbor in neighbors {
+        word |= masks[@originals[neighbor]] & masks[@originals[machine]]
+      }
+
+      while word != 0 {
+        position = page.first + 64 * at + word.trailing_zeros()
+        stops.clear()
+        add_stops(edit stops, shop_floor.workshop, position, machine, cells.cell_of, @cell_count)
+        if stops.any(stop => stop.saving(home, cell) < 0) { return true }
+        word &= word -% 1
+      }
     }
   }
 
