@@ -30,6 +30,12 @@ It prints the cells, a block chart, the remaining transfers, any overloaded mach
        Move Actuator rod, operation 50.
        Move Gear axle, operation 60.
 
+If moving the machine itself would save as many trips as its duplicate, the step is that move, and there's nothing to buy. With `--max-size 5 --spare 1`, the first step is:
+
+    1. Moving Hone from cell 3 to cell 2 saves 3,840 trips a year, leaving 3,440.
+
+The machine is still bought if it's overloaded, fixed or itself a copy, if `--moves` is used up, or if the cell that it leaves would be below `--min-size`. A cell that's left empty closes.
+
 ## Input
 The routings are CSV, in a file or on standard input, with a row for each operation. `quantity` is the part's pieces a year, `operation` is a whole number that orders its routing, and `hours` is the machine's time for one piece.
 
@@ -40,12 +46,12 @@ The routings are CSV, in a file or on standard input, with a row for each operat
 | Option | Default | Meaning |
 |-|-|-|
 | `--min-size N`, `--max-size N` | 1, 6 | The machines in a cell, counting duplicates |
-| `--spare N` | 0 | Places in each cell to keep free for duplicates |
+| `--spare N` | 0 | Places in each cell to keep free for duplicates, or moves in their place |
 | `--capacity HOURS` | 2000 | The hours that each machine can work in a year |
 | `--machines FILE` | | In place of that, CSV with `machine` and `capacity` for every machine |
 | `--today FILE` | | Plan from today's floor, as below |
-| `--moves N` | no limit | With `--today`, the most machines that may change cell |
-| `--duplicates N` | 5 | The most duplicates to suggest |
+| `--moves N` | no limit | With `--today`, the most machines that may change cell, counting the suggested steps |
+| `--duplicates N` | 5 | The most steps to suggest, whether purchases or moves |
 | `--brief` | | No chart or operations to move, and only the ten largest transfers |
 
 Full cells save trips, but have no room for a duplicate. If the plan rules one out because "the cell is full", raise both `--max-size` and `--spare` by one, which gives the same cells with room.
@@ -68,14 +74,14 @@ The plan then uses your cell numbers, and numbers any new cells on from the high
     Router     10  40
     Saw        10  20
 
-It seeks the fewest trips, and then the fewest moves. If today's cells break the size limits, machines have to move even if that adds trips. If the fixed machines leave no layout, or `--moves` is too low, it says so, with the fewest moves that would do. Duplicates come after the moves. NOTES.md has the exact rules.
+It seeks the fewest trips, and then the fewest moves. If today's cells break the size limits, machines have to move even if that adds trips. If the fixed machines leave no layout, or `--moves` is too low, it says so, with the fewest moves that would do. The suggested steps come after these moves, and may use what's left of `--moves`. NOTES.md has the exact rules.
 
 ## How it works
 1. The routings are read in pieces on all cores (`src/quick_input.stet`). If they have a mistake, a plain reader goes through them again to say where (`src/input.stet`). Either way, one more walk adds up the machines' hours (`src/shop_checks.stet`).
 2. Vector code compares every machine with every other, and every part with every other, on usage masks and quantities (`src/machine_likeness.stet`, `src/part_likeness.stet`). Alike parts are put side by side first, so a bound rules out most blocks of parts at once, and a machine that few of a block's parts use is counted singly. The answers are exact.
 3. The most typical parts and the most alike machines give two drafts of the cells (`src/grouping.stet`), and a search improves both (`src/search.stet`). It isn't sure to find the fewest trips possible.
 4. With `--today`, the fewest moves that meet the limits are worked out exactly (`src/today.stet`). Another search starts from those, and from good cells that ignore `--moves` (`src/replan.stet`, `src/move_search.stet`). If nothing is fixed and moves aren't limited, those are step 3's cells, and otherwise steps 2 and 3 are left out. This search has a set amount of work, so it's further from the best on larger shops. With 400 machines and a tight `--moves`, longer searches saved up to a tenth more.
-5. Duplicates are chosen one at a time, each the one that then saves most (`src/duplicates.stet`). If an overloaded machine has more than 19 visits from parts, the search for the best way to share them may stop early. That seldom costs anything: of some 2,900 such machines drawn at random, one got a saving 2% below the best.
+5. Duplicates are chosen one at a time, each the one that then saves most (`src/duplicates.stet`). If an overloaded machine has more than 19 visits from parts, the search for the best way to share them may stop early. That seldom costs anything: of some 2,900 such machines drawn at random, one got a saving 2% below the best. Each is then replaced by a move of its machine, if that does as well and the limits allow it.
 
 These times are for four cores with AVX-512, and take about a fifth longer without it. `test/catalog.py tmp` writes the second catalog.
 
@@ -86,7 +92,7 @@ These times are for four cores with AVX-512, and take about a fifth longer witho
 | 1,000 | 100,000 | 0.20 s | 0.16 s | 69 MB |
 | 200 | 500,000 | 0.34 s | 0.24 s | 150 MB |
 
-`--today` adds one to two seconds for 400 machines, and up to four for 1,000.
+`--today` adds one to two seconds for 400 machines, and up to four for 1,000. A step that moves a machine walks all the routings again, which is about a millisecond for the second catalog.
 
 Reading takes longer and more memory if a part's rows aren't together, or if cells are quoted. Standard input is kept whole while it's read. If nearly every machine is overloaded, the second catalog takes 2 s. Cells of dozens of machines take seconds, and up to a minute or more if a thousand machines form no families. Memory also grows with the square of the number of machines.
 
@@ -96,7 +102,8 @@ The proofs are about the shop as it was read, and end at the figures that are ha
 **Proved:**
 - *Transfers.* The total equals a plain walk through the routings. Each line, in the full list or the brief one, is between two cells and has the walk's count for its two machines. No pair comes twice, and the busiest comes first. The full list adds up to the total, and the brief one leaves out nothing that's busier than a line it shows.
 - *Hours.* A machine's load is the sum of its operations' loads, before and after each duplicate. A machine is listed as overloaded just when that sum is above its capacity.
-- *Duplicates.* Each saves just the trips that it says, from the total that the one before left, and its two loads are the hours of the rewritten routings. It takes its listed visits from its original, whose capacity it has. Every other operation stays where it was, and all keep their numbers and hours. A later duplicate never overloads an earlier one, or its original.
+- *Steps.* Each, a move or a purchase, saves just the trips that it says, from the total that the one before left. It names the cell that its machine is in by then. A move changes nothing but that machine's cell.
+- *Duplicates.* Each one's two loads are the hours of the rewritten routings. It takes its listed visits from its original, whose capacity it has. Every other operation stays where it was, and all keep their numbers and hours. A later duplicate never overloads an earlier one, or its original.
 - *Parts.* Each has one cell. No other cell does more of its operations, and a tie goes to the one that it reaches first.
 - *Size limits* are refused for a shop only if no number of cells could meet them.
 - *Moves.* Making just the listed moves on today's floor gives the planned cells, and no two of those share a number. Each listed machine does change cell, and comes once. Today's trips, and the change in them, equal a plain walk through the routings.
@@ -106,8 +113,9 @@ The proofs are about the shop as it was read, and end at the figures that are ha
 - *The comparisons' vector code.* For a table of parts, it gives the same sums as taking those parts one at a time.
 
 **Checked on every run,** with a proof that the check can't be skipped. If one failed, the program would stop without printing a plan.
-- Each machine is in exactly one cell, and each cell is within the size limits, with or without the duplicates.
-- No fixed machine moves, no more machines move than `--moves` allows, and a plan from today's floor leaves the `--spare` places free.
+- Each machine is in exactly one cell, and each cell is within the size limits, before the steps and after each. Only a step can leave a cell empty, which closes it.
+- No fixed machine moves, and no more machines are out of today's cells than `--moves` allows, in the plan or after any step. A plan from today's floor leaves the `--spare` places free.
+- A step that moves a machine saves trips, and that machine is neither a copy nor overloaded.
 - Today's cells are in the order that the count of the fewest moves relies on.
 - Each duplicate's saving is above zero, and neither it nor its original has more work than hours. No machine like it that's already in its cell has the hours for its work.
 - No routing is empty, no two parts share a stored operation, and every operation is on one of the shop's machines.
@@ -116,6 +124,7 @@ The proofs are about the shop as it was read, and end at the figures that are ha
 - The rest of reading: CSV with quotes, matching names, giving each machine its capacity and today's cell, gathering rows into parts, joining the pieces, and refusing mistakes. Tests compare the quick reader with the plain one, and check that vector code doesn't give up on ordinary rows.
 - The rest of the comparisons: listing each part's machines, the bounds that skip blocks, counting rare machines singly, and comparing parts with the same machines once. Tests compare the whole answers with plain versions. A slip here could give worse cells, but no wrong figure.
 - The searches pass the checks above, and give the same answers as plain versions. On small shops each duplicate is the best there is. The cells are the best on 60 fixed small cases, but about one small shop in a thousand has better ones. "Ruled out" comes from the search, so it's only tested too.
+- That a purchase is replaced just when moving its machine would save as many trips and is allowed. Tests compare each step with a plain search that tries both, and `test/audit.py` and `test/today.py` try the move for each printed purchase.
 - The search for moves: that it leaves a floor that meets the limits alone unless it saves trips, that it does no worse than without `--today`, and that no machine could go back alone and no renumbering needs fewer moves. So is the choice of new cells' numbers. It found the best floor for each of 13,000 drawn shops of up to ten machines, and the tests keep 120 smaller draws. `test/today.py` recounts printed plans and refusals.
 - Printing, including the chart, rounding hours up, and that each part is shown once. `test/audit.py` recounts printed plans from their routings, and `test/catalog.py` checks that a large catalog's plans are as they were before the program was tuned. `slow/overloads.py` times that catalog at ten capacities.
 
