@@ -30,7 +30,7 @@ It prints the cells, a block chart, the remaining transfers, any overloaded mach
        Move Actuator rod, operation 50.
        Move Gear axle, operation 60.
 
-If moving the machine itself would save as many trips as its duplicate, the step is that move, and there's nothing to buy. With `--max-size 5 --spare 1`, the first step is:
+If moving the machine itself to its duplicate's cell would save as many trips, the step is that move, and there's nothing to buy. With `--max-size 5 --spare 1`, the first step is:
 
     1. Moving Hone from cell 3 to cell 2 saves 3,840 trips a year, leaving 3,440.
 
@@ -97,19 +97,18 @@ These times are for four cores with AVX-512, and take about a fifth longer witho
 Reading takes longer and more memory if a part's rows aren't together, or if cells are quoted. Standard input is kept whole while it's read. If nearly every machine is overloaded, the second catalog takes 2 s. Cells of dozens of machines take seconds, and up to a minute or more if a thousand machines form no families. Memory also grows with the square of the number of machines.
 
 ## How sure it is
-The proofs are about the shop as it was read, and end at the figures that are handed to the printing code. They cover every run that finishes.
+The proofs are about the shop as it was read, and end at the figures that are handed to the printing code. They cover every run that finishes. They don't say that the cells or the steps are the best, or that no step was missed.
 
 **Proved:**
 - *Transfers.* The total equals a plain walk through the routings. Each line, in the full list or the brief one, is between two cells and has the walk's count for its two machines. No pair comes twice, and the busiest comes first. The full list adds up to the total, and the brief one leaves out nothing that's busier than a line it shows.
 - *Hours.* A machine's load is the sum of its operations' loads, before and after each duplicate. A machine is listed as overloaded just when that sum is above its capacity.
-- *Steps.* Each, a move or a purchase, saves just the trips that it says, from the total that the one before left. It names the cell that its machine is in by then. A move changes nothing but that machine's cell.
-- *Duplicates.* Each one's two loads are the hours of the rewritten routings. It takes its listed visits from its original, whose capacity it has. Every other operation stays where it was, and all keep their numbers and hours. A later duplicate never overloads an earlier one, or its original.
-- *Parts.* Each has one cell. No other cell does more of its operations, and a tie goes to the one that it reaches first.
-- *Size limits* are refused for a shop only if no number of cells could meet them.
-- *Moves.* Making just the listed moves on today's floor gives the planned cells, and no two of those share a number. Each listed machine does change cell, and comes once. Today's trips, and the change in them, equal a plain walk through the routings.
-- *Fixed machines and `--moves`* are blamed only if no floor meets them and the sizes together. No floor that meets the sizes and the fixed machines has fewer moves than a refusal says. That so few are enough is only tested.
-- *Packing.* A packed operation gives back the machine, number and load that went in, and moving it changes only its machine.
-- *One row of input.* The plain reader gives it a load of its quantity times its hours. If the vector reader accepts it, it's split at just its separators, and gets the operation number that its cell spells, and that same load for the quantity in its row.
+- *Suggested steps.* Each move or purchase saves just the trips that it says, from the total that the one before left. It says rightly which cell the machine is in, after the earlier steps. A move changes nothing but that machine's cell.
+- *Duplicates.* A copy has its original's capacity, and takes the listed operations from it. Each one's hours are those of the operations that it then has. Every other operation stays where it was, and all keep their numbers and hours. A later duplicate never overloads an earlier one, or its original.
+- *Parts.* Each has one of the printed cells. No other cell does more of its operations, and a tie goes to the one that it reaches first. That's before the suggested steps: a part isn't given a new cell after one, even if its own closes.
+- *Machines to move.* Making just the moves in that list on today's floor gives the printed cells, and no two of those share a number. Each listed machine does change cell, and comes once. Today's trips, and the change in them, equal a plain walk through the routings.
+- *Refusals.* The size limits are refused only if no cells could meet them with the `--spare` places left free. Fixed machines or `--moves` are blamed only if no such cells could keep to them too. If a refusal says that it takes at least so many moves, fewer won't do. That so many are enough is only tested.
+- *Storing an operation* keeps its machine, number and hours, and giving it to a copy changes only its machine.
+- *One row of the routings.* Vector code reads rows with no quotes and plainly written numbers. It splits such a row at just its separators, and gives it the operation number that's written, and a load of its quantity times its hours. The plain reader's load is that product too.
 - *The comparisons' vector code.* For a table of parts, it gives the same sums as taking those parts one at a time.
 
 **Checked on every run,** with a proof that the check can't be skipped. If one failed, the program would stop without printing a plan.
@@ -121,10 +120,10 @@ The proofs are about the shop as it was read, and end at the figures that are ha
 - No routing is empty, no two parts share a stored operation, and every operation is on one of the shop's machines.
 
 **Only tested:**
-- The rest of reading: CSV with quotes, matching names, giving each machine its capacity and today's cell, gathering rows into parts, joining the pieces, and refusing mistakes. Tests compare the quick reader with the plain one, and check that vector code doesn't give up on ordinary rows.
+- The rest of reading: matching names, giving each machine its capacity and today's cell, seeing which are fixed, gathering rows into parts, joining the pieces, and refusing mistakes. So is reading a row that has quotes or a number such as `.5`, and the rows around it. Tests compare the quick reader with the plain one, and check that vector code doesn't give up on ordinary rows.
 - The rest of the comparisons: listing each part's machines, the bounds that skip blocks, counting rare machines singly, and comparing parts with the same machines once. Tests compare the whole answers with plain versions. A slip here could give worse cells, but no wrong figure.
 - The searches pass the checks above, and give the same answers as plain versions. On small shops each duplicate is the best there is. The cells are the best on 60 fixed small cases, but about one small shop in a thousand has better ones. "Ruled out" comes from the search, so it's only tested too.
-- That a purchase is replaced just when moving its machine would save as many trips and is allowed. Tests compare each step with a plain search that tries both, and `test/audit.py` and `test/today.py` try the move for each printed purchase.
+- That a purchase is replaced just when moving the same machine to the same cell is allowed, and would save as many trips. No other move is looked for, so one may save as much as a purchase. Tests compare each step with a plain search that tries both, and `test/audit.py` and `test/today.py` try the move for each printed purchase.
 - The search for moves: that it leaves a floor that meets the limits alone unless it saves trips, that it does no worse than without `--today`, and that no machine could go back alone and no renumbering needs fewer moves. So is the choice of new cells' numbers. It found the best floor for each of 13,000 drawn shops of up to ten machines, and the tests keep 120 smaller draws. `test/today.py` recounts printed plans and refusals.
 - Printing, including the chart, rounding hours up, and that each part is shown once. `test/audit.py` recounts printed plans from their routings, and `test/catalog.py` checks that a large catalog's plans are as they were before the program was tuned. `slow/overloads.py` times that catalog at ten capacities.
 
