@@ -698,3 +698,76 @@ test "a machine is bought if moving it would leave its cell below --min-size" wi
       == ["1. Another Hone in cell 2 saves 9 trips a year, leaving 0."]
   })
 }
+
+// Parts that are turned, and then take these hours a piece on the Mill.
+fn milled(name: Str, count: Size, quantity: Int, hours: Str) -> Text {
+  List
+    .filled_by(count, at => {
+      part = "{name}{at + 1},{quantity}"
+      "{part},10,Saw,0.1\n{part},20,Lathe,0.1\n{part},30,Saw,0.1\n{part},40,Mill,{hours}\n"
+    })
+    .join("")
+}
+
+test "two copies share the work, if each has to take one of the large jobs" with scenarios {
+  stdout = """
+    3 machines and 32 parts in 2 cells
+    Cell  Parts  Machines
+       1     32  Lathe, Saw
+       2      0  Mill
+
+    Remaining transfers: 3,960 trips a year
+    Trips  From          To
+    3,960  Saw (cell 1)  Mill (cell 2)
+
+    Overloaded today
+    Machine  Hours  Capacity
+    Mill     3,960     2,000
+
+    Worthwhile duplicates (each assumes the ones before it)
+    1. Another Mill in cell 1 saves 1,980 trips a year, leaving 1,980.
+       Hours: 1,980 on the copy and 1,980 in cell 2, of 2,000 each.
+
+    Ruled out
+    Machine  For cell  Saves up to  But
+    Mill            1        1,980  the cell is full
+
+    """
+  routings = "{header}{milled("Plate", 2, 180, "1")}{milled("Pin", 30, 120, "1")}"
+  with_tool(() => {
+    expect run_command("--max-size 3 --spare 1 --brief", input: routings)
+      == CommandResult { stdout }
+  })
+}
+
+test "a copy leaves some work that saves trips, to have the hours for large jobs" with scenarios {
+  stdout = """
+    3 machines and 42 parts in 2 cells
+    Cell  Parts  Machines
+       1     20  Lathe, Saw
+       2     22  Mill
+
+    Remaining transfers: 2,000 trips a year
+    Trips  From          To
+    2,000  Saw (cell 1)  Mill (cell 2)
+
+    Overloaded today
+    Machine  Hours  Capacity
+    Mill     3,940     2,000
+
+    Worthwhile duplicates (each assumes the ones before it)
+    1. Another Mill in cell 1 saves 1,300 trips a year, leaving 700.
+       Hours: 2,000 on the copy and 1,940 in cell 2, of 2,000 each.
+
+    Ruled out
+    Machine  For cell  Saves up to  But
+    Mill            1          700  the cell is full
+
+    """
+  blocks = List.filled_by(22, at => "Block{at + 1},170,10,Mill,1\n").join("")
+  routings = "{header}{blocks}{milled("Pin", 20, 100, "0.1")}"
+  with_tool(() => {
+    expect run_command("--max-size 3 --spare 1 --brief", input: routings)
+      == CommandResult { stdout }
+  })
+}
