@@ -241,3 +241,62 @@ test "many small jobs don't hide the way to share a few large ones" {
   shop_floor = Floor(shop_of(5, 2000, parts), layout_of([0, 0, 0, 1, 1], 3))
   expect suggested(shop_floor).map(added => added.trips_saved) == [2 * 600 + 30 * 2]
 }
+
+// The advice for a machine with these jobs and this capacity, in the units of Hours. Each job saves
+// its trips on a copy in cell 1, and no other step is possible.
+fn advice_for(jobs: [knapsack.Item], capacity: Int) -> Advice {
+  parts = jobs.map(job => {
+    var part = part_through(u32(job.saving.abs()), [if job.saving < 0 { 2 } else { 1 }, 0])
+    (part.routing[0].load, part.routing[1].load) = (0, Hours.units(job.load))
+    part
+  })
+
+  workshop = shop_of(3, 0, parts)
+  var machines = copy workshop.machines
+  machines[0].capacity = Hours.units(capacity)
+  var shop_floor = Floor(with_machines(workshop, machines), layout_of([0, 1, 0], 2))
+  var advice = buy(edit shop_floor, 1)
+  advice.ruled_out.retain(opening => opening.machine == 0)
+  advice
+}
+
+// There are too many jobs to try every choice, and little to spare on either copy.
+test "a copy is found for many jobs of a few sizes, just if there is one" (seed: u32) {
+  var rng = random.new(seed), jobs: List<knapsack.Item> = [knapsack.Item { saving: 1, load: 0 }]
+  for (count, size) in [(rng.between(1, 30), rng.between(40, 90)), (22, rng.between(2, 50))] {
+    saving = rng.between(-2, 9)
+    for _ in 0..count {
+      jobs.push(knapsack.Item { saving, load: 2 * size + rng.below(20) / 19 })
+    }
+  }
+
+  total = jobs.sum(job => job.load)
+  capacity = total.ceil_div(2) + rng.below(20)
+  advice = advice_for(jobs, capacity)
+  if plain_duplicates.most_saved(jobs, total - capacity, capacity) is not none {
+    expect advice.suggestions.size == 1
+  } else {
+    all_alike = jobs.map(job => knapsack.Item { ..job, saving: 1 })
+    can_share = plain_duplicates.most_saved(all_alike, total - capacity, capacity) is not none
+    expect advice.suggestions.is_empty()
+    expect advice.ruled_out.map(opening => opening.obstacle)
+      == if can_share { [] } else { [:too_much_work] }
+  }
+}
+
+// The jobs are made by cutting up two machines' hours, so two copies can do them, however hard it
+// is to see how.
+test "a copy that exists is never denied, or passed over in silence" (seed: u32) {
+  var rng = random.new(seed), jobs = List<knapsack.Item>()
+  capacity = 1 << rng.between(8, 44)
+  for _ in 0..2 {
+    cuts = (List.filled_by(rng.below(30), _ => rng.below(capacity)) + [0, capacity]).sorted()
+    for at in 1..cuts.size {
+      jobs.push(knapsack.Item { saving: rng.between(1, 9), load: cuts[at] - cuts[at - 1] })
+    }
+  }
+
+  advice = advice_for(jobs, capacity)
+  expect not advice.suggestions.is_empty() or not advice.ruled_out.is_empty()
+  expect advice.ruled_out.all(opening => opening.obstacle != :too_much_work)
+}

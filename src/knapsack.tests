@@ -1,4 +1,5 @@
 import random
+import ./plain_duplicates { most_saved }
 
 fn items_of(pairs: [(Int, Int)]) -> List<Item> {
   pairs.map(((saving, load)) => Item { saving, load })
@@ -48,20 +49,6 @@ test "it saves as much as the best of all choices" (drawn: Drawn, floor: u8, roo
     expect Set.of(chosen).size == chosen.size
     expect least <= chosen.sum(position => items[position].load) <= most
   }
-}
-
-// The most that any choice saves, from a table of the best saving for each total load.
-fn most_saved(items: [Item], least: Int, most: Int) -> Int? {
-  var by_load: List<Int?> = List.filled(most + 1, none)
-  by_load[0] = 0
-  for item in items {
-    for load in reverse item.load..most + 1 {
-      without = by_load[load - item.load] else continue
-      by_load[load] = max(without + item.saving, by_load[load] else Int.min_value())
-    }
-  }
-
-  by_load[least..].filter_map(saving => saving).filter(saving => saving > 0).max()
 }
 
 // The search isn't sure to find the best choice among this many, so this is a benchmark of fixed

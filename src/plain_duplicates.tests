@@ -60,6 +60,20 @@ fn can_share(stops: [Stop], capacity: Hours) -> Bool {
   loads.any(load => max(load, total - load) <= capacity.units)
 }
 
+// The most that any choice saves, from a table of the best saving for each total load.
+pub fn most_saved(items: [knapsack.Item], least: Int, most: Int) -> Int? {
+  var by_load: List<Int?> = List.filled(most + 1, none)
+  by_load[0] = 0
+  for item in items {
+    for load in reverse item.load..most + 1 {
+      without = by_load[load - item.load] else continue
+      by_load[load] = max(without + item.saving, by_load[load] else Int.min_value())
+    }
+  }
+
+  by_load[least..].filter_map(saving => saving).filter(saving => saving > 0).max()
+}
+
 fn openings_among(shop_floor: Floor, stops: [List<Stop>]) -> List<Opening> {
   cells = shop_floor.cells
   is_full =
