@@ -19,13 +19,14 @@
 12. Making just the listed moves on today's floor gives the printed cells. Today's trips, and the change in them, are what I'd count by walking the routings.
 13. I'm refused a plan only if no layout meets my sizes, fixed machines and moves together.
 14. I'm not told to buy a machine when I could move my own and save as many trips.
+15. I'm told that two copies can't do a machine's work only if they can't.
 
 ## Other rules
 - A part belongs to the cell that does most of its operations. A tie goes to the one that it reaches first. A cell may have no parts of its own.
 - Arriving for the first operation and leaving after the last aren't trips.
 - A duplicate is worthwhile if it saves even one trip, since the planner gives no prices.
 - Each duplicate has to save trips by itself, so none are weighed in pairs. No step moves work to a copy that's already suggested. A duplicate has the capacity of its original.
-- A search that stops early doesn't say so, and the search for cells doesn't give up sooner to save time.
+- A search that stops early with a copy suggests it, and doesn't say that a better one may exist. The search for cells doesn't give up sooner to save time.
 - A duplicate takes whole visits from one existing copy: all of a part's pieces, and all of its consecutive operations there. It may take all of that copy's work.
 - An overloaded machine is duplicated only if the one copy ends its overload, so the copy may also take work that saves no trips. A machine whose visits can't be shared between two copies is never duplicated, and has too much work for any cell, full or not.
 - Each duplicate is chosen first. If moving that same machine to that cell, with all of its work, would save at least as many trips, the step is that move. No other move is looked for.
@@ -33,6 +34,7 @@
 - A machine isn't moved while it's overloaded, but may be once a copy has ended that. A copy is never moved.
 - Later steps and "Ruled out" see a moved machine in its new cell, where it can be duplicated or moved again. The place that it left is free, and a cell that's left empty closes. All that's printed above the steps is as it is before them.
 - "Ruled out" lists at most three copies that a full cell, too much work or rule 10 prevents, once the suggested steps are taken. They aren't suggestions.
+- A copy is ranked among those, as "the search gave up", if the search stopped early with no copy and can't tell whether there is one. If it can't even tell whether the machine's visits can be shared, that's the reason for any cell, full or not. A copy that `--duplicates` left no turn to look for isn't listed.
 - Hours are compared exactly, and printed loads are rounded up to a whole hour, or to the capacity if they fit it and that comes first.
 - The same data and options always give the same cells, moves and duplicates, whatever the order of the rows.
 - Names match in any case, and are shown as first spelled, looking in the list of machines, then today's floor, then the routings. They can't be blank or have control characters.

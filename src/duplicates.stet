@@ -11,7 +11,7 @@ import ./shop { Hours, Shop, is_listed }
 // A copy of a machine in another cell, and the trips that it would save if there were no limits.
 pub data Opening { machine: Size, cell: Size, potential: Int, obstacle: Obstacle? }
 
-pub type Obstacle = too_much_work | not_needed | cell_is_full
+pub type Obstacle = too_much_work | not_needed | cell_is_full | gave_up
 
 pub type Suggestion = buy(Duplicate) | move(Relocation)
 
@@ -137,9 +137,9 @@ pub fn suggest(edit shop_floor: Floor, max_count: Int, leeway: Leeway) -> Advice
   )
 
   var prospects = Prospects(shop_floor), suggestions = List<Suggestion>()
-  swamped = swamped_machines(shop_floor, prospects)
+  var findings = Findings { unshared: unshared_machines(shop_floor, prospects) }
   while suggestions.size < max_count
-      and best_proposal(shop_floor, prospects, swamped) is some(proposal) {
+      and best_proposal(shop_floor, prospects, edit findings) is some(proposal) {
     invariant suggestions.size <= max(max_count, 0)
     invariant savings_follow_on(suggestions, before, shop_floor)
     invariant shop_floor.cells.cell_of == cells_after(suggestions, before.cells.cell_of)
@@ -176,7 +176,8 @@ pub fn suggest(edit shop_floor: Floor, max_count: Int, leeway: Leeway) -> Advice
     prospects.count(shop_floor, parts, 1)
   }
 
-  Advice { suggestions, ruled_out: openings(shop_floor, prospects, swamped, true, ruled_out_count) }
+  ruled_out = openings(shop_floor, prospects, findings, true, ruled_out_count)
+  Advice { suggestions, ruled_out }
 }
 
 // Whether the machine can move to the cell, and would save as many trips as its best copy there.
@@ -192,18 +193,22 @@ fn can_move_instead(
   not prospects.loses_in(shop_floor, machine, cell) and shop_floor.can_move(machine, cell, leeway)
 }
 
-// The machines whose visits can't be shared between two copies. No duplicate changes that.
-fn swamped_machines(shop_floor: Floor, prospects: Prospects) -> Set<Size> {
-  machines = List.filled_by(shop_floor.workshop.machines.size, machine => Size(machine))
-  can_share = parallel.map(machines, machine => {
+// `unshared` says what keeps each of the shop's own machines from having a copy in any cell.
+// `unsettled` has the machine and the cell of each search for a copy that gave up.
+type Findings { unshared: List<Obstacle?>, unsettled: Set<(Size, Size)> = Set() }
+
+// Why each machine's visits aren't shared between two copies, if they can't be or no way was found.
+// No step changes that.
+fn unshared_machines(shop_floor: Floor, prospects: Prospects) -> List<Obstacle?> {
+  parallel.filled_by(shop_floor.workshop.machines.size, machine => {
     capacity = shop_floor.workshop.machines[machine].capacity.units
     overload = overload_of(shop_floor.workshop, machine)
-    if not 0 < overload <= capacity { return overload <= 0 }
+    if overload <= 0 { return none }
+    if overload > capacity { return Obstacle.too_much_work }
     loads = prospects.stops_at(shop_floor, machine, none).map(stop => stop.load)
-    knapsack.has_choice(loads, overload, capacity)
+    can_share = knapsack.has_choice(loads, overload, capacity) catch _ { return Obstacle.gave_up }
+    if can_share { none } else { Obstacle.too_much_work }
   })
-
-  Set.of(machines.filter(machine => not can_share[machine]))
 }
 
 // Lists up to `limit` of the openings that have an obstacle, or that don't, the most promising
@@ -211,7 +216,7 @@ fn swamped_machines(shop_floor: Floor, prospects: Prospects) -> Set<Size> {
 fn openings(
   shop_floor: Floor,
   prospects: Prospects,
-  swamped: Set<Size>,
+  findings: Findings,
   has_obstacle: Bool,
   limit: Size,
 ) -> List<Opening> {
@@ -221,16 +226,20 @@ fn openings(
 
   var found = Largest<Opening>(limit)
   for machine in 0..workshop.machines.size {
-    is_swamped = swamped.has(machine)
-    if is_swamped and not has_obstacle { continue }
+    everywhere = findings.unshared.get(machine) else none
+    if everywhere is not none and not has_obstacle { continue }
     for cell, potential in prospects.of_machine(machine) {
       if potential <= found.bar { continue }
-      obstacle: Obstacle? = if is_swamped {
-        :too_much_work
+      obstacle: Obstacle? = if everywhere is not none {
+        everywhere
       } else if is_needless(machine, cell, shop_floor, prospects) {
         :not_needed
       } else if room[cell] == 0 {
         :cell_is_full
+      } else if has_obstacle
+          and findings.unsettled.has((machine, cell))
+          and is_still_unsettled(machine, cell, shop_floor, prospects) {
+        :gave_up
       } else {
         none
       }
@@ -254,12 +263,19 @@ fn is_needless(machine: Size, cell: Size, shop_floor: Floor, prospects: Prospect
   shop_floor.has_hours_in(cell, machine, Hours.units(load))
 }
 
+// A search that gave up may have been for a copy that beats another, and on an earlier floor. This
+// one is for any copy that saves trips.
+fn is_still_unsettled(machine: Size, cell: Size, shop_floor: Floor, prospects: Prospects) -> Bool {
+  _ = proposal_for(machine, cell, shop_floor, prospects, 0) catch _ { return true }
+  false
+}
+
 // The first opening usually saves all that it promises, so more are only listed as they're needed.
-fn best_proposal(shop_floor: Floor, prospects: Prospects, swamped: Set<Size>) -> Proposal? {
+fn best_proposal(shop_floor: Floor, prospects: Prospects, edit findings: Findings) -> Proposal? {
   var best: Proposal? = none, best_saving = 0, tried: Size = 0
   var ceilings = Map<Size, List<Int>>()
   loop {
-    listed = openings(shop_floor, prospects, swamped, false, 16 * tried + 2)
+    listed = openings(shop_floor, prospects, findings, false, 16 * tried + 2)
     if listed.size == tried { return best }
     for opening in listed[tried..] {
       if opening.potential <= best_saving { return best }
@@ -270,7 +286,12 @@ fn best_proposal(shop_floor: Floor, prospects: Prospects, swamped: Set<Size>) ->
         if by_cell[cell] <= best_saving { continue }
       }
 
-      (best, best_saving) = proposal_for(opening, shop_floor, prospects, best_saving) else continue
+      found = proposal_for(machine, cell, shop_floor, prospects, best_saving) catch _ {
+        findings.unsettled.add((machine, cell))
+        continue
+      }
+
+      (best, best_saving) = found else continue
     }
 
     tried = listed.size
@@ -316,12 +337,12 @@ fn ceilings_for(machine: Size, shop_floor: Floor, prospects: Prospects) -> List<
 
 // The best work for a copy to take, and what that saves, if it's more than `to_beat`.
 fn proposal_for(
-  opening: Opening,
+  machine: Size,
+  cell: Size,
   shop_floor: Floor,
   prospects: Prospects,
   to_beat: Int,
 ) -> (Proposal, Int)? {
-  Opening { machine, cell, .. } = opening
   capacity = shop_floor.workshop.machines[machine].capacity.units
   overload = overload_of(shop_floor.workshop, machine)
 

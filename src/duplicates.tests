@@ -219,8 +219,7 @@ test "no copy of an overloaded machine saves more than its ceiling" (seed: u32, 
   for machine in 0..6 {
     if overload_of(shop_floor.workshop, machine) <= 0 { continue }
     for cell, ceiling in ceilings_for(machine, shop_floor, prospects) {
-      opening = Opening { machine, cell, potential: 0, obstacle: none }
-      if proposal_for(opening, shop_floor, prospects, -1000) is some((_, saving)) {
+      if proposal_for(machine, cell, shop_floor, prospects, -1000) is some((_, saving)) {
         expect saving <= ceiling
       }
     }
@@ -299,4 +298,32 @@ test "a copy that exists is never denied, or passed over in silence" (seed: u32)
   advice = advice_for(jobs, capacity)
   expect not advice.suggestions.is_empty() or not advice.ruled_out.is_empty()
   expect advice.ruled_out.all(opening => opening.obstacle != :too_much_work)
+}
+
+test "a copy is listed if its work can be shared, but the search for one that saves gives up" {
+  // The heaviest jobs just fill one copy, but those that save most are a mix of all sizes.
+  var rng = random.new(1), loads = List<Int>()
+  for _ in 0..20 {
+    (load, part) = (rng.between(3 << 40, 4 << 40), rng.between(1 << 40, 2 << 40))
+    loads.extend([load, part, load - part])
+  }
+
+  jobs = loads.map(load => knapsack.Item { saving: 1 + load % 9, load })
+  advice = advice_for(jobs, loads.sum() / 2)
+  expect advice.suggestions.is_empty()
+  expect advice.ruled_out.map(opening => (opening.cell, opening.obstacle)) == [(1, :gave_up)]
+}
+
+test "a copy isn't listed just because the search gave up on beating another" {
+  // Machine 0 saves as much in either cell. Its loads are even and its capacity is odd, so the
+  // search can't tell that the first copy is the best.
+  var rng = random.new(1)
+  parts = List.filled_by(60, _ => part_through(u32(2 * rng.between(1 << 20, 1 << 21)), [1, 0, 2]))
+  workshop = shop_of(4, (parts.sum(part => Int(part.quantity)) * 2 / 3) | 1, parts)
+  var shop_floor = Floor(workshop, layout_of([0, 1, 2, 0], 2))
+  var findings = Findings { unshared: [] }
+  prospects = Prospects(shop_floor)
+  expect best_proposal(shop_floor, prospects, edit findings)?.cell == 1
+  expect findings.unsettled.keys() == [(0, 2)]
+  expect openings(shop_floor, prospects, findings, true, 9).all(opening => opening.machine != 0)
 }

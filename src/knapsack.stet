@@ -4,6 +4,9 @@
 // A saving may be negative, since an item that costs trips may be needed to reach the floor.
 pub data Item { saving: Int, load: Int } where load >= 0
 
+// The search stopped early with no choice, so there may or may not be one.
+pub data GaveUp {}
+
 // That's enough to try every choice among 19 items, and bounds usually settle far more. After that
 // many steps, the best choice so far stands.
 const max_steps = 1 << 20
@@ -14,7 +17,7 @@ const heavy_count = 8
 const few_steps = max_steps >> heavy_count
 
 // Returns the positions of the items that save most, with a total load from `least` to `most`. It's
-// none if no such choice was found that saves more than `to_beat`.
+// none if no such choice saves more than `to_beat`. It fails with GaveUp if it can't tell.
 pub fn choose(items: [Item], least: Int, most: Int, to_beat: Int) -> List<Size>? {
   require most >= 0
 
@@ -56,21 +59,23 @@ pub fn search_for(items: [Item], least: Int, most: Int, to_beat: Int) -> List<Si
   order.sort_with((a, b) => saves_more_per_load(items[a], items[b]))
   var best = Best { saving: to_beat }
   whole = Ranked(items, order, least, most)
-  if not whole.search([], few_steps, edit best) and not whole.search_by_heaviest(edit best) {
-    _ = whole.search([], max_steps, edit best)
-  }
-
+  is_settled = whole.search([], few_steps, edit best)
+    or whole.search_by_heaviest(edit best)
+    or whole.search([], max_steps, edit best)
+  if not is_settled and best.positions is none { fail GaveUp {} }
   (try best.positions).sorted()
 }
 
-// Whether a choice was found that has a total load from `least` to `most`, whatever it saves.
+// Whether any choice has a total load from `least` to `most`, whatever it saves. It fails with
+// GaveUp if it can't tell.
 pub fn has_choice(loads: [Int], least: Int, most: Int) -> Bool {
   require most >= 0
 
   items = loads.map(load => Item { saving: 0, load })
   var order = List.filled_by(items.size, at => Size(at)), best = Best { saving: -1 }
   order.sort_by_int(position => -loads[position])
-  _ = Ranked(items, order, least, most).search([], max_steps, edit best)
+  is_settled = Ranked(items, order, least, most).search([], max_steps, edit best)
+  if not is_settled and best.positions is none { fail GaveUp {} }
   best.positions is not none
 }
 

@@ -1,4 +1,5 @@
 // These tests run the real main on a simulated machine.
+import random
 import server/scenarios { CommandResult, run_command, start_command, write_file }
 
 const header = "part,quantity,operation,machine,hours\n"
@@ -769,5 +770,29 @@ test "a copy leaves some work that saves trips, to have the hours for large jobs
   with_tool(() => {
     expect run_command("--max-size 3 --spare 1 --brief", input: routings)
       == CommandResult { stdout }
+  })
+}
+
+test "a copy that the search gave up on is ranked among those that are ruled out" with scenarios {
+  // The Mill has just twice its hours, in jobs that are all different to the ninth place.
+  var rng = random.new(1), routings = "{header}Rib,70,1,Drill,1\nRib,70,2,Saw,0\n"
+  routings.add("Rod,5,1,Hone,1\nRod,5,2,Saw,0\n")
+  for at in 0..20 {
+    (a, b) = (rng.between(1, 99_000_000_000), rng.between(1, 99_000_000_000))
+    for job, units in [a, b, 200_000_000_000 - a - b] {
+      routings.add("P{at}-{job},1,1,Saw,0\nP{at}-{job},1,2,Mill,{Hours.units(units)}\n")
+    }
+  }
+
+  with_tool(() => {
+    write_file("today.csv", "machine,cell\nSaw,1\nMill,2\nDrill,3\nHone,4\n")
+    printed = run_command("--today today.csv --max-size 1 --brief", input: routings).stdout
+    expect printed.cut_text("Ruled out\n").1 == """
+      Machine  For cell  Saves up to  But
+      Drill           1           70  the cell is full
+      Saw             3           70  the cell is full
+      Mill            1           60  the search gave up
+
+      """
   })
 }

@@ -207,9 +207,10 @@ table reason_for(obstacle: Obstacle) -> Str {
   :too_much_work => "two copies can't do all of its work"
   :not_needed    => "the one that's there has the hours"
   :cell_is_full  => "the cell is full"
+  :gave_up       => "the search gave up"
 }
 
-// The copies that would save most if a limit weren't in the way, or none if there are none.
+// The copies that would save most if nothing were in the way, or none if there are none.
 pub fn ruled_out_section(after: Floor, numbers: [Size], openings: [Opening]) -> Text? {
   var rows: List<List<Text>> = [["Machine", "For cell", "Saves up to", "But"]]
   for opening in openings {
