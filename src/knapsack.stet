@@ -62,7 +62,7 @@ pub fn search_for(items: [Item], least: Int, most: Int, to_beat: Int) -> List<Si
   is_settled = whole.search([], few_steps, edit best)
     or whole.search_by_heaviest(edit best)
     or whole.search([], max_steps, edit best)
-  if not is_settled and best.positions is none { fail GaveUp {} }
+  if not is_settled and best.positions is none { return whole.search_by_totals(to_beat) }
   (try best.positions).sorted()
 }
 
@@ -74,9 +74,9 @@ pub fn has_choice(loads: [Int], least: Int, most: Int) -> Bool {
   items = loads.map(load => Item { saving: 0, load })
   var order = List.filled_by(items.size, at => Size(at)), best = Best { saving: -1 }
   order.sort_by_int(position => -loads[position])
-  is_settled = Ranked(items, order, least, most).search([], max_steps, edit best)
-  if not is_settled and best.positions is none { fail GaveUp {} }
-  best.positions is not none
+  whole = Ranked(items, order, least, most)
+  is_settled = whole.search([], max_steps, edit best)
+  best.positions is not none or (not is_settled and whole.search_by_totals(-1) is not none)
 }
 
 // The best choice so far, if any, and what another has to beat.
@@ -187,4 +187,61 @@ fn Ranked.search_by_heaviest(self, edit best: Best) -> Bool {
   }
 
   is_settled
+}
+
+// Choices with the same totals are as good as each other, so this lists just the totals, an item at
+// a time. It's exact, and many jobs of one size don't slow it. It gives up if the totals are too
+// many.
+fn Ranked.search_by_totals(self, to_beat: Int) -> List<Size>? {
+  var rows: List<List<Item>> = [[Item { saving: 0, load: 0 }]]
+  for at in 0..@items.size {
+    rows.push(@totals_with(at, rows[at], to_beat))
+    if rows[at + 1].size > max_steps / @items.size { fail GaveUp {} }
+  }
+
+  var total = try rows[@items.size].max_by(found => found.saving), chosen = List<Size>()
+  for at, item in reverse @items {
+    if rows[at].has(total) { continue }
+    chosen.push(@positions[at])
+    total = Item { saving: total.saving - item.saving, load: total.load - item.load }
+  }
+
+  chosen.sorted()
+}
+
+// The totals that are worth keeping, with or without the item at `at`. Both lists are in order of
+// load.
+fn Ranked.totals_with(self, at: Size, totals: [Item], to_beat: Int) -> List<Item> {
+  item = @items[at]
+  var both = copy totals, kept = List<Item>()
+  for total in totals {
+    both.push(Item { saving: total.saving + item.saving, load: total.load + item.load })
+  }
+
+  both.sort_by_int(total => total.load)
+  for total in both {
+    Item { saving, load } = total
+    if load > @most { break }
+    is_answer = load >= @least and saving > to_beat
+    if not is_answer and not @is_promising(at + 1, saving, load, to_beat) { continue }
+    if kept.last() is some(last) and last.load == load {
+      if last.saving >= saving { continue }
+      _ = kept.pop()
+    }
+
+    while kept.last_items(2) is [lighter, between] and @is_covered(between, lighter, total) {
+      _ = kept.pop()
+    }
+
+    kept.push(total)
+  }
+
+  kept
+}
+
+// If two totals are no further apart than the floor and the ceiling, whatever completes one that's
+// between them also completes one of the two. So that one is needless, unless it saves more.
+fn Ranked.is_covered(self, between: Item, lighter: Item, heavier: Item) -> Bool {
+  heavier.load - lighter.load <= @most - max(@least, 0)
+    and between.saving <= min(lighter.saving, heavier.saving)
 }

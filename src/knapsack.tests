@@ -66,3 +66,39 @@ test "a few heavy items among many light ones are shared in the best way" {
   expect choose(items, total - most, most, 0).map(chosen => chosen.sum(at => items[at].saving))
     == most_saved(items, total - most, most)
 }
+
+test "a search by totals finds the best choice, with any room between floor and ceiling" (
+  seed: u32,
+) {
+  var rng = random.new(seed)
+  (top_saving, top_load) = (rng.between(1, 20), rng.between(1, 60))
+  items = List
+    .filled_by(1 + rng.below(30), _ => {
+      Item { saving: rng.between(-top_saving / 2, top_saving), load: rng.below(top_load) }
+    })
+    .filter(item => item.saving > 0 or item.load > 0)
+
+  least = 1 + rng.below(1 + items.sum(item => item.load))
+  (most, to_beat) = (least + rng.below(top_load), rng.below(2 * top_saving))
+  var order = List.filled_by(items.size, at => Size(at))
+  order.sort_with((a, b) => saves_more_per_load(items[a], items[b]))
+  found = Ranked(items, order, least, most).search_by_totals(to_beat)
+  best = most_saved(items, least, most) else 0
+  if found is some(chosen) {
+    expect Set.of(chosen).size == chosen.size and least <= chosen.sum(at => items[at].load) <= most
+    expect chosen.sum(at => items[at].saving) == best > to_beat
+  } else {
+    expect best <= to_beat
+  }
+}
+
+test "jobs of about one size are settled, though no two are the same" {
+  var rng = random.new(each(0..3))
+  about = List.filled_by(41, _ => 100_000_000 + rng.below(100_000))
+  capacity = 2_080_000_000
+  expect not has_choice(about, about.sum() - capacity, capacity)
+
+  // Each side has to take one of the two large ones.
+  mixed = about[..30] + [150_000_000, 150_000_001]
+  expect has_choice(mixed, mixed.sum() - 1_660_000_000, 1_660_000_000)
+}
