@@ -796,3 +796,90 @@ test "a copy that the search gave up on is ranked among those that are ruled out
       """
   })
 }
+
+const drilled_parts = """
+  part,quantity,operation,machine,hours
+  Pin,1000,10,Drill,0.1
+  Pin,1000,20,Mill,0.1
+  Plug,100,10,Drill,0.1
+  Plug,100,20,Hone,0.1
+
+  """
+
+test "moving another machine takes the place of a purchase that saves no more" with scenarios {
+  stdout = """
+    3 machines and 2 parts in 2 cells
+    Cell  Parts  Machines
+       1      2  Drill, Mill
+       2      0  Hone
+
+    Remaining transfers: 100 trips a year
+    Trips  From            To
+      100  Drill (cell 1)  Hone (cell 2)
+
+    Worthwhile duplicates (each assumes the ones before it)
+    1. Moving Hone from cell 2 to cell 1 saves 100 trips a year, leaving 0.
+
+    """
+  with_tool(() => {
+    expect run_command("--max-size 3 --spare 1 --brief", input: drilled_parts)
+      == CommandResult { stdout }
+  })
+}
+
+test "of two moves that save as much, the first by name takes the last place" with scenarios {
+  stdout = """
+    4 machines and 3 parts in 3 cells
+    Cell  Parts  Machines
+      10      3  Drill, Mill
+      20      0  Wash
+      30      0  Hone
+
+    Transfers today: 200 trips a year
+    Machines to move: none
+
+    Remaining transfers: 200 trips a year
+    Trips  From             To
+      100  Drill (cell 10)  Hone (cell 30)
+      100  Drill (cell 10)  Wash (cell 20)
+
+    Worthwhile duplicates (each assumes the ones before it)
+    1. Moving Hone from cell 30 to cell 10 saves 100 trips a year, leaving 100.
+    2. Another Drill in cell 20 saves 100 trips a year, leaving 0.
+       Hours: 10 on the copy and 110 in cell 10, of 2,000 each.
+
+    """
+  routings = "{drilled_parts}Rod,100,10,Drill,0.1\nRod,100,20,Wash,0.1\n"
+  with_tool(() => {
+    write_file("today.csv", "machine,cell\nDrill,10\nMill,10\nWash,20\nHone,30\n")
+    expect run_command("--today today.csv --max-size 3 --spare 1 --brief", input: routings)
+      == CommandResult { stdout }
+  })
+}
+
+test "the purchase stays if the other machine is fixed" with scenarios {
+  stdout = """
+    3 machines and 2 parts in 2 cells
+    Cell  Parts  Machines
+      10      2  Drill, Mill
+      20      0  Hone
+
+    Transfers today: 100 trips a year
+    Machines to move: none
+
+    Remaining transfers: 100 trips a year
+    Trips  From             To
+      100  Drill (cell 10)  Hone (cell 20)
+
+    Worthwhile duplicates (each assumes the ones before it)
+    1. Another Drill in cell 20 saves 100 trips a year, leaving 0.
+       Hours: 10 on the copy and 100 in cell 10, of 2,000 each.
+
+    """
+  floor = "machine,cell,Fixed asset,fixed\nDrill,10,A17,\nMill,10,A18,\nHone,20,A19,yes\n"
+  with_tool(() => {
+    write_file("today.csv", floor)
+    expect run_command("--today today.csv --max-size 3 --spare 1 --brief", input: drilled_parts)
+      == CommandResult { stdout }
+  })
+}
