@@ -158,9 +158,12 @@ fn expect_plain_advice(take shop_floor: Floor, leeway: Leeway) {
     proposal = plain_duplicates.best_proposal(plain_floor) else panic("a step needs a duplicate")
     var if_bought = copy plain_floor
     added = if_bought.add_duplicate(proposal)
-    if plain_duplicates.trips_if_moved(plain_floor, proposal, own_count, leeway) is some(left)
-        and left <= added.trips_left {
-      expect step == :move(plain_floor.move_machine(proposal.machine, proposal.cell, leeway))
+    as_good = plain_duplicates.allowed_moves(plain_floor, own_count, leeway)
+      .filter(move => move.0 <= added.trips_left)
+    its_own = as_good.filter(move => move.1 == proposal.machine and move.2 == proposal.cell)
+    ends_overload = plain_floor.workshop.loads[proposal.machine] > added.capacity
+    if not ends_overload and (its_own.min() else as_good.min()) is some((_, machine, cell)) {
+      expect step == :move(plain_floor.move_machine(machine, cell, leeway))
     } else {
       expect step == :buy(added)
       plain_floor = if_bought
@@ -211,6 +214,20 @@ test "a move is seen by the parts on every page, and a loss on any page prevents
   drawn = parts_of(random_shop(each(0..2), 4, 500, 9))
   workshop = shop_of(5, 9999, drawn + [part_through(1, each([4], [0, 4], [1, 4], [2, 4], [3, 4]))])
   expect_plain_advice(Floor(workshop, layout_of([0, 1, 2, 3, each(0..4)], 3)), Leeway {})
+}
+
+// Short routings and small quantities make for ties, and for moves into a copy's cell.
+test "nothing is bought if any allowed move saves as much, unless it ends an overload" (seed: u32) {
+  var rng = random.new(seed)
+  for _ in 0..20 {
+    parts = List.filled_by(2 + rng.below(8), _ => {
+      machines = List.filled_by(2 + rng.below(3), _ => Size(rng.below(6)))
+      part_through(u32(1 + rng.below(3)), machines)
+    })
+
+    cells = layout_of([0, 0, 1, 2, 2, 3], 3 + rng.below(4))
+    expect_plain_advice(Floor(shop_of(6, 4 + rng.below(20), parts), cells), Leeway {})
+  }
 }
 
 test "no copy of an overloaded machine saves more than its ceiling" (seed: u32, parts: u8) {

@@ -147,21 +147,29 @@ pub fn best_proposal(shop_floor: Floor) -> Proposal? {
   best
 }
 
-// The trips that are left if the proposal's machine moves to its cell. It's none if the machine is
-// a copy or is overloaded, or if that breaks one of the planner's limits.
-pub fn trips_if_moved(
+// Every allowed move, as the trips that it leaves, its machine and its cell.
+pub fn allowed_moves(
   shop_floor: Floor,
-  proposal: Proposal,
   own_count: Size,
   leeway: Leeway,
-) -> Int? {
-  (workshop, limits, machine) = (shop_floor.workshop, shop_floor.cells.limits, proposal.machine)
-  if machine >= own_count or workshop.loads[machine] > workshop.machines[machine].capacity {
-    return none
+) -> List<(Int, Size, Size)> {
+  var moves = List<(Int, Size, Size)>()
+  for machine in 0..own_count {
+    for cell in 0..shop_floor.cells.cell_count {
+      moves.push((trips_if_moved(shop_floor, machine, cell, leeway) else continue, machine, cell))
+    }
   }
 
+  moves
+}
+
+// It's none if the machine is overloaded, or if the move breaks one of the planner's limits.
+fn trips_if_moved(shop_floor: Floor, machine: Size, to: Size, leeway: Leeway) -> Int? {
+  (workshop, limits) = (shop_floor.workshop, shop_floor.cells.limits)
+  if workshop.loads[machine] > workshop.machines[machine].capacity { return none }
+
   var cell_of = copy shop_floor.cells.cell_of
-  cell_of[machine] = proposal.cell
+  cell_of[machine] = to
   for cell in cell_of {
     if not limits.least <= cell_of.count(other => other == cell) <= limits.most { return none }
   }

@@ -130,13 +130,21 @@ def audit_steps(shop, lines, cell_of, least, most, capacity, is_allowed=lambda c
     def trips_if_moved(machine, cell):
         """It's None if the machine mustn't move there."""
         moved = {**cell_of, machine: cell}
-        if machine in own and hours(shop)[machine] <= capacity:
+        if machine in own and loads[machine] <= capacity:
             if fits(moved, least, most) and is_allowed(moved):
                 return trips(shop, moved)
 
+    def moves_that_might_save(count):
+        """A move saves at most the trips between its machine and its new cell."""
+        between = Counter()
+        for (source, target), pieces in walk(shop, cell_of).items():
+            between[source, cell_of[target]] += pieces
+            between[target, cell_of[source]] += pieces
+        return [move for move, pieces in between.items() if pieces >= count]
+
     steps = re.split(r"\n\d+\. ", "\n".join(lines))[1:]
     for rank, text in enumerate(steps):
-        before = trips(shop, cell_of)
+        before, loads = trips(shop, cell_of), hours(shop)
         if text.startswith("Moving"):
             machine = text.split()[1]
             home, cell, saved, left = numbers(text)
@@ -148,8 +156,10 @@ def audit_steps(shop, lines, cell_of, least, most, capacity, is_allowed=lambda c
             found = re.findall(r"Move (\w+), operation (\d+)", text)
             listed = [(part, int(at)) for part, at in found]
             [original] = {shop[part][1][at][0] for part, at in listed}
-            if_moved = trips_if_moved(original, cell)
-            assert if_moved is None or if_moved > left, text
+            if loads[original] <= capacity:
+                for move in moves_that_might_save(saved):
+                    if_moved = trips_if_moved(*move)
+                    assert if_moved is None or if_moved > left, (text, move)
 
             cell_of[rank] = cell
             for part, at in listed:
