@@ -18,7 +18,7 @@
 11. A fixed machine never moves, and no more machines move than I allowed, counting the suggested steps.
 12. Making just the listed moves on today's floor gives the printed cells. Today's trips, and the change in them, are what I'd count by walking the routings.
 13. I'm refused a plan only if no layout meets my sizes, fixed machines and moves together.
-14. I'm not told to buy a machine when I could move my own and save as many trips.
+14. Unless it ends an overload, no step buys a machine when one allowed move would then save as many trips.
 15. I'm told that two copies can't do a machine's work only if they can't.
 
 ## Other rules
@@ -29,7 +29,7 @@
 - A search that stops early with a copy suggests it, and doesn't say that a better one may exist. The search for cells doesn't give up sooner to save time.
 - A duplicate takes whole visits from one existing copy: all of a part's pieces, and all of its consecutive operations there. It may take all of that copy's work.
 - An overloaded machine is duplicated only if the one copy ends its overload, so the copy may also take work that saves no trips. A machine whose visits can't be shared between two copies is never duplicated, and has too much work for any cell, full or not.
-- Each duplicate is chosen first. If moving that same machine to that cell, with all of its work, would save at least as many trips, the step is that move. No other move is looked for.
+- Each duplicate is chosen first. If moving that same machine to that cell, with all of its work, would save at least as many trips, the step is that move. Otherwise, unless the copy ends an overload, it's any allowed move that saves at least as many: the one that saves most, then the first by name, then the one to the lowest cell number. If there's no duplicate to suggest, no move is looked for.
 - A move is one line, even without `--brief`. It's numbered with the duplicates, counts toward `--duplicates`, and may take a `--spare` place.
 - A machine isn't moved while it's overloaded, but may be once a copy has ended that. A copy is never moved.
 - Later steps and "Ruled out" see a moved machine in its new cell, where it can be duplicated or moved again. The place that it left is free, and a cell that's left empty closes. All that's printed above the steps is as it is before them.

@@ -1,4 +1,4 @@
-// Finds the duplicate machines that save the most trips, and moves a machine instead if that does
+// Finds the duplicate machines that save the most trips, and moves any machine instead if that does
 // as well.
 import parallel
 import ./floor { Duplicate, Floor, Proposal, Relocation }
@@ -153,12 +153,11 @@ pub fn suggest(edit shop_floor: Floor, max_count: Int, leeway: Leeway) -> Advice
       shop_floor.workshop,
     )
 
-    Proposal { machine, cell, .. } = proposal
-    if can_move_instead(machine, cell, shop_floor, prospects, leeway) {
+    if move_instead(proposal, shop_floor, prospects, leeway) is some((machine, cell)) {
       parts = prospects.parts_at(machine)
       prospects.count(shop_floor, parts, -1)
       suggestions.push(:move(shop_floor.move_machine(machine, cell, leeway) catch _ {
-        panic("the machine can move, and that saves what its copy would")
+        panic("the machine can move, and that saves at least what a copy would")
       }))
 
       prospects.count(shop_floor, parts, 1)
@@ -168,7 +167,7 @@ pub fn suggest(edit shop_floor: Floor, max_count: Int, leeway: Leeway) -> Advice
     var parts = proposal.visits.map(visit => visit.part)
     parts.dedup()
     prospects.count(shop_floor, parts, -1)
-    prospects.add_copy(machine)
+    prospects.add_copy(proposal.machine)
     suggestions.push(:buy(shop_floor.add_duplicate(proposal) catch _ {
       panic("the search only proposes a duplicate that saves trips, fits and is needed")
     }))
@@ -180,17 +179,37 @@ pub fn suggest(edit shop_floor: Floor, max_count: Int, leeway: Leeway) -> Advice
   Advice { suggestions, ruled_out }
 }
 
-// Whether the machine can move to the cell, and would save as many trips as its best copy there.
-// One that can move isn't overloaded, so that copy takes every stop that gains. A move takes the
-// others too, and so does as well just if none of them loses.
-fn can_move_instead(
-  machine: Size,
-  cell: Size,
+// The machine to move in place of this purchase, and its new cell, if an allowed move saves at
+// least as many trips. Taking the machine itself to its copy's cell comes first. Otherwise it's the
+// move that saves most, and a tie goes to the first machine and then the first cell.
+fn move_instead(
+  purchase: Proposal,
   shop_floor: Floor,
   prospects: Prospects,
   leeway: Leeway,
-) -> Bool {
-  not prospects.loses_in(shop_floor, machine, cell) and shop_floor.can_move(machine, cell, leeway)
+) -> (Size, Size)? {
+  if overload_of(shop_floor.workshop, purchase.machine) > 0 { return none }
+
+  // With no overload to end, a copy saves all of its potential.
+  var least = prospects.of_machine(purchase.machine)[purchase.cell]
+  if shop_floor.can_move(purchase.machine, purchase.cell, leeway)
+      and prospects.saving_if_moved(shop_floor, purchase.machine, purchase.cell, least)
+        is not none {
+    return (purchase.machine, purchase.cell)
+  }
+
+  room = shop_floor.cells.free_places()
+  var best: (Size, Size)? = none
+  for machine in 0..shop_floor.own_count {
+    for cell, potential in prospects.of_machine(machine) {
+      if potential < least or room[cell] == 0 { continue }
+      if not shop_floor.can_move(machine, cell, leeway) { continue }
+      saving = prospects.saving_if_moved(shop_floor, machine, cell, least) else continue
+      (best, least) = ((machine, cell), saving + 1)
+    }
+  }
+
+  best
 }
 
 // `unshared` says what keeps each of the shop's own machines from having a copy in any cell.
@@ -220,12 +239,9 @@ fn openings(
   has_obstacle: Bool,
   limit: Size,
 ) -> List<Opening> {
-  (workshop, cells) = (shop_floor.workshop, shop_floor.cells)
-  var room = List.filled(cells.cell_count, cells.limits.most)
-  for cell in cells.cell_of { room[cell] -= 1 }
-
+  room = shop_floor.cells.free_places()
   var found = Largest<Opening>(limit)
-  for machine in 0..workshop.machines.size {
+  for machine in 0..shop_floor.workshop.machines.size {
     everywhere = findings.unshared.get(machine) else none
     if everywhere is not none and not has_obstacle { continue }
     for cell, potential in prospects.of_machine(machine) {

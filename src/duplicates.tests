@@ -4,7 +4,7 @@ import ./plain_duplicates
 import ./samples {
   all_fixed, hours, layout_of, part_through, parts_of, random_shop, shop_of, with_machines,
 }
-import ./shop { Part }
+import ./shop { Part, Visit }
 import ./today { Place }
 import ./transfers { total_trips }
 
@@ -228,6 +228,19 @@ test "nothing is bought if any allowed move saves as much, unless it ends an ove
     cells = layout_of([0, 0, 1, 2, 2, 3], 3 + rng.below(4))
     expect_plain_advice(Floor(shop_of(6, 4 + rng.below(20), parts), cells), Leeway {})
   }
+}
+
+test "the move that saves most comes first, even if it joins the machine's own copy" {
+  // Machine 3 has a copy in cell 2 already, so the best purchase is the one that saves a trip.
+  parts = [part_through(20, [2, 3, 2]), part_through(5, [2, 3, 2]), part_through(1, [0, 1])]
+  var shop_floor = Floor(shop_of(6, 99, parts), layout_of([0, 1, 2, 3, 3, 3], 3))
+  visits: List<Visit> = [Visit { part: 0, first: 1, end: 2 }]
+  _ = shop_floor.add_duplicate(Proposal { machine: 3, cell: 2, visits })
+
+  var leeway = Leeway { ..all_fixed(layout_of([0, 1, 2, 3, 3, 3], 3)), max_moves: 1 }
+  (leeway.places[1].is_fixed, leeway.places[3].is_fixed) = (false, false)
+  expect suggest(edit shop_floor, 1, leeway).suggestions
+    is [:move(Relocation { machine: 3, to: 2, trips_saved: 10, .. })]
 }
 
 test "no copy of an overloaded machine saves more than its ceiling" (seed: u32, parts: u8) {

@@ -142,8 +142,12 @@ pub type Relocation {
 pub fn Floor.can_move(self, machine: Size, to: Size, leeway: Leeway) -> Bool {
   if machine >= @own_count { return false }
   if @workshop.loads[machine] > @workshop.machines[machine].capacity { return false }
-  cells = @cells.with_machine_in(machine, to) else return false
-  leeway.allows(cells.cell_of)
+
+  // Many moves may be weighed for a step, so only the two cells that change are counted.
+  var cell_of = copy @cells.cell_of
+  from = replace(edit cell_of[machine], to)
+  [from, to].all(cell => @cells.limits.misfit(cell_of.count(other => other == cell)) == 0)
+    and leeway.allows(cell_of)
 }
 
 // Any part may be affected, so they're all walked again.

@@ -100,6 +100,13 @@ pub fn Layout.with_room_for(self, extra: Size) -> Layout {
   Layout { ..self, limits: Limits { least: @limits.least, most: @limits.most + extra } }
 }
 
+// How many more machines each cell may have.
+pub fn Layout.free_places(self) -> List<Int> {
+  var room = List.filled(@cell_count, @limits.most)
+  for cell in @cell_of { room[cell] -= 1 }
+  room
+}
+
 pub fn Layout.numbers_from_one(self) -> List<Size> {
   List.filled_by(@cell_count, cell => Size(cell + 1))
 }

@@ -674,7 +674,11 @@ test "a step moves no fixed machine, and no more than --moves allows" with scena
     expect steps_from(apart, two_pairs, "{sizes} --moves 2") == [hone_moves, drill_moves]
     expect steps_from(apart, two_pairs, "{sizes} --moves 1") == [hone_moves, drill_is_bought]
     expect steps_from(apart, two_pairs, "{sizes} --moves 0") == [hone_is_bought, drill_is_bought]
-    expect steps_from(apart.replace("Hone,1,", "Hone,1,yes"), two_pairs, sizes)
+
+    hone_fixed = apart.replace("Hone,1,", "Hone,1,yes")
+    expect steps_from(hone_fixed, two_pairs, sizes)
+      == ["1. Moving Lathe from cell 2 to cell 1 saves 9 trips a year, leaving 5.", drill_moves]
+    expect steps_from(hone_fixed.replace("Lathe,2,", "Lathe,2,yes"), two_pairs, sizes)
       == [hone_is_bought, drill_moves]
   })
 }

@@ -136,13 +136,20 @@ pub fn Prospects.stops_at(self, shop_floor: Floor, machine: Size, partners: [Siz
   by_page.flatten()
 }
 
-// Whether any of a machine's stops would have more trips in this cell. Only one that's next to
-// another machine of its own cell can, and the first of those usually does.
-pub fn Prospects.loses_in(self, shop_floor: Floor, machine: Size, cell: Size) -> Bool {
+// What moving a machine to this cell would save, or none if that's below `least`. It's the
+// potential there, less what the other stops lose. Only one that's next to another machine of its
+// own cell can lose, and the first of those usually settles it.
+pub fn Prospects.saving_if_moved(
+  self,
+  shop_floor: Floor,
+  machine: Size,
+  cell: Size,
+  least: Int,
+) -> Int? {
   cells = shop_floor.cells
   home = cells.cell_of[machine]
   neighbors = cells.machines_in(home).filter(other => other != machine)
-  var stops = List<Stop>()
+  var saving = @of_machine(machine)[cell], stops = List<Stop>()
   for page in @pages {
     for at, masks in page.users {
       var word: u64 = 0
@@ -154,13 +161,14 @@ pub fn Prospects.loses_in(self, shop_floor: Floor, machine: Size, cell: Size) ->
         position = page.first + 64 * at + word.trailing_zeros()
         stops.clear()
         add_stops(edit stops, shop_floor.workshop, position, machine, cells.cell_of, @cell_count)
-        if stops.any(stop => stop.saving(home, cell) < 0) { return true }
+        saving += stops.sum(stop => min(stop.saving(home, cell), 0))
+        if saving < least { return none }
         word &= word -% 1
       }
     }
   }
 
-  false
+  if saving < least { none } else { saving }
 }
 
 // The parts that visit a machine or one like it.
