@@ -887,3 +887,13 @@ test "the purchase stays if the other machine is fixed" with scenarios {
       == CommandResult { stdout }
   })
 }
+
+test "a heading that's nearly `fixed` is refused, and quoted" with scenarios {
+  heading = each("Fixed?", "Is fixed", "fixed\u{a0}")
+  routings = "{header}Pin,1000,10,Saw,0.1\nPin,1000,20,Lathe,0.1\nPin,1000,30,Furnace,0.1\n"
+  with_tool(() => {
+    write_file("today.csv", "machine,cell,{heading}\nSaw,10,\nLathe,10,\nFurnace,20,yes\n")
+    expect run_command("--today today.csv --brief", input: routings)
+      == refusal(1, "today.csv: line 1: the heading \"{heading}\" isn't exactly \"fixed\"")
+  })
+}
