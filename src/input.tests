@@ -156,6 +156,27 @@ test "other columns and empty rows never change today's places" (_run: u32) {
   expect places_in(cluttered(cells_of(text))) == places_in(text)
 }
 
+test "a yes under any heading with `fixed` in it is obeyed or refused, and never ignored" (
+  _run: u32,
+) {
+  word =
+    "fixed".char_list().map(letter => sim.one_of(["{letter}", "{letter}".upper_ascii()])).join("")
+  around: List<Text> = ["", " ", "\u{a0}", "\u{200b}", "?", "Is ", "un", "_", " (y/n)", "é"]
+  heading = "{sim.one_of(around)}{word}{sim.one_of(around)}"
+  text = cluttered(cells_of("machine,cell,{heading}\nx,7,yes\ny,8,"))
+  trace(text)
+  if heading.trim() == word {
+    expect places_in(text).map(place => place.is_fixed) == [true, false]
+  } else {
+    expect places_in(text) fails Mistake { .. }
+    _ = places_in(text) catch Mistake(mistake) { expect mistake.message.contains("\"{heading}\"") }
+
+    // Beside the real column, it's just another one.
+    beside = cluttered(cells_of("machine,{heading},cell,{word}\nx,yes,7,\ny,,8,yes"))
+    expect places_in(beside).map(place => place.is_fixed) == [false, true]
+  }
+}
+
 fn floor_complaint(rows: Str) -> Text {
   _ = places_in("machine,cell,fixed\n{rows}") catch Mistake(mistake) {
     return "{mistake.line}: {mistake.message}"
