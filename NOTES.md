@@ -45,6 +45,7 @@
 
 With `--today`:
 - Today's floor lists every machine once, and one with no work still takes a place. With `--machines`, both list the same machines. A cell's number is from 1 to 999,999,999, and `fixed` is yes, no or blank.
+- If it has no `fixed` column, a heading that contains "fixed" in any case is refused. The message quotes the first such heading.
 - Today's cells may break the size limits, and they also do if they lack the `--spare` places. Cells may close or open.
 - A cell in which a machine stays keeps its number. New cells are numbered on from today's highest, in order of their first machines' names, even past 999,999,999. Every section uses these numbers, and the list of cells and the chart follow their order.
 - The plan seeks the fewest trips, and then the fewest moves. It may miss the best, but:

@@ -50,6 +50,7 @@ pub fn read_machines(text: Str) -> Inventory {
 // Reads a row for each machine. Returns their places in the order that a shop's machines have, and
 // an inventory of just those machines.
 pub fn read_today(text: Str, inventory: Inventory) -> (List<Place>, Inventory) {
+  check_fixed_heading(text)
   var places = Map<Text, Place>(), found = Map<Text, Machine>()
   each_row<TodayRow>(text, (row, line) => {
     key = key_of(row.machine, "machine", line)
@@ -71,6 +72,15 @@ pub fn read_today(text: Str, inventory: Inventory) -> (List<Place>, Inventory) {
   }
 
   (in_key_order(places), :listed(found, "the list of today's cells"))
+}
+
+// The column is optional, so under a heading that's nearly right, its marks would be ignored.
+fn check_fixed_heading(given: Str) {
+  text = without_empty_rows(given)
+  var reader = csv.reader(text, csv.guess_separator(text))
+  if not reader.next() or reader.row.any(cell => column_name(cell) == "fixed") { return }
+  heading = reader.row.first_where(cell => column_name(cell).contains("fixed")) else return
+  fail Mistake { line: reader.line, message: "the heading \"{heading}\" isn't exactly \"fixed\"" }
 }
 
 fn place_in(row: TodayRow, line: Int) -> Place {
