@@ -897,3 +897,103 @@ test "a heading that's nearly `fixed` is refused, and quoted" with scenarios {
       == refusal(1, "today.csv: line 1: the heading \"{heading}\" isn't exactly \"fixed\"")
   })
 }
+
+const quickly_honed_parts = """
+  part,quantity,operation,machine,hours
+  Pin,1000,10,Saw,0.1
+  Pin,1000,20,Lathe,0.1
+  Pin,1000,30,Grinder,0.1
+  Pin,1000,40,Hone,0.1
+  Shaft,300,10,Saw,0.1
+  Shaft,300,20,Lathe,0.1
+  Shaft,300,30,Grinder,0.1
+  Spar,70,10,Saw,0.1
+  Spar,70,20,Mill,0.1
+  Spar,70,30,Drill,0.1
+  Rib,600,10,Mill,0.1
+  Rib,600,20,Drill,0.1
+  Rib,600,30,Deburr,0.1
+
+  """
+
+// The Hone has to leave a cell of four, to free a spare place.
+fn run_with_hone_in(cell: Int, options: Str) -> CommandResult {
+  others = "Saw,10\nLathe,10\nGrinder,10\nMill,20\nDrill,20\nDeburr,20\n"
+  write_file("today.csv", "machine,cell\n{others}Hone,{cell}\n")
+  run_command("--today today.csv --max-size 4 --spare 1 {options}", input: quickly_honed_parts)
+}
+
+test "a listed machine that a step moves back gets a line under the table" with scenarios {
+  stdout = """
+    7 machines and 4 parts in 3 cells
+    Cell  Parts  Machines
+      10      2  Grinder, Lathe, Saw
+      20      2  Deburr, Drill, Mill
+      21      0  Hone
+
+    Transfers today: 70 trips a year
+    Machines to move: 1, adding 1,000 trips a year
+    Machine  From  To
+    Hone       10  21
+    Step 1 puts Hone in cell 10, so don't move it to cell 21 if you take that step.
+
+    Remaining transfers: 1,070 trips a year
+    Trips  From               To
+    1,000  Grinder (cell 10)  Hone (cell 21)
+       70  Saw (cell 10)      Mill (cell 20)
+
+    Worthwhile duplicates (each assumes the ones before it)
+    1. Moving Hone from cell 21 to cell 10 saves 1,000 trips a year, leaving 70.
+    2. Another Saw in cell 20 saves 70 trips a year, leaving 0.
+       Hours: 7 on the copy and 130 in cell 10, of 2,000 each.
+
+    """
+  with_tool(() => {
+    expect run_with_hone_in(10, "--brief") == CommandResult { stdout }
+  })
+}
+
+test "so does one that a step moves onward, in the full plan too" with scenarios {
+  stdout = """
+    7 machines and 4 parts in 3 cells
+    Cell  Parts  Machines
+      10      2  Grinder, Lathe, Saw
+      20      2  Deburr, Drill, Mill
+      21      0  Hone
+
+    Transfers today: 1,070 trips a year
+    Machines to move: 1, saving 0 trips a year
+    Machine  From  To
+    Hone       20  21
+    Step 1 puts Hone in cell 10, so don't move it to cell 21 if you take that step.
+
+    Block chart (# is work in the part's own cell, and x is work in another)
+          | G     |       |   |
+          | r     | D     |   |
+          | i L   | e D   |   |
+          | n a   | b r M | H |
+          | d t S | u i i | o |
+          | e h a | r l l | n |
+          | r e w | r l l | e |
+    ------+-------+-------+---+
+    Shaft | # # # | . . . | . |
+    Pin   | # # # | . . . | x |
+    ------+-------+-------+---+
+    Rib   | . . . | # # # | . |
+    Spar  | . . x | . # # | . |
+    ------+-------+-------+---+
+
+    Remaining transfers: 1,070 trips a year
+    Trips  From               To
+    1,000  Grinder (cell 10)  Hone (cell 21)
+       70  Saw (cell 10)      Mill (cell 20)
+
+    Worthwhile duplicates (each assumes the ones before it)
+    1. Moving Hone from cell 21 to cell 10 saves 1,000 trips a year, leaving 70.
+    2. Another Saw in cell 20 saves 70 trips a year, leaving 0.
+       Hours: 7 on the copy and 130 in cell 10, of 2,000 each.
+       Move Spar, operation 10.
+
+    """
+  with_tool(() => { expect run_with_hone_in(20, "") == CommandResult { stdout } })
+}
