@@ -58,6 +58,21 @@ def audit_moves(today, fixed, cells, lines, limit):
     return cell_of
 
 
+def audit_second_moves(lines, steps):
+    """No machine is sent to two cells without a warning. Returns the lines above the warnings."""
+    first_moves = {}
+    for rank, name, cell in re.findall(r"(\d+)\. Moving (\w+) .* to cell (\d+)", "\n".join(steps)):
+        first_moves.setdefault(name, f"Step {rank} puts {name} in cell {cell}")
+    table = [line for line in lines if not line.startswith("Step ")]
+    warnings = [
+        f"{first_moves[name]}, so don't move it to cell {cell} if you take that step."
+        for name, _, cell in map(str.split, table[3:])
+        if name in first_moves
+    ]
+    assert lines == table + warnings, (lines, warnings)
+    return table
+
+
 def audit(rng, shop, today, fixed, least, most, spare, limit):
     """Returns what came of it."""
     write("routings.csv", to_csv(shop))
@@ -76,7 +91,7 @@ def audit(rng, shop, today, fixed, least, most, spare, limit):
 
     assert result.returncode == 0, result.stderr
     cells, sections = sections_of(result.stdout)
-    lines = sections["Transfers"]
+    lines = audit_second_moves(sections["Transfers"], sections["Worthwhile"])
     cell_of = audit_moves(today, fixed, cells, lines, len(today) if limit is None else limit)
     before, after = trips(shop, today), trips(shop, cell_of)
     assert fits(cell_of, least, most) and numbers(lines[0]) == [before]
@@ -98,6 +113,7 @@ def audit(rng, shop, today, fixed, least, most, spare, limit):
     write("routings.csv", shuffled(rng, to_csv(shop)))
     write("today.csv", shuffled(rng, floor_csv(today, fixed)))
     assert run(options).stdout == result.stdout
+    assert sections_of(run(f"{options} --brief").stdout)[1]["Transfers"] == sections["Transfers"]
 
     audit_chart(shop, sections["Block"], cell_of, Counter(dict(map(numbers, cells[2:]))))
     audit_transfers(shop, sections["Remaining"], cell_of)
@@ -107,7 +123,7 @@ def audit(rng, shop, today, fixed, least, most, spare, limit):
         return not moved & fixed and (limit is None or len(moved) <= limit)
 
     audit_steps(shop, sections["Worthwhile"], cell_of, least, most + spare, CAPACITY, is_allowed)
-    return "planned"
+    return "planned" if lines == sections["Transfers"] else "warned"
 
 
 def check_catalog(rng):
@@ -118,7 +134,8 @@ def check_catalog(rng):
     for fixed, options, limit in [(set(), "", 400), (set(rng.sample(names, 40)), "--moves 50", 50)]:
         write("today.csv", floor_csv(today, fixed))
         cells, sections = sections_of(run(f"--brief --today today.csv {options}").stdout)
-        audit_moves(today, fixed, cells, sections["Transfers"], limit)
+        lines = audit_second_moves(sections["Transfers"], sections["Worthwhile"])
+        audit_moves(today, fixed, cells, lines, limit)
         assert re.match(r"Machines to move: \d+, saving", sections["Transfers"][1])
 
 
@@ -136,7 +153,7 @@ def main():
         most, spare = least + rng.randint(0, 4), rng.randint(0, 1)
         limit = rng.choice([None, rng.randint(0, len(names))])
         outcomes[audit(rng, shop, today, fixed, least, most, spare, limit)] += 1
-    assert len(outcomes) == 4 and outcomes["planned"] > 120, outcomes
+    assert len(outcomes) == 5 and outcomes["planned"] > 120 and outcomes["warned"] > 10, outcomes
     check_catalog(rng)
 
 
