@@ -32,7 +32,7 @@
 - Each duplicate is chosen first. If moving that same machine to that cell, with all of its work, would save at least as many trips, the step is that move. Otherwise, unless the copy ends an overload, it's any allowed move that saves at least as many: the one that saves most, then the first by name, then the one to the lowest cell number. If there's no duplicate to suggest, no move is looked for.
 - A move is one line, even without `--brief`. It's numbered with the duplicates, counts toward `--duplicates`, and may take a `--spare` place.
 - A machine isn't moved while it's overloaded, but may be once a copy has ended that. A copy is never moved.
-- Later steps and "Ruled out" see a moved machine in its new cell, where it can be duplicated or moved again. The place that it left is free, and a cell that's left empty closes. All that's printed above the steps is as it is before them.
+- Later steps and "Ruled out" see a moved machine in its new cell, where it can be duplicated or moved again. The place that it left is free, and a cell that's left empty closes. The cells, moves, chart, transfers and overloads are printed as they are before the steps.
 - "Ruled out" lists at most three copies that a full cell, too much work or rule 10 prevents, once the suggested steps are taken. They aren't suggestions.
 - A copy is ranked among those, as "the search gave up", if the search stopped early with no copy and can't tell whether there is one. If it can't even tell whether the machine's visits can be shared, that's the reason for any cell, full or not. A copy that `--duplicates` left no turn to look for isn't listed.
 - Hours are compared exactly, and printed loads are rounded up to a whole hour, or to the capacity if they fit it and that comes first.
@@ -54,5 +54,5 @@ With `--today`:
   - No moved machine could go back alone without adding trips or breaking a limit.
   - No renumbering that leaves the fixed machines their numbers needs fewer moves.
 - The suggested steps come after the listed moves. After each, at most `--moves` machines are out of today's cells, so a machine that moves twice counts once. A purchase isn't a move, and a fixed machine can be duplicated.
-- The moves are listed in name order, and in full even with `--brief`.
+- The moves are listed in name order, and in full even with `--brief`. Under them, in that order, a line for each one that a step moves again names the first such step.
 - A refusal blames the sizes if no cells could meet them, or else the fixed machines if they leave no layout, or else `--moves`, with the fewest that would do.

@@ -13,7 +13,7 @@ import ./floor { Floor }
 import ./input
 import ./layout { Limits }
 import ./leeway { Leeway }
-import ./plan { Plan }
+import ./plan { Move, Plan }
 import ./quick_input
 import ./replan
 import ./report
@@ -220,12 +220,12 @@ fn print_plan(take workshop: Shop, today: Today?, options: Options) {
 
   traffic = Traffic(workshop)
   limits = limits_for(workshop, options)
-  (filled, numbers, move_section) = if today is some(start) {
+  (filled, numbers, moves, move_section) = if today is some(start) {
     planned = plan_moves(workshop, traffic, start, limits, options)
-    (planned.cells, planned.numbers, "{report.move_section(workshop, planned)}\n")
+    (planned.cells, planned.numbers, planned.moves, report.move_section(workshop, planned))
   } else {
     fresh = form_cells(workshop, traffic, limits)
-    (fresh, fresh.numbers_from_one(), "")
+    (fresh, fresh.numbers_from_one(), List<Move>(), "")
   }
 
   formed = filled.with_room_for(options.spare)
@@ -254,6 +254,11 @@ fn print_plan(take workshop: Shop, today: Today?, options: Options) {
   originals = advice.originals()
 
   var unprinted = concat([cell_section, "\n", move_section])
+  if today is not none {
+    unprinted.extend(report.second_moves(shop_floor.workshop, numbers, moves, advice.suggestions))
+    unprinted.push('\n')
+  }
+
   (_, (transfer_section, duplicate_section)) = parallel.both_complete(
     () => if not options.brief {
       chart.print_chart(

@@ -5,7 +5,7 @@ import ./duplicates { Obstacle, Opening, Suggestion }
 import ./floor { Floor }
 import ./largest { has_no_repeats }
 import ./layout { Layout }
-import ./plan { Plan }
+import ./plan { Move, Plan }
 import ./shop { Hours, Machine, Shop, walked_load }
 import ./transfers { Traffic, Transfer, are_busiest, is_true_line, walked_trips }
 
@@ -84,6 +84,28 @@ pub fn move_section(workshop: Shop, planned: Plan) -> Text {
   change = trips_text(planned.trips_saved.abs())
   "{opening}{planned.moves.size.with_commas()}, {effect} {change} a year\n"
     + unicode.format_table(rows, [:left, :right, :right])
+}
+
+// A line for each listed machine that a step moves again, to go under the table of moves.
+pub fn second_moves(
+  workshop: Shop,
+  numbers: [Size],
+  listed: [Move],
+  suggestions: [Suggestion],
+) -> Text {
+  var lines = ""
+  for move in listed {
+    for rank, step in suggestions {
+      if step is :move(again) and again.machine == move.machine {
+        name = workshop.machines[move.machine].name
+        lines.add("Step {rank + 1} puts {name} in cell {numbers[again.to]}, ")
+        lines.add("so don't move it to cell {move.to} if you take that step.\n")
+        break
+      }
+    }
+  }
+
+  lines
 }
 
 // The lines of the list, and the trips that are left for "all others".

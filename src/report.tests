@@ -88,6 +88,27 @@ test "the moves are listed with what they save or add" {
   expect moves_shown([0, 0, 1, 1]).contains("Machines to move: 1, saving 0 trips a year\n")
 }
 
+test "second moves follow the table's order, and name the first step that moves each machine" {
+  parts = [part_through(9, [0, 1]), part_through(5, [2, 3]), part_through(20, [0, 4])]
+  var after = Floor(shop_of(5, 99, parts), layout_of([0, 1, 2, 3, 4], 3))
+  steps: List<Suggestion> = [
+    :move(after.move_machine(2, 3, Leeway {})),
+    :move(after.move_machine(0, 1, Leeway {})),
+    :move(after.move_machine(0, 4, Leeway {})),
+    :move(after.move_machine(1, 4, Leeway {})),
+  ]
+  listed: List<Move> = [
+    Move { machine: 0, from: 20, to: 10 },
+    Move { machine: 2, from: 10, to: 30 },
+    Move { machine: 3, from: 10, to: 40 },
+  ]
+  expect second_moves(after.workshop, [10, 20, 30, 40, 50], listed, steps) == """
+    Step 2 puts M0 in cell 20, so don't move it to cell 10 if you take that step.
+    Step 1 puts M2 in cell 40, so don't move it to cell 30 if you take that step.
+
+    """
+}
+
 // The hours of a copy that takes all of its original's work.
 fn hours_line(load: Hours, capacity: Hours) -> Text {
   var part = part_through(1, [2, 1, 3])
