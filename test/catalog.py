@@ -52,6 +52,14 @@ def check_speed(capacity):
     assert b"1. Another" in plan, options
 
 
+def check_full_disk():
+    """The plan is 147 MB."""
+    command = [os.environ["PROGRAM"], "routings.csv", "--machines", "machines.csv"]
+    with open("/dev/full", "wb") as disk:
+        run = subprocess.run(command, stdout=disk, stderr=subprocess.PIPE, text=True, timeout=60)
+    assert run.returncode == 3 and "the output is incomplete" in run.stderr, run
+
+
 def main():
     if len(sys.argv) > 1:
         return write_catalog(sys.argv[1])
@@ -63,6 +71,8 @@ def main():
         assert hashlib.sha256(from_file).hexdigest() == digest, options
         with open("routings.csv", "rb") as routings:
             assert subprocess.check_output(command, input=routings.read()) == from_file, options
+
+    check_full_disk()
 
     # This overloads nearly every machine. slow/overloads.py tries other capacities.
     check_speed(1_100_000)
