@@ -62,13 +62,13 @@ fn widest_name(workshop: Shop) -> Int {
 // sort the next families. It's added to `unprinted`, which keeps the last of it. `homes` has each
 // part's cell. Any machines past those in `cells` are copies of `originals`, and their work is
 // shown on those.
-pub fn print_chart(
+pub fn print_chart<E>(
   workshop: Shop,
   cells: Layout,
   homes: [u32],
   originals: [Size],
   edit unprinted: List<u8>,
-  print: nonblocking fn([u8]),
+  print: nonblocking fn([u8]) fails E,
 ) {
   groups = List.filled_by(cells.cell_count, cell => cells.machines_in(cell))
   var grid = Grid(workshop, groups, cells.cell_of.size)
@@ -167,7 +167,7 @@ fn Family.new(workshop: Shop, grid: Grid, home: Size, parts: [u32]) -> Family {
 // pages a little faster.
 const page_size = 256 * 1024
 
-fn Family.print(self, grid: Grid, edit page: List<u8>, print: nonblocking fn([u8])) {
+fn Family.print<E>(self, grid: Grid, edit page: List<u8>, print: nonblocking fn([u8]) fails E) {
   if @ends.is_empty() { return }
   var name_at: Size = 0, marks_at: Size = 0
   for (name_end, marks_end) in @ends {

@@ -176,6 +176,16 @@ fn plan_moves(
   }
 }
 
+// The runtime stops a program that has lost 64 MB of output, so far less is written at a time.
+const write_size = 1 << 20
+
+// Fails as soon as any output is lost.
+fn print(bytes: [u8]) {
+  io.with_stdout(add => for piece in bytes.chunks(write_size) { add(piece) }) catch e {
+    fail Failure { exit_code: lost_output, message: "the output is incomplete: {e.text()}" }
+  }
+}
+
 // Everything is checked before anything is printed.
 fn print_plan(take workshop: Shop, today: Today?, options: Options) {
   spec given = old workshop
@@ -261,14 +271,7 @@ fn print_plan(take workshop: Shop, today: Today?, options: Options) {
 
   (_, (transfer_section, duplicate_section)) = parallel.both_complete(
     () => if not options.brief {
-      chart.print_chart(
-        shop_floor.workshop,
-        formed,
-        homes,
-        originals,
-        edit unprinted,
-        piece => Stdout.write(piece),
-      )
+      chart.print_chart(shop_floor.workshop, formed, homes, originals, edit unprinted, print)
       unprinted.push('\n')
     },
     () => (
@@ -277,21 +280,19 @@ fn print_plan(take workshop: Shop, today: Today?, options: Options) {
     ),
   )
 
-  // This also fails if any of the output above was lost.
-  io.with_stdout(print => {
-    print(unprinted)
-    print(transfer_section)
-    if overload_section is some(section) { print("\n{section}") }
-    print("\n{duplicate_section}")
-    if report.ruled_out_section(shop_floor, numbers, advice.ruled_out) is some(section) {
-      print("\n{section}")
-    }
-  }) catch e {
-    fail Failure { exit_code: lost_output, message: "the output is incomplete: {e.text()}" }
+  print(unprinted)
+  print(transfer_section)
+  if overload_section is some(section) { print("\n{section}") }
+  print("\n{duplicate_section}")
+  if report.ruled_out_section(shop_floor, numbers, advice.ruled_out) is some(section) {
+    print("\n{section}")
   }
 }
 
 fn run(options: Options) {
+  // Any other way of writing could lose output without failing.
+  claim never uses Stdout except [print]
+
   cores.use_huge_pages()
   inventory = if options.machines is some(file) {
     parse_csv(file, read_whole(file), input.read_machines)
