@@ -1,8 +1,7 @@
 # Notes
 
 ## Open questions
-- **May a move in place of a purchase break my limits?** The ticket doesn't name them, so rules 2 and 11 outrank rule 14. The machine is still bought if it's fixed, if `--moves` is used up, or if the cell that it leaves would be below `--min-size` and not empty. The plan doesn't say which of these it was.
-- **Does a machine that's moved back count toward `--moves`?** The plan may move a machine out of a cell to free a `--spare` place, and a step may then move it back into that place. It ends where it is today, so it no longer counts, and a later step may move another.
+- **Should a search that stops early with a copy look on for a better one?** The owner asked that other answers stay as they are, so the exact search by totals runs only if there's no copy yet. Running it always would often save more trips on a machine near twice its capacity, and so change some plans.
 
 ## Rules that must always hold
 1. Each of my machines and each of my parts is in exactly one cell.
@@ -53,6 +52,6 @@ With `--today`:
   - With nothing fixed and no `--moves`, it has no more trips than without `--today`, unless the size limits force them to make a place for a machine with no work.
   - No moved machine could go back alone without adding trips or breaking a limit.
   - No renumbering that leaves the fixed machines their numbers needs fewer moves.
-- The suggested steps come after the listed moves. After each, at most `--moves` machines are out of today's cells, so a machine that moves twice counts once. A purchase isn't a move, and a fixed machine can be duplicated.
+- The suggested steps come after the listed moves. After each, at most `--moves` machines are out of today's cells, so a machine that moves twice counts once, and one that's moved back doesn't count. A purchase isn't a move, and a fixed machine can be duplicated.
 - The moves are listed in name order, and in full even with `--brief`. Under them, in that order, a line for each one that a step moves again names the first such step.
 - A refusal blames the sizes if no cells could meet them, or else the fixed machines if they leave no layout, or else `--moves`, with the fewest that would do.

@@ -30,11 +30,11 @@ It prints the cells, a block chart, the remaining transfers, any overloaded mach
        Move Actuator rod, operation 50.
        Move Gear axle, operation 60.
 
-If moving the machine itself to its duplicate's cell would save as many trips, the step is that move, and there's nothing to buy. With `--max-size 5 --spare 1`, the first step is:
+If moving one of your machines would save as many trips as a duplicate, the step is that move, and there's nothing to buy. With `--max-size 5 --spare 1`, the first step is:
 
     1. Moving Hone from cell 3 to cell 2 saves 3,840 trips a year, leaving 3,440.
 
-The machine is still bought if it's overloaded, fixed or itself a copy, if `--moves` is used up, or if the cell that it leaves would be below `--min-size`. A cell that's left empty closes.
+A purchase that ends an overload stays. A machine can't move if it's overloaded, fixed or itself a copy, if that would go past `--moves`, or if the cell that it leaves would be below `--min-size`. A cell that's left empty closes.
 
 ## Input
 The routings are CSV, in a file or on standard input, with a row for each operation. `quantity` is the part's pieces a year, `operation` is a whole number that orders its routing, and `hours` is the machine's time for one piece.
@@ -54,12 +54,12 @@ The routings are CSV, in a file or on standard input, with a row for each operat
 | `--duplicates N` | 5 | The most steps to suggest, whether purchases or moves |
 | `--brief` | | No chart or operations to move, and only the ten largest transfers |
 
-Full cells save trips, but have no room for a duplicate. If the plan rules one out because "the cell is full", raise both `--max-size` and `--spare` by one, which gives the same cells with room.
+Full cells save trips, but have no room for a duplicate. If the plan rules one out because "the cell is full", raise both `--max-size` and `--spare` by one, which gives the same cells with room. If it says "the search gave up", that copy of an overloaded machine may or may not be possible.
 
 The exit code is 1 for a mistake in the data or limits that can't be met, 2 for a wrong option or a file that can't be read, and 3 if the output was lost.
 
 ## Planning from today's floor
-`--today` takes CSV with a row for every machine, even one with no work. `cell` is a whole number from 1 to 999,999,999. `fixed` is yes for a machine that can't move, or else no or blank, and the column may be left out.
+`--today` takes CSV with a row for every machine, even one with no work. `cell` is a whole number from 1 to 999,999,999. `fixed` is yes for a machine that can't move, or else no or blank, and the column may be left out. If it is, a heading that only contains the word, such as `Fixed?`, is refused.
 
     machine,cell,fixed
     Lathe,10,
@@ -74,14 +74,26 @@ The plan then uses your cell numbers, and numbers any new cells on from the high
     Router     10  40
     Saw        10  20
 
-It seeks the fewest trips, and then the fewest moves. If today's cells break the size limits, machines have to move even if that adds trips. If the fixed machines leave no layout, or `--moves` is too low, it says so, with the fewest moves that would do. The suggested steps come after these moves, and may use what's left of `--moves`. NOTES.md has the exact rules.
+It seeks the fewest trips, and then the fewest moves. If today's cells break the size limits, machines have to move even if that adds trips. If the fixed machines leave no layout, or `--moves` is too low, it says so, with the fewest moves that would do. The suggested steps come after these moves, and may use what's left of `--moves`. If one moves a listed machine again, a line under the table says so. With `--max-size 5 --spare 1` and no `--moves`, that's:
+
+    Step 1 puts Hone in cell 20, so don't move it to cell 41 if you take that step.
+
+NOTES.md has the exact rules.
+
+## Limits
+- Your limits outrank a move, and a purchase doesn't say which one kept it. A machine that's moved back to today's cell doesn't count toward `--moves`.
+- Each step is weighed alone, so a later one can make a purchase needless.
+- Names that differ in their inner spaces are different machines, even if it's a doubled or a no-break space.
+- A quoted cell can span rows, so two ditto marks (") in a column of notes hide the rows after the first, up to and including the second's.
+- Hundreds of steps can take many seconds.
+- Copies share a machine's work by whole visits, so "two copies can't do all of its work" means without splitting a part's pieces.
 
 ## How it works
 1. The routings are read in pieces on all cores (`src/quick_input.stet`). If they have a mistake, a plain reader goes through them again to say where (`src/input.stet`). Either way, one more walk adds up the machines' hours (`src/shop_checks.stet`).
 2. Vector code compares every machine with every other, and every part with every other, on usage masks and quantities (`src/machine_likeness.stet`, `src/part_likeness.stet`). Alike parts are put side by side first, so a bound rules out most blocks of parts at once, and a machine that few of a block's parts use is counted singly. The answers are exact.
 3. The most typical parts and the most alike machines give two drafts of the cells (`src/grouping.stet`), and a search improves both (`src/search.stet`). It isn't sure to find the fewest trips possible.
 4. With `--today`, the fewest moves that meet the limits are worked out exactly (`src/today.stet`). Another search starts from those, and from good cells that ignore `--moves` (`src/replan.stet`, `src/move_search.stet`). If nothing is fixed and moves aren't limited, those are step 3's cells, and otherwise steps 2 and 3 are left out. This search has a set amount of work, so it's further from the best on larger shops. With 400 machines and a tight `--moves`, longer searches saved up to a tenth more.
-5. Duplicates are chosen one at a time, each the one that then saves most (`src/duplicates.stet`). If an overloaded machine has more than 19 visits from parts, the search for the best way to share them may stop early. That seldom costs anything: of some 2,900 such machines drawn at random, one got a saving 2% below the best. Each is then replaced by a move of its machine, if that does as well and the limits allow it.
+5. Duplicates are chosen one at a time, each the one that then saves most (`src/duplicates.stet`). If an overloaded machine has more than 19 visits from parts, the search for the best way to share them may stop early. If it has no copy by then, an exact search by total hours takes over (`src/knapsack.stet`), which gives up if there are too many totals. If it has one, that may not be the best. That's rare with jobs of all sizes, but of some 4,000 drawn machines near twice their capacity, with many jobs of about one size, one in twelve got a smaller saving than the best, and four were given up on. Each duplicate is then replaced by a move, if one does as well and the limits allow it.
 
 These times are for four cores with AVX-512, and take about a fifth longer without it. `test/catalog.py tmp` writes the second catalog.
 
@@ -123,8 +135,9 @@ The proofs are about the shop as it was read, and end at the figures that are ha
 - The rest of reading: matching names, giving each machine its capacity and today's cell, seeing which are fixed, gathering rows into parts, joining the pieces, and refusing mistakes. So is reading a row that has quotes or a number such as `.5`, and the rows around it. Tests compare the quick reader with the plain one, and check that vector code doesn't give up on ordinary rows.
 - The rest of the comparisons: listing each part's machines, the bounds that skip blocks, counting rare machines singly, and comparing parts with the same machines once. Tests compare the whole answers with plain versions. A slip here could give worse cells, but no wrong figure.
 - The searches pass the checks above, and give the same answers as plain versions. On small shops each duplicate is the best there is. The cells are the best on 60 fixed small cases, but about one small shop in a thousand has better ones. "Ruled out" comes from the search, so it's only tested too.
-- That a purchase is replaced just when moving the same machine to the same cell is allowed, and would save as many trips. No other move is looked for, so one may save as much as a purchase. Tests compare each step with a plain search that tries both, and `test/audit.py` and `test/today.py` try the move for each printed purchase.
+- That two copies are said to be too few only if they are, and that a copy which the search gives up on is listed. Tests compare machines of many like jobs with a plain table of every load, and draw others that are built to be shared.
+- That no step buys a machine when an allowed move would save as many trips, unless it ends an overload, and which move is taken. Tests compare each step with a plain search that tries every move, and `test/audit.py` and `test/today.py` weigh each printed purchase against the moves.
 - The search for moves: that it leaves a floor that meets the limits alone unless it saves trips, that it does no worse than without `--today`, and that no machine could go back alone and no renumbering needs fewer moves. So is the choice of new cells' numbers. It found the best floor for each of 13,000 drawn shops of up to ten machines, and the tests keep 120 smaller draws. `test/today.py` recounts printed plans and refusals.
-- Printing, including the chart, rounding hours up, and that each part is shown once. `test/audit.py` recounts printed plans from their routings, and `test/catalog.py` checks that a large catalog's plans are as they were before the program was tuned. `slow/overloads.py` times that catalog at ten capacities.
+- Printing, including the chart, rounding hours up, the lines about machines that a step moves again, and that each part is shown once. `test/lost_output.py` checks the exit code when a plan can't be written. `test/audit.py` recounts printed plans from their routings, and `test/catalog.py` checks that a large catalog's plans are as they were before the program was tuned. `slow/overloads.py` times that catalog at ten capacities.
 
 The claims stand beside the code, and the lemmas are in `src/proofs/`. `stet prove --list-claims` lists them.

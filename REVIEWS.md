@@ -1,4 +1,5 @@
 # Reviews
+The bugs in the two reviews below are fixed, and the owner has settled their questions. README.md gives the limits that remain.
 
 ## 2027-01-08, at bdb6610
 I found two bugs, and have four questions for the owner. Below, `cellplan` is the built program.
