@@ -199,7 +199,8 @@ fn Ranked.search_by_totals(self, to_beat: Int) -> List<Size>? {
     if rows[at + 1].size > max_steps / @items.size { fail GaveUp {} }
   }
 
-  var total = try rows[@items.size].max_by(found => found.saving), chosen = List<Size>()
+  answers = rows[@items.size].filter(found => @is_answer(found, to_beat))
+  var total = try answers.max_by(found => found.saving), chosen = List<Size>()
   for at, item in reverse @items {
     if rows[at].has(total) { continue }
     chosen.push(@positions[at])
@@ -207,6 +208,10 @@ fn Ranked.search_by_totals(self, to_beat: Int) -> List<Size>? {
   }
 
   chosen.sorted()
+}
+
+fn Ranked.is_answer(self, total: Item, to_beat: Int) -> Bool {
+  @least <= total.load <= @most and total.saving > to_beat
 }
 
 // The totals that are worth keeping, with or without the item at `at`. Both lists are in order of
@@ -222,8 +227,10 @@ fn Ranked.totals_with(self, at: Size, totals: [Item], to_beat: Int) -> List<Item
   for total in both {
     Item { saving, load } = total
     if load > @most { break }
-    is_answer = load >= @least and saving > to_beat
-    if not is_answer and not @is_promising(at + 1, saving, load, to_beat) { continue }
+    if not @is_answer(total, to_beat) and not @is_promising(at + 1, saving, load, to_beat) {
+      continue
+    }
+
     if kept.last() is some(last) and last.load == load {
       if last.saving >= saving { continue }
       _ = kept.pop()

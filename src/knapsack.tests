@@ -92,6 +92,10 @@ test "a search by totals finds the best choice, with any room between floor and 
   }
 }
 
+test "with no items, a search by totals doesn't reach a floor" {
+  expect Ranked([], [], 1, 5).search_by_totals(0) is none
+}
+
 test "jobs of about one size are settled, though no two are the same" {
   var rng = random.new(each(0..3))
   about = List.filled_by(41, _ => 100_000_000 + rng.below(100_000))
