@@ -86,7 +86,9 @@ NOTES.md has the exact rules.
 - Names that differ in their inner spaces are different machines, even if it's a doubled or a no-break space.
 - A quoted cell can span rows, so two ditto marks (") in a column of notes hide the rows after the first, up to and including the second's.
 - Hundreds of steps can take many seconds.
-- Copies share a machine's work by whole visits, so "two copies can't do all of its work" means without splitting a part's pieces.
+- Copies share a machine's work by whole visits. A *visit* is all of a part's pieces, for all of its consecutive operations on that machine. So "two copies can't do all of its work" means without splitting a visit.
+- If an overloaded machine has more than 19 visits, the search for the best way to share them may stop early. If it has a copy by then, it keeps it, and the plan doesn't say that a better one may exist. The saving can be far below the best. Of 2,849 randomly drawn Mills near twice their capacity that got a copy, 95 saved less than the best. The worst saved 1 trip where 183 were possible.
+- The search for cells doesn't give up sooner to save time.
 
 ## How it works
 1. The routings are read in pieces on all cores (`src/quick_input.stet`). If they have a mistake, a plain reader goes through them again to say where (`src/input.stet`). Either way, one more walk adds up the machines' hours (`src/shop_checks.stet`).
