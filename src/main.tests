@@ -2,114 +2,132 @@
 import random
 import server/scenarios { CommandResult, run_command, start_command, write_file }
 
+with scenarios
+
 const header = "part,quantity,operation,machine,hours\n"
 
-fn with_tool(scene: fn()) {
-  routings = "{header}Pin,100,10,Saw,1\nPin,100,20,Lathe,2\n"
-  scenarios.run(main, autostart: false, files: [("in.csv", routings)], scene)
+const one_pin = "{header}Pin,100,10,Saw,1\nPin,100,20,Lathe,2\n"
+
+fn with_tool(scene: fn()) { scenarios.run(main, autostart: false, scene) }
+
+// Returns the file's name, to go on a command line.
+fn saved(name: Str, contents: [u8]) -> Text {
+  write_file(name, contents)
+  name
+}
+
+// Runs the command once, on a fresh machine. The routings go to its standard input, unless they're
+// given `in_file`. `today` and `machines` are the contents of the files for those options.
+fn run_tool(
+  options: Str,
+  routings: Str = "",
+  in_file: [u8]? = none,
+  today: Str? = none,
+  machines: Str? = none,
+) -> CommandResult {
+  var arguments = Text(options), ended = CommandResult {}
+  with_tool(() => {
+    if in_file is some(bytes) { arguments.add(" {saved("routings.csv", bytes)}") }
+    if today is some(text) { arguments.add(" --today {saved("today.csv", text)}") }
+    if machines is some(text) { arguments.add(" --machines {saved("machines.csv", text)}") }
+    ended = run_command(arguments, input: routings)
+  })
+
+  ended
+}
+
+// The numbered lines of a plan.
+fn steps_in(printed: CommandResult) -> List<Text> {
+  printed.stdout.lines().filter(line => line.contains(" a year, leaving ")).map(line => Text(line))
 }
 
 fn refusal(exit_code: u8, message: Str) -> CommandResult {
   CommandResult { exit_code, stderr: "cellplan: {message}\n" }
 }
 
-test "a whole plan is printed" with scenarios {
-  with_tool(() => {
-    stdout = """
-      2 machines and 1 part in 2 cells
-      Cell  Parts  Machines
-         1      0  Lathe
-         2      1  Saw
+test "a whole plan is printed" {
+  stdout = """
+    2 machines and 1 part in 2 cells
+    Cell  Parts  Machines
+       1      0  Lathe
+       2      1  Saw
 
-      Block chart (# is work in the part's own cell, and x is work in another)
-          | L |   |
-          | a |   |
-          | t | S |
-          | h | a |
-          | e | w |
-      ----+---+---+
-      Pin | x | # |
-      ----+---+---+
+    Block chart (# is work in the part's own cell, and x is work in another)
+        | L |   |
+        | a |   |
+        | t | S |
+        | h | a |
+        | e | w |
+    ----+---+---+
+    Pin | x | # |
+    ----+---+---+
 
-      Remaining transfers: 100 trips a year
-      Trips  From          To
-        100  Saw (cell 2)  Lathe (cell 1)
+    Remaining transfers: 100 trips a year
+    Trips  From          To
+      100  Saw (cell 2)  Lathe (cell 1)
 
-      Overloaded today
-      Machine  Hours  Capacity
-      Lathe      200     150.5
+    Overloaded today
+    Machine  Hours  Capacity
+    Lathe      200     150.5
 
-      Worthwhile duplicates: none found
+    Worthwhile duplicates: none found
 
-      Ruled out
-      Machine  For cell  Saves up to  But
-      Lathe           2          100  two copies can't do all of its work
-      Saw             1          100  the cell is full
+    Ruled out
+    Machine  For cell  Saves up to  But
+    Lathe           2          100  two copies can't do all of its work
+    Saw             1          100  the cell is full
 
-      """
-    expect run_command("in.csv --max-size 1 --capacity 150.5") == CommandResult { stdout }
-  })
+    """
+  expect run_tool("--max-size 1 --capacity 150.5", in_file: one_pin) == CommandResult { stdout }
 }
 
-test "a spare place is left free, and a step may take it" with scenarios {
-  with_tool(() => {
-    expect run_command("in.csv --max-size 2").stdout.contains("in 1 cell\n")
-    printed = run_command("in.csv --max-size 2 --spare 1").stdout
-    expect printed.contains("in 2 cells\n")
-    expect printed.contains(
-      "1. Moving Lathe from cell 1 to cell 2 saves 100 trips a year, leaving 0.\n"
-    )
-    expect run_command("in.csv --max-size 2 --spare 2").exit_code == 2
-  })
+test "a spare place is left free, and a step may take it" {
+  expect run_tool("--max-size 2", in_file: one_pin).stdout.contains("in 1 cell\n")
+  printed = run_tool("--max-size 2 --spare 1", in_file: one_pin).stdout
+  expect printed.contains("in 2 cells\n")
+  expect printed.contains(
+    "1. Moving Lathe from cell 1 to cell 2 saves 100 trips a year, leaving 0.\n"
+  )
+  expect run_tool("--max-size 2 --spare 2", in_file: one_pin).exit_code == 2
 }
 
-test "each machine's own capacity decides which is chosen" with scenarios {
-  with_tool(() => {
-    write_file("machines.csv", "machine,capacity\nSaw,100\nLathe,199\n")
-    printed = run_command("in.csv --machines machines.csv --max-size 2 --spare 1").stdout
-    expect printed.contains(
-      "1. Moving Saw from cell 2 to cell 1 saves 100 trips a year, leaving 0.\n"
-    )
-    expect run_command("in.csv --machines machines.csv --capacity 9").exit_code == 2
-  })
+test "each machine's own capacity decides which is chosen" {
+  machines = "machine,capacity\nSaw,100\nLathe,199\n"
+  printed = run_tool("--max-size 2 --spare 1", in_file: one_pin, machines: machines).stdout
+  expect printed.contains(
+    "1. Moving Saw from cell 2 to cell 1 saves 100 trips a year, leaving 0.\n"
+  )
+  expect run_tool("--capacity 9", in_file: one_pin, machines: machines).exit_code == 2
 }
 
-test "a machine has 2,000 hours unless the planner says otherwise" with scenarios {
-  with_tool(() => {
-    printed = run_command("--brief", input: "{header}Pin,1000,10,Saw,2\nPin,1000,20,Lathe,2.001\n")
-    expect printed.stdout.contains("Machine  Hours  Capacity\nLathe    2,001     2,000\n\n")
-  })
+test "a machine has 2,000 hours unless the planner says otherwise" {
+  printed = run_tool("--brief", "{header}Pin,1000,10,Saw,2\nPin,1000,20,Lathe,2.001\n")
+  expect printed.stdout.contains("Machine  Hours  Capacity\nLathe    2,001     2,000\n\n")
 }
 
-test "size limits that can't be met are refused" with scenarios {
-  with_tool(() => {
-    expect run_command("in.csv --min-size 3")
-      == refusal(1, "2 machines can't be divided into cells of 3 to 6")
-    expect run_command("in.csv --min-size 7").exit_code == 2
-    expect run_command("in.csv --min-size 0").exit_code == 2
+test "size limits that can't be met are refused" {
+  expect run_tool("--min-size 3", in_file: one_pin)
+    == refusal(1, "2 machines can't be divided into cells of 3 to 6")
+  expect run_tool("--min-size 7", in_file: one_pin).exit_code == 2
+  expect run_tool("--min-size 0", in_file: one_pin).exit_code == 2
 
-    huge = Int.max_value()
-    expect run_command("in.csv --min-size {huge} --max-size {huge}").exit_code == 1
-    expect run_command("in.csv --max-size {huge}").exit_code == 0
-  })
+  huge = Int.max_value()
+  expect run_tool("--min-size {huge} --max-size {huge}", in_file: one_pin).exit_code == 1
+  expect run_tool("--max-size {huge}", in_file: one_pin).exit_code == 0
 }
 
-test "a mistake is reported with its file and line" with scenarios {
-  with_tool(() => {
-    write_file("bad.csv", "{header}Pin,1,10,Saw,-1\n")
-    expect run_command("bad.csv") == refusal(1, "bad.csv: line 2: the hours are negative")
-    expect run_command("", input: header)
-      == refusal(1, "standard input: line 1: there are no operations")
-    write_file("latin.csv", [0xe4])
-    expect run_command("latin.csv") == refusal(1, "latin.csv isn't UTF-8")
-    expect run_command("x") == refusal(2, "\"x\": no such file or folder")
-    expect run_command("in.csv --capacity=-1").exit_code == 2
-  })
+test "a mistake is reported with its file and line" {
+  expect run_tool("", in_file: "{header}Pin,1,10,Saw,-1\n")
+    == refusal(1, "routings.csv: line 2: the hours are negative")
+  expect run_tool("", header) == refusal(1, "standard input: line 1: there are no operations")
+  expect run_tool("", in_file: [0xe4]) == refusal(1, "routings.csv isn't UTF-8")
+  expect run_tool("x") == refusal(2, "\"x\": no such file or folder")
+  expect run_tool("--capacity=-1", in_file: one_pin).exit_code == 2
 }
 
-test "a reader that goes away ends the tool with 141" with scenarios {
+test "a reader that goes away ends the tool with 141" {
   with_tool(() => {
-    process = start_command("in.csv")
+    process = start_command(saved("routings.csv", one_pin))
     process.close_output()
     expect process.wait_for_exit(1m) == 141
   })
@@ -132,15 +150,9 @@ const four_parts = """
 
   """
 
-fn run_from(floor: Str, options: Str) -> CommandResult {
-  write_file("today.csv", floor)
-  run_command("--today today.csv {options}", input: four_parts)
-}
-
 const one_cell = "machine,cell\nSaw,410\nLathe,410\nDrill,410\nMill,410\nDeburr,410\nGrinder,410\n"
 
-test "with no moves allowed, today's cells stay, and a fixed machine can be duplicated"
-    with scenarios {
+test "with no moves allowed, today's cells stay, and a fixed machine can be duplicated" {
   stdout = """
     6 machines and 4 parts in 2 cells
     Cell  Parts  Machines
@@ -172,50 +184,49 @@ test "with no moves allowed, today's cells stay, and a fixed machine can be dupl
     """
   floor =
     "machine,cell,fixed\nSaw,9,\nLathe,9,\nDrill,9,yes\nMill,10,\nDeburr,10,\nGrinder,10,yes\n"
-  with_tool(() => {
-    expect run_from(floor, "--max-size 4 --moves 0 --brief") == CommandResult { stdout }
-  })
+  expect run_tool("--max-size 4 --moves 0 --brief", four_parts, today: floor)
+    == CommandResult { stdout }
 }
 
-test "a refusal blames the sizes, or else the fixed machines, or else the moves" with scenarios {
-  with_tool(() => {
-    pinned =
-      "machine,cell,fixed\nSaw,1,yes\nLathe,1,\nGrinder,2,yes\nMill,3,yes\nDrill,3,\nDeburr,3,\n"
-    expect run_from(pinned, "--min-size 4 --max-size 5 --moves 0")
-      == refusal(1, "6 machines can't be divided into cells of 4 to 5")
-    expect run_from(pinned, "--min-size 3 --max-size 4 {each("--brief", "--moves 0")}")
-      == refusal(1, "the fixed machines leave no way to make cells of 3 to 4")
-    expect run_from(one_cell, "--max-size 4 --spare 1 --moves 2 --brief")
-      == refusal(1, "making cells of 1 to 3 takes at least 3 moves")
-    expect run_from(one_cell, "--max-size 5 --moves 0")
-      == refusal(1, "making cells of 1 to 5 takes at least 1 move")
-    expect run_from(one_cell, "--max-size 4 --spare 1 --moves 3").exit_code == 0
-  })
+test "a refusal blames the sizes, or else the fixed machines, or else the moves" {
+  pinned =
+    "machine,cell,fixed\nSaw,1,yes\nLathe,1,\nGrinder,2,yes\nMill,3,yes\nDrill,3,\nDeburr,3,\n"
+  expect run_tool("--min-size 4 --max-size 5 --moves 0", four_parts, today: pinned)
+    == refusal(1, "6 machines can't be divided into cells of 4 to 5")
+  expect run_tool(
+    "--min-size 3 --max-size 4 {each("--brief", "--moves 0")}",
+    four_parts,
+    today: pinned,
+  ) == refusal(1, "the fixed machines leave no way to make cells of 3 to 4")
+  expect run_tool("--max-size 4 --spare 1 --moves 2 --brief", four_parts, today: one_cell)
+    == refusal(1, "making cells of 1 to 3 takes at least 3 moves")
+  expect run_tool("--max-size 5 --moves 0", four_parts, today: one_cell)
+    == refusal(1, "making cells of 1 to 5 takes at least 1 move")
+  expect run_tool("--max-size 4 --spare 1 --moves 3", four_parts, today: one_cell).exit_code == 0
 }
 
-test "--moves needs --today, and any count from 0 up" with scenarios {
-  with_tool(() => {
-    expect run_command("in.csv --moves 1").exit_code == 2
-    expect run_from(one_cell, "--moves=-1").exit_code == 2
-    expect run_from(one_cell, "--moves {Int.max_value()} --max-size {Int.max_value()}").exit_code
-      == 0
-  })
+test "--moves needs --today, and any count from 0 up" {
+  expect run_tool("--moves 1", in_file: one_pin).exit_code == 2
+  expect run_tool("--moves=-1", four_parts, today: one_cell).exit_code == 2
+  expect run_tool(
+    "--moves {Int.max_value()} --max-size {Int.max_value()}",
+    four_parts,
+    today: one_cell,
+  ).exit_code == 0
 }
 
-test "a mistake in today's floor names its line or its machine" with scenarios {
-  with_tool(() => {
-    expect run_from("{one_cell}saw,1\n", "") == refusal(1, "today.csv: line 8: saw is listed twice")
-    expect run_from("machine,cell\nSaw,1\n", "")
-      == refusal(1, "standard input: line 3: Lathe isn't in the list of today's cells")
-    write_file("machines.csv", "machine,capacity\nSaw,1\nPress,1\n")
-    expect run_from("machine,cell\nSaw,1\n", "--machines machines.csv")
-      == refusal(1, "today.csv: Press is in the list of machines, but has no cell")
-    expect run_command("in.csv --today x") == refusal(2, "\"x\": no such file or folder")
-  })
+test "a mistake in today's floor names its line or its machine" {
+  expect run_tool("", four_parts, today: "{one_cell}saw,1\n")
+    == refusal(1, "today.csv: line 8: saw is listed twice")
+  expect run_tool("", four_parts, today: "machine,cell\nSaw,1\n")
+    == refusal(1, "standard input: line 3: Lathe isn't in the list of today's cells")
+  machines = "machine,capacity\nSaw,1\nPress,1\n"
+  expect run_tool("", four_parts, today: "machine,cell\nSaw,1\n", machines: machines)
+    == refusal(1, "today.csv: Press is in the list of machines, but has no cell")
+  expect run_tool("--today x", in_file: one_pin) == refusal(2, "\"x\": no such file or folder")
 }
 
-test "a plan from today's floor lists the moves, and uses today's numbers throughout"
-    with scenarios {
+test "a plan from today's floor lists the moves, and uses today's numbers throughout" {
   stdout = """
     6 machines and 4 parts in 2 cells
     Cell  Parts  Machines
@@ -259,12 +270,10 @@ test "a plan from today's floor lists the moves, and uses today's numbers throug
 
     """
   floor = "machine,cell\nSaw,9\nLathe,9\nDrill,9\nMill,10\nDeburr,10\nGrinder,10\n"
-  with_tool(() => {
-    expect run_from(floor, "--max-size 4 --spare 1") == CommandResult { stdout }
-  })
+  expect run_tool("--max-size 4 --spare 1", four_parts, today: floor) == CommandResult { stdout }
 }
 
-test "a cell that's too large is split, even if that adds trips" with scenarios {
+test "a cell that's too large is split, even if that adds trips" {
   stdout = """
     7 machines and 4 parts in 3 cells
     Cell  Parts  Machines
@@ -292,12 +301,11 @@ test "a cell that's too large is split, even if that adds trips" with scenarios 
 
     """
   floor = "machine,cell,fixed\nSaw,410,\nLathe,410,\nDrill,410,\nMill,410,yes\nDeburr,410,\nGrinder,410,\nPress,420,\n"
-  with_tool(() => {
-    expect run_from(floor, "--max-size 4 --spare 1 --brief") == CommandResult { stdout }
-  })
+  expect run_tool("--max-size 4 --spare 1 --brief", four_parts, today: floor)
+    == CommandResult { stdout }
 }
 
-test "a cell that's too small is closed" with scenarios {
+test "a cell that's too small is closed" {
   stdout = """
     6 machines and 4 parts in 2 cells
     Cell  Parts  Machines
@@ -322,13 +330,11 @@ test "a cell that's too small is closed" with scenarios {
 
     """
   floor = "machine,cell\nSaw,1\nLathe,1\nGrinder,2\nMill,3\nDrill,3\nDeburr,3\n"
-  with_tool(() => {
-    expect run_from(floor, "--min-size 2 --max-size 4 --moves 1 --brief")
-      == CommandResult { stdout }
-  })
+  expect run_tool("--min-size 2 --max-size 4 --moves 1 --brief", four_parts, today: floor)
+    == CommandResult { stdout }
 }
 
-test "if a machine is fixed, its family comes to it" with scenarios {
+test "if a machine is fixed, its family comes to it" {
   stdout = """
     6 machines and 4 parts in 2 cells
     Cell  Parts  Machines
@@ -356,12 +362,11 @@ test "if a machine is fixed, its family comes to it" with scenarios {
 
     """
   floor = "Machine,Cell,Fixed\nSaw,9,no\nLathe,9,\nDrill,9,\nMill,10,\nDeburr,10,\nGrinder,10,Yes\n"
-  with_tool(() => {
-    expect run_from(floor, "--max-size 4 --spare 1 --brief") == CommandResult { stdout }
-  })
+  expect run_tool("--max-size 4 --spare 1 --brief", four_parts, today: floor)
+    == CommandResult { stdout }
 }
 
-test "the one move that's allowed is the best one" with scenarios {
+test "the one move that's allowed is the best one" {
   stdout = """
     6 machines and 4 parts in 2 cells
     Cell  Parts  Machines
@@ -391,9 +396,8 @@ test "the one move that's allowed is the best one" with scenarios {
 
     """
   floor = "machine,cell\nSaw,9\nLathe,9\nDrill,9\nMill,10\nDeburr,10\nGrinder,10\n"
-  with_tool(() => {
-    expect run_from(floor, "--max-size 4 --moves 1 --brief") == CommandResult { stdout }
-  })
+  expect run_tool("--max-size 4 --moves 1 --brief", four_parts, today: floor)
+    == CommandResult { stdout }
 }
 
 const honed_parts = """
@@ -414,7 +418,7 @@ const honed_parts = """
 
   """
 
-test "a machine is moved in place of a purchase, and the step is one line" with scenarios {
+test "a machine is moved in place of a purchase, and the step is one line" {
   stdout = """
     7 machines and 4 parts in 3 cells
     Cell  Parts  Machines
@@ -450,12 +454,10 @@ test "a machine is moved in place of a purchase, and the step is one line" with 
        Move Spar, operation 10.
 
     """
-  with_tool(() => {
-    expect run_command("--max-size 4 --spare 1", input: honed_parts) == CommandResult { stdout }
-  })
+  expect run_tool("--max-size 4 --spare 1", honed_parts) == CommandResult { stdout }
 }
 
-test "a moved machine can be duplicated, and fills its new cell" with scenarios {
+test "a moved machine can be duplicated, and fills its new cell" {
   stdout = """
     7 machines and 5 parts in 3 cells
     Cell  Parts  Machines
@@ -480,10 +482,7 @@ test "a moved machine can be duplicated, and fills its new cell" with scenarios 
 
     """
   routings = "{honed_parts}Clip,90,10,Deburr,0.25\nClip,90,20,Hone,0.3\n"
-  with_tool(() => {
-    expect run_command("--max-size 4 --spare 1 --brief", input: routings)
-      == CommandResult { stdout }
-  })
+  expect run_tool("--max-size 4 --spare 1 --brief", routings) == CommandResult { stdout }
 }
 
 const bossed_parts = """
@@ -506,7 +505,7 @@ const bossed_parts = """
 
   """
 
-test "a move frees a place for a later step" with scenarios {
+test "a move frees a place for a later step" {
   stdout = """
     6 machines and 5 parts in 2 cells
     Cell  Parts  Machines
@@ -533,17 +532,12 @@ test "a move frees a place for a later step" with scenarios {
        Hours: 25 on the copy and 650 in cell 10, of 2,000 each.
 
     """
-  with_tool(() => {
-    write_file(
-      "today.csv",
-      "machine,cell\nSaw,10\nLathe,10\nDrill,10\nMill,20\nGrinder,20\nHone,20\n",
-    )
-    expect run_command("--today today.csv --max-size 4 --spare 1 --brief", input: bossed_parts)
-      == CommandResult { stdout }
-  })
+  floor = "machine,cell\nSaw,10\nLathe,10\nDrill,10\nMill,20\nGrinder,20\nHone,20\n"
+  expect run_tool("--max-size 4 --spare 1 --brief", bossed_parts, today: floor)
+    == CommandResult { stdout }
 }
 
-test "a move counts toward --duplicates" with scenarios {
+test "a move counts toward --duplicates" {
   stdout = """
     6 machines and 5 parts in 2 cells
     Cell  Parts  Machines
@@ -563,19 +557,12 @@ test "a move counts toward --duplicates" with scenarios {
     1. Moving Hone from cell 20 to cell 10 saves 1,000 trips a year, leaving 120.
 
     """
-  with_tool(() => {
-    write_file(
-      "today.csv",
-      "machine,cell\nSaw,10\nLathe,10\nGrinder,10\nMill,20\nDrill,20\nHone,20\n",
-    )
-    expect run_command(
-      "--today today.csv --max-size 4 --spare 1 --duplicates 1 --brief",
-      input: bossed_parts,
-    ) == CommandResult { stdout }
-  })
+  floor = "machine,cell\nSaw,10\nLathe,10\nGrinder,10\nMill,20\nDrill,20\nHone,20\n"
+  expect run_tool("--max-size 4 --spare 1 --duplicates 1 --brief", bossed_parts, today: floor)
+    == CommandResult { stdout }
 }
 
-test "a machine is still bought if a move would save one trip less" with scenarios {
+test "a machine is still bought if a move would save one trip less" {
   stdout = """
     8 machines and 5 parts in 3 cells
     Cell  Parts  Machines
@@ -596,13 +583,10 @@ test "a machine is still bought if a move would save one trip less" with scenari
 
     """
   routings = "{honed_parts}Plug,1,10,Hone,0.3\nPlug,1,20,Wash,0.1\n"
-  with_tool(() => {
-    expect run_command("--max-size 4 --spare 1 --brief", input: routings)
-      == CommandResult { stdout }
-  })
+  expect run_tool("--max-size 4 --spare 1 --brief", routings) == CommandResult { stdout }
 }
 
-test "an overloaded machine is still duplicated" with scenarios {
+test "an overloaded machine is still duplicated" {
   stdout = """
     7 machines and 5 parts in 3 cells
     Cell  Parts  Machines
@@ -647,61 +631,49 @@ test "an overloaded machine is still duplicated" with scenarios {
     Spool,400,20,Hone,1.5
 
     """
-  with_tool(() => {
-    expect run_command("--max-size 4 --spare 1 --brief", input: routings)
-      == CommandResult { stdout }
-  })
-}
-
-// The numbered lines of the plan for these routings, from today's floor.
-fn steps_from(floor: Str, routings: Str, options: Str) -> List<Text> {
-  write_file("today.csv", "machine,cell,fixed\n{floor}")
-  printed = run_command("--today today.csv --brief {options}", input: routings).stdout
-  printed.lines().filter(line => line.contains(" a year, leaving ")).map(line => Text(line))
+  expect run_tool("--max-size 4 --spare 1 --brief", routings) == CommandResult { stdout }
 }
 
 // Two pairs of machines, with no work in common.
 const two_pairs = "{header}Pin,9,1,Hone,1\nPin,9,2,Lathe,1\nRib,5,1,Drill,1\nRib,5,2,Mill,1\n"
 
-test "a step moves no fixed machine, and no more than --moves allows" with scenarios {
-  apart = "Hone,1,\nLathe,2,\nDrill,3,\nMill,4,\n"
+test "a step moves no fixed machine, and no more than --moves allows" {
+  apart = "machine,cell,fixed\nHone,1,\nLathe,2,\nDrill,3,\nMill,4,\n"
   hone_moves = "1. Moving Hone from cell 1 to cell 2 saves 9 trips a year, leaving 5."
   hone_is_bought = "1. Another Hone in cell 2 saves 9 trips a year, leaving 5."
   drill_moves = "2. Moving Drill from cell 3 to cell 4 saves 5 trips a year, leaving 0."
   drill_is_bought = "2. Another Drill in cell 4 saves 5 trips a year, leaving 0."
-  with_tool(() => {
-    sizes = "--max-size 2 --spare 1"
-    expect steps_from(apart, two_pairs, "{sizes} --moves 2") == [hone_moves, drill_moves]
-    expect steps_from(apart, two_pairs, "{sizes} --moves 1") == [hone_moves, drill_is_bought]
-    expect steps_from(apart, two_pairs, "{sizes} --moves 0") == [hone_is_bought, drill_is_bought]
+  options = "--max-size 2 --spare 1 --brief"
+  expect steps_in(run_tool("{options} --moves 2", two_pairs, today: apart))
+    == [hone_moves, drill_moves]
+  expect steps_in(run_tool("{options} --moves 1", two_pairs, today: apart))
+    == [hone_moves, drill_is_bought]
+  expect steps_in(run_tool("{options} --moves 0", two_pairs, today: apart))
+    == [hone_is_bought, drill_is_bought]
 
-    hone_fixed = apart.replace("Hone,1,", "Hone,1,yes")
-    expect steps_from(hone_fixed, two_pairs, sizes)
-      == ["1. Moving Lathe from cell 2 to cell 1 saves 9 trips a year, leaving 5.", drill_moves]
-    expect steps_from(hone_fixed.replace("Lathe,2,", "Lathe,2,yes"), two_pairs, sizes)
-      == [hone_is_bought, drill_moves]
-  })
+  hone_fixed = apart.replace("Hone,1,", "Hone,1,yes")
+  expect steps_in(run_tool(options, two_pairs, today: hone_fixed))
+    == ["1. Moving Lathe from cell 2 to cell 1 saves 9 trips a year, leaving 5.", drill_moves]
+  both_fixed = hone_fixed.replace("Lathe,2,", "Lathe,2,yes")
+  expect steps_in(run_tool(options, two_pairs, today: both_fixed)) == [hone_is_bought, drill_moves]
 }
 
-test "a machine that's moved back to today's cell no longer counts toward --moves" with scenarios {
-  with_tool(() => {
-    floor = "Hone,1,\nLathe,1,yes\nDrill,3,\nMill,4,\n"
-    expect steps_from(floor, two_pairs, "--max-size 2 --spare 1 --moves 1") == [
+test "a machine that's moved back to today's cell no longer counts toward --moves" {
+  floor = "machine,cell,fixed\nHone,1,\nLathe,1,yes\nDrill,3,\nMill,4,\n"
+  expect steps_in(run_tool("--max-size 2 --spare 1 --moves 1 --brief", two_pairs, today: floor))
+    == [
       "1. Moving Hone from cell 5 to cell 1 saves 9 trips a year, leaving 5.",
       "2. Moving Drill from cell 3 to cell 4 saves 5 trips a year, leaving 0.",
     ]
-  })
 }
 
-test "a machine is bought if moving it would leave its cell below --min-size" with scenarios {
+test "a machine is bought if moving it would leave its cell below --min-size" {
   routings = "{two_pairs}Pin,9,3,Saw,1\nPin,9,4,Lathe,1\n"
-  with_tool(() => {
-    floor = "Hone,1,\nPress,1,\nLathe,2,\nSaw,2,\nDrill,3,\nMill,3,\n"
-    expect steps_from(floor, routings, "--max-size 3 --spare 1")
-      == ["1. Moving Hone from cell 1 to cell 2 saves 9 trips a year, leaving 0."]
-    expect steps_from(floor, routings, "--max-size 3 --spare 1 --min-size 2")
-      == ["1. Another Hone in cell 2 saves 9 trips a year, leaving 0."]
-  })
+  floor = "machine,cell,fixed\nHone,1,\nPress,1,\nLathe,2,\nSaw,2,\nDrill,3,\nMill,3,\n"
+  expect steps_in(run_tool("--max-size 3 --spare 1 --brief", routings, today: floor))
+    == ["1. Moving Hone from cell 1 to cell 2 saves 9 trips a year, leaving 0."]
+  expect steps_in(run_tool("--max-size 3 --spare 1 --min-size 2 --brief", routings, today: floor))
+    == ["1. Another Hone in cell 2 saves 9 trips a year, leaving 0."]
 }
 
 // Parts that are turned, and then take these hours a piece on the Mill.
@@ -714,7 +686,7 @@ fn milled(name: Str, count: Size, quantity: Int, hours: Str) -> Text {
     .join("")
 }
 
-test "two copies share the work, if each has to take one of the large jobs" with scenarios {
+test "two copies share the work, if each has to take one of the large jobs" {
   stdout = """
     3 machines and 32 parts in 2 cells
     Cell  Parts  Machines
@@ -739,13 +711,10 @@ test "two copies share the work, if each has to take one of the large jobs" with
 
     """
   routings = "{header}{milled("Plate", 2, 180, "1")}{milled("Pin", 30, 120, "1")}"
-  with_tool(() => {
-    expect run_command("--max-size 3 --spare 1 --brief", input: routings)
-      == CommandResult { stdout }
-  })
+  expect run_tool("--max-size 3 --spare 1 --brief", routings) == CommandResult { stdout }
 }
 
-test "a copy leaves some work that saves trips, to have the hours for large jobs" with scenarios {
+test "a copy leaves some work that saves trips, to have the hours for large jobs" {
   stdout = """
     3 machines and 42 parts in 2 cells
     Cell  Parts  Machines
@@ -771,13 +740,10 @@ test "a copy leaves some work that saves trips, to have the hours for large jobs
     """
   blocks = List.filled_by(22, at => "Block{at + 1},170,10,Mill,1\n").join("")
   routings = "{header}{blocks}{milled("Pin", 20, 100, "0.1")}"
-  with_tool(() => {
-    expect run_command("--max-size 3 --spare 1 --brief", input: routings)
-      == CommandResult { stdout }
-  })
+  expect run_tool("--max-size 3 --spare 1 --brief", routings) == CommandResult { stdout }
 }
 
-test "a copy that the search gave up on is ranked among those that are ruled out" with scenarios {
+test "a copy that the search gave up on is ranked among those that are ruled out" {
   // The Mill has just twice its hours, in jobs that are all different to the ninth place.
   var rng = random.new(1), routings = "{header}Rib,70,1,Drill,1\nRib,70,2,Saw,0\n"
   routings.add("Rod,5,1,Hone,1\nRod,5,2,Saw,0\n")
@@ -788,17 +754,15 @@ test "a copy that the search gave up on is ranked among those that are ruled out
     }
   }
 
-  with_tool(() => {
-    write_file("today.csv", "machine,cell\nSaw,1\nMill,2\nDrill,3\nHone,4\n")
-    printed = run_command("--today today.csv --max-size 1 --brief", input: routings).stdout
-    expect printed.cut_text("Ruled out\n").1 == """
-      Machine  For cell  Saves up to  But
-      Drill           1           70  the cell is full
-      Saw             3           70  the cell is full
-      Mill            1           60  the search gave up
+  floor = "machine,cell\nSaw,1\nMill,2\nDrill,3\nHone,4\n"
+  printed = run_tool("--max-size 1 --brief", routings, today: floor).stdout
+  expect printed.cut_text("Ruled out\n").1 == """
+    Machine  For cell  Saves up to  But
+    Drill           1           70  the cell is full
+    Saw             3           70  the cell is full
+    Mill            1           60  the search gave up
 
-      """
-  })
+    """
 }
 
 const drilled_parts = """
@@ -810,7 +774,7 @@ const drilled_parts = """
 
   """
 
-test "moving another machine takes the place of a purchase that saves no more" with scenarios {
+test "moving another machine takes the place of a purchase that saves no more" {
   stdout = """
     3 machines and 2 parts in 2 cells
     Cell  Parts  Machines
@@ -825,13 +789,10 @@ test "moving another machine takes the place of a purchase that saves no more" w
     1. Moving Hone from cell 2 to cell 1 saves 100 trips a year, leaving 0.
 
     """
-  with_tool(() => {
-    expect run_command("--max-size 3 --spare 1 --brief", input: drilled_parts)
-      == CommandResult { stdout }
-  })
+  expect run_tool("--max-size 3 --spare 1 --brief", drilled_parts) == CommandResult { stdout }
 }
 
-test "of two moves that save as much, the first by name takes the last place" with scenarios {
+test "of two moves that save as much, the first by name takes the last place" {
   stdout = """
     4 machines and 3 parts in 3 cells
     Cell  Parts  Machines
@@ -854,14 +815,12 @@ test "of two moves that save as much, the first by name takes the last place" wi
 
     """
   routings = "{drilled_parts}Rod,100,10,Drill,0.1\nRod,100,20,Wash,0.1\n"
-  with_tool(() => {
-    write_file("today.csv", "machine,cell\nDrill,10\nMill,10\nWash,20\nHone,30\n")
-    expect run_command("--today today.csv --max-size 3 --spare 1 --brief", input: routings)
-      == CommandResult { stdout }
-  })
+  floor = "machine,cell\nDrill,10\nMill,10\nWash,20\nHone,30\n"
+  expect run_tool("--max-size 3 --spare 1 --brief", routings, today: floor)
+    == CommandResult { stdout }
 }
 
-test "the purchase stays if the other machine is fixed" with scenarios {
+test "the purchase stays if the other machine is fixed" {
   stdout = """
     3 machines and 2 parts in 2 cells
     Cell  Parts  Machines
@@ -881,21 +840,16 @@ test "the purchase stays if the other machine is fixed" with scenarios {
 
     """
   floor = "machine,cell,Fixed asset,fixed\nDrill,10,A17,\nMill,10,A18,\nHone,20,A19,yes\n"
-  with_tool(() => {
-    write_file("today.csv", floor)
-    expect run_command("--today today.csv --max-size 3 --spare 1 --brief", input: drilled_parts)
-      == CommandResult { stdout }
-  })
+  expect run_tool("--max-size 3 --spare 1 --brief", drilled_parts, today: floor)
+    == CommandResult { stdout }
 }
 
-test "a heading that's nearly `fixed` is refused, and quoted" with scenarios {
+test "a heading that's nearly `fixed` is refused, and quoted" {
   heading = each("Fixed?", "Is fixed", "fixed\u{a0}")
   routings = "{header}Pin,1000,10,Saw,0.1\nPin,1000,20,Lathe,0.1\nPin,1000,30,Furnace,0.1\n"
-  with_tool(() => {
-    write_file("today.csv", "machine,cell,{heading}\nSaw,10,\nLathe,10,\nFurnace,20,yes\n")
-    expect run_command("--today today.csv --brief", input: routings)
-      == refusal(1, "today.csv: line 1: the heading \"{heading}\" isn't exactly \"fixed\"")
-  })
+  floor = "machine,cell,{heading}\nSaw,10,\nLathe,10,\nFurnace,20,yes\n"
+  expect run_tool("--brief", routings, today: floor)
+    == refusal(1, "today.csv: line 1: the heading \"{heading}\" isn't exactly \"fixed\"")
 }
 
 const quickly_honed_parts = """
@@ -917,13 +871,11 @@ const quickly_honed_parts = """
   """
 
 // The Hone has to leave a cell of four, to free a spare place.
-fn run_with_hone_in(cell: Int, options: Str) -> CommandResult {
-  others = "Saw,10\nLathe,10\nGrinder,10\nMill,20\nDrill,20\nDeburr,20\n"
-  write_file("today.csv", "machine,cell\n{others}Hone,{cell}\n")
-  run_command("--today today.csv --max-size 4 --spare 1 {options}", input: quickly_honed_parts)
+fn with_hone_in(cell: Int) -> Text {
+  "machine,cell\nSaw,10\nLathe,10\nGrinder,10\nMill,20\nDrill,20\nDeburr,20\nHone,{cell}\n"
 }
 
-test "a listed machine that a step moves back gets a line under the table" with scenarios {
+test "a listed machine that a step moves back gets a line under the table" {
   stdout = """
     7 machines and 4 parts in 3 cells
     Cell  Parts  Machines
@@ -948,12 +900,11 @@ test "a listed machine that a step moves back gets a line under the table" with 
        Hours: 7 on the copy and 130 in cell 10, of 2,000 each.
 
     """
-  with_tool(() => {
-    expect run_with_hone_in(10, "--brief") == CommandResult { stdout }
-  })
+  expect run_tool("--max-size 4 --spare 1 --brief", quickly_honed_parts, today: with_hone_in(10))
+    == CommandResult { stdout }
 }
 
-test "so does one that a step moves onward, in the full plan too" with scenarios {
+test "so does one that a step moves onward, in the full plan too" {
   stdout = """
     7 machines and 4 parts in 3 cells
     Cell  Parts  Machines
@@ -995,5 +946,6 @@ test "so does one that a step moves onward, in the full plan too" with scenarios
        Move Spar, operation 10.
 
     """
-  with_tool(() => { expect run_with_hone_in(20, "") == CommandResult { stdout } })
+  expect run_tool("--max-size 4 --spare 1", quickly_honed_parts, today: with_hone_in(20))
+    == CommandResult { stdout }
 }
