@@ -1,7 +1,6 @@
 import sim
+import ./samples { header }
 import ./shop { Machine, Packed, Shop }
-
-const header = "part,quantity,operation,machine,hours\n"
 
 fn batch_of(header_line: Str, rows: Str) -> Batch {
   bytes = concat([rows, " ".repeat(margin)])

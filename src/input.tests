@@ -1,7 +1,5 @@
 import sim
-import ./samples { parts_of }
-
-const header = "part,quantity,operation,machine,hours\n"
+import ./samples { header, parts_of }
 
 fn parse(rows: Str) -> Shop { read_routings("{header}{rows}", :any_machine(2000)) }
 

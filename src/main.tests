@@ -1,10 +1,9 @@
 // These tests run the real main on a simulated machine.
 import random
 import server/scenarios { CommandResult, run_command, start_command, write_file }
+import ./samples { header }
 
 with scenarios
-
-const header = "part,quantity,operation,machine,hours\n"
 
 const one_pin = "{header}Pin,100,10,Saw,1\nPin,100,20,Lathe,2\n"
 

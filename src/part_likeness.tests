@@ -1,11 +1,6 @@
 import random
-import ./samples { part_through, random_clusters, random_shop, shop_of }
+import ./samples { part_through, random_shop, shop_of, supports_in }
 import ./shop { Part, Shop }
-
-fn supports_in(workshop: Shop, cluster_count: Size) -> List<Int> {
-  usage = Usage(workshop)
-  compare_parts(usage, random_clusters(workshop.steps.size, usage, cluster_count))
-}
 
 fn machine_sets(workshop: Shop) -> List<Set<Size>> {
   workshop.parts.map(part => Set.of(workshop.routing(part).map(step => step.machine())))

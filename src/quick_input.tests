@@ -1,5 +1,5 @@
 import sim
-import ./samples { parts_of }
+import ./samples { header, parts_of }
 
 fn quickly(text: [u8], inventory: Inventory, piece_size: Size) -> Shop {
   read_routings(text.size, inventory, piece_size, (at, edit buffer) => {
@@ -76,8 +76,6 @@ test "damaged routings are read the same, or left to the careful reader" (piece_
   quick = quickly(bytes, inventory, 1 + 4 * Int(piece_size)) catch _ { return }
   expect_same(quick, input.read_routings(bytes.utf8() else panic("it isn't text"), inventory))
 }
-
-const header = "part,quantity,operation,machine,hours\n"
 
 test "a mistake is left to the careful reader, even if it spans two pieces" {
   rows = each(

@@ -1,13 +1,17 @@
-// Shops and layouts that the tests share.
+// Shops, layouts and helpers that the tests share.
 import random
 import ./clusters { Cluster, sort_parts }
 import ./layout { Layout, Limits }
 import ./leeway { Leeway }
+import ./machine_likeness { compare_machines }
+import ./part_likeness { compare_parts }
 import ./search { flows_of }
 import ./shop { Hours, Machine, Operation, Part, Shop }
 import ./today { Place }
 import ./transfers { Traffic }
 import ./usage { Usage }
+
+pub const header = "part,quantity,operation,machine,hours\n"
 
 pub fn hours(count: Int) -> Hours { Hours.units(count * 1_000_000_000) }
 
@@ -64,10 +68,21 @@ pub fn all_fixed(cells: Layout) -> Leeway {
 }
 
 // Puts each machine in any of `count` clusters, or in none.
-pub fn random_clusters(seed: Int, usage: Usage, count: Size) -> List<Cluster> {
+fn random_clusters(seed: Int, usage: Usage, count: Size) -> List<Cluster> {
   var rng = random.new(seed), machines = List.filled(count + 1, List<u32>())
   for machine in 0..usage.machine_count { machines[rng.below(count + 1)].push(u32(machine)) }
   sort_parts(usage, machines[..count])
+}
+
+// The comparisons have to give the same answers for any clusters, so these two draw them.
+pub fn likeness_in(workshop: Shop, cluster_count: Size) -> List<List<F64>> {
+  usage = Usage(workshop)
+  compare_machines(usage, random_clusters(workshop.steps.size, usage, cluster_count))
+}
+
+pub fn supports_in(workshop: Shop, cluster_count: Size) -> List<Int> {
+  usage = Usage(workshop)
+  compare_parts(usage, random_clusters(workshop.steps.size, usage, cluster_count))
 }
 
 pub fn flows_in(workshop: Shop) -> List<List<Int>> {
