@@ -132,8 +132,7 @@ test "a reader that goes away ends the tool with 141" {
   })
 }
 
-const four_parts = """
-  part,quantity,operation,machine,hours
+const four_parts = header + """
   Pin,1000,10,Saw,0.1
   Pin,1000,20,Lathe,0.5
   Pin,1000,30,Grinder,0.2
@@ -399,23 +398,26 @@ test "the one move that's allowed is the best one" {
     == CommandResult { stdout }
 }
 
-const honed_parts = """
-  part,quantity,operation,machine,hours
-  Pin,1000,10,Saw,0.1
-  Pin,1000,20,Lathe,0.5
-  Pin,1000,30,Grinder,0.2
-  Pin,1000,40,Hone,0.3
-  Shaft,300,10,Saw,0.1
-  Shaft,300,20,Lathe,0.5
-  Shaft,300,30,Grinder,0.2
-  Spar,70,10,Saw,0.1
-  Spar,70,20,Mill,1
-  Spar,70,30,Drill,0.5
-  Rib,600,10,Mill,1
-  Rib,600,20,Drill,0.5
-  Rib,600,30,Deburr,0.25
+// Pins and Shafts are turned, and Spars and Ribs are milled. Only Pins go on to the Hone, which is
+// one machine too many for a cell of three.
+fn honed_parts(hone_hours: Str = "0.3", shafts: Int = 300, has_deburr: Bool = true) -> Text {
+  routings = """
+    Pin,1000,10,Saw,0.1
+    Pin,1000,20,Lathe,0.5
+    Pin,1000,30,Grinder,0.2
+    Pin,1000,40,Hone,{hone_hours}
+    Shaft,{shafts},10,Saw,0.1
+    Shaft,{shafts},20,Lathe,0.5
+    Shaft,{shafts},30,Grinder,0.2
+    Spar,70,10,Saw,0.1
+    Spar,70,20,Mill,1
+    Spar,70,30,Drill,0.5
+    Rib,600,10,Mill,1
+    Rib,600,20,Drill,0.5
 
-  """
+    """
+  "{header}{routings}{if has_deburr { "Rib,600,30,Deburr,0.25\n" } else { "" }}"
+}
 
 test "a machine is moved in place of a purchase, and the step is one line" {
   stdout = """
@@ -453,7 +455,7 @@ test "a machine is moved in place of a purchase, and the step is one line" {
        Move Spar, operation 10.
 
     """
-  expect run_tool("--max-size 4 --spare 1", honed_parts) == CommandResult { stdout }
+  expect run_tool("--max-size 4 --spare 1", honed_parts()) == CommandResult { stdout }
 }
 
 test "a moved machine can be duplicated, and fills its new cell" {
@@ -480,29 +482,14 @@ test "a moved machine can be duplicated, and fills its new cell" {
     Saw             1           70  the cell is full
 
     """
-  routings = "{honed_parts}Clip,90,10,Deburr,0.25\nClip,90,20,Hone,0.3\n"
+  routings = honed_parts() + "Clip,90,10,Deburr,0.25\nClip,90,20,Hone,0.3\n"
   expect run_tool("--max-size 4 --spare 1 --brief", routings) == CommandResult { stdout }
 }
 
-const bossed_parts = """
-  part,quantity,operation,machine,hours
-  Pin,1000,10,Saw,0.1
-  Pin,1000,20,Lathe,0.5
-  Pin,1000,30,Grinder,0.2
-  Pin,1000,40,Hone,0.3
-  Shaft,300,10,Saw,0.1
-  Shaft,300,20,Lathe,0.5
-  Shaft,300,30,Grinder,0.2
-  Spar,70,10,Saw,0.1
-  Spar,70,20,Mill,1
-  Spar,70,30,Drill,0.5
-  Rib,600,10,Mill,1
-  Rib,600,20,Drill,0.5
-  Boss,50,10,Mill,1
-  Boss,50,20,Drill,0.5
-  Boss,50,30,Lathe,0.5
-
-  """
+// With no Deburr, the Hone fits in the Mill's cell. Bosses go from there to the Lathe.
+fn bossed_parts() -> Text {
+  honed_parts(has_deburr: false) + "Boss,50,10,Mill,1\nBoss,50,20,Drill,0.5\nBoss,50,30,Lathe,0.5\n"
+}
 
 test "a move frees a place for a later step" {
   stdout = """
@@ -532,7 +519,7 @@ test "a move frees a place for a later step" {
 
     """
   floor = "machine,cell\nSaw,10\nLathe,10\nDrill,10\nMill,20\nGrinder,20\nHone,20\n"
-  expect run_tool("--max-size 4 --spare 1 --brief", bossed_parts, today: floor)
+  expect run_tool("--max-size 4 --spare 1 --brief", bossed_parts(), today: floor)
     == CommandResult { stdout }
 }
 
@@ -557,7 +544,7 @@ test "a move counts toward --duplicates" {
 
     """
   floor = "machine,cell\nSaw,10\nLathe,10\nGrinder,10\nMill,20\nDrill,20\nHone,20\n"
-  expect run_tool("--max-size 4 --spare 1 --duplicates 1 --brief", bossed_parts, today: floor)
+  expect run_tool("--max-size 4 --spare 1 --duplicates 1 --brief", bossed_parts(), today: floor)
     == CommandResult { stdout }
 }
 
@@ -581,7 +568,7 @@ test "a machine is still bought if a move would save one trip less" {
        Hours: 7 on the copy and 130 in cell 2, of 2,000 each.
 
     """
-  routings = "{honed_parts}Plug,1,10,Hone,0.3\nPlug,1,20,Wash,0.1\n"
+  routings = honed_parts() + "Plug,1,10,Hone,0.3\nPlug,1,20,Wash,0.1\n"
   expect run_tool("--max-size 4 --spare 1 --brief", routings) == CommandResult { stdout }
 }
 
@@ -611,25 +598,8 @@ test "an overloaded machine is still duplicated" {
        Hours: 7 on the copy and 190 in cell 2, of 2,000 each.
 
     """
-  routings = """
-    part,quantity,operation,machine,hours
-    Pin,1000,10,Saw,0.1
-    Pin,1000,20,Lathe,0.5
-    Pin,1000,30,Grinder,0.2
-    Pin,1000,40,Hone,1.5
-    Shaft,900,10,Saw,0.1
-    Shaft,900,20,Lathe,0.5
-    Shaft,900,30,Grinder,0.2
-    Spar,70,10,Saw,0.1
-    Spar,70,20,Mill,1
-    Spar,70,30,Drill,0.5
-    Rib,600,10,Mill,1
-    Rib,600,20,Drill,0.5
-    Rib,600,30,Deburr,0.25
-    Spool,400,10,Grinder,0.2
-    Spool,400,20,Hone,1.5
-
-    """
+  spools = "Spool,400,10,Grinder,0.2\nSpool,400,20,Hone,1.5\n"
+  routings = honed_parts(hone_hours: "1.5", shafts: 900) + spools
   expect run_tool("--max-size 4 --spare 1 --brief", routings) == CommandResult { stdout }
 }
 
@@ -764,8 +734,7 @@ test "a copy that the search gave up on is ranked among those that are ruled out
     """
 }
 
-const drilled_parts = """
-  part,quantity,operation,machine,hours
+const drilled_parts = header + """
   Pin,1000,10,Drill,0.1
   Pin,1000,20,Mill,0.1
   Plug,100,10,Drill,0.1
@@ -851,23 +820,10 @@ test "a heading that's nearly `fixed` is refused, and quoted" {
     == refusal(1, "today.csv: line 1: the heading \"{heading}\" isn't exactly \"fixed\"")
 }
 
-const quickly_honed_parts = """
-  part,quantity,operation,machine,hours
-  Pin,1000,10,Saw,0.1
-  Pin,1000,20,Lathe,0.1
-  Pin,1000,30,Grinder,0.1
-  Pin,1000,40,Hone,0.1
-  Shaft,300,10,Saw,0.1
-  Shaft,300,20,Lathe,0.1
-  Shaft,300,30,Grinder,0.1
-  Spar,70,10,Saw,0.1
-  Spar,70,20,Mill,0.1
-  Spar,70,30,Drill,0.1
-  Rib,600,10,Mill,0.1
-  Rib,600,20,Drill,0.1
-  Rib,600,30,Deburr,0.1
-
-  """
+// The same routings as `honed_parts`, with 0.1 hours for every operation.
+fn quickly_honed_parts() -> Text {
+  header + honed_parts().lines()[1..].map(row => "{row.cut_last(',').0},0.1\n").join("")
+}
 
 // The Hone has to leave a cell of four, to free a spare place.
 fn with_hone_in(cell: Int) -> Text {
@@ -899,7 +855,7 @@ test "a listed machine that a step moves back gets a line under the table" {
        Hours: 7 on the copy and 130 in cell 10, of 2,000 each.
 
     """
-  expect run_tool("--max-size 4 --spare 1 --brief", quickly_honed_parts, today: with_hone_in(10))
+  expect run_tool("--max-size 4 --spare 1 --brief", quickly_honed_parts(), today: with_hone_in(10))
     == CommandResult { stdout }
 }
 
@@ -945,6 +901,6 @@ test "so does one that a step moves onward, in the full plan too" {
        Move Spar, operation 10.
 
     """
-  expect run_tool("--max-size 4 --spare 1", quickly_honed_parts, today: with_hone_in(20))
+  expect run_tool("--max-size 4 --spare 1", quickly_honed_parts(), today: with_hone_in(20))
     == CommandResult { stdout }
 }
