@@ -22,6 +22,83 @@ test "each machine's own capacity decides which is chosen" {
   expect run_tool("--capacity 9", in_file: one_pin, machines: machines).exit_code == 2
 }
 
+test "a listed machine is held to its own hours, and gets a cell even if it's idle" {
+  stdout = """
+    3 machines and 1 part in 3 cells
+    Cell  Parts  Machines
+       1      0  Lathe
+       2      0  Press
+       3      1  Saw
+
+    Remaining transfers: 100 trips a year
+    Trips  From          To
+      100  Saw (cell 3)  Lathe (cell 1)
+
+    Overloaded today
+    Machine  Hours  Capacity
+    Lathe      201     150.5
+
+    Worthwhile duplicates: none found
+
+    Ruled out
+    Machine  For cell  Saves up to  But
+    Lathe           3          100  two copies can't do all of its work
+    Saw             1          100  the cell is full
+
+    """
+  routings = "{header}Pin,100,10,Saw,1\nPin,100,20,Lathe,2.001\n"
+  machines = "machine,capacity\nSaw,100\nLathe,150.5\nPress,2000\n"
+  expect run_tool("--max-size 1 --brief", routings, machines: machines) == CommandResult { stdout }
+}
+
+test "a second copy is ruled out if the one that's there has the hours" {
+  stdout = """
+    4 machines and 3 parts in 3 cells
+    Cell  Parts  Machines
+      10      1  Drill
+      20      0  Hone
+      30      2  Mill, Saw
+
+    Transfers today: 3,600 trips a year
+    Machines to move: none
+
+    Remaining transfers: 3,600 trips a year
+    Trips  From             To
+    1,000  Drill (cell 10)  Saw (cell 30)
+    1,000  Mill (cell 30)   Drill (cell 10)
+      500  Drill (cell 10)  Hone (cell 20)
+      500  Hone (cell 20)   Mill (cell 30)
+      300  Hone (cell 20)   Saw (cell 30)
+      300  Mill (cell 30)   Hone (cell 20)
+
+    Worthwhile duplicates (each assumes the ones before it)
+    1. Another Drill in cell 30 saves 2,000 trips a year, leaving 1,600.
+       Hours: 100 on the copy and 50 in cell 10, of 2,000 each.
+    2. Another Hone in cell 30 saves 1,100 trips a year, leaving 500.
+       Hours: 80 on the copy and 0 in cell 20, of 2,000 each.
+
+    Ruled out
+    Machine  For cell  Saves up to  But
+    Drill          30          500  the one that's there has the hours
+
+    """
+  routings = header + """
+    Pin,1000,10,Mill,0.1
+    Pin,1000,20,Drill,0.1
+    Pin,1000,30,Saw,0.1
+    Rib,500,10,Drill,0.1
+    Rib,500,20,Hone,0.1
+    Rib,500,30,Mill,0.1
+    Rod,300,10,Mill,0.1
+    Rod,300,20,Hone,0.1
+    Rod,300,30,Saw,0.1
+
+    """
+  floor = "machine,cell\nDrill,10\nHone,20\nMill,30\nSaw,30\n"
+  expect run_tool("--moves 0 --max-size 5 --duplicates 2 --brief", routings, today: floor)
+    == CommandResult { stdout }
+}
+
 test "an overloaded machine is still duplicated" {
   stdout = """
     7 machines and 5 parts in 3 cells

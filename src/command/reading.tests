@@ -1,10 +1,56 @@
 // How the files are read, and how their mistakes are reported.
-import server/scenarios
+import server/scenarios { CommandResult }
 import ../samples { header }
 import ./shops { four_parts, one_cell, one_pin }
 import ./tool { refusal, run_tool }
 
 with scenarios
+
+test "a spreadsheet's export is read, with its own separator, order and spelling" {
+  stdout = """
+    4 machines and 3 parts in 2 cells
+    Cell  Parts  Machines
+       1      2  Drill, Mill
+       2      1  Lathe, Saw
+
+    Block chart (# is work in the part's own cell, and x is work in another)
+               | D   | L   |
+               | r M | a   |
+               | i i | t S |
+               | l l | h a |
+               | l l | e w |
+    -----------+-----+-----+
+    Rib        | # # | . . |
+    Spar; left | # # | . x |
+    -----------+-----+-----+
+    Pin        | . . | # # |
+    -----------+-----+-----+
+
+    Remaining transfers: 70 trips a year
+    Trips  From          To
+       70  Saw (cell 2)  Mill (cell 1)
+
+    Worthwhile duplicates (each assumes the ones before it)
+    1. Another Saw in cell 1 saves 70 trips a year, leaving 0.
+       Hours: 6 on the copy and 100 in cell 2, of 2,000 each.
+       Move Spar; left, operation 9.
+
+    """
+  rows = """
+    Machine;Note;Part;Hours;Operation;Quantity
+    Drill;;"Spar; left";1;100;70
+    Lathe;rough;Pin;0,5;20;1000
+    ;;;;;
+    Mill;;Rib;1;10;600
+    Saw;;PIN;0,1;10;1000
+    SAW;;"Spar; left";0,083333333;9;70
+    drill;;rib;0,5;20;600
+    mill;;"Spar; left";2;20;70
+
+    """
+  exported = "\u{feff}" + rows.replace("\n", "\r\n")
+  expect run_tool("--max-size 3 --spare 1", in_file: exported) == CommandResult { stdout }
+}
 
 test "a mistake is reported with its file and line" {
   expect run_tool("", in_file: "{header}Pin,1,10,Saw,-1\n")
@@ -13,6 +59,12 @@ test "a mistake is reported with its file and line" {
   expect run_tool("", in_file: [0xe4]) == refusal(1, "routings.csv isn't UTF-8")
   expect run_tool("x") == refusal(2, "\"x\": no such file or folder")
   expect run_tool("--capacity=-1", in_file: one_pin).exit_code == 2
+}
+
+test "a part's rows have to agree on its quantity" {
+  routings = "{header}Pin,100,10,Saw,1\nRib,50,10,Mill,1\nPin,120,20,Lathe,1\n"
+  expect run_tool("", routings)
+    == refusal(1, "standard input: line 4: Pin has the quantity 100 on an earlier line")
 }
 
 test "a mistake in today's floor names its line or its machine" {

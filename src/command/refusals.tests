@@ -1,5 +1,6 @@
 // Options that make no sense, and limits that can't be met.
 import server/scenarios
+import ../samples { header }
 import ./shops { four_parts, one_cell, one_pin }
 import ./tool { refusal, run_tool }
 
@@ -18,6 +19,8 @@ test "size limits that can't be met are refused" {
 
 test "--moves needs --today, and any count from 0 up" {
   expect run_tool("--moves 1", in_file: one_pin).exit_code == 2
+  expect run_tool("--moves 1", "{header}Pin,100,10,Saw,1\n")
+    == refusal(2, "--moves needs --today (see --help)")
   expect run_tool("--moves=-1", four_parts, today: one_cell).exit_code == 2
   expect run_tool(
     "--moves {Int.max_value()} --max-size {Int.max_value()}",
