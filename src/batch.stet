@@ -9,7 +9,7 @@ import ./scan {
   Cells, Names, Scan, Words, has_bit, lanes, name_size, spells_millionths, spells_with_point,
   text_in, unread,
 }
-import ./shop { Detail, Entry, Hours, Operation, Step, max_number }
+import ./shop { Detail, Entry, Hours, Operation, StoredOperation, max_number }
 
 // The routings need the careful reader.
 pub data Unusual {}
@@ -38,11 +38,11 @@ pub fn Header.new(given: Str, separator: csv.Separator) -> Header {
   Header { line, separator, column_count: names.size, part, quantity, operation, machine, hours }
 }
 
-// Each of the `runs` is some consecutive rows of one part, whose operations are in order. A step's
-// machine is a position in `spellings`.
+// Each of the `runs` is some consecutive rows of one part, whose operations are in order. An
+// operation's machine is a position in `spellings`.
 pub type Batch {
   pub runs: List<Entry> = [],
-  pub steps: List<Step> = [],
+  pub operations: List<StoredOperation> = [],
   pub details: List<Detail> = [],
   pub names: List<u8> = [],
   pub spellings: Map<List<u8>, Size> = Map(),
@@ -57,14 +57,14 @@ pub fn Batch.read(header: Header, bytes: [u8], first: Size, end: Size) -> Batch 
 
   text = bytes[first..end].utf8() else fail Unusual {}
   var batch = Batch {}
-  batch.steps.reserve(text.size / 24)
+  batch.operations.reserve(text.size / 24)
   stop = batch.add_simple_rows(header, bytes, first, end)
   if stop < end {
     rest = bytes[stop..end].utf8() else panic("a row starts with a whole character")
     batch.add_any_rows(header, rest)
   }
 
-  var run_end = batch.steps.size
+  var run_end = batch.operations.size
   for edit run in reverse batch.runs { (run.size, run_end) = (u32(run_end - run.first), run.first) }
   batch
 }
@@ -112,13 +112,13 @@ fn Batch.add_any_rows(edit self, header: Header, rows: Str) {
       is some(row) {
     if row.hours < 0 { fail Unusual {} }
     if row.part != last.part or row.quantity != last.quantity or row.operation <= last.operation {
-      @start_run(row.part, row.quantity, @steps.size)
+      @start_run(row.part, row.quantity, @operations.size)
     }
 
     machine = @machine_for(row.machine)
     load = load_of(row.hours.units, row.quantity)
     operation = Operation { number: row.operation, machine, load }
-    @steps.push(Step.of(operation, row.quantity, edit @details))
+    @operations.push(StoredOperation.of(operation, row.quantity, edit @details))
     last = row
   }
 }
@@ -193,7 +193,7 @@ type Rows {
   quantities: Words = [0; lanes],
   millionths: Words = [0; lanes],
 
-  // The rows whose numbers are too long for vector code or for a step, and their hours.
+  // The rows whose numbers are too long for vector code or to be packed, and their hours.
   long: List<(Size, Int)> = [],
   recent: Recent = Recent {},
   last_number: u64 = unread,
@@ -244,7 +244,7 @@ spec fn Rows.has_whole_numbers(self, header: Header, window: [u8], k: Int) -> Bo
     and @quantities[k] <= u32.max_value()
 }
 
-// Whether a lane has its row's numbers, and they fit in a step.
+// Whether a lane has its row's numbers, and they fit in a stored operation.
 spec fn Rows.is_short(self, header: Header, window: [u8], k: Int) -> Bool {
   @has_whole_numbers(header, window, k)
     and @numbers[k] <= max_number
@@ -373,7 +373,7 @@ inline fn Rows.start_runs(edit self, header: Header, window: [u8], edit batch: B
       if @numbers[k] > last_number and batch.is_in_run(cell, quantity) { continue }
     }
 
-    batch.start_run(cell, quantity, batch.steps.size + k)
+    batch.start_run(cell, quantity, batch.operations.size + k)
   }
 
   @last_number = @numbers[@count - 1]
@@ -417,24 +417,25 @@ inline fn Rows.find_machines(
   machines
 }
 
-// Whether a step has its row's operation number, and a load of the row's quantity times its hours.
-spec fn Rows.is_step_of(
+// Whether a stored operation has its row's operation number, and a load of the row's quantity times
+// its hours.
+spec fn Rows.is_operation_of(
   self,
   header: Header,
   window: [u8],
   k: Int,
-  step: Step,
+  stored: StoredOperation,
   details: [Detail],
 ) -> Bool {
-  @number_at(window, k, header.operation) == step.number(details)
+  @number_at(window, k, header.operation) == stored.number(details)
     and @number_at(window, k, header.quantity) is some(quantity)
     and 0 <= quantity <= u32.max_value()
     and @units_at(header, window, k) is some(units)
-    and step.units(u32(quantity), details) == quantity * units
-    and (step.detail_at() else -1) < details.size
+    and stored.units(u32(quantity), details) == quantity * units
+    and (stored.detail_at() else -1) < details.size
 }
 
-inline fn Rows.add_steps(
+inline fn Rows.add_operations(
   self,
   header: Header,
   window: [u8],
@@ -443,31 +444,33 @@ inline fn Rows.add_steps(
 ) {
   proved require @count <= lanes and @are_read(header, window, 0)
   claim if succeeds {
-    first = old batch.steps.size
-    (old batch.steps).is_prefix_of(batch.steps)
+    first = old batch.operations.size
+    (old batch.operations).is_prefix_of(batch.operations)
       and (old batch.details).is_prefix_of(batch.details)
-      and batch.steps.size == first + @count
+      and batch.operations.size == first + @count
       and every k in 0..@count {
-        @is_step_of(header, window, k, batch.steps[first + k], batch.details)
+        @is_operation_of(header, window, k, batch.operations[first + k], batch.details)
       }
   }
 
-  var steps = [Step { bits: 0 }; lanes]
+  var operations = [StoredOperation { bits: 0 }; lanes]
   for k in 0..lanes {
     invariant every j in 0..k {
-      if @is_short(header, window, j) { @is_step_of(header, window, j, steps[j], batch.details) }
+      if @is_short(header, window, j) {
+        @is_operation_of(header, window, j, operations[j], batch.details)
+      }
     }
 
-    steps[k] = Step.of_fields(u64(machines[k]), @numbers[k], @millionths[k])
+    operations[k] = StoredOperation.of_fields(u64(machines[k]), @numbers[k], @millionths[k])
     proof if @is_short(header, window, k) {
       quantity = u32(@quantities[k])
-      prove steps[k].units(quantity, []) == quantity * @millionths[k] * 1000
+      prove operations[k].units(quantity, []) == quantity * @millionths[k] * 1000
     }
   }
 
   for done, (k, units) in @long {
     invariant every j in 0..@count {
-      @is_step_of(header, window, j, steps[j], batch.details)
+      @is_operation_of(header, window, j, operations[j], batch.details)
         or any at in done..@long.size { @long[at].0 == j }
     }
 
@@ -478,10 +481,10 @@ inline fn Rows.add_steps(
       load: load_of(units, quantity),
     }
 
-    steps[k] = Step.of(operation, quantity, edit batch.details)
+    operations[k] = StoredOperation.of(operation, quantity, edit batch.details)
   }
 
-  batch.steps.extend(steps[..@count])
+  batch.operations.extend(operations[..@count])
 }
 
 // Adds rows until some have a quote, or a number that isn't just digits. Returns where it stopped.
@@ -506,7 +509,7 @@ simd fn Batch.add_simple_rows(
       if not rows.read_numbers(header, window) { return at + rows.scan.start_of(row) }
       rows.start_runs(header, window, edit self)
       machines = rows.find_machines(header, window, edit self)
-      rows.add_steps(header, window, machines, edit self)
+      rows.add_operations(header, window, machines, edit self)
     }
 
     at += rows.scan.start_of(rows.scan.rows)

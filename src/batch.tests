@@ -11,7 +11,7 @@ fn shop_in(batch: Batch) -> Shop {
   Shop.checked(Packed {
     machines: List.filled(batch.spellings.size, Machine { name: "M", capacity: 0 }),
     parts: batch.runs,
-    steps: batch.steps,
+    operations: batch.operations,
     details: batch.details,
     names: batch.names,
   }) else fail Unusual {}
@@ -19,8 +19,8 @@ fn shop_in(batch: Batch) -> Shop {
 
 fn rows_of(batch: Batch) -> List<(Text, u32, Int, Text, Hours)> {
   packed = shop_in(batch)
-  batch.runs.flat_map(run => packed.routing(run).map(step => {
-    Operation { number, machine, load } = packed.operation(run, step)
+  batch.runs.flat_map(run => packed.routing(run).map(stored => {
+    Operation { number, machine, load } = packed.operation(run, stored)
     (
       Text(packed.name_of(run)),
       run.quantity,
@@ -55,7 +55,7 @@ test "long names that start alike are told apart" {
   long = "a name of more than sixteen bytes, ".replace(",", "").repeat(each(1, 3))
   batch = batch_of(header, "{long}1,1,1,{long}1,1\n{long}2,1,2,{long}2,1\n{long}2,1,3,{long}1,1\n")
   expect batch.runs.map(run => run.size) == [1, 2]
-  expect batch.steps.map(step => step.machine()) == [0, 1, 0]
+  expect batch.operations.map(stored => stored.machine()) == [0, 1, 0]
 }
 
 test "names of any size are told apart by any one byte" {
@@ -64,13 +64,14 @@ test "names of any size are told apart by any one byte" {
     (one, other) = ("a".repeat(size), "{"a".repeat(at)}b{"a".repeat(size - at - 1)}")
     batch = batch_of(header, "{one},1,1,{one},1\n{other},1,2,{other},1\n{other},1,3,{one},1\n")
     expect batch.runs.map(run => run.size) == [1, 2]
-    expect batch.steps.map(step => step.machine()) == [0, 1, 0]
+    expect batch.operations.map(stored => stored.machine()) == [0, 1, 0]
   }
 }
 
 test "machines whose first eight bytes are the same may meet in the small table" {
   batch = batch_of(header, List.filled_by(1000, at => "a,1,{at},Machine {at % 500},1\n").join(""))
-  expect batch.steps.map(step => step.machine()) == List.filled_by(1000, at => Size(at % 500))
+  expect batch.operations.map(stored => stored.machine())
+    == List.filled_by(1000, at => Size(at % 500))
 }
 
 // A run is taken to be in order, so only a new one lets the repeat be found.
@@ -84,7 +85,8 @@ test "a repeated operation number starts a new run, wherever it falls" {
 test "there may be more machines than the small table holds" {
   batch = batch_of(header, List.filled_by(5000, at => "a,1,{at},M{at % 2500},1\n").join(""))
   expect batch.runs.size == 1
-  expect batch.steps.map(step => step.machine()) == List.filled_by(5000, at => Size(at % 2500))
+  expect batch.operations.map(stored => stored.machine())
+    == List.filled_by(5000, at => Size(at % 2500))
 }
 
 fn any_number() -> Text {
@@ -121,7 +123,7 @@ test "a number is read just as the careful reader reads it" (column: u8, has_sem
       continue
     }
 
-    operation = careful.operation(careful.parts[0], careful.steps[0])
+    operation = careful.operation(careful.parts[0], careful.operations[0])
     expect rows_of(batch_of(first_line, row))
       == [("a", careful.parts[0].quantity, operation.number, "x", operation.load)]
   }

@@ -126,8 +126,8 @@ fn Family.new(workshop: Shop, grid: Grid, home: Size, parts: [u32]) -> Family {
     }
 
     part = workshop.parts[position]
-    for step in workshop.routing(part) {
-      column = grid.column_of[step.machine()]
+    for stored in workshop.routing(part) {
+      column = grid.column_of[stored.machine()]
       is_marked[column / 64] |= u64(1) << (column % 64)
     }
 

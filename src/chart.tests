@@ -53,8 +53,12 @@ fn plain_chart(workshop: Shop, cells: Layout) -> Text {
   for part in workshop.parts {
     home = cells.home_of(workshop.routing(part))
     var marks = copy blank_row.bytes
-    for step in workshop.routing(part) {
-      marks[offsets[step.machine()]] = if cells.cell_of[step.machine()] == home { '#' } else { 'x' }
+    for stored in workshop.routing(part) {
+      marks[offsets[stored.machine()]] = if cells.cell_of[stored.machine()] == home {
+        '#'
+      } else {
+        'x'
+      }
     }
 
     families[home].push(PlainRow {

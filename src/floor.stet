@@ -5,7 +5,7 @@ part proofs/floor
 import ./layout { Layout }
 import ./leeway { Leeway }
 import ./shop {
-  Entry, Hours, MachineId, Shop, Step, Visit, is_listed, load_on, rerouted, walked_load,
+  Entry, Hours, MachineId, Shop, StoredOperation, Visit, is_listed, load_on, rerouted, walked_load,
 }
 import ./transfers { cell_changes, changes_along, total_trips, walked_trips }
 
@@ -143,7 +143,8 @@ pub fn Floor.can_move(self, machine: Size, to: Size, leeway: Leeway) -> Bool {
   if machine >= @own_count { return false }
   if @workshop.loads[machine] > @workshop.machines[machine].capacity { return false }
 
-  // Many moves may be weighed for a step, so only the two cells that change are counted.
+  // Many moves may be weighed for a stored operation, so only the two cells that change are
+  // counted.
   var cell_of = copy @cells.cell_of
   from = replace(edit cell_of[machine], to)
   [from, to].all(cell => @cells.limits.misfit(cell_of.count(other => other == cell)) == 0)
@@ -227,7 +228,7 @@ fn measure(workshop: Shop, cell_of: [Size], visits: [Visit]) -> (Int, Hours) {
   claim result.1.units == total_share(workshop, visits, workshop.machines.size)
 
   to = workshop.machines.size
-  var trips_saved = 0, load = Hours.units(0), routing = List<Step>(), first: Size = 0
+  var trips_saved = 0, load = Hours.units(0), routing = List<StoredOperation>(), first: Size = 0
   prove every position in 0..workshop.parts.size {
     saving_of(workshop, position, cell_of, visits[..0], to) == 0
       and share_of(workshop, position, visits[..0], to) == 0
@@ -275,7 +276,7 @@ inline fn end_of_part(visits: [Visit], first: Size) -> Size {
   end
 }
 
-inline fn reroute(edit routing: [Step], position: Size, visits: [Visit], to: MachineId) {
+inline fn reroute(edit routing: [StoredOperation], position: Size, visits: [Visit], to: MachineId) {
   proved require every visit in visits { visit.part == position }
   claim routing == rerouted(old routing, position, visits, to)
 
@@ -284,12 +285,17 @@ inline fn reroute(edit routing: [Step], position: Size, visits: [Visit], to: Mac
   }
 }
 
-inline fn load_along(workshop: Shop, part: Entry, routing: [Step], machine: Size) -> Hours {
+inline fn load_along(
+  workshop: Shop,
+  part: Entry,
+  routing: [StoredOperation],
+  machine: Size,
+) -> Hours {
   claim result.units == load_on(machine, routing, part.quantity, workshop.details)
 
   var load = Hours.units(0)
-  for step in routing {
-    if step.machine() == machine { load += workshop.operation(part, step).load }
+  for stored in routing {
+    if stored.machine() == machine { load += workshop.operation(part, stored).load }
   }
 
   load

@@ -10,7 +10,7 @@ import ./transfers { Traffic }
 pub fn fresh_cells(workshop: Shop, traffic: Traffic, limits: Limits, has_list: Bool) -> List<Size> {
   var is_known = List.filled(workshop.machines.size, has_list)
   for part in workshop.parts {
-    for step in workshop.routing(part) { is_known[step.machine()] = true }
+    for stored in workshop.routing(part) { is_known[stored.machine()] = true }
   }
 
   count = is_known.count(known => known)
@@ -31,7 +31,7 @@ fn with_only(workshop: Shop, is_kept: [Bool]) -> Shop {
     if is_kept[position] { packed.machines.push(machine) }
   }
 
-  packed.steps = workshop.steps.map(step => step.on(positions[step.machine()]))
+  packed.operations = workshop.operations.map(stored => stored.on(positions[stored.machine()]))
   Shop.checked(packed) else panic("the loads are as they were")
 }
 

@@ -19,7 +19,7 @@ test sizes_with {
 
 test "idle machines don't change the cells of the busy ones" (seed: u32) {
   drawn = random_shop(seed, 30, 1 + seed % 20, 50)
-  used = Set.of(drawn.steps.map(step => step.machine())).keys().sorted()
+  used = Set.of(drawn.operations.map(stored => stored.machine())).keys().sorted()
   busy = Shop.of(
     used.map(machine => drawn.machines[machine]),
     parts_of(drawn).map(part => Part {

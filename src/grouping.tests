@@ -39,8 +39,9 @@ test "a draft meets any limits that can be met" (seed: u32) {
 fn plain_family_groups(workshop: Shop, supports: [Int], limits: Limits) -> List<Group> {
   var is_free = List.filled(workshop.machines.size, true), groups = List<Group>()
   for position in List.filled_by(supports.size, at => at).sorted_by(at => -supports[at]) {
-    used =
-      Set.of(workshop.routing(workshop.parts[position]).map(step => step.machine())).keys().sorted()
+    used = Set.of(workshop.routing(workshop.parts[position]).map(stored => stored.machine()))
+      .keys()
+      .sorted()
     free = used.filter(machine => is_free[machine])
     if 2 * free.size <= used.size or not 2 <= free.size <= limits.most { continue }
     for machine in free { is_free[machine] = false }

@@ -26,10 +26,10 @@ pub type Inventory = any_machine(capacity: Hours) | listed(Map<Text, Machine>, t
 // What the rows so far say. Each Map's key is a name's `unicode.name_key`.
 type Draft { machines: Map<Text, DraftMachine> = Map(), parts: Map<Text, DraftPart> = Map() }
 type DraftMachine { machine: Machine, arrival: Size, load: Hours = 0 }
-type DraftPart { name: Text, quantity: u32, steps: List<DraftStep> = [] }
+type DraftPart { name: Text, quantity: u32, operations: List<DraftOperation> = [] }
 
 // Until the machines are sorted, an operation names its machine by `arrival`.
-type DraftStep { operation: Operation, line: Int }
+type DraftOperation { operation: Operation, line: Int }
 
 // Reads a row for each machine.
 pub fn read_machines(text: Str) -> Inventory {
@@ -201,10 +201,10 @@ fn Draft.add_operation(edit self, row: RoutingRow, line: Int, inventory: Invento
   claim if succeeds {
     @parts.get(unicode.name_key(row.part)) is some(part)
       and part.quantity == row.quantity
-      and part.steps.last() is some(step)
-      and step.operation.number == row.operation
-      and step.operation.load.units == row.quantity * row.hours.units
-      and step.operation.load.units >= 0
+      and part.operations.last() is some(drafted)
+      and drafted.operation.number == row.operation
+      and drafted.operation.load.units == row.quantity * row.hours.units
+      and drafted.operation.load.units >= 0
   }
 
   part_key = key_of(row.part, "part", line)
@@ -233,7 +233,7 @@ fn Draft.add_operation(edit self, row: RoutingRow, line: Int, inventory: Invento
   }
 
   operation = Operation { number: row.operation, machine: used.arrival, load }
-  part.steps.push(DraftStep { operation, line })
+  part.operations.push(DraftOperation { operation, line })
 }
 
 fn too_many_hours(machine: Str, line: Int) -> Mistake {
@@ -255,12 +255,12 @@ fn in_key_order<T: Copy + Owned>(named: Map<Text, T>) -> List<T> {
 
 fn DraftPart.finished(self, positions: [Size]) -> Part {
   var routing = List<Operation>()
-  for step in @steps.sorted_by(step => step.operation.number) {
-    if routing.last() is some(previous) and previous.number == step.operation.number {
-      fail Mistake { line: step.line, message: "{@name} has operation {previous.number} twice" }
+  for drafted in @operations.sorted_by(drafted => drafted.operation.number) {
+    if routing.last() is some(previous) and previous.number == drafted.operation.number {
+      fail Mistake { line: drafted.line, message: "{@name} has operation {previous.number} twice" }
     }
 
-    routing.push(Operation { ..step.operation, machine: positions[step.operation.machine] })
+    routing.push(Operation { ..drafted.operation, machine: positions[drafted.operation.machine] })
   }
 
   Part { name: @name, quantity: @quantity, routing }

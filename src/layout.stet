@@ -1,6 +1,6 @@
 // Which cell each machine and each part is in.
 import parallel
-import ./shop { Shop, Step, lookahead }
+import ./shop { Shop, StoredOperation, lookahead }
 
 // The machines of one cell.
 pub type Group = List<Size>
@@ -120,41 +120,41 @@ pub fn Layout.machines_in(self, cell: Size) -> List<Size> {
   machines
 }
 
-spec fn Layout.is_in(self, step: Step, cell: Int) -> Bool {
-  @cell_of.get(step.machine()) is some(its_cell) and its_cell == cell
+spec fn Layout.is_in(self, stored: StoredOperation, cell: Int) -> Bool {
+  @cell_of.get(stored.machine()) is some(its_cell) and its_cell == cell
 }
 
-spec fn Layout.share_of(self, cell: Int, routing: [Step]) -> Int {
-  routing.count(step => @is_in(step, cell))
+spec fn Layout.share_of(self, cell: Int, routing: [StoredOperation]) -> Int {
+  routing.count(stored => @is_in(stored, cell))
 }
 
 // A part belongs to the cell that does most of its operations, or the first such cell it reaches.
-pub spec fn Layout.is_home(self, home: Int, routing: [Step]) -> Bool {
+pub spec fn Layout.is_home(self, home: Int, routing: [StoredOperation]) -> Bool {
   0 <= home < @cell_count
     and (every cell in 0..@cell_count { @share_of(cell, routing) <= @share_of(home, routing) })
-    and every at, step in routing {
+    and every at, stored in routing {
       every cell in 0..@cell_count {
-        if @is_in(step, cell) and @share_of(cell, routing) == @share_of(home, routing) {
+        if @is_in(stored, cell) and @share_of(cell, routing) == @share_of(home, routing) {
           any earlier in 0..=at { @is_in(routing[earlier], home) }
         }
       }
     }
 }
 
-inline fn Layout.operations_in(self, cell: Size, routing: [Step]) -> Size {
+inline fn Layout.operations_in(self, cell: Size, routing: [StoredOperation]) -> Size {
   claim result == @share_of(cell, routing)
 
   routing.count(operation => @cell_of[operation.machine()] == cell)
 }
 
-pub fn Layout.home_of(self, routing: [Step]) -> Size {
+pub fn Layout.home_of(self, routing: [StoredOperation]) -> Size {
   require routing.size > 0
   claim @is_home(result, routing)
 
   var home = @cell_of[routing[0].machine()], most = @operations_in(home, routing)
   var visited: List<Size> = [home]
   spec var reached_at = 0
-  for at, step in routing {
+  for at, stored in routing {
     invariant home < @cell_count and most == @share_of(home, routing)
     invariant 0 <= reached_at <= at
       and reached_at < routing.size
@@ -168,7 +168,7 @@ pub fn Layout.home_of(self, routing: [Step]) -> Size {
       }
     }
 
-    cell = @cell_of[step.machine()]
+    cell = @cell_of[stored.machine()]
     if visited.has(cell) { continue }
     visited.push(cell)
     count = @operations_in(cell, routing)
@@ -182,7 +182,7 @@ pub fn Layout.home_of(self, routing: [Step]) -> Size {
 }
 
 // The same, but quicker where one cell does most of the work.
-inline fn Layout.likely_home_of(self, routing: [Step]) -> Size {
+inline fn Layout.likely_home_of(self, routing: [StoredOperation]) -> Size {
   claim @is_home(result, routing)
 
   for guess in [0, routing.size - 1, routing.size / 2] {

@@ -1,6 +1,8 @@
 import ./samples { layout_of }
 
-fn through(machines: [Size]) -> List<Step> { machines.map(machine => Step { bits: 0 }.on(machine)) }
+fn through(machines: [Size]) -> List<StoredOperation> {
+  machines.map(machine => StoredOperation { bits: 0 }.on(machine))
+}
 
 const two_or_three = Limits { least: 2, most: 3 }
 

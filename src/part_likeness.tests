@@ -3,7 +3,7 @@ import ./samples { part_through, random_shop, shop_of, supports_in }
 import ./shop { Part, Shop }
 
 fn machine_sets(workshop: Shop) -> List<Set<Size>> {
-  workshop.parts.map(part => Set.of(workshop.routing(part).map(step => step.machine())))
+  workshop.parts.map(part => Set.of(workshop.routing(part).map(stored => stored.machine())))
 }
 
 fn plain_support(workshop: Shop, sets: [Set<Size>], own: Set<Size>) -> Int {

@@ -31,7 +31,7 @@ fn stops_of(shop_floor: Floor) -> List<List<Stop>> {
   for position, part in shop_floor.workshop.parts {
     var first: Size = 0
     routing =
-      shop_floor.workshop.routing(part).map(step => shop_floor.workshop.operation(part, step))
+      shop_floor.workshop.routing(part).map(stored => shop_floor.workshop.operation(part, stored))
     for run in routing.chunks_by(operation => operation.machine) {
       end = first + run.size
       stops[run[0].machine].push(Stop {

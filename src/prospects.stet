@@ -1,7 +1,7 @@
 // What a copy of each machine could save in each cell, and which parts it would take work from.
 import parallel
 import ./floor { Floor }
-import ./shop { Shop, Step, Visit, lookahead }
+import ./shop { Shop, StoredOperation, Visit, lookahead }
 
 // A visit, with the cells that its pieces come from and go on to. Those are the number of cells at
 // the ends of a routing.
@@ -64,10 +64,10 @@ pub fn Prospects.new(shop_floor: Floor) -> Prospects {
 }
 
 // A stop gains only if neither of its neighbors is in its own cell, and then a copy saves a trip
-// for each neighbor that it joins. `visit` is told of each step's machine.
+// for each neighbor that it joins. `visit` is told of each operation's machine.
 inline fn add_gains(
   edit potentials: [Int],
-  routing: [Step],
+  routing: [StoredOperation],
   quantity: Int,
   cell_of: [Size],
   no_cell: Size,
@@ -75,8 +75,8 @@ inline fn add_gains(
 ) {
   var machine = routing[0].machine(), home = cell_of[machine], before = no_cell
   visit(machine)
-  for step in routing[1..] {
-    next = step.machine()
+  for stored in routing[1..] {
+    next = stored.machine()
     visit(next)
     after = cell_of[next]
     gain = quantity * Int((before != home) & (after != home))
@@ -210,7 +210,7 @@ inline fn add_stops(
   part = workshop.parts[position]
   routing = workshop.routing(part)
   var end: Size = 0
-  while routing[end..].find_where(step => step.machine() == machine) is some(skipped) {
+  while routing[end..].find_where(stored => stored.machine() == machine) is some(skipped) {
     first = end + skipped
     var load = 0
     end = first

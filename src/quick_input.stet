@@ -5,7 +5,7 @@ import csv
 import ./batch { Batch, Header, Unusual, margin, name_in }
 import ./input { Inventory }
 import ./name_order { Ranked }
-import ./shop { Entry, Hours, Machine, Packed, Shop, Step, lookahead }
+import ./shop { Entry, Hours, Machine, Packed, Shop, StoredOperation, lookahead }
 
 // `read_at` fills a buffer from that offset of the input, which has `size` bytes.
 pub fn read_routings(
@@ -108,7 +108,7 @@ fn Draft.new(inventory: Inventory, size: Size) -> Draft {
   }
 
   // This is room for rows of 16 bytes, and a part for every four. What isn't used takes no memory.
-  draft.workshop.steps.reserve(size / 16)
+  draft.workshop.operations.reserve(size / 16)
   draft.workshop.parts.reserve(size / 64)
   draft.workshop.names.reserve(size / 8)
   draft
@@ -137,14 +137,18 @@ fn Draft.add(edit self, take found: Batch) {
   for spelling, _ in found.spellings { machines.push(@machine_for(spelling)) }
 
   edit workshop = @workshop
-  (first, name_at, detail_count) = (workshop.steps.size, workshop.names.size, workshop.details.size)
+  (first, name_at, detail_count) =
+    (workshop.operations.size, workshop.names.size, workshop.details.size)
   for edit run in found.runs {
     (run.first, run.name_at) = (first + run.first, name_at + run.name_at)
   }
 
-  for edit step in found.steps { step = step.on(machines[step.machine()]).after(detail_count) }
+  for edit stored in found.operations {
+    stored = stored.on(machines[stored.machine()]).after(detail_count)
+  }
+
   workshop.parts.extend(found.runs)
-  workshop.steps.extend(found.steps)
+  workshop.operations.extend(found.operations)
   workshop.details.extend(found.details)
   workshop.names.extend(found.names)
 }
@@ -168,23 +172,27 @@ fn sort_machines(edit workshop: Packed, order: [Size]) {
   for position, machine in order { positions[machine] = position }
 
   workshop.machines = order.map(machine => workshop.machines[machine])
-  workshop.steps.parallel_chunks(1 << 16, (_, edit steps) => {
-    for edit step in steps { step = step.on(positions[step.machine()]) }
+  workshop.operations.parallel_chunks(1 << 16, (_, edit operations) => {
+    for edit stored in operations { stored = stored.on(positions[stored.machine()]) }
   })
 }
 
-// Some of the shop's parts, in order. A part that had several runs has new steps, and `joined` has
-// the positions of those parts.
-type Shelf { parts: List<Entry> = [], joined: List<Size> = [], steps: List<Step> = [] }
+// Some of the shop's parts, in order. A part that had several runs has new operations, and `joined`
+// has the positions of those parts.
+type Shelf {
+  parts: List<Entry> = [],
+  joined: List<Size> = [],
+  operations: List<StoredOperation> = [],
+}
 
 fn sort_parts(edit workshop: Packed) {
   shelves =
     name_order.map_sorted(workshop.names, workshop.parts, ranked => join_runs(workshop, ranked))
   workshop.parts.clear()
   for shelf in take shelves {
-    (start, first) = (workshop.parts.size, workshop.steps.size)
+    (start, first) = (workshop.parts.size, workshop.operations.size)
     workshop.parts.extend(shelf.parts)
-    workshop.steps.extend(shelf.steps)
+    workshop.operations.extend(shelf.operations)
     for position in shelf.joined { workshop.parts[start + position].first += first }
   }
 }
@@ -211,14 +219,14 @@ fn join_runs(workshop: Packed, ranked: [Ranked]) -> Shelf {
 }
 
 fn Shelf.add_joined(edit self, workshop: Packed, runs: [Entry]) {
-  (part, first) = (runs[0], @steps.size)
+  (part, first) = (runs[0], @operations.size)
   for run in runs {
     if run.quantity != part.quantity { fail Unusual {} }
-    @steps.extend(workshop.routing(run))
+    @operations.extend(workshop.routing(run))
   }
 
-  edit routing = @steps[first..]
-  routing.sort_by_int(step => step.number_in(workshop.details))
+  edit routing = @operations[first..]
+  routing.sort_by_int(stored => stored.number_in(workshop.details))
   for at in 1..routing.size {
     if routing[at - 1].number_in(workshop.details) == routing[at].number_in(workshop.details) {
       fail Unusual {}
@@ -226,5 +234,5 @@ fn Shelf.add_joined(edit self, workshop: Packed, runs: [Entry]) {
   }
 
   @joined.push(@parts.size)
-  @parts.push(Entry { ..part, first, size: u32(@steps.size - first) })
+  @parts.push(Entry { ..part, first, size: u32(@operations.size - first) })
 }

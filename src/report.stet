@@ -43,7 +43,7 @@ pub fn cell_section(workshop: Shop, cells: Layout, numbers: [Size], homes: [u32]
 fn overloaded(workshop: Shop) -> List<Size> {
   claim every machine in result { machine < workshop.machines.size }
   claim every position, machine in workshop.machines {
-    load = walked_load(position, workshop.parts, workshop.steps, workshop.details)
+    load = walked_load(position, workshop.parts, workshop.operations, workshop.details)
     result.has(position) == (load > machine.capacity.units)
   }
 
@@ -215,8 +215,8 @@ pub fn duplicate_section(
 
     for visit in added.proposal.visits {
       part = after.workshop.parts[visit.part]
-      for step in after.workshop.routing(part)[visit.first..visit.end] {
-        number = after.workshop.operation(part, step).number
+      for stored in after.workshop.routing(part)[visit.first..visit.end] {
+        number = after.workshop.operation(part, stored).number
         section.add("   Move {after.workshop.name_of(part)}, operation {number}.\n")
       }
     }

@@ -8,15 +8,21 @@ pub spec fn is_listed(visits: [Visit], position: Int, at: Int) -> Bool {
   any visit in visits { visit.part == position and visit.first <= at < visit.end }
 }
 
-// The routing of the part at `position`, once its steps among `visits` are on the machine `to`.
-pub spec fn rerouted(routing: [Step], position: Int, visits: [Visit], to: MachineId) -> [Step] {
+// The routing of the part at `position`, once its operations among `visits` are on the machine
+// `to`.
+pub spec fn rerouted(
+  routing: [StoredOperation],
+  position: Int,
+  visits: [Visit],
+  to: MachineId,
+) -> [StoredOperation] {
   range_list(0, routing.size).map(at => {
     if is_listed(visits, position, at) { routing[at].on(to) } else { routing[at] }
   })
 }
 
-pub spec fn Shop.routing_at(self, position: Int) -> [Step] {
-  if @parts.get(position) is some(part) { part.steps_in(@steps) } else { [] }
+pub spec fn Shop.routing_at(self, position: Int) -> [StoredOperation] {
+  if @parts.get(position) is some(part) { part.operations_in(@operations) } else { [] }
 }
 
 // Whether two shops have the same parts, with the same names and quantities.
@@ -32,8 +38,8 @@ pub spec fn Shop.is_with_copy(self, before: Shop, machine: Size, visits: [Visit]
     and every position in 0..@parts.size {
       routing = before.routing_at(position)
       @routing_at(position) == rerouted(routing, position, visits, before.machines.size)
-        and every at, step in routing {
-          if is_listed(visits, position, at) { step.machine() == machine }
+        and every at, stored in routing {
+          if is_listed(visits, position, at) { stored.machine() == machine }
         }
     }
 }
@@ -50,7 +56,7 @@ pub fn Shop.add_copy(edit self, machine: Size, visits: [Visit]) {
   spec before = self
   copy_id = @machines.size
   prove every part in @parts {
-    load_on(copy_id, part.steps_in(@steps), part.quantity, @details) == 0
+    load_on(copy_id, part.operations_in(@operations), part.quantity, @details) == 0
   }
 
   @machines.push(@machines[machine])
@@ -58,11 +64,11 @@ pub fn Shop.add_copy(edit self, machine: Size, visits: [Visit]) {
   for done, visit in visits {
     invariant every position, part in @parts {
       every at in 0..part.size {
-        (was, step) = (before.steps[part.first + at], @steps[part.first + at])
+        (was, stored) = (before.operations[part.first + at], @operations[part.first + at])
         if is_listed(visits[..done], position, at) {
-          was.machine() == machine and step == was.on(copy_id)
+          was.machine() == machine and stored == was.on(copy_id)
         } else {
-          step == was
+          stored == was
         }
       }
     }
@@ -75,14 +81,16 @@ pub fn Shop.add_copy(edit self, machine: Size, visits: [Visit]) {
 
 fn Shop.move_visit(edit self, visit: Visit, from: Size, to: MachineId) {
   require from < to < @machines.size
-  claim @machines == old @machines and @has_parts_of(old self) and @steps.size == old @steps.size
+  claim @machines == old @machines
+    and @has_parts_of(old self)
+    and @operations.size == old @operations.size
   claim every position, part in @parts {
     every at in 0..part.size {
-      (was, step) = ((old @steps)[part.first + at], @steps[part.first + at])
+      (was, stored) = ((old @operations)[part.first + at], @operations[part.first + at])
       if position == visit.part and visit.first <= at < visit.end {
-        was.machine() == from and step == was.on(to)
+        was.machine() == from and stored == was.on(to)
       } else {
-        step == was
+        stored == was
       }
     }
   }
@@ -93,26 +101,26 @@ fn Shop.move_visit(edit self, visit: Visit, from: Size, to: MachineId) {
   part = @parts[visit.part]
   if not visit.first <= visit.end <= part.size { panic("a visit is inside its routing") }
   for at in part.first + visit.first..part.first + visit.end {
-    @move_step(visit.part, at, from, to)
+    @move_operation(visit.part, at, from, to)
   }
 }
 
-inline fn Shop.move_step(edit self, position: Size, at: Size, from: Size, to: MachineId) {
+inline fn Shop.move_operation(edit self, position: Size, at: Size, from: Size, to: MachineId) {
   proved require position < @parts.size
     and @parts[position].first <= at < @parts[position].first + @parts[position].size
   proved require from < to < @machines.size
   claim @machines == old @machines and @parts == old @parts
   claim @details == old @details and @names == old @names
-  claim (old @steps)[at].machine() == from
-  claim @steps == (old @steps).with_item_at(at, (old @steps)[at].on(to))
+  claim (old @operations)[at].machine() == from
+  claim @operations == (old @operations).with_item_at(at, (old @operations)[at].on(to))
   claim @loads[from].units + @loads[to].units == (old @loads)[from].units + (old @loads)[to].units
   claim every other, load in old @loads { other == from or other == to or @loads[other] == load }
 
-  (part, step) = (@parts[position], @steps[at])
-  if step.machine() != from { panic("a copy takes only its original's work") }
-  load = @operation(part, step).load
-  proof one_step_changes(@parts, @steps, @details, position, at, step.on(to))
-  @steps[at] = step.on(to)
+  (part, stored) = (@parts[position], @operations[at])
+  if stored.machine() != from { panic("a copy takes only its original's work") }
+  load = @operation(part, stored).load
+  proof one_operation_changes(@parts, @operations, @details, position, at, stored.on(to))
+  @operations[at] = stored.on(to)
   @loads[from] -= load
   @loads[to] += load
 }

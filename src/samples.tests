@@ -17,8 +17,8 @@ pub fn hours(count: Int) -> Hours { Hours.units(count * 1_000_000_000) }
 
 // A part that takes an hour a piece on each of these machines.
 pub fn part_through(quantity: u32, machines: [Size]) -> Part {
-  routing = List.filled_by(machines.size, step => {
-    Operation { number: 10 * (step + 1), machine: machines[step], load: hours(quantity) }
+  routing = List.filled_by(machines.size, at => {
+    Operation { number: 10 * (at + 1), machine: machines[at], load: hours(quantity) }
   })
 
   Part { name: "P", quantity, routing }
@@ -41,7 +41,7 @@ pub fn parts_of(workshop: Shop) -> List<Part> {
   workshop.parts.map(part => Part {
     name: workshop.name_of(part),
     quantity: part.quantity,
-    routing: workshop.routing(part).map(step => workshop.operation(part, step)),
+    routing: workshop.routing(part).map(stored => workshop.operation(part, stored)),
   })
 }
 
@@ -77,12 +77,12 @@ fn random_clusters(seed: Int, usage: Usage, count: Size) -> List<Cluster> {
 // The comparisons have to give the same answers for any clusters, so these two draw them.
 pub fn likeness_in(workshop: Shop, cluster_count: Size) -> List<List<F64>> {
   usage = Usage(workshop)
-  compare_machines(usage, random_clusters(workshop.steps.size, usage, cluster_count))
+  compare_machines(usage, random_clusters(workshop.operations.size, usage, cluster_count))
 }
 
 pub fn supports_in(workshop: Shop, cluster_count: Size) -> List<Int> {
   usage = Usage(workshop)
-  compare_parts(usage, random_clusters(workshop.steps.size, usage, cluster_count))
+  compare_parts(usage, random_clusters(workshop.operations.size, usage, cluster_count))
 }
 
 pub fn flows_in(workshop: Shop) -> List<List<Int>> {

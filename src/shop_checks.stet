@@ -1,7 +1,7 @@
 // The walks that turn what a reader packed into a Shop. They take nothing on trust from the reader.
 part of shop
 
-// `taken` has a bit for each step.
+// `taken` has a bit for each stored operation.
 spec fn is_taken(taken: [u64], at: Int) -> Bool {
   0 <= at and at / 64 < taken.size and ((taken[at / 64] >> (at % 64)) & 1) == 1
 }
@@ -23,8 +23,8 @@ inline fn take_bits(edit word: u64, low: Size, high: Size) -> Bool {
   were_clear
 }
 
-// Takes the steps `first..end`, and returns whether they were all free.
-inline fn take_steps(edit taken: [u64], first: Size, end: Size) -> Bool {
+// Takes the operations `first..end`, and returns whether they were all free.
+inline fn take_operations(edit taken: [u64], first: Size, end: Size) -> Bool {
   claim if result {
     every at: Size {
       if first <= at < end {
@@ -48,10 +48,10 @@ inline fn take_steps(edit taken: [u64], first: Size, end: Size) -> Bool {
   true
 }
 
-fn has_parts_apart(parts: [Entry], step_count: Size) -> Bool {
+fn has_parts_apart(parts: [Entry], operation_count: Size) -> Bool {
   claim if result { are_apart(parts) }
 
-  var taken = List.filled(step_count.ceil_div(64), u64(0))
+  var taken = List.filled(operation_count.ceil_div(64), u64(0))
   for done, part in parts {
     invariant every earlier in parts[..done] {
       every at: Size {
@@ -60,7 +60,7 @@ fn has_parts_apart(parts: [Entry], step_count: Size) -> Bool {
     }
 
     spec before = taken
-    if not take_steps(edit taken, part.first, part.first + part.size) { return false }
+    if not take_operations(edit taken, part.first, part.first + part.size) { return false }
     prove every earlier in parts[..done] {
       earlier.first + earlier.size <= part.first or part.first + part.size <= earlier.first
     } by {
@@ -76,9 +76,10 @@ fn has_parts_apart(parts: [Entry], step_count: Size) -> Bool {
 spec fn are_loads(loads: [Hours], packed: Packed, first: Int, end: Int) -> Bool {
   0 <= first <= end <= packed.parts.size
     and loads.size == packed.machines.size
-    and (every at in first..end { fits(packed.parts[at], packed.steps, loads.size) })
+    and (every at in first..end { fits(packed.parts[at], packed.operations, loads.size) })
     and every machine, load in loads {
-      load.units == walked_load(machine, packed.parts[first..end], packed.steps, packed.details)
+      load.units
+        == walked_load(machine, packed.parts[first..end], packed.operations, packed.details)
     }
 }
 
@@ -111,7 +112,7 @@ fn loads_between(packed: Packed, first: Size, end: Size) -> List<Hours>? {
 
   var loads = List.filled(packed.machines.size, Hours.units(0))
   for at in first..end {
-    prefetch(packed.parts, packed.steps, at + lookahead)
+    prefetch(packed.parts, packed.operations, at + lookahead)
     part = packed.parts[at]
     if not add_loads(edit loads, packed.routing(part), part.quantity, packed.details) {
       return none
@@ -124,12 +125,12 @@ fn loads_between(packed: Packed, first: Size, end: Size) -> List<Hours>? {
 // Returns false if a load is too large.
 inline fn add_loads(
   edit loads: [Hours],
-  routing: [Step],
+  routing: [StoredOperation],
   quantity: u32,
   details: [Detail],
 ) -> Bool {
   claim if result {
-    every step in routing { step.machine() < loads.size }
+    every stored in routing { stored.machine() < loads.size }
   }
 
   claim if result {
@@ -138,9 +139,9 @@ inline fn add_loads(
     }
   }
 
-  for step in routing {
-    load = step.load_in(quantity, details) else return false
-    edit total = loads[step.machine()]
+  for stored in routing {
+    load = stored.load_in(quantity, details) else return false
+    edit total = loads[stored.machine()]
     total = Hours.units(total.units.checked_add(load.units) else return false)
   }
 

@@ -3,29 +3,31 @@ part proofs/transfers
 
 import parallel
 import ./largest { Largest, has_no_repeats }
-import ./shop { Entry, Shop, Step, lookahead }
+import ./shop { Entry, Shop, StoredOperation, lookahead }
 
 // The yearly trips from one machine to another in a different cell.
 pub data Transfer { from: u32, to: u32, trips: Int }
 
 // How often one piece changes cells as it follows a routing.
-pub spec fn cell_changes(routing: [Step], cell_of: [Size]) -> Int {
-  range_list(1, routing.size).count(step => {
-    cell_of.get(routing[step - 1].machine()) != cell_of.get(routing[step].machine())
+pub spec fn cell_changes(routing: [StoredOperation], cell_of: [Size]) -> Int {
+  range_list(1, routing.size).count(at => {
+    cell_of.get(routing[at - 1].machine()) != cell_of.get(routing[at].machine())
   })
 }
 
 pub spec fn walked_trips(workshop: Shop, cell_of: [Size]) -> Int {
-  workshop.parts.sum(part => part.quantity * cell_changes(part.steps_in(workshop.steps), cell_of))
+  workshop.parts.sum(
+    part => part.quantity * cell_changes(part.operations_in(workshop.operations), cell_of)
+  )
 }
 
-pub inline fn changes_along(routing: [Step], cell_of: [Size]) -> Int {
+pub inline fn changes_along(routing: [StoredOperation], cell_of: [Size]) -> Int {
   claim result == cell_changes(routing, cell_of)
 
   if routing.is_empty() { return 0 }
   var changes = 0, cell = cell_of[routing[0].machine()]
-  for step in 1..routing.size {
-    next = cell_of[routing[step].machine()]
+  for at in 1..routing.size {
+    next = cell_of[routing[at].machine()]
     changes += Int(next != cell)
     cell = next
   }
@@ -34,7 +36,7 @@ pub inline fn changes_along(routing: [Step], cell_of: [Size]) -> Int {
 }
 
 spec fn trips_of(workshop: Shop, parts: [Entry], cell_of: [Size]) -> Int {
-  parts.sum(part => part.quantity * cell_changes(part.steps_in(workshop.steps), cell_of))
+  parts.sum(part => part.quantity * cell_changes(part.operations_in(workshop.operations), cell_of))
 }
 
 fn trips_between(workshop: Shop, first: Size, end: Size, cell_of: [Size]) -> Int {
@@ -80,15 +82,15 @@ pub fn total_trips(workshop: Shop, cell_of: [Size]) -> Int {
 }
 
 // How often one piece goes straight from one machine to another as it follows a routing.
-spec fn moves_along(routing: [Step], from: Int, to: Int) -> Int {
-  range_list(1, routing.size).count(step => {
-    routing[step - 1].machine() == from and routing[step].machine() == to
+spec fn moves_along(routing: [StoredOperation], from: Int, to: Int) -> Int {
+  range_list(1, routing.size).count(at => {
+    routing[at - 1].machine() == from and routing[at].machine() == to
   })
 }
 
 // The yearly pieces of these parts that go straight from one machine to another.
 pub spec fn pieces_between(workshop: Shop, parts: [Entry], from: Int, to: Int) -> Int {
-  parts.sum(part => part.quantity * moves_along(part.steps_in(workshop.steps), from, to))
+  parts.sum(part => part.quantity * moves_along(part.operations_in(workshop.operations), from, to))
 }
 
 // Whether a table has those for each pair of machines, a row at a time.
@@ -117,15 +119,16 @@ pub spec fn flow(workshop: Shop, from: Int, to: Int) -> Int {
   if from == to { 0 } else { pieces_between(workshop, workshop.parts, from, to) }
 }
 
-inline fn add_moves(edit pieces: [Int], count: Size, routing: [Step], quantity: u32) {
-  proved require pieces.size == count * count and every step in routing { step.machine() < count }
+inline fn add_moves(edit pieces: [Int], count: Size, routing: [StoredOperation], quantity: u32) {
+  proved require pieces.size == count * count
+    and every stored in routing { stored.machine() < count }
   claim every at, found in pieces {
     count > 0
       and found == (old pieces)[at] + quantity * moves_along(routing, at / count, at % count)
   }
 
   var from = routing[0].machine()
-  for done, step in routing[1..] {
+  for done, stored in routing[1..] {
     invariant from == routing[done].machine()
     invariant every at, found in pieces {
       count > 0
@@ -133,9 +136,9 @@ inline fn add_moves(edit pieces: [Int], count: Size, routing: [Step], quantity: 
           == (old pieces)[at] + quantity * moves_along(routing[..done + 1], at / count, at % count)
     }
 
-    proof place_of_pair(from, step.machine(), count)
-    pieces[from * count + step.machine()] += quantity
-    from = step.machine()
+    proof place_of_pair(from, stored.machine(), count)
+    pieces[from * count + stored.machine()] += quantity
+    from = stored.machine()
   }
 }
 
@@ -168,8 +171,9 @@ pub fn Traffic.new(workshop: Shop) -> Traffic {
 
   (count, part_count) = (workshop.machines.size, workshop.parts.size)
 
-  // Each thread needs a table of its own, which only pays if there are enough steps to fill it.
-  threads = (workshop.steps.size / max(count * count, 1)).clamp(1, 4)
+  // Each thread needs a table of its own, which only pays if there are enough operations to fill
+  // it.
+  threads = (workshop.operations.size / max(count * count, 1)).clamp(1, 4)
   var tables = parallel.filled_by(threads, thread => {
     table_between(workshop, thread * part_count / threads, (thread + 1) * part_count / threads)
   })

@@ -31,8 +31,8 @@ fn Page.new(workshop: Shop, first: Size, end: Size) -> Page {
   var starts = List.filled(parts.size + 1, u32(0))
   for at, part in parts {
     workshop.prefetch(first + at + lookahead)
-    for step in workshop.routing(part) {
-      machine = step.machine()
+    for stored in workshop.routing(part) {
+      machine = stored.machine()
       machines[count] = u32(machine)
       count += Int(last_user[machine] != u16(at))
       last_user[machine] = u16(at)

@@ -15,7 +15,7 @@ proof fn untouched_part(
 
   routing = workshop.routing_at(position)
   prove rerouted(routing, position, visits, to) == routing
-  prove every step in routing { step.machine() != to }
+  prove every stored in routing { stored.machine() != to }
 }
 
 // The visits `first..end` are all of one part's so far, so they change just its term.
@@ -69,8 +69,8 @@ proof fn spare_cell_is_unused(workshop: Shop, cell_of: [Size], cell: Size) {
   claim walked_trips(workshop, cell_of + [cell]) == walked_trips(workshop, cell_of)
 
   prove every part in workshop.parts {
-    cell_changes(part.steps_in(workshop.steps), cell_of + [cell])
-      == cell_changes(part.steps_in(workshop.steps), cell_of)
+    cell_changes(part.operations_in(workshop.operations), cell_of + [cell])
+      == cell_changes(part.operations_in(workshop.operations), cell_of)
   }
 }
 
@@ -89,12 +89,12 @@ proof fn measure_is_right(
   to = before.machines.size
   prove every position, part in before.parts {
     saving_of(before, position, cell_of, visits, to)
-      == part.quantity * cell_changes(part.steps_in(before.steps), cell_of)
-        - part.quantity * cell_changes(part.steps_in(after.steps), cell_of)
+      == part.quantity * cell_changes(part.operations_in(before.operations), cell_of)
+        - part.quantity * cell_changes(part.operations_in(after.operations), cell_of)
   }
 
   prove every position, part in before.parts {
     share_of(before, position, visits, to)
-      == load_on(to, part.steps_in(after.steps), part.quantity, after.details)
+      == load_on(to, part.operations_in(after.operations), part.quantity, after.details)
   }
 }

@@ -1,4 +1,4 @@
-// Why moving a step changes just its own part's routing and loads.
+// Why moving a stored operation changes just its own part's routing and loads.
 part of shop
 
 pub proof fn one_more_visit(visits: [Visit], done: Int) {
@@ -12,30 +12,30 @@ pub proof fn one_more_visit(visits: [Visit], done: Int) {
   }
 }
 
-proof fn one_step_changes(
+proof fn one_operation_changes(
   parts: [Entry],
-  steps: [Step],
+  operations: [StoredOperation],
   details: [Detail],
   position: Int,
   at: Int,
-  moved: Step,
+  moved: StoredOperation,
 ) {
-  require are_apart(parts), every part in parts { part.first + part.size <= steps.size }
+  require are_apart(parts), every part in parts { part.first + part.size <= operations.size }
   require 0 <= position < parts.size,
     parts[position].first <= at < parts[position].first + parts[position].size
   claim every machine: Size {
-    walked_load(machine, parts, steps.with_item_at(at, moved), details)
-      == walked_load(machine, parts, steps, details)
-        - load_on(machine, [steps[at]], parts[position].quantity, details)
+    walked_load(machine, parts, operations.with_item_at(at, moved), details)
+      == walked_load(machine, parts, operations, details)
+        - load_on(machine, [operations[at]], parts[position].quantity, details)
         + load_on(machine, [moved], parts[position].quantity, details)
   } by {
-    after = steps.with_item_at(at, moved)
+    after = operations.with_item_at(at, moved)
 
     sum_differs_at(
       parts,
       position,
-      part => load_on(machine, part.steps_in(after), part.quantity, details),
-      part => load_on(machine, part.steps_in(steps), part.quantity, details),
+      part => load_on(machine, part.operations_in(after), part.quantity, details),
+      part => load_on(machine, part.operations_in(operations), part.quantity, details),
     )
   }
 }

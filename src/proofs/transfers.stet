@@ -10,7 +10,7 @@ proof fn place_of_pair(from: Int, to: Int, count: Int) {
   }
 }
 
-proof fn one_more_move(routing: [Step], size: Int) {
+proof fn one_more_move(routing: [StoredOperation], size: Int) {
   require 0 < size < routing.size
   claim every from: Size {
     every to: Size {
@@ -22,19 +22,19 @@ proof fn one_more_move(routing: [Step], size: Int) {
 }
 
 // A piece's moves from one machine to those in other cells.
-spec fn moves_from(routing: [Step], cell_of: [Size], from: Int) -> Int {
+spec fn moves_from(routing: [StoredOperation], cell_of: [Size], from: Int) -> Int {
   range_list(0, cell_of.size).sum(to => {
     if cell_of.get(from) != cell_of.get(to) { moves_along(routing, from, to) } else { 0 }
   })
 }
 
-spec fn moves_across(routing: [Step], cell_of: [Size]) -> Int {
+spec fn moves_across(routing: [StoredOperation], cell_of: [Size]) -> Int {
   range_list(0, cell_of.size).sum(from => moves_from(routing, cell_of, from))
 }
 
 // Each change of cell is a move between just one pair of machines.
-proof fn moves_add_up(routing: [Step], cell_of: [Size]) {
-  require every step in routing { step.machine() < cell_of.size }
+proof fn moves_add_up(routing: [StoredOperation], cell_of: [Size]) {
+  require every stored in routing { stored.machine() < cell_of.size }
   decreases routing.size
   claim moves_across(routing, cell_of) == cell_changes(routing, cell_of)
 
@@ -70,7 +70,7 @@ proof fn moves_add_up(routing: [Step], cell_of: [Size]) {
 
 // A part's trips from one machine.
 spec fn part_trips_from(workshop: Shop, part: Entry, cell_of: [Size], from: Int) -> Int {
-  part.quantity * moves_from(part.steps_in(workshop.steps), cell_of, from)
+  part.quantity * moves_from(part.operations_in(workshop.operations), cell_of, from)
 }
 
 proof fn row_adds_up(workshop: Shop, cell_of: [Size], from: Int) {
@@ -86,7 +86,7 @@ proof fn row_adds_up(workshop: Shop, cell_of: [Size], from: Int) {
       machines,
       part.quantity,
       to => if cell_of.get(from) != cell_of.get(to) {
-        moves_along(part.steps_in(workshop.steps), from, to)
+        moves_along(part.operations_in(workshop.operations), from, to)
       } else {
         0
       },
@@ -105,7 +105,7 @@ proof fn row_adds_up(workshop: Shop, cell_of: [Size], from: Int) {
 
 spec fn part_trips(workshop: Shop, part: Entry, cell_of: [Size], from: Int, to: Int) -> Int {
   if cell_of.get(from) != cell_of.get(to) {
-    part.quantity * moves_along(part.steps_in(workshop.steps), from, to)
+    part.quantity * moves_along(part.operations_in(workshop.operations), from, to)
   } else {
     0
   }
@@ -124,10 +124,10 @@ proof fn pairs_add_up(workshop: Shop, cell_of: [Size]) {
   }
 
   prove every part in workshop.parts {
-    part.quantity * cell_changes(part.steps_in(workshop.steps), cell_of)
+    part.quantity * cell_changes(part.operations_in(workshop.operations), cell_of)
       == machines.sum(from => part_trips_from(workshop, part, cell_of, from))
   } by {
-    routing = part.steps_in(workshop.steps)
+    routing = part.operations_in(workshop.operations)
     moves_add_up(routing, cell_of)
     sum_scaled(
       machines,
@@ -141,7 +141,7 @@ proof fn pairs_add_up(workshop: Shop, cell_of: [Size]) {
     workshop.parts,
     machines,
     (part, from) => part_trips_from(workshop, part, cell_of, from),
-    part => part.quantity * cell_changes(part.steps_in(workshop.steps), cell_of),
+    part => part.quantity * cell_changes(part.operations_in(workshop.operations), cell_of),
     from => trips_leaving(workshop, cell_of, from, cell_of.size),
   )
 }
