@@ -15,8 +15,8 @@ const attempts = 4
 const rounds_per_machine = 5
 const work_per_attempt = 1_000_000_000
 
-// A round takes about a step for each machine in a cell, and each step weighs that cell against the
-// whole shop. So large cells get fewer rounds, which keeps the search to seconds if there are
+// A round takes about a change for each machine in a cell, and each change weighs that cell against
+// the whole shop. So large cells get fewer rounds, which keeps the search to seconds if there are
 // families. With none, a round can go on to change most of the cells.
 fn rounds_for(machine_count: Size, limits: Limits) -> Size {
   cell_size = min(limits.most, machine_count)

@@ -1,17 +1,17 @@
-// Improves a sketch one step at a time. None of the steps moves a machine that `is_held`.
+// Improves a sketch one shift at a time. None of the shifts moves a machine that `is_held`.
 import ./sketch { Sketch }
 
 // Sends a machine to another cell, perhaps in exchange for one of that cell's.
-pub data Step { machine: Size, to: Size, swapped: Size? = none, trips: Int, moves: Int }
+pub data Shift { machine: Size, to: Size, swapped: Size? = none, trips: Int, moves: Int }
 
-pub fn take_step(edit sketch: Sketch, step: Step) {
-  from = sketch.cell_of[step.machine]
-  sketch.send(step.machine, step.to)
-  if step.swapped is some(other) { sketch.send(other, from) }
+pub fn make_shift(edit sketch: Sketch, shift: Shift) {
+  from = sketch.cell_of[shift.machine]
+  sketch.send(shift.machine, shift.to)
+  if shift.swapped is some(other) { sketch.send(other, from) }
 }
 
-pub inline fn sending(sketch: Sketch, machine: Size, to: Size) -> Step {
-  Step {
+pub inline fn sending(sketch: Sketch, machine: Size, to: Size) -> Shift {
+  Shift {
     machine,
     to,
     trips: sketch.added_trips(machine, to),
@@ -19,39 +19,39 @@ pub inline fn sending(sketch: Sketch, machine: Size, to: Size) -> Step {
   }
 }
 
-pub inline fn swapping(sketch: Sketch, machine: Size, other: Size) -> Step {
+pub inline fn swapping(sketch: Sketch, machine: Size, other: Size) -> Shift {
   there = sending(sketch, machine, sketch.cell_of[other])
   back = sending(sketch, other, sketch.cell_of[machine])
 
   // Each half counts on saving the flow between the two machines, but they stay apart.
   trips = there.trips + back.trips + 2 * sketch.problem.flows[machine][other]
-  Step { ..there, swapped: other, trips, moves: there.moves + back.moves }
+  Shift { ..there, swapped: other, trips, moves: there.moves + back.moves }
 }
 
-// Takes steps within the limits until none saves a trip, or else a move. A step's saving depends
+// Makes shifts within the limits until none saves a trip, or else a move. A shift's saving depends
 // only on its two cells, so it looks at just these, and at those that it changes.
 pub fn descend(edit sketch: Sketch, is_held: [Bool], take changed: List<Size>) {
   while changed.pop() is some(cell) {
     if sketch.members[cell].is_empty() { continue }
     choice = choose(sketch, is_held, cell)
     sketch.effort += choice.effort
-    step = choice.step else continue
-    changed.push_unique(sketch.cell_of[step.machine])
-    changed.push_unique(step.to)
-    take_step(edit sketch, step)
+    shift = choice.shift else continue
+    changed.push_unique(sketch.cell_of[shift.machine])
+    changed.push_unique(shift.to)
+    make_shift(edit sketch, shift)
   }
 }
 
-// The best step so far and what it adds, and how many steps have been weighed.
+// The best shift so far and what it adds, and how many shifts have been weighed.
 type Choice {
   spare_moves: Int,
-  step: Step? = none,
+  shift: Shift? = none,
   trips: Int = 0,
   moves: Int = 0,
   effort: Int = 0,
 }
 
-// Weighs the steps between this cell and each of the others.
+// Weighs the shifts between this cell and each of the others.
 fn choose(sketch: Sketch, is_held: [Bool], cell: Size) -> Choice {
   var best = Choice { spare_moves: max(sketch.problem.max_moves - sketch.moves, 0) }
   for other, theirs in sketch.members {
@@ -71,9 +71,9 @@ fn choose(sketch: Sketch, is_held: [Bool], cell: Size) -> Choice {
   best
 }
 
-inline fn Choice.offer(edit self, step: Step) {
-  if step.moves <= @spare_moves and (step.trips, step.moves) < (@trips, @moves) {
-    (@step, @trips, @moves) = (step, step.trips, step.moves)
+inline fn Choice.offer(edit self, shift: Shift) {
+  if shift.moves <= @spare_moves and (shift.trips, shift.moves) < (@trips, @moves) {
+    (@shift, @trips, @moves) = (shift, shift.trips, shift.moves)
   }
 }
 
@@ -101,7 +101,7 @@ inline fn Choice.try_pair(edit self, sketch: Sketch, is_held: [Bool], cell: Size
   }
 }
 
-// More than a step could save, and small enough to add up.
+// More than a shift could save, and small enough to add up.
 const never_worth_it = Int.max_value() / 2
 
 // Returns the fewest trips and the fewest moves that sending a machine adds, even if the sizes rule

@@ -13,53 +13,53 @@ pub data Opening { machine: Size, cell: Size, potential: Int, obstacle: Obstacle
 
 pub type Obstacle = too_much_work | not_needed | cell_is_full | gave_up
 
-pub type Suggestion = buy(Duplicate) | move(Relocation)
+pub type Step = buy(Duplicate) | move(Relocation)
 
-pub fn Suggestion.trips_saved(self) -> Int {
+pub fn Step.trips_saved(self) -> Int {
   match self {
     :buy(added) => added.trips_saved
     :move(moved) => moved.trips_saved
   }
 }
 
-pub fn Suggestion.trips_left(self) -> Int {
+pub fn Step.trips_left(self) -> Int {
   match self {
     :buy(added) => added.trips_left
     :move(moved) => moved.trips_left
   }
 }
 
-// `ruled_out` has the most promising openings with an obstacle, once the suggestions are followed.
-pub data Advice { suggestions: List<Suggestion>, ruled_out: List<Opening> }
+// `ruled_out` has the most promising openings with an obstacle, once the steps are followed.
+pub data Advice { steps: List<Step>, ruled_out: List<Opening> }
 
 // The machine that each copy is like, in the order that they're bought.
 pub fn Advice.originals(self) -> List<Size> {
-  @suggestions.filter_map(step => if step is :buy(added) { added.proposal.machine } else { none })
+  @steps.filter_map(step => if step is :buy(added) { added.proposal.machine } else { none })
 }
 
 const ruled_out_count = 3
 
 // Whether each saving starts from the total that the one before left, and they lead from one
 // floor's trips to the other's.
-spec fn savings_follow_on(suggestions: [Suggestion], before: Floor, after: Floor) -> Bool {
-  (every rank, step in suggestions {
+spec fn savings_follow_on(steps: [Step], before: Floor, after: Floor) -> Bool {
+  (every rank, step in steps {
     step.trips_left() + step.trips_saved()
-      == if rank == 0 { before.trips } else { suggestions[rank - 1].trips_left() }
+      == if rank == 0 { before.trips } else { steps[rank - 1].trips_left() }
   })
-    and after.trips == (suggestions.last()?.trips_left() else before.trips)
-    and after.trips == before.trips - suggestions.sum(step => step.trips_saved())
+    and after.trips == (steps.last()?.trips_left() else before.trips)
+    and after.trips == before.trips - steps.sum(step => step.trips_saved())
 }
 
-spec fn purchases(suggestions: [Suggestion]) -> [Duplicate] {
-  last = suggestions.last() else return []
-  earlier = purchases(suggestions[..suggestions.size - 1])
+spec fn purchases(steps: [Step]) -> [Duplicate] {
+  last = steps.last() else return []
+  earlier = purchases(steps[..steps.size - 1])
   if last is :buy(added) { earlier + [added] } else { earlier }
 }
 
-// Each machine's cell, once just these suggestions are followed.
-spec fn cells_after(suggestions: [Suggestion], cell_of: [Size]) -> [Size] {
-  last = suggestions.last() else return cell_of
-  earlier = cells_after(suggestions[..suggestions.size - 1], cell_of)
+// Each machine's cell, once just these steps are followed.
+spec fn cells_after(steps: [Step], cell_of: [Size]) -> [Size] {
+  last = steps.last() else return cell_of
+  earlier = cells_after(steps[..steps.size - 1], cell_of)
   match last {
     :buy(added) => earlier + [added.proposal.cell]
     :move(moved) if moved.machine < earlier.size => earlier.with_item_at(moved.machine, moved.to)
@@ -67,40 +67,40 @@ spec fn cells_after(suggestions: [Suggestion], cell_of: [Size]) -> [Size] {
   }
 }
 
-// Whether each suggestion names the cell that its machine is in by then, and each move is of one of
+// Whether each step names the cell that its machine is in by then, and each move is of one of
 // the shop's own machines, and leaves a floor that the planner allows.
-spec fn are_allowed(suggestions: [Suggestion], before: Floor, leeway: Leeway) -> Bool {
-  last = suggestions.last() else return true
-  earlier = suggestions[..suggestions.size - 1]
+spec fn are_allowed(steps: [Step], before: Floor, leeway: Leeway) -> Bool {
+  last = steps.last() else return true
+  earlier = steps[..steps.size - 1]
   cell_of = cells_after(earlier, before.cells.cell_of)
   are_allowed(earlier, before, leeway) and match last {
     :buy(added) => cell_of.get(added.proposal.machine) == added.home
     :move(moved) => cell_of.get(moved.machine) == moved.from
       and moved.machine < before.own_count
-      and leeway.is_kept_by(cells_after(suggestions, before.cells.cell_of))
+      and leeway.is_kept_by(cells_after(steps, before.cells.cell_of))
   }
 }
 
 // Whether the only new machines are the copies, each like its original.
-spec fn adds_copies(suggestions: [Duplicate], before: Shop, after: Shop) -> Bool {
+spec fn adds_copies(steps: [Duplicate], before: Shop, after: Shop) -> Bool {
   before.machines.is_prefix_of(after.machines)
-    and after.machines.size == before.machines.size + suggestions.size
-    and every rank, added in suggestions {
+    and after.machines.size == before.machines.size + steps.size
+    and every rank, added in steps {
       position = before.machines.size + rank
       added.proposal.machine < position
         and after.machines[position] == after.machines[added.proposal.machine]
     }
 }
 
-// Whether every operation keeps its number and hours, and stays put unless a suggestion lists it.
-spec fn moves_only_listed(suggestions: [Duplicate], before: Shop, after: Shop) -> Bool {
+// Whether every operation keeps its number and hours, and stays put unless a step lists it.
+spec fn moves_only_listed(steps: [Duplicate], before: Shop, after: Shop) -> Bool {
   after.has_parts_of(before) and every position in 0..before.parts.size {
     routing = after.routing_at(position)
     routing.size == before.routing_at(position).size
       and every at, was in before.routing_at(position) {
         routing[at].work() == was.work()
           and (routing[at] == was
-            or any added in suggestions { is_listed(added.proposal.visits, position, at) })
+            or any added in steps { is_listed(added.proposal.visits, position, at) })
       }
   }
 }
@@ -111,52 +111,44 @@ spec fn has_enough_hours(workshop: Shop, machine: Int) -> Bool {
 }
 
 // Whether the copies, from `first_copy` on, and their originals can all do their work.
-spec fn overloads_none(suggestions: [Duplicate], first_copy: Int, after: Shop) -> Bool {
-  every rank, added in suggestions {
+spec fn overloads_none(steps: [Duplicate], first_copy: Int, after: Shop) -> Bool {
+  every rank, added in steps {
     has_enough_hours(after, added.proposal.machine) and has_enough_hours(after, first_copy + rank)
   }
 }
 
-// Each suggestion assumes that those before it were followed, so no trip is saved twice. They're
+// Each step assumes that those before it were followed, so no trip is saved twice. They're
 // all carried out on the floor.
-pub fn suggest(edit shop_floor: Floor, max_count: Int, leeway: Leeway) -> Advice {
+pub fn suggest(edit shop_floor: Floor, max_steps: Int, leeway: Leeway) -> Advice {
   spec before = old shop_floor
-  claim result.suggestions.size <= max(max_count, 0)
-  claim savings_follow_on(result.suggestions, before, shop_floor)
-  claim shop_floor.cells.cell_of == cells_after(result.suggestions, before.cells.cell_of)
+  claim result.steps.size <= max(max_steps, 0)
+  claim savings_follow_on(result.steps, before, shop_floor)
+  claim shop_floor.cells.cell_of == cells_after(result.steps, before.cells.cell_of)
   claim shop_floor.cells.limits == before.cells.limits
-  claim are_allowed(result.suggestions, before, leeway)
-  claim adds_copies(purchases(result.suggestions), before.workshop, shop_floor.workshop)
-  claim moves_only_listed(purchases(result.suggestions), before.workshop, shop_floor.workshop)
+  claim are_allowed(result.steps, before, leeway)
+  claim adds_copies(purchases(result.steps), before.workshop, shop_floor.workshop)
+  claim moves_only_listed(purchases(result.steps), before.workshop, shop_floor.workshop)
 
   // A later duplicate doesn't overload an earlier one, or its original.
-  claim overloads_none(
-    purchases(result.suggestions),
-    before.workshop.machines.size,
-    shop_floor.workshop,
-  )
+  claim overloads_none(purchases(result.steps), before.workshop.machines.size, shop_floor.workshop)
 
-  var prospects = Prospects(shop_floor), suggestions = List<Suggestion>()
+  var prospects = Prospects(shop_floor), steps = List<Step>()
   var findings = Findings { unshared: unshared_machines(shop_floor, prospects) }
-  while suggestions.size < max_count
+  while steps.size < max_steps
       and best_proposal(shop_floor, prospects, edit findings) is some(proposal) {
-    invariant suggestions.size <= max(max_count, 0)
-    invariant savings_follow_on(suggestions, before, shop_floor)
-    invariant shop_floor.cells.cell_of == cells_after(suggestions, before.cells.cell_of)
+    invariant steps.size <= max(max_steps, 0)
+    invariant savings_follow_on(steps, before, shop_floor)
+    invariant shop_floor.cells.cell_of == cells_after(steps, before.cells.cell_of)
     invariant shop_floor.cells.limits == before.cells.limits
-    invariant shop_floor.own_count == before.own_count and are_allowed(suggestions, before, leeway)
-    invariant adds_copies(purchases(suggestions), before.workshop, shop_floor.workshop)
-    invariant moves_only_listed(purchases(suggestions), before.workshop, shop_floor.workshop)
-    invariant overloads_none(
-      purchases(suggestions),
-      before.workshop.machines.size,
-      shop_floor.workshop,
-    )
+    invariant shop_floor.own_count == before.own_count and are_allowed(steps, before, leeway)
+    invariant adds_copies(purchases(steps), before.workshop, shop_floor.workshop)
+    invariant moves_only_listed(purchases(steps), before.workshop, shop_floor.workshop)
+    invariant overloads_none(purchases(steps), before.workshop.machines.size, shop_floor.workshop)
 
     if move_instead(proposal, shop_floor, prospects, leeway) is some((machine, cell)) {
       parts = prospects.parts_at(machine)
       prospects.count(shop_floor, parts, -1)
-      suggestions.push(:move(shop_floor.move_machine(machine, cell, leeway) catch _ {
+      steps.push(:move(shop_floor.move_machine(machine, cell, leeway) catch _ {
         panic("the machine can move, and that saves at least what a copy would")
       }))
 
@@ -168,7 +160,7 @@ pub fn suggest(edit shop_floor: Floor, max_count: Int, leeway: Leeway) -> Advice
     parts.dedup()
     prospects.count(shop_floor, parts, -1)
     prospects.add_copy(proposal.machine)
-    suggestions.push(:buy(shop_floor.add_duplicate(proposal) catch _ {
+    steps.push(:buy(shop_floor.add_duplicate(proposal) catch _ {
       panic("the search only proposes a duplicate that saves trips, fits and is needed")
     }))
 
@@ -176,7 +168,7 @@ pub fn suggest(edit shop_floor: Floor, max_count: Int, leeway: Leeway) -> Advice
   }
 
   ruled_out = openings(shop_floor, prospects, findings, true, ruled_out_count)
-  Advice { suggestions, ruled_out }
+  Advice { steps, ruled_out }
 }
 
 // The machine to move in place of this purchase, and its new cell, if an allowed move saves at

@@ -13,12 +13,12 @@ fn two_cells(capacity: Int, most: Size, parts: [Part]) -> Floor {
 }
 
 fn Advice.bought(self) -> List<Duplicate> {
-  @suggestions.map(step => if step is :buy(added) { added } else { panic("nothing may move") })
+  @steps.map(step => if step is :buy(added) { added } else { panic("nothing may move") })
 }
 
 // The advice if no machine may move.
-fn buy(edit shop_floor: Floor, max_count: Int) -> Advice {
-  suggest(edit shop_floor, max_count, all_fixed(shop_floor.cells))
+fn buy(edit shop_floor: Floor, max_steps: Int) -> Advice {
+  suggest(edit shop_floor, max_steps, all_fixed(shop_floor.cells))
 }
 
 fn suggested(take shop_floor: Floor) -> List<Duplicate> { buy(edit shop_floor, 10).bought() }
@@ -135,7 +135,7 @@ fn fewest_trips(shop_floor: Floor) -> Int {
   fewest
 }
 
-test "each suggestion is the best there is, until none is left" (seed: u32) {
+test "each step is the best there is, until none is left" (seed: u32) {
   cells = layout_of([0, 0, 0, 1, 1, 2], 3 + seed % 2)
   var shop_floor = Floor(random_shop(seed, 6, 5, 12), cells)
   loop {
@@ -154,7 +154,7 @@ fn expect_plain_advice(take shop_floor: Floor, leeway: Leeway) {
   var plain_floor = copy shop_floor
   own_count = shop_floor.workshop.machines.size
   advice = suggest(edit shop_floor, 6, leeway)
-  for step in advice.suggestions {
+  for step in advice.steps {
     proposal = plain_duplicates.best_proposal(plain_floor) else panic("a step needs a duplicate")
     var if_bought = copy plain_floor
     added = if_bought.add_duplicate(proposal)
@@ -171,7 +171,7 @@ fn expect_plain_advice(take shop_floor: Floor, leeway: Leeway) {
   }
 
   expect shop_floor.trips == total_trips(shop_floor.workshop, shop_floor.cells.cell_of)
-  expect advice.suggestions.size == 6 or plain_duplicates.best_proposal(plain_floor) is none
+  expect advice.steps.size == 6 or plain_duplicates.best_proposal(plain_floor) is none
   expect advice.ruled_out
     == plain_duplicates.openings(plain_floor)
       .filter(opening => opening.obstacle is not none)
@@ -239,7 +239,7 @@ test "the move that saves most comes first, even if it joins the machine's own c
 
   var leeway = Leeway { ..all_fixed(layout_of([0, 1, 2, 3, 3, 3], 3)), max_moves: 1 }
   (leeway.places[1].is_fixed, leeway.places[3].is_fixed) = (false, false)
-  expect suggest(edit shop_floor, 1, leeway).suggestions
+  expect suggest(edit shop_floor, 1, leeway).steps
     is [:move(Relocation { machine: 3, to: 2, trips_saved: 10, .. })]
 }
 
@@ -303,11 +303,11 @@ test "a copy is found for many jobs of a few sizes, just if there is one" (seed:
   capacity = total.ceil_div(2) + rng.below(20)
   advice = advice_for(jobs, capacity)
   if plain_duplicates.most_saved(jobs, total - capacity, capacity) is not none {
-    expect advice.suggestions.size == 1
+    expect advice.steps.size == 1
   } else {
     all_alike = jobs.map(job => knapsack.Item { ..job, saving: 1 })
     can_share = plain_duplicates.most_saved(all_alike, total - capacity, capacity) is not none
-    expect advice.suggestions.is_empty()
+    expect advice.steps.is_empty()
     expect advice.ruled_out.map(opening => opening.obstacle)
       == if can_share { [] } else { [:too_much_work] }
   }
@@ -326,7 +326,7 @@ test "a copy that exists is never denied, or passed over in silence" (seed: u32)
   }
 
   advice = advice_for(jobs, capacity)
-  expect not advice.suggestions.is_empty() or not advice.ruled_out.is_empty()
+  expect not advice.steps.is_empty() or not advice.ruled_out.is_empty()
   expect advice.ruled_out.all(opening => opening.obstacle != :too_much_work)
 }
 
@@ -340,7 +340,7 @@ test "a copy is listed if its work can be shared, but the search for one that sa
 
   jobs = loads.map(load => knapsack.Item { saving: 1 + load % 9, load })
   advice = advice_for(jobs, loads.sum() / 2)
-  expect advice.suggestions.is_empty()
+  expect advice.steps.is_empty()
   expect advice.ruled_out.map(opening => (opening.cell, opening.obstacle)) == [(1, :gave_up)]
 }
 

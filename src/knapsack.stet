@@ -8,13 +8,13 @@ pub data Item { saving: Int, load: Int } where load >= 0
 pub data GaveUp {}
 
 // That's enough to try every choice among 19 items, and bounds usually settle far more. After that
-// many steps, the best choice so far stands.
-const max_steps = 1 << 20
+// many tries, the best choice so far stands.
+const max_tries = 1 << 20
 
-// A search spends its steps on its last items, and may never come back to a heavy one that's in the
+// A search spends its tries on its last items, and may never come back to a heavy one that's in the
 // way. So if a short search doesn't settle it, each choice of the heaviest gets a short one too.
 const heavy_count = 8
-const few_steps = max_steps >> heavy_count
+const few_tries = max_tries >> heavy_count
 
 // Returns the positions of the items that save most, with a total load from `least` to `most`. It's
 // none if no such choice saves more than `to_beat`. It fails with GaveUp if it can't tell.
@@ -59,9 +59,9 @@ pub fn search_for(items: [Item], least: Int, most: Int, to_beat: Int) -> List<Si
   order.sort_with((a, b) => saves_more_per_load(items[a], items[b]))
   var best = Best { saving: to_beat }
   whole = Ranked(items, order, least, most)
-  is_settled = whole.search([], few_steps, edit best)
+  is_settled = whole.search([], few_tries, edit best)
     or whole.search_by_heaviest(edit best)
-    or whole.search([], max_steps, edit best)
+    or whole.search([], max_tries, edit best)
   if not is_settled and best.positions is none { return whole.search_by_totals(to_beat) }
   (try best.positions).sorted()
 }
@@ -75,7 +75,7 @@ pub fn has_choice(loads: [Int], least: Int, most: Int) -> Bool {
   var order = List.filled_by(items.size, at => Size(at)), best = Best { saving: -1 }
   order.sort_by_int(position => -loads[position])
   whole = Ranked(items, order, least, most)
-  is_settled = whole.search([], max_steps, edit best)
+  is_settled = whole.search([], max_tries, edit best)
   best.positions is not none or (not is_settled and whole.search_by_totals(-1) is not none)
 }
 
@@ -140,14 +140,14 @@ fn Ranked.is_promising(self, at: Size, saving: Int, load: Int, best: Int) -> Boo
 
 // Depth-first branch and bound, for what to add to the items at the `given` positions. It tries
 // taking an item before leaving it, so its first choice is the greedy one. Returns false if it ran
-// out of steps.
-fn Ranked.search(self, given: [Size], steps: Size, edit best: Best) -> Bool {
+// out of tries.
+fn Ranked.search(self, given: [Size], tries: Size, edit best: Best) -> Bool {
   var saving = given.sum(position => @all[position].saving)
   var load = given.sum(position => @all[position].load)
   if load > @most { return true }
 
   var taken = List<Size>(), at: Size = 0
-  for _ in 0..@items.size + steps {
+  for _ in 0..@items.size + tries {
     if @is_promising(at, saving, load, best.saving) {
       if @items[at].load <= @most - load {
         taken.push(at)
@@ -172,7 +172,7 @@ fn Ranked.search(self, given: [Size], steps: Size, edit best: Best) -> Bool {
   false
 }
 
-// Returns false if any of its searches ran out of steps.
+// Returns false if any of its searches ran out of tries.
 fn Ranked.search_by_heaviest(self, edit best: Best) -> Bool {
   heavy = @positions.sorted_by(position => -@all[position].load)[..heavy_count]
   light = Ranked(@all, @positions.filter(position => not heavy.has(position)), @least, @most)
@@ -183,7 +183,7 @@ fn Ranked.search_by_heaviest(self, edit best: Best) -> Bool {
       if ((subset >> bit) & 1) == 1 { given.push(position) }
     }
 
-    if not light.search(given, few_steps, edit best) { is_settled = false }
+    if not light.search(given, few_tries, edit best) { is_settled = false }
   }
 
   is_settled
@@ -196,7 +196,7 @@ fn Ranked.search_by_totals(self, to_beat: Int) -> List<Size>? {
   var rows: List<List<Item>> = [[Item { saving: 0, load: 0 }]]
   for at in 0..@items.size {
     rows.push(@totals_with(at, rows[at], to_beat))
-    if rows[at + 1].size > max_steps / @items.size { fail GaveUp {} }
+    if rows[at + 1].size > max_tries / @items.size { fail GaveUp {} }
   }
 
   answers = rows[@items.size].filter(found => @is_answer(found, to_beat))

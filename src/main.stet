@@ -29,16 +29,16 @@ type Capacity = Hours where it >= 0, "can't be negative"
 
 // Groups machines and parts into workshop cells, and suggests duplicate machines.
 data Options {
-  routings: cli.File?,        // CSV with the columns part, quantity, operation, machine and hours
-  machines: cli.File?,        // CSV with the columns machine and capacity, for every machine
-  capacity: Capacity?,        // the hours that each machine can work in a year (2000 by default)
-  today: cli.File?,           // CSV with the columns machine, cell and optionally fixed
-  max_moves: MoveCount?,      // the most machines that may change cell (no limit by default)
-  min_size: Count = 1,        // the fewest machines in a cell
-  max_size: Count = 6,        // the most machines in a cell
-  spare: Size = 0,            // the places in each cell to keep free for duplicates
-  max_duplicates: Count = 5,  // the most duplicates, or moves in their place, to suggest
-  brief: Bool,                // leave out the chart and the long lists
+  routings: cli.File?,    // CSV with the columns part, quantity, operation, machine and hours
+  machines: cli.File?,    // CSV with the columns machine and capacity, for every machine
+  capacity: Capacity?,    // the hours that each machine can work in a year (2000 by default)
+  today: cli.File?,       // CSV with the columns machine, cell and optionally fixed
+  max_moves: MoveCount?,  // the most machines that may change cell (no limit by default)
+  min_size: Count = 1,    // the fewest machines in a cell
+  max_size: Count = 6,    // the most machines in a cell
+  spare: Size = 0,        // the places in each cell to keep free for duplicates
+  max_steps: Count = 5,   // the most duplicates, or moves in their place, to suggest
+  brief: Bool,            // leave out the chart and the long lists
 }
   where min_size <= max_size - spare, "--min-size plus --spare is above --max-size",
     machines is none or capacity is none, "give --machines or --capacity, but not both",
@@ -53,7 +53,7 @@ Options is cli.Cli {
   min_size as "--min-size N",
   max_size as "--max-size N",
   spare as "--spare N",
-  max_duplicates as "--duplicates N"
+  max_steps as "--duplicates N"
 }
 
 type Failure { exit_code: u8, message: Text }
@@ -252,38 +252,38 @@ fn print_plan(take workshop: Shop, today: Today?, options: Options) {
 
   var shop_floor = Floor(workshop, formed)
   total = shop_floor.trips
-  advice = duplicates.suggest(edit shop_floor, options.max_duplicates, leeway)
+  advice = duplicates.suggest(edit shop_floor, options.max_steps, leeway)
 
   // The transfers are those of that shop in those cells, and the savings start from their total.
   // A claim can't follow the calls that print them, since those run side by side.
   prove traffic.workshop == given
     and total == walked_trips(given, formed.cell_of)
-    and shop_floor.trips == total - advice.suggestions.sum(step => step.trips_saved())
+    and shop_floor.trips == total - advice.steps.sum(step => step.trips_saved())
     and shop_floor.cells.limits == formed.limits
 
   originals = advice.originals()
 
   var unprinted = concat([cell_section, "\n", move_section])
   if today is not none {
-    unprinted.extend(report.second_moves(shop_floor.workshop, numbers, moves, advice.suggestions))
+    unprinted.extend(report.second_moves(shop_floor.workshop, numbers, moves, advice.steps))
     unprinted.push('\n')
   }
 
-  (_, (transfer_section, duplicate_section)) = parallel.both_complete(
+  (_, (transfer_section, step_section)) = parallel.both_complete(
     () => if not options.brief {
       chart.print_chart(shop_floor.workshop, formed, homes, originals, edit unprinted, print)
       unprinted.push('\n')
     },
     () => (
       report.transfer_section(shop_floor.workshop, formed, numbers, traffic, total, options.brief),
-      report.duplicate_section(shop_floor, numbers, advice.suggestions, options.brief),
+      report.step_section(shop_floor, numbers, advice.steps, options.brief),
     ),
   )
 
   print(unprinted)
   print(transfer_section)
   if overload_section is some(section) { print("\n{section}") }
-  print("\n{duplicate_section}")
+  print("\n{step_section}")
   if report.ruled_out_section(shop_floor, numbers, advice.ruled_out) is some(section) {
     print("\n{section}")
   }

@@ -1,7 +1,7 @@
 // Searches for the arrangement with the fewest trips, and then the fewest moves.
 //
-// Single steps seldom get far if cells are full or moves are scarce. So again and again it shakes a
-// few machines out of place, makes the others give way to them, and sees whether they all settle
+// Single shifts seldom get far if cells are full or moves are scarce. So again and again it shakes
+// a few machines out of place, makes the others give way to them, and sees whether they all settle
 // into something better.
 import random
 import ./descent { descend }
@@ -25,11 +25,11 @@ pub fn improve(
   is_fixed = problem.today.places.map(place => place.is_fixed)
   var best = polished(problem, draft, is_fixed), rng = random.new(seed)
 
-  // A round may lose some trips, which gets it out of a rut. That leeway starts at a typical
+  // A round may lose some trips, which gets it out of a rut. That slack starts at a typical
   // machine's busiest flow, and halves at each stage. The last has none, and so saves moves too.
   typical_flow = problem.flows.sum(flows => flows.max() else 0) / draft.size
   for stage in 0..stages {
-    leeway = if stage + 1 == stages { 0 } else { typical_flow >> stage }
+    slack = if stage + 1 == stages { 0 } else { typical_flow >> stage }
     var sketch = Sketch(problem, best.cell_of)
     var found = copy best.cell_of, lowest = best.score()
     for _ in 0..rounds / stages {
@@ -37,7 +37,7 @@ pub fn improve(
       (faults, trips, moves) = sketch.score()
       try_shaking(edit sketch, is_fixed, edit rng)
       if sketch.score() < lowest { (found, lowest) = (sketch.cell_of, sketch.score()) }
-      is_accepted = sketch.score() <= (faults, trips + rng.between(0, leeway), moves)
+      is_accepted = sketch.score() <= (faults, trips + rng.between(0, slack), moves)
       if is_accepted { sketch.keep() } else { sketch.undo() }
     }
 
@@ -47,7 +47,7 @@ pub fn improve(
   best
 }
 
-// New numbers can make a step worthwhile, and the other way round, so it goes on until neither is.
+// New numbers can make a shift worthwhile, and the other way round, so it goes on until neither is.
 fn polished(problem: Problem, draft: [Size], is_fixed: [Bool]) -> Sketch {
   from problem
 
@@ -69,7 +69,7 @@ fn try_shaking(edit sketch: Sketch, is_fixed: [Bool], edit rng: random.Rng) {
   if sketch.score().0 > faults { repair(edit sketch, is_fixed, true) }
   if sketch.score().0 > faults { return }
 
-  // The first step would often just undo the shake, unless those machines were held.
+  // The first shift would often just undo the shake, unless those machines were held.
   if rng.chance(0.5) { descend(edit sketch, is_held, changed_cells(sketch)) }
   descend(edit sketch, is_fixed, changed_cells(sketch))
 }

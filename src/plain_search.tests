@@ -1,4 +1,4 @@
-// The search as it was before it was tuned. The tuned one has to take just the same steps.
+// The search as it was before it was tuned. The tuned one has to make just the same changes.
 import random
 import ./layout { Group, Limits }
 
@@ -29,8 +29,8 @@ pub fn improve(
 type Search { flows: [List<Int>], limits: Limits, cells: List<Group>, inside: List<Int> }
 
 // A change to a home cell and one other.
-type Step = send(Size) | fetch(Size) | swap(sent: Size, fetched: Size) | merge
-type Offer { step: Step, other: Size, saving: Int }
+type Change = send(Size) | fetch(Size) | swap(sent: Size, fetched: Size) | merge
+type Offer { change: Change, other: Size, saving: Int }
 
 fn Search.place(edit self, machine: Size, cell: Size) {
   for neighbor in @cells[cell] {
@@ -76,17 +76,17 @@ fn pull_of(group: [Size], flows: [List<Int>]) -> List<Int> {
   pull
 }
 
-fn Offer.raise(edit self, step: Step, other: Size, saving: Int) {
-  if saving > @saving { self = Offer { step, other, saving } }
+fn Offer.raise(edit self, change: Change, other: Size, saving: Int) {
+  if saving > @saving { self = Offer { change, other, saving } }
 }
 
-// The step that saves most, of all those that change this cell.
+// The change to this cell that saves most.
 fn Search.best_offer(self, home: Size) -> Offer? {
   ours = @cells[home]
   pull = pull_of(ours, @flows)
-  var best = Offer { step: :merge, other: home, saving: 0 }
+  var best = Offer { change: :merge, other: home, saving: 0 }
   for other, theirs in @cells {
-    // No step between two cells can save more trips than now pass between them.
+    // No change between two cells can save more trips than now pass between them.
     between = theirs.sum(machine => pull[machine])
     if other == home or between <= best.saving { continue }
     if ours.size + theirs.size <= @limits.most {
@@ -121,12 +121,12 @@ fn Search.can_pass(self, from: Size, to: Size) -> Bool {
   @cells[from].size > @limits.least and @cells[to].size < @limits.most
 }
 
-// Takes steps until none saves a trip. A step's saving depends only on its two cells, so only the
-// cells that have changed need another look.
+// Makes changes until none saves a trip. A change's saving depends only on its two cells, so only
+// the cells that have changed need another look.
 fn Search.settle(edit self, take changed: List<Size>) {
   while changed.pop() is some(home) {
     offer = @best_offer(home) else continue
-    match offer.step {
+    match offer.change {
       :send(sent) => @relocate(sent, home, offer.other)
       :fetch(fetched) => @relocate(fetched, offer.other, home)
       :swap(sent, fetched) => {

@@ -1,6 +1,6 @@
-// Brings a sketch back within its limits, at the least cost in trips at each step. That may not
-// succeed. None of the steps moves a machine that `is_held`.
-import ./descent { Step, sending, swapping, take_step }
+// Brings a sketch back within its limits, at the least cost in trips at each shift. That may not
+// succeed. None of the shifts moves a machine that `is_held`.
+import ./descent { Shift, sending, swapping, make_shift }
 import ./sketch { Sketch }
 
 // If it `is_thrifty`, it mends the sizes with as few moves as it can, whatever the trips.
@@ -9,17 +9,17 @@ pub fn repair(edit sketch: Sketch, is_held: [Bool], is_thrifty: Bool) {
   while sketch.members.find_where(members => limits.misfit(members.size) > 0) is some(cell) {
     _ = sketch.empty_cell()
     sketch.effort += sketch.members[cell].size * sketch.members.size
-    take_step(edit sketch, best_resizing(sketch, cell, is_held, is_thrifty) else return)
+    make_shift(edit sketch, best_resizing(sketch, cell, is_held, is_thrifty) else return)
   }
 
   while sketch.moves > sketch.problem.max_moves {
-    take_step(edit sketch, best_return(sketch, is_held) else return)
+    make_shift(edit sketch, best_return(sketch, is_held) else return)
   }
 }
 
 // Takes a cell that's too large or too small nearer to the limits.
-fn best_resizing(sketch: Sketch, cell: Size, is_held: [Bool], is_thrifty: Bool) -> Step? {
-  var best: Step? = none, lowest = (0, 0, 0, 0)
+fn best_resizing(sketch: Sketch, cell: Size, is_held: [Bool], is_thrifty: Bool) -> Shift? {
+  var best: Shift? = none, lowest = (0, 0, 0, 0)
   for other in 0..sketch.members.size {
     for (from, to) in [(cell, other), (other, cell)] {
       if from == to or sketch.members[from].is_empty() { continue }
@@ -27,9 +27,9 @@ fn best_resizing(sketch: Sketch, cell: Size, is_held: [Bool], is_thrifty: Bool) 
       if misfit >= 0 { continue }
       for machine in sketch.members[from] {
         if is_held[machine] { continue }
-        step = sending(sketch, machine, to)
-        cost = (misfit, if is_thrifty { step.moves } else { 0 }, step.trips, step.moves)
-        if cost < lowest { (best, lowest) = (step, cost) }
+        shift = sending(sketch, machine, to)
+        cost = (misfit, if is_thrifty { shift.moves } else { 0 }, shift.trips, shift.moves)
+        if cost < lowest { (best, lowest) = (shift, cost) }
       }
     }
   }
@@ -38,8 +38,8 @@ fn best_resizing(sketch: Sketch, cell: Size, is_held: [Bool], is_thrifty: Bool) 
 }
 
 // Sends a machine back to today's cell, alone or in exchange for another that has moved.
-fn best_return(sketch: Sketch, is_held: [Bool]) -> Step? {
-  var best: Step? = none
+fn best_return(sketch: Sketch, is_held: [Bool]) -> Shift? {
+  var best: Shift? = none
   for machine, cell in sketch.cell_of {
     if is_held[machine] or not sketch.has_moved(machine) { continue }
     origin = sketch.origin(machine)
@@ -58,7 +58,7 @@ fn best_return(sketch: Sketch, is_held: [Bool]) -> Step? {
 }
 
 // It goes by the trips that are added for each move that's saved.
-inline fn keep_cheaper(edit best: Step?, step: Step) {
-  if best is some(known) and known.trips * -step.moves <= step.trips * -known.moves { return }
-  best = step
+inline fn keep_cheaper(edit best: Shift?, shift: Shift) {
+  if best is some(known) and known.trips * -shift.moves <= shift.trips * -known.moves { return }
+  best = shift
 }

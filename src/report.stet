@@ -1,7 +1,7 @@
 // The sections of the printed plan, apart from the chart. `numbers` has the number that people know
 // each cell by.
 import unicode
-import ./duplicates { Obstacle, Opening, Suggestion }
+import ./duplicates { Obstacle, Opening, Step }
 import ./floor { Floor }
 import ./largest { has_no_repeats }
 import ./layout { Layout }
@@ -87,15 +87,10 @@ pub fn move_section(workshop: Shop, planned: Plan) -> Text {
 }
 
 // A line for each listed machine that a step moves again, to go under the table of moves.
-pub fn second_moves(
-  workshop: Shop,
-  numbers: [Size],
-  listed: [Move],
-  suggestions: [Suggestion],
-) -> Text {
+pub fn second_moves(workshop: Shop, numbers: [Size], listed: [Move], steps: [Step]) -> Text {
   var lines = ""
   for move in listed {
-    for rank, step in suggestions {
+    for rank, step in steps {
       if step is :move(again) and again.machine == move.machine {
         name = workshop.machines[move.machine].name
         lines.add("Step {rank + 1} puts {name} in cell {numbers[again.to]}, ")
@@ -181,18 +176,13 @@ pub fn transfer_section(
   section
 }
 
-// `after` is the floor once all of the suggestions are followed.
-pub fn duplicate_section(
-  after: Floor,
-  numbers: [Size],
-  suggestions: [Suggestion],
-  is_brief: Bool,
-) -> Text {
-  if suggestions.is_empty() { return "Worthwhile duplicates: none found\n" }
+// `after` is the floor once all of the steps are followed.
+pub fn step_section(after: Floor, numbers: [Size], steps: [Step], is_brief: Bool) -> Text {
+  if steps.is_empty() { return "Worthwhile duplicates: none found\n" }
 
   var section = "Worthwhile duplicates (each assumes the ones before it)\n"
-  for rank, suggested in suggestions {
-    action = match suggested {
+  for rank, step in steps {
+    action = match step {
       :buy(added) => {
         name = after.workshop.machines[added.proposal.machine].name
         "Another {name} in cell {numbers[added.proposal.cell]}"
@@ -203,9 +193,9 @@ pub fn duplicate_section(
       }
     }
 
-    section.add("{rank + 1}. {action} saves {trips_text(suggested.trips_saved())} a year, ")
-    section.add("leaving {suggested.trips_left().with_commas()}.\n")
-    :buy(added) = suggested else continue
+    section.add("{rank + 1}. {action} saves {trips_text(step.trips_saved())} a year, ")
+    section.add("leaving {step.trips_left().with_commas()}.\n")
+    :buy(added) = step else continue
 
     home = numbers[added.home]
     section.add("   Hours: {load_text(added.copy_load, added.capacity)} on the copy ")

@@ -36,15 +36,15 @@ test "a full machine isn't overloaded, and the smallest overload shows" {
 test "a duplicate is shown with its saving, its hours and the work to move" {
   parts = [part_through(30, [0, 1]), part_through(20, [2, 1, 1, 3]), part_through(3, [0, 3])]
   var after = Floor(shop_of(4, 45, parts), layout_of([0, 0, 1, 1], 3))
-  suggestions = duplicates.suggest(edit after, 1, all_fixed(after.cells)).suggestions
+  steps = duplicates.suggest(edit after, 1, all_fixed(after.cells)).steps
   brief = """
     Worthwhile duplicates (each assumes the ones before it)
     1. Another M1 in cell 2 saves 40 trips a year, leaving 3.
        Hours: 40 on the copy and 30 in cell 1, of 45 each.
 
     """
-  expect duplicate_section(after, [1, 2], suggestions, true) == brief
-  expect duplicate_section(after, [1, 2], suggestions, false)
+  expect step_section(after, [1, 2], steps, true) == brief
+  expect step_section(after, [1, 2], steps, false)
     == "{brief}   Move P1, operation 20.\n   Move P1, operation 30.\n"
 }
 
@@ -60,8 +60,8 @@ test "every section calls a cell by its number" {
   var after = Floor(workshop, cells)
   opening = Opening { machine: 0, cell: 1, potential: 30, obstacle: :cell_is_full }
   expect ruled_out_section(after, numbers, [opening])?.contains("M0           7000  ") == true
-  suggestions = duplicates.suggest(edit after, 1, all_fixed(after.cells)).suggestions
-  suggested = duplicate_section(after, numbers, suggestions, true)
+  steps = duplicates.suggest(edit after, 1, all_fixed(after.cells)).steps
+  suggested = step_section(after, numbers, steps, true)
   expect suggested.contains("Another M1 in cell 40 ") and suggested.contains("20 in cell 7000,")
 }
 
@@ -91,7 +91,7 @@ test "the moves are listed with what they save or add" {
 test "second moves follow the table's order, and name the first step that moves each machine" {
   parts = [part_through(9, [0, 1]), part_through(5, [2, 3]), part_through(20, [0, 4])]
   var after = Floor(shop_of(5, 99, parts), layout_of([0, 1, 2, 3, 4], 3))
-  steps: List<Suggestion> = [
+  steps: List<Step> = [
     :move(after.move_machine(2, 3, Leeway {})),
     :move(after.move_machine(0, 1, Leeway {})),
     :move(after.move_machine(0, 4, Leeway {})),
@@ -115,8 +115,8 @@ fn hours_line(load: Hours, capacity: Hours) -> Text {
   for edit operation in part.routing { operation.load = load }
   workshop = Shop.of(List.filled_by(4, at => Machine { name: "M{at}", capacity }), [part])
   var after = Floor(workshop, layout_of([0, 0, 1, 1], 3))
-  suggestions = duplicates.suggest(edit after, 1, all_fixed(after.cells)).suggestions
-  duplicate_section(after, [1, 2], suggestions, true).lines()[2].trim()
+  steps = duplicates.suggest(edit after, 1, all_fixed(after.cells)).steps
+  step_section(after, [1, 2], steps, true).lines()[2].trim()
 }
 
 test "a copy that just fits isn't shown with more hours than it has" {
@@ -185,8 +185,8 @@ test "a purchase names the cell that its original is in then, even if it moves l
   // M1 is overloaded until its copy takes the first part.
   parts = [part_through(30, [0, 1, 0]), part_through(20, [2, 1, 2])]
   var after = Floor(shop_of(3, 45, parts), layout_of([0, 1, 2], 2))
-  suggestions = duplicates.suggest(edit after, 5, Leeway {}).suggestions
-  expect duplicate_section(after, [7, 8, 9], suggestions, false) == """
+  steps = duplicates.suggest(edit after, 5, Leeway {}).steps
+  expect step_section(after, [7, 8, 9], steps, false) == """
     Worthwhile duplicates (each assumes the ones before it)
     1. Another M1 in cell 7 saves 60 trips a year, leaving 40.
        Hours: 30 on the copy and 20 in cell 8, of 45 each.

@@ -61,7 +61,7 @@ pub fn layout_of(cell_of: [Size], most: Size) -> Layout {
   Layout.checked(cell_of, Limits { least: 1, most }) else panic("the test's cells fit its limits")
 }
 
-// Every machine is fixed in its cell, so each suggestion is a purchase.
+// Every machine is fixed in its cell, so each step is a purchase.
 pub fn all_fixed(cells: Layout) -> Leeway {
   places = cells.cell_of.map(cell => Place { cell: cell + 1, is_fixed: true })
   Leeway { places, numbers: cells.numbers_from_one() }

@@ -1,7 +1,7 @@
 // Improves a draft of the cells, by keeping more trips inside them.
 //
 // Likeness ignores the order of operations, but trips depend on it. So this works on the flow
-// between machines. It takes steps that save trips until there are none, and then again and again
+// between machines. It makes changes that save trips until there are none, and then again and again
 // reshuffles a few cells to see whether they settle into something better.
 import parallel
 import random
@@ -25,12 +25,12 @@ pub fn improve(
 ) -> List<Group> {
   var best = Settled(draft, flows, limits), trial = Trial { flows, limits }
 
-  // All of the draft's cells need a look. Each step is a trial of its own, which keeps trials
+  // All of the draft's cells need a look. Each change is a trial of its own, which keeps trials
   // small. `cells` has the draft's positions of those that are left.
   var cells = List.filled_by(draft.size, at => at), changed = copy cells
   while changed.pop() is some(home) {
     rank = cells.find(home) else continue
-    offer = trial.take_step(edit best, trial.open_settled(edit best, rank))
+    offer = trial.make_change(edit best, trial.open_settled(edit best, rank))
     if offer is some(other) {
       (other_rank, is_merged) = (trial.cells[other].rank, trial.cells[other].members.is_empty())
       changed.push_unique(cells[other_rank])
@@ -174,7 +174,7 @@ inline fn Trial.merge(edit self, from: Size, to: Size) {
   })
 }
 
-// The most that a step between two of the trial's cells saves, if that's above `bar`.
+// The most that a change between two of the trial's cells saves, if that's above `bar`.
 inline fn Trial.best_saving(edit self, home: Size, other: Size, bar: Int) -> Int {
   (ours, theirs) = (@cells[home], @cells[other])
   var between = 0, by_sending = Int.min_value()
@@ -220,7 +220,7 @@ inline fn Trial.best_saving(edit self, home: Size, other: Size, bar: Int) -> Int
   best
 }
 
-// Of all the steps that change this cell, finds the one that saves most.
+// Of all the changes to this cell, finds the one that saves most.
 inline fn Trial.best_offer(edit self, best: Settled, home: Size) -> Offer {
   var offer = Offer {}
   if @cells[home].members.is_empty() { return offer }
@@ -254,10 +254,10 @@ inline fn Trial.best_offer(edit self, best: Settled, home: Size) -> Offer {
 }
 
 // A change to a home cell and one other.
-type Step = send(Size) | fetch(Size) | swap(sent: Size, fetched: Size) | merge
+type Change = send(Size) | fetch(Size) | swap(sent: Size, fetched: Size) | merge
 
-// The first step between two cells that saves this much.
-inline fn Trial.step_saving(self, saving: Int, home: Size, other: Size) -> Step {
+// The first change between two cells that saves this much.
+inline fn Trial.change_saving(self, saving: Int, home: Size, other: Size) -> Change {
   (ours, theirs) = (@cells[home], @cells[other])
   if ours.members.size + theirs.members.size <= @limits.most { return :merge }
 
@@ -282,7 +282,7 @@ inline fn Trial.step_saving(self, saving: Int, home: Size, other: Size) -> Step 
     }
   }
 
-  panic("the offer came from one of these steps")
+  panic("the offer came from one of these changes")
 }
 
 // Moves the settled cell of this rank into the trial, and returns its position there.
@@ -293,12 +293,12 @@ simd fn Trial.open_settled(edit self, edit best: Settled, rank: Size) -> Size {
   @open(List.filled_by(@machines.size - first, at => Size(first + at)), rank)
 }
 
-// Takes the best step that changes this cell, if any saves a trip, and returns the other cell.
-simd fn Trial.take_step(edit self, edit best: Settled, home: Size) -> Size? {
+// Makes the best change to this cell, if any saves a trip, and returns the other cell.
+simd fn Trial.make_change(edit self, edit best: Settled, home: Size) -> Size? {
   offer = @best_offer(best, home)
   if offer.saving == 0 { return none }
   other = offer.open else @open_settled(edit best, offer.rank)
-  match @step_saving(offer.saving, home, other) {
+  match @change_saving(offer.saving, home, other) {
     :send(sent) => @relocate(sent, home, other)
     :fetch(fetched) => @relocate(fetched, other, home)
     :swap(sent, fetched) => {
@@ -312,11 +312,11 @@ simd fn Trial.take_step(edit self, edit best: Settled, home: Size) -> Size? {
   other
 }
 
-// Takes steps until none saves a trip. A step's saving depends only on its two cells, so only the
-// cells that have changed need another look.
+// Makes changes until none saves a trip. A change's saving depends only on its two cells, so only
+// the cells that have changed need another look.
 fn Trial.settle(edit self, edit best: Settled) {
   while @changed.pop() is some(home) {
-    other = @take_step(edit best, home) else continue
+    other = @make_change(edit best, home) else continue
     @changed.push_unique(other)
     @changed.push(home)
   }

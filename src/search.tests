@@ -45,7 +45,7 @@ test "the result meets the limits, is no worse, and has no better neighbor" (
   }
 }
 
-test "reshuffling reaches cells that no step leads to" {
+test "reshuffling reaches cells that no change leads to" {
   parts = [part_through(9, [0, 1, 2, 0]), part_through(9, [3, 4, 5, 3])]
   flows = flows_in(shop_of(6, 0, parts))
   pairs: List<Group> = [[0, 1], [2, 3], [4, 5]]
@@ -56,7 +56,7 @@ test "reshuffling reaches cells that no step leads to" {
 }
 
 // Small quantities make many ties, which both searches have to break in the same way.
-test "it takes the plain search's steps" (seed: u32, sizes: [u8; 4]) {
+test "it makes the plain search's changes" (seed: u32, sizes: [u8; 4]) {
   (size, cell_count) = (1 + Int(sizes[0] % 4), 1 + Int(sizes[1] % 20))
   limits = Limits { least: 1 + Int(seed) % size, most: size + sizes[2] % 4 }
   workshop = random_shop(seed, size * cell_count, sizes[3] % 60, each(1, u32.max_value()))

@@ -9,11 +9,11 @@ pub data Member { machine: Size, inside: Int }
 pub type Settled {
   flows: [List<Int>],
   limits: Limits,
-  pub readonly order: List<Size> = [],            // ties go to the earlier cell
+  pub readonly order: List<Size> = [],  // ties go to the earlier cell
   pub readonly members: List<List<Member>> = [],  // empty for a free slot
-  pub readonly ranks: List<Size> = [],            // each cell's position in `order`
-  pub readonly strongest: List<Int>,              // no other cell has more flow with each machine
-  pub is_stable: Bool = false,                    // no step between two of these cells saves a trip
+  pub readonly ranks: List<Size> = [],  // each cell's position in `order`
+  pub readonly strongest: List<Int>,  // no other cell has more flow with each machine
+  pub is_stable: Bool = false,  // no change between two of these cells saves a trip
   slot_of: List<Size>,
 
   // Vector code reads these, for `lanes` slots at a time. A size is zero too while a trial has
@@ -90,15 +90,15 @@ inline fn Settled.slot_for(self, members: [Member]) -> Size? {
   if is_same { slot } else { none }
 }
 
-// The other cell in the best step so far. If it's one of the trial's own, `open` is its position
+// The other cell in the best change so far. If it's one of the trial's own, `open` is its position
 // there.
 pub data Offer { saving: Int = 0, rank: Size = 0, open: Size? = none }
 
-// What a step with the cell of this rank has to save more than.
+// What a change with the cell of this rank has to save more than.
 pub inline fn Offer.bar_for(self, rank: Size) -> Int { @saving - Int(rank < @rank) }
 
-// Raises `best` if a step between `ours` and one of these cells beats it. Vector code bounds the
-// steps with every cell, and few are left to try. A sum is at most 2^32 for each operation in the
+// Raises `best` if a change between `ours` and one of these cells beats it. Vector code bounds the
+// changes with every cell, and few are left to try. A sum is at most 2^32 for each operation in the
 // shop, so nothing wraps.
 pub inline fn Settled.raise(self, ours: [Member], edit best: Offer) {
   if @is_stable and @slot_for(ours) is not none { return }
@@ -140,7 +140,7 @@ pub inline fn Settled.raise(self, ours: [Member], edit best: Offer) {
   }
 }
 
-// The most that a step between two cells saves, if that's above `bar`.
+// The most that a change between two cells saves, if that's above `bar`.
 fn Settled.best_saving(
   self,
   ours: [Member],

@@ -15,7 +15,7 @@ pub type Sketch {
   pub readonly trips: Int = 0,
   pub readonly moves: Int = 0,
   pub readonly history: List<(Size, Size)> = [],  // machines, and the cells that they left
-  pub effort: Int = 0,                            // about how many steps have been weighed
+  pub effort: Int = 0,                            // about how many shifts have been weighed
 }
 
 pub fn Sketch.new(problem: Problem, arranged: [Size]) -> Sketch {
