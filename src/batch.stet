@@ -11,7 +11,7 @@ import ./scan {
 }
 import ./shop { Detail, Entry, Hours, Operation, StoredOperation, max_number }
 
-// The routings need the careful reader.
+// The routings need the plain reader.
 pub data Unusual {}
 
 // What the first line says. The last five fields are the positions of those columns.

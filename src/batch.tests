@@ -105,11 +105,11 @@ fn any_number() -> Text {
   cell
 }
 
-test "a load that's too large for one long row is left to the careful reader" {
+test "a load that's too large for one long row is left to the plain reader" {
   expect batch_of(header, "a,4294967295,1,{each("x", "\"x\"")},3\n") fails Unusual {}
 }
 
-test "a number is read just as the careful reader reads it" (column: u8, has_semicolons: Bool) {
+test "a number is read just as the plain reader reads it" (column: u8, has_semicolons: Bool) {
   separator = if has_semicolons { ";" } else { "," }
   first_line = header.replace(",", separator)
   for _ in 0..30 {
@@ -118,13 +118,13 @@ test "a number is read just as the careful reader reads it" (column: u8, has_sem
     row = "{cells.join(separator)}\n"
     trace(row)
 
-    careful = input.read_routings(first_line + row, :any_machine(0)) catch _ {
+    plain = input.read_routings(first_line + row, :any_machine(0)) catch _ {
       expect batch_of(first_line, row) fails Unusual {}
       continue
     }
 
-    operation = careful.operation(careful.parts[0], careful.operations[0])
+    operation = plain.operation(plain.parts[0], plain.operations[0])
     expect rows_of(batch_of(first_line, row))
-      == [("a", careful.parts[0].quantity, operation.number, "x", operation.load)]
+      == [("a", plain.parts[0].quantity, operation.number, "x", operation.load)]
   }
 }

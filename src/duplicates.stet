@@ -1,7 +1,7 @@
 // Finds the duplicate machines that save the most trips, and moves any machine instead if that does
 // as well.
 import parallel
-import ./floor { Duplicate, Floor, Proposal, Relocation }
+import ./floor { Duplicate, Floor, Proposal, SuggestedMove }
 import ./knapsack
 import ./largest { Largest }
 import ./leeway { Leeway }
@@ -13,7 +13,7 @@ pub data Opening { machine: Size, cell: Size, potential: Int, obstacle: Obstacle
 
 pub type Obstacle = too_much_work | not_needed | cell_is_full | gave_up
 
-pub type Step = buy(Duplicate) | move(Relocation)
+pub type Step = buy(Duplicate) | move(SuggestedMove)
 
 pub fn Step.trips_saved(self) -> Int {
   match self {

@@ -240,7 +240,7 @@ test "the move that saves most comes first, even if it joins the machine's own c
   var leeway = Leeway { ..all_fixed(layout_of([0, 1, 2, 3, 3, 3], 3)), max_moves: 1 }
   (leeway.places[1].is_fixed, leeway.places[3].is_fixed) = (false, false)
   expect suggest(edit shop_floor, 1, leeway).steps
-    is [:move(Relocation { machine: 3, to: 2, trips_saved: 10, .. })]
+    is [:move(SuggestedMove { machine: 3, to: 2, trips_saved: 10, .. })]
 }
 
 test "no copy of an overloaded machine saves more than its ceiling" (seed: u32, parts: u8) {

@@ -127,8 +127,8 @@ pub fn Floor.add_duplicate(edit self, take proposal: Proposal) -> Duplicate {
   Duplicate { proposal, home, trips_saved, trips_left: @trips, original_load, copy_load, capacity }
 }
 
-// A machine that goes from one cell to another, with all of its work.
-pub type Relocation {
+// A step that takes a machine from one cell to another, with all of its work.
+pub type SuggestedMove {
   pub readonly machine: Size,
   pub readonly from: Size,
   pub readonly to: Size,
@@ -143,8 +143,7 @@ pub fn Floor.can_move(self, machine: Size, to: Size, leeway: Leeway) -> Bool {
   if machine >= @own_count { return false }
   if @workshop.loads[machine] > @workshop.machines[machine].capacity { return false }
 
-  // Many moves may be weighed for a stored operation, so only the two cells that change are
-  // counted.
+  // Many moves may be weighed for a step, so only the two cells that change are counted.
   var cell_of = copy @cells.cell_of
   from = replace(edit cell_of[machine], to)
   [from, to].all(cell => @cells.limits.misfit(cell_of.count(other => other == cell)) == 0)
@@ -152,7 +151,7 @@ pub fn Floor.can_move(self, machine: Size, to: Size, leeway: Leeway) -> Bool {
 }
 
 // Any part may be affected, so they're all walked again.
-pub fn Floor.move_machine(edit self, machine: Size, to: Size, leeway: Leeway) -> Relocation {
+pub fn Floor.move_machine(edit self, machine: Size, to: Size, leeway: Leeway) -> SuggestedMove {
   claim if fails { self == old self }
   claim if succeeds {
     result.machine == machine
@@ -183,7 +182,7 @@ pub fn Floor.move_machine(edit self, machine: Size, to: Size, leeway: Leeway) ->
 
   (from, trips_saved) = (@cells.cell_of[machine], @trips - trips_left)
   (@cells, @trips) = (cells, trips_left)
-  Relocation { machine, from, to, trips_saved, trips_left }
+  SuggestedMove { machine, from, to, trips_saved, trips_left }
 }
 
 // The trips that one part saves if the machine `to` takes these visits.

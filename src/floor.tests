@@ -57,14 +57,19 @@ test "a copy takes just the listed visits, even of a part that comes back" {
   expect after.workshop.loads == [5, 12, 17, 6, 16]
 }
 
-fn Floor.try_moving(take self, machine: Size, to: Size, leeway: Leeway = Leeway {}) -> Relocation {
+fn Floor.try_moving(
+  take self,
+  machine: Size,
+  to: Size,
+  leeway: Leeway = Leeway {},
+) -> SuggestedMove {
   @move_machine(machine, to, leeway)
 }
 
 test "a machine moves with all of its work, even the work that then costs trips" {
   var after = sample(20, 50, 3)
   moved = after.move_machine(1, 1, Leeway {})
-  expect moved == Relocation { machine: 1, from: 0, to: 1, trips_saved: 10, trips_left: 30 }
+  expect moved == SuggestedMove { machine: 1, from: 0, to: 1, trips_saved: 10, trips_left: 30 }
   expect after.cells.cell_of == [0, 1, 1, 1] and after.trips == 30
 }
 

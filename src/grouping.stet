@@ -75,11 +75,11 @@ fn mean_likeness(first: [Size], second: [Size], likeness: [List<F64>]) -> F64 {
 // Two groups, by their positions, that would fit in one cell.
 type Pair { from: Size, to: Size, likeness: F64 }
 
-// The best partner for a group, if its likeness is above `floor`.
+// The best partner for a group, if its likeness is above `to_beat`.
 fn best_pair(
   groups: [Group],
   from: Size,
-  floor: F64,
+  to_beat: F64,
   likeness: [List<F64>],
   limits: Limits,
 ) -> Pair? {
@@ -87,7 +87,7 @@ fn best_pair(
   for to, other in groups {
     if to == from or groups[from].size + other.size > limits.most { continue }
     mean = mean_likeness(groups[from], other, likeness)
-    if mean > (best?.likeness else floor) { best = Pair { from, to, likeness: mean } }
+    if mean > (best?.likeness else to_beat) { best = Pair { from, to, likeness: mean } }
   }
 
   best

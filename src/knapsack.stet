@@ -1,7 +1,7 @@
-// Chooses the work that a duplicate takes over. This is a knapsack problem with a floor as well as
-// a ceiling: the copy mustn't take too much, and mustn't leave too much to the original.
+// Chooses the work that a duplicate takes over. This is a knapsack problem with a minimum as well
+// as a maximum: the copy mustn't take too much, and mustn't leave too much to the original.
 
-// A saving may be negative, since an item that costs trips may be needed to reach the floor.
+// A saving may be negative, since an item that costs trips may be needed to reach the minimum.
 pub data Item { saving: Int, load: Int } where load >= 0
 
 // The search stopped early with no choice, so there may or may not be one.
@@ -25,7 +25,7 @@ pub fn choose(items: [Item], least: Int, most: Int, to_beat: Int) -> List<Size>?
 }
 
 // Usually all of the items that save trips fit, and those that cost none are enough to reach the
-// floor. Nothing can beat that choice, and it's the search's first, so there's no need to sort.
+// minimum. Nothing can beat that choice, and it's the search's first, so there's no need to sort.
 fn every_gain(items: [Item], least: Int, most: Int, to_beat: Int) -> List<Size>? {
   var saving = 0, load = 0
   for item in items {
@@ -58,7 +58,7 @@ pub fn search_for(items: [Item], least: Int, most: Int, to_beat: Int) -> List<Si
 
   order.sort_with((a, b) => saves_more_per_load(items[a], items[b]))
   var best = Best { saving: to_beat }
-  whole = Ranked(items, order, least, most)
+  whole = Knapsack(items, order, least, most)
   is_settled = whole.search([], few_tries, edit best)
     or whole.search_by_heaviest(edit best)
     or whole.search([], max_tries, edit best)
@@ -74,7 +74,7 @@ pub fn has_choice(loads: [Int], least: Int, most: Int) -> Bool {
   items = loads.map(load => Item { saving: 0, load })
   var order = List.filled_by(items.size, at => Size(at)), best = Best { saving: -1 }
   order.sort_by_int(position => -loads[position])
-  whole = Ranked(items, order, least, most)
+  whole = Knapsack(items, order, least, most)
   is_settled = whole.search([], max_tries, edit best)
   best.positions is not none or (not is_settled and whole.search_by_totals(-1) is not none)
 }
@@ -91,7 +91,7 @@ pub fn Item.worth_beyond(self, other: Item) -> i128 {
   max(i128(@saving) * i128(other.load) - i128(other.saving) * i128(@load), 0)
 }
 
-// The item at which the best ones reach a floor that's above zero.
+// The item at which the best ones reach a minimum that's above zero.
 pub fn last_needed(items: [Item], least: Int) -> Item {
   require 0 < least <= items.sum(item => item.load)
 
@@ -102,12 +102,12 @@ pub fn last_needed(items: [Item], least: Int) -> Item {
     if load >= least { return item }
   }
 
-  panic("the loads add up to the floor")
+  panic("the loads add up to the minimum")
 }
 
 // Some of `all` the items, from best to worst, and their positions there. `ahead[at]` totals the
 // loads and the positive savings from `at` on.
-type Ranked {
+type Knapsack {
   all: [Item],
   positions: List<Size>,
   items: List<Item>,
@@ -116,7 +116,7 @@ type Ranked {
   most: Int,
 }
 
-fn Ranked.new(all: [Item], take positions: List<Size>, least: Int, most: Int) -> Ranked {
+fn Knapsack.new(all: [Item], take positions: List<Size>, least: Int, most: Int) -> Knapsack {
   items = positions.map(position => all[position])
   var ahead = List.filled(items.size + 1, Item { saving: 0, load: 0 })
   for at, item in reverse items {
@@ -124,12 +124,12 @@ fn Ranked.new(all: [Item], take positions: List<Size>, least: Int, most: Int) ->
     ahead[at] = Item { saving: next.saving + max(item.saving, 0), load: next.load + item.load }
   }
 
-  Ranked { all, positions, items, ahead, least, most }
+  Knapsack { all, positions, items, ahead, least, most }
 }
 
 // Whether adding items from `at` on might give a choice that beats `best`. None of them saves more
 // for its load than the first does, which gives the bounds.
-fn Ranked.is_promising(self, at: Size, saving: Int, load: Int, best: Int) -> Bool {
+fn Knapsack.is_promising(self, at: Size, saving: Int, load: Int, best: Int) -> Bool {
   next = @items.get(at) else return false
   if load + @ahead[at].load < @least or saving + @ahead[at].saving <= best { return false }
   if next.saving <= 0 and load >= @least { return false }
@@ -141,7 +141,7 @@ fn Ranked.is_promising(self, at: Size, saving: Int, load: Int, best: Int) -> Boo
 // Depth-first branch and bound, for what to add to the items at the `given` positions. It tries
 // taking an item before leaving it, so its first choice is the greedy one. Returns false if it ran
 // out of tries.
-fn Ranked.search(self, given: [Size], tries: Size, edit best: Best) -> Bool {
+fn Knapsack.search(self, given: [Size], tries: Size, edit best: Best) -> Bool {
   var saving = given.sum(position => @all[position].saving)
   var load = given.sum(position => @all[position].load)
   if load > @most { return true }
@@ -173,9 +173,9 @@ fn Ranked.search(self, given: [Size], tries: Size, edit best: Best) -> Bool {
 }
 
 // Returns false if any of its searches ran out of tries.
-fn Ranked.search_by_heaviest(self, edit best: Best) -> Bool {
+fn Knapsack.search_by_heaviest(self, edit best: Best) -> Bool {
   heavy = @positions.sorted_by(position => -@all[position].load)[..heavy_count]
-  light = Ranked(@all, @positions.filter(position => not heavy.has(position)), @least, @most)
+  light = Knapsack(@all, @positions.filter(position => not heavy.has(position)), @least, @most)
   var is_settled = true
   for subset in 0..1 << heavy_count {
     var given = List<Size>()
@@ -192,7 +192,7 @@ fn Ranked.search_by_heaviest(self, edit best: Best) -> Bool {
 // Choices with the same totals are as good as each other, so this lists just the totals, an item at
 // a time. It's exact, and many jobs of one size don't slow it. It gives up if the totals are too
 // many.
-fn Ranked.search_by_totals(self, to_beat: Int) -> List<Size>? {
+fn Knapsack.search_by_totals(self, to_beat: Int) -> List<Size>? {
   var rows: List<List<Item>> = [[Item { saving: 0, load: 0 }]]
   for at in 0..@items.size {
     rows.push(@totals_with(at, rows[at], to_beat))
@@ -210,13 +210,13 @@ fn Ranked.search_by_totals(self, to_beat: Int) -> List<Size>? {
   chosen.sorted()
 }
 
-fn Ranked.is_answer(self, total: Item, to_beat: Int) -> Bool {
+fn Knapsack.is_answer(self, total: Item, to_beat: Int) -> Bool {
   @least <= total.load <= @most and total.saving > to_beat
 }
 
 // The totals that are worth keeping, with or without the item at `at`. Both lists are in order of
 // load.
-fn Ranked.totals_with(self, at: Size, totals: [Item], to_beat: Int) -> List<Item> {
+fn Knapsack.totals_with(self, at: Size, totals: [Item], to_beat: Int) -> List<Item> {
   item = @items[at]
   var both = copy totals, kept = List<Item>()
   for total in totals {
@@ -246,9 +246,9 @@ fn Ranked.totals_with(self, at: Size, totals: [Item], to_beat: Int) -> List<Item
   kept
 }
 
-// If two totals are no further apart than the floor and the ceiling, whatever completes one that's
-// between them also completes one of the two. So that one is needless, unless it saves more.
-fn Ranked.is_covered(self, between: Item, lighter: Item, heavier: Item) -> Bool {
+// If two totals are no further apart than the minimum and the maximum, whatever completes one
+// that's between them also completes one of the two. So that one is needless, unless it saves more.
+fn Knapsack.is_covered(self, between: Item, lighter: Item, heavier: Item) -> Bool {
   heavier.load - lighter.load <= @most - max(@least, 0)
     and between.saving <= min(lighter.saving, heavier.saving)
 }

@@ -9,7 +9,7 @@ test "it does better than the greedy choice" {
   expect choose(items_of([(7, 6), (5, 5), (5, 5)]), 0, 10, 0) == [1, 2]
 }
 
-test "work that costs trips is taken only to reach the floor" {
+test "work that costs trips is taken only to reach the minimum" {
   items = items_of([(9, 2), (-1, 3), (-4, 3), (0, 1)])
   expect choose(items, 0, 10, 0) == [0]
   expect choose(items, 6, 10, 0) == [0, 1, 3]
@@ -24,9 +24,9 @@ test "a hard case ends, with a choice that fits" {
 
 type Drawn = List<(u8, u8)> where it.size <= 8
 
-test "it saves as much as the best of all choices" (drawn: Drawn, floor: u8, room: u8, bar: u8) {
+test "it saves as much as the best of all choices" (drawn: Drawn, minimum: u8, room: u8, bar: u8) {
   items = drawn.map(((saving, load)) => Item { saving: Int(saving % 15) - 5, load: load % 9 })
-  (least, most, to_beat) = (Int(floor % 20) - 5, Int(room % 25), Int(bar % 4))
+  (least, most, to_beat) = (Int(minimum % 20) - 5, Int(room % 25), Int(bar % 4))
 
   var savings = List<Int>(), has_fit = false
   for subset in 0..1 << items.size {
@@ -67,7 +67,7 @@ test "a few heavy items among many light ones are shared in the best way" {
     == most_saved(items, total - most, most)
 }
 
-test "a search by totals finds the best choice, with any room between floor and ceiling" (
+test "a search by totals finds the best choice, with any room between minimum and maximum" (
   seed: u32,
 ) {
   var rng = random.new(seed)
@@ -82,7 +82,7 @@ test "a search by totals finds the best choice, with any room between floor and 
   (most, to_beat) = (least + rng.below(top_load), rng.below(2 * top_saving))
   var order = List.filled_by(items.size, at => Size(at))
   order.sort_with((a, b) => saves_more_per_load(items[a], items[b]))
-  found = Ranked(items, order, least, most).search_by_totals(to_beat)
+  found = Knapsack(items, order, least, most).search_by_totals(to_beat)
   best = most_saved(items, least, most) else 0
   if found is some(chosen) {
     expect Set.of(chosen).size == chosen.size and least <= chosen.sum(at => items[at].load) <= most
@@ -92,8 +92,8 @@ test "a search by totals finds the best choice, with any room between floor and 
   }
 }
 
-test "with no items, a search by totals doesn't reach a floor" {
-  expect Ranked([], [], 1, 5).search_by_totals(0) is none
+test "with no items, a search by totals doesn't reach a minimum" {
+  expect Knapsack([], [], 1, 5).search_by_totals(0) is none
 }
 
 test "jobs of about one size are settled, though no two are the same" {

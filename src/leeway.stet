@@ -8,9 +8,9 @@ pub data Leeway { places: List<Place> = [], numbers: List<Size> = [], max_moves:
 // Whether each fixed machine is in today's cell, and few enough of the others aren't. Any copies
 // come last in `cell_of`, and don't count.
 pub spec fn Leeway.is_kept_by(self, cell_of: [Size]) -> Bool {
-  floor = cell_of.map(cell => @numbers.get(cell) else 0)
-  machines_moved(floor, @places) <= @max_moves and every machine, place in @places {
-    if place.is_fixed { floor.get(machine) == place.cell }
+  placement = cell_of.map(cell => @numbers.get(cell) else 0)
+  machines_moved(placement, @places) <= @max_moves and every machine, place in @places {
+    if place.is_fixed { placement.get(machine) == place.cell }
   }
 }
 

@@ -13,7 +13,7 @@ import ./floor { Floor }
 import ./input
 import ./layout { Limits }
 import ./leeway { Leeway }
-import ./plan { Move, Plan }
+import ./plan { ListedMove, Plan }
 import ./quick_input
 import ./replan
 import ./report
@@ -97,7 +97,7 @@ fn parse_csv<T: Owned>(
 // A piece stays in a core's cache while it's parsed.
 const piece_size = 1 << 19
 
-// This is none if the routings need the careful reader.
+// This is none if the routings need the plain reader.
 fn read_in_pieces(path: Path, inventory: input.Inventory) -> Shop? {
   file = io.open(path) catch _ { return none }
   size = file.size() catch _ { return none }
@@ -158,9 +158,11 @@ fn plan_moves(
   limits: Limits,
   options: Options,
 ) -> Plan {
-  claim every floor: List<Size> {
-    moves = machines_moved(floor, today.places)
-    if allows(floor, today.places, limits) and moves <= (options.max_moves else moves) { succeeds }
+  claim every placement: List<Size> {
+    moves = machines_moved(placement, today.places)
+    if allows(placement, today.places, limits) and moves <= (options.max_moves else moves) {
+      succeeds
+    }
   }
 
   (max_moves, has_list) =
@@ -235,7 +237,7 @@ fn print_plan(take workshop: Shop, today: Today?, options: Options) {
     (planned.cells, planned.numbers, planned.moves, report.move_section(workshop, planned))
   } else {
     fresh = form_cells(workshop, traffic, limits)
-    (fresh, fresh.numbers_from_one(), List<Move>(), "")
+    (fresh, fresh.numbers_from_one(), List<ListedMove>(), "")
   }
 
   formed = filled.with_room_for(options.spare)

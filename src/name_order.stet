@@ -36,7 +36,7 @@ fn Keys.shared_start(self) -> Size {
 }
 
 // `is_repeat` says that the part before this one has the same key.
-pub type Ranked { word: Int, pub readonly part: u32, pub readonly is_repeat: Bool = false }
+pub type SortedPart { word: Int, pub readonly part: u32, pub readonly is_repeat: Bool = false }
 
 const slice_count = 32
 
@@ -45,7 +45,7 @@ const slice_count = 32
 pub fn map_sorted<T: Owned, E>(
   names: [u8],
   parts: [Entry],
-  finish: pure fn([Ranked]) -> T fails E,
+  finish: pure fn([SortedPart]) -> T fails E,
 ) -> List<T> {
   require parts.size > 0
 
@@ -63,25 +63,25 @@ pub fn map_sorted<T: Owned, E>(
   Keys { bytes, parts: keyed }.map_sorted(finish)
 }
 
-fn Keys.map_sorted<T: Owned, E>(self, finish: pure fn([Ranked]) -> T fails E) -> List<T> {
+fn Keys.map_sorted<T: Owned, E>(self, finish: pure fn([SortedPart]) -> T fails E) -> List<T> {
   depth = @shared_start()
-  var ranked =
-    parallel.filled_by(@parts.size, at => Ranked { word: @word(at, depth), part: u32(at) })
-  parallel.sort_by_int(edit ranked, item => item.word)
+  var sorted =
+    parallel.filled_by(@parts.size, at => SortedPart { word: @word(at, depth), part: u32(at) })
+  parallel.sort_by_int(edit sorted, item => item.word)
 
   bounds = List.filled_by(slice_count + 1, slice => {
-    cut = ranked.get(slice * ranked.size / slice_count) else return ranked.size
-    ranked.partition_point(item => item.word < cut.word)
+    cut = sorted.get(slice * sorted.size / slice_count) else return sorted.size
+    sorted.partition_point(item => item.word < cut.word)
   })
 
-  parallel.map_parts(edit ranked, bounds, (_, edit slice) => {
+  parallel.map_parts(edit sorted, bounds, (_, edit slice) => {
     @break_ties(edit slice, depth)
     finish(slice)
   })
 }
 
 // The items are in order of their words at this depth.
-fn Keys.break_ties(self, edit items: [Ranked], depth: Size) {
+fn Keys.break_ties(self, edit items: [SortedPart], depth: Size) {
   var unsettled: List<(Size, Size, Size)> = [(0, items.size, depth)]
   while unsettled.pop() is some((first, end, known)) {
     var from = first

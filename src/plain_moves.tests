@@ -1,5 +1,5 @@
-// The rules for moving machines, worked out the slow way. Here a floor has each machine's cell by
-// its number.
+// The rules for moving machines, worked out the slow way. Here a placement has each machine's cell
+// by its number.
 import random
 import ./layout { Limits }
 import ./today { Place }
@@ -30,12 +30,12 @@ pub fn is_allowed(planned: [Size], places: [Place], limits: Limits) -> Bool {
   planned.all(cell => limits.least <= planned.count(other => other == cell) <= limits.most)
 }
 
-// Every floor that meets the limits, and leaves the fixed machines where they are.
-pub fn allowed_floors(places: [Place], limits: Limits) -> List<List<Size>> {
+// Every placement that meets the limits, and leaves the fixed machines where they are.
+pub fn allowed_placements(places: [Place], limits: Limits) -> List<List<Size>> {
   known = Set.of(places.map(place => place.cell)).keys()
-  var floors: List<List<Size>> = [[]]
+  var placements: List<List<Size>> = [[]]
   for place in places {
-    floors = floors.flat_map(so_far => {
+    placements = placements.flat_map(so_far => {
       unused = ((known + so_far).max() else 0) + 1
       Set.of(known + so_far + [unused])
         .keys()
@@ -45,5 +45,5 @@ pub fn allowed_floors(places: [Place], limits: Limits) -> List<List<Size>> {
     })
   }
 
-  floors.filter(planned => is_allowed(planned, places, limits))
+  placements.filter(planned => is_allowed(planned, places, limits))
 }

@@ -5,21 +5,21 @@ import ./shop { Shop }
 import ./today { Place, Today }
 import ./transfers { Traffic, walked_trips }
 
-// `from` and `to` are cells' numbers.
-pub data Move { machine: Size, from: Size, to: Size }
+// A row of "Machines to move". `from` and `to` are cells' numbers.
+pub data ListedMove { machine: Size, from: Size, to: Size }
 
 // `numbers` has the number of each of the cells.
 pub type Plan {
   pub readonly cells: Layout,
   pub readonly numbers: List<Size>,
-  pub readonly moves: List<Move>,
+  pub readonly moves: List<ListedMove>,
   pub readonly trips_today: Int,
   pub readonly trips_saved: Int,  // negative if the moves add trips
 }
   claim @cells.has_no_closed_cell()
 
 // Whether these moves, and no others, take the machines from their places to the planned cells.
-spec fn are_moves(moves: [Move], places: [Place], planned: [Size]) -> Bool {
+spec fn are_moves(moves: [ListedMove], places: [Place], planned: [Size]) -> Bool {
   planned.size == places.size
     and (every at in 1..moves.size { moves[at - 1].machine < moves[at].machine })
     and (every move in moves {
@@ -34,13 +34,13 @@ spec fn are_moves(moves: [Move], places: [Place], planned: [Size]) -> Bool {
 }
 
 // The number of each machine's cell.
-spec fn Plan.floor(self) -> [Size] { @cells.cell_of.map(cell => @numbers.get(cell) else 0) }
+spec fn Plan.placement(self) -> [Size] { @cells.cell_of.map(cell => @numbers.get(cell) else 0) }
 
 // Whether the moves lead from today's floor to the cells, and the trips are those of a walk.
 pub spec fn Plan.follows_from(self, places: [Place], workshop: Shop) -> Bool {
   (every cell in @cells.cell_of { cell < @numbers.size })
     and (every at in 1..@numbers.size { @numbers[at - 1] < @numbers[at] })
-    and are_moves(@moves, places, @floor())
+    and are_moves(@moves, places, @placement())
     and @trips_today == walked_trips(workshop, places.map(place => place.cell))
     and @trips_today - @trips_saved == walked_trips(workshop, @cells.cell_of)
 }
@@ -48,7 +48,7 @@ pub spec fn Plan.follows_from(self, places: [Place], workshop: Shop) -> Bool {
 // Whether each fixed machine is in today's cell, and few enough of the others aren't.
 pub spec fn Plan.respects(self, places: [Place], max_moves: Int) -> Bool {
   @moves.size <= max_moves and every machine, place in places {
-    if place.is_fixed { @floor().get(machine) == place.cell }
+    if place.is_fixed { @placement().get(machine) == place.cell }
   }
 }
 
@@ -103,7 +103,7 @@ fn numbered(arranged: [Size], today: Today) -> List<Size> {
 }
 
 // This is none if a fixed machine would have to move.
-fn moves_between(places: [Place], planned: [Size]) -> List<Move>? {
+fn moves_between(places: [Place], planned: [Size]) -> List<ListedMove>? {
   require planned.size == places.size
   claim if result is some(moves) {
     are_moves(moves, places, planned) and every machine, place in places {
@@ -111,11 +111,11 @@ fn moves_between(places: [Place], planned: [Size]) -> List<Move>? {
     }
   }
 
-  var moves = List<Move>()
+  var moves = List<ListedMove>()
   for machine, place in places {
     if planned[machine] == place.cell { continue }
     if place.is_fixed { return none }
-    moves.push(Move { machine, from: place.cell, to: planned[machine] })
+    moves.push(ListedMove { machine, from: place.cell, to: planned[machine] })
   }
 
   moves

@@ -10,7 +10,8 @@ fn plan_for(arranged: [Size], max_moves: Int = 6) -> Plan? {
 
 test "a plan lists its moves in order, and what they save" {
   found = plan_for([0, 0, 2, 1, 0, 2]) else panic("it's allowed")
-  expect found.moves == [Move { machine: 2, from: 7, to: 30 }, Move { machine: 4, from: 20, to: 7 }]
+  expect found.moves
+    == [ListedMove { machine: 2, from: 7, to: 30 }, ListedMove { machine: 4, from: 20, to: 7 }]
   expect (found.trips_today, found.trips_saved) == (3, 3)
   expect plan_for([0, 1, 0, 1, 1, 2])?.trips_saved == -10
 }

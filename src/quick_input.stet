@@ -4,7 +4,7 @@ import cores
 import csv
 import ./batch { Batch, Header, Unusual, margin, name_in }
 import ./input { Inventory }
-import ./name_order { Ranked }
+import ./name_order { SortedPart }
 import ./shop { Entry, Hours, Machine, Packed, Shop, StoredOperation, lookahead }
 
 // `read_at` fills a buffer from that offset of the input, which has `size` bytes.
@@ -187,7 +187,7 @@ type Shelf {
 
 fn sort_parts(edit workshop: Packed) {
   shelves =
-    name_order.map_sorted(workshop.names, workshop.parts, ranked => join_runs(workshop, ranked))
+    name_order.map_sorted(workshop.names, workshop.parts, sorted => join_runs(workshop, sorted))
   workshop.parts.clear()
   for shelf in take shelves {
     (start, first) = (workshop.parts.size, workshop.operations.size)
@@ -197,19 +197,19 @@ fn sort_parts(edit workshop: Packed) {
   }
 }
 
-fn join_runs(workshop: Packed, ranked: [Ranked]) -> Shelf {
+fn join_runs(workshop: Packed, sorted: [SortedPart]) -> Shelf {
   var shelf = Shelf {}, from: Size = 0
-  shelf.parts.reserve(ranked.size)
-  while from < ranked.size {
-    if ranked.get(from + lookahead) is some(later) { workshop.parts.prefetch(later.part) }
-    part = workshop.parts[ranked[from].part]
+  shelf.parts.reserve(sorted.size)
+  while from < sorted.size {
+    if sorted.get(from + lookahead) is some(later) { workshop.parts.prefetch(later.part) }
+    part = workshop.parts[sorted[from].part]
     var to = from + 1
-    while to < ranked.size and ranked[to].is_repeat { to += 1 }
+    while to < sorted.size and sorted[to].is_repeat { to += 1 }
 
     if to == from + 1 {
       shelf.parts.push(part)
     } else {
-      shelf.add_joined(workshop, ranked[from..to].map(item => workshop.parts[item.part]))
+      shelf.add_joined(workshop, sorted[from..to].map(item => workshop.parts[item.part]))
     }
 
     from = to

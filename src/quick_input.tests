@@ -7,9 +7,9 @@ fn quickly(text: [u8], inventory: Inventory, piece_size: Size) -> Shop {
   })
 }
 
-fn expect_same(quick: Shop, careful: Shop) {
-  expect quick.machines == careful.machines and quick.loads == careful.loads
-  expect parts_of(quick) == parts_of(careful)
+fn expect_same(quick: Shop, plain: Shop) {
+  expect quick.machines == plain.machines and quick.loads == plain.loads
+  expect parts_of(quick) == parts_of(plain)
 }
 
 fn any_inventory() -> Inventory {
@@ -50,7 +50,7 @@ fn any_routings(max_rows: Size, is_simple: Bool) -> Text {
   sim.one_of(["", "\u{feff}"]) + lines.join(ending) + ending.repeat(Sim.below(3))
 }
 
-test "it gives the careful reader's shop, wherever the pieces end" (piece_size: u8) {
+test "it gives the plain reader's shop, wherever the pieces end" (piece_size: u8) {
   (text, inventory) = (any_routings(25, Sim.below(2) == 0), any_inventory())
   trace(text)
   expect_same(
@@ -65,7 +65,7 @@ test "so it does when a piece has several windows of rows" (_run: u8) {
   expect_same(quickly(text, inventory, 1 << 20), input.read_routings(text, inventory))
 }
 
-test "damaged routings are read the same, or left to the careful reader" (piece_size: u8) {
+test "damaged routings are read the same, or left to the plain reader" (piece_size: u8) {
   var bytes = any_routings(25, Sim.below(2) == 0).into_bytes()
   for _ in 0..1 + Sim.below(2) {
     bytes[Sim.below(bytes.size)] = sim.one_of("\"\"\r\n,;\t 01-.x\u{0}\u{7f}é".bytes)
@@ -77,7 +77,7 @@ test "damaged routings are read the same, or left to the careful reader" (piece_
   expect_same(quick, input.read_routings(bytes.utf8() else panic("it isn't text"), inventory))
 }
 
-test "a mistake is left to the careful reader, even if it spans two pieces" {
+test "a mistake is left to the plain reader, even if it spans two pieces" {
   rows = each(
     "",
     "a,1,1,x,1\r",

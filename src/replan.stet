@@ -34,10 +34,10 @@ pub fn plan_from(
       and result.cells.limits == limits
   }
 
-  // It's refused only if no floor would do, and the reason is true of every floor.
-  claim every floor: List<Size> {
-    if allows(floor, today.places, limits) {
-      moves = machines_moved(floor, today.places)
+  // It's refused only if no placement would do, and the reason is true of every placement.
+  claim every placement: List<Size> {
+    if allows(placement, today.places, limits) {
+      moves = machines_moved(placement, today.places)
       succeeds or (fails Refusal.too_few_moves(fewest) and max_moves < fewest <= moves)
     }
   }

@@ -1,7 +1,7 @@
 import random
 import ./cells { form_cells }
 import ./layout { Limits }
-import ./plain_moves { allowed_floors, is_allowed, moves_to, random_places }
+import ./plain_moves { allowed_placements, is_allowed, moves_to, random_places }
 import ./samples { random_shop }
 import ./today { Place }
 import ./transfers { total_trips }
@@ -32,34 +32,37 @@ fn Case.planned(self) -> List<Size>? {
     return none
   }
 
-  var floor = @floor_today()
-  for move in found.moves { floor[move.machine] = move.to }
-  expect floor == found.cells.cell_of.map(cell => found.numbers[cell])
-  floor
+  var placement = @placement_today()
+  for move in found.moves { placement[move.machine] = move.to }
+  expect placement == found.cells.cell_of.map(cell => found.numbers[cell])
+  placement
 }
 
-fn Case.floor_today(self) -> List<Size> { @places.map(place => place.cell) }
+fn Case.placement_today(self) -> List<Size> { @places.map(place => place.cell) }
 
-fn Case.allows(self, floor: [Size]) -> Bool {
-  is_allowed(floor, @places, @limits) and moves_to(floor, @places) <= @max_moves
+fn Case.allows(self, placement: [Size]) -> Bool {
+  is_allowed(placement, @places, @limits) and moves_to(placement, @places) <= @max_moves
 }
 
-fn Case.cost(self, floor: [Size]) -> (Int, Int) {
-  (total_trips(@workshop, floor), moves_to(floor, @places))
+fn Case.cost(self, placement: [Size]) -> (Int, Int) {
+  (total_trips(@workshop, placement), moves_to(placement, @places))
 }
 
 fn are_same_groups(a: [Size], b: [Size]) -> Bool {
   a.map(cell => a.find(cell)) == b.map(cell => b.find(cell))
 }
 
-test "a plan is refused only if no floor would do, and no renumbering has fewer moves" (seed: u32) {
+test "a plan is refused only if no placement would do, and no renumbering has fewer moves" (
+  seed: u32,
+) {
   case = draw_case(seed, each(3..=6)) else return
-  floors = allowed_floors(case.places, case.limits).filter(floor => case.allows(floor))
+  placements =
+    allowed_placements(case.places, case.limits).filter(placement => case.allows(placement))
   found = case.planned()
-  expect (found is none) == floors.is_empty()
+  expect (found is none) == placements.is_empty()
   planned = found else return
-  for floor in floors {
-    if are_same_groups(floor, planned) { expect case.cost(floor) >= case.cost(planned) }
+  for placement in placements {
+    if are_same_groups(placement, planned) { expect case.cost(placement) >= case.cost(planned) }
   }
 }
 
@@ -70,7 +73,10 @@ test "a plan is no worse than today's floor, and no machine could go back alone"
   case = draw_case(seed, 1 + size % 16) else return
   planned = case.planned() else return
   expect case.allows(planned)
-  if case.allows(case.floor_today()) { expect case.cost(planned) <= case.cost(case.floor_today()) }
+  if case.allows(case.placement_today()) {
+    expect case.cost(planned) <= case.cost(case.placement_today())
+  }
+
   for machine, place in case.places {
     var back = copy planned
     back[machine] = place.cell
@@ -78,12 +84,13 @@ test "a plan is no worse than today's floor, and no machine could go back alone"
   }
 }
 
-// The search isn't sure to find the best floor, so this is a benchmark of fixed cases.
+// The search isn't sure to find the best placement, so this is a benchmark of fixed cases.
 test "small shops get the fewest trips, and then the fewest moves" {
   case = draw_case(each(0..120), 6) else return
-  floors = allowed_floors(case.places, case.limits).filter(floor => case.allows(floor))
-  expect case.planned().map(floor => case.cost(floor))
-    == floors.map(floor => case.cost(floor)).min()
+  placements =
+    allowed_placements(case.places, case.limits).filter(placement => case.allows(placement))
+  expect case.planned().map(placement => case.cost(placement))
+    == placements.map(placement => case.cost(placement)).min()
 }
 
 test "with nothing fixed and moves to spare, a plan has no more trips than one from an empty floor" (

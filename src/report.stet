@@ -5,7 +5,7 @@ import ./duplicates { Obstacle, Opening, Step }
 import ./floor { Floor }
 import ./largest { has_no_repeats }
 import ./layout { Layout }
-import ./plan { Move, Plan }
+import ./plan { ListedMove, Plan }
 import ./shop { Hours, Machine, Shop, walked_load }
 import ./transfers { Traffic, Transfer, are_busiest, is_true_line, walked_trips }
 
@@ -87,7 +87,7 @@ pub fn move_section(workshop: Shop, planned: Plan) -> Text {
 }
 
 // A line for each listed machine that a step moves again, to go under the table of moves.
-pub fn second_moves(workshop: Shop, numbers: [Size], listed: [Move], steps: [Step]) -> Text {
+pub fn second_moves(workshop: Shop, numbers: [Size], listed: [ListedMove], steps: [Step]) -> Text {
   var lines = ""
   for move in listed {
     for rank, step in steps {

@@ -97,10 +97,10 @@ test "second moves follow the table's order, and name the first step that moves 
     :move(after.move_machine(0, 4, Leeway {})),
     :move(after.move_machine(1, 4, Leeway {})),
   ]
-  listed: List<Move> = [
-    Move { machine: 0, from: 20, to: 10 },
-    Move { machine: 2, from: 10, to: 30 },
-    Move { machine: 3, from: 10, to: 40 },
+  listed: List<ListedMove> = [
+    ListedMove { machine: 0, from: 20, to: 10 },
+    ListedMove { machine: 2, from: 10, to: 30 },
+    ListedMove { machine: 3, from: 10, to: 40 },
   ]
   expect second_moves(after.workshop, [10, 20, 30, 40, 50], listed, steps) == """
     Step 2 puts M0 in cell 20, so don't move it to cell 10 if you take that step.

@@ -6,7 +6,7 @@
 import parallel
 import random
 import ./layout { Group, Limits }
-import ./settled { Member, Offer, Ranked, Settled }
+import ./settled { Member, Offer, TrialCell, Settled }
 import ./transfers { Traffic }
 
 // `result[a][b]` is the yearly pieces that go straight between two of these machines, in either
@@ -324,14 +324,14 @@ fn Trial.settle(edit self, edit best: Settled) {
 
 fn Trial.finish(edit self, edit best: Settled, is_accepted: Bool) {
   if is_accepted {
-    var cells = List<Ranked>()
+    var cells = List<TrialCell>()
     for cell in @cells[..@cell_count] {
       members = cell.members.map(member => Member {
         machine: @machines[member],
         inside: lane(cell.pull, member),
       })
 
-      if not members.is_empty() { cells.push(Ranked { rank: cell.rank, members }) }
+      if not members.is_empty() { cells.push(TrialCell { rank: cell.rank, members }) }
     }
 
     best.accept(cells, @withdrawn)

@@ -172,14 +172,14 @@ fn Settled.best_saving(
 }
 
 // A trial's cell, and where it comes in the order. A new one comes after all of these.
-pub data Ranked { rank: Size, members: List<Member> }
+pub data TrialCell { rank: Size, members: List<Member> }
 
 // Puts a trial's cells in place of those that it withdrew. Most trials come back to the same ones.
-pub fn Settled.accept(edit self, take cells: List<Ranked>, withdrawn: [Size]) {
+pub fn Settled.accept(edit self, take cells: List<TrialCell>, withdrawn: [Size]) {
   var is_withdrawn = List.filled(@order.size, false)
   for slot in withdrawn { is_withdrawn[@ranks[slot]] = true }
 
-  var ranked = List<(Size, Size)>(), changed = List<Ranked>()
+  var ranked = List<(Size, Size)>(), changed = List<TrialCell>()
   for cell in take cells {
     if @slot_for(cell.members) is some(slot) {
       ranked.push((cell.rank, slot))

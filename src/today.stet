@@ -66,17 +66,17 @@ fn Today.size_of(self, cell: Size) -> Size { census(@places, @cell_of, cell).0 }
 
 fn Today.fixed_in(self, cell: Size) -> Size { census(@places, @cell_of, cell).1 }
 
-// Whether a floor meets the size limits, and has the fixed machines where they are today. It has
-// the number of each machine's cell.
-pub spec fn allows(floor: [Size], places: [Place], limits: Limits) -> Bool {
-  floor.size == places.size and every machine, cell in floor {
-    limits.least <= floor.count(other => other == cell) <= limits.most
+// A *placement* has the number of each machine's cell. This says whether one meets the size limits,
+// and has the fixed machines where they are today.
+pub spec fn allows(placement: [Size], places: [Place], limits: Limits) -> Bool {
+  placement.size == places.size and every machine, cell in placement {
+    limits.least <= placement.count(other => other == cell) <= limits.most
       and (cell == places[machine].cell or not places[machine].is_fixed)
   }
 }
 
-pub spec fn machines_moved(floor: [Size], places: [Place]) -> Int {
-  range_list(0, places.size).count(machine => floor.get(machine) != places[machine].cell)
+pub spec fn machines_moved(placement: [Size], places: [Place]) -> Int {
+  range_list(0, places.size).count(machine => placement.get(machine) != places[machine].cell)
 }
 
 // The limits can be met with the first `cell_count` cells, and this many moves.
@@ -89,12 +89,12 @@ pub data Outline { cell_count: Size, moves: Size }
 // One move can do both, so it takes whichever is more.
 pub fn Today.fewest_moves(self, limits: Limits) -> Outline? {
   require @places.size > 0
-  claim every floor: List<Size> {
-    if allows(floor, @places, limits) {
-      result is some(found) and found.moves <= machines_moved(floor, @places)
+  claim every placement: List<Size> {
+    if allows(placement, @places, limits) {
+      result is some(found) and found.moves <= machines_moved(placement, @places)
     }
   } by {
-    no_floor_does_better(self, floor, limits)
+    no_placement_does_better(self, placement, limits)
   }
 
   count = @places.size

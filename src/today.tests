@@ -1,4 +1,4 @@
-import ./plain_moves { allowed_floors, is_allowed, moves_to, places_at, random_places }
+import ./plain_moves { allowed_placements, is_allowed, moves_to, places_at, random_places }
 
 fn fewest(cells: [Size], fixed: [Size], least: Int, most: Int) -> Size? {
   Today(places_at(cells, fixed)).fewest_moves(Limits { least, most })?.moves
@@ -18,12 +18,12 @@ test fewest {
   [1], [], Int.max_value(), Int.max_value() => none
 }
 
-test "the fewest moves are those of trying every floor" (seed: u32) {
+test "the fewest moves are those of trying every placement" (seed: u32) {
   places = random_places(seed, 1 + seed % 6)
   least = each(1..=3)
   limits = Limits { least, most: least + each(0..3) }
   expect Today(places).fewest_moves(limits)?.moves
-    == allowed_floors(places, limits).map(planned => moves_to(planned, places)).min()
+    == allowed_placements(places, limits).map(planned => moves_to(planned, places)).min()
 }
 
 test "an outline can always be carried out" (seed: u32, sizes: [u8; 3]) {

@@ -81,8 +81,8 @@ pub fn total_trips(workshop: Shop, cell_of: [Size]) -> Int {
   total
 }
 
-// How often one piece goes straight from one machine to another as it follows a routing.
-spec fn moves_along(routing: [StoredOperation], from: Int, to: Int) -> Int {
+// How often one piece hops straight from one machine to another as it follows a routing.
+spec fn hops_along(routing: [StoredOperation], from: Int, to: Int) -> Int {
   range_list(1, routing.size).count(at => {
     routing[at - 1].machine() == from and routing[at].machine() == to
   })
@@ -90,7 +90,7 @@ spec fn moves_along(routing: [StoredOperation], from: Int, to: Int) -> Int {
 
 // The yearly pieces of these parts that go straight from one machine to another.
 pub spec fn pieces_between(workshop: Shop, parts: [Entry], from: Int, to: Int) -> Int {
-  parts.sum(part => part.quantity * moves_along(part.operations_in(workshop.operations), from, to))
+  parts.sum(part => part.quantity * hops_along(part.operations_in(workshop.operations), from, to))
 }
 
 // Whether a table has those for each pair of machines, a row at a time.
@@ -119,12 +119,11 @@ pub spec fn flow(workshop: Shop, from: Int, to: Int) -> Int {
   if from == to { 0 } else { pieces_between(workshop, workshop.parts, from, to) }
 }
 
-inline fn add_moves(edit pieces: [Int], count: Size, routing: [StoredOperation], quantity: u32) {
+inline fn add_hops(edit pieces: [Int], count: Size, routing: [StoredOperation], quantity: u32) {
   proved require pieces.size == count * count
     and every stored in routing { stored.machine() < count }
   claim every at, found in pieces {
-    count > 0
-      and found == (old pieces)[at] + quantity * moves_along(routing, at / count, at % count)
+    count > 0 and found == (old pieces)[at] + quantity * hops_along(routing, at / count, at % count)
   }
 
   var from = routing[0].machine()
@@ -133,7 +132,7 @@ inline fn add_moves(edit pieces: [Int], count: Size, routing: [StoredOperation],
     invariant every at, found in pieces {
       count > 0
         and found
-          == (old pieces)[at] + quantity * moves_along(routing[..done + 1], at / count, at % count)
+          == (old pieces)[at] + quantity * hops_along(routing[..done + 1], at / count, at % count)
     }
 
     proof place_of_pair(from, stored.machine(), count)
@@ -151,7 +150,7 @@ fn table_between(workshop: Shop, first: Size, end: Size) -> List<Int> {
   for at in first..end {
     workshop.prefetch(at + lookahead)
     part = workshop.parts[at]
-    add_moves(edit pieces, count, workshop.routing(part), part.quantity)
+    add_hops(edit pieces, count, workshop.routing(part), part.quantity)
   }
 
   pieces

@@ -1,5 +1,5 @@
-// Why no floor has fewer moves than `fewest_moves` finds. The floor's open cells are taken in
-// order, and each does no better than the first of today's cells that hasn't been counted yet.
+// Why no placement has fewer moves than `fewest_moves` finds. The placement's open cells are taken
+// in order, and each does no better than the first of today's cells that hasn't been counted yet.
 part of today
 
 // What the first `count` cells can keep of their own machines, are short of, and have to hold.
@@ -111,39 +111,42 @@ spec fn Today.cell_for(self, number: Size) -> Int {
   @numbers.find(number) else (@numbers.size + number)
 }
 
-spec fn Today.arranged(self, floor: [Size]) -> [Int] { floor.map(number => @cell_for(number)) }
+spec fn Today.arranged(self, placement: [Size]) -> [Int] {
+  placement.map(number => @cell_for(number))
+}
 
-proof fn floor_fits(today: Today, floor: [Size], limits: Limits) {
-  require allows(floor, today.places, limits)
-  claim today.fits(today.arranged(floor), limits)
+proof fn placement_fits(today: Today, placement: [Size], limits: Limits) {
+  require allows(placement, today.places, limits)
+  claim today.fits(today.arranged(placement), limits)
   claim every machine, place in today.places {
-    (today.arranged(floor)[machine] == today.cell_of[machine]) == (floor[machine] == place.cell)
+    (today.arranged(placement)[machine] == today.cell_of[machine])
+      == (placement[machine] == place.cell)
   }
 }
 
-// The number of cells that a floor has. The last cell that this looks at is sure to be empty.
-spec fn Today.end_of(self, floor: [Size]) -> Int {
-  @numbers.size + floor.size + (floor.max() else 0) + 1
+// The number of cells that a placement has. The last cell that this looks at is sure to be empty.
+spec fn Today.end_of(self, placement: [Size]) -> Int {
+  @numbers.size + placement.size + (placement.max() else 0) + 1
 }
 
-proof fn no_floor_does_better(today: Today, floor: [Size], limits: Limits) {
-  require allows(floor, today.places, limits), today.places.size > 0
+proof fn no_placement_does_better(today: Today, placement: [Size], limits: Limits) {
+  require allows(placement, today.places, limits), today.places.size > 0
   claim today.can_do(
     limits,
-    open_before(today.arranged(floor), today.end_of(floor)),
-    machines_moved(floor, today.places),
+    open_before(today.arranged(placement), today.end_of(placement)),
+    machines_moved(placement, today.places),
   )
   claim every cell: Size {
     fixed_among(today.places, today.cell_of, cell) <= limits.most
   }
 
-  (arranged, end) = (today.arranged(floor), today.end_of(floor))
-  floor_fits(today, floor, limits)
+  (arranged, end) = (today.arranged(placement), today.end_of(placement))
+  placement_fits(today, placement, limits)
   first_cells_are_best(today, arranged, limits, end)
   more_cells_need_more(today, limits, 0, open_before(arranged, end))
-  prove placed_before(arranged, end) == floor.size
+  prove placed_before(arranged, end) == placement.size
   prove stayed_before(arranged, today.cell_of, end)
-    == floor.size - machines_moved(floor, today.places)
+    == placement.size - machines_moved(placement, today.places)
   prove every cell: Size {
     fixed_among(today.places, today.cell_of, cell) <= limits.most
   } by {

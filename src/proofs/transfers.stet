@@ -10,67 +10,67 @@ proof fn place_of_pair(from: Int, to: Int, count: Int) {
   }
 }
 
-proof fn one_more_move(routing: [StoredOperation], size: Int) {
+proof fn one_more_hop(routing: [StoredOperation], size: Int) {
   require 0 < size < routing.size
   claim every from: Size {
     every to: Size {
-      moves_along(routing[..size + 1], from, to)
-        == moves_along(routing[..size], from, to)
+      hops_along(routing[..size + 1], from, to)
+        == hops_along(routing[..size], from, to)
           + Int(routing[size - 1].machine() == from and routing[size].machine() == to)
     }
   }
 }
 
-// A piece's moves from one machine to those in other cells.
-spec fn moves_from(routing: [StoredOperation], cell_of: [Size], from: Int) -> Int {
+// A piece's hops from one machine to those in other cells.
+spec fn hops_from(routing: [StoredOperation], cell_of: [Size], from: Int) -> Int {
   range_list(0, cell_of.size).sum(to => {
-    if cell_of.get(from) != cell_of.get(to) { moves_along(routing, from, to) } else { 0 }
+    if cell_of.get(from) != cell_of.get(to) { hops_along(routing, from, to) } else { 0 }
   })
 }
 
-spec fn moves_across(routing: [StoredOperation], cell_of: [Size]) -> Int {
-  range_list(0, cell_of.size).sum(from => moves_from(routing, cell_of, from))
+spec fn hops_across(routing: [StoredOperation], cell_of: [Size]) -> Int {
+  range_list(0, cell_of.size).sum(from => hops_from(routing, cell_of, from))
 }
 
-// Each change of cell is a move between just one pair of machines.
-proof fn moves_add_up(routing: [StoredOperation], cell_of: [Size]) {
+// Each change of cell is a hop between just one pair of machines.
+proof fn hops_add_up(routing: [StoredOperation], cell_of: [Size]) {
   require every stored in routing { stored.machine() < cell_of.size }
   decreases routing.size
-  claim moves_across(routing, cell_of) == cell_changes(routing, cell_of)
+  claim hops_across(routing, cell_of) == cell_changes(routing, cell_of)
 
   machines = range_list(0, cell_of.size)
   if routing.size <= 1 {
-    prove every from in machines { moves_from(routing, cell_of, from) == 0 }
+    prove every from in machines { hops_from(routing, cell_of, from) == 0 }
     return
   }
 
   earlier = routing[..routing.size - 1]
   (a, b) = (routing[routing.size - 2].machine(), routing[routing.size - 1].machine())
-  moves_add_up(earlier, cell_of)
-  one_more_move(routing, routing.size - 1)
+  hops_add_up(earlier, cell_of)
+  one_more_hop(routing, routing.size - 1)
   prove every from in 0..cell_of.size {
-    moves_from(routing, cell_of, from)
-      == moves_from(earlier, cell_of, from) + Int(from == a and cell_of.get(a) != cell_of.get(b))
+    hops_from(routing, cell_of, from)
+      == hops_from(earlier, cell_of, from) + Int(from == a and cell_of.get(a) != cell_of.get(b))
   } by {
     sum_differs_at(
       machines,
       b,
-      to => if cell_of.get(from) != cell_of.get(to) { moves_along(routing, from, to) } else { 0 },
-      to => if cell_of.get(from) != cell_of.get(to) { moves_along(earlier, from, to) } else { 0 },
+      to => if cell_of.get(from) != cell_of.get(to) { hops_along(routing, from, to) } else { 0 },
+      to => if cell_of.get(from) != cell_of.get(to) { hops_along(earlier, from, to) } else { 0 },
     )
   }
 
   sum_differs_at(
     machines,
     a,
-    from => moves_from(routing, cell_of, from),
-    from => moves_from(earlier, cell_of, from),
+    from => hops_from(routing, cell_of, from),
+    from => hops_from(earlier, cell_of, from),
   )
 }
 
 // A part's trips from one machine.
 spec fn part_trips_from(workshop: Shop, part: Entry, cell_of: [Size], from: Int) -> Int {
-  part.quantity * moves_from(part.operations_in(workshop.operations), cell_of, from)
+  part.quantity * hops_from(part.operations_in(workshop.operations), cell_of, from)
 }
 
 proof fn row_adds_up(workshop: Shop, cell_of: [Size], from: Int) {
@@ -86,7 +86,7 @@ proof fn row_adds_up(workshop: Shop, cell_of: [Size], from: Int) {
       machines,
       part.quantity,
       to => if cell_of.get(from) != cell_of.get(to) {
-        moves_along(part.operations_in(workshop.operations), from, to)
+        hops_along(part.operations_in(workshop.operations), from, to)
       } else {
         0
       },
@@ -105,7 +105,7 @@ proof fn row_adds_up(workshop: Shop, cell_of: [Size], from: Int) {
 
 spec fn part_trips(workshop: Shop, part: Entry, cell_of: [Size], from: Int, to: Int) -> Int {
   if cell_of.get(from) != cell_of.get(to) {
-    part.quantity * moves_along(part.operations_in(workshop.operations), from, to)
+    part.quantity * hops_along(part.operations_in(workshop.operations), from, to)
   } else {
     0
   }
@@ -128,11 +128,11 @@ proof fn pairs_add_up(workshop: Shop, cell_of: [Size]) {
       == machines.sum(from => part_trips_from(workshop, part, cell_of, from))
   } by {
     routing = part.operations_in(workshop.operations)
-    moves_add_up(routing, cell_of)
+    hops_add_up(routing, cell_of)
     sum_scaled(
       machines,
       part.quantity,
-      from => moves_from(routing, cell_of, from),
+      from => hops_from(routing, cell_of, from),
       from => part_trips_from(workshop, part, cell_of, from),
     )
   }
