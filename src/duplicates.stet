@@ -180,7 +180,7 @@ fn move_instead(
   prospects: Prospects,
   leeway: Leeway,
 ) -> (Size, Size)? {
-  if overload_of(shop_floor.workshop, purchase.machine) > 0 { return none }
+  if shop_floor.workshop.is_overloaded(purchase.machine) { return none }
 
   // With no overload to end, a copy saves all of its potential.
   var least = prospects.of_machine(purchase.machine)[purchase.cell]
@@ -212,9 +212,9 @@ type Findings { unshared: List<Obstacle?>, unsettled: Set<(Size, Size)> = Set() 
 // No step changes that.
 fn unshared_machines(shop_floor: Floor, prospects: Prospects) -> List<Obstacle?> {
   parallel.filled_by(shop_floor.workshop.machines.size, machine => {
+    if not shop_floor.workshop.is_overloaded(machine) { return none }
     capacity = shop_floor.workshop.machines[machine].capacity.units
-    overload = overload_of(shop_floor.workshop, machine)
-    if overload <= 0 { return none }
+    overload = shop_floor.workshop.overload_of(machine)
     if overload > capacity { return Obstacle.too_much_work }
     loads = prospects.stops_at(shop_floor, machine, none).map(stop => stop.load)
     can_share = knapsack.has_choice(loads, overload, capacity) catch _ { return Obstacle.gave_up }
@@ -288,7 +288,7 @@ fn best_proposal(shop_floor: Floor, prospects: Prospects, edit findings: Finding
     for opening in listed[tried..] {
       if opening.potential <= best_saving { return best }
       Opening { machine, cell, .. } = opening
-      if overload_of(shop_floor.workshop, machine) > 0 {
+      if shop_floor.workshop.is_overloaded(machine) {
         by_cell =
           ceilings.get_or_insert_by(machine, () => ceilings_for(machine, shop_floor, prospects))
         if by_cell[cell] <= best_saving { continue }
@@ -306,11 +306,6 @@ fn best_proposal(shop_floor: Floor, prospects: Prospects, edit findings: Finding
   }
 }
 
-// The work that a machine has beyond its capacity, in the units of Hours. It may be negative.
-fn overload_of(workshop: Shop, machine: Size) -> Int {
-  workshop.loads[machine].units - workshop.machines[machine].capacity.units
-}
-
 // For each cell, the most that a copy of an overloaded machine could save there. That can be far
 // below its potential, since the copy may have to take work that costs trips.
 //
@@ -321,7 +316,7 @@ fn overload_of(workshop: Shop, machine: Size) -> Int {
 // all.
 fn ceilings_for(machine: Size, shop_floor: Floor, prospects: Prospects) -> List<Int> {
   (home, cell_count) = (shop_floor.cells.cell_of[machine], shop_floor.cells.cell_count)
-  overload = overload_of(shop_floor.workshop, machine)
+  overload = shop_floor.workshop.overload_of(machine)
   stops = prospects.stops_at(shop_floor, machine, none)
 
   // These are the savings in a cell that no stop comes from or goes on to.
@@ -352,11 +347,12 @@ fn proposal_for(
   to_beat: Int,
 ) -> (Proposal, Int)? {
   capacity = shop_floor.workshop.machines[machine].capacity.units
-  overload = overload_of(shop_floor.workshop, machine)
+  overload = shop_floor.workshop.overload_of(machine)
 
   // Unless it has to end an overload, a copy only takes work from parts that visit its cell.
   partners = shop_floor.cells.machines_in(cell)
-  stops = prospects.stops_at(shop_floor, machine, if overload > 0 { none } else { partners[..] })
+  ends_overload = shop_floor.workshop.is_overloaded(machine)
+  stops = prospects.stops_at(shop_floor, machine, if ends_overload { none } else { partners[..] })
   home = shop_floor.cells.cell_of[machine]
   items = stops.map(stop => knapsack.Item { saving: stop.saving(home, cell), load: stop.load })
   chosen = try knapsack.choose(items, overload, capacity, to_beat)

@@ -247,7 +247,7 @@ test "no copy of an overloaded machine saves more than its ceiling" (seed: u32, 
   shop_floor = Floor(random_shop(seed, 6, 1 + parts % 12, 20), layout_of([0, 0, 0, 1, 1, 2], 4))
   prospects = Prospects(shop_floor)
   for machine in 0..6 {
-    if overload_of(shop_floor.workshop, machine) <= 0 { continue }
+    if not shop_floor.workshop.is_overloaded(machine) { continue }
     for cell, ceiling in ceilings_for(machine, shop_floor, prospects) {
       if proposal_for(machine, cell, shop_floor, prospects, -1000) is some((_, saving)) {
         expect saving <= ceiling

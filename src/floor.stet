@@ -137,17 +137,17 @@ pub type SuggestedMove {
 }
   claim @trips_saved > 0
 
-// A copy is never moved, and nor is an overloaded machine, which needs a copy's hours. The
-// planner's limits on sizes, fixed machines and moves all have to hold afterward.
-pub fn Floor.can_move(self, machine: Size, to: Size, leeway: Leeway) -> Bool {
-  if machine >= @own_count { return false }
-  if @workshop.loads[machine] > @workshop.machines[machine].capacity { return false }
+// The cells with a machine moved, or none if that isn't allowed. A copy is never moved, and nor is
+// an overloaded machine, which needs a copy's hours. The planner's limits on sizes, fixed machines
+// and moves all have to hold afterward.
+fn Floor.cells_if_moved(self, machine: Size, to: Size, leeway: Leeway) -> Layout? {
+  if machine >= @own_count or @workshop.is_overloaded(machine) { return none }
+  cells = try @cells.with_machine_in(machine, to)
+  if leeway.allows(cells.cell_of) { cells } else { none }
+}
 
-  // Many moves may be weighed for a step, so only the two cells that change are counted.
-  var cell_of = copy @cells.cell_of
-  from = replace(edit cell_of[machine], to)
-  [from, to].all(cell => @cells.limits.misfit(cell_of.count(other => other == cell)) == 0)
-    and leeway.allows(cell_of)
+pub fn Floor.can_move(self, machine: Size, to: Size, leeway: Leeway) -> Bool {
+  @cells_if_moved(machine, to, leeway) is not none
 }
 
 // Any part may be affected, so they're all walked again.
@@ -175,8 +175,7 @@ pub fn Floor.move_machine(edit self, machine: Size, to: Size, leeway: Leeway) ->
       and leeway.is_kept_by(@cells.cell_of)
   }
 
-  if not @can_move(machine, to, leeway) { fail Refusal.cannot_move }
-  cells = @cells.with_machine_in(machine, to) else panic("it can move")
+  cells = @cells_if_moved(machine, to, leeway) else fail Refusal.cannot_move
   trips_left = total_trips(@workshop, cells.cell_of)
   if trips_left >= @trips { fail Refusal.saves_nothing }
 

@@ -18,6 +18,10 @@ pub inline fn Limits.misfit(self, size: Int) -> Int {
   if size == 0 { 0 } else { max(max(size - @most, @least - size), 0) }
 }
 
+inline fn Limits.are_met_by(self, cell: Size, cell_of: [Size]) -> Bool {
+  @misfit(cell_of.count(other => other == cell)) == 0
+}
+
 // Whether this many machines can be divided into cells.
 pub fn Limits.can_hold(self, machine_count: Size) -> Bool {
   // The limits are refused only if no number of cells would do.
@@ -84,16 +88,24 @@ pub fn Layout.rearranged(self, take cell_of: List<Size>) -> Layout? {
   claim if result is some(layout) { layout.cell_of == old cell_of and layout.limits == @limits }
 
   for cell in 0..@cell_count {
-    if @limits.misfit(cell_of.count(other => other == cell)) > 0 { return none }
+    if not @limits.are_met_by(cell, cell_of) { return none }
   }
 
   Layout { cell_of, cell_count: @cell_count, limits: @limits }
 }
 
+// The same, for one machine's move. Many moves may be weighed for a step, so only the two cells
+// that change are counted.
 pub fn Layout.with_machine_in(self, machine: Size, cell: Size) -> Layout? {
+  require machine < @cell_of.size, cell < @cell_count
+  claim if result is some(layout) {
+    layout.cell_of == @cell_of.with_item_at(machine, cell) and layout.limits == @limits
+  }
+
   var cell_of = copy @cell_of
-  cell_of[machine] = cell
-  @rearranged(cell_of)
+  from = replace(edit cell_of[machine], cell)
+  if not (@limits.are_met_by(from, cell_of) and @limits.are_met_by(cell, cell_of)) { return none }
+  Layout { cell_of, cell_count: @cell_count, limits: @limits }
 }
 
 pub fn Layout.with_room_for(self, extra: Size) -> Layout {

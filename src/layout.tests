@@ -21,6 +21,14 @@ test "a cell that's left empty closes, but can't be left too small" {
   expect cells.rearranged([0, 0, 0, 0, 2, 2]) is none
 }
 
+test "counting a move's two cells gives the same answer as counting them all" {
+  cells = Layout.checked([0, 0, 1, 1, 1, 2, 2, 2], two_or_three) else panic("they fit")
+  (machine, cell) = (each(0..8), each(0..3))
+  var cell_of = copy cells.cell_of
+  cell_of[machine] = cell
+  expect cells.with_machine_in(machine, cell) == cells.rearranged(cell_of)
+}
+
 test "cells of four or five can't hold every number of machines" {
   count = each(1..20)
   expect Limits { least: 4, most: 5 }.can_hold(count) == not [1, 2, 3, 6, 7, 11].has(count)

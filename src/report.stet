@@ -48,8 +48,8 @@ fn overloaded(workshop: Shop) -> List<Size> {
   }
 
   var found = List<Size>()
-  for position, load in workshop.loads {
-    if load > workshop.machines[position].capacity { found.push(position) }
+  for position in 0..workshop.machines.size {
+    if workshop.is_overloaded(position) { found.push(position) }
   }
 
   found

@@ -326,6 +326,13 @@ pub inline fn Shop.operation(self, part: Entry, stored: StoredOperation) -> Oper
   Operation { number: stored.number_in(@details), machine: stored.machine(), load }
 }
 
+// The work that a machine has beyond its capacity, in the units of Hours. It may be negative.
+pub fn Shop.overload_of(self, machine: Size) -> Int {
+  @loads[machine].units - @machines[machine].capacity.units
+}
+
+pub fn Shop.is_overloaded(self, machine: Size) -> Bool { @overload_of(machine) > 0 }
+
 pub const lookahead = 12
 
 // The routings needn't be stored in the parts' order, so a walk asks for each a little before it
