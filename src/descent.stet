@@ -53,7 +53,7 @@ type Choice {
 
 // Weighs the shifts between this cell and each of the others.
 fn choose(sketch: Sketch, is_held: [Bool], cell: Size) -> Choice {
-  var best = Choice { spare_moves: max(sketch.problem.max_moves - sketch.moves, 0) }
+  var best = Choice { spare_moves: max(sketch.spare_moves(), 0) }
   for other, theirs in sketch.members {
     if other != cell and not theirs.is_empty() { best.try_pair(sketch, is_held, cell, other) }
   }

@@ -181,7 +181,7 @@ fn expect_plain_advice(take shop_floor: Floor, leeway: Leeway) {
 test "the advice is that of starting afresh for each duplicate" (seed: u32, parts: u8) {
   workshop = random_shop(seed, 8, 1 + parts % 12, 9)
   cells = layout_of([0, 0, 0, 1, 1, 2, 3, 3], 3 + seed % 3)
-  expect_plain_advice(Floor(workshop, cells), each(all_fixed(cells), Leeway {}))
+  expect_plain_advice(Floor(workshop, cells), each(all_fixed(cells), Leeway.unlimited()))
 }
 
 test "a machine moves just when that saves as much and keeps to the limits" (seed: u32, parts: u8) {
@@ -207,13 +207,13 @@ test "so it is with several pages of parts, and machines that are just overloade
   for at, load in drawn.loads { machines[at].capacity = load + spare }
 
   workshop = with_machines(drawn, machines)
-  expect_plain_advice(Floor(workshop, layout_of([0, 0, 0, 1, 1, 2, 3, 3], 4)), Leeway {})
+  expect_plain_advice(Floor(workshop, layout_of([0, 0, 0, 1, 1, 2, 3, 3], 4)), Leeway.unlimited())
 }
 
 test "a move is seen by the parts on every page, and a loss on any page prevents it" {
   drawn = parts_of(random_shop(each(0..2), 4, 500, 9))
   workshop = shop_of(5, 9999, drawn + [part_through(1, each([4], [0, 4], [1, 4], [2, 4], [3, 4]))])
-  expect_plain_advice(Floor(workshop, layout_of([0, 1, 2, 3, each(0..4)], 3)), Leeway {})
+  expect_plain_advice(Floor(workshop, layout_of([0, 1, 2, 3, each(0..4)], 3)), Leeway.unlimited())
 }
 
 // Short routings and small quantities make for ties, and for moves into a copy's cell.
@@ -226,7 +226,7 @@ test "nothing is bought if any allowed move saves as much, unless it ends an ove
     })
 
     cells = layout_of([0, 0, 1, 2, 2, 3], 3 + rng.below(4))
-    expect_plain_advice(Floor(shop_of(6, 4 + rng.below(20), parts), cells), Leeway {})
+    expect_plain_advice(Floor(shop_of(6, 4 + rng.below(20), parts), cells), Leeway.unlimited())
   }
 }
 

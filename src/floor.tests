@@ -61,14 +61,14 @@ fn Floor.try_moving(
   take self,
   machine: Size,
   to: Size,
-  leeway: Leeway = Leeway {},
+  leeway: Leeway = Leeway.unlimited(),
 ) -> SuggestedMove {
   @move_machine(machine, to, leeway)
 }
 
 test "a machine moves with all of its work, even the work that then costs trips" {
   var after = sample(20, 50, 3)
-  moved = after.move_machine(1, 1, Leeway {})
+  moved = after.move_machine(1, 1, Leeway.unlimited())
   expect moved == SuggestedMove { machine: 1, from: 0, to: 1, trips_saved: 10, trips_left: 30 }
   expect after.cells.cell_of == [0, 1, 1, 1] and after.trips == 30
 }
@@ -79,7 +79,7 @@ test "a move is refused if it saves nothing, or the machine is overloaded or a c
 
   var after = sample(20, 49, 4)
   _ = after.add_duplicate(moving(1))
-  expect after.can_move(1, 1, Leeway {}) and not after.can_move(4, 0, Leeway {})
+  expect after.can_move(1, 1, Leeway.unlimited()) and not after.can_move(4, 0, Leeway.unlimited())
 }
 
 test "a move is refused if it breaks one of the planner's limits" {

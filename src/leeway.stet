@@ -1,15 +1,25 @@
 // What the planner's fixed machines and limit on moves still allow, once the cells are planned.
 import ./today { Place, machines_moved }
 
-// `places` is today's floor, and is empty if there's none, which leaves every machine free to move.
-// `numbers` has the number of each planned cell.
-pub data Leeway { places: List<Place> = [], numbers: List<Size> = [], max_moves: Int = 0 }
+// The most machines that may be out of today's cells, or none if there's no limit.
+pub type MoveLimit = Int?
+
+pub fn is_within(moves: Int, max_moves: MoveLimit) -> Bool {
+  if max_moves is some(most) { moves <= most } else { true }
+}
+
+// `places` is today's floor, and `numbers` has the number of each planned cell.
+pub data Leeway { places: List<Place>, numbers: List<Size>, max_moves: MoveLimit }
+
+// Without today's floor, nothing is fixed and there's no limit on moves.
+pub fn Leeway.unlimited() -> Leeway { Leeway { places: [], numbers: [], max_moves: none } }
 
 // Whether each fixed machine is in today's cell, and few enough of the others aren't. Any copies
 // come last in `cell_of`, and don't count.
 pub spec fn Leeway.is_kept_by(self, cell_of: [Size]) -> Bool {
   placement = cell_of.map(cell => @numbers.get(cell) else 0)
-  machines_moved(placement, @places) <= @max_moves and every machine, place in @places {
+  moves = machines_moved(placement, @places)
+  moves <= (@max_moves else moves) and every machine, place in @places {
     if place.is_fixed { placement.get(machine) == place.cell }
   }
 }
@@ -25,5 +35,5 @@ pub fn Leeway.allows(self, cell_of: [Size]) -> Bool {
     moves += 1
   }
 
-  moves <= @max_moves
+  is_within(moves, @max_moves)
 }

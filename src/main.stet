@@ -165,9 +165,8 @@ fn plan_moves(
     }
   }
 
-  (max_moves, has_list) =
-    (options.max_moves else workshop.machines.size, options.machines is not none)
-  replan.plan_from(today, workshop, traffic, limits, max_moves, has_list) catch refusal {
+  has_list = options.machines is not none
+  replan.plan_from(today, workshop, traffic, limits, options.max_moves, has_list) catch refusal {
     cells = "cells of {limits.least} to {limits.most}"
     message = match refusal {
       :fixed_machines => "the fixed machines leave no way to make {cells}"
@@ -208,7 +207,7 @@ fn print_plan(take workshop: Shop, today: Today?, options: Options) {
     shown == given
       and today is some(start)
       and planned.follows_from(start.places, given)
-      and planned.respects(start.places, options.max_moves else given.machines.size)
+      and planned.respects(start.places, options.max_moves)
       and planned.cells.limits.most == options.max_size - options.spare
   }
 
@@ -225,7 +224,7 @@ fn print_plan(take workshop: Shop, today: Today?, options: Options) {
   claim before duplicates.suggest(_, _, leeway) {
     if today is some(start) {
       leeway.places == start.places
-        and leeway.max_moves == (options.max_moves else given.machines.size)
+        and leeway.max_moves == options.max_moves
         and every report.cell_section(_, _, numbers, _) returned _ { leeway.numbers == numbers }
     }
   }
@@ -245,11 +244,10 @@ fn print_plan(take workshop: Shop, today: Today?, options: Options) {
   cell_section = report.cell_section(workshop, formed, numbers, homes)
   overload_section = report.overload_section(workshop)
 
-  max_moves = options.max_moves else workshop.machines.size
   leeway = if today is some(start) {
-    Leeway { places: start.places, numbers, max_moves }
+    Leeway { places: start.places, numbers, max_moves: options.max_moves }
   } else {
-    Leeway {}
+    Leeway.unlimited()
   }
 
   var shop_floor = Floor(workshop, formed)

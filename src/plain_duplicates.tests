@@ -179,6 +179,7 @@ fn trips_if_moved(shop_floor: Floor, machine: Size, to: Size, leeway: Leeway) ->
     if leeway.numbers[cell_of[at]] != place.cell { left.push(place) }
   }
 
-  if left.any(place => place.is_fixed) or left.size > leeway.max_moves { return none }
+  if left.any(place => place.is_fixed) { return none }
+  if leeway.max_moves is some(most) and left.size > most { return none }
   total_trips(workshop, cell_of)
 }

@@ -1,6 +1,7 @@
 // The planned cells with their numbers, and the moves that lead to them from today's floor. The
 // search for moves only proposes. What the planner sees is worked out and checked here.
 import ./layout { Layout, Limits }
+import ./leeway { MoveLimit, is_within }
 import ./shop { Shop }
 import ./today { Place, Today }
 import ./transfers { Traffic, walked_trips }
@@ -46,8 +47,8 @@ pub spec fn Plan.follows_from(self, places: [Place], workshop: Shop) -> Bool {
 }
 
 // Whether each fixed machine is in today's cell, and few enough of the others aren't.
-pub spec fn Plan.respects(self, places: [Place], max_moves: Int) -> Bool {
-  @moves.size <= max_moves and every machine, place in places {
+pub spec fn Plan.respects(self, places: [Place], max_moves: MoveLimit) -> Bool {
+  @moves.size <= (max_moves else @moves.size) and every machine, place in places {
     if place.is_fixed { @placement().get(machine) == place.cell }
   }
 }
@@ -59,7 +60,7 @@ pub fn Plan.checked(
   arranged: [Size],
   traffic: Traffic,
   limits: Limits,
-  max_moves: Int,
+  max_moves: MoveLimit,
 ) -> Plan? {
   require arranged.size == today.places.size
   claim if result is some(made) {
@@ -74,7 +75,7 @@ pub fn Plan.checked(
   cell_of: List<Size> = planned.map(number => numbers.find(number) else panic("it's one of them"))
   cells = try Layout.checked(cell_of, limits)
   moves = try moves_between(today.places, cell_of.map(cell => numbers[cell]))
-  if moves.size > max_moves { return none }
+  if not is_within(moves.size, max_moves) { return none }
 
   trips_today = traffic.trips(today.places.map(place => place.cell))
   trips_saved = trips_today - traffic.trips(cells.cell_of)

@@ -12,7 +12,7 @@ pub fn repair(edit sketch: Sketch, is_held: [Bool], is_thrifty: Bool) {
     make_shift(edit sketch, best_resizing(sketch, cell, is_held, is_thrifty) else return)
   }
 
-  while sketch.moves > sketch.problem.max_moves {
+  while sketch.spare_moves() < 0 {
     make_shift(edit sketch, best_return(sketch, is_held) else return)
   }
 }

@@ -2,6 +2,7 @@
 import parallel
 import ./fresh_start { fresh_cells }
 import ./layout { Limits }
+import ./leeway { MoveLimit, is_within }
 import ./move_search
 import ./plan { Plan }
 import ./search
@@ -23,7 +24,7 @@ pub fn plan_from(
   workshop: Shop,
   traffic: Traffic,
   limits: Limits,
-  max_moves: Int,
+  max_moves: MoveLimit,
   has_list: Bool,
 ) -> Plan {
   require today.places.size == workshop.machines.size, limits.can_hold(workshop.machines.size)
@@ -38,12 +39,15 @@ pub fn plan_from(
   claim every placement: List<Size> {
     if allows(placement, today.places, limits) {
       moves = machines_moved(placement, today.places)
-      succeeds or (fails Refusal.too_few_moves(fewest) and max_moves < fewest <= moves)
+      succeeds
+        or (fails Refusal.too_few_moves(fewest)
+          and max_moves is some(most)
+          and most < fewest <= moves)
     }
   }
 
   outline = today.fewest_moves(limits) else fail Refusal.fixed_machines
-  if outline.moves > max_moves { fail Refusal.too_few_moves(outline.moves) }
+  if not is_within(outline.moves, max_moves) { fail Refusal.too_few_moves(outline.moves) }
 
   flows = search.flows_of(traffic, List.filled_by(traffic.machine_count, at => Size(at)))
   problem = Problem { today, flows, limits, max_moves }
@@ -53,10 +57,10 @@ pub fn plan_from(
   // The first draft meets the limits, and is today's floor if that does. So the best attempt does
   // too. The second has all the moves that it wants, and gives up those that save least.
   cautious = today.arrange(outline, limits)
-  bold = if max_moves >= cautious.size and not today.places.any(place => place.is_fixed) {
+  bold = if is_within(cautious.size, max_moves) and not today.places.any(place => place.is_fixed) {
     fresh_cells(workshop, traffic, limits, has_list)
   } else {
-    unlimited = Problem { ..problem, max_moves: cautious.size }
+    unlimited = Problem { ..problem, max_moves: none }
     copy move_search.improve(unlimited, cautious, rounds, effort_per_attempt / 8, attempts).cell_of
   }
 

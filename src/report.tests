@@ -92,10 +92,10 @@ test "second moves follow the table's order, and name the first step that moves 
   parts = [part_through(9, [0, 1]), part_through(5, [2, 3]), part_through(20, [0, 4])]
   var after = Floor(shop_of(5, 99, parts), layout_of([0, 1, 2, 3, 4], 3))
   steps: List<Step> = [
-    :move(after.move_machine(2, 3, Leeway {})),
-    :move(after.move_machine(0, 1, Leeway {})),
-    :move(after.move_machine(0, 4, Leeway {})),
-    :move(after.move_machine(1, 4, Leeway {})),
+    :move(after.move_machine(2, 3, Leeway.unlimited())),
+    :move(after.move_machine(0, 1, Leeway.unlimited())),
+    :move(after.move_machine(0, 4, Leeway.unlimited())),
+    :move(after.move_machine(1, 4, Leeway.unlimited())),
   ]
   listed: List<ListedMove> = [
     ListedMove { machine: 0, from: 20, to: 10 },
@@ -185,7 +185,7 @@ test "a purchase names the cell that its original is in then, even if it moves l
   // M1 is overloaded until its copy takes the first part.
   parts = [part_through(30, [0, 1, 0]), part_through(20, [2, 1, 2])]
   var after = Floor(shop_of(3, 45, parts), layout_of([0, 1, 2], 2))
-  steps = duplicates.suggest(edit after, 5, Leeway {}).steps
+  steps = duplicates.suggest(edit after, 5, Leeway.unlimited()).steps
   expect step_section(after, [7, 8, 9], steps, false) == """
     Worthwhile duplicates (each assumes the ones before it)
     1. Another M1 in cell 7 saves 60 trips a year, leaving 40.

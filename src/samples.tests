@@ -64,7 +64,7 @@ pub fn layout_of(cell_of: [Size], most: Size) -> Layout {
 // Every machine is fixed in its cell, so each step is a purchase.
 pub fn all_fixed(cells: Layout) -> Leeway {
   places = cells.cell_of.map(cell => Place { cell: cell + 1, is_fixed: true })
-  Leeway { places, numbers: cells.numbers_from_one() }
+  Leeway { places, numbers: cells.numbers_from_one(), max_moves: 0 }
 }
 
 // Puts each machine in any of `count` clusters, or in none.

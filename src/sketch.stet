@@ -1,10 +1,11 @@
 // An arrangement that's being worked on. It keeps its totals up to date as machines change cell,
 // and can undo those changes. It may break the limits for a while, but never moves a fixed machine.
 import ./layout { Limits }
+import ./leeway { MoveLimit }
 import ./today { Today }
 
 // `flows[a][b]` is the yearly pieces that go straight between two machines, in either direction.
-pub data Problem { today: read Today, flows: [List<Int>], limits: Limits, max_moves: Int }
+pub data Problem { today: read Today, flows: [List<Int>], limits: Limits, max_moves: MoveLimit }
 
 pub type Sketch {
   pub readonly problem: Problem,
@@ -58,10 +59,11 @@ pub inline fn Sketch.has_moved(self, machine: Size) -> Bool {
   @cell_of[machine] != @origin(machine)
 }
 
+// How many more machines may move. It's negative if too many have.
+pub inline fn Sketch.spare_moves(self) -> Int { (@problem.max_moves else @cell_of.size) - @moves }
+
 // Less is better. The first part is zero if the sketch meets the limits.
-pub fn Sketch.score(self) -> (Int, Int, Int) {
-  (@misfit + max(@moves - @problem.max_moves, 0), @trips, @moves)
-}
+pub fn Sketch.score(self) -> (Int, Int, Int) { (@misfit + max(-@spare_moves(), 0), @trips, @moves) }
 
 // These three say what it would add to a total if one machine changed cell.
 pub inline fn Sketch.added_misfit(self, from: Size, to: Size) -> Int {
