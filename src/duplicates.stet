@@ -1,7 +1,7 @@
 // Finds the duplicate machines that save the most trips, and moves any machine instead if that does
 // as well.
 import parallel
-import ./floor { Duplicate, Floor, Proposal, SuggestedMove }
+import ./floor { Duplicate, Floor, Proposal, Refusal, SuggestedMove }
 import ./knapsack
 import ./largest { Largest }
 import ./leeway { Leeway }
@@ -145,41 +145,63 @@ pub fn suggest(edit shop_floor: Floor, max_steps: Int, leeway: Leeway) -> Advice
     invariant moves_only_listed(purchases(steps), before.workshop, shop_floor.workshop)
     invariant overloads_none(purchases(steps), before.workshop.machines.size, shop_floor.workshop)
 
-    if move_instead(proposal, shop_floor, prospects, leeway) is some((machine, cell)) {
-      parts = prospects.parts_at(machine)
-      prospects.count(shop_floor, parts, -1)
-      steps.push(:move(shop_floor.move_machine(machine, cell, leeway) catch _ {
-        panic("the machine can move, and that saves at least what a copy would")
-      }))
-
-      prospects.count(shop_floor, parts, 1)
-      continue
-    }
-
-    var parts = proposal.visits.map(visit => visit.part)
-    parts.dedup()
-    prospects.count(shop_floor, parts, -1)
-    prospects.add_copy(proposal.machine)
-    steps.push(:buy(shop_floor.add_duplicate(proposal) catch _ {
-      panic("the search only proposes a duplicate that saves trips, fits and is needed")
-    }))
-
-    prospects.count(shop_floor, parts, 1)
+    action = move_instead(proposal, shop_floor, prospects, leeway) else Action.buy(proposal)
+    steps.push(take_step(action, edit shop_floor, edit prospects, leeway))
   }
 
   ruled_out = openings(shop_floor, prospects, findings, true, ruled_out_count)
   Advice { steps, ruled_out }
 }
 
-// The machine to move in place of this purchase, and its new cell, if an allowed move saves at
-// least as many trips. Taking the machine itself to its copy's cell comes first. Otherwise it's the
-// move that saves most, and a tie goes to the first machine and then the first cell.
+// A step that's been chosen, but not yet taken or measured.
+type Action = buy(Proposal) | move(machine: Size, cell: Size)
+
+// The parts whose prospects it may change.
+fn Action.parts(self, prospects: Prospects) -> List<Size> {
+  match self {
+    :buy(proposal) => {
+      var parts = proposal.visits.map(visit => visit.part)
+      parts.dedup()
+      parts
+    }
+    :move(machine, _) => prospects.parts_at(machine)
+  }
+}
+
+// Changes the floor, and keeps the prospects up to date with it.
+inline fn take_step(
+  take action: Action,
+  edit shop_floor: Floor,
+  edit prospects: Prospects,
+  leeway: Leeway,
+) -> Step {
+  parts = action.parts(prospects)
+  prospects.remove_parts(shop_floor, parts)
+  step: Step = match take action {
+    :buy(proposal) => {
+      prospects.add_copy(proposal.machine)
+      :buy(shop_floor.add_duplicate(proposal) catch Refusal(_) {
+        panic("the search only proposes a duplicate that saves trips, fits and is needed")
+      })
+    }
+    :move(machine, cell) => :move(shop_floor.move_machine(machine, cell, leeway) catch Refusal(_) {
+      panic("the machine can move, and that saves at least what a copy would")
+    })
+  }
+
+  prospects.add_parts(shop_floor, parts)
+  step
+}
+
+// The move to make in place of this purchase, if an allowed one saves at least as many trips.
+// Taking the machine itself to its copy's cell comes first. Otherwise it's the move that saves
+// most, and a tie goes to the first machine and then the first cell.
 fn move_instead(
   purchase: Proposal,
   shop_floor: Floor,
   prospects: Prospects,
   leeway: Leeway,
-) -> (Size, Size)? {
+) -> Action? {
   if shop_floor.workshop.is_overloaded(purchase.machine) { return none }
 
   // With no overload to end, a copy saves all of its potential.
@@ -187,17 +209,17 @@ fn move_instead(
   if shop_floor.can_move(purchase.machine, purchase.cell, leeway)
       and prospects.saving_if_moved(shop_floor, purchase.machine, purchase.cell, least)
         is not none {
-    return (purchase.machine, purchase.cell)
+    return :move(purchase.machine, purchase.cell)
   }
 
   room = shop_floor.cells.free_places()
-  var best: (Size, Size)? = none
+  var best: Action? = none
   for machine in 0..shop_floor.own_count {
     for cell, potential in prospects.of_machine(machine) {
       if potential < least or room[cell] == 0 { continue }
       if not shop_floor.can_move(machine, cell, leeway) { continue }
       saving = prospects.saving_if_moved(shop_floor, machine, cell, least) else continue
-      (best, least) = ((machine, cell), saving + 1)
+      (best, least) = (Action.move(machine, cell), saving + 1)
     }
   }
 

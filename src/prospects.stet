@@ -94,8 +94,17 @@ pub inline fn Prospects.of_machine(self, machine: Size) -> [Int] {
   @potentials.chunk(machine, @cell_count + 1)[..@cell_count]
 }
 
-// Takes these parts out of the potentials, with a `sign` of -1, or puts them back, with 1.
-pub fn Prospects.count(edit self, shop_floor: Floor, parts: [Size], sign: Int) {
+// Takes these parts out of the potentials, before a step changes them.
+pub fn Prospects.remove_parts(edit self, shop_floor: Floor, parts: [Size]) {
+  @add_signed(shop_floor, parts, -1)
+}
+
+// Puts them back, as they are after the step.
+pub fn Prospects.add_parts(edit self, shop_floor: Floor, parts: [Size]) {
+  @add_signed(shop_floor, parts, 1)
+}
+
+fn Prospects.add_signed(edit self, shop_floor: Floor, parts: [Size], sign: Int) {
   workshop = shop_floor.workshop
   for position in parts {
     part = workshop.parts[position]
