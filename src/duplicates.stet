@@ -1,17 +1,12 @@
 // Finds the duplicate machines that save the most trips, and moves any machine instead if that does
 // as well.
-import parallel
 import ./floor { Duplicate, Floor, Proposal, Refusal, SuggestedMove }
-import ./knapsack
+import ./knapsack { GaveUp }
 import ./largest { Largest }
 import ./leeway { Leeway }
 import ./prospects { Prospects }
+import ./ruled_out { RuledOut, list_ruled_out }
 import ./shop { Hours, Shop, is_listed }
-
-// A copy of a machine in another cell, and the trips that it would save if there were no limits.
-pub data Opening { machine: Size, cell: Size, potential: Int, obstacle: Obstacle? }
-
-pub type Obstacle = too_much_work | not_needed | cell_is_full | gave_up
 
 pub type Step = buy(Duplicate) | move(SuggestedMove)
 
@@ -29,15 +24,13 @@ pub fn Step.trips_left(self) -> Int {
   }
 }
 
-// `ruled_out` has the most promising openings with an obstacle, once the steps are followed.
-pub data Advice { steps: List<Step>, ruled_out: List<Opening> }
+// `ruled_out` is for the floor that the steps lead to.
+pub data Advice { steps: List<Step>, ruled_out: List<RuledOut> }
 
 // The machine that each copy is like, in the order that they're bought.
 pub fn Advice.originals(self) -> List<Size> {
   @steps.filter_map(step => if step is :buy(added) { added.proposal.machine } else { none })
 }
-
-const ruled_out_count = 3
 
 // Whether each saving starts from the total that the one before left, and they lead from one
 // floor's trips to the other's.
@@ -133,9 +126,8 @@ pub fn suggest(edit shop_floor: Floor, max_steps: Int, leeway: Leeway) -> Advice
   claim overloads_none(purchases(result.steps), before.workshop.machines.size, shop_floor.workshop)
 
   var prospects = Prospects(shop_floor), steps = List<Step>()
-  var findings = Findings { unshared: unshared_machines(shop_floor, prospects) }
-  while steps.size < max_steps
-      and best_proposal(shop_floor, prospects, edit findings) is some(proposal) {
+  var given_up = Set<(Size, Size)>()
+  while steps.size < max_steps {
     invariant steps.size <= max(max_steps, 0)
     invariant savings_follow_on(steps, before, shop_floor)
     invariant shop_floor.cells.cell_of == cells_after(steps, before.cells.cell_of)
@@ -145,12 +137,14 @@ pub fn suggest(edit shop_floor: Floor, max_steps: Int, leeway: Leeway) -> Advice
     invariant moves_only_listed(purchases(steps), before.workshop, shop_floor.workshop)
     invariant overloads_none(purchases(steps), before.workshop.machines.size, shop_floor.workshop)
 
+    search = search_for_copy(shop_floor, prospects)
+    given_up.extend(search.given_up)
+    proposal = take search.best else break
     action = move_instead(proposal, shop_floor, prospects, leeway) else Action.buy(proposal)
     steps.push(take_step(action, edit shop_floor, edit prospects, leeway))
   }
 
-  ruled_out = openings(shop_floor, prospects, findings, true, ruled_out_count)
-  Advice { steps, ruled_out }
+  Advice { steps, ruled_out: list_ruled_out(shop_floor, prospects, given_up) }
 }
 
 // A step that's been chosen, but not yet taken or measured.
@@ -226,56 +220,36 @@ fn move_instead(
   best
 }
 
-// `unshared` says what keeps each of the shop's own machines from having a copy in any cell.
-// `unsettled` has the machine and the cell of each search for a copy that gave up.
-type Findings { unshared: List<Obstacle?>, unsettled: Set<(Size, Size)> = Set() }
+// A copy of a machine in another cell, and the trips that it would save if there were no limits.
+type Opening { machine: Size, cell: Size, potential: Int }
 
-// Why each machine's visits aren't shared between two copies, if they can't be or no way was found.
-// No step changes that.
-fn unshared_machines(shop_floor: Floor, prospects: Prospects) -> List<Obstacle?> {
-  parallel.filled_by(shop_floor.workshop.machines.size, machine => {
-    if not shop_floor.workshop.is_overloaded(machine) { return none }
-    capacity = shop_floor.workshop.machines[machine].capacity.units
-    overload = shop_floor.workshop.overload_of(machine)
-    if overload > capacity { return Obstacle.too_much_work }
-    loads = prospects.stops_at(shop_floor, machine, none).map(stop => stop.load)
-    can_share = knapsack.has_choice(loads, overload, capacity) catch _ { return Obstacle.gave_up }
-    if can_share { none } else { Obstacle.too_much_work }
-  })
-}
+pub type Obstacle = too_much_work | not_needed | cell_is_full | gave_up
 
-// Lists up to `limit` of the openings that have an obstacle, or that don't, the most promising
-// first.
-fn openings(
+// What keeps a copy out of this cell, as far as can be told without searching for its work.
+pub fn obstacle_to(
+  machine: Size,
+  cell: Size,
   shop_floor: Floor,
   prospects: Prospects,
-  findings: Findings,
-  has_obstacle: Bool,
-  limit: Size,
-) -> List<Opening> {
+  room: [Int],
+) -> Obstacle? {
+  match prospects.sharing[machine] {
+    :impossible => :too_much_work
+    :unknown => :gave_up
+    :possible if is_needless(machine, cell, shop_floor, prospects) => :not_needed
+    :possible if room[cell] == 0 => :cell_is_full
+    :possible => none
+  }
+}
+
+// Lists up to `limit` of the openings that have no obstacle, the most promising first.
+fn openings(shop_floor: Floor, prospects: Prospects, limit: Size) -> List<Opening> {
   room = shop_floor.cells.free_places()
   var found = Largest<Opening>(limit)
   for machine in 0..shop_floor.workshop.machines.size {
-    everywhere = findings.unshared.get(machine) else none
-    if everywhere is not none and not has_obstacle { continue }
     for cell, potential in prospects.of_machine(machine) {
-      if potential <= found.bar { continue }
-      obstacle: Obstacle? = if everywhere is not none {
-        everywhere
-      } else if is_needless(machine, cell, shop_floor, prospects) {
-        :not_needed
-      } else if room[cell] == 0 {
-        :cell_is_full
-      } else if has_obstacle
-          and findings.unsettled.has((machine, cell))
-          and is_still_unsettled(machine, cell, shop_floor, prospects) {
-        :gave_up
-      } else {
-        none
-      }
-
-      if (obstacle is not none) == has_obstacle {
-        found.add(potential, Opening { machine, cell, potential, obstacle })
+      if potential > found.bar and obstacle_to(machine, cell, shop_floor, prospects, room) is none {
+        found.add(potential, Opening { machine, cell, potential })
       }
     }
   }
@@ -293,22 +267,18 @@ fn is_needless(machine: Size, cell: Size, shop_floor: Floor, prospects: Prospect
   shop_floor.has_hours_in(cell, machine, Hours.units(load))
 }
 
-// A search that gave up may have been for a copy that beats another, and on an earlier floor. This
-// one is for any copy that saves trips.
-fn is_still_unsettled(machine: Size, cell: Size, shop_floor: Floor, prospects: Prospects) -> Bool {
-  _ = proposal_for(machine, cell, shop_floor, prospects, 0) catch _ { return true }
-  false
-}
+// `given_up` has the machine and the cell of each copy that may or may not beat `best`.
+pub data Search { best: Proposal? = none, given_up: List<(Size, Size)> = [] }
 
 // The first opening usually saves all that it promises, so more are only listed as they're needed.
-fn best_proposal(shop_floor: Floor, prospects: Prospects, edit findings: Findings) -> Proposal? {
-  var best: Proposal? = none, best_saving = 0, tried: Size = 0
+pub fn search_for_copy(shop_floor: Floor, prospects: Prospects) -> Search {
+  var search = Search {}, best_saving = 0, tried: Size = 0
   var ceilings = Map<Size, List<Int>>()
   loop {
-    listed = openings(shop_floor, prospects, findings, false, 16 * tried + 2)
-    if listed.size == tried { return best }
+    listed = openings(shop_floor, prospects, 16 * tried + 2)
+    if listed.size == tried { return search }
     for opening in listed[tried..] {
-      if opening.potential <= best_saving { return best }
+      if opening.potential <= best_saving { return search }
       Opening { machine, cell, .. } = opening
       if shop_floor.workshop.is_overloaded(machine) {
         by_cell =
@@ -316,12 +286,12 @@ fn best_proposal(shop_floor: Floor, prospects: Prospects, edit findings: Finding
         if by_cell[cell] <= best_saving { continue }
       }
 
-      found = proposal_for(machine, cell, shop_floor, prospects, best_saving) catch _ {
-        findings.unsettled.add((machine, cell))
+      found = proposal_for(machine, cell, shop_floor, prospects, best_saving) catch GaveUp(_) {
+        search.given_up.push((machine, cell))
         continue
       }
 
-      (best, best_saving) = found else continue
+      (search.best, best_saving) = found else continue
     }
 
     tried = listed.size
@@ -360,14 +330,15 @@ fn ceilings_for(machine: Size, shop_floor: Floor, prospects: Prospects) -> List<
   nearby[..cell_count].map(more => Int((anywhere + more) / i128(last.load)))
 }
 
-// The best work for a copy to take, and what that saves, if it's more than `to_beat`.
-fn proposal_for(
+// The best work for a copy to take, and what that saves, if it's more than `to_beat`. It fails if
+// the search can't tell whether there's any such work.
+pub fn proposal_for(
   machine: Size,
   cell: Size,
   shop_floor: Floor,
   prospects: Prospects,
   to_beat: Int,
-) -> (Proposal, Int)? {
+) -> (Proposal, Int)? fails GaveUp {
   capacity = shop_floor.workshop.machines[machine].capacity.units
   overload = shop_floor.workshop.overload_of(machine)
 

@@ -23,7 +23,7 @@ fn buy(edit shop_floor: Floor, max_steps: Int) -> Advice {
 
 fn suggested(take shop_floor: Floor) -> List<Duplicate> { buy(edit shop_floor, 10).bought() }
 
-fn ruled_out(take shop_floor: Floor) -> List<Opening> { buy(edit shop_floor, 0).ruled_out }
+fn ruled_out(take shop_floor: Floor) -> List<RuledOut> { buy(edit shop_floor, 0).ruled_out }
 
 test "a trip that either of two copies would save is saved once" {
   expect suggested(two_cells(99, 3, [part_through(7, [1, 2])])).map(added => added.trips_saved)
@@ -41,7 +41,7 @@ test "a full cell and more work than two copies can do are obstacles" {
   parts = [part_through(7, [2, 1, 3])]
   expect suggested(two_cells(99, 2, parts)).is_empty()
   expect ruled_out(two_cells(99, 2, parts))[0]
-    == Opening { machine: 1, cell: 1, potential: 14, obstacle: :cell_is_full }
+    == RuledOut { machine: 1, cell: 1, potential: 14, obstacle: :cell_is_full }
   expect suggested(two_cells(3, 3, parts)).is_empty()
   expect ruled_out(two_cells(3, 3, parts))[0].obstacle == :too_much_work
 }
@@ -50,7 +50,7 @@ test "a job that's too large for one copy is too much work, whether or not the c
   workshop = shop_of(4, 5, [part_through(7, [2, 1, 3])])
   shop_floor = Floor(workshop, layout_of([0, 0, 1, 1], each(2, 3)))
   expect ruled_out(shop_floor).first()
-    == Opening { machine: 1, cell: 1, potential: 14, obstacle: :too_much_work }
+    == RuledOut { machine: 1, cell: 1, potential: 14, obstacle: :too_much_work }
 }
 
 test "a second copy isn't bought for a cell where the first has the hours" {
@@ -61,7 +61,8 @@ test "a second copy isn't bought for a cell where the first has the hours" {
   advice = buy(edit just_enough, 10)
   expect advice.bought().map(added => (added.proposal.machine, added.proposal.cell))
     == [(0, 2), (1, 2)]
-  expect advice.ruled_out[0] == Opening { machine: 0, cell: 2, potential: 5, obstacle: :not_needed }
+  expect advice.ruled_out[0]
+    == RuledOut { machine: 0, cell: 2, potential: 5, obstacle: :not_needed }
 
   // With an hour less, it takes another.
   expect suggested(Floor(shop_of(4, 14, parts), cells)).map(added => added.proposal.machine)
@@ -99,7 +100,7 @@ fn operations_on(shop_floor: Floor, machine: Size) -> Size {
 
 test "a full cell is blamed just when there's a way to share the work" (seed: u32) {
   shop_floor = Floor(random_shop(seed, 6, 5, 12), layout_of([0, 0, 1, 1, 2, 2], 2))
-  for Opening { machine, obstacle, .. } in ruled_out(shop_floor) {
+  for RuledOut { machine, obstacle, .. } in ruled_out(shop_floor) {
     subsets = List.filled_by(1 << operations_on(shop_floor, machine), subset => subset)
     can_share = subsets.any(subset => plainly_moved(shop_floor, machine, subset) is not none)
     expect obstacle == if can_share { :cell_is_full } else { :too_much_work }
@@ -172,10 +173,7 @@ fn expect_plain_advice(take shop_floor: Floor, leeway: Leeway) {
 
   expect shop_floor.trips == total_trips(shop_floor.workshop, shop_floor.cells.cell_of)
   expect advice.steps.size == 6 or plain_duplicates.best_proposal(plain_floor) is none
-  expect advice.ruled_out
-    == plain_duplicates.openings(plain_floor)
-      .filter(opening => opening.obstacle is not none)
-      .first_items(3)
+  expect advice.ruled_out == plain_duplicates.all_ruled_out(plain_floor).first_items(3)
 }
 
 test "the advice is that of starting afresh for each duplicate" (seed: u32, parts: u8) {
@@ -285,7 +283,7 @@ fn advice_for(jobs: [knapsack.Item], capacity: Int) -> Advice {
   machines[0].capacity = Hours.units(capacity)
   var shop_floor = Floor(with_machines(workshop, machines), layout_of([0, 1, 0], 2))
   var advice = buy(edit shop_floor, 1)
-  advice.ruled_out.retain(opening => opening.machine == 0)
+  advice.ruled_out.retain(listed => listed.machine == 0)
   advice
 }
 
@@ -308,7 +306,7 @@ test "a copy is found for many jobs of a few sizes, just if there is one" (seed:
     all_alike = jobs.map(job => knapsack.Item { ..job, saving: 1 })
     can_share = plain_duplicates.most_saved(all_alike, total - capacity, capacity) is not none
     expect advice.steps.is_empty()
-    expect advice.ruled_out.map(opening => opening.obstacle)
+    expect advice.ruled_out.map(listed => listed.obstacle)
       == if can_share { [] } else { [:too_much_work] }
   }
 }
@@ -327,7 +325,7 @@ test "a copy that exists is never denied, or passed over in silence" (seed: u32)
 
   advice = advice_for(jobs, capacity)
   expect not advice.steps.is_empty() or not advice.ruled_out.is_empty()
-  expect advice.ruled_out.all(opening => opening.obstacle != :too_much_work)
+  expect advice.ruled_out.all(listed => listed.obstacle != :too_much_work)
 }
 
 test "a copy is listed if its work can be shared, but the search for one that saves gives up" {
@@ -341,7 +339,7 @@ test "a copy is listed if its work can be shared, but the search for one that sa
   jobs = loads.map(load => knapsack.Item { saving: 1 + load % 9, load })
   advice = advice_for(jobs, loads.sum() / 2)
   expect advice.steps.is_empty()
-  expect advice.ruled_out.map(opening => (opening.cell, opening.obstacle)) == [(1, :gave_up)]
+  expect advice.ruled_out.map(listed => (listed.cell, listed.obstacle)) == [(1, :gave_up)]
 }
 
 test "a copy isn't listed just because the search gave up on beating another" {
@@ -351,9 +349,10 @@ test "a copy isn't listed just because the search gave up on beating another" {
   parts = List.filled_by(60, _ => part_through(u32(2 * rng.between(1 << 20, 1 << 21)), [1, 0, 2]))
   workshop = shop_of(4, (parts.sum(part => Int(part.quantity)) * 2 / 3) | 1, parts)
   var shop_floor = Floor(workshop, layout_of([0, 1, 2, 0], 2))
-  var findings = Findings { unshared: [] }
   prospects = Prospects(shop_floor)
-  expect best_proposal(shop_floor, prospects, edit findings)?.cell == 1
-  expect findings.unsettled.keys() == [(0, 2)]
-  expect openings(shop_floor, prospects, findings, true, 9).all(opening => opening.machine != 0)
+  search = search_for_copy(shop_floor, prospects)
+  expect search.best?.cell == 1
+  expect search.given_up == [(0, 2)]
+  expect list_ruled_out(shop_floor, prospects, Set.of(search.given_up), limit: 9)
+    .all(listed => listed.machine != 0)
 }

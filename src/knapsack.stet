@@ -18,7 +18,7 @@ const few_tries = max_tries >> heavy_count
 
 // Returns the positions of the items that save most, with a total load from `least` to `most`. It's
 // none if no such choice saves more than `to_beat`. It fails with GaveUp if it can't tell.
-pub fn choose(items: [Item], least: Int, most: Int, to_beat: Int) -> List<Size>? {
+pub fn choose(items: [Item], least: Int, most: Int, to_beat: Int) -> List<Size>? fails GaveUp {
   require most >= 0
 
   every_gain(items, least, most, to_beat) else search_for(items, least, most, to_beat)
@@ -48,7 +48,7 @@ fn every_gain(items: [Item], least: Int, most: Int, to_beat: Int) -> List<Size>?
 }
 
 // The same as `choose`, with no short cut.
-pub fn search_for(items: [Item], least: Int, most: Int, to_beat: Int) -> List<Size>? {
+pub fn search_for(items: [Item], least: Int, most: Int, to_beat: Int) -> List<Size>? fails GaveUp {
   require most >= 0
 
   var order = List<Size>()
@@ -68,7 +68,7 @@ pub fn search_for(items: [Item], least: Int, most: Int, to_beat: Int) -> List<Si
 
 // Whether any choice has a total load from `least` to `most`, whatever it saves. It fails with
 // GaveUp if it can't tell.
-pub fn has_choice(loads: [Int], least: Int, most: Int) -> Bool {
+pub fn has_choice(loads: [Int], least: Int, most: Int) -> Bool fails GaveUp {
   require most >= 0
 
   items = loads.map(load => Item { saving: 0, load })
@@ -192,7 +192,7 @@ fn Knapsack.search_by_heaviest(self, edit best: Best) -> Bool {
 // Choices with the same totals are as good as each other, so this lists just the totals, an item at
 // a time. It's exact, and many jobs of one size don't slow it. It gives up if the totals are too
 // many.
-fn Knapsack.search_by_totals(self, to_beat: Int) -> List<Size>? {
+fn Knapsack.search_by_totals(self, to_beat: Int) -> List<Size>? fails GaveUp {
   var rows: List<List<Item>> = [[Item { saving: 0, load: 0 }]]
   for at in 0..@items.size {
     rows.push(@totals_with(at, rows[at], to_beat))

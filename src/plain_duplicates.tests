@@ -1,15 +1,22 @@
 // A plain search for duplicates, which starts afresh for each one.
-import ./duplicates { Obstacle, Opening }
+import ./duplicates { Obstacle }
 import ./floor { Floor, Proposal }
 import ./knapsack
 import ./leeway { Leeway }
+import ./ruled_out { RuledOut }
 import ./shop { Hours, Visit }
 import ./today { Place }
 import ./transfers { total_trips }
 
-// Lists the most promising first.
-pub fn openings(shop_floor: Floor) -> List<Opening> {
-  openings_among(shop_floor, stops_of(shop_floor))
+// A copy of a machine in another cell, and the trips that it would save if there were no limits.
+type Opening { machine: Size, cell: Size, potential: Int, obstacle: Obstacle? }
+
+// Lists every copy that has an obstacle, the most promising first.
+pub fn all_ruled_out(shop_floor: Floor) -> List<RuledOut> {
+  openings_among(shop_floor, stops_of(shop_floor)).filter_map(opening => {
+    Opening { machine, cell, potential, obstacle } = opening
+    RuledOut { machine, cell, potential, obstacle: try obstacle }
+  })
 }
 
 // A visit, with the cells that its pieces come from and go on to.

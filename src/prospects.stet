@@ -1,6 +1,7 @@
 // What a copy of each machine could save in each cell, and which parts it would take work from.
 import parallel
 import ./floor { Floor }
+import ./knapsack { GaveUp, has_choice }
 import ./shop { Shop, StoredOperation, Visit, lookahead }
 
 // A visit, with the cells that its pieces come from and go on to. Those are the number of cells at
@@ -16,9 +17,14 @@ pub inline fn Stop.saving(self, home: Size, cell: Size) -> Int {
 // For each 64 parts from `first` on, `users` has a word for each machine, with a bit for each part.
 type Page { first: Size, users: List<List<u64>> }
 
+// Whether two copies of a machine could share its visits within their hours. It's unknown if the
+// search gave up. No step changes it.
+pub type Sharing = possible | impossible | unknown
+
 // `potentials` has a row for each machine, with a column for each cell and a spare one. A copy's
 // parts are among those of the machine in `originals`.
 pub type Prospects {
+  pub readonly sharing: List<Sharing> = [],
   cell_count: Size,
   potentials: List<Int>,
   pages: List<Page>,
@@ -60,7 +66,21 @@ pub fn Prospects.new(shop_floor: Floor) -> Prospects {
   }
 
   originals = List.filled_by(count, machine => Size(machine))
-  Prospects { cell_count: cells.cell_count, potentials, pages, originals }
+  var prospects = Prospects { cell_count: cells.cell_count, potentials, pages, originals }
+  prospects.sharing =
+    parallel.filled_by(count, machine => prospects.find_sharing(shop_floor, machine))
+  prospects
+}
+
+fn Prospects.find_sharing(self, shop_floor: Floor, machine: Size) -> Sharing {
+  workshop = shop_floor.workshop
+  if not workshop.is_overloaded(machine) { return :possible }
+  (overload, capacity) = (workshop.overload_of(machine), workshop.machines[machine].capacity.units)
+  if overload > capacity { return :impossible }
+
+  loads = @stops_at(shop_floor, machine, none).map(stop => stop.load)
+  can_share = has_choice(loads, overload, capacity) catch GaveUp(_) { return :unknown }
+  if can_share { :possible } else { :impossible }
 }
 
 // A stop gains only if neither of its neighbors is in its own cell, and then a copy saves a trip
@@ -121,6 +141,7 @@ fn Prospects.add_signed(edit self, shop_floor: Floor, parts: [Size], sign: Int) 
 }
 
 pub fn Prospects.add_copy(edit self, machine: Size) {
+  @sharing.push(:possible)
   @originals.push(@originals[machine])
   @potentials.grow_by(@cell_count + 1, 0)
 }

@@ -1,11 +1,12 @@
 // The sections of the printed plan, apart from the chart. `numbers` has the number that people know
 // each cell by.
 import unicode
-import ./duplicates { Obstacle, Opening, Step }
+import ./duplicates { Obstacle, Step }
 import ./floor { Floor }
 import ./largest { has_no_repeats }
 import ./layout { Layout }
 import ./plan { ListedMove, Plan }
+import ./ruled_out { RuledOut }
 import ./shop { Hours, Machine, Shop, walked_load }
 import ./transfers { Traffic, Transfer, are_busiest, is_true_line, walked_trips }
 
@@ -223,19 +224,14 @@ table reason_for(obstacle: Obstacle) -> Str {
 }
 
 // The copies that would save most if nothing were in the way, or none if there are none.
-pub fn ruled_out_section(after: Floor, numbers: [Size], openings: [Opening]) -> Text? {
+pub fn ruled_out_section(after: Floor, numbers: [Size], copies: [RuledOut]) -> Text? {
+  if copies.is_empty() { return none }
+
   var rows: List<List<Text>> = [["Machine", "For cell", "Saves up to", "But"]]
-  for opening in openings {
-    obstacle = opening.obstacle else continue
-    name = after.workshop.machines[opening.machine].name
-    rows.push([
-      name,
-      "{numbers[opening.cell]}",
-      opening.potential.with_commas(),
-      reason_for(obstacle),
-    ])
+  for RuledOut { machine, cell, potential, obstacle } in copies {
+    name = after.workshop.machines[machine].name
+    rows.push([name, "{numbers[cell]}", potential.with_commas(), reason_for(obstacle)])
   }
 
-  if rows.size == 1 { return none }
   "Ruled out\n" + unicode.format_table(rows, [:left, :right, :right])
 }

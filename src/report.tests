@@ -58,8 +58,8 @@ test "every section calls a cell by its number" {
     .ends_with("30  M0 (cell 40)  M1 (cell 7000)\n")
 
   var after = Floor(workshop, cells)
-  opening = Opening { machine: 0, cell: 1, potential: 30, obstacle: :cell_is_full }
-  expect ruled_out_section(after, numbers, [opening])?.contains("M0           7000  ") == true
+  listed = RuledOut { machine: 0, cell: 1, potential: 30, obstacle: :cell_is_full }
+  expect ruled_out_section(after, numbers, [listed])?.contains("M0           7000  ") == true
   steps = duplicates.suggest(edit after, 1, all_fixed(after.cells)).steps
   suggested = step_section(after, numbers, steps, true)
   expect suggested.contains("Another M1 in cell 40 ") and suggested.contains("20 in cell 7000,")
