@@ -8,7 +8,6 @@ import system
 import ./batch { Unusual }
 import ./cells { form_cells }
 import ./chart
-import ./duplicates
 import ./floor { Floor }
 import ./input
 import ./layout { Limits }
@@ -18,6 +17,7 @@ import ./quick_input
 import ./replan
 import ./report
 import ./shop { Hours, Shop }
+import ./steps { suggest }
 import ./today { Today, allows, machines_moved }
 import ./transfers { Traffic, walked_trips }
 
@@ -221,7 +221,7 @@ fn print_plan(take workshop: Shop, today: Today?, options: Options) {
   claim before report.overload_section(shown) { shown == given }
 
   // A step that moves a machine is held to today's floor too, by the numbers shown.
-  claim before duplicates.suggest(_, _, leeway) {
+  claim before suggest(_, _, leeway) {
     if today is some(start) {
       leeway.places == start.places
         and leeway.max_moves == options.max_moves
@@ -252,7 +252,7 @@ fn print_plan(take workshop: Shop, today: Today?, options: Options) {
 
   var shop_floor = Floor(workshop, formed)
   total = shop_floor.trips
-  advice = duplicates.suggest(edit shop_floor, options.max_steps, leeway)
+  advice = suggest(edit shop_floor, options.max_steps, leeway)
 
   // The transfers are those of that shop in those cells, and the savings start from their total.
   // A claim can't follow the calls that print them, since those run side by side.

@@ -1,13 +1,14 @@
 // The sections of the printed plan, apart from the chart. `numbers` has the number that people know
 // each cell by.
 import unicode
-import ./duplicates { Obstacle, Step }
+import ./duplicates { Obstacle }
 import ./floor { Floor }
 import ./largest { has_no_repeats }
 import ./layout { Layout }
 import ./plan { ListedMove, Plan }
 import ./ruled_out { RuledOut }
 import ./shop { Hours, Machine, Shop, walked_load }
+import ./steps { Step }
 import ./transfers { Traffic, Transfer, are_busiest, is_true_line, walked_trips }
 
 const brief_transfer_count = 10

@@ -2,6 +2,7 @@ import ./layout { Limits }
 import ./leeway { Leeway }
 import ./plain_moves { places_at }
 import ./samples { all_fixed, layout_of, part_through, random_shop, shop_of, with_machines }
+import ./steps { suggest }
 import ./today { Today }
 
 fn transfers_in(workshop: Shop, cells: Layout, is_brief: Bool) -> Text {
@@ -36,7 +37,7 @@ test "a full machine isn't overloaded, and the smallest overload shows" {
 test "a duplicate is shown with its saving, its hours and the work to move" {
   parts = [part_through(30, [0, 1]), part_through(20, [2, 1, 1, 3]), part_through(3, [0, 3])]
   var after = Floor(shop_of(4, 45, parts), layout_of([0, 0, 1, 1], 3))
-  steps = duplicates.suggest(edit after, 1, all_fixed(after.cells)).steps
+  steps = suggest(edit after, 1, all_fixed(after.cells)).steps
   brief = """
     Worthwhile duplicates (each assumes the ones before it)
     1. Another M1 in cell 2 saves 40 trips a year, leaving 3.
@@ -60,7 +61,7 @@ test "every section calls a cell by its number" {
   var after = Floor(workshop, cells)
   listed = RuledOut { machine: 0, cell: 1, potential: 30, obstacle: :cell_is_full }
   expect ruled_out_section(after, numbers, [listed])?.contains("M0           7000  ") == true
-  steps = duplicates.suggest(edit after, 1, all_fixed(after.cells)).steps
+  steps = suggest(edit after, 1, all_fixed(after.cells)).steps
   suggested = step_section(after, numbers, steps, true)
   expect suggested.contains("Another M1 in cell 40 ") and suggested.contains("20 in cell 7000,")
 }
@@ -115,7 +116,7 @@ fn hours_line(load: Hours, capacity: Hours) -> Text {
   for edit operation in part.routing { operation.load = load }
   workshop = Shop.of(List.filled_by(4, at => Machine { name: "M{at}", capacity }), [part])
   var after = Floor(workshop, layout_of([0, 0, 1, 1], 3))
-  steps = duplicates.suggest(edit after, 1, all_fixed(after.cells)).steps
+  steps = suggest(edit after, 1, all_fixed(after.cells)).steps
   step_section(after, [1, 2], steps, true).lines()[2].trim()
 }
 
@@ -185,7 +186,7 @@ test "a purchase names the cell that its original is in then, even if it moves l
   // M1 is overloaded until its copy takes the first part.
   parts = [part_through(30, [0, 1, 0]), part_through(20, [2, 1, 2])]
   var after = Floor(shop_of(3, 45, parts), layout_of([0, 1, 2], 2))
-  steps = duplicates.suggest(edit after, 5, Leeway.unlimited()).steps
+  steps = suggest(edit after, 5, Leeway.unlimited()).steps
   expect step_section(after, [7, 8, 9], steps, false) == """
     Worthwhile duplicates (each assumes the ones before it)
     1. Another M1 in cell 7 saves 60 trips a year, leaving 40.
