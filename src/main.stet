@@ -11,8 +11,7 @@ import ./chart
 import ./floor { Floor }
 import ./input
 import ./layout { Limits }
-import ./leeway { Leeway }
-import ./plan { ListedMove, Plan }
+import ./plan { Plan }
 import ./quick_input
 import ./replan
 import ./report
@@ -177,6 +176,12 @@ fn plan_moves(
   }
 }
 
+fn plan_cells(workshop: Shop, traffic: Traffic, today: Today?, options: Options) -> Plan {
+  limits = limits_for(workshop, options)
+  start = today else return Plan.without_today(form_cells(workshop, traffic, limits))
+  plan_moves(workshop, traffic, start, limits, options)
+}
+
 // The runtime stops a program that has lost 64 MB of output, so far less is written at a time.
 const write_size = 1 << 20
 
@@ -203,20 +208,24 @@ fn print_plan(take workshop: Shop, today: Today?, options: Options) {
   }
 
   // The listed moves lead from today's floor to the cells that are shown, by the numbers shown.
-  claim before report.move_section(shown, planned) {
-    shown == given
-      and today is some(start)
-      and planned.follows_from(start.places, given)
-      and planned.respects(start.places, options.max_moves)
-      and planned.cells.limits.most == options.max_size - options.spare
-  }
-
-  claim before report.cell_section(_, cells, numbers, _) {
-    (today is none or report.move_section called)
-      and every report.move_section(_, planned) returned _ {
-        planned.cells.cell_of == cells.cell_of and planned.numbers == numbers
+  claim before report.move_section(machines, planned, _) {
+    machines == given.machines
+      and if today is some(start) {
+        planned.follows_from(start.places, given)
+          and planned.respects(start.places, options.max_moves)
+          and planned.cells.limits.most == options.max_size - options.spare
+      } else {
+        planned.changeover is none
       }
   }
+
+  claim before report.move_section(_, planned, _) {
+    every report.cell_section(_, cells, numbers, _) returned _ {
+      planned.cells.cell_of == cells.cell_of and planned.numbers == numbers
+    }
+  }
+
+  claim if succeeds { report.move_section called }
 
   claim before report.overload_section(shown) { shown == given }
 
@@ -230,29 +239,15 @@ fn print_plan(take workshop: Shop, today: Today?, options: Options) {
   }
 
   traffic = Traffic(workshop)
-  limits = limits_for(workshop, options)
-  (filled, numbers, moves, move_section) = if today is some(start) {
-    planned = plan_moves(workshop, traffic, start, limits, options)
-    (planned.cells, planned.numbers, planned.moves, report.move_section(workshop, planned))
-  } else {
-    fresh = form_cells(workshop, traffic, limits)
-    (fresh, fresh.numbers_from_one(), List<ListedMove>(), "")
-  }
-
-  formed = filled.with_room_for(options.spare)
+  planned = plan_cells(workshop, traffic, today, options)
+  (formed, numbers) = (planned.cells.with_room_for(options.spare), planned.numbers)
   homes = formed.homes(workshop)
   cell_section = report.cell_section(workshop, formed, numbers, homes)
   overload_section = report.overload_section(workshop)
 
-  leeway = if today is some(start) {
-    Leeway { places: start.places, numbers, max_moves: options.max_moves }
-  } else {
-    Leeway.unlimited()
-  }
-
   var shop_floor = Floor(workshop, formed)
   total = shop_floor.trips
-  advice = suggest(edit shop_floor, options.max_steps, leeway)
+  advice = suggest(edit shop_floor, options.max_steps, planned.leeway)
 
   // The transfers are those of that shop in those cells, and the savings start from their total.
   // A claim can't follow the calls that print them, since those run side by side.
@@ -263,10 +258,10 @@ fn print_plan(take workshop: Shop, today: Today?, options: Options) {
 
   originals = advice.originals()
 
-  var unprinted = concat([cell_section, "\n", move_section])
-  if today is not none {
-    unprinted.extend(report.second_moves(shop_floor.workshop, numbers, moves, advice.steps))
-    unprinted.push('\n')
+  var unprinted = concat([cell_section, "\n"])
+  machines = shop_floor.workshop.machines[..formed.cell_of.size]
+  if report.move_section(machines, planned, advice.steps) is some(section) {
+    unprinted.extend("{section}\n")
   }
 
   (_, (transfer_section, step_section)) = parallel.both_complete(

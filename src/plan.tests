@@ -9,11 +9,11 @@ fn plan_for(arranged: [Size], max_moves: Int = 6) -> Plan? {
 }
 
 test "a plan lists its moves in order, and what they save" {
-  found = plan_for([0, 0, 2, 1, 0, 2]) else panic("it's allowed")
+  found = plan_for([0, 0, 2, 1, 0, 2])?.changeover else panic("it's allowed")
   expect found.moves
     == [ListedMove { machine: 2, from: 7, to: 30 }, ListedMove { machine: 4, from: 20, to: 7 }]
   expect (found.trips_today, found.trips_saved) == (3, 3)
-  expect plan_for([0, 1, 0, 1, 1, 2])?.trips_saved == -10
+  expect plan_for([0, 1, 0, 1, 1, 2])?.changeover?.trips_saved == -10
 }
 
 test "a cell that nobody stays in is new, and no closed cell's number is used again" {

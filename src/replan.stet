@@ -31,6 +31,7 @@ pub fn plan_from(
   claim if succeeds {
     result.follows_from(today.places, traffic.workshop)
       and result.respects(today.places, max_moves)
+      and result.holds_steps_to(today.places, max_moves)
       and result.cells.cell_of.size == workshop.machines.size
       and result.cells.limits == limits
   }

@@ -33,7 +33,8 @@ fn Case.planned(self) -> List<Size>? {
   }
 
   var placement = @placement_today()
-  for move in found.moves { placement[move.machine] = move.to }
+  change = found.changeover else panic("it's from today's floor")
+  for move in change.moves { placement[move.machine] = move.to }
   expect placement == found.cells.cell_of.map(cell => found.numbers[cell])
   placement
 }

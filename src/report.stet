@@ -73,28 +73,31 @@ fn trips_text(trips: Int) -> Text {
   "{trips.with_commas()} {if trips == 1 { "trip" } else { "trips" }}"
 }
 
-pub fn move_section(workshop: Shop, planned: Plan) -> Text {
-  opening = "Transfers today: {trips_text(planned.trips_today)} a year\nMachines to move: "
-  if planned.moves.is_empty() { return "{opening}none\n" }
+// This is none without today's floor.
+pub fn move_section(machines: [Machine], planned: Plan, steps: [Step]) -> Text? {
+  change = try planned.changeover
+  opening = "Transfers today: {trips_text(change.trips_today)} a year\nMachines to move: "
+  if change.moves.is_empty() { return "{opening}none\n" }
 
   var rows: List<List<Text>> = [["Machine", "From", "To"]]
-  for move in planned.moves {
-    rows.push([workshop.machines[move.machine].name, "{move.from}", "{move.to}"])
+  for move in change.moves {
+    rows.push([machines[move.machine].name, "{move.from}", "{move.to}"])
   }
 
-  effect = if planned.trips_saved < 0 { "adding" } else { "saving" }
-  change = trips_text(planned.trips_saved.abs())
-  "{opening}{planned.moves.size.with_commas()}, {effect} {change} a year\n"
+  effect = if change.trips_saved < 0 { "adding" } else { "saving" }
+  amount = trips_text(change.trips_saved.abs())
+  "{opening}{change.moves.size.with_commas()}, {effect} {amount} a year\n"
     + unicode.format_table(rows, [:left, :right, :right])
+    + second_moves(machines, planned.numbers, change.moves, steps)
 }
 
 // A line for each listed machine that a step moves again, to go under the table of moves.
-pub fn second_moves(workshop: Shop, numbers: [Size], listed: [ListedMove], steps: [Step]) -> Text {
+fn second_moves(machines: [Machine], numbers: [Size], listed: [ListedMove], steps: [Step]) -> Text {
   var lines = ""
   for move in listed {
     for rank, step in steps {
       if step is :move(again) and again.machine == move.machine {
-        name = workshop.machines[move.machine].name
+        name = machines[move.machine].name
         lines.add("Step {rank + 1} puts {name} in cell {numbers[again.to]}, ")
         lines.add("so don't move it to cell {move.to} if you take that step.\n")
         break

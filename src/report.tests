@@ -71,7 +71,8 @@ fn moves_shown(arranged: [Size]) -> Text {
   workshop = shop_of(4, 0, [part_through(1, [0, 1]), part_through(1000, [1, 2])])
   today = Today(places_at([9, 9, 1000, 1001]))
   planned = Plan.checked(today, arranged, Traffic(workshop), Limits { least: 1, most: 3 }, 4)
-  move_section(workshop, planned else panic("it's allowed"))
+  move_section(workshop.machines, planned else panic("it's allowed"), [])
+    else panic("it's from today's floor")
 }
 
 test "the moves are listed with what they save or add" {
@@ -103,7 +104,7 @@ test "second moves follow the table's order, and name the first step that moves 
     ListedMove { machine: 2, from: 10, to: 30 },
     ListedMove { machine: 3, from: 10, to: 40 },
   ]
-  expect second_moves(after.workshop, [10, 20, 30, 40, 50], listed, steps) == """
+  expect second_moves(after.workshop.machines, [10, 20, 30, 40, 50], listed, steps) == """
     Step 2 puts M0 in cell 20, so don't move it to cell 10 if you take that step.
     Step 1 puts M2 in cell 40, so don't move it to cell 30 if you take that step.
 
