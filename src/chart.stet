@@ -60,8 +60,11 @@ fn widest_name(workshop: Shop) -> Int {
 
 // The chart is far larger than the shop, so it's printed a piece at a time, while other threads
 // sort the next families. It's added to `unprinted`, which keeps the last of it. `homes` has each
-// part's cell. Any machines past those in `cells` are copies of `originals`, and their work is
-// shown on those.
+// part's cell.
+//
+// The chart shows the shop before the steps, but it's printed after them, when some operations have
+// gone to copies. Those are the machines past the ones in `cells`, and `originals` has the machine
+// whose column each one's work belongs in.
 pub fn print_chart<E>(
   workshop: Shop,
   cells: Layout,

@@ -8,9 +8,9 @@ import system
 import ./batch { Unusual }
 import ./cells { form_cells }
 import ./chart
-import ./floor { Floor }
 import ./input
 import ./layout { Limits }
+import ./outcome { Outcome, are_overloads }
 import ./plan { Plan }
 import ./quick_input
 import ./replan
@@ -18,7 +18,7 @@ import ./report
 import ./shop { Hours, Shop }
 import ./steps { suggest }
 import ./today { Today, allows, machines_moved }
-import ./transfers { Traffic, walked_trips }
+import ./transfers { Traffic }
 
 const one_shift: Hours = 2000
 
@@ -192,96 +192,97 @@ fn print(bytes: [u8]) {
   }
 }
 
-// Everything is checked before anything is printed.
-fn print_plan(take workshop: Shop, today: Today?, options: Options) {
+fn print_plan(outcome: Outcome, is_brief: Bool) {
+  Outcome { planned, homes, overloads, traffic, trips, advice, after } = outcome
+  (machines, cells, numbers) = (outcome.own_machines(), planned.cells, planned.numbers)
+
+  // The chart is written in whole pages, so the sections above it begin its first page.
+  var unprinted = concat([report.cell_section(machines, cells, numbers, homes), "\n"])
+  if report.move_section(machines, planned, advice.steps) is some(section) {
+    unprinted.extend("{section}\n")
+  }
+
+  // The other long sections are formatted while the chart is printed.
+  (_, (transfer_section, step_section)) = parallel.both_complete(
+    () => if not is_brief {
+      chart.print_chart(after.workshop, cells, homes, advice.originals(), edit unprinted, print)
+      unprinted.push('\n')
+    },
+    () => (
+      report.transfer_section(after.workshop, cells, numbers, traffic, trips, is_brief),
+      report.step_section(after, numbers, advice.steps, is_brief),
+    ),
+  )
+
+  print(unprinted)
+  print(transfer_section)
+  if report.overload_section(machines, overloads) is some(section) { print("\n{section}") }
+  print("\n{step_section}")
+  if report.ruled_out_section(after, numbers, advice.ruled_out) is some(section) {
+    print("\n{section}")
+  }
+}
+
+// Everything is worked out and checked before anything is printed.
+fn plan_shop(take workshop: Shop, today: Today?, options: Options) {
   spec given = old workshop
 
   // The plan is for the shop that was read, and its cells meet the options.
-  claim before report.cell_section(shown, cells, _, homes) {
-    shown == given
+  claim before report.cell_section(machines, cells, _, homes) {
+    machines == given.machines
       and cells.cell_of.size == given.machines.size
       and cells.limits.least == options.min_size
-      and cells.limits.most == options.max_size
+      and cells.limits.most == options.max_size - options.spare
       and cells.has_no_closed_cell()
       and homes.size == given.parts.size
       and every at, home in homes { cells.is_home(home, given.routing_at(at)) }
   }
 
   // The listed moves lead from today's floor to the cells that are shown, by the numbers shown.
+  claim if succeeds { report.move_section called }
   claim before report.move_section(machines, planned, _) {
     machines == given.machines
       and if today is some(start) {
         planned.follows_from(start.places, given)
           and planned.respects(start.places, options.max_moves)
-          and planned.cells.limits.most == options.max_size - options.spare
       } else {
         planned.changeover is none
       }
   }
 
   claim before report.move_section(_, planned, _) {
-    every report.cell_section(_, cells, numbers, _) returned _ {
-      planned.cells.cell_of == cells.cell_of and planned.numbers == numbers
+    report.cell_section called and every report.cell_section(_, cells, numbers, _) returned _ {
+      planned.cells == cells and planned.numbers == numbers
     }
   }
 
-  claim if succeeds { report.move_section called }
-
-  claim before report.overload_section(shown) { shown == given }
+  claim before report.overload_section(machines, overloads) {
+    machines == given.machines and are_overloads(overloads, given)
+  }
 
   // A step that moves a machine is held to today's floor too, by the numbers shown.
-  claim before suggest(_, _, leeway) {
-    if today is some(start) {
-      leeway.places == start.places
-        and leeway.max_moves == options.max_moves
-        and every report.cell_section(_, _, numbers, _) returned _ { leeway.numbers == numbers }
+  claim before report.cell_section(_, _, numbers, _) {
+    suggest called and every suggest(_, _, leeway) returned _ {
+      if today is some(start) {
+        leeway.places == start.places
+          and leeway.max_moves == options.max_moves
+          and leeway.numbers == numbers
+      }
     }
+  }
+
+  // The transfers are that shop's, and the sizes hold after the steps. A claim can't follow the
+  // calls that format those two sections, since they run side by side.
+  claim before print_plan(outcome, _) {
+    outcome.traffic.workshop == given
+      and outcome.after.cells.limits.least == options.min_size
+      and outcome.after.cells.limits.most == options.max_size
   }
 
   traffic = Traffic(workshop)
   planned = plan_cells(workshop, traffic, today, options)
-  (formed, numbers) = (planned.cells.with_room_for(options.spare), planned.numbers)
-  homes = formed.homes(workshop)
-  cell_section = report.cell_section(workshop, formed, numbers, homes)
-  overload_section = report.overload_section(workshop)
-
-  var shop_floor = Floor(workshop, formed)
-  total = shop_floor.trips
-  advice = suggest(edit shop_floor, options.max_steps, planned.leeway)
-
-  // The transfers are those of that shop in those cells, and the savings start from their total.
-  // A claim can't follow the calls that print them, since those run side by side.
-  prove traffic.workshop == given
-    and total == walked_trips(given, formed.cell_of)
-    and shop_floor.trips == total - advice.steps.sum(step => step.trips_saved())
-    and shop_floor.cells.limits == formed.limits
-
-  originals = advice.originals()
-
-  var unprinted = concat([cell_section, "\n"])
-  machines = shop_floor.workshop.machines[..formed.cell_of.size]
-  if report.move_section(machines, planned, advice.steps) is some(section) {
-    unprinted.extend("{section}\n")
-  }
-
-  (_, (transfer_section, step_section)) = parallel.both_complete(
-    () => if not options.brief {
-      chart.print_chart(shop_floor.workshop, formed, homes, originals, edit unprinted, print)
-      unprinted.push('\n')
-    },
-    () => (
-      report.transfer_section(shop_floor.workshop, formed, numbers, traffic, total, options.brief),
-      report.step_section(shop_floor, numbers, advice.steps, options.brief),
-    ),
-  )
-
-  print(unprinted)
-  print(transfer_section)
-  if overload_section is some(section) { print("\n{section}") }
-  print("\n{step_section}")
-  if report.ruled_out_section(shop_floor, numbers, advice.ruled_out) is some(section) {
-    print("\n{section}")
-  }
+  outcome = Outcome(workshop, traffic, planned, options.spare, options.max_steps)
+  print_plan(outcome, options.brief)
 }
 
 fn run(options: Options) {
@@ -297,9 +298,9 @@ fn run(options: Options) {
 
   if options.today is some(file) {
     (places, placed) = parse_csv(file, read_whole(file), text => input.read_today(text, inventory))
-    print_plan(read_shop(options.routings, placed), Today(places), options)
+    plan_shop(read_shop(options.routings, placed), Today(places), options)
   } else {
-    print_plan(read_shop(options.routings, inventory), none, options)
+    plan_shop(read_shop(options.routings, inventory), none, options)
   }
 }
 

@@ -5,9 +5,10 @@ import ./duplicates { Obstacle }
 import ./floor { Floor }
 import ./largest { has_no_repeats }
 import ./layout { Layout }
+import ./outcome { Overload }
 import ./plan { ListedMove, Plan }
 import ./ruled_out { RuledOut }
-import ./shop { Hours, Machine, Shop, walked_load }
+import ./shop { Hours, Machine, Shop }
 import ./steps { Step }
 import ./transfers { Traffic, Transfer, are_busiest, is_true_line, walked_trips }
 
@@ -25,47 +26,32 @@ fn load_text(load: Hours, capacity: Hours) -> Text {
 
 fn capacity_text(capacity: Hours) -> Text { capacity.text().without_trailing_zeros().with_commas() }
 
-pub fn cell_section(workshop: Shop, cells: Layout, numbers: [Size], homes: [u32]) -> Text {
+pub fn cell_section(machines: [Machine], cells: Layout, numbers: [Size], homes: [u32]) -> Text {
   var part_counts = List.filled(cells.cell_count, 0)
   for home in homes { part_counts[home] += 1 }
 
   var rows: List<List<Text>> = [["Cell", "Parts", "Machines"]]
   for cell in 0..cells.cell_count {
-    names = cells.machines_in(cell).map(machine => workshop.machines[machine].name)
+    names = cells.machines_in(cell).map(machine => machines[machine].name)
     rows.push(["{numbers[cell]}", part_counts[cell].with_commas(), names.join(", ")])
   }
 
-  machines = workshop.machines.size.with_noun("machine", "machines")
-  parts = workshop.parts.size.with_noun("part", "parts")
-  "{machines} and {parts} in {cells.cell_count.with_noun("cell", "cells")}\n"
+  machine_count = machines.size.with_noun("machine", "machines")
+  part_count = homes.size.with_noun("part", "parts")
+  "{machine_count} and {part_count} in {cells.cell_count.with_noun("cell", "cells")}\n"
     + unicode.format_table(rows, [:right, :right])
 }
 
-// The machines whose operations take more hours than they have, in order.
-fn overloaded(workshop: Shop) -> List<Size> {
-  claim every machine in result { machine < workshop.machines.size }
-  claim every position, machine in workshop.machines {
-    load = walked_load(position, workshop.parts, workshop.operations, workshop.details)
-    result.has(position) == (load > machine.capacity.units)
-  }
-
-  var found = List<Size>()
-  for position in 0..workshop.machines.size {
-    if workshop.is_overloaded(position) { found.push(position) }
-  }
-
-  found
-}
-
 // This is none if every machine has enough hours.
-pub fn overload_section(workshop: Shop) -> Text? {
+pub fn overload_section(machines: [Machine], overloads: [Overload]) -> Text? {
+  if overloads.is_empty() { return none }
+
   var rows: List<List<Text>> = [["Machine", "Hours", "Capacity"]]
-  for position in overloaded(workshop) {
-    Machine { name, capacity } = workshop.machines[position]
-    rows.push([name, load_text(workshop.loads[position], capacity), capacity_text(capacity)])
+  for Overload { machine, load } in overloads {
+    Machine { name, capacity } = machines[machine]
+    rows.push([name, load_text(load, capacity), capacity_text(capacity)])
   }
 
-  if rows.size == 1 { return none }
   "Overloaded today\n" + unicode.format_table(rows, [:left, :right, :right])
 }
 

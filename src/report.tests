@@ -1,5 +1,6 @@
 import ./layout { Limits }
 import ./leeway { Leeway }
+import ./outcome { overloads_in }
 import ./plain_moves { places_at }
 import ./samples { all_fixed, layout_of, part_through, random_shop, shop_of, with_machines }
 import ./steps { suggest }
@@ -22,11 +23,15 @@ test "a brief list of transfers still adds up" {
   expect brief.ends_with("\n2,000  all others\n")
 }
 
+fn overloads_shown(workshop: Shop) -> Text? {
+  overload_section(workshop.machines, overloads_in(workshop))
+}
+
 test "a full machine isn't overloaded, and the smallest overload shows" {
   var part = part_through(2000, [0])
-  expect overload_section(shop_of(1, 2000, [part])) is none
+  expect overloads_shown(shop_of(1, 2000, [part])) is none
   part.routing[0].load += 0.000000001
-  expect overload_section(shop_of(1, 2000, [part])) == """
+  expect overloads_shown(shop_of(1, 2000, [part])) == """
     Overloaded today
     Machine  Hours  Capacity
     M0       2,001     2,000
@@ -53,7 +58,7 @@ test "every section calls a cell by its number" {
   workshop = shop_of(3, 45, [part_through(30, [0, 1]), part_through(20, [2, 1])])
   cells = layout_of([0, 1, 1], 2)
   numbers: List<Size> = [40, 7000]
-  expect cell_section(workshop, cells, numbers, [0, 1])
+  expect cell_section(workshop.machines, cells, numbers, [0, 1])
     .ends_with("  40      1  M0\n7000      1  M1, M2\n")
   expect transfer_section(workshop, cells, numbers, Traffic(workshop), 30, false)
     .ends_with("30  M0 (cell 40)  M1 (cell 7000)\n")
@@ -136,7 +141,7 @@ test "printed hours are under an hour high, and fit just when the real ones do" 
   (load, capacity) = (Hours.units(work * 100_000_000), Hours.units(limit * 100_000_000))
   var part = part_through(1, [0])
   part.routing[0].load = load
-  overloads = overload_section(Shop.of([Machine { name: "M", capacity }], [part]))
+  overloads = overloads_shown(Shop.of([Machine { name: "M", capacity }], [part]))
   line = if overloads is some(section) { section.lines()[2] } else { hours_line(load, capacity) }
 
   shown = hours_printed(line.words().list()[1])
