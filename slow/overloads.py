@@ -4,9 +4,9 @@ import os
 import sys
 import tempfile
 
-sys.dont_write_bytecode = True
 sys.path.insert(0, os.path.join(os.path.dirname(os.path.abspath(__file__)), "../test"))
-from catalog import check_speed, write_catalog
+from support.large_catalog import write_catalog
+from support.overloads import check_speed
 
 os.environ["PROGRAM"] = os.path.abspath(os.environ["PROGRAM"])
 with tempfile.TemporaryDirectory() as folder:

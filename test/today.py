@@ -4,13 +4,14 @@ import os
 import random
 import re
 import subprocess
-import sys
 from collections import Counter
 
-sys.dont_write_bytecode = True
-from audit import audit_chart, audit_steps, audit_transfers, fits, hours, make_shop, numbers
-from audit import sections_of, shuffled, to_csv, trips
-from catalog import write_catalog
+from support.audits import audit_chart, audit_moves, audit_second_moves, audit_steps
+from support.audits import audit_transfers
+from support.large_catalog import write_catalog
+from support.printed import numbers, sections_of
+from support.recount import fits, hours, trips
+from support.shops import floor_csv, make_shop, shuffled, to_csv, write
 
 CAPACITY = 5000
 
@@ -18,16 +19,6 @@ CAPACITY = 5000
 def run(options):
     command = [os.environ["PROGRAM"], "routings.csv", *options.split()]
     return subprocess.run(command, capture_output=True, text=True, timeout=60)
-
-
-def write(name, text):
-    with open(name, "w") as file:
-        file.write(text)
-
-
-def floor_csv(today, fixed):
-    rows = [f"{name},{cell},{'yes' if name in fixed else ''}\n" for name, cell in today.items()]
-    return "machine,cell,fixed\n" + "".join(rows)
 
 
 def fewest_moves(today, fixed, least, most):
@@ -39,38 +30,6 @@ def fewest_moves(today, fixed, least, most):
         reached = [(n + p, kept + min(size, p)) for n, kept in staying.items() for p in choices]
         staying = dict(sorted(pair for pair in reached if pair[0] <= len(today)))
     return len(today) - staying[len(today)] if len(today) in staying else None
-
-
-def audit_moves(today, fixed, cells, lines, limit):
-    """Returns each machine's planned cell, in the order that they're printed."""
-    rows = [line.replace(",", "").split() for line in cells[2:]]
-    cell_of = {name: int(cell) for cell, _, *names in rows for name in names}
-    assert sorted(name for row in rows for name in row[2:]) == sorted(today)
-    moved = sorted(name for name in today if cell_of[name] != today[name])
-    listed = [line.split() for line in lines[3:]]
-    assert listed == [[name, str(today[name]), str(cell_of[name])] for name in moved]
-    assert len(moved) <= limit and not fixed.intersection(moved)
-
-    kept = sorted({today[name] for name in today if name not in moved})
-    new = list(dict.fromkeys(cell_of[name] for name in moved if cell_of[name] not in kept))
-    assert new == [max(today.values()) + 1 + at for at in range(len(new))]
-    assert [int(row[0]) for row in rows] == kept + new
-    return cell_of
-
-
-def audit_second_moves(lines, steps):
-    """No machine is sent to two cells without a warning. Returns the lines above the warnings."""
-    first_moves = {}
-    for rank, name, cell in re.findall(r"(\d+)\. Moving (\w+) .* to cell (\d+)", "\n".join(steps)):
-        first_moves.setdefault(name, f"Step {rank} puts {name} in cell {cell}")
-    table = [line for line in lines if not line.startswith("Step ")]
-    warnings = [
-        f"{first_moves[name]}, so don't move it to cell {cell} if you take that step."
-        for name, _, cell in map(str.split, table[3:])
-        if name in first_moves
-    ]
-    assert lines == table + warnings, (lines, warnings)
-    return table
 
 
 def audit(rng, shop, today, fixed, least, most, spare, limit):
