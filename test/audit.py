@@ -1,40 +1,36 @@
 #!/usr/bin/env python3
 """Runs the built program on generated shops, and recounts what it prints from the routings."""
-import os
 import random
-import subprocess
 from collections import Counter
 
 from support.audits import audit_brief, audit_cells, audit_chart, audit_overloads, audit_steps
 from support.audits import audit_transfers
-from support.printed import numbers, sections_of
+from support.printed import sections_of
+from support.program import plan_for, run
 from support.recount import hours
-from support.shops import make_clogged_shop, make_shop, shuffled, to_csv
+from support.shops import make_clogged_shop, make_shop, shuffled, to_csv, write
 
 
 def audit(shop, least, most, spare, capacity):
     options = f"--min-size {least} --max-size {most} --spare {spare} --capacity {capacity}"
-    command = [os.environ["PROGRAM"], *options.split()]
-    run = subprocess.run(command, input=to_csv(shop), capture_output=True, text=True, timeout=60)
+    result = run(options, input=to_csv(shop))
     count = len(hours(shop))
     if not any(cells * least <= count <= cells * (most - spare) for cells in range(count + 1)):
-        assert run.returncode == 1 and "can't be divided" in run.stderr, run
+        assert result.returncode == 1 and "can't be divided" in result.stderr, result
         return Counter()
 
-    assert run.returncode == 0, run.stderr
-    cells, sections = sections_of(run.stdout)
+    assert result.returncode == 0, result.stderr
+    cells, sections = sections_of(result.stdout)
 
     # The order of the rows changes nothing, and --brief only leaves things out.
-    with open("shuffled.csv", "w") as file:
-        file.write(shuffled(random.Random(count), to_csv(shop)))
-    assert subprocess.check_output([*command, "shuffled.csv"], text=True) == run.stdout
-    brief_plan = subprocess.check_output([*command, "--brief", "shuffled.csv"], text=True)
-    _, brief = sections_of(brief_plan)
+    write("shuffled.csv", shuffled(random.Random(count), to_csv(shop)))
+    assert plan_for(f"{options} shuffled.csv") == result.stdout
+    _, brief = sections_of(plan_for(f"{options} --brief shuffled.csv"))
     audit_brief(sections["Remaining"], brief["Remaining"])
     assert brief["Worthwhile"] == [line for line in sections["Worthwhile"] if "Move" not in line]
 
-    cell_of = audit_cells(shop, cells, least, most - spare)
-    audit_chart(shop, sections["Block"], cell_of, Counter(dict(map(numbers, cells[2:]))))
+    cell_of = audit_cells(cells, hours(shop).keys(), least, most - spare)
+    audit_chart(shop, sections["Block"], cell_of, cells)
     audit_transfers(shop, sections["Remaining"], cell_of)
     audit_overloads(shop, sections.get("Overloaded", []), capacity)
     return audit_steps(shop, sections["Worthwhile"], cell_of, least, most, capacity)

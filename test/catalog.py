@@ -1,11 +1,9 @@
 #!/usr/bin/env python3
 """Plans a large supplier's catalog, and checks that the plans are those of the untuned program."""
 import hashlib
-import os
-import subprocess
 
 from support.large_catalog import write_catalog
-from support.overloads import check_speed
+from support.program import plan_for
 
 # The SHA-256 of what the program printed before it was tuned.
 PLANS = {
@@ -15,27 +13,14 @@ PLANS = {
 }
 
 
-def check_full_disk():
-    """The plan is 147 MB."""
-    command = [os.environ["PROGRAM"], "routings.csv", "--machines", "machines.csv"]
-    with open("/dev/full", "wb") as disk:
-        run = subprocess.run(command, stdout=disk, stderr=subprocess.PIPE, text=True, timeout=60)
-    assert run.returncode == 3 and "the output is incomplete" in run.stderr, run
-
-
 def main():
     write_catalog(".")
+    with open("routings.csv") as file:
+        routings = file.read()
     for options, digest in PLANS.items():
-        command = [os.environ["PROGRAM"], "--machines", "machines.csv", *options.split()]
-        from_file = subprocess.check_output([*command, "routings.csv"])
-        assert hashlib.sha256(from_file).hexdigest() == digest, options
-        with open("routings.csv", "rb") as routings:
-            assert subprocess.check_output(command, input=routings.read()) == from_file, options
-
-    check_full_disk()
-
-    # This overloads nearly every machine. slow/overloads.py tries other capacities.
-    check_speed(1_100_000)
+        from_file = plan_for(f"--machines machines.csv {options} routings.csv")
+        assert hashlib.sha256(from_file.encode()).hexdigest() == digest, options
+        assert plan_for(f"--machines machines.csv {options}", input=routings) == from_file, options
 
 
 if __name__ == "__main__":

@@ -3,7 +3,10 @@
 import os
 import resource
 import signal
-import subprocess
+
+from support.large_catalog import write_catalog
+from support.program import plan_for, run
+from support.shops import to_csv, write
 
 LARGE = 70_000_000  # The runtime stops a program that goes on to lose 64 MB.
 
@@ -27,13 +30,8 @@ SHOPS = {
 }
 
 
-def run(options, **how):
-    command = [os.environ["PROGRAM"], "routings.csv", *options.split()]
-    return subprocess.run(command, stderr=subprocess.PIPE, timeout=60, **how)
-
-
 def expect_incomplete(title, result):
-    message = result.stderr.decode()
+    message = result.stderr
     assert result.returncode == 3, (title, result.returncode, message)
     assert message.startswith("cellplan: the output is incomplete") and message.count("\n") == 1
 
@@ -43,22 +41,21 @@ def fill_up_after(size):
     resource.setrlimit(resource.RLIMIT_FSIZE, (size, size))
 
 
-def check(title, options, parts):
-    with open("routings.csv", "w") as file:
-        file.write("part,quantity,operation,machine,hours\n")
-        for part, machines in parts:
-            file.writelines(f"{part},1,{at},{machine},0\n" for at, machine in enumerate(machines))
-
-    plan = run(options, stdout=subprocess.PIPE, check=True).stdout
-    [section] = [found for found in plan.split(b"\n\n") if found.startswith(title.encode())]
-    assert len(section) > LARGE or title == "1 machine", (title, len(section))
-
+def check_full_disk(title, options):
     with open("/dev/full", "wb") as disk:
         expect_incomplete(title, run(options, stdout=disk))
 
+
+def check(title, options):
+    plan = plan_for(options)
+    [section] = [found for found in plan.split("\n\n") if found.startswith(title)]
+    assert len(section) > LARGE or title == "1 machine", (title, len(section))
+
+    check_full_disk(title, options)
+
     # The disk fills up early in that section, or at the plan's last byte.
-    for size in [plan.index(title.encode()) + 10, len(plan) - 1]:
-        with open("plan.txt", "w+b") as disk:
+    for size in [plan.index(title) + 10, len(plan) - 1]:
+        with open("plan.txt", "w+") as disk:
             result = run(options, stdout=disk, preexec_fn=lambda: fill_up_after(size))
             expect_incomplete(title, result)
             disk.seek(0)
@@ -69,14 +66,18 @@ def check(title, options, parts):
     os.close(reader)
     result = run(options, stdout=writer)
     os.close(writer)
-    assert (result.returncode, result.stderr) == (-signal.SIGPIPE, b""), (title, result)
+    assert (result.returncode, result.stderr) == (-signal.SIGPIPE, ""), (title, result)
 
 
 def main():
-    with open("today.csv", "w") as file:
-        file.write("machine,cell\nSaw,1\nHone,2\n")
+    write("today.csv", "machine,cell\nSaw,1\nHone,2\n")
     for title, (options, parts) in SHOPS.items():
-        check(title, options, parts)
+        shop = {part: (1, [(machine, 0) for machine in machines]) for part, machines in parts}
+        write("routings.csv", to_csv(shop))
+        check(title, f"routings.csv {options}")
+
+    write_catalog(".")
+    check_full_disk("the catalog's plan of 147 MB", "routings.csv --machines machines.csv")
 
 
 if __name__ == "__main__":

@@ -1,24 +1,18 @@
 #!/usr/bin/env python3
 """Plans generated shops from today's floor, and checks what's printed against the routings."""
-import os
 import random
 import re
-import subprocess
 from collections import Counter
 
-from support.audits import audit_chart, audit_moves, audit_second_moves, audit_steps
-from support.audits import audit_transfers
+from support.audits import audit_cells, audit_chart, audit_moves, audit_second_moves
+from support.audits import audit_steps, audit_transfers
 from support.large_catalog import write_catalog
 from support.printed import numbers, sections_of
+from support.program import plan_for, run
 from support.recount import fits, hours, trips
 from support.shops import floor_csv, make_shop, shuffled, to_csv, write
 
 CAPACITY = 5000
-
-
-def run(options):
-    command = [os.environ["PROGRAM"], "routings.csv", *options.split()]
-    return subprocess.run(command, capture_output=True, text=True, timeout=60)
 
 
 def fewest_moves(today, fixed, least, most):
@@ -37,7 +31,8 @@ def audit(rng, shop, today, fixed, least, most, spare, limit):
     write("routings.csv", to_csv(shop))
     write("today.csv", floor_csv(today, fixed))
     sizes = f"--min-size {least} --max-size {most + spare} --spare {spare} --capacity {CAPACITY}"
-    options = f"{sizes} --today today.csv" + ("" if limit is None else f" --moves {limit}")
+    options = f"routings.csv {sizes} --today today.csv"
+    options += "" if limit is None else f" --moves {limit}"
     result = run(options)
     fewest = fewest_moves(today, fixed, least, most)
     if fewest is None or (limit is not None and fewest > limit):
@@ -51,7 +46,8 @@ def audit(rng, shop, today, fixed, least, most, spare, limit):
     assert result.returncode == 0, result.stderr
     cells, sections = sections_of(result.stdout)
     lines = audit_second_moves(sections["Transfers"], sections["Worthwhile"])
-    cell_of = audit_moves(today, fixed, cells, lines, len(today) if limit is None else limit)
+    cell_of = audit_cells(cells, today.keys(), least, most)
+    audit_moves(today, fixed, cells, cell_of, lines, len(today) if limit is None else limit)
     before, after = trips(shop, today), trips(shop, cell_of)
     assert fits(cell_of, least, most) and numbers(lines[0]) == [before]
     if cell_of == today:
@@ -67,14 +63,14 @@ def audit(rng, shop, today, fixed, least, most, spare, limit):
 
     # Unless an idle machine needs a place in a busy cell, the plan without --today is a ceiling.
     if not fixed and limit is None and (least == 1 or today.keys() == hours(shop).keys()):
-        assert after <= numbers(sections_of(run(sizes).stdout)[1]["Remaining"][0])[0]
+        assert after <= numbers(sections_of(plan_for(f"routings.csv {sizes}"))[1]["Remaining"][0])[0]
 
     write("routings.csv", shuffled(rng, to_csv(shop)))
     write("today.csv", shuffled(rng, floor_csv(today, fixed)))
-    assert run(options).stdout == result.stdout
-    assert sections_of(run(f"{options} --brief").stdout)[1]["Transfers"] == sections["Transfers"]
+    assert plan_for(options) == result.stdout
+    assert sections_of(plan_for(f"{options} --brief"))[1]["Transfers"] == sections["Transfers"]
 
-    audit_chart(shop, sections["Block"], cell_of, Counter(dict(map(numbers, cells[2:]))))
+    audit_chart(shop, sections["Block"], cell_of, cells)
     audit_transfers(shop, sections["Remaining"], cell_of)
 
     def is_allowed(floor):
@@ -92,9 +88,9 @@ def check_catalog(rng):
     today = {name: 1 + at // 5 for at, name in enumerate(names)}
     for fixed, options, limit in [(set(), "", 400), (set(rng.sample(names, 40)), "--moves 50", 50)]:
         write("today.csv", floor_csv(today, fixed))
-        cells, sections = sections_of(run(f"--brief --today today.csv {options}").stdout)
+        cells, sections = sections_of(plan_for(f"routings.csv --brief --today today.csv {options}"))
         lines = audit_second_moves(sections["Transfers"], sections["Worthwhile"])
-        audit_moves(today, fixed, cells, lines, limit)
+        audit_moves(today, fixed, cells, audit_cells(cells, names, 1, 6), lines, limit)
         assert re.match(r"Machines to move: \d+, saving", sections["Transfers"][1])
 
 

@@ -6,23 +6,14 @@ from .printed import numbers
 from .recount import fits, hours, trips, walk
 
 
-def audit_cells(shop, lines, least, most):
-    cell_of = {}
-    for line in lines[2:]:
-        cell, _, *machines = line.replace(",", "").split()
-        assert least <= len(machines) <= most, line
-        for machine in machines:
-            assert machine not in cell_of, line
-            cell_of[machine] = int(cell)
-    assert cell_of.keys() == hours(shop).keys()
-    return cell_of
+def audit_cells(cells, names, least, most):
+    """Returns each machine's cell, in the order that they're printed."""
+    assert sorted(name for _, _, machines in cells for name in machines) == sorted(names)
+    assert all(least <= len(machines) <= most for _, _, machines in cells), cells
+    return {name: cell for cell, _, machines in cells for name in machines}
 
 
-def audit_moves(today, fixed, cells, lines, limit):
-    """Returns each machine's planned cell, in the order that they're printed."""
-    rows = [line.replace(",", "").split() for line in cells[2:]]
-    cell_of = {name: int(cell) for cell, _, *names in rows for name in names}
-    assert sorted(name for row in rows for name in row[2:]) == sorted(today)
+def audit_moves(today, fixed, cells, cell_of, lines, limit):
     moved = sorted(name for name in today if cell_of[name] != today[name])
     listed = [line.split() for line in lines[3:]]
     assert listed == [[name, str(today[name]), str(cell_of[name])] for name in moved]
@@ -31,8 +22,7 @@ def audit_moves(today, fixed, cells, lines, limit):
     kept = sorted({today[name] for name in today if name not in moved})
     new = list(dict.fromkeys(cell_of[name] for name in moved if cell_of[name] not in kept))
     assert new == [max(today.values()) + 1 + at for at in range(len(new))]
-    assert [int(row[0]) for row in rows] == kept + new
-    return cell_of
+    assert [cell for cell, _, _ in cells] == kept + new
 
 
 def audit_second_moves(lines, steps):
@@ -50,7 +40,7 @@ def audit_second_moves(lines, steps):
     return table
 
 
-def audit_chart(shop, lines, cell_of, family_sizes):
+def audit_chart(shop, lines, cell_of, cells):
     rows = [line.replace("|", "").split() for line in lines if line.startswith("P")]
     assert sorted(row[0] for row in rows) == sorted(shop)
     homes = Counter()
@@ -61,7 +51,7 @@ def audit_chart(shop, lines, cell_of, family_sizes):
         visited = [cell_of[machine] for machine, _ in shop[part][1]]
         assert home == max(visited, key=visited.count), part  # The first wins a tie.
         homes[home] += 1
-    assert homes == +family_sizes
+    assert homes == {cell: parts for cell, parts, _ in cells if parts > 0}
 
 
 def audit_transfers(shop, lines, cell_of):

@@ -1,10 +1,8 @@
 """Times the large catalog when its machines are overloaded."""
-import os
-import subprocess
+from .program import plan_for
 
 
 def check_speed(capacity):
-    """Some duplicates come within a second or two. The limit allows for a far slower computer."""
+    """Some duplicates have to come within the time limit."""
     options = f"routings.csv --brief --max-size 7 --spare 1 --capacity {capacity}"
-    plan = subprocess.check_output([os.environ["PROGRAM"], *options.split()], timeout=60)
-    assert b"1. Another" in plan, options
+    assert "1. Another" in plan_for(options), options
