@@ -74,10 +74,10 @@ spec fn are_allowed(steps: [Step], before: Floor, leeway: Leeway) -> Bool {
 }
 
 // Whether the only new machines are the copies, each like its original.
-spec fn adds_copies(steps: [Duplicate], before: Shop, after: Shop) -> Bool {
+spec fn adds_copies(bought: [Duplicate], before: Shop, after: Shop) -> Bool {
   before.machines.is_prefix_of(after.machines)
-    and after.machines.size == before.machines.size + steps.size
-    and every rank, added in steps {
+    and after.machines.size == before.machines.size + bought.size
+    and every rank, added in bought {
       position = before.machines.size + rank
       added.proposal.machine < position
         and after.machines[position] == after.machines[added.proposal.machine]
@@ -85,14 +85,14 @@ spec fn adds_copies(steps: [Duplicate], before: Shop, after: Shop) -> Bool {
 }
 
 // Whether every operation keeps its number and hours, and stays put unless a step lists it.
-spec fn moves_only_listed(steps: [Duplicate], before: Shop, after: Shop) -> Bool {
+spec fn moves_only_listed(bought: [Duplicate], before: Shop, after: Shop) -> Bool {
   after.has_parts_of(before) and every position in 0..before.parts.size {
     routing = after.routing_at(position)
     routing.size == before.routing_at(position).size
       and every at, was in before.routing_at(position) {
         routing[at].work() == was.work()
           and (routing[at] == was
-            or any added in steps { is_listed(added.proposal.visits, position, at) })
+            or any added in bought { is_listed(added.proposal.visits, position, at) })
       }
   }
 }
@@ -103,8 +103,8 @@ spec fn has_enough_hours(workshop: Shop, machine: Int) -> Bool {
 }
 
 // Whether the copies, from `first_copy` on, and their originals can all do their work.
-spec fn overloads_none(steps: [Duplicate], first_copy: Int, after: Shop) -> Bool {
-  every rank, added in steps {
+spec fn overloads_none(bought: [Duplicate], first_copy: Int, after: Shop) -> Bool {
+  every rank, added in bought {
     has_enough_hours(after, added.proposal.machine) and has_enough_hours(after, first_copy + rank)
   }
 }
