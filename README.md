@@ -80,7 +80,7 @@ It prints this plan:
     Welder          2          300  the cell is full
     Mill            2          120  the cell is full
 
-The numbered lines are the steps, and everything above them shows the shop before any step is taken. "Ruled out" lists copies that would save trips but aren't suggested, and says why.
+The numbered lines are the steps, and everything above them shows the shop before any step is taken. "Ruled out" lists copies that might save trips but aren't suggested, and says why.
 
 If moving one of your machines would save as many trips as a duplicate, the step is that move, and there's nothing to buy. If you add `--max-size 5 --spare 1`, the first step is this one line:
 
@@ -168,7 +168,7 @@ SPEC.md makes three promises:
 
 There's a proof that these checks can't be skipped. If one failed, the program would stop without printing a plan. The same goes for the checks that no fixed machine moves, that `--moves` is kept to, and that no copy is bought for a cell where one like it has the hours.
 
-It's also proved that just the overloaded machines are listed, that a step changes only what it says, and that the listed moves lead from today's floor to the printed cells. Your limits are refused only if no layout could meet them.
+It's also proved that just the overloaded machines are listed, that a step changes only what it says, and that the listed moves lead from today's floor to the printed cells. Your limits are refused only if no layout could meet them with the `--spare` places left free.
 
 The proofs begin with the shop as it was read, and end with the figures that are handed to the printing code. They cover every run that finishes. These jobs are only tested:
 - Reading the files is tested, apart from the proved arithmetic of a single row. The tests compare a quick reader with a plain one.
